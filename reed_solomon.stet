@@ -3,6 +3,9 @@
 // A word is its data and then its parity. Read as a polynomial with the highest coefficient first,
 // it has the roots 2^0 to 2^7. The parity is stored with every bit flipped, since otherwise a
 // stretch of disc that reads as zeros would pass for a sound word.
+//
+// An error is a wrong byte in an unknown place, and an erasure is a place that's known to be
+// suspect. A word is always repaired if 2 * errors + erasures <= 8.
 
 pub module
 
@@ -10,6 +13,14 @@ import ./field
 
 pub const parity_size = 8
 pub const max_word_size = 64
+
+pub type ErrorCount = Int where 0 <= it <= parity_size / 2
+
+// `repaired` holds the number of errors that were found outside the erasures.
+pub type Outcome = sound | repaired(ErrorCount) | beyond_repair
+
+// The lowest coefficient comes first.
+type Polynomial = [u8; parity_size + 1]
 
 pub fn is_word_size(size: Int) -> Bool { parity_size < size <= max_word_size and size % 8 == 0 }
 
@@ -24,6 +35,119 @@ pub inline fn is_sound(word: [u8]) -> Bool {
   require is_word_size(word.size)
 
   residue(word) == 0
+}
+
+// Repairs a word in place, or leaves it as it was. Bit i of `erasures` marks word[i] as suspect.
+//
+// Damage beyond the limit is usually refused, but can be mistaken for lighter damage to another
+// word. That's likelier the more parity a repair uses up, and is certain with eight erasures. A
+// lower `max_errors` leaves more parity to check the repair.
+pub inline fn repair(edit word: [u8], erasures: u64 = 0, max_errors: ErrorCount = 4) -> Outcome {
+  require is_word_size(word.size), erasures.bit_width() <= word.size
+
+  damage = residue(word)
+  if damage == 0 { :sound } else { repair_damage(edit word, damage, erasures, max_errors) }
+}
+
+fn repair_damage(edit word: [u8], damage: u64, erasures: u64, max_errors: ErrorCount) -> Outcome {
+  require is_word_size(word.size), erasures.bit_width() <= word.size
+
+  erasure_count = erasures.count_ones()
+  if erasure_count > parity_size { return :beyond_repair }
+
+  syndromes = syndromes_of(damage)
+  (locator, degree) = find_locator(syndromes, erasures, word.size)
+  errors = degree - erasure_count
+  if errors > max_errors or 2 * errors + erasure_count > parity_size { return :beyond_repair }
+
+  // With no errors, the locator's roots are just the erasures, so there's no need to search.
+  places = if errors == 0 { erasures } else { find_places(locator, degree, word.size) }
+  if places.count_ones() != degree { return :beyond_repair }
+
+  correct(edit word, places, locator, syndromes)
+  :repaired(errors)
+}
+
+// Returns the word's value at each of the generator's roots, which is also its residue's value.
+fn syndromes_of(damage: u64) -> [u8; parity_size] {
+  var syndromes = u64(0)
+  for k in 0..8 { syndromes ^= values_at_roots[k][u8.wrap(damage >> (8 * k))] }
+  syndromes.le_bytes()
+}
+
+// Returns the polynomial that has a root for each damaged place, and how many roots it should have.
+// This is the Berlekamp-Massey algorithm, started from the roots of the erasures.
+fn find_locator(syndromes: [u8; parity_size], erasures: u64, size: Size) -> (Polynomial, Int) {
+  var locator: Polynomial = [1, 0, 0, 0, 0, 0, 0, 0, 0]
+  var erasure_count = 0, rest = erasures
+  while rest != 0 {
+    exponent = size - 1 - rest.trailing_zeros()
+    rest &= rest - 1
+    erasure_count += 1
+    for i in reverse 0..erasure_count {
+      locator[i + 1] ^= field.multiply_by_power(locator[i], exponent)
+    }
+  }
+
+  // `earlier` is the locator from before its degree last grew, which was `age` steps ago.
+  var degree = erasure_count
+  var earlier = locator, earlier_degree = degree, earlier_mismatch = u8(1), age = 0
+  for step in erasure_count..parity_size {
+    age += 1
+    var mismatch = u8(0)
+    for i in 0..=degree { mismatch ^= field.multiply(locator[i], syndromes[step - i]) }
+    if mismatch == 0 { continue }
+
+    before = locator
+    scale = field.divide(mismatch, earlier_mismatch)
+    for i in 0..=earlier_degree { locator[i + age] ^= field.multiply(earlier[i], scale) }
+    if earlier_degree + age > degree {
+      (degree, earlier_degree) = (earlier_degree + age, degree)
+      (earlier, earlier_mismatch, age) = (before, mismatch, 0)
+    }
+  }
+
+  (locator, degree)
+}
+
+// Returns a bit for each place in the word at which the locator has a root (Chien's search).
+fn find_places(locator: Polynomial, degree: Int, size: Size) -> u64 {
+  var places = u64(0)
+  for place in 0..size {
+    var value = u8(0)
+    for i in 0..=degree { value ^= term(locator[i], i, size - 1 - place) }
+    places |= u64(value == 0) << place
+  }
+
+  places
+}
+
+// Works out how each damaged byte differs from what was written, and undoes that (Forney's
+// formula).
+fn correct(edit word: [u8], places: u64, locator: Polynomial, syndromes: [u8; parity_size]) {
+  degree = places.count_ones()
+  var evaluator = [u8(0); parity_size]
+  for i in 0..degree {
+    for j in 0..=i { evaluator[i] ^= field.multiply(locator[j], syndromes[i - j]) }
+  }
+
+  var rest = places
+  while rest != 0 {
+    place = rest.trailing_zeros()
+    rest &= rest - 1
+    exponent = word.size - 1 - place
+    var value = u8(0), slope = u8(0)
+    for i in 0..degree { value ^= term(evaluator[i], i, exponent) }
+    for i in 1..=degree by 2 { slope ^= term(locator[i], i, exponent) }
+
+    // The locator has as many different roots as its degree, so its slope at each one isn't 0.
+    word[place] ^= field.divide(value, slope)
+  }
+}
+
+// Returns coefficient * x^i, where x is 2^-exponent.
+inline fn term(coefficient: u8, i: Int, exponent: Int) -> u8 {
+  field.multiply_by_power(coefficient, field.period - i * exponent % field.period)
 }
 
 // Returns the remainder of the whole word by the generator polynomial, with the highest coefficient
@@ -65,6 +189,22 @@ fn make_remainders() -> [[u64; 256]; 8] {
     for byte in 0..256 {
       next = table[k + 1][byte]
       table[k][byte] = (next >> 8) ^ table[7][u8.wrap(next)]
+    }
+  }
+
+  table
+}
+
+// Byte j of values_at_roots[k][byte] is the value of byte * x^(7 - k) where x is 2^j.
+const values_at_roots: [[u64; 256]; 8] = make_values_at_roots()
+
+fn make_values_at_roots() -> [[u64; 256]; 8] {
+  var table = [[u64(0); 256]; 8]
+  for k in 0..8 {
+    for byte in 0..256 {
+      for j in 0..8 {
+        table[k][byte] |= u64(field.multiply_by_power(u8(byte), j * (7 - k))) << (8 * j)
+      }
     }
   }
 
