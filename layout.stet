@@ -4,12 +4,17 @@
 // word of 56 bytes: the samples, low byte first, and then 8 bytes of parity. Each place in that
 // word is a lane with its own delay. The 56 bytes that leave the lanes together get 8 more bytes of
 // parity, which makes an inner word, or frame. A disc is a series of frames.
+//
+// The last block of audio is padded with zeros. Then comes an end mark, which is a block that holds
+// the number of samples, and then a run-out of 220 frames that empties the delay lines.
 
 pub const channels = 2
 pub const block_samples = 24
 pub const block_size = 2 * block_samples
 pub const lanes = 56
 pub const frame_size = 64
+
+pub type Block = [i16; block_samples]
 
 // A word of either code. An outer word leaves the last 8 bytes unused.
 pub type Frame = [u8; frame_size]
@@ -32,4 +37,39 @@ pub fn steps_of(lane: Lane) -> Lane {
   if lane >= block_size { return 24 + (lane - block_size) }
   (instant, channel, byte) = (lane / 4, lane / 2 % 2, lane % 2)
   32 * (instant % 2) + 12 * channel + 2 * (instant / 2) + byte
+}
+
+// Returns how many bytes a recording of this many samples takes on a disc.
+pub fn disc_size(samples: Size) -> Int {
+  frame_size * (samples.ceil_div(block_samples) + 1 + spread)
+}
+
+pub inline fn to_word(samples: [i16]) -> Frame {
+  require samples.size == block_samples
+
+  var word: Frame = [0; frame_size]
+  for i in 0..block_samples { word.store_le16(2 * i, u16.wrap(samples[i])) }
+  word
+}
+
+pub inline fn to_block(word: Frame) -> Block {
+  var block: Block = [0; block_samples]
+  for i in 0..block_samples { block[i] = i16.wrap(word.load_le16(2 * i)) }
+  block
+}
+
+// Only a disc's last block is ever read as an end mark, so audio that looks like one does no harm.
+const end_tag = "Scratchproof Jukebox: end of recording. "
+
+pub fn end_mark(samples: Size) -> Block {
+  var word: Frame = [0; frame_size]
+  word[..end_tag.size].copy_from(end_tag)
+  word.store_le64(end_tag.size, u64(samples))
+  to_block(word)
+}
+
+// Returns the number of samples that an end mark gives, or none if the block isn't one.
+pub fn read_end_mark(block: Block) -> Size? {
+  word = to_word(block)
+  if word.starts_with(end_tag) { Size.of(word.load_le64(end_tag.size)) } else { none }
 }

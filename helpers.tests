@@ -1,0 +1,17 @@
+import random
+
+pub fn noise(count: Size, edit rng: random.Rng) -> List<i16> {
+  List.filled_by(count, _ => i16.wrap(rng.next()))
+}
+
+// Returns the start and end of each piece. The last piece has whatever the sizes leave.
+pub fn pieces(total: Size, sizes: [u8]) -> List<(Int, Int)> {
+  var bounds = List<(Int, Int)>(), start = 0
+  for size in sizes {
+    end = min(start + size, total)
+    bounds.push((start, end))
+    start = end
+  }
+
+  bounds + [(start, total)]
+}
