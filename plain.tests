@@ -53,3 +53,21 @@ pub fn record(samples: [i16]) -> List<u8> {
 
   disc
 }
+
+// Smooths a whole recording at once, one gap at a time.
+pub fn smooth(samples: [i16], is_bad: [Bool]) -> List<i16> {
+  List.filled_by(samples.size, at => {
+    if not is_bad[at] { return samples[at] }
+    var left = at, right = at
+    while left >= 0 and is_bad[left] { left -= 2 }
+    while right < samples.size and is_bad[right] { right += 2 }
+    (back, on) = ((at - left) / 2, (right - at) / 2)
+    if left >= 0 and right < samples.size and back + on <= 12 {
+      return i16((Int(samples[left]) * on + Int(samples[right]) * back) / (back + on))
+    }
+
+    fading_out = if left >= 0 and back < 12 { Int(samples[left]) * (12 - back) } else { 0 }
+    fading_in = if right < samples.size and on < 12 { Int(samples[right]) * (12 - on) } else { 0 }
+    i16((fading_out + fading_in) / 12)
+  })
+}

@@ -1,0 +1,42 @@
+import random
+import ./helpers { noise }
+import ./plain
+
+// Cuts 72 samples into three blocks, and smooths the middle one.
+fn smooth_middle(samples: [i16], is_bad: [Bool]) -> List<i16> {
+  var blocks = [nothing; 3]
+  for i, edit block in blocks {
+    block.samples.copy_from(samples.chunk(i, 24))
+    block.is_bad.copy_from(is_bad.chunk(i, 24))
+  }
+
+  smooth(blocks[0], blocks[1], blocks[2]).list()
+}
+
+test "a ramp is restored across any short gap, whatever the other channel has" {
+  ramp = List.filled_by(72, i => if i % 2 == 0 { i16(100 * i) } else { -32768 })
+  for gap in 1..=11 {
+    for start in 1..36 - gap {
+      is_bad = List.filled_by(72, i => i % 2 == 0 and start <= i / 2 < start + gap)
+      damaged = List.filled_by(72, i => if is_bad[i] { 32767 } else { ramp[i] })
+      expect smooth_middle(damaged, is_bad) == ramp[24..48]
+    }
+  }
+}
+
+test "a long gap fades out, and fades in again" {
+  loud = Decoded { samples: [1200; 24], is_bad: all_good }
+  fade = List.filled_by(24, i => i16(1100 - 100 * (i / 2)))
+  expect smooth(loud, nothing, nothing).list() == fade
+  expect smooth(nothing, nothing, nothing) == [0; 24]
+  expect smooth(nothing, nothing, loud).list() == fade.reversed()
+}
+
+test "smoothing matches the plain version" (seed: u32) {
+  var rng = random.new(seed)
+  for share in [0.1, 0.5, 0.9, 0.97] {
+    samples = noise(72, edit rng)
+    is_bad = samples.map(_ => rng.chance(share))
+    expect smooth_middle(samples, is_bad) == plain.smooth(samples, is_bad)[24..48]
+  }
+}
