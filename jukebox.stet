@@ -3,10 +3,16 @@
 
 pub module
 
+import ./decoder
 import ./layout
+import ./player
 import ./recorder
 
 pub type Recorder = recorder.Recorder
+pub type Player = player.Player
+pub type Audio = player.Audio
+pub type Report = player.Report
+pub type Counts = decoder.Counts
 
 // Records a whole disc at once. A Recorder does the same a piece at a time.
 pub fn record(samples: [i16]) -> List<u8> {
@@ -15,4 +21,12 @@ pub fn record(samples: [i16]) -> List<u8> {
   writer.record(samples, edit disc)
   writer.finish(edit disc)
   disc
+}
+
+// Plays a whole disc at once. A Player does the same a piece at a time.
+pub fn play(disc: [u8]) -> (Audio, Report) {
+  var audio = Audio.new(), reader = Player.new()
+  reader.play(disc, edit audio)
+  report = reader.finish(edit audio)
+  (audio, report)
 }

@@ -18,3 +18,73 @@ test "the disc is the same however the samples are divided" (samples: List<i16>,
   writer.finish(edit disc)
   expect disc == record(long)
 }
+
+fn expect_intact(disc: [u8], samples: [i16]) -> Counts {
+  (audio, report) = play(disc)
+  expect audio.samples == samples and not audio.is_guessed.has(true) and report.is_intact()
+  report.counts
+}
+
+fn expect_round_trip(samples: [i16]) {
+  disc = record(samples)
+  expect expect_intact(disc, samples) == Counts { frames: disc.size / 64 }
+}
+
+test "an undamaged disc gives back what was recorded" (samples: List<i16>) {
+  expect_round_trip(samples)
+}
+
+test "every short length comes back, even if it's silent or at full scale" {
+  var rng = random.new(1)
+  for count in 0..=130 {
+    expect_round_trip(noise(count, edit rng))
+    expect_round_trip(List.filled(count, i16(0)))
+    expect_round_trip(List.filled_by(count, i => if i % 3 == 0 { -32768 } else { 32767 }))
+  }
+}
+
+test "audio that looks like an end mark is just audio" {
+  expect_round_trip(layout.end_mark(0))
+  expect_round_trip(layout.end_mark(0).list() + layout.end_mark(24).list())
+}
+
+test "playback is the same however the disc is divided" (seed: u32, sizes: List<u8>) {
+  var rng = random.new(seed)
+  var disc = record(noise(rng.below(3000), edit rng))
+  scratch = rng.below(12_000)
+  at = rng.below(disc.size - scratch)
+  disc[at..at + scratch].copy_from(rng.bytes(scratch))
+
+  var reader = Player.new(), piece = Audio.new(), samples = List<i16>(), marks = List<Bool>()
+  for (start, end) in pieces(disc.size, sizes.repeat(200)) {
+    reader.play(disc[start..end], edit piece)
+    samples.extend(piece.samples)
+    marks.extend(piece.is_guessed)
+    piece.clear()
+  }
+
+  (whole, report) = play(disc)
+  expect reader.finish(edit piece) == report
+  expect samples + piece.samples == whole.samples and marks + piece.is_guessed == whole.is_guessed
+}
+
+test "a disc can be recorded a sample at a time, and played a byte at a time" {
+  var rng = random.new(1), disc = List<u8>(), audio = Audio.new()
+  var writer = Recorder.new(), reader = Player.new()
+  samples = noise(1001, edit rng)
+  for sample in samples { writer.record([sample], edit disc) }
+  writer.finish(edit disc)
+  for byte in disc { reader.play([byte], edit audio) }
+  expect reader.finish(edit audio).is_intact() and audio.samples == samples
+}
+
+test "a disc that's cut short says so, and doesn't pass off padding as audio" {
+  var rng = random.new(1)
+  samples = noise(100, edit rng)
+  disc = record(samples)
+  for size in [0, 1, 64, 220 * 64, 221 * 64, 222 * 64, 223 * 64 + 7, disc.size - 1] {
+    (audio, report) = play(disc[..size])
+    expect not report.is_end_found and not report.is_intact()
+    expect audio.samples == samples[..24 * max(size / 64 - 221, 0)]
+  }
+}
