@@ -28,7 +28,8 @@ fn with_parity(bytes: [u8]) -> List<u8> {
     for j, coefficient in generator { rest[i + j] ^= times(coefficient, factor) }
   }
 
-  concat([bytes, rest[bytes.size..].map(byte => ~byte)])
+  mask: [u8; 8] = [0x15, 0x7c, 0x4a, 0x7f, 0xb9, 0x79, 0x37, 0x9e]
+  concat([bytes, List.filled_by(8, i => rest[bytes.size + i] ^ mask[i])])
 }
 
 pub fn record(samples: [i16]) -> List<u8> {

@@ -1,8 +1,7 @@
 // Reed-Solomon codes over GF(256) with eight parity bytes, for words of 16, 24, … or 64 bytes.
 //
 // A word is its data and then its parity. Read as a polynomial with the highest coefficient first,
-// it has the roots 2^0 to 2^7. The parity is stored with every bit flipped, since otherwise a
-// stretch of disc that reads as zeros would pass for a sound word.
+// it has the roots 2^0 to 2^7. The parity is stored XORed with a fixed mask.
 //
 // An error is a wrong byte in an unknown place, and an erasure is a place that's known to be
 // suspect. A word is always repaired if 2 * errors + erasures <= 8.
@@ -13,6 +12,10 @@ import ./field
 
 pub const parity_size = 8
 pub const max_word_size = 64
+
+// Without a mask, a stretch of disc that reads as zeros would pass for a sound word. Its bytes all
+// differ, so that no repeated byte looks like the parity of silence either.
+const parity_mask: u64 = 0x9e37_79b9_7f4a_7c15
 
 pub type ErrorCount = Int where 0 <= it <= parity_size / 2
 
@@ -169,7 +172,7 @@ inline fn parity_of(word: [u8]) -> u64 {
     for k in 0..8 { remainder ^= remainders[k][u8.wrap(bytes >> (8 * k))] }
   }
 
-  ~remainder
+  remainder ^ parity_mask
 }
 
 // remainders[k][byte] is the remainder of byte * x^(15 - k) by the generator polynomial.

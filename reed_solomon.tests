@@ -8,11 +8,12 @@ fn random_word(size: Size, edit rng: random.Rng) -> List<u8> {
 
 // The definition of the code, with none of its tables.
 fn has_every_root(word: [u8]) -> Bool {
+  mask =
+    concat([List.filled(word.size - 8, u8(0)), [0x15, 0x7c, 0x4a, 0x7f, 0xb9, 0x79, 0x37, 0x9e]])
   for root in 0..8 {
     var value = u8(0)
     for i, byte in word {
-      value = field.multiply(value, field.power(root))
-        ^ if i < word.size - 8 { byte } else { ~byte }
+      value = field.multiply(value, field.power(root)) ^ byte ^ mask[i]
     }
 
     if value != 0 { return false }
