@@ -3,6 +3,8 @@
 
 pub module
 
+must only panic explicitly
+
 // On average, one byte in this many is damaged.
 pub type OneIn = Int where it >= 1
 

@@ -26,6 +26,15 @@ const no_neighbour = Neighbour { value: 0, distance: reach }
 pub fn smooth(before: Decoded, block: Decoded, after: Decoded) -> Block {
   claim every i in 0..block_samples { block.is_bad[i] or result[i] == block.samples[i] }
 
+  // A guess never makes a bang, whatever the bad samples held.
+  claim every peak: u16 {
+    if is_within(before, peak) and is_within(block, peak) and is_within(after, peak) {
+      every sample in result { -Int(peak) <= sample <= peak }
+    }
+  }
+
+  claim never allocates
+
   var samples = copy block.samples
   for place in 0..block_samples {
     if block.is_bad[place] {
@@ -34,6 +43,10 @@ pub fn smooth(before: Decoded, block: Decoded, after: Decoded) -> Block {
   }
 
   samples
+}
+
+spec fn is_within(block: Decoded, peak: Int) -> Bool {
+  every i in 0..block_samples { block.is_bad[i] or -peak <= block.samples[i] <= peak }
 }
 
 // A short gap is bridged by a straight line. In a long one, the sound fades out and in again.

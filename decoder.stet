@@ -26,6 +26,8 @@ pub fn Decoder.new() -> Decoder { Decoder { deinterleaver: Deinterleaver.new() }
 // delay lines are still filling.
 pub inline fn Decoder.decode(edit self, bytes: [u8]) -> Decoded? {
   require bytes.size == layout.frame_size
+  claim never allocates
+  claim terminates
 
   var frame: Frame = [0; layout.frame_size]
   frame.copy_from(bytes)

@@ -3,6 +3,9 @@
 
 pub module
 
+// Every index, shift and sum in the codec has to be proved safe, whatever is on the disc.
+must only panic explicitly
+
 import ./decoder
 import ./layout
 import ./player
@@ -16,6 +19,8 @@ pub type Counts = decoder.Counts
 
 // Records a whole disc at once. A Recorder does the same a piece at a time.
 pub fn record(samples: [i16]) -> List<u8> {
+  claim result.size == layout.disc_size(samples.size)
+
   var disc = List<u8>(), writer = Recorder.new()
   disc.reserve(layout.disc_size(samples.size))
   writer.record(samples, edit disc)

@@ -103,13 +103,23 @@ simd fn Player.play_frames(edit self, bytes: [u8], edit audio: Audio) {
 inline fn Player.emit(edit self, number: Size, size: Size, edit audio: Audio) {
   require size <= block_samples
 
+  // Each sample is as the decoders left it and trusted by them, or else it's marked.
+  spec decoded = old @recent[number % window]
+  spec start = old audio.samples.size
+  claim audio.is_guessed == old audio.is_guessed + decoded.is_bad[..size]
+  claim every i in 0..size {
+    decoded.is_bad[i] or audio.samples[start + i] == decoded.samples[i]
+  }
+
   block = @recent[number % window]
   if block.is_bad == all_good {
     audio.add(block, size)
   } else {
     (before, after) = (@recent[(number + window - 1) % window], @recent[(number + 1) % window])
     audio.add(Decoded { ..block, samples: conceal.smooth(before, block, after) }, size)
-    @samples_guessed += block.is_bad[..size].count(is_bad => is_bad)
+    for is_bad in block.is_bad[..size] {
+      if is_bad { @samples_guessed += 1 }
+    }
   }
 }
 

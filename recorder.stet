@@ -16,8 +16,14 @@ pub fn Recorder.new() -> Recorder { Recorder { interleaver: Interleaver.new() } 
 
 // Takes any number of samples, alternately left and right, and appends the frames that are ready.
 pub fn Recorder.record(edit self, samples: [i16], edit disc: List<u8>) {
+  // A frame is written for each block that's completed.
+  claim disc.size - old disc.size
+    == layout.frame_size * (@sample_count / block_samples - old @sample_count / block_samples)
+  claim @sample_count == old @sample_count + samples.size
+
   held = @sample_count % block_samples
-  @sample_count += samples.size
+  @sample_count =
+    Size.of(@sample_count + samples.size) else panic("no recording lasts 25,000 years")
 
   var rest = samples
   if held > 0 {
@@ -49,6 +55,7 @@ const run_out = [i16(0); layout.spread * block_samples]
 
 simd fn write_blocks(edit interleaver: Interleaver, samples: [i16], edit disc: List<u8>) {
   require samples.size % block_samples == 0
+  claim disc.size == old disc.size + layout.frame_size * (samples.size / block_samples)
 
   for block in 0..samples.size / block_samples {
     var frame = layout.to_word(samples.chunk(block, block_samples))

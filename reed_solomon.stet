@@ -22,6 +22,9 @@ pub type ErrorCount = Int where 0 <= it <= parity_size / 2
 // `repaired` holds the number of errors that were found outside the erasures.
 pub type Outcome = sound | repaired(ErrorCount) | beyond_repair
 
+type WordSize = Int where parity_size < it <= max_word_size
+type Degree = Int where 0 <= it <= parity_size
+
 // The lowest coefficient comes first.
 type Polynomial = [u8; parity_size + 1]
 
@@ -47,6 +50,10 @@ pub inline fn is_sound(word: [u8]) -> Bool {
 // lower `max_errors` leaves more parity to check the repair.
 pub inline fn repair(edit word: [u8], erasures: u64 = 0, max_errors: ErrorCount = 4) -> Outcome {
   require is_word_size(word.size), erasures.bit_width() <= word.size
+  claim result is :repaired(_) or word == old word
+  claim if result is :repaired(errors) {
+    errors <= max_errors and 2 * errors + erasures.count_ones() <= parity_size
+  }
 
   damage = residue(word)
   if damage == 0 { :sound } else { repair_damage(edit word, damage, erasures, max_errors) }
@@ -80,10 +87,20 @@ fn syndromes_of(damage: u64) -> [u8; parity_size] {
 
 // Returns the polynomial that has a root for each damaged place, and how many roots it should have.
 // This is the Berlekamp-Massey algorithm, started from the roots of the erasures.
-fn find_locator(syndromes: [u8; parity_size], erasures: u64, size: Size) -> (Polynomial, Int) {
+fn find_locator(
+  syndromes: [u8; parity_size],
+  erasures: u64,
+  size: WordSize,
+) -> (Polynomial, Degree) {
+  require erasures.bit_width() <= size, erasures.count_ones() <= parity_size
+  claim result.1 >= erasures.count_ones()
+
   var locator: Polynomial = [1, 0, 0, 0, 0, 0, 0, 0, 0]
   var erasure_count = 0, rest = erasures
   while rest != 0 {
+    invariant erasure_count + rest.count_ones() == erasures.count_ones()
+    invariant rest.bit_width() <= size
+
     exponent = size - 1 - rest.trailing_zeros()
     rest &= rest - 1
     erasure_count += 1
@@ -96,6 +113,9 @@ fn find_locator(syndromes: [u8; parity_size], erasures: u64, size: Size) -> (Pol
   var degree = erasure_count
   var earlier = locator, earlier_degree = degree, earlier_mismatch = u8(1), age = 0
   for step in erasure_count..parity_size {
+    invariant erasure_count <= degree <= step and earlier_degree >= 0 and age >= 0
+    invariant degree + earlier_degree + age == step + erasure_count and earlier_mismatch != 0
+
     age += 1
     var mismatch = u8(0)
     for i in 0..=degree { mismatch ^= field.multiply(locator[i], syndromes[step - i]) }
@@ -114,7 +134,9 @@ fn find_locator(syndromes: [u8; parity_size], erasures: u64, size: Size) -> (Pol
 }
 
 // Returns a bit for each place in the word at which the locator has a root (Chien's search).
-fn find_places(locator: Polynomial, degree: Int, size: Size) -> u64 {
+fn find_places(locator: Polynomial, degree: Degree, size: WordSize) -> u64 {
+  claim result.bit_width() <= size
+
   var places = u64(0)
   for place in 0..size {
     var value = u8(0)
@@ -128,6 +150,9 @@ fn find_places(locator: Polynomial, degree: Int, size: Size) -> u64 {
 // Works out how each damaged byte differs from what was written, and undoes that (Forney's
 // formula).
 fn correct(edit word: [u8], places: u64, locator: Polynomial, syndromes: [u8; parity_size]) {
+  require is_word_size(word.size), places.bit_width() <= word.size
+  require places.count_ones() <= parity_size
+
   degree = places.count_ones()
   var evaluator = [u8(0); parity_size]
   for i in 0..degree {
@@ -143,13 +168,16 @@ fn correct(edit word: [u8], places: u64, locator: Polynomial, syndromes: [u8; pa
     for i in 0..degree { value ^= term(evaluator[i], i, exponent) }
     for i in 1..=degree by 2 { slope ^= term(locator[i], i, exponent) }
 
-    // The locator has as many different roots as its degree, so its slope at each one isn't 0.
+    if slope == 0 {
+      panic("a polynomial with as many roots as its degree has no repeated root")
+    }
+
     word[place] ^= field.divide(value, slope)
   }
 }
 
 // Returns coefficient * x^i, where x is 2^-exponent.
-inline fn term(coefficient: u8, i: Int, exponent: Int) -> u8 {
+inline fn term(coefficient: u8, i: Degree, exponent: Size) -> u8 {
   field.multiply_by_power(coefficient, field.period - i * exponent % field.period)
 }
 
