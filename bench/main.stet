@@ -1,0 +1,106 @@
+// Times the package on five worn discs, each recorded and played a tenth of a second at a time.
+// What came out goes to standard output, so that two builds can be compared. The times are logged.
+
+import cli
+import crc
+import jukebox { Audio, Player, Recorder }
+import jukebox/blemishes { Blemish, Kind }
+
+// Times the codec.
+data Options {
+  seconds: u32 = 4440,  // how long each disc lasts
+  piece: Piece = 8820,  // how many samples are recorded in each call
+  disc: Condition?,     // use only this disc
+  checksums: Bool,      // print checksums of the disc, the samples and the marks
+}
+
+type Piece = u32 where it > 0
+
+Options is cli.Cli { disc as "--disc" }
+
+const samples_per_second = 88_200
+const turn_size = 60_000
+
+// The last two are unusual, and are only used if they're asked for.
+table Condition | kind: Kind     | bytes_per_turn: Size | is_usual: Bool {
+  clean         | :scratch       | 0                    | true
+  dusty         | :dust(1000)    | turn_size            | true
+  scratched     | :scratch       | 1900                 | true
+  smudged       | :thumbprint(4) | 20_000               | true
+  gouged        | :scratch       | 6000                 | true
+  filthy        | :dust(25)      | turn_size            | false
+  ruined        | :scratch       | turn_size            | false
+}
+
+fn Condition.damage(self, edit piece: [u8], offset: Size) {
+  for turn in offset / turn_size..=(offset + piece.size) / turn_size {
+    start = (turn + 1) * turn_size - @bytes_per_turn
+    Blemish { kind: @kind, start, size: @bytes_per_turn }.apply(edit piece, offset)
+  }
+}
+
+// Makes a sawtooth wave of about 440 Hz, which is cheap enough not to hide the codec's time.
+simd fn synthesise(edit samples: [i16], position: Size) {
+  var phase = i16.wrap(position) *% 327
+  for edit sample in samples {
+    sample = phase
+    phase +%= 327
+  }
+}
+
+type Checksums { disc: u32 = 0, samples: u32 = 0, marks: u32 = 0 }
+
+fn Checksums.add(edit self, disc: [u8], audio: Audio) {
+  var bytes = List<u8>()
+  bytes.put_le16s(audio.samples, sample => u16.wrap(sample))
+  @disc = crc.crc32(@disc, disc)
+  @samples = crc.crc32(@samples, bytes)
+  @marks = crc.crc32(@marks, audio.is_guessed.map(mark => u8(mark)))
+}
+
+fn time_of(work: fn()) -> Duration {
+  start = Clock.monotonic()
+  work()
+  Clock.monotonic() - start
+}
+
+fn run(condition: Condition, options: Options) {
+  var recorder = Recorder.new(), player = Player.new()
+  var samples = List.filled(options.piece, i16(0)), disc = List<u8>(), audio = Audio.new()
+  var offset: Size = 0, played = 0, sums = Checksums {}
+  var recording = 0s, damaging = 0s, playing = 0s
+  for piece in 0..Int(options.seconds) * samples_per_second / options.piece {
+    synthesise(edit samples, piece * options.piece)
+    recording += time_of(() => recorder.record(samples, edit disc))
+    damaging += time_of(() => condition.damage(edit disc, offset))
+    playing += time_of(() => player.play(disc, edit audio))
+    if options.checksums { sums.add(disc, audio) }
+    offset += disc.size
+    played += audio.samples.size
+    disc.clear()
+    audio.clear()
+  }
+
+  recorder.finish(edit disc)
+  condition.damage(edit disc, offset)
+  player.play(disc, edit audio)
+  report = player.finish(edit audio)
+  Console.print("{condition}: {played + audio.samples.size} samples, {report}")
+  if options.checksums {
+    sums.add(disc, audio)
+    Console.print("  checksums {sums.disc.hex(8)} {sums.samples.hex(8)} {sums.marks.hex(8)}")
+  }
+
+  (record, damage, play) = (recording.ms(), damaging.ms(), playing.ms())
+  Log.line("{condition}: record {record} ms, damage {damage} ms, play {play} ms")
+}
+
+fn main() -> u8 {
+  options = cli.read<Options>("bench") catch e { return cli.report(e) }
+  for condition in Condition.all {
+    is_wanted = if options.disc is some(only) { only == condition } else { condition.is_usual }
+    if is_wanted { run(condition, options) }
+  }
+
+  0
+}
