@@ -37,3 +37,44 @@ test "damage doesn't depend on the pieces" (kind: Kind, start: u8, seed: u64, si
   for (from, to) in pieces(2000, sizes) { blemish.apply(edit disc[from..to], from) }
   expect disc == on_blank_disc(blemish, 2000)
 }
+
+// The plain version works out each byte by itself.
+fn plain_damage(blemish: Blemish, byte: u8, position: Int) -> u8 {
+  depth = position - blemish.start
+  if not (0 <= depth < blemish.size) { return byte }
+  noise = plain_splitmix(plain_splitmix(blemish.seed) ^ u64(position))
+  one_in = match blemish.kind {
+    :scratch => return u8.wrap(noise)
+    :dropout(level) => return level
+    :dust(n) => n
+    :thumbprint(n) => if depth % 1200 < 160 { n } else { return byte }
+  }
+
+  if noise.mul_high(u64(one_in)) == 0 { byte ^ u8(1 + u16.wrap(noise) % 255) } else { byte }
+}
+
+fn plain_splitmix(n: u64) -> u64 {
+  a = (n +% 1) *% 0x9e37_79b9_7f4a_7c15
+  b = (a ^ (a >> 30)) *% 0xbf58_476d_1ce4_e5b9
+  c = (b ^ (b >> 27)) *% 0x94d0_49bb_1331_11eb
+  c ^ (c >> 31)
+}
+
+fn expect_plain_damage(blemish: Blemish, offset: Size, size: Size) {
+  original = List.filled_by(size, i => u8.wrap(i))
+  var piece = copy original
+  blemish.apply(edit piece, offset)
+  expect piece == List.filled_by(size, i => plain_damage(blemish, original[i], offset + i))
+}
+
+test "any blemish matches the plain version" (blemish: Blemish, skipped: i16, size: u8) {
+  expect_plain_damage(blemish, (blemish.start + skipped % 2000).clamp(0, 1 << 56), 8 * Int(size))
+}
+
+test "dust and thumbprints of each thickness match the plain version" (seed: u64, start: u16) {
+  for one_in in [1, 2, 4, 100, 300, 1000] {
+    for kind in [Kind.dust(one_in), Kind.thumbprint(one_in)] {
+      expect_plain_damage(Blemish { kind, start, size: 4000, seed }, Int(start) + 77, 3000)
+    }
+  }
+}

@@ -1,4 +1,7 @@
-// A slow and obvious version of the disc's format, which shares no code with the package.
+// A slow and obvious version of the codec. All that it shares with the package is the repair of a
+// single word, which has tests of its own.
+
+import ./reed_solomon
 
 // The outer word's bytes, from the least delayed to the most.
 fn lanes_in_order() -> List<Int> {
@@ -71,4 +74,89 @@ pub fn smooth(samples: [i16], is_bad: [Bool]) -> List<i16> {
     fading_in = if right < samples.size and on < 12 { Int(samples[right]) * (12 - on) } else { 0 }
     i16((fading_out + fading_in) / 12)
   })
+}
+
+// What a player should give for a disc.
+pub data Playback {
+  samples: List<i16> = [],
+  is_guessed: List<Bool> = [],
+  frames_repaired: Int = 0,
+  frames_distrusted: Int = 0,
+  blocks_repaired: Int = 0,
+  blocks_failed: Int = 0,
+  is_end_found: Bool = false,
+}
+
+// Plays a whole disc at once, and repairs one word at a time.
+pub fn play(disc: [u8]) -> Playback {
+  var playback = Playback {}
+  var frames = List.filled_by(disc.size / 64, i => disc.chunk(i, 64).list())
+  var is_distrusted = List<Bool>()
+  for edit frame in frames { is_distrusted.push(not playback.repair_frame(edit frame)) }
+
+  order = lanes_in_order()
+  var bytes = List<u8>(), is_bad = List<Bool>()
+  for time in 0..frames.size - 220 {
+    var word = [u8(0); 56], erasures = u64(0)
+    for steps, lane in order {
+      word[lane] = frames[time + 4 * steps][lane]
+      erasures |= u64(is_distrusted[time + 4 * steps]) << lane
+    }
+
+    is_bad.append(playback.repair_block(edit word, erasures))
+    bytes.extend(word[..48])
+  }
+
+  playback.end(bytes, is_bad)
+  playback
+}
+
+// Returns whether the frame is trusted.
+fn Playback.repair_frame(edit self, edit frame: [u8]) -> Bool {
+  outcome = reed_solomon.repair(edit frame)
+  if outcome == :sound { return true }
+  is_trusted = outcome is :repaired(errors) and errors <= 3
+  if is_trusted { @frames_repaired += 1 } else { @frames_distrusted += 1 }
+  is_trusted
+}
+
+// Returns which samples are still bad.
+fn Playback.repair_block(edit self, edit word: [u8], erasures: u64) -> List<Bool> {
+  has_too_many = erasures.count_ones() > 8
+  outcome = if has_too_many {
+    reed_solomon.repair(edit word, max_errors: 3)
+  } else {
+    reed_solomon.repair(edit word, erasures)
+  }
+
+  @blocks_repaired += Int(outcome is :repaired(_))
+  @blocks_failed += Int(outcome is :beyond_repair)
+  List.filled_by(24, i => {
+    outcome is :beyond_repair and (not has_too_many or (erasures >> (2 * i)) & 3 != 0)
+  })
+}
+
+// Takes off the last block, and the padding if that block is an end mark, and smooths the rest.
+fn Playback.end(edit self, bytes: [u8], is_bad: [Bool]) {
+  if bytes.is_empty() { return }
+  size = is_bad.size - 24
+  var samples = bytes[..2 * size].load_le16s(n => i16.wrap(n))
+  @is_guessed = is_bad[..size].list()
+
+  length = Size.of(bytes.load_le64(bytes.size - 8)) else Int.max_value()
+  @is_end_found = bytes[2 * size..].starts_with("Scratchproof Jukebox: end of recording. ")
+    and not is_bad[size..].has(true)
+    and size - 24 < length <= size
+
+  if @is_end_found {
+    samples.truncate(length)
+    @is_guessed.truncate(length)
+  } else {
+    for i in reverse max(size - 24, 0)..size {
+      if samples[i] != 0 and not @is_guessed[i] { break }
+      @is_guessed[i] = true
+    }
+  }
+
+  @samples = smooth(samples, @is_guessed)
 }

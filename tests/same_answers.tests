@@ -1,0 +1,73 @@
+// Compares everything that the player gives with the plain version, even where both are fooled.
+
+import jukebox { Audio, Player, record }
+import random
+import jukebox/blemishes { Blemish, Kind }
+import ../helpers { noise }
+import ../plain { Playback }
+
+// Plays a disc in pieces of up to `longest` bytes.
+fn expect_plain_playback(disc: [u8], longest: Size, edit rng: random.Rng) {
+  var player = Player.new(), audio = Audio.new(), at = 0
+  while at < disc.size {
+    end = min(at + 1 + rng.below(longest), disc.size)
+    player.play(disc[at..end], edit audio)
+    at = end
+    expect player.counts().frames == at / 64 and audio.samples.size == 24 * max(at / 64 - 223, 0)
+  }
+
+  report = player.finish(edit audio)
+  counts = report.counts
+  expect report.samples_guessed == audio.is_guessed.count(it => it)
+  expect plain.play(disc) == Playback {
+    samples: audio.samples,
+    is_guessed: audio.is_guessed,
+    frames_repaired: counts.frames_repaired,
+    frames_distrusted: counts.frames_distrusted,
+    blocks_repaired: counts.blocks_repaired,
+    blocks_failed: counts.blocks_failed,
+    is_end_found: report.is_end_found,
+  }
+}
+
+test "each kind of wear is played as the plain version plays it" {
+  (kind, size) = each<(Kind, Int)>(
+    (:dust(1000), 60_000),
+    (:dust(25), 60_000),
+    (:dust(12), 60_000),
+    (:scratch, 1900),
+    (:scratch, 6000),
+    (:scratch, 16_000),
+    (:thumbprint(4), 20_000),
+  )
+
+  var rng = random.new(size)
+  var disc = record(noise(20_001, edit rng))
+  Blemish { kind, start: 18_000, size }.apply(edit disc)
+  expect_plain_playback(disc, each(300, 30_000), edit rng)
+}
+
+test "any mix of damage is played as the plain version plays it" (seed: u32) {
+  var rng = random.new(seed)
+  var disc = record(noise(rng.below(5000), edit rng))
+  for _ in 0..rng.below(5) {
+    size = rng.below(disc.size >> rng.below(6))
+    start = rng.below(disc.size - size)
+    kind: Kind = match rng.below(5) {
+      0 => :scratch
+      1 => :dropout(u8.wrap(rng.next()))
+      2 => :dust(1 + rng.below(60))
+      3 => :thumbprint(1 + rng.below(10))
+      else => {
+        // Frames in the wrong place fool the inner decoder, and leave errors for the outer one.
+        disc.copy_items(rng.below(disc.size - size).round_down(64), start.round_down(64), size / 4)
+        continue
+      }
+    }
+
+    Blemish { kind, start, size, seed: rng.next() }.apply(edit disc)
+  }
+
+  if rng.chance(0.2) { disc.truncate(disc.size - rng.below(3000)) }
+  expect_plain_playback(disc, 1 << (6 + rng.below(10)), edit rng)
+}
