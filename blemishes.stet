@@ -5,6 +5,11 @@ pub module
 
 must only panic explicitly
 
+import arrays
+import hint
+import masks
+import cpu/simd512
+
 // On average, one byte in this many is damaged.
 pub type OneIn = Int where it >= 1
 
@@ -21,33 +26,119 @@ const ridge_width = 160
 // Damages a piece of a disc, whose first byte is at `offset`.
 pub fn Blemish.apply(self, edit piece: [u8], offset: Size = 0) {
   // Nothing outside the blemish changes.
-  claim every i in 0..piece.size {
+  tested claim every i in 0..piece.size {
     @start <= offset + i < @start + @size or piece[i] == old piece[i]
   }
 
+  (from, to) = (max(@start - offset, 0), min(@start + @size - offset, piece.size))
+  if from >= to { return }
   key = scramble(@seed)
-  for i in max(@start - offset, 0)..min(@start + @size - offset, piece.size) {
-    depth = offset + i - @start
-    noise = scramble(key ^ u64(offset + i))
-    piece[i] = match @kind {
-      :scratch => u8.wrap(noise)
-      :dropout(level) => level
-      :dust(one_in) => speck(piece[i], noise, one_in)
-      :thumbprint(one_in) if depth % ridge_spacing < ridge_width => speck(piece[i], noise, one_in)
-      :thumbprint(_) => piece[i]
+  match @kind {
+    :scratch => scratch(edit piece[from..to], offset + from, key)
+    :dropout(level) => piece[from..to].fill(level)
+    :dust(one_in) => dust(edit piece[from..to], offset + from, key, noise_limit(one_in))
+    :thumbprint(one_in) => {
+      limit = noise_limit(one_in)
+      for ridge in from - (offset + from - @start) % ridge_spacing..to by ridge_spacing {
+        (left, right) = (max(ridge, from), min(ridge + ridge_width, to))
+        if left < right {
+          add_specks(edit piece[left..right], offset + left, key, limit)
+        }
+      }
     }
   }
 }
 
-// The high bits of the noise decide whether the byte changes, and the low bits decide how.
-fn speck(byte: u8, noise: u64, one_in: OneIn) -> u8 {
-  if noise.mul_high(u64(one_in)) == 0 { byte ^ u8(1 + u16.wrap(noise) % 255) } else { byte }
+// A place on the disc. A piece's offset and an index in the piece are each a Size.
+type Position = Int where 0 <= it <= 1 << 57
+
+// A byte gets a speck if its noise is no more than this.
+fn noise_limit(one_in: OneIn) -> u64 { u64.max_value() / u64(one_in) }
+
+simd fn scratch(edit bytes: [u8], start: Position, key: u64) {
+  simd512.enable()
+  for i, edit byte in bytes { byte = u8.wrap(scramble(key ^ u64(start + i))) }
 }
 
+simd fn add_specks(edit bytes: [u8], start: Position, key: u64, limit: u64) {
+  hint.no_inline()
+  simd512.enable()
+  for i, edit byte in bytes { byte ^= speck(scramble(key ^ u64(start + i)), limit) }
+}
+
+// The high bits of the noise decide whether a byte changes, and the low bits decide how.
+inline fn speck(noise: u64, limit: u64) -> u8 {
+  if noise <= limit { u8(1 + u16.wrap(noise) % 255) } else { 0 }
+}
+
+const group_size = 64
+const groups_at_once = 64
+
+// Thin dust misses nearly every byte, and it's cheaper to rule a byte out than to find its noise.
+simd fn dust(edit bytes: [u8], start: Position, key: u64, limit: u64) {
+  simd512.enable()
+  if limit > noise_limit(group_size) { return add_specks(edit bytes, start, key, limit) }
+
+  var at = min(-start & (group_size - 1), bytes.size), found = [u64(0); groups_at_once]
+  add_specks(edit bytes[..at], start, key, limit)
+  while at + group_size <= bytes.size {
+    // The search comes first, so that no branch waits for its multiplications.
+    groups = min((bytes.size - at) / group_size, groups_at_once)
+    for group in 0..groups {
+      found[group] = candidates(start + at + group_size * group, key, limit)
+    }
+
+    var hit = masks.bitmask_x64(group => (group < groups) & (found[group] != 0))
+    while hit != 0 {
+      group = hit.trailing_zeros()
+      hit &= hit - 1
+      var rest = found[group]
+      while rest != 0 {
+        i = at + group_size * group + (rest.trailing_zeros() ^ Int(key % group_size))
+        rest &= rest - 1
+        bytes[i] ^= speck(scramble(key ^ u64(start + i)), limit)
+      }
+    }
+
+    at += group_size * groups
+  }
+
+  add_specks(edit bytes[at..], start + at, key, limit)
+}
+
+// Returns a bit for each byte of an aligned group that might get a speck. XOR with the key only
+// shuffles the group, so bit k is for byte k ^ (key % 64). In that order the generator is given
+// consecutive numbers, and its first product goes up in equal steps.
+inline fn candidates(start: Position, key: u64, limit: u64) -> u64 {
+  first = spread((key ^ u64(start)) & ~u64(group_size - 1))
+
+  // The generator's last step leaves the top 31 bits alone.
+  rough_limit = limit | (u64.max_value() >> 31)
+  var found = u64(0)
+  for row in 0..8 {
+    var bits = u8(0)
+    for k in 0..8 {
+      bits |= if mix(first +% steps[8 * row + k]) <= rough_limit { u8(1) << k } else { 0 }
+    }
+
+    found |= u64(bits) << (8 * row)
+  }
+
+  found
+}
+
+const golden_ratio: u64 = 0x9e37_79b9_7f4a_7c15
+const steps: [u64; group_size] = arrays.filled_by(k => u64(k) *% golden_ratio)
+
 // One step of the SplitMix64 generator.
-fn scramble(n: u64) -> u64 {
-  var mixed = (n +% 1) *% 0x9e37_79b9_7f4a_7c15
-  mixed = (mixed ^ (mixed >> 30)) *% 0xbf58_476d_1ce4_e5b9
-  mixed = (mixed ^ (mixed >> 27)) *% 0x94d0_49bb_1331_11eb
+inline fn scramble(n: u64) -> u64 {
+  mixed = mix(spread(n))
   mixed ^ (mixed >> 31)
+}
+
+inline fn spread(n: u64) -> u64 { (n +% 1) *% golden_ratio }
+
+inline fn mix(n: u64) -> u64 {
+  mixed = (n ^ (n >> 30)) *% 0xbf58_476d_1ce4_e5b9
+  (mixed ^ (mixed >> 27)) *% 0x94d0_49bb_1331_11eb
 }
