@@ -15,7 +15,7 @@ pub const max_word_size = 64
 
 // Without a mask, a stretch of disc that reads as zeros would pass for a sound word. Its bytes all
 // differ, so that no repeated byte looks like the parity of silence either.
-const parity_mask: u64 = 0x9e37_79b9_7f4a_7c15
+internal const parity_mask: u64 = 0x9e37_79b9_7f4a_7c15
 
 pub type ErrorCount = Int where 0 <= it <= parity_size / 2
 
@@ -79,7 +79,7 @@ fn repair_damage(edit word: [u8], damage: u64, erasures: u64, max_errors: ErrorC
 }
 
 // Returns the word's value at each of the generator's roots, which is also its residue's value.
-fn syndromes_of(damage: u64) -> [u8; parity_size] {
+internal fn syndromes_of(damage: u64) -> [u8; parity_size] {
   var syndromes = u64(0)
   for k in 0..8 { syndromes ^= values_at_roots[k][u8.wrap(damage >> (8 * k))] }
   syndromes.le_bytes()

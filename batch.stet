@@ -1,0 +1,117 @@
+// The codec works on 64 words at a time, side by side. A row holds the same byte of each word, so
+// one vector instruction does a step for all of them.
+
+import ./layout { block_samples, frame_size }
+
+pub const width = 64
+
+pub type Row = [u8; width]
+
+// Row p holds byte p of each word. An outer word leaves the last 8 rows unused.
+pub type Batch = [Row; frame_size]
+
+pub const zeros: Row = [0; width]
+
+pub inline fn row_of(item: fn(Column) -> u8) -> Row {
+  var row = zeros
+  for k in 0..width { row[k] = item(k) }
+  row
+}
+
+pub type Column = Int where 0 <= it < width
+
+pub inline fn add(a: Row, b: Row) -> Row { row_of(k => a[k] ^ b[k]) }
+
+pub inline fn load_frames(edit rows: Batch, bytes: [u8]) {
+  require bytes.size == width * frame_size
+
+  for group in 0..4 {
+    var tile: Tile = [zeros; 16]
+    for r in 0..16 {
+      tile[r] = row_of(k => bytes[frame_size * (k / 16 * 16 + r) + 16 * group + k % 16])
+    }
+
+    turned = transposed(tile)
+    for r in 0..16 { rows[16 * group + r] = turned[r] }
+  }
+}
+
+pub inline fn store_frames(rows: Batch, edit bytes: [u8]) {
+  require bytes.size == width * frame_size
+
+  for group in 0..4 {
+    var tile: Tile = [zeros; 16]
+    for r in 0..16 { tile[r] = rows[16 * group + r] }
+    turned = transposed(tile)
+    for r in 0..16 {
+      for square in 0..4 {
+        for k in 0..16 {
+          bytes[frame_size * (16 * square + r) + 16 * group + k] = turned[r][16 * square + k]
+        }
+      }
+    }
+  }
+}
+
+// Fills the first 48 rows.
+pub inline fn load_blocks(edit rows: Batch, samples: [i16]) {
+  require samples.size == width * block_samples
+
+  for group in 0..3 {
+    var tile: Tile = [zeros; 16]
+    for r in 0..16 {
+      var pairs = [u16(0); 32]
+      for k in 0..32 {
+        pairs[k] = u16.wrap(samples[block_samples * (k / 8 * 16 + r) + 8 * group + k % 8])
+      }
+
+      tile[r] = row_of(k => u8.wrap(pairs[k / 2] >> (8 * (k % 2))))
+    }
+
+    turned = transposed(tile)
+    for r in 0..16 { rows[16 * group + r] = turned[r] }
+  }
+}
+
+pub inline fn store_blocks(rows: Batch, edit samples: [i16]) {
+  require samples.size == width * block_samples
+
+  for group in 0..3 {
+    var tile: Tile = [zeros; 16]
+    for r in 0..16 { tile[r] = rows[16 * group + r] }
+    turned = transposed(tile)
+    for r in 0..16 {
+      var pairs = [i16(0); 32]
+      for k in 0..32 {
+        pairs[k] = i16.wrap(u16(turned[r][2 * k]) | (u16(turned[r][2 * k + 1]) << 8))
+      }
+
+      for square in 0..4 {
+        for k in 0..8 {
+          samples[block_samples * (16 * square + r) + 8 * group + k] = pairs[8 * square + k]
+        }
+      }
+    }
+  }
+}
+
+// Four squares of 16 by 16 bytes, side by side. Shuffles are cheapest within 16 bytes.
+type Tile = [Row; 16]
+
+// Transposes each square.
+inline fn transposed(tile: Tile) -> Tile { riffled(riffled(riffled(riffled(tile)))) }
+
+// Shuffles the top half of each square into its bottom half, like a pack of cards.
+inline fn riffled(tile: Tile) -> Tile {
+  var mixed: Tile = [zeros; 16]
+  for r in 0..8 {
+    for half in 0..2 {
+      mixed[2 * r + half] = row_of(k => {
+        at = k / 16 * 16 + 8 * half + k % 16 / 2
+        if k % 2 == 0 { tile[r][at] } else { tile[r + 8][at] }
+      })
+    }
+  }
+
+  mixed
+}
