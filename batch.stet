@@ -10,6 +10,14 @@ pub type Row = [u8; width]
 // Row p holds byte p of each word. An outer word leaves the last 8 rows unused.
 pub type Batch = [Row; frame_size]
 
+pub type Column = Int where 0 <= it < width
+
+// How many of a batch's columns are in use.
+pub type Count = Int where 1 <= it <= width
+
+// A batch takes the same time however few words it has, so fewer than this go one at a time.
+pub const fewest = 12
+
 pub const zeros: Row = [0; width]
 
 pub inline fn row_of(item: fn(Column) -> u8) -> Row {
@@ -17,8 +25,6 @@ pub inline fn row_of(item: fn(Column) -> u8) -> Row {
   for k in 0..width { row[k] = item(k) }
   row
 }
-
-pub type Column = Int where 0 <= it < width
 
 pub inline fn add(a: Row, b: Row) -> Row { row_of(k => a[k] ^ b[k]) }
 

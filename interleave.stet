@@ -1,6 +1,7 @@
 // The staggered delay lines that spread each outer word over 56 frames, and gather it again.
 
-import ./layout { Frame, Lane, frame_size, frames_per_step, lanes, steps_of }
+import ./batch { Batch, Count }
+import ./layout { Frame, Lane, frames_per_step, lanes, steps_of }
 
 // Delays each lane by its number of steps.
 pub type Interleaver { lines: DelayLines }
@@ -12,6 +13,11 @@ pub inline fn Interleaver.shift(edit self, edit frame: Frame) {
   @lines.shift(edit frame, spreading)
 }
 
+// Does the same for the first `count` words of a batch.
+pub inline fn Interleaver.shift_batch(edit self, edit rows: Batch, count: Count) {
+  @lines.shift_batch(edit rows, count, spreading)
+}
+
 // Delays each lane by the rest of the longest delay, so that all of a word's bytes leave together.
 pub type Deinterleaver {
   lines: DelayLines,
@@ -19,6 +25,7 @@ pub type Deinterleaver {
   // An outer word only has bytes from every fourth frame, so there's a history for each phase.
   // Bit n says whether the frame of n steps ago was distrusted.
   distrust: [u64; frames_per_step] = [0; frames_per_step],
+  time: u8 = 0,
 }
 
 pub fn Deinterleaver.new() -> Deinterleaver { Deinterleaver { lines: DelayLines {} } }
@@ -26,7 +33,8 @@ pub fn Deinterleaver.new() -> Deinterleaver { Deinterleaver { lines: DelayLines 
 // Takes a frame, and replaces it with the outer word that it completes. Returns a bit for each lane
 // of that word whose byte came from a distrusted frame.
 pub inline fn Deinterleaver.shift(edit self, edit frame: Frame, is_distrusted: Bool) -> u64 {
-  phase = @lines.time % frames_per_step
+  phase = @time % frames_per_step
+  @time +%= 1
   var history = ((@distrust[phase] <<% 1) | u64(is_distrusted)) & ((u64(1) << lanes) - 1)
   @distrust[phase] = history
   @lines.shift(edit frame, gathering)
@@ -40,50 +48,66 @@ pub inline fn Deinterleaver.shift(edit self, edit frame: Frame, is_distrusted: B
   erasures
 }
 
-// Moving 56 bytes one at a time would be most of the codec's work. So whole frames pass through six
-// stages, of 1, 2, 4, 8, 16 and 32 steps, and a lane waits in those that add up to its delay. Each
-// stage is a ring of frames, and costs a few vector instructions.
-const stages = 6
-const ring_frames = frames_per_step * ((1 << stages) - 1)
+// Each lane's bytes lie in the order that they came, so a row goes in with one store and comes out
+// with one load. The lanes follow each other in one window, with room for a row between them. The
+// window moves up a byte for each frame, and is copied back when it has used up its slack.
+const window_size = lanes * (batch.width + layout.spread / 2)
+const slack = 1024
 
-// For each stage, 0xff in the lanes that wait there, and 0 in the rest.
-type Waits = [Frame; stages]
+// Where a lane's oldest byte is in the window, and where its next one goes.
+type Line { oldest: Offset, next: Offset }
+type Offset = Int where 0 <= it <= window_size - batch.width
 
-const spreading: Waits = make_waits(lane => steps_of(lane))
-const gathering: Waits = make_waits(lane => gathering_steps(lane))
+const spreading: [Line; lanes] = make_lines(lane => steps_of(lane))
+const gathering: [Line; lanes] = make_lines(lane => gathering_steps(lane))
 const lane_gathered_after: [Lane; lanes] = make_lane_gathered_after()
 
-type DelayLines {
-  rings: [Frame; ring_frames] = [[0; frame_size]; ring_frames],
-  time: u8 = 0,  // This may wrap, since each ring's length divides 256.
+type DelayLines { bytes: [u8; window_size + slack] = [0; window_size + slack], start: Size = 0 }
+  where start <= slack
+
+inline fn DelayLines.shift(edit self, edit frame: Frame, lines: [Line; lanes]) {
+  edit window = @advance(1)
+  for lane in 0..lanes {
+    window[lines[lane].next] = frame[lane]
+    frame[lane] = window[lines[lane].oldest]
+  }
 }
 
-inline fn DelayLines.shift(edit self, edit frame: Frame, waits: Waits) {
-  time = Int(@time)
-  var passing = frame
-  for stage in 0..stages {
-    length = frames_per_step << stage
-    slot = length - frames_per_step + (time & (length - 1))
-    waited = @rings[slot]
-    @rings[slot] = passing
-    for k in 0..frame_size { passing[k] ^= (passing[k] ^ waited[k]) & waits[stage][k] }
+// Only the first `count` columns mean anything. What's stored from the rest is overwritten later.
+inline fn DelayLines.shift_batch(edit self, edit rows: Batch, count: Count, lines: [Line; lanes]) {
+  edit window = @advance(count)
+  for lane in 0..lanes {
+    for k in 0..batch.width { window[lines[lane].next + k] = rows[lane][k] }
   }
 
-  frame = passing
-  @time +%= 1
+  for lane in 0..lanes {
+    rows[lane] = batch.row_of(k => window[lines[lane].oldest + k])
+  }
+}
+
+// Returns the window for the next `count` frames.
+inline fn DelayLines.advance(edit self, count: Count) -> edit [u8] {
+  if @start + count > slack {
+    @bytes.copy_items(@start, 0, window_size)
+    @start = 0
+  }
+
+  start = @start
+  @start += count
+  @bytes[start..start + window_size]
 }
 
 fn gathering_steps(lane: Lane) -> Lane { lanes - 1 - steps_of(lane) }
 
-fn make_waits(steps: fn(Lane) -> Lane) -> Waits {
-  var waits: Waits = [[0; frame_size]; stages]
+fn make_lines(steps: fn(Lane) -> Lane) -> [Line; lanes] {
+  var lines = [Line { oldest: 0, next: 0 }; lanes], oldest = 0
   for lane in 0..lanes {
-    for stage in 0..stages {
-      if (steps(lane) >> stage) & 1 == 1 { waits[stage][lane] = 0xff }
-    }
+    next = oldest + frames_per_step * steps(lane)
+    lines[lane] = Line { oldest, next }
+    oldest = next + batch.width
   }
 
-  waits
+  lines
 }
 
 fn make_lane_gathered_after() -> [Lane; lanes] {

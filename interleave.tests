@@ -40,3 +40,22 @@ test "a word comes back 220 frames later, with the marks of the frames that held
     expect frame[..56] == words[time - 220][..56] and erasures == expected
   }
 }
+
+test "a batch of any size is delayed as its words would be one at a time" (seed: u32) {
+  var rng = random.new(seed), single = Interleaver.new(), batched = Interleaver.new()
+  var rows: Batch = [batch.zeros; 64]
+
+  // There are enough for the window to be copied back.
+  for _ in 0..40 {
+    count = rng.choice([1, 3, 47, 64, 1 + rng.below(64)]) else never
+    var bytes = rng.bytes(4096)
+    batch.load_frames(edit rows, bytes)
+    batched.shift_batch(edit rows, count)
+    for k in 0..count {
+      var frame: Frame = [0; 64]
+      frame.copy_from(bytes.chunk(k, 64))
+      single.shift(edit frame)
+      expect rows.map(row => row[k]) == frame.list()
+    }
+  }
+}

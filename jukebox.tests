@@ -19,6 +19,19 @@ test "the disc is the same however the samples are divided" (samples: List<i16>,
   expect disc == record(long)
 }
 
+test "batches and single frames make the same disc, in any mix" {
+  var rng = random.new(each(0..8)), disc = List<u8>(), writer = Recorder.new(), at = 0
+  samples = noise(30_000, edit rng)
+  while at < samples.size {
+    end = min(at + rng.below(1 << (5 + rng.below(8))), samples.size)
+    writer.record(samples[at..end], edit disc)
+    at = end
+  }
+
+  writer.finish(edit disc)
+  expect disc == plain.record(samples)
+}
+
 fn expect_intact(disc: [u8], samples: [i16]) -> Counts {
   (audio, report) = play(disc)
   expect audio.samples == samples and not audio.is_guessed.has(true) and report.is_intact()

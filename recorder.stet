@@ -1,7 +1,10 @@
 // Turns a stream of samples into the bytes of a disc.
 
+import cpu/simd512
+import ./batch { Batch }
+import ./batch_parity
 import ./interleave { Interleaver }
-import ./layout { Block, block_samples, lanes }
+import ./layout { Block, block_samples, frame_size, lanes }
 import ./reed_solomon
 
 pub unique type Recorder {
@@ -18,7 +21,7 @@ pub fn Recorder.new() -> Recorder { Recorder { interleaver: Interleaver.new() } 
 pub fn Recorder.record(edit self, samples: [i16], edit disc: List<u8>) {
   // A frame is written for each block that's completed.
   claim disc.size - old disc.size
-    == layout.frame_size * (@sample_count / block_samples - old @sample_count / block_samples)
+    == frame_size * (@sample_count / block_samples - old @sample_count / block_samples)
   claim @sample_count == old @sample_count + samples.size
 
   held = @sample_count % block_samples
@@ -53,15 +56,38 @@ pub fn Recorder.finish(take self, edit disc: List<u8>) {
 
 const run_out = [i16(0); layout.spread * block_samples]
 
-simd fn write_blocks(edit interleaver: Interleaver, samples: [i16], edit disc: List<u8>) {
+fn write_blocks(edit interleaver: Interleaver, samples: [i16], edit disc: List<u8>) {
   require samples.size % block_samples == 0
-  claim disc.size == old disc.size + layout.frame_size * (samples.size / block_samples)
+  tested claim disc.size == old disc.size + frame_size * (samples.size / block_samples)
 
-  for block in 0..samples.size / block_samples {
+  blocks = samples.size / block_samples
+  if blocks >= batch.fewest { return write_batches(edit interleaver, samples, edit disc) }
+  for block in 0..blocks {
     var frame = layout.to_word(samples.chunk(block, block_samples))
     reed_solomon.seal(edit frame[..lanes])
     interleaver.shift(edit frame)
     reed_solomon.seal(edit frame)
     disc.extend(frame)
+  }
+}
+
+simd fn write_batches(edit interleaver: Interleaver, samples: [i16], edit disc: List<u8>) {
+  require samples.size % block_samples == 0
+
+  simd512.enable()
+  blocks = samples.size / block_samples
+  disc.reserve(frame_size * blocks)
+  var rows: Batch = [batch.zeros; frame_size]
+  var padded = [i16(0); batch.width * block_samples], frames = [u8(0); batch.width * frame_size]
+  for first in 0..blocks by batch.width {
+    count = min(blocks - first, batch.width)
+    given = samples[block_samples * first..block_samples * (first + count)]
+    if count < batch.width { padded[..given.size].copy_from(given) }
+    batch.load_blocks(edit rows, if count < batch.width { padded[..] } else { given })
+    batch_parity.seal(edit rows, lanes)
+    interleaver.shift_batch(edit rows, count)
+    batch_parity.seal(edit rows, frame_size)
+    batch.store_frames(rows, edit frames)
+    disc.extend(frames[..frame_size * count])
   }
 }
