@@ -1,6 +1,7 @@
 // The codec works on 64 words at a time, side by side. A row holds the same byte of each word, so
 // one vector instruction does a step for all of them.
 
+import masks
 import ./layout { block_samples, frame_size }
 
 pub const width = 64
@@ -24,6 +25,18 @@ pub inline fn row_of(item: fn(Column) -> u8) -> Row {
   var row = zeros
   for k in 0..width { row[k] = item(k) }
   row
+}
+
+// A set of columns, with bit k for column k.
+pub type Columns = u64
+
+pub inline fn columns_where(test: fn(Column) -> Bool) -> Columns { masks.bitmask_x64(test) }
+
+pub inline fn has(columns: Columns, k: Column) -> Bool { (columns >> k) & 1 == 1 }
+
+// Returns a's bytes in the given columns, and b's in the rest.
+pub inline fn choose(columns: Columns, a: Row, b: Row) -> Row {
+  row_of(k => if has(columns, k) { a[k] } else { b[k] })
 }
 
 pub inline fn add(a: Row, b: Row) -> Row { row_of(k => a[k] ^ b[k]) }

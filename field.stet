@@ -1,6 +1,9 @@
 // Arithmetic in GF(256), the field whose elements are bytes. Addition and subtraction are both `^`.
 // Every byte but 0 is a power of the generator 2, so a product is found by adding logarithms.
 
+import arrays
+import ./batch { Row, row_of }
+
 // x^8 + x^4 + x^3 + x^2 + 1, as on a compact disc.
 const modulus = 0x11d
 
@@ -52,4 +55,46 @@ pub fn divide(a: u8, b: u8) -> u8 {
   require b != 0
 
   powers[logs[a] + (period - logs[b])]
+}
+
+// The same arithmetic for a row of bytes. There a logarithm is a byte, and zero's is `no_log`.
+pub const no_log: u8 = period
+
+pub inline fn logs_of(values: Row) -> Row { row_of(k => look_up(log_rows, values[k])) }
+
+// Returns the products of the numbers that have these logarithms.
+pub inline fn products(a: Row, b: Row) -> Row {
+  multiples = times_powers(a, b)
+  row_of(k => if b[k] == no_log { 0 } else { multiples[k] })
+}
+
+// Returns the numbers that have these logarithms, times powers of the generator.
+pub inline fn times_powers(log: Row, exponents: Row) -> Row {
+  row_of(k => {
+    product = look_up(power_rows, add_exponents(log[k], exponents[k]))
+    if log[k] == no_log { 0 } else { product }
+  })
+}
+
+// Adds modulo 255, by bringing the carry round. The sum may be 255 in place of 0.
+pub inline fn add_exponents(a: u8, b: u8) -> u8 {
+  sum = a +% b
+  if sum < a { sum +% 1 } else { sum }
+}
+
+// Subtracts modulo 255, so it gives the logarithm of a quotient. That of zero is still `no_log`.
+pub inline fn divide_log(log: u8, exponent: u8) -> u8 {
+  difference = log -% exponent
+  if log == no_log { no_log } else if log < exponent { difference -% 1 } else { difference }
+}
+
+// A shuffle can look up at most 64 bytes, so these tables are in quarters.
+const log_rows: [Row; 4] = arrays.filled_by(q => row_of(k => u8(min(logs[64 * q + k], period))))
+const power_rows: [Row; 4] = arrays.filled_by(q => row_of(k => powers[64 * q + k]))
+
+inline fn look_up(quarters: [Row; 4], index: u8) -> u8 {
+  at = index & 63
+  (a, b, c, d) = (quarters[0][at], quarters[1][at], quarters[2][at], quarters[3][at])
+  (low, high) = if index & 64 == 0 { (a, c) } else { (b, d) }
+  if index < 128 { low } else { high }
 }

@@ -36,3 +36,18 @@ test "multiplying by a power is the same as multiplying by its value" {
     }
   }
 }
+
+test "rows multiply and divide as their bytes do" {
+  for a in 0..256 {
+    for quarter in 0..4 {
+      row = row_of(k => u8(64 * quarter + k))
+      (left, right) = (logs_of([u8(a); 64]), logs_of(row))
+      expect products(left, right) == row_of(k => plain_product(u8(a), row[k]))
+
+      quotients = logs_of(row_of(k => if row[k] == 0 { 0 } else { divide(u8(a), row[k]) }))
+      for k in 0..64 {
+        if row[k] != 0 { expect divide_log(left[k], right[k]) == quotients[k] }
+      }
+    }
+  }
+}
