@@ -8,8 +8,8 @@ import hint
 import cpu/simd512
 import ./batch { Batch, Columns, Row, add, choose, columns_where, row_of, zeros }
 import ./batch_parity { Syndromes }
-import ./field { add_exponents, divide_log, logs_of, times_powers }
-import ./reed_solomon { max_word_size, parity_size }
+import ./field { add_exponents, divide_log, logs_of, no_log, products, times_powers }
+import ./reed_solomon { ErrorCount, max_word_size, parity_size }
 
 // For each place in a word, the words in which it's suspect.
 pub type Suspects = [Columns; max_word_size]
@@ -19,9 +19,172 @@ type WordSize = Int where parity_size < it <= max_word_size
 // Up to eight bytes for each word, of which the first is in row 0.
 type Stacks = [Row; parity_size]
 
+// `errors` is only meaningful for the words that were repaired.
+pub data Repairs { words: Columns, errors: Row }
+
+// Repairs each word of `erased` whose damage is all in its erasures, of which it may have eight,
+// and each word of `searched` that has up to `max_errors` errors. The rest are left as they were.
+// All of those words have to be damaged, and none can be in both sets.
+pub simd fn repair(
+  edit rows: Batch,
+  size: WordSize,
+  syndromes: Syndromes,
+  erasures: Suspects,
+  erased: Columns,
+  searched: Columns,
+  max_errors: ErrorCount,
+) -> Repairs {
+  require max_errors > 0
+
+  hint.no_inline()
+  simd512.enable()
+  if searched == 0 {
+    return Repairs { words: fill_in(edit rows, size, syndromes, erasures, erased), errors: zeros }
+  }
+
+  var logs: Syndromes = [zeros; parity_size]
+  for j in 0..parity_size { logs[j] = logs_of(syndromes[j]) }
+  singles = repair_single_errors(edit rows, size, syndromes, logs, searched)
+  if singles == searched | erased { return Repairs { words: singles, errors: [1; 64] } }
+
+  var suspects: Suspects = [0; max_word_size]
+  for place in 0..max_word_size { suspects[place] = erasures[place] & erased }
+  locator = find_locators(syndromes, logs, max_errors)
+  hopeful = searched & ~singles & columns_where(k => locator.degrees[k] <= u8(max_errors))
+  chosen = erased | find_places(edit suspects, size, locator, hopeful)
+  filled = if chosen == 0 { 0 } else { fill_in(edit rows, size, syndromes, suspects, chosen) }
+  Repairs { words: singles | filled, errors: choose(searched, locator.degrees, zeros) }
+}
+
+// Repairs those of the chosen words that have just one error, and returns which they were.
+inline fn repair_single_errors(
+  edit rows: Batch,
+  size: WordSize,
+  syndromes: Syndromes,
+  logs: Syndromes,
+  chosen: Columns,
+) -> Columns {
+  // Each syndrome is the one before times 2^x.
+  exponents = row_of(k => divide_log(logs[1][k], logs[0][k]))
+  var misfit = row_of(k => if (logs[0][k] == no_log) | (exponents[k] >= size) { 1 } else { 0 })
+  for j in 2..parity_size {
+    misfit = row_of(k => misfit[k] | (divide_log(logs[j][k], logs[j - 1][k]) ^ exponents[k]))
+  }
+
+  repaired = chosen & columns_where(k => misfit[k] == 0)
+  var rest = repaired
+  while rest != 0 {
+    k = rest.trailing_zeros()
+    rest &= rest - 1
+    rows[size - 1 - exponents[k]][k] ^= syndromes[0][k]
+  }
+
+  repaired
+}
+
+const most_errors = parity_size / 2
+
+// For each word, the polynomial that has a root for each error. Its constant term is 1, and
+// terms[i] is the coefficient of x^(i + 1).
+type Locators { terms: [Row; most_errors], degrees: Row }
+
+// This is the Berlekamp-Massey algorithm. A degree never falls, so terms past `max_errors` can be
+// dropped: they only matter to a word whose degree is already too high.
+inline fn find_locators(syndromes: Syndromes, logs: Syndromes, max_errors: ErrorCount) -> Locators {
+  var terms = [zeros; most_errors], term_logs = [no_logs; most_errors], degrees = zeros
+
+  // These are the logarithms of the terms that would cancel a mismatch of 1 at this step.
+  var remedy = [no_logs; most_errors + 1]
+  remedy[0] = zeros
+
+  var step = 0
+  while step < parity_size {
+    var mismatch = syndromes[step]
+    for i in 0..min(step, max_errors) {
+      mismatch = add(mismatch, products(term_logs[i], logs[step - 1 - i]))
+    }
+
+    scale = logs_of(mismatch)
+    growing = columns_where(k => (mismatch[k] != 0) & (degrees[k] <= u8(step / 2)))
+    degrees = choose(growing, row_of(k => u8(step + 1) -% degrees[k]), degrees)
+    for i in reverse 0..min(step + 1, max_errors) {
+      remedy[i + 1] = choose(growing, row_of(k => divide_log(term_logs[i][k], scale[k])), remedy[i])
+      terms[i] = add(terms[i], products(remedy[i], scale))
+      term_logs[i] = logs_of(terms[i])
+    }
+
+    remedy[0] = choose(growing, row_of(k => divide_log(0, scale[k])), no_logs)
+    step += 1
+  }
+
+  Locators { terms, degrees }
+}
+
+const no_logs: Row = [no_log; 64]
+
+// Returns the chosen words whose locator has all of its roots in the word, and marks those places
+// as suspect. This is Chien's search, which tries all 64 places of one word at once.
+inline fn find_places(
+  edit suspects: Suspects,
+  size: WordSize,
+  locators: Locators,
+  chosen: Columns,
+) -> Columns {
+  var found: Columns = 0, rest = chosen
+  while rest != 0 {
+    word = rest.trailing_zeros()
+    rest &= rest - 1
+    var sum = zeros
+    for i in 0..most_errors {
+      start = runs.starts[i][locators.terms[i][word]]
+      sum = row_of(x => sum[x] ^ runs.bytes[start + x])
+    }
+
+    var roots = columns_where(x => sum[x] == 1) & (u64.max_value() >> (64 - size))
+    if roots.count_ones() != locators.degrees[word] { continue }
+    found |= u64(1) << word
+    while roots != 0 {
+      suspects[size - 1 - roots.trailing_zeros()] |= u64(1) << word
+      roots &= roots - 1
+    }
+  }
+
+  found
+}
+
+// The values of the term c * x^(i + 1) at 2^0, 2^-1, … 2^-63 are the 64 bytes at starts[i][c]. Each
+// is the one before times a constant, so the runs for different coefficients overlap.
+type Runs { bytes: [u8; runs_size], starts: [[RunStart; 256]; most_errors] }
+type RunStart = u16 where it <= runs_size - 64
+
+// The coefficients go round in ten cycles, counting zero's, and each cycle's run is 63 bytes
+// longer.
+const runs_size = 256 * most_errors + 10 * 63
+const runs = make_runs()
+
+fn make_runs() -> Runs {
+  var made = Runs { bytes: [0; runs_size], starts: [[0; 256]; most_errors] }, end = 0
+  for i in 0..most_errors {
+    var is_placed = [false; 256]
+    for first in 0..256 {
+      if is_placed[first] { continue }
+      var value = u8(first), repeats = 0
+      while repeats < 63 {
+        if is_placed[value] { repeats += 1 } else { made.starts[i][value] = u16(end) }
+        is_placed[value] = true
+        made.bytes[end] = value
+        end += 1
+        value = field.multiply_by_power(value, field.period - (i + 1))
+      }
+    }
+  }
+
+  made
+}
+
 // Repairs those of the chosen words whose damage is all in suspect places, and returns which they
 // were. The rest are left as they were. A chosen word may have up to eight suspects.
-pub simd fn fill_in(
+simd fn fill_in(
   edit rows: Batch,
   size: WordSize,
   syndromes: Syndromes,

@@ -33,3 +33,52 @@ test "up to eight erasures are filled in, unless there's other damage" (seed: u3
     expect word_at(rows, k) == word_at(if batch.has(repaired, k) { original } else { damaged }, k)
   }
 }
+
+// Repairs a batch, and expects each word to end as it does when it's repaired by itself.
+fn expect_same_repairs(damaged: Batch, size: Size, max_errors: ErrorCount, chosen: Columns) {
+  var rows = copy damaged
+  syndromes = batch_parity.syndromes(rows, size)
+  searched = chosen & columns_where(k => syndromes.any(row => row[k] != 0))
+  repairs = repair(edit rows, size, syndromes, [0; 64], 0, searched, max_errors)
+  for k in 0..64 {
+    var word = word_at(damaged, k)
+    outcome: reed_solomon.Outcome = if batch.has(chosen, k) {
+      reed_solomon.repair(edit word[..size], 0, max_errors)
+    } else {
+      :sound
+    }
+
+    expect word_at(rows, k) == word and batch.has(repairs.words, k) == (outcome is :repaired(_))
+    if outcome is :repaired(errors) { expect repairs.errors[k] == errors }
+  }
+}
+
+test "errors are found as they are in a word by itself" (seed: u32) {
+  var rng = random.new(seed)
+  size = 56 + 8 * rng.below(2)
+  var rows = sealed_batch(size, edit rng)
+
+  // Errors of few values often cancel, which gives zeros among the syndromes and the terms.
+  (most, values) = (1 + rng.below(7), rng.choice([1, 3, 255]) else never)
+  for k in 0..64 {
+    for _ in 0..rng.below(most + 1) { rows[rng.below(size)][k] ^= u8(1 + rng.below(values)) }
+  }
+
+  expect_same_repairs(rows, size, 1 + rng.below(4), rng.next() | rng.next())
+}
+
+// The parity can be changed to give the syndromes of errors in places that an outer word lacks.
+test "errors that would lie before the start of a word aren't repaired" (seed: u32) {
+  var rng = random.new(seed)
+  var rows = sealed_batch(56, edit rng)
+  for k in 0..64 {
+    var longer = [u8(0); 64], blank = [u8(0); 64]
+    longer[k % 8] = u8(1 + rng.below(255))
+    reed_solomon.seal(edit longer)
+    reed_solomon.seal(edit blank)
+    for i in 0..8 { rows[48 + i][k] ^= longer[56 + i] ^ blank[56 + i] }
+    for _ in 0..rng.below(3) { rows[rng.below(56)][k] ^= u8(1 + rng.below(255)) }
+  }
+
+  expect_same_repairs(rows, 56, 4, u64.max_value())
+}
