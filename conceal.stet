@@ -1,17 +1,15 @@
 // Smooths over samples that are known to be bad, from the good ones nearby in the same channel.
 
+import hint
 import ./layout { Block, block_samples, channels }
 
-// A block as the decoders left it.
-pub data Decoded { samples: Block, is_bad: Marks }
+// Bit i is set if sample i of a block is bad.
+pub type Marks = u32 where it <= all_bad
 
-pub type Marks = [Bool; block_samples]
+pub const all_good = 0
+pub const all_bad = (1 << block_samples) - 1
 
-pub const all_good: Marks = [false; block_samples]
-pub const all_bad: Marks = [true; block_samples]
-
-// Stands for what lies before a recording or after it.
-pub const nothing = Decoded { samples: [0; block_samples], is_bad: all_bad }
+pub inline fn is_marked(marks: Marks, place: Place) -> Bool { (marks >> place) & 1 == 1 }
 
 // A good sample has no effect on a guess this far away, so one block on each side is enough.
 const reach = block_samples / channels
@@ -22,31 +20,58 @@ type Neighbour { value: i16, distance: Distance }
 
 const no_neighbour = Neighbour { value: 0, distance: reach }
 
-// Returns a block's samples, with a guess in place of each bad one.
-pub fn smooth(before: Decoded, block: Decoded, after: Decoded) -> Block {
-  claim every i in 0..block_samples { block.is_bad[i] or result[i] == block.samples[i] }
+// Takes three blocks in a row, and returns the middle one with a guess in place of each bad sample.
+pub inline fn smooth(samples: [i16], marks: [Marks]) -> Block {
+  require samples.size == 3 * block_samples, marks.size == 3
+  tested claim every i in 0..block_samples {
+    is_marked(marks[1], i) or result[i] == samples[block_samples + i]
+  }
 
   // A guess never makes a bang, whatever the bad samples held.
-  claim every peak: u16 {
-    if is_within(before, peak) and is_within(block, peak) and is_within(after, peak) {
+  tested claim every peak: u16 {
+    if is_within(samples, marks, peak) {
       every sample in result { -Int(peak) <= sample <= peak }
     }
   }
 
   claim never allocates
 
-  var samples = copy block.samples
-  for place in 0..block_samples {
-    if block.is_bad[place] {
-      samples[place] = guess(good_before(before, block, place), good_after(block, after, place))
-    }
+  // Most bad samples have a good one on each side, and are just their mean.
+  var block: Block = [0; block_samples]
+  bad = marks[1]
+  for i in 0..block_samples {
+    at = block_samples + i
+    mean = i16((i32(samples[at - channels]) + i32(samples[at + channels])) / 2)
+    block[i] = if is_marked(bad, i) { mean } else { samples[at] }
   }
 
-  samples
+  bad_before = (bad << channels) | (marks[0] >> (block_samples - channels))
+  bad_after = (bad >> channels) | (marks[2] <<% (block_samples - channels))
+  in_gaps = bad & (bad_before | bad_after)
+  if in_gaps != 0 { fill_gaps(edit block, in_gaps, samples, marks) }
+  block
 }
 
-spec fn is_within(block: Decoded, peak: Int) -> Bool {
-  every i in 0..block_samples { block.is_bad[i] or -peak <= block.samples[i] <= peak }
+fn fill_gaps(edit block: Block, places: Marks, samples: [i16], marks: [Marks]) {
+  require samples.size == 3 * block_samples, marks.size == 3
+
+  hint.no_inline()
+  if marks[0] & marks[1] & marks[2] == all_bad { return block.fill(0) }
+  for place in 0..block_samples {
+    if is_marked(places, place) {
+      block[place] = guess(good_before(samples, marks, place), good_after(samples, marks, place))
+    }
+  }
+}
+
+spec fn is_within(samples: [i16], marks: [Marks], peak: Int) -> Bool {
+  require samples.size == 3 * block_samples, marks.size == 3
+
+  every block in 0..3 {
+    every i in 0..block_samples {
+      is_marked(marks[block], i) or -peak <= samples[block_samples * block + i] <= peak
+    }
+  }
 }
 
 // A short gap is bridged by a straight line. In a long one, the sound fades out and in again.
@@ -59,21 +84,29 @@ fn guess(before: Neighbour, after: Neighbour) -> i16 {
   i16((from_before + from_after) / span)
 }
 
-fn good_before(before: Decoded, block: Decoded, place: Place) -> Neighbour {
+fn good_before(samples: [i16], marks: [Marks], place: Place) -> Neighbour {
+  require samples.size == 3 * block_samples, marks.size == 3
+
   for distance in 1..reach {
     at = place - channels * distance
-    (source, i) = if at >= 0 { (block, at) } else { (before, at + block_samples) }
-    if not source.is_bad[i] { return Neighbour { value: source.samples[i], distance } }
+    (block, i) = if at >= 0 { (1, at) } else { (0, at + block_samples) }
+    if not is_marked(marks[block], i) {
+      return Neighbour { value: samples[block_samples + at], distance }
+    }
   }
 
   no_neighbour
 }
 
-fn good_after(block: Decoded, after: Decoded, place: Place) -> Neighbour {
+fn good_after(samples: [i16], marks: [Marks], place: Place) -> Neighbour {
+  require samples.size == 3 * block_samples, marks.size == 3
+
   for distance in 1..reach {
     at = place + channels * distance
-    (source, i) = if at < block_samples { (block, at) } else { (after, at - block_samples) }
-    if not source.is_bad[i] { return Neighbour { value: source.samples[i], distance } }
+    (block, i) = if at < block_samples { (1, at) } else { (2, at - block_samples) }
+    if not is_marked(marks[block], i) {
+      return Neighbour { value: samples[block_samples + at], distance }
+    }
   }
 
   no_neighbour

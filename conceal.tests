@@ -4,13 +4,9 @@ import ./plain
 
 // Cuts 72 samples into three blocks, and smooths the middle one.
 fn smooth_middle(samples: [i16], is_bad: [Bool]) -> List<i16> {
-  var blocks = [nothing; 3]
-  for i, edit block in blocks {
-    block.samples.copy_from(samples.chunk(i, 24))
-    block.is_bad.copy_from(is_bad.chunk(i, 24))
-  }
-
-  smooth(blocks[0], blocks[1], blocks[2]).list()
+  var marks: [Marks; 3] = [all_good; 3]
+  for i in 0..72 { marks[i / 24] |= u32(is_bad[i]) << (i % 24) }
+  smooth(samples, marks).list()
 }
 
 test "a ramp is restored across any short gap, whatever the other channel has" {
@@ -25,11 +21,11 @@ test "a ramp is restored across any short gap, whatever the other channel has" {
 }
 
 test "a long gap fades out, and fades in again" {
-  loud = Decoded { samples: [1200; 24], is_bad: all_good }
+  loud = [i16(1200); 72]
   fade = List.filled_by(24, i => i16(1100 - 100 * (i / 2)))
-  expect smooth(loud, nothing, nothing).list() == fade
-  expect smooth(nothing, nothing, nothing) == [0; 24]
-  expect smooth(nothing, nothing, loud).list() == fade.reversed()
+  expect smooth(loud, [all_good, all_bad, all_bad]).list() == fade
+  expect smooth(loud, [all_bad, all_bad, all_bad]) == [0; 24]
+  expect smooth(loud, [all_bad, all_bad, all_good]).list() == fade.reversed()
 }
 
 test "smoothing matches the plain version" (seed: u32) {

@@ -1,8 +1,8 @@
 // The two decoders, and the rules for what each of them trusts.
 
-import ./conceal { Decoded, Marks, all_bad, all_good }
+import ./conceal { Marks, all_bad, all_good }
 import ./interleave { Deinterleaver }
-import ./layout { Frame, block_samples, lanes }
+import ./layout { Block, Frame, block_samples, lanes }
 import ./reed_solomon { parity_size }
 
 // Noise passes for a word with up to three errors about once in 27 million times, but for one with
@@ -17,6 +17,8 @@ pub data Counts {
   blocks_repaired: Size = 0,    // The outer decoder repaired these.
   blocks_failed: Size = 0,      // It couldn't repair these.
 }
+
+pub data Decoded { samples: Block, is_bad: Marks }
 
 pub type Decoder { deinterleaver: Deinterleaver, pub readonly counts: Counts = Counts {} }
 
@@ -84,7 +86,7 @@ inline fn repair_block(edit word: Frame, erasures: u64, edit counts: Counts) -> 
 }
 
 fn erased_samples(erasures: u64) -> Marks {
-  var is_bad = all_good
-  for i in 0..block_samples { is_bad[i] = (erasures >> (2 * i)) & 0b11 != 0 }
+  var is_bad: Marks = all_good
+  for i in 0..block_samples { is_bad |= u32((erasures >> (2 * i)) & 0b11 != 0) << i }
   is_bad
 }

@@ -56,7 +56,7 @@ test "with too many erasures, three errors are repaired, and four mark the erase
 
   for lane in 3..7 { word[lane] ^= 1 }
   is_bad = repair_block(edit word, erasures, edit counts)
-  expect is_bad.list() == List.filled_by(24, i => 1 <= i <= 5)
+  expect is_bad == 0b11_1110
   expect counts == Counts { blocks_repaired: 1, blocks_failed: 1 }
 }
 

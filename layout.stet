@@ -69,7 +69,9 @@ pub fn end_mark(samples: Size) -> Block {
 }
 
 // Returns the number of samples that an end mark gives, or none if the block isn't one.
-pub fn read_end_mark(block: Block) -> Size? {
+pub fn read_end_mark(block: [i16]) -> Size? {
+  require block.size == block_samples
+
   word = to_word(block)
   if word.starts_with(end_tag) { Size.of(word.load_le64(end_tag.size)) } else { none }
 }

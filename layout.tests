@@ -4,5 +4,5 @@ test "each lane has a delay of its own" {
 
 test "an end mark reads back, and silence isn't one" (samples: Size) {
   expect read_end_mark(end_mark(samples)) == samples
-  expect read_end_mark([0; 24]) is none
+  expect read_end_mark([i16(0); 24]) is none
 }

@@ -1,6 +1,7 @@
 // Turns the bytes of a disc back into a stream of samples.
 
-import ./conceal { Decoded, all_good, nothing }
+import ./batch
+import ./conceal { Marks, all_bad, all_good, is_marked }
 import ./decoder { Counts, Decoder }
 import ./layout { Frame, block_samples, frame_size }
 
@@ -29,7 +30,8 @@ pub fn Report.is_intact(self) -> Bool { @is_end_found and @samples_guessed == 0 
 
 // A block is smoothed from those on each side of it. And until two more have come, the one after
 // it might be the end mark, or end in padding. So it waits for three.
-const window = 4
+const kept = 4
+const window = kept + batch.width
 
 pub unique type Player {
   decoder: Decoder,
@@ -38,8 +40,10 @@ pub unique type Player {
   partial: Frame = [0; frame_size],
   partial_size: Size = 0,
 
-  // Block n is kept at n % window.
-  recent: [Decoded; window] = [nothing; window],
+  // The latest four blocks as the decoders left them, and then room for a batch of new ones. What
+  // lies before the recording counts as bad.
+  samples: [i16; window * block_samples] = [0; window * block_samples],
+  marks: [Marks; window] = [all_bad; window],
   block_count: Size = 0,
   samples_guessed: Size = 0,
 } where partial_size < frame_size
@@ -75,14 +79,15 @@ pub fn Player.finish(take self, edit audio: Audio) -> Report {
   length = @recorded_length()
   if @block_count >= 2 {
     // Padding isn't audio, so it mustn't be a neighbour in a guess, or be played as good.
-    last = @block_count - 2
-    edit block = @recent[last % window]
-    size = if length is some(samples) { samples - last * block_samples } else { block_samples }
-    block.is_bad[if length is none { padding_start(block) } else { size }..].fill(true)
+    last = kept - 2
+    padding = if length is some(samples) { (@block_count - 1) * block_samples - samples } else { 0 }
+    suspect_from = if length is none { @padding_start(last) } else { block_samples - padding }
+    @marks[last] |= all_bad >> suspect_from << suspect_from
+    @marks[last + 1] = all_bad
 
-    @recent[(last + 1) % window] = nothing
-    if last > 0 { @emit(last - 1, block_samples, edit audio) }
-    @emit(last, size, edit audio)
+    @emit(if @block_count > 2 { last - 1 } else { last }, last + 1, edit audio)
+    audio.remove_last(padding)
+    @samples_guessed -= padding
   }
 
   Report { counts: @counts(), samples_guessed: @samples_guessed, is_end_found: length is not none }
@@ -93,56 +98,77 @@ simd fn Player.play_frames(edit self, bytes: [u8], edit audio: Audio) {
 
   for frame in 0..bytes.size / frame_size {
     block = @decoder.decode(bytes.chunk(frame, frame_size)) else continue
-    if @block_count >= 3 { @emit(@block_count - 3, block_samples, edit audio) }
-    @recent[@block_count % window] = block
-    @block_count += 1
+    @samples.chunk(kept, block_samples).copy_from(block.samples)
+    @marks[kept] = block.is_bad
+    @advance(1, edit audio)
   }
 }
 
-// Appends the first `size` samples of a recent block. All output passes through here.
-inline fn Player.emit(edit self, number: Size, size: Size, edit audio: Audio) {
-  require size <= block_samples
+// Takes in the new blocks after the kept ones, and plays those that have now waited for three.
+inline fn Player.advance(edit self, count: batch.Count, edit audio: Audio) {
+  first = max(kept - 3, kept - @block_count)
+  if first < kept - 3 + count { @emit(first, kept - 3 + count, edit audio) }
+  @block_count += count
+
+  for i in 0..kept { @marks[i] = @marks[count + i] }
+  @samples.copy_items(count * block_samples, 0, kept * block_samples)
+}
+
+// Appends some of the window's blocks. All output passes through here.
+inline fn Player.emit(edit self, from: Size, to: Size, edit audio: Audio) {
+  require 0 < from < to < window, to - from <= batch.width
 
   // Each sample is as the decoders left it and trusted by them, or else it's marked.
-  spec decoded = old @recent[number % window]
-  spec start = old audio.samples.size
-  claim audio.is_guessed == old audio.is_guessed + decoded.is_bad[..size]
-  claim every i in 0..size {
-    decoded.is_bad[i] or audio.samples[start + i] == decoded.samples[i]
+  tested claim audio.samples.size == old audio.samples.size + (to - from) * block_samples
+  tested claim every block in from..to {
+    every i in 0..block_samples {
+      at = old audio.samples.size + (block - from) * block_samples + i
+      audio.is_guessed[at] == is_marked(old @marks[block], i)
+        and (audio.is_guessed[at] or audio.samples[at] == old @samples[block * block_samples + i])
+    }
   }
 
-  block = @recent[number % window]
-  if block.is_bad == all_good {
-    audio.add(block, size)
-  } else {
-    (before, after) = (@recent[(number + window - 1) % window], @recent[(number + 1) % window])
-    audio.add(Decoded { ..block, samples: conceal.smooth(before, block, after) }, size)
-    for is_bad in block.is_bad[..size] {
-      if is_bad { @samples_guessed += 1 }
-    }
+  start = audio.samples.size
+  audio.add(@samples[from * block_samples..to * block_samples])
+  for block in from..to {
+    is_bad = @marks[block]
+    if is_bad == all_good { continue }
+    at = start + (block - from) * block_samples
+    around = @samples[(block - 1) * block_samples..(block + 2) * block_samples]
+    audio.samples[at..at + block_samples].copy_from(
+      conceal.smooth(around, @marks[block - 1..block + 2])
+    )
+    for i in 0..block_samples { audio.is_guessed[at + i] = is_marked(is_bad, i) }
+    @samples_guessed += is_bad.count_ones()
   }
 }
 
-inline fn Audio.add(edit self, block: Decoded, size: Size) {
-  require size <= block_samples
+inline fn Audio.add(edit self, samples: [i16]) {
+  @samples.extend(samples)
+  @is_guessed.grow_by(samples.size, false)
+}
 
-  @samples.extend(block.samples[..size])
-  @is_guessed.extend(block.is_bad[..size])
+fn Audio.remove_last(edit self, count: Size) {
+  require count <= @samples.size
+
+  size = @samples.size - count
+  @samples.truncate(size)
+  @is_guessed.truncate(size)
 }
 
 // Returns the number of samples, if the latest block is an end mark that fits the blocks before it.
 fn Player.recorded_length(self) -> Size? {
-  if @block_count == 0 { return none }
-  latest = @recent[(@block_count - 1) % window]
-  if latest.is_bad != all_good { return none }
-  samples = try layout.read_end_mark(latest.samples)
+  if @marks[kept - 1] != all_good { return none }
+  samples = try layout.read_end_mark(@samples.chunk(kept - 1, block_samples))
   if samples.ceil_div(block_samples) == @block_count - 1 { samples } else { none }
 }
 
 // Returns the earliest place where a block's padding could start. Padding is all zeros.
-fn padding_start(block: Decoded) -> Size {
+fn Player.padding_start(self, block: Size) -> Size {
+  require block < window
+
   for i in reverse 0..block_samples {
-    if not block.is_bad[i] and block.samples[i] != 0 { return i + 1 }
+    if not is_marked(@marks[block], i) and @samples[block * block_samples + i] != 0 { return i + 1 }
   }
 
   0
