@@ -6,7 +6,7 @@
 // value at the root, and has only eight bytes to multiply.
 
 import arrays
-import ./batch { Batch, Row, add, row_of, zeros }
+import ./batch { Batch, Columns, Row, add, row_of, zeros }
 import ./field
 import ./reed_solomon { max_word_size, parity_mask, parity_size }
 
@@ -40,6 +40,12 @@ pub inline fn syndromes(rows: Batch, size: WordSize) -> Syndromes {
   var values = values_at_roots(rows, size)
   for j in 0..parity_size { values[j] = row_of(k => values[j][k] ^ mask_values[j]) }
   values
+}
+
+pub inline fn damaged(values: Syndromes) -> Columns {
+  var any = zeros
+  for j in 0..parity_size { any = row_of(k => any[k] | values[j][k]) }
+  batch.columns_where(k => any[k] != 0)
 }
 
 // Each root's own polynomial has many terms, so most of the dividing is done by a multiple of it

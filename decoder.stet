@@ -1,7 +1,12 @@
 // The two decoders, and the rules for what each of them trusts.
 
+import hint
+import cpu/simd512
+import ./batch { Batch, Columns, Count, choose, columns_where, row_of, zeros }
+import ./batch_parity { Syndromes }
+import ./batch_repair { Suspects }
 import ./conceal { Marks, all_bad, all_good }
-import ./interleave { Deinterleaver }
+import ./interleave { Deinterleaver, History }
 import ./layout { Block, Frame, block_samples, lanes }
 import ./reed_solomon { parity_size }
 
@@ -42,6 +47,50 @@ pub inline fn Decoder.decode(edit self, bytes: [u8]) -> Decoded? {
   Decoded { samples: layout.to_block(frame), is_bad }
 }
 
+// Takes the disc's next `count` frames, and replaces them with the blocks that they complete.
+// Returns false if there are none, because the delay lines are still filling.
+pub inline fn Decoder.decode_batch(
+  edit self,
+  edit rows: Batch,
+  count: Count,
+  edit marks: [Marks],
+) -> Bool {
+  require marks.size == batch.width, count <= @batch_limit()
+  claim never allocates
+  claim terminates
+
+  in_use = u64.max_value() >> (batch.width - count)
+  inner = batch_parity.syndromes(rows, layout.frame_size)
+  bad_frames = batch_parity.damaged(inner) & in_use
+  distrusted = if bad_frames == 0 {
+    0
+  } else {
+    repair_frames(edit rows, inner, bad_frames, edit @counts)
+  }
+
+  history = @deinterleaver.shift_batch(edit rows, count, distrusted)
+  @counts.frames += count
+  if @counts.frames <= layout.spread { return false }
+
+  marks.fill(all_good)
+  outer = batch_parity.syndromes(rows, lanes)
+  bad_blocks = batch_parity.damaged(outer) & in_use
+  if bad_blocks != 0 {
+    repair_blocks(edit rows, outer, bad_blocks, history, edit marks, edit @counts)
+  }
+
+  true
+}
+
+// The most frames that the next batch can have. Either all of them complete a block, or none does.
+pub fn Decoder.batch_limit(self) -> Count {
+  if @counts.frames < layout.spread {
+    min(layout.spread - @counts.frames, batch.width)
+  } else {
+    batch.width
+  }
+}
+
 // The inner decoder. Returns whether the frame can be trusted. A repair of four errors is kept but
 // isn't trusted, since it's nearly always right and the outer decoder can check it.
 inline fn repair_frame(edit frame: Frame, edit counts: Counts) -> Bool {
@@ -57,6 +106,23 @@ inline fn repair_frame(edit frame: Frame, edit counts: Counts) -> Bool {
     }
   }
 }
+
+// Does the same for a batch's damaged frames, and returns those that can't be trusted.
+inline fn repair_frames(
+  edit rows: Batch,
+  syndromes: Syndromes,
+  damaged: Columns,
+  edit counts: Counts,
+) -> Columns {
+  repairs = batch_repair.repair(edit rows, layout.frame_size, syndromes, no_erasures, 0, damaged, 4)
+  trusted = repairs.words & columns_where(k => repairs.errors[k] <= trusted_errors)
+  distrusted = damaged & ~trusted
+  counts.frames_repaired += trusted.count_ones()
+  counts.frames_distrusted += distrusted.count_ones()
+  distrusted
+}
+
+const no_erasures: Suspects = [0; layout.frame_size]
 
 // The outer decoder. Returns which of the block's samples are still bad.
 inline fn repair_block(edit word: Frame, erasures: u64, edit counts: Counts) -> Marks {
@@ -88,5 +154,75 @@ inline fn repair_block(edit word: Frame, erasures: u64, edit counts: Counts) -> 
 fn erased_samples(erasures: u64) -> Marks {
   var is_bad: Marks = all_good
   for i in 0..block_samples { is_bad |= u32((erasures >> (2 * i)) & 0b11 != 0) << i }
+  is_bad
+}
+
+// Does as `repair_block` does for a batch's damaged blocks, and marks the samples that are still
+// bad.
+simd fn repair_blocks(
+  edit rows: Batch,
+  syndromes: Syndromes,
+  damaged: Columns,
+  history: History,
+  edit marks: [Marks],
+  edit counts: Counts,
+) {
+  require marks.size == batch.width
+
+  hint.no_inline()
+  simd512.enable()
+  var erasures = copy no_erasures, erasure_counts = zeros
+  for lane in 0..lanes {
+    erasures[lane] = history.erased(lane)
+    erasure_counts = choose(erasures[lane], row_of(k => erasure_counts[k] +% 1), erasure_counts)
+  }
+
+  too_many = damaged & columns_where(k => erasure_counts[k] > parity_size)
+  few = damaged & ~too_many
+  repairs =
+    batch_repair.repair(edit rows, lanes, syndromes, erasures, few, too_many, trusted_errors)
+  failed = too_many & ~repairs.words
+  counts.blocks_repaired += repairs.words.count_ones()
+  counts.blocks_failed += failed.count_ones()
+  if failed != 0 { mark_erased_samples(edit marks, erasures, failed) }
+
+  // These have errors outside their erasures, so the inner decoder was fooled. That's rare.
+  var rest = few & ~repairs.words
+  while rest != 0 {
+    k = rest.trailing_zeros()
+    rest &= rest - 1
+    marks[k] = repair_column(edit rows, k, erasures, edit counts)
+  }
+}
+
+inline fn mark_erased_samples(edit marks: [Marks], erasures: Suspects, blocks: Columns) {
+  require marks.size == batch.width
+
+  var bytes = [zeros; block_samples / 8]
+  for i in 0..block_samples {
+    erased = (erasures[2 * i] | erasures[2 * i + 1]) & blocks
+    bytes[i / 8] = choose(erased, row_of(k => bytes[i / 8][k] | (u8(1) << (i % 8))), bytes[i / 8])
+  }
+
+  for k in 0..batch.width {
+    marks[k] = u32(bytes[0][k]) | (u32(bytes[1][k]) << 8) | (u32(bytes[2][k]) << 16)
+  }
+}
+
+fn repair_column(
+  edit rows: Batch,
+  k: batch.Column,
+  suspects: Suspects,
+  edit counts: Counts,
+) -> Marks {
+  hint.no_inline()
+  var word: Frame = [0; layout.frame_size], erasures = u64(0)
+  for lane in 0..lanes {
+    word[lane] = rows[lane][k]
+    erasures |= ((suspects[lane] >> k) & 1) << lane
+  }
+
+  is_bad = repair_block(edit word, erasures, edit counts)
+  for lane in 0..lanes { rows[lane][k] = word[lane] }
   is_bad
 }

@@ -1,6 +1,7 @@
 // The staggered delay lines that spread each outer word over 56 frames, and gather it again.
 
-import ./batch { Batch, Count }
+import arrays
+import ./batch { Batch, Columns, Count }
 import ./layout { Frame, Lane, frames_per_step, lanes, steps_of }
 
 // Delays each lane by its number of steps.
@@ -22,10 +23,8 @@ pub inline fn Interleaver.shift_batch(edit self, edit rows: Batch, count: Count)
 pub type Deinterleaver {
   lines: DelayLines,
 
-  // An outer word only has bytes from every fourth frame, so there's a history for each phase.
-  // Bit n says whether the frame of n steps ago was distrusted.
-  distrust: [u64; frames_per_step] = [0; frames_per_step],
-  time: u8 = 0,
+  // A bit for each of the last 256 frames, oldest first, which is set if it was distrusted.
+  distrust: [u64; 4] = [0; 4],
 }
 
 pub fn Deinterleaver.new() -> Deinterleaver { Deinterleaver { lines: DelayLines {} } }
@@ -33,19 +32,50 @@ pub fn Deinterleaver.new() -> Deinterleaver { Deinterleaver { lines: DelayLines 
 // Takes a frame, and replaces it with the outer word that it completes. Returns a bit for each lane
 // of that word whose byte came from a distrusted frame.
 pub inline fn Deinterleaver.shift(edit self, edit frame: Frame, is_distrusted: Bool) -> u64 {
-  phase = @time % frames_per_step
-  @time +%= 1
-  var history = ((@distrust[phase] <<% 1) | u64(is_distrusted)) & ((u64(1) << lanes) - 1)
-  @distrust[phase] = history
   @lines.shift(edit frame, gathering)
-
+  history = @remember(u64(is_distrusted), 1)
   var erasures = u64(0)
-  while history != 0 {
-    erasures |= u64(1) << lane_gathered_after[history.trailing_zeros()]
-    history &= history - 1
+  if history.has_any() {
+    for lane in 0..lanes { erasures |= (history.erased(lane) & 1) << lane }
   }
 
   erasures
+}
+
+// Does the same for the first `count` frames of a batch. The result has the erasures.
+pub inline fn Deinterleaver.shift_batch(
+  edit self,
+  edit rows: Batch,
+  count: Count,
+  distrusted: Columns,
+) -> History {
+  @lines.shift_batch(edit rows, count, gathering)
+  @remember(distrusted, count)
+}
+
+// The distrusted frames among the 256 before a batch, and then in the batch.
+pub type History { bits: [u64; 5] }
+
+pub inline fn History.has_any(self) -> Bool {
+  (@bits[0] >> (256 - layout.spread)) | @bits[1] | @bits[2] | @bits[3] | @bits[4] != 0
+}
+
+// Returns the batch's outer words whose byte in this lane came from a distrusted frame.
+pub inline fn History.erased(self, lane: Lane) -> Columns {
+  @bits_from(256 - gathering_delays[lane])
+}
+
+inline fn History.bits_from(self, first: Int) -> u64 {
+  require 1 <= first <= 256
+
+  (word, shift) = ((first - 1) / 64, (first - 1) % 64)
+  (@bits[word] >> 1 >> shift) | (@bits[word + 1] <<% (63 - shift))
+}
+
+inline fn Deinterleaver.remember(edit self, distrusted: Columns, count: Count) -> History {
+  history = History { bits: [@distrust[0], @distrust[1], @distrust[2], @distrust[3], distrusted] }
+  for word in 0..4 { @distrust[word] = history.bits_from(64 * word + count) }
+  history
 }
 
 // Each lane's bytes lie in the order that they came, so a row goes in with one store and comes out
@@ -56,11 +86,14 @@ const slack = 1024
 
 // Where a lane's oldest byte is in the window, and where its next one goes.
 type Line { oldest: Offset, next: Offset }
+type Delay = Int where 0 <= it <= layout.spread
 type Offset = Int where 0 <= it <= window_size - batch.width
 
 const spreading: [Line; lanes] = make_lines(lane => steps_of(lane))
 const gathering: [Line; lanes] = make_lines(lane => gathering_steps(lane))
-const lane_gathered_after: [Lane; lanes] = make_lane_gathered_after()
+
+const gathering_delays: [Delay; lanes] =
+  arrays.filled_by(lane => frames_per_step * gathering_steps(lane))
 
 type DelayLines { bytes: [u8; window_size + slack] = [0; window_size + slack], start: Size = 0 }
   where start <= slack
@@ -108,10 +141,4 @@ fn make_lines(steps: fn(Lane) -> Lane) -> [Line; lanes] {
   }
 
   lines
-}
-
-fn make_lane_gathered_after() -> [Lane; lanes] {
-  var table: [Lane; lanes] = [0; lanes]
-  for lane in 0..lanes { table[gathering_steps(lane)] = lane }
-  table
 }

@@ -1,6 +1,7 @@
 // Turns the bytes of a disc back into a stream of samples.
 
-import ./batch
+import cpu/simd512
+import ./batch { Batch }
 import ./conceal { Marks, all_bad, all_good, is_marked }
 import ./decoder { Counts, Decoder }
 import ./layout { Frame, block_samples, frame_size }
@@ -93,14 +94,34 @@ pub fn Player.finish(take self, edit audio: Audio) -> Report {
   Report { counts: @counts(), samples_guessed: @samples_guessed, is_end_found: length is not none }
 }
 
-simd fn Player.play_frames(edit self, bytes: [u8], edit audio: Audio) {
+fn Player.play_frames(edit self, bytes: [u8], edit audio: Audio) {
   require bytes.size % frame_size == 0
 
+  if bytes.size >= batch.fewest * frame_size { return @play_batches(bytes, edit audio) }
   for frame in 0..bytes.size / frame_size {
     block = @decoder.decode(bytes.chunk(frame, frame_size)) else continue
     @samples.chunk(kept, block_samples).copy_from(block.samples)
     @marks[kept] = block.is_bad
     @advance(1, edit audio)
+  }
+}
+
+simd fn Player.play_batches(edit self, bytes: [u8], edit audio: Audio) {
+  require bytes.size % frame_size == 0
+
+  simd512.enable()
+  var rows: Batch = [batch.zeros; frame_size], padded = [u8(0); batch.width * frame_size]
+  var first = 0
+  while first < bytes.size / frame_size {
+    count = min(bytes.size / frame_size - first, @decoder.batch_limit())
+    given = bytes[frame_size * first..frame_size * (first + count)]
+    first += count
+    if count < batch.width { padded[..given.size].copy_from(given) }
+    batch.load_frames(edit rows, if count < batch.width { padded[..] } else { given })
+    if @decoder.decode_batch(edit rows, count, edit @marks[kept..]) {
+      batch.store_blocks(rows, edit @samples[kept * block_samples..])
+      @advance(count, edit audio)
+    }
   }
 }
 
