@@ -2,9 +2,13 @@
 // one vector instruction does a step for all of them.
 
 import masks
-import ./layout { block_samples, frame_size }
+import ./layout { Lane, block_samples, frame_size }
 
 pub const width = 64
+
+// How many bytes a batch of frames has, and how many samples a batch of blocks has.
+pub const size = width * frame_size
+pub const sample_count = width * block_samples
 
 pub type Row = [u8; width]
 
@@ -42,7 +46,7 @@ pub inline fn choose(columns: Columns, a: Row, b: Row) -> Row {
 pub inline fn add(a: Row, b: Row) -> Row { row_of(k => a[k] ^ b[k]) }
 
 pub inline fn load_frames(edit rows: Batch, bytes: [u8]) {
-  require bytes.size == width * frame_size
+  require bytes.size == size
 
   for group in 0..4 {
     var tile: Tile = [zeros; 16]
@@ -56,7 +60,7 @@ pub inline fn load_frames(edit rows: Batch, bytes: [u8]) {
 }
 
 pub inline fn store_frames(rows: Batch, edit bytes: [u8]) {
-  require bytes.size == width * frame_size
+  require bytes.size == size
 
   for group in 0..4 {
     var tile: Tile = [zeros; 16]
@@ -72,9 +76,9 @@ pub inline fn store_frames(rows: Batch, edit bytes: [u8]) {
   }
 }
 
-// Fills the first 48 rows.
-pub inline fn load_blocks(edit rows: Batch, samples: [i16]) {
-  require samples.size == width * block_samples
+// Gives each of the first 48 rows to `put`, as soon as it's ready.
+pub inline fn load_blocks(samples: [i16], put: fn(Lane, Row)) {
+  require samples.size == sample_count
 
   for group in 0..3 {
     var tile: Tile = [zeros; 16]
@@ -88,12 +92,12 @@ pub inline fn load_blocks(edit rows: Batch, samples: [i16]) {
     }
 
     turned = transposed(tile)
-    for r in 0..16 { rows[16 * group + r] = turned[r] }
+    for r in 0..16 { put(16 * group + r, turned[r]) }
   }
 }
 
 pub inline fn store_blocks(rows: Batch, edit samples: [i16]) {
-  require samples.size == width * block_samples
+  require samples.size == sample_count
 
   for group in 0..3 {
     var tile: Tile = [zeros; 16]

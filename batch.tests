@@ -13,7 +13,7 @@ test "frames become columns, and come back" (seed: u32) {
 test "blocks become columns, low byte first, and come back" (seed: u32) {
   var rng = random.new(seed), rows: Batch = [zeros; 64], back = [i16(0); 1536]
   samples = noise(1536, edit rng)
-  load_blocks(edit rows, samples)
+  load_blocks(samples, (lane, row) => { rows[lane] = row })
   for i, sample in samples {
     expect [rows[i % 24 * 2][i / 24], rows[i % 24 * 2 + 1][i / 24]] == u16.wrap(sample).le_bytes()
   }

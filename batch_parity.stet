@@ -48,23 +48,23 @@ pub inline fn damaged(values: Syndromes) -> Columns {
   batch.columns_where(k => any[k] != 0)
 }
 
-// Each root's own polynomial has many terms, so most of the dividing is done by a multiple of it
-// that has only three. A divisor is written as the exponents of its terms.
+// A divisor is written as the exponents of its terms. Each root's own has many, so most of the
+// dividing is done by a multiple of it that has few. The first of those serves both 2^1 and 2^5.
 inline fn values_at_roots(rows: Batch, size: WordSize) -> Syndromes {
-  by_1 = divided(divided(rows, size, size, [25, 1, 0]), size, 25, [8, 4, 3, 2, 0])
-  at_1 = evaluated(by_1, size, [1, 2, 4])
-
-  by_3 = divided(divided(rows, size, size, [11, 5, 0]), size, 11, [8, 6, 5, 4, 2, 1, 0])
-  at_3 = evaluated(by_3, size, [3, 6])
-
-  shorter = divided(divided(rows, size, size, [34, 17, 0]), size, 34, [9, 4, 2, 0])
-  at_5 = evaluated(divided(shorter, size, 9, [8, 7, 6, 5, 4, 1, 0]), size, [5])
-
-  by_7 = divided(divided(rows, size, size, [16, 1, 0]), size, 16, [8, 6, 5, 3, 0])
-  at_7 = evaluated(by_7, size, [7])
-
   var sum = zeros
   for i in 0..size { sum = add(sum, rows[i]) }
+
+  common = divided(rows, size, size, [19, 18, 16, 9, 0])
+  at_1 = evaluated(divided(common, size, 19, [8, 4, 3, 2, 0]), size, [1, 2, 4])
+  by_5 = divided(common, size, 19, [9, 4, 2, 0])
+  at_5 = evaluated(divided(by_5, size, 9, [8, 7, 6, 5, 4, 1, 0]), size, [5])
+
+  by_3 = divided(rows, size, size, [11, 5, 0])
+  at_3 = evaluated(divided(by_3, size, 11, [8, 6, 5, 4, 2, 1, 0]), size, [3, 6])
+
+  by_7 = divided(rows, size, size, [16, 1, 0])
+  at_7 = evaluated(divided(by_7, size, 16, [8, 6, 5, 3, 0]), size, [7])
+
   [sum, at_1[0], at_1[1], at_3[0], at_1[2], at_5[0], at_3[1], at_7[0]]
 }
 

@@ -23,7 +23,9 @@ pub data Counts {
   blocks_failed: Size = 0,      // It couldn't repair these.
 }
 
-pub data Decoded { samples: Block, is_bad: Marks }
+data Decoded { samples: Block, is_bad: Marks }
+
+const nothing = Decoded { samples: [0; block_samples], is_bad: all_bad }
 
 pub type Decoder { deinterleaver: Deinterleaver, pub readonly counts: Counts = Counts {} }
 
@@ -31,7 +33,7 @@ pub fn Decoder.new() -> Decoder { Decoder { deinterleaver: Deinterleaver.new() }
 
 // Takes the disc's next frame, and returns the block that it completes. Returns none while the
 // delay lines are still filling.
-pub inline fn Decoder.decode(edit self, bytes: [u8]) -> Decoded? {
+inline fn Decoder.decode(edit self, bytes: [u8]) -> Decoded? {
   require bytes.size == layout.frame_size
   claim never allocates
   claim terminates
@@ -47,48 +49,83 @@ pub inline fn Decoder.decode(edit self, bytes: [u8]) -> Decoded? {
   Decoded { samples: layout.to_block(frame), is_bad }
 }
 
-// Takes the disc's next `count` frames, and replaces them with the blocks that they complete.
-// Returns false if there are none, because the delay lines are still filling.
-pub inline fn Decoder.decode_batch(
+// Takes the first `count` frames of a batch, and gives the block that each completes. While the
+// delay lines are still filling, that's a block of bad samples.
+pub fn Decoder.decode_batch(
   edit self,
-  edit rows: Batch,
+  bytes: [u8],
   count: Count,
+  edit samples: [i16],
   edit marks: [Marks],
-) -> Bool {
-  require marks.size == batch.width, count <= @batch_limit()
+) {
+  require bytes.size == batch.size, samples.size == batch.sample_count, marks.size == batch.width
   claim never allocates
   claim terminates
 
+  if count < batch.fewest {
+    for k in 0..count {
+      block = @decode(bytes.chunk(k, layout.frame_size)) else nothing
+      samples.chunk(k, block_samples).copy_from(block.samples)
+      marks[k] = block.is_bad
+    }
+
+    return
+  }
+
   in_use = u64.max_value() >> (batch.width - count)
-  inner = batch_parity.syndromes(rows, layout.frame_size)
-  bad_frames = batch_parity.damaged(inner) & in_use
-  distrusted = if bad_frames == 0 {
-    0
-  } else {
-    repair_frames(edit rows, inner, bad_frames, edit @counts)
+  filling = (layout.spread - @counts.frames).clamp(0, count)
+  distrusted = @decode_inner(bytes, in_use)
+  if filling < count {
+    @decode_outer(in_use >> filling << filling, distrusted, edit samples, edit marks)
   }
 
-  history = @deinterleaver.shift_batch(edit rows, count, distrusted)
+  marks[..filling].fill(all_bad)
+  @deinterleaver.advance(count, distrusted)
   @counts.frames += count
-  if @counts.frames <= layout.spread { return false }
-
-  marks.fill(all_good)
-  outer = batch_parity.syndromes(rows, lanes)
-  bad_blocks = batch_parity.damaged(outer) & in_use
-  if bad_blocks != 0 {
-    repair_blocks(edit rows, outer, bad_blocks, history, edit marks, edit @counts)
-  }
-
-  true
 }
 
-// The most frames that the next batch can have. Either all of them complete a block, or none does.
-pub fn Decoder.batch_limit(self) -> Count {
-  if @counts.frames < layout.spread {
-    min(layout.spread - @counts.frames, batch.width)
+// Puts the frames in the delay lines, and returns those that can't be trusted.
+simd fn Decoder.decode_inner(edit self, bytes: [u8], frames: Columns) -> Columns {
+  require bytes.size == batch.size
+
+  hint.no_inline()
+  simd512.enable()
+  var rows: Batch = [zeros; layout.frame_size]
+  batch.load_frames(edit rows, bytes)
+  syndromes = batch_parity.syndromes(rows, layout.frame_size)
+  damaged = batch_parity.damaged(syndromes) & frames
+  distrusted = if damaged == 0 {
+    0
   } else {
-    batch.width
+    repair_frames(edit rows, syndromes, damaged, edit @counts)
   }
+
+  for lane in 0..lanes { @deinterleaver.put(lane, rows[lane]) }
+  distrusted
+}
+
+simd fn Decoder.decode_outer(
+  edit self,
+  blocks: Columns,
+  distrusted: Columns,
+  edit samples: [i16],
+  edit marks: [Marks],
+) {
+  require samples.size == batch.sample_count, marks.size == batch.width
+
+  hint.no_inline()
+  simd512.enable()
+  var rows: Batch = [zeros; layout.frame_size]
+  for lane in 0..lanes { rows[lane] = @deinterleaver.get(lane) }
+  syndromes = batch_parity.syndromes(rows, lanes)
+  damaged = batch_parity.damaged(syndromes) & blocks
+  marks.fill(all_good)
+  if damaged != 0 {
+    history = @deinterleaver.history(distrusted)
+    repair_blocks(edit rows, syndromes, damaged, history, edit marks, edit @counts)
+  }
+
+  batch.store_blocks(rows, edit samples)
 }
 
 // The inner decoder. Returns whether the frame can be trusted. A repair of four errors is kept but

@@ -1,7 +1,7 @@
 // The staggered delay lines that spread each outer word over 56 frames, and gather it again.
 
 import arrays
-import ./batch { Batch, Columns, Count }
+import ./batch { Columns, Count, Row }
 import ./layout { Frame, Lane, frames_per_step, lanes, steps_of }
 
 // Delays each lane by its number of steps.
@@ -11,13 +11,14 @@ pub fn Interleaver.new() -> Interleaver { Interleaver { lines: DelayLines {} } }
 
 // Takes an outer word, and replaces it with the bytes for the next frame.
 pub inline fn Interleaver.shift(edit self, edit frame: Frame) {
-  @lines.shift(edit frame, spreading)
+  @lines.exchange(edit frame, spreading)
+  @advance(1)
 }
 
-// Does the same for the first `count` words of a batch.
-pub inline fn Interleaver.shift_batch(edit self, edit rows: Batch, count: Count) {
-  @lines.shift_batch(edit rows, count, spreading)
-}
+// To do the same for a batch, put each lane's row, get each lane's row, and then advance.
+pub inline fn Interleaver.put(edit self, lane: Lane, row: Row) { @lines.put(spreading[lane], row) }
+pub inline fn Interleaver.get(self, lane: Lane) -> Row { @lines.get(spreading[lane]) }
+pub inline fn Interleaver.advance(edit self, count: Count) { @lines.advance(count) }
 
 // Delays each lane by the rest of the longest delay, so that all of a word's bytes leave together.
 pub type Deinterleaver {
@@ -32,8 +33,9 @@ pub fn Deinterleaver.new() -> Deinterleaver { Deinterleaver { lines: DelayLines 
 // Takes a frame, and replaces it with the outer word that it completes. Returns a bit for each lane
 // of that word whose byte came from a distrusted frame.
 pub inline fn Deinterleaver.shift(edit self, edit frame: Frame, is_distrusted: Bool) -> u64 {
-  @lines.shift(edit frame, gathering)
-  history = @remember(u64(is_distrusted), 1)
+  @lines.exchange(edit frame, gathering)
+  history = @history(u64(is_distrusted))
+  @advance(1, u64(is_distrusted))
   var erasures = u64(0)
   if history.has_any() {
     for lane in 0..lanes { erasures |= (history.erased(lane) & 1) << lane }
@@ -42,15 +44,22 @@ pub inline fn Deinterleaver.shift(edit self, edit frame: Frame, is_distrusted: B
   erasures
 }
 
-// Does the same for the first `count` frames of a batch. The result has the erasures.
-pub inline fn Deinterleaver.shift_batch(
-  edit self,
-  edit rows: Batch,
-  count: Count,
-  distrusted: Columns,
-) -> History {
-  @lines.shift_batch(edit rows, count, gathering)
-  @remember(distrusted, count)
+// A batch goes through as it does in an Interleaver.
+pub inline fn Deinterleaver.put(edit self, lane: Lane, row: Row) {
+  @lines.put(gathering[lane], row)
+}
+
+pub inline fn Deinterleaver.get(self, lane: Lane) -> Row { @lines.get(gathering[lane]) }
+
+pub inline fn Deinterleaver.advance(edit self, count: Count, distrusted: Columns) {
+  @lines.advance(count)
+  history = @history(distrusted)
+  for word in 0..4 { @distrust[word] = history.bits_from(64 * word + count) }
+}
+
+// Takes the batch's distrusted frames, and returns what's needed to find its erasures.
+pub inline fn Deinterleaver.history(self, distrusted: Columns) -> History {
+  History { bits: [@distrust[0], @distrust[1], @distrust[2], @distrust[3], distrusted] }
 }
 
 // The distrusted frames among the 256 before a batch, and then in the batch.
@@ -70,12 +79,6 @@ inline fn History.bits_from(self, first: Int) -> u64 {
 
   (word, shift) = ((first - 1) / 64, (first - 1) % 64)
   (@bits[word] >> 1 >> shift) | (@bits[word + 1] <<% (63 - shift))
-}
-
-inline fn Deinterleaver.remember(edit self, distrusted: Columns, count: Count) -> History {
-  history = History { bits: [@distrust[0], @distrust[1], @distrust[2], @distrust[3], distrusted] }
-  for word in 0..4 { @distrust[word] = history.bits_from(64 * word + count) }
-  history
 }
 
 // Each lane's bytes lie in the order that they came, so a row goes in with one store and comes out
@@ -98,36 +101,32 @@ const gathering_delays: [Delay; lanes] =
 type DelayLines { bytes: [u8; window_size + slack] = [0; window_size + slack], start: Size = 0 }
   where start <= slack
 
-inline fn DelayLines.shift(edit self, edit frame: Frame, lines: [Line; lanes]) {
-  edit window = @advance(1)
+inline fn DelayLines.exchange(edit self, edit frame: Frame, lines: [Line; lanes]) {
+  start = @start
   for lane in 0..lanes {
-    window[lines[lane].next] = frame[lane]
-    frame[lane] = window[lines[lane].oldest]
+    @bytes[start + lines[lane].next] = frame[lane]
+    frame[lane] = @bytes[start + lines[lane].oldest]
   }
 }
 
-// Only the first `count` columns mean anything. What's stored from the rest is overwritten later.
-inline fn DelayLines.shift_batch(edit self, edit rows: Batch, count: Count, lines: [Line; lanes]) {
-  edit window = @advance(count)
-  for lane in 0..lanes {
-    for k in 0..batch.width { window[lines[lane].next + k] = rows[lane][k] }
-  }
-
-  for lane in 0..lanes {
-    rows[lane] = batch.row_of(k => window[lines[lane].oldest + k])
-  }
+// What's stored from columns that aren't in use is overwritten by the next frames.
+inline fn DelayLines.put(edit self, line: Line, row: Row) {
+  at = @start + line.next
+  for k in 0..batch.width { @bytes[at + k] = row[k] }
 }
 
-// Returns the window for the next `count` frames.
-inline fn DelayLines.advance(edit self, count: Count) -> edit [u8] {
-  if @start + count > slack {
-    @bytes.copy_items(@start, 0, window_size)
+inline fn DelayLines.get(self, line: Line) -> Row {
+  at = @start + line.oldest
+  batch.row_of(k => @bytes[at + k])
+}
+
+inline fn DelayLines.advance(edit self, count: Count) {
+  if @start + count <= slack {
+    @start += count
+  } else {
+    @bytes.copy_items(@start + count, 0, window_size - batch.width)
     @start = 0
   }
-
-  start = @start
-  @start += count
-  @bytes[start..start + window_size]
 }
 
 fn gathering_steps(lane: Lane) -> Lane { lanes - 1 - steps_of(lane) }

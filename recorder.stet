@@ -1,18 +1,19 @@
 // Turns a stream of samples into the bytes of a disc.
 
+import hint
 import cpu/simd512
-import ./batch { Batch }
+import ./batch { Batch, Count }
 import ./batch_parity
 import ./interleave { Interleaver }
-import ./layout { Block, block_samples, frame_size, lanes }
+import ./layout { block_samples, frame_size, lanes }
 import ./reed_solomon
 
 pub unique type Recorder {
   interleaver: Interleaver,
   sample_count: Size = 0,
 
-  // The samples of a block that isn't full yet.
-  partial: Block = [0; block_samples],
+  // Between calls, this starts with the samples of a block that isn't full yet.
+  pending: [i16; batch.sample_count] = [0; batch.sample_count],
 }
 
 pub fn Recorder.new() -> Recorder { Recorder { interleaver: Interleaver.new() } }
@@ -20,74 +21,97 @@ pub fn Recorder.new() -> Recorder { Recorder { interleaver: Interleaver.new() } 
 // Takes any number of samples, alternately left and right, and appends the frames that are ready.
 pub fn Recorder.record(edit self, samples: [i16], edit disc: List<u8>) {
   // A frame is written for each block that's completed.
-  claim disc.size - old disc.size
+  tested claim disc.size - old disc.size
     == frame_size * (@sample_count / block_samples - old @sample_count / block_samples)
-  claim @sample_count == old @sample_count + samples.size
+  tested claim @sample_count == old @sample_count + samples.size
 
   held = @sample_count % block_samples
   @sample_count =
     Size.of(@sample_count + samples.size) else panic("no recording lasts 25,000 years")
 
-  var rest = samples
-  if held > 0 {
-    added = min(block_samples - held, samples.size)
-    @partial[held..held + added].copy_from(samples[..added])
-    if held + added < block_samples { return }
-    write_blocks(edit @interleaver, @partial, edit disc)
-    rest = samples[added..]
+  blocks = (held + samples.size) / block_samples
+  if blocks == 0 {
+    return @pending[held..held + samples.size].copy_from(samples)
   }
 
-  left_over = rest.size % block_samples
-  write_blocks(edit @interleaver, rest[..rest.size - left_over], edit disc)
-  @partial[..left_over].copy_from(rest[rest.size - left_over..])
+  // The first batch has the held samples, and is as short as it takes for the others to be full.
+  count = (blocks - 1) % batch.width + 1
+  added = count * block_samples - held
+  @pending[held..held + added].copy_from(samples[..added])
+  disc.reserve(frame_size * blocks)
+  write_blocks(edit @interleaver, @pending, count, edit disc)
+
+  rest = samples[added..]
+  for n in 0..rest.size / batch.sample_count {
+    write_blocks(edit @interleaver, rest.chunk(n, batch.sample_count), batch.width, edit disc)
+  }
+
+  left_over = rest.size % batch.sample_count
+  @pending[..left_over].copy_from(rest[rest.size - left_over..])
 }
 
 // Appends the rest of the disc. Without this, the last samples never leave the delay lines.
 pub fn Recorder.finish(take self, edit disc: List<u8>) {
   held = @sample_count % block_samples
-  if held > 0 {
-    @partial[held..].fill(0)
-    write_blocks(edit @interleaver, @partial, edit disc)
-  }
+  audio_blocks = Int(held > 0)
+  @pending[held..].fill(0)
+  @pending.chunk(audio_blocks, block_samples).copy_from(layout.end_mark(@sample_count))
 
-  write_blocks(edit @interleaver, layout.end_mark(@sample_count), edit disc)
-  write_blocks(edit @interleaver, run_out, edit disc)
-}
-
-const run_out = [i16(0); layout.spread * block_samples]
-
-fn write_blocks(edit interleaver: Interleaver, samples: [i16], edit disc: List<u8>) {
-  require samples.size % block_samples == 0
-  tested claim disc.size == old disc.size + frame_size * (samples.size / block_samples)
-
-  blocks = samples.size / block_samples
-  if blocks >= batch.fewest { return write_batches(edit interleaver, samples, edit disc) }
-  for block in 0..blocks {
-    var frame = layout.to_word(samples.chunk(block, block_samples))
-    reed_solomon.seal(edit frame[..lanes])
-    interleaver.shift(edit frame)
-    reed_solomon.seal(edit frame)
-    disc.extend(frame)
+  // The run-out is silence, and fills the first batch and three more.
+  count = audio_blocks + 1 + layout.spread % batch.width
+  write_blocks(edit @interleaver, @pending, count, edit disc)
+  @pending.fill(0)
+  for _ in 0..layout.spread / batch.width {
+    write_blocks(edit @interleaver, @pending, batch.width, edit disc)
   }
 }
 
-simd fn write_batches(edit interleaver: Interleaver, samples: [i16], edit disc: List<u8>) {
-  require samples.size % block_samples == 0
+// Appends a frame for each of the first `count` blocks.
+fn write_blocks(edit interleaver: Interleaver, samples: [i16], count: Count, edit disc: List<u8>) {
+  require samples.size == batch.sample_count
+  tested claim disc.size == old disc.size + frame_size * count
 
+  if count < batch.fewest {
+    for block in 0..count {
+      var frame = layout.to_word(samples.chunk(block, block_samples))
+      reed_solomon.seal(edit frame[..lanes])
+      interleaver.shift(edit frame)
+      reed_solomon.seal(edit frame)
+      disc.extend(frame)
+    }
+  } else {
+    start = disc.size
+    disc.grow_by(batch.size, 0)
+    encode_outer(samples, edit interleaver)
+    encode_inner(interleaver, edit disc[start..])
+    interleaver.advance(count)
+    disc.truncate(start + frame_size * count)
+  }
+}
+
+// The two codes have a function each. In one, they'd share their tables by way of the stack.
+simd fn encode_outer(samples: [i16], edit interleaver: Interleaver) {
+  require samples.size == batch.sample_count
+
+  hint.no_inline()
   simd512.enable()
-  blocks = samples.size / block_samples
-  disc.reserve(frame_size * blocks)
   var rows: Batch = [batch.zeros; frame_size]
-  var padded = [i16(0); batch.width * block_samples], frames = [u8(0); batch.width * frame_size]
-  for first in 0..blocks by batch.width {
-    count = min(blocks - first, batch.width)
-    given = samples[block_samples * first..block_samples * (first + count)]
-    if count < batch.width { padded[..given.size].copy_from(given) }
-    batch.load_blocks(edit rows, if count < batch.width { padded[..] } else { given })
-    batch_parity.seal(edit rows, lanes)
-    interleaver.shift_batch(edit rows, count)
-    batch_parity.seal(edit rows, frame_size)
-    batch.store_frames(rows, edit frames)
-    disc.extend(frames[..frame_size * count])
-  }
+  batch.load_blocks(samples, (lane, row) => {
+    rows[lane] = row
+    interleaver.put(lane, row)
+  })
+
+  batch_parity.seal(edit rows, lanes)
+  for lane in layout.block_size..lanes { interleaver.put(lane, rows[lane]) }
+}
+
+simd fn encode_inner(interleaver: Interleaver, edit frames: [u8]) {
+  require frames.size == batch.size
+
+  hint.no_inline()
+  simd512.enable()
+  var rows: Batch = [batch.zeros; frame_size]
+  for lane in 0..lanes { rows[lane] = interleaver.get(lane) }
+  batch_parity.seal(edit rows, frame_size)
+  batch.store_frames(rows, edit frames)
 }

@@ -64,6 +64,8 @@ fn time_of(work: fn()) -> Duration {
   Clock.monotonic() - start
 }
 
+fn in_ms(time: Duration) -> Text { (1000.0 * time.float_seconds()).to_fixed(2) }
+
 fn run(condition: Condition, options: Options) {
   var recorder = Recorder.new(), player = Player.new()
   var samples = List.filled(options.piece, i16(0)), disc = List<u8>(), audio = Audio.new()
@@ -91,7 +93,7 @@ fn run(condition: Condition, options: Options) {
     Console.print("  checksums {sums.disc.hex(8)} {sums.samples.hex(8)} {sums.marks.hex(8)}")
   }
 
-  (record, damage, play) = (recording.ms(), damaging.ms(), playing.ms())
+  (record, damage, play) = (in_ms(recording), in_ms(damaging), in_ms(playing))
   Log.line("{condition}: record {record} ms, damage {damage} ms, play {play} ms")
 }
 
