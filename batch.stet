@@ -15,6 +15,7 @@ pub type Row = [u8; width]
 // Row p holds byte p of each word. An outer word leaves the last 8 rows unused.
 pub type Batch = [Row; frame_size]
 
+pub type Place = Int where 0 <= it < frame_size
 pub type Column = Int where 0 <= it < width
 
 // How many of a batch's columns are in use.
@@ -45,7 +46,8 @@ pub inline fn choose(columns: Columns, a: Row, b: Row) -> Row {
 
 pub inline fn add(a: Row, b: Row) -> Row { row_of(k => a[k] ^ b[k]) }
 
-pub inline fn load_frames(edit rows: Batch, bytes: [u8]) {
+// Gives each row to `put`, as soon as it's ready.
+pub inline fn load_frames(bytes: [u8], put: fn(Place, Row)) {
   require bytes.size == size
 
   for group in 0..4 {
@@ -55,7 +57,7 @@ pub inline fn load_frames(edit rows: Batch, bytes: [u8]) {
     }
 
     turned = transposed(tile)
-    for r in 0..16 { rows[16 * group + r] = turned[r] }
+    for r in 0..16 { put(16 * group + r, turned[r]) }
   }
 }
 
@@ -76,7 +78,7 @@ pub inline fn store_frames(rows: Batch, edit bytes: [u8]) {
   }
 }
 
-// Gives each of the first 48 rows to `put`, as soon as it's ready.
+// Does the same for the 48 rows of a batch of blocks.
 pub inline fn load_blocks(samples: [i16], put: fn(Lane, Row)) {
   require samples.size == sample_count
 
@@ -96,12 +98,12 @@ pub inline fn load_blocks(samples: [i16], put: fn(Lane, Row)) {
   }
 }
 
-pub inline fn store_blocks(rows: Batch, edit samples: [i16]) {
+pub inline fn store_blocks(edit samples: [i16], get: fn(Lane) -> Row) {
   require samples.size == sample_count
 
   for group in 0..3 {
     var tile: Tile = [zeros; 16]
-    for r in 0..16 { tile[r] = rows[16 * group + r] }
+    for r in 0..16 { tile[r] = get(16 * group + r) }
     turned = transposed(tile)
     for r in 0..16 {
       var pairs = [i16(0); 32]

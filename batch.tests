@@ -4,7 +4,7 @@ import ./helpers { noise }
 test "frames become columns, and come back" (seed: u32) {
   var rng = random.new(seed), rows: Batch = [zeros; 64], back = [u8(0); 4096]
   bytes = rng.bytes(4096)
-  load_frames(edit rows, bytes)
+  load_frames(bytes, (place, row) => { rows[place] = row })
   for i, byte in bytes { expect rows[i % 64][i / 64] == byte }
   store_frames(rows, edit back)
   expect back.list() == bytes
@@ -18,6 +18,6 @@ test "blocks become columns, low byte first, and come back" (seed: u32) {
     expect [rows[i % 24 * 2][i / 24], rows[i % 24 * 2 + 1][i / 24]] == u16.wrap(sample).le_bytes()
   }
 
-  store_blocks(rows, edit back)
+  store_blocks(edit back, lane => rows[lane])
   expect back.list() == samples
 }

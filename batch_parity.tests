@@ -2,7 +2,7 @@ import random
 
 fn random_batch(edit rng: random.Rng) -> Batch {
   var rows: Batch = [zeros; 64]
-  batch.load_frames(edit rows, rng.bytes(4096))
+  batch.load_frames(rng.bytes(4096), (place, row) => { rows[place] = row })
   rows
 }
 

@@ -6,7 +6,7 @@
 
 import hint
 import cpu/simd512
-import ./batch { Batch, Columns, Row, add, choose, columns_where, row_of, zeros }
+import ./batch { Columns, Place, Row, add, choose, columns_where, row_of, zeros }
 import ./batch_parity { Syndromes }
 import ./field { add_exponents, divide_log, logs_of, no_log, products, times_powers }
 import ./reed_solomon { ErrorCount, max_word_size, parity_size }
@@ -24,27 +24,28 @@ pub data Repairs { words: Columns, errors: Row }
 
 // Repairs each word of `erased` whose damage is all in its erasures, of which it may have eight,
 // and each word of `searched` that has up to `max_errors` errors. The rest are left as they were.
-// All of those words have to be damaged, and none can be in both sets.
+// All of those words have to be damaged, and none can be in both sets. `correct` is given a place,
+// and what to add to that row.
 pub simd fn repair(
-  edit rows: Batch,
   size: WordSize,
   syndromes: Syndromes,
   erasures: Suspects,
   erased: Columns,
   searched: Columns,
   max_errors: ErrorCount,
+  correct: fn(Place, Row),
 ) -> Repairs {
   require max_errors > 0
 
   hint.no_inline()
   simd512.enable()
   if searched == 0 {
-    return Repairs { words: fill_in(edit rows, size, syndromes, erasures, erased), errors: zeros }
+    return Repairs { words: fill_in(size, syndromes, erasures, erased, correct), errors: zeros }
   }
 
   var logs: Syndromes = [zeros; parity_size]
   for j in 0..parity_size { logs[j] = logs_of(syndromes[j]) }
-  singles = repair_single_errors(edit rows, size, syndromes, logs, searched)
+  singles = repair_single_errors(size, syndromes, logs, searched, correct)
   if singles == searched | erased { return Repairs { words: singles, errors: [1; 64] } }
 
   var suspects: Suspects = [0; max_word_size]
@@ -52,17 +53,17 @@ pub simd fn repair(
   locator = find_locators(syndromes, logs, max_errors)
   hopeful = searched & ~singles & columns_where(k => locator.degrees[k] <= u8(max_errors))
   chosen = erased | find_places(edit suspects, size, locator, hopeful)
-  filled = if chosen == 0 { 0 } else { fill_in(edit rows, size, syndromes, suspects, chosen) }
+  filled = if chosen == 0 { 0 } else { fill_in(size, syndromes, suspects, chosen, correct) }
   Repairs { words: singles | filled, errors: choose(searched, locator.degrees, zeros) }
 }
 
 // Repairs those of the chosen words that have just one error, and returns which they were.
 inline fn repair_single_errors(
-  edit rows: Batch,
   size: WordSize,
   syndromes: Syndromes,
   logs: Syndromes,
   chosen: Columns,
+  correct: fn(Place, Row),
 ) -> Columns {
   // Each syndrome is the one before times 2^x.
   exponents = row_of(k => divide_log(logs[1][k], logs[0][k]))
@@ -76,7 +77,7 @@ inline fn repair_single_errors(
   while rest != 0 {
     k = rest.trailing_zeros()
     rest &= rest - 1
-    rows[size - 1 - exponents[k]][k] ^= syndromes[0][k]
+    correct(size - 1 - exponents[k], choose(u64(1) << k, syndromes[0], zeros))
   }
 
   repaired
@@ -185,11 +186,11 @@ fn make_runs() -> Runs {
 // Repairs those of the chosen words whose damage is all in suspect places, and returns which they
 // were. The rest are left as they were. A chosen word may have up to eight suspects.
 simd fn fill_in(
-  edit rows: Batch,
   size: WordSize,
   syndromes: Syndromes,
   suspects: Suspects,
   chosen: Columns,
+  correct: fn(Place, Row),
 ) -> Columns {
   hint.no_inline()
   simd512.enable()
@@ -214,7 +215,7 @@ simd fn fill_in(
     place = rest.bit_width() - 1
     rest ^= u64(1) << place
     words = suspects[place] & repaired
-    rows[place] = add(rows[place], choose(words, left[0], zeros))
+    correct(place, choose(words, left[0], zeros))
     for n in 1..parity_size { left[n - 1] = choose(words, left[n], left[n - 1]) }
   }
 

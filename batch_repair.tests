@@ -1,11 +1,12 @@
 import random
+import ./batch { Batch }
 import ./batch_parity
 
 fn word_at(rows: Batch, k: Int) -> List<u8> { rows.map(row => row[k]) }
 
 fn sealed_batch(size: Size, edit rng: random.Rng) -> Batch {
   var rows: Batch = [zeros; 64]
-  batch.load_frames(edit rows, rng.bytes(4096))
+  batch.load_frames(rng.bytes(4096), (place, row) => { rows[place] = row })
   batch_parity.seal(edit rows, size)
   rows
 }
@@ -27,7 +28,13 @@ test "up to eight erasures are filled in, unless there's other damage" (seed: u3
   }
 
   (damaged, chosen) = (copy rows, rng.next() | rng.next())
-  repaired = fill_in(edit rows, size, batch_parity.syndromes(damaged, size), suspects, chosen)
+  repaired = fill_in(
+    size,
+    batch_parity.syndromes(damaged, size),
+    suspects,
+    chosen,
+    (place, change) => { rows[place] = add(rows[place], change) },
+  )
   expect repaired == chosen & ~hopeless
   for k in 0..64 {
     expect word_at(rows, k) == word_at(if batch.has(repaired, k) { original } else { damaged }, k)
@@ -39,7 +46,10 @@ fn expect_same_repairs(damaged: Batch, size: Size, max_errors: ErrorCount, chose
   var rows = copy damaged
   syndromes = batch_parity.syndromes(rows, size)
   searched = chosen & columns_where(k => syndromes.any(row => row[k] != 0))
-  repairs = repair(edit rows, size, syndromes, [0; 64], 0, searched, max_errors)
+  repairs = repair(size, syndromes, [0; 64], 0, searched, max_errors, (place, change) => {
+    rows[place] = add(rows[place], change)
+  })
+
   for k in 0..64 {
     var word = word_at(damaged, k)
     outcome: reed_solomon.Outcome = if batch.has(chosen, k) {

@@ -6,7 +6,7 @@ import ./batch { Batch, Columns, Count, choose, columns_where, row_of, zeros }
 import ./batch_parity { Syndromes }
 import ./batch_repair { Suspects }
 import ./conceal { Marks, all_bad, all_good }
-import ./interleave { Deinterleaver, History }
+import ./interleave { Deinterleaver }
 import ./layout { Block, Frame, block_samples, lanes }
 import ./reed_solomon { parity_size }
 
@@ -91,17 +91,14 @@ simd fn Decoder.decode_inner(edit self, bytes: [u8], frames: Columns) -> Columns
   hint.no_inline()
   simd512.enable()
   var rows: Batch = [zeros; layout.frame_size]
-  batch.load_frames(edit rows, bytes)
+  batch.load_frames(bytes, (place, row) => {
+    rows[place] = row
+    if place < lanes { @deinterleaver.put(place, row) }
+  })
+
   syndromes = batch_parity.syndromes(rows, layout.frame_size)
   damaged = batch_parity.damaged(syndromes) & frames
-  distrusted = if damaged == 0 {
-    0
-  } else {
-    repair_frames(edit rows, syndromes, damaged, edit @counts)
-  }
-
-  for lane in 0..lanes { @deinterleaver.put(lane, rows[lane]) }
-  distrusted
+  if damaged == 0 { 0 } else { @repair_frames(syndromes, damaged) }
 }
 
 simd fn Decoder.decode_outer(
@@ -120,12 +117,8 @@ simd fn Decoder.decode_outer(
   syndromes = batch_parity.syndromes(rows, lanes)
   damaged = batch_parity.damaged(syndromes) & blocks
   marks.fill(all_good)
-  if damaged != 0 {
-    history = @deinterleaver.history(distrusted)
-    repair_blocks(edit rows, syndromes, damaged, history, edit marks, edit @counts)
-  }
-
-  batch.store_blocks(rows, edit samples)
+  if damaged != 0 { @repair_blocks(syndromes, damaged, distrusted, edit marks) }
+  batch.store_blocks(edit samples, lane => @deinterleaver.get(lane))
 }
 
 // The inner decoder. Returns whether the frame can be trusted. A repair of four errors is kept but
@@ -145,17 +138,23 @@ inline fn repair_frame(edit frame: Frame, edit counts: Counts) -> Bool {
 }
 
 // Does the same for a batch's damaged frames, and returns those that can't be trusted.
-inline fn repair_frames(
-  edit rows: Batch,
-  syndromes: Syndromes,
-  damaged: Columns,
-  edit counts: Counts,
-) -> Columns {
-  repairs = batch_repair.repair(edit rows, layout.frame_size, syndromes, no_erasures, 0, damaged, 4)
+inline fn Decoder.repair_frames(edit self, syndromes: Syndromes, damaged: Columns) -> Columns {
+  repairs = batch_repair.repair(
+    layout.frame_size,
+    syndromes,
+    no_erasures,
+    0,
+    damaged,
+    4,
+    (place, change) => {
+      if place < lanes { @deinterleaver.correct_newest(place, change) }
+    },
+  )
+
   trusted = repairs.words & columns_where(k => repairs.errors[k] <= trusted_errors)
   distrusted = damaged & ~trusted
-  counts.frames_repaired += trusted.count_ones()
-  counts.frames_distrusted += distrusted.count_ones()
+  @counts.frames_repaired += trusted.count_ones()
+  @counts.frames_distrusted += distrusted.count_ones()
   distrusted
 }
 
@@ -196,18 +195,18 @@ fn erased_samples(erasures: u64) -> Marks {
 
 // Does as `repair_block` does for a batch's damaged blocks, and marks the samples that are still
 // bad.
-simd fn repair_blocks(
-  edit rows: Batch,
+simd fn Decoder.repair_blocks(
+  edit self,
   syndromes: Syndromes,
   damaged: Columns,
-  history: History,
+  distrusted: Columns,
   edit marks: [Marks],
-  edit counts: Counts,
 ) {
   require marks.size == batch.width
 
   hint.no_inline()
   simd512.enable()
+  history = @deinterleaver.history(distrusted)
   var erasures = copy no_erasures, erasure_counts = zeros
   for lane in 0..lanes {
     erasures[lane] = history.erased(lane)
@@ -216,11 +215,21 @@ simd fn repair_blocks(
 
   too_many = damaged & columns_where(k => erasure_counts[k] > parity_size)
   few = damaged & ~too_many
-  repairs =
-    batch_repair.repair(edit rows, lanes, syndromes, erasures, few, too_many, trusted_errors)
+  repairs = batch_repair.repair(
+    lanes,
+    syndromes,
+    erasures,
+    few,
+    too_many,
+    trusted_errors,
+    (place, change) => {
+      if place < lanes { @deinterleaver.correct_oldest(place, change) }
+    },
+  )
+
   failed = too_many & ~repairs.words
-  counts.blocks_repaired += repairs.words.count_ones()
-  counts.blocks_failed += failed.count_ones()
+  @counts.blocks_repaired += repairs.words.count_ones()
+  @counts.blocks_failed += failed.count_ones()
   if failed != 0 { mark_erased_samples(edit marks, erasures, failed) }
 
   // These have errors outside their erasures, so the inner decoder was fooled. That's rare.
@@ -228,7 +237,7 @@ simd fn repair_blocks(
   while rest != 0 {
     k = rest.trailing_zeros()
     rest &= rest - 1
-    marks[k] = repair_column(edit rows, k, erasures, edit counts)
+    marks[k] = @repair_column(k, erasures)
   }
 }
 
@@ -246,20 +255,15 @@ inline fn mark_erased_samples(edit marks: [Marks], erasures: Suspects, blocks: C
   }
 }
 
-fn repair_column(
-  edit rows: Batch,
-  k: batch.Column,
-  suspects: Suspects,
-  edit counts: Counts,
-) -> Marks {
+fn Decoder.repair_column(edit self, k: batch.Column, suspects: Suspects) -> Marks {
   hint.no_inline()
   var word: Frame = [0; layout.frame_size], erasures = u64(0)
   for lane in 0..lanes {
-    word[lane] = rows[lane][k]
+    word[lane] = @deinterleaver.byte(lane, k)
     erasures |= ((suspects[lane] >> k) & 1) << lane
   }
 
-  is_bad = repair_block(edit word, erasures, edit counts)
-  for lane in 0..lanes { rows[lane][k] = word[lane] }
+  is_bad = repair_block(edit word, erasures, edit @counts)
+  for lane in 0..lanes { @deinterleaver.byte(lane, k) = word[lane] }
   is_bad
 }

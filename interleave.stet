@@ -51,6 +51,20 @@ pub inline fn Deinterleaver.put(edit self, lane: Lane, row: Row) {
 
 pub inline fn Deinterleaver.get(self, lane: Lane) -> Row { @lines.get(gathering[lane]) }
 
+// One byte of the row that `get` returns.
+pub inline fn Deinterleaver.byte(self, lane: Lane, k: batch.Column) -> edit u8 {
+  @lines.bytes[@lines.start + gathering[lane].oldest + k]
+}
+
+// These add a correction to the row that's been put, or to the one that's to be got.
+pub inline fn Deinterleaver.correct_newest(edit self, lane: Lane, change: Row) {
+  @lines.add(gathering[lane].next, change)
+}
+
+pub inline fn Deinterleaver.correct_oldest(edit self, lane: Lane, change: Row) {
+  @lines.add(gathering[lane].oldest, change)
+}
+
 pub inline fn Deinterleaver.advance(edit self, count: Count, distrusted: Columns) {
   @lines.advance(count)
   history = @history(distrusted)
@@ -118,6 +132,11 @@ inline fn DelayLines.put(edit self, line: Line, row: Row) {
 inline fn DelayLines.get(self, line: Line) -> Row {
   at = @start + line.oldest
   batch.row_of(k => @bytes[at + k])
+}
+
+inline fn DelayLines.add(edit self, offset: Offset, change: Row) {
+  at = @start + offset
+  for k in 0..batch.width { @bytes[at + k] ^= change[k] }
 }
 
 inline fn DelayLines.advance(edit self, count: Count) {
