@@ -67,7 +67,7 @@ inline fn repair_single_errors(
 ) -> Columns {
   // Each syndrome is the one before times 2^x.
   exponents = row_of(k => divide_log(logs[1][k], logs[0][k]))
-  var misfit = row_of(k => if (logs[0][k] == no_log) | (exponents[k] >= size) { 1 } else { 0 })
+  var misfit = row_of(k => if (logs[0][k] == no_log) | (exponents[k] >= u8(size)) { 1 } else { 0 })
   for j in 2..parity_size {
     misfit = row_of(k => misfit[k] | (divide_log(logs[j][k], logs[j - 1][k]) ^ exponents[k]))
   }
@@ -194,7 +194,17 @@ simd fn fill_in(
 ) -> Columns {
   hint.no_inline()
   simd512.enable()
-  places = columns_where(place => (suspects[place] & chosen != 0) & (place < size))
+  var places = u64(0)
+  for row in 0..8 {
+    var bits = u8(0)
+    for k in 0..8 {
+      bits |= if suspects[8 * row + k] & chosen != 0 { u8(1) << k } else { 0 }
+    }
+
+    places |= u64(bits) << (8 * row)
+  }
+
+  places &= u64.max_value() >> (64 - size)
 
   var exponents: Stacks = [zeros; parity_size], counts = zeros, rest = places
   while rest != 0 {
@@ -206,10 +216,11 @@ simd fn fill_in(
     counts = choose(words, row_of(k => counts[k] +% 1), counts)
   }
 
-  var values = copy syndromes
-  repaired = chosen & solve(edit values, exponents, counts)
-
-  var left = copy values
+  // The solver's rows are indexed by data, so they're copies, and these can stay in registers.
+  var values = copy syndromes, found: Stacks = [zeros; parity_size], left = [zeros; parity_size]
+  for n in 0..parity_size { found[n] = exponents[n] }
+  repaired = chosen & solve(edit values, found, counts)
+  for n in 0..parity_size { left[n] = values[n] }
   rest = places
   while rest != 0 {
     place = rest.bit_width() - 1

@@ -1,7 +1,7 @@
 // Smooths over samples that are known to be bad, from the good ones nearby in the same channel.
 
 import hint
-import ./layout { Block, block_samples, channels }
+import ./layout { block_samples, channels }
 
 // Bit i is set if sample i of a block is bad.
 pub type Marks = u32 where it <= all_bad
@@ -20,40 +20,46 @@ type Neighbour { value: i16, distance: Distance }
 
 const no_neighbour = Neighbour { value: 0, distance: reach }
 
-// Takes three blocks in a row, and returns the middle one with a guess in place of each bad sample.
-pub inline fn smooth(samples: [i16], marks: [Marks]) -> Block {
-  require samples.size == 3 * block_samples, marks.size == 3
+// Takes three blocks in a row, and gives the middle one with a guess in place of each bad sample.
+pub inline fn smooth(samples: [i16], marks: [Marks], edit block: [i16]) {
+  require samples.size == 3 * block_samples, marks.size == 3, block.size == block_samples
   tested claim every i in 0..block_samples {
-    is_marked(marks[1], i) or result[i] == samples[block_samples + i]
+    is_marked(marks[1], i) or block[i] == samples[block_samples + i]
   }
 
   // A guess never makes a bang, whatever the bad samples held.
   tested claim every peak: u16 {
     if is_within(samples, marks, peak) {
-      every sample in result { -Int(peak) <= sample <= peak }
+      every sample in block { -Int(peak) <= sample <= peak }
     }
   }
 
   claim never allocates
 
   // Most bad samples have a good one on each side, and are just their mean.
-  var block: Block = [0; block_samples]
+  var row = [i16(0); 32]
   bad = marks[1]
-  for i in 0..block_samples {
+  for i in 0..32 {
     at = block_samples + i
-    mean = i16((i32(samples[at - channels]) + i32(samples[at + channels])) / 2)
-    block[i] = if is_marked(bad, i) { mean } else { samples[at] }
+    between = mean(samples[at - channels], samples[at + channels])
+    row[i] = if (bad >> i) & 1 == 1 { between } else { samples[at] }
   }
 
+  for i in 0..block_samples { block[i] = row[i] }
   bad_before = (bad << channels) | (marks[0] >> (block_samples - channels))
   bad_after = (bad >> channels) | (marks[2] <<% (block_samples - channels))
   in_gaps = bad & (bad_before | bad_after)
   if in_gaps != 0 { fill_gaps(edit block, in_gaps, samples, marks) }
-  block
 }
 
-fn fill_gaps(edit block: Block, places: Marks, samples: [i16], marks: [Marks]) {
-  require samples.size == 3 * block_samples, marks.size == 3
+// Returns (a + b) / 2 without leaving 16 bits.
+inline fn mean(a: i16, b: i16) -> i16 {
+  floor = (a >> 1) + (b >> 1) + (a & b & 1)
+  floor + if floor < 0 { (a ^ b) & 1 } else { 0 }
+}
+
+fn fill_gaps(edit block: [i16], places: Marks, samples: [i16], marks: [Marks]) {
+  require samples.size == 3 * block_samples, marks.size == 3, block.size == block_samples
 
   hint.no_inline()
   if marks[0] & marks[1] & marks[2] == all_bad { return block.fill(0) }

@@ -2,11 +2,17 @@ import random
 import ./helpers { noise }
 import ./plain
 
+fn smoothed(samples: [i16], marks: [Marks]) -> List<i16> {
+  var block = List.filled(24, i16(1))
+  smooth(samples, marks, edit block)
+  block
+}
+
 // Cuts 72 samples into three blocks, and smooths the middle one.
 fn smooth_middle(samples: [i16], is_bad: [Bool]) -> List<i16> {
   var marks: [Marks; 3] = [all_good; 3]
   for i in 0..72 { marks[i / 24] |= u32(is_bad[i]) << (i % 24) }
-  smooth(samples, marks).list()
+  smoothed(samples, marks)
 }
 
 test "a ramp is restored across any short gap, whatever the other channel has" {
@@ -23,9 +29,9 @@ test "a ramp is restored across any short gap, whatever the other channel has" {
 test "a long gap fades out, and fades in again" {
   loud = [i16(1200); 72]
   fade = List.filled_by(24, i => i16(1100 - 100 * (i / 2)))
-  expect smooth(loud, [all_good, all_bad, all_bad]).list() == fade
-  expect smooth(loud, [all_bad, all_bad, all_bad]) == [0; 24]
-  expect smooth(loud, [all_bad, all_bad, all_good]).list() == fade.reversed()
+  expect smoothed(loud, [all_good, all_bad, all_bad]) == fade
+  expect smoothed(loud, [all_bad, all_bad, all_bad]) == List.filled(24, i16(0))
+  expect smoothed(loud, [all_bad, all_bad, all_good]) == fade.reversed()
 }
 
 test "smoothing matches the plain version" (seed: u32) {
@@ -36,3 +42,5 @@ test "smoothing matches the plain version" (seed: u32) {
     expect smooth_middle(samples, is_bad) == plain.smooth(samples, is_bad)[24..48]
   }
 }
+
+test "a mean rounds toward zero" (a: i16, b: i16) { expect mean(a, b) == (Int(a) + b) / 2 }

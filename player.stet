@@ -146,10 +146,10 @@ inline fn Player.emit(edit self, from: Size, to: Size, edit audio: Audio) {
     is_bad = @marks[block]
     at = start + (block - from) * block_samples
     around = @samples[(block - 1) * block_samples..(block + 2) * block_samples]
-    audio.samples[at..at + block_samples].copy_from(
-      conceal.smooth(around, @marks[block - 1..block + 2])
-    )
-    for i in 0..block_samples { audio.is_guessed[at + i] = is_marked(is_bad, i) }
+    conceal.smooth(around, @marks[block - 1..block + 2], edit audio.samples[at..at + block_samples])
+    var row = [false; 32]
+    for i in 0..32 { row[i] = (is_bad >> i) & 1 == 1 }
+    for i in 0..block_samples { audio.is_guessed[at + i] = row[i] }
     @samples_guessed += is_bad.count_ones()
   }
 }
