@@ -55,9 +55,43 @@ type Position = Int where 0 <= it <= 1 << 57
 // A byte gets a speck if its noise is no more than this.
 fn noise_limit(one_in: OneIn) -> u64 { u64.max_value() / u64(one_in) }
 
+// XOR with the key only shuffles the positions in an aligned group of this many. So within a group,
+// the generator's first product is one number plus an entry of `steps`.
+const group_size = 64
+const steps: [u64; group_size] = arrays.filled_by(k => u64(k) *% golden_ratio)
+
+inline fn first_product(group_start: Position, key: u64) -> u64 {
+  spread((key ^ u64(group_start)) & ~u64(group_size - 1))
+}
+
 simd fn scratch(edit bytes: [u8], start: Position, key: u64) {
   simd512.enable()
-  for i, edit byte in bytes { byte = u8.wrap(scramble(key ^ u64(start + i))) }
+
+  // Lane k works out bytes 8 * k to 8 * k + 7 of a group, and packs them together.
+  var offsets = [[u64(0); 8]; 8]
+  for i in 0..8 {
+    for k in 0..8 {
+      offsets[i][k] = (u64(8 * k + i) ^ (key % group_size)) *% golden_ratio
+    }
+  }
+
+  for at in -(start % group_size)..bytes.size by group_size {
+    first = first_product(start + at, key)
+    var packed = [u64(0); 8], noise = [u8(0); group_size]
+    for i in 0..8 {
+      for k in 0..8 {
+        packed[k] |= (finish(mix(first +% offsets[i][k])) & 255) << (8 * i)
+      }
+    }
+
+    for k in 0..group_size { noise[k] = u8.wrap(packed[k / 8] >> (8 * (k % 8))) }
+    if 0 <= at <= bytes.size - group_size {
+      for k in 0..group_size { bytes[at + k] = noise[k] }
+    } else {
+      (from, to) = (max(at, 0), min(at + group_size, bytes.size))
+      bytes[from..to].copy_from(noise[from - at..to - at])
+    }
+  }
 }
 
 simd fn add_specks(edit bytes: [u8], start: Position, key: u64, limit: u64) {
@@ -71,7 +105,6 @@ inline fn speck(noise: u64, limit: u64) -> u8 {
   if noise <= limit { u8(1 + u16.wrap(noise) % 255) } else { 0 }
 }
 
-const group_size = 64
 const groups_at_once = 64
 
 // Thin dust misses nearly every byte, and it's cheaper to rule a byte out than to find its noise.
@@ -106,11 +139,9 @@ simd fn dust(edit bytes: [u8], start: Position, key: u64, limit: u64) {
   add_specks(edit bytes[at..], start + at, key, limit)
 }
 
-// Returns a bit for each byte of an aligned group that might get a speck. XOR with the key only
-// shuffles the group, so bit k is for byte k ^ (key % 64). In that order the generator is given
-// consecutive numbers, and its first product goes up in equal steps.
+// Returns a bit for each byte of a group that might get a speck. Bit k is for byte k ^ (key % 64).
 inline fn candidates(start: Position, key: u64, limit: u64) -> u64 {
-  first = spread((key ^ u64(start)) & ~u64(group_size - 1))
+  first = first_product(start, key)
 
   // The generator's last step leaves the top 31 bits alone.
   rough_limit = limit | (u64.max_value() >> 31)
@@ -127,14 +158,10 @@ inline fn candidates(start: Position, key: u64, limit: u64) -> u64 {
   found
 }
 
-const golden_ratio: u64 = 0x9e37_79b9_7f4a_7c15
-const steps: [u64; group_size] = arrays.filled_by(k => u64(k) *% golden_ratio)
-
 // One step of the SplitMix64 generator.
-inline fn scramble(n: u64) -> u64 {
-  mixed = mix(spread(n))
-  mixed ^ (mixed >> 31)
-}
+inline fn scramble(n: u64) -> u64 { finish(mix(spread(n))) }
+
+const golden_ratio: u64 = 0x9e37_79b9_7f4a_7c15
 
 inline fn spread(n: u64) -> u64 { (n +% 1) *% golden_ratio }
 
@@ -142,3 +169,5 @@ inline fn mix(n: u64) -> u64 {
   mixed = (n ^ (n >> 30)) *% 0xbf58_476d_1ce4_e5b9
   (mixed ^ (mixed >> 27)) *% 0x94d0_49bb_1331_11eb
 }
+
+inline fn finish(n: u64) -> u64 { n ^ (n >> 31) }

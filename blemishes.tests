@@ -78,3 +78,11 @@ test "dust and thumbprints of each thickness match the plain version" (seed: u64
     }
   }
 }
+
+test "a scratch matches the plain version wherever it starts and ends" (
+  seed: u64,
+  start: u8,
+  size: u8,
+) {
+  expect_plain_damage(Blemish { kind: :scratch, start, size, seed }, 3, 520)
+}
