@@ -22,7 +22,7 @@ pub type Column = Int where 0 <= it < width
 pub type Count = Int where 1 <= it <= width
 
 // A batch takes the same time however few words it has, so fewer than this go one at a time.
-pub const fewest = 12
+pub const fewest = 9
 
 pub const zeros: Row = [0; width]
 
@@ -36,6 +36,13 @@ pub inline fn row_of(item: fn(Column) -> u8) -> Row {
 pub type Columns = u64
 
 pub inline fn columns_where(test: fn(Column) -> Bool) -> Columns { masks.bitmask_x64(test) }
+
+pub inline fn columns_between(from: Size, to: Size) -> Columns {
+  require from < to <= width
+  claim every k in 0..64 { has_bit(result, k) == (from <= k < to) }
+
+  (u64.max_value() >> (width - to)) & (u64.max_value() <<% from)
+}
 
 pub inline fn has(columns: Columns, k: Column) -> Bool { (columns >> k) & 1 == 1 }
 

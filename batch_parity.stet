@@ -108,7 +108,7 @@ inline fn add_multiples<n>(edit sums: [Row; n], row: Row, factor: fn(Int) -> u8)
 
 // AVX-512 can shuffle 64 bytes, so with four copies of the table its indexes need no mask.
 inline fn look_up(entries: [u8; 16], indexes: Row) -> Row {
-  tested claim same as narrow_look_up
+  claim same as narrow_look_up
 
   if not has_avx512() { return narrow_look_up(entries, indexes) }
   copies = row_of(k => entries[k % 16])

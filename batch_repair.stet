@@ -5,6 +5,7 @@
 // v * 2^(j * x) to syndrome j.
 
 import hint
+import masks
 import cpu/simd512
 import ./batch { Columns, Place, Row, add, choose, columns_where, row_of, zeros }
 import ./batch_parity { Syndromes }
@@ -67,16 +68,18 @@ inline fn repair_single_errors(
 ) -> Columns {
   // Each syndrome is the one before times 2^x.
   exponents = row_of(k => divide_log(logs[1][k], logs[0][k]))
-  var misfit = row_of(k => if (logs[0][k] == no_log) | (exponents[k] >= u8(size)) { 1 } else { 0 })
+  var misfit = row_of(k => u8(logs[0][k] == no_log))
   for j in 2..parity_size {
     misfit = row_of(k => misfit[k] | (divide_log(logs[j][k], logs[j - 1][k]) ^ exponents[k]))
   }
 
-  repaired = chosen & columns_where(k => misfit[k] == 0)
+  repaired = chosen & columns_where(k => (misfit[k] == 0) & (exponents[k] < u8(size)))
   var rest = repaired
   while rest != 0 {
-    k = rest.trailing_zeros()
-    rest &= rest - 1
+    invariant every j in 0..64 { not has_bit(rest, j) or exponents[j] < size }
+
+    k = masks.first_set_bit(rest)
+    rest = masks.clear_first_set_bit(rest)
     correct(size - 1 - exponents[k], choose(u64(1) << k, syndromes[0], zeros))
   }
 
@@ -161,9 +164,9 @@ type RunStart = u16 where it <= runs_size - 64
 // The coefficients go round in ten cycles, counting zero's, and each cycle's run is 63 bytes
 // longer.
 const runs_size = 256 * most_errors + 10 * 63
-const runs = make_runs()
+const runs = make_runs() else panic("the runs fit")
 
-fn make_runs() -> Runs {
+fn make_runs() -> Runs? {
   var made = Runs { bytes: [0; runs_size], starts: [[0; 256]; most_errors] }, end = 0
   for i in 0..most_errors {
     var is_placed = [false; 256]
@@ -171,8 +174,9 @@ fn make_runs() -> Runs {
       if is_placed[first] { continue }
       var value = u8(first), repeats = 0
       while repeats < 63 {
-        if is_placed[value] { repeats += 1 } else { made.starts[i][value] = u16(end) }
+        if is_placed[value] { repeats += 1 } else { made.starts[i][value] = try RunStart.of(end) }
         is_placed[value] = true
+        if end == runs_size { return none }
         made.bytes[end] = value
         end += 1
         value = field.multiply_by_power(value, field.period - (i + 1))
@@ -223,8 +227,10 @@ simd fn fill_in(
   for n in 0..parity_size { left[n] = values[n] }
   rest = places
   while rest != 0 {
+    decreases rest
+
     place = rest.bit_width() - 1
-    rest ^= u64(1) << place
+    rest &= (u64(1) << place) - 1
     words = suspects[place] & repaired
     correct(place, choose(words, left[0], zeros))
     for n in 1..parity_size { left[n - 1] = choose(words, left[n], left[n - 1]) }

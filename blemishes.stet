@@ -26,7 +26,7 @@ const ridge_width = 160
 // Damages a piece of a disc, whose first byte is at `offset`.
 pub fn Blemish.apply(self, edit piece: [u8], offset: Size = 0) {
   // Nothing outside the blemish changes.
-  tested claim every i in 0..piece.size {
+  claim every i in 0..piece.size {
     @start <= offset + i < @start + @size or piece[i] == old piece[i]
   }
 
@@ -50,7 +50,8 @@ pub fn Blemish.apply(self, edit piece: [u8], offset: Size = 0) {
 }
 
 // A place on the disc. A piece's offset and an index in the piece are each a Size.
-type Position = Int where 0 <= it <= 1 << 57
+const max_position = 1 << 57
+type Position = Int where 0 <= it <= max_position
 
 // A byte gets a speck if its noise is no more than this.
 fn noise_limit(one_in: OneIn) -> u64 { u64.max_value() / u64(one_in) }
@@ -65,6 +66,8 @@ inline fn first_product(group_start: Position, key: u64) -> u64 {
 }
 
 simd fn scratch(edit bytes: [u8], start: Position, key: u64) {
+  require start + bytes.size <= max_position
+
   simd512.enable()
 
   // Lane k works out bytes 8 * k to 8 * k + 7 of a group, and packs them together.
@@ -109,6 +112,8 @@ const groups_at_once = 64
 
 // Thin dust misses nearly every byte, and it's cheaper to rule a byte out than to find its noise.
 simd fn dust(edit bytes: [u8], start: Position, key: u64, limit: u64) {
+  require start + bytes.size <= max_position
+
   simd512.enable()
   if limit > noise_limit(group_size) { return add_specks(edit bytes, start, key, limit) }
 
@@ -121,13 +126,15 @@ simd fn dust(edit bytes: [u8], start: Position, key: u64, limit: u64) {
       found[group] = candidates(start + at + group_size * group, key, limit)
     }
 
-    var hit = masks.bitmask_x64(group => (group < groups) & (found[group] != 0))
+    var hit = masks.bitmask_x64(group => found[group] != 0) & (u64.max_value() >> (64 - groups))
     while hit != 0 {
+      invariant hit.bit_width() <= groups
+
       group = hit.trailing_zeros()
       hit &= hit - 1
       var rest = found[group]
       while rest != 0 {
-        i = at + group_size * group + (rest.trailing_zeros() ^ Int(key % group_size))
+        i = at + group_size * group + Int((u64(rest.trailing_zeros()) ^ key) % group_size)
         rest &= rest - 1
         bytes[i] ^= speck(scramble(key ^ u64(start + i)), limit)
       }

@@ -23,12 +23,12 @@ const no_neighbour = Neighbour { value: 0, distance: reach }
 // Takes three blocks in a row, and gives the middle one with a guess in place of each bad sample.
 pub inline fn smooth(samples: [i16], marks: [Marks], edit block: [i16]) {
   require samples.size == 3 * block_samples, marks.size == 3, block.size == block_samples
-  tested claim every i in 0..block_samples {
+  claim every i in 0..block_samples {
     is_marked(marks[1], i) or block[i] == samples[block_samples + i]
   }
 
   // A guess never makes a bang, whatever the bad samples held.
-  tested claim every peak: u16 {
+  claim every peak: u16 {
     if is_within(samples, marks, peak) {
       every sample in block { -Int(peak) <= sample <= peak }
     }
@@ -54,15 +54,23 @@ pub inline fn smooth(samples: [i16], marks: [Marks], edit block: [i16]) {
 
 // Returns (a + b) / 2 without leaving 16 bits.
 inline fn mean(a: i16, b: i16) -> i16 {
+  claim min(a, b) <= result <= max(a, b)
+
   floor = (a >> 1) + (b >> 1) + (a & b & 1)
   floor + if floor < 0 { (a ^ b) & 1 } else { 0 }
 }
 
 fn fill_gaps(edit block: [i16], places: Marks, samples: [i16], marks: [Marks]) {
   require samples.size == 3 * block_samples, marks.size == 3, block.size == block_samples
+  claim every i in 0..block_samples { is_marked(places, i) or block[i] == old block[i] }
+  claim every peak: u16 {
+    if is_within(samples, marks, peak) {
+      every i in 0..block_samples { not is_marked(places, i) or -Int(peak) <= block[i] <= peak }
+    }
+  }
 
   hint.no_inline()
-  if marks[0] & marks[1] & marks[2] == all_bad { return block.fill(0) }
+  if places & marks[0] & marks[1] & marks[2] == all_bad { return block.fill(0) }
   for place in 0..block_samples {
     if is_marked(places, place) {
       block[place] = guess(good_before(samples, marks, place), good_after(samples, marks, place))
@@ -92,6 +100,9 @@ fn guess(before: Neighbour, after: Neighbour) -> i16 {
 
 fn good_before(samples: [i16], marks: [Marks], place: Place) -> Neighbour {
   require samples.size == 3 * block_samples, marks.size == 3
+  claim every peak: u16 {
+    if is_within(samples, marks, peak) { -Int(peak) <= result.value <= peak }
+  }
 
   for distance in 1..reach {
     at = place - channels * distance
@@ -106,6 +117,9 @@ fn good_before(samples: [i16], marks: [Marks], place: Place) -> Neighbour {
 
 fn good_after(samples: [i16], marks: [Marks], place: Place) -> Neighbour {
   require samples.size == 3 * block_samples, marks.size == 3
+  claim every peak: u16 {
+    if is_within(samples, marks, peak) { -Int(peak) <= result.value <= peak }
+  }
 
   for distance in 1..reach {
     at = place + channels * distance

@@ -23,6 +23,10 @@ pub data Counts {
   blocks_failed: Size = 0,      // It couldn't repair these.
 }
 
+pub inline fn tally(edit count: Size, more: Size) {
+  count = Size.of(count + more) else panic("no disc lasts 25,000 years")
+}
+
 data Decoded { samples: Block, is_bad: Marks }
 
 const nothing = Decoded { samples: [0; block_samples], is_bad: all_bad }
@@ -72,16 +76,15 @@ pub fn Decoder.decode_batch(
     return
   }
 
-  in_use = u64.max_value() >> (batch.width - count)
   filling = (layout.spread - @counts.frames).clamp(0, count)
-  distrusted = @decode_inner(bytes, in_use)
+  distrusted = @decode_inner(bytes, batch.columns_between(0, count))
   if filling < count {
-    @decode_outer(in_use >> filling << filling, distrusted, edit samples, edit marks)
+    @decode_outer(batch.columns_between(filling, count), distrusted, edit samples, edit marks)
   }
 
   marks[..filling].fill(all_bad)
   @deinterleaver.advance(count, distrusted)
-  @counts.frames += count
+  tally(edit @counts.frames, count)
 }
 
 // Puts the frames in the delay lines, and returns those that can't be trusted.
@@ -153,8 +156,8 @@ inline fn Decoder.repair_frames(edit self, syndromes: Syndromes, damaged: Column
 
   trusted = repairs.words & columns_where(k => repairs.errors[k] <= trusted_errors)
   distrusted = damaged & ~trusted
-  @counts.frames_repaired += trusted.count_ones()
-  @counts.frames_distrusted += distrusted.count_ones()
+  tally(edit @counts.frames_repaired, trusted.count_ones())
+  tally(edit @counts.frames_distrusted, distrusted.count_ones())
   distrusted
 }
 
@@ -228,8 +231,8 @@ simd fn Decoder.repair_blocks(
   )
 
   failed = too_many & ~repairs.words
-  @counts.blocks_repaired += repairs.words.count_ones()
-  @counts.blocks_failed += failed.count_ones()
+  tally(edit @counts.blocks_repaired, repairs.words.count_ones())
+  tally(edit @counts.blocks_failed, failed.count_ones())
   if failed != 0 { mark_erased_samples(edit marks, erasures, failed) }
 
   // These have errors outside their erasures, so the inner decoder was fooled. That's rare.

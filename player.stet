@@ -1,9 +1,10 @@
 // Turns the bytes of a disc back into a stream of samples.
 
+import masks
 import cpu/simd512
 import ./batch { Count }
 import ./conceal { Marks, all_bad, all_good, is_marked }
-import ./decoder { Counts, Decoder }
+import ./decoder { Counts, Decoder, tally }
 import ./layout { block_samples, frame_size }
 
 // Samples that have been played, alternately left and right, with a mark for each.
@@ -101,9 +102,10 @@ pub fn Player.finish(take self, edit audio: Audio) -> Report {
     @marks[last] |= all_bad >> suspect_from << suspect_from
     @marks[last + 1] = all_bad
 
-    @emit(if @block_count() > 2 { last - 1 } else { last }, last + 1, edit audio)
+    start = audio.samples.size
+    _ = @emit(if @block_count() > 2 { last - 1 } else { last }, last + 1, edit audio)
     audio.remove_last(padding)
-    @samples_guessed -= padding
+    tally(edit @samples_guessed, audio.is_guessed[start..].count(it => it))
   }
 
   Report { counts: @counts(), samples_guessed: @samples_guessed, is_end_found: length is not none }
@@ -116,42 +118,85 @@ fn Player.block_count(self) -> Int { @decoder.counts.frames - layout.spread }
 simd fn Player.advance(edit self, count: Count, edit audio: Audio) {
   simd512.enable()
   first = max(kept - 3, kept + count - @block_count())
-  if first < kept - 3 + count { @emit(first, kept - 3 + count, edit audio) }
+  if first < kept - 3 + count {
+    tally(edit @samples_guessed, @emit(first, kept - 3 + count, edit audio))
+  }
 
   for i in 0..kept { @marks[i] = @marks[count + i] }
   @samples.copy_items(count * block_samples, 0, kept * block_samples)
 }
 
-// Appends some of the window's blocks. All output passes through here.
-inline fn Player.emit(edit self, from: Size, to: Size, edit audio: Audio) {
+// Appends some of the window's blocks, and returns how many samples it guessed. All output passes
+// through here.
+inline fn Player.emit(self, from: Size, to: Size, edit audio: Audio) -> Size {
   require 0 < from < to <= batch.width + 1
 
   // Each sample is as the decoders left it and trusted by them, or else it's marked.
-  tested claim audio.samples.size == old audio.samples.size + (to - from) * block_samples
-  tested claim every block in from..to {
-    every i in 0..block_samples {
-      at = old audio.samples.size + (block - from) * block_samples + i
-      audio.is_guessed[at] == is_marked(old @marks[block], i)
-        and (audio.is_guessed[at] or audio.samples[at] == old @samples[block * block_samples + i])
-    }
+  spec first = old audio.samples.size
+  claim audio.samples.size == first + (to - from) * block_samples
+  claim every block in from..to {
+    @is_played(block, audio.samples, audio.is_guessed, first + (block - from) * block_samples)
   }
 
+  // What was played before stays as it was.
+  claim every i in 0..first {
+    audio.samples[i] == old audio.samples[i] and audio.is_guessed[i] == old audio.is_guessed[i]
+  }
+
+  // The blocks go out as if they were all good, and then the flawed ones are gone over.
   start = audio.samples.size
   audio.add(@samples[from * block_samples..to * block_samples])
-  var flawed = batch.columns_where(k => @marks[k + 1] != all_good) & (u64.max_value() >> (65 - to))
-  flawed = flawed >> (from - 1) << (from - 1)
+  var flawed =
+    batch.columns_where(k => @marks[k + 1] != all_good) & batch.columns_between(from - 1, to - 1)
+  var guessed: Size = 0
   while flawed != 0 {
-    block = flawed.trailing_zeros() + 1
-    flawed &= flawed - 1
-    is_bad = @marks[block]
-    at = start + (block - from) * block_samples
-    around = @samples[(block - 1) * block_samples..(block + 2) * block_samples]
-    conceal.smooth(around, @marks[block - 1..block + 2], edit audio.samples[at..at + block_samples])
-    var row = [false; 32]
-    for i in 0..32 { row[i] = (is_bad >> i) & 1 == 1 }
-    for i in 0..block_samples { audio.is_guessed[at + i] = row[i] }
-    @samples_guessed += is_bad.count_ones()
+    invariant guessed + 32 * flawed.count_ones() <= 32 * 64
+    invariant audio.samples.size == start + (to - from) * block_samples
+    invariant audio.is_guessed.size == audio.samples.size
+    invariant every i in 0..start {
+      audio.samples[i] == old audio.samples[i] and audio.is_guessed[i] == old audio.is_guessed[i]
+    }
+
+    invariant every k in 0..64 { not has_bit(flawed, k) or from <= k + 1 < to }
+    invariant every n in from..to {
+      has_bit(flawed, n - 1)
+        or @is_played(n, audio.samples, audio.is_guessed, start + (n - from) * block_samples)
+    }
+
+    block = masks.first_set_bit(flawed) + 1
+    flawed = masks.clear_first_set_bit(flawed)
+    @replay(block, edit audio, start + (block - from) * block_samples)
+    guessed += @marks[block].count_ones()
   }
+
+  guessed
+}
+
+spec fn Player.is_played(self, block: Int, samples: [i16], is_guessed: [Bool], at: Int) -> Bool {
+  require 0 <= block < window, 0 <= at <= min(samples.size, is_guessed.size) - block_samples
+
+  every i in 0..block_samples {
+    is_guessed[at + i] == is_marked(@marks[block], i)
+      and (is_guessed[at + i] or samples[at + i] == @samples[block * block_samples + i])
+  }
+}
+
+// Writes a block over its place in the audio, with its bad samples smoothed and marked.
+inline fn Player.replay(self, block: Size, edit audio: Audio, at: Size) {
+  require 0 < block < window - 1, at + block_samples <= audio.samples.size
+  claim audio.samples.size == old audio.samples.size
+  claim @is_played(block, audio.samples, audio.is_guessed, at)
+  claim every i in 0..audio.samples.size {
+    at <= i < at + block_samples
+      or audio.samples[i] == old audio.samples[i] and audio.is_guessed[i] == old audio.is_guessed[i]
+  }
+
+  around = @samples[(block - 1) * block_samples..(block + 2) * block_samples]
+  conceal.smooth(around, @marks[block - 1..block + 2], edit audio.samples[at..at + block_samples])
+  is_bad = @marks[block]
+  var row = [false; 32]
+  for i in 0..32 { row[i] = (is_bad >> i) & 1 == 1 }
+  for i in 0..block_samples { audio.is_guessed[at + i] = row[i] }
 }
 
 inline fn Audio.add(edit self, samples: [i16]) {

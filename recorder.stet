@@ -21,9 +21,9 @@ pub fn Recorder.new() -> Recorder { Recorder { interleaver: Interleaver.new() } 
 // Takes any number of samples, alternately left and right, and appends the frames that are ready.
 pub fn Recorder.record(edit self, samples: [i16], edit disc: List<u8>) {
   // A frame is written for each block that's completed.
-  tested claim disc.size - old disc.size
+  claim disc.size - old disc.size
     == frame_size * (@sample_count / block_samples - old @sample_count / block_samples)
-  tested claim @sample_count == old @sample_count + samples.size
+  claim @sample_count == old @sample_count + samples.size
 
   held = @sample_count % block_samples
   @sample_count =
@@ -69,7 +69,7 @@ pub fn Recorder.finish(take self, edit disc: List<u8>) {
 // Appends a frame for each of the first `count` blocks.
 fn write_blocks(edit interleaver: Interleaver, samples: [i16], count: Count, edit disc: List<u8>) {
   require samples.size == batch.sample_count
-  tested claim disc.size == old disc.size + frame_size * count
+  claim disc.size == old disc.size + frame_size * count
 
   if count < batch.fewest {
     for block in 0..count {
