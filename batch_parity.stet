@@ -5,7 +5,6 @@
 // coefficients are 0 and 1, and dividing by that takes only XORs. The remainder has the word's
 // value at the root, and has only eight bytes to multiply.
 
-import arrays
 import ./batch { Batch, Columns, Row, add, row_of, zeros }
 import ./field
 import ./reed_solomon { max_word_size, parity_mask, parity_size }
@@ -42,6 +41,7 @@ pub inline fn syndromes(rows: Batch, size: WordSize) -> Syndromes {
   values
 }
 
+// Returns the words that aren't sound.
 pub inline fn damaged(values: Syndromes) -> Columns {
   var any = zeros
   for j in 0..parity_size { any = row_of(k => any[k] | values[j][k]) }
@@ -119,11 +119,22 @@ inline fn narrow_look_up(entries: [u8; 16], indexes: Row) -> Row {
   row_of(k => entries[indexes[k] & 15])
 }
 
-const low_products: [[u8; 16]; 256] =
-  arrays.filled_by(factor => arrays.filled_by(half => field.multiply(u8(factor), u8(half))))
+const low_products = make_products(1)
+const high_products = make_products(16)
 
-const high_products: [[u8; 16]; 256] =
-  arrays.filled_by(factor => arrays.filled_by(half => field.multiply(u8(factor), u8(16 * half))))
+// Returns each factor's products with the first 16 multiples of `unit`.
+fn make_products(unit: u8) -> [[u8; 16]; 256] {
+  require unit <= 16
+
+  var table = [[u8(0); 16]; 256]
+  for factor in 0..256 {
+    for half in 0..16 {
+      table[factor][half] = field.multiply(u8(factor), unit * u8(half))
+    }
+  }
+
+  table
+}
 
 const mask = parity_mask.le_bytes()
 const mask_values: [u8; parity_size] = reed_solomon.syndromes_of(parity_mask)

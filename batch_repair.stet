@@ -4,7 +4,6 @@
 // A place's exponent counts back from the end of the word. Damage of value v at exponent x adds
 // v * 2^(j * x) to syndrome j.
 
-import hint
 import masks
 import cpu/simd512
 import ./batch { Columns, Place, Row, add, choose, columns_where, row_of, zeros }
@@ -38,7 +37,6 @@ pub simd fn repair(
 ) -> Repairs {
   require max_errors > 0
 
-  hint.no_inline()
   simd512.enable()
   if searched == 0 {
     return Repairs { words: fill_in(size, syndromes, erasures, erased, correct), errors: zeros }
@@ -196,7 +194,6 @@ simd fn fill_in(
   chosen: Columns,
   correct: fn(Place, Row),
 ) -> Columns {
-  hint.no_inline()
   simd512.enable()
   var places = u64(0)
   for row in 0..8 {

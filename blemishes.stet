@@ -5,8 +5,6 @@ pub module
 
 must only panic explicitly
 
-import arrays
-import hint
 import masks
 import cpu/simd512
 
@@ -59,7 +57,13 @@ fn noise_limit(one_in: OneIn) -> u64 { u64.max_value() / u64(one_in) }
 // XOR with the key only shuffles the positions in an aligned group of this many. So within a group,
 // the generator's first product is one number plus an entry of `steps`.
 const group_size = 64
-const steps: [u64; group_size] = arrays.filled_by(k => u64(k) *% golden_ratio)
+const steps = make_steps()
+
+fn make_steps() -> [u64; group_size] {
+  var table = [u64(0); group_size]
+  for k in 0..group_size { table[k] = u64(k) *% golden_ratio }
+  table
+}
 
 inline fn first_product(group_start: Position, key: u64) -> u64 {
   spread((key ^ u64(group_start)) & ~u64(group_size - 1))
@@ -98,7 +102,6 @@ simd fn scratch(edit bytes: [u8], start: Position, key: u64) {
 }
 
 simd fn add_specks(edit bytes: [u8], start: Position, key: u64, limit: u64) {
-  hint.no_inline()
   simd512.enable()
   for i, edit byte in bytes { byte ^= speck(scramble(key ^ u64(start + i)), limit) }
 }

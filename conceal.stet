@@ -1,6 +1,5 @@
 // Smooths over samples that are known to be bad, from the good ones nearby in the same channel.
 
-import hint
 import ./layout { block_samples, channels }
 
 // Bit i is set if sample i of a block is bad.
@@ -69,7 +68,6 @@ fn fill_gaps(edit block: [i16], places: Marks, samples: [i16], marks: [Marks]) {
     }
   }
 
-  hint.no_inline()
   if places & marks[0] & marks[1] & marks[2] == all_bad { return block.fill(0) }
   for place in 0..block_samples {
     if is_marked(places, place) {

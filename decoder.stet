@@ -1,6 +1,5 @@
 // The two decoders, and the rules for what each of them trusts.
 
-import hint
 import cpu/simd512
 import ./batch { Batch, Columns, Count, choose, columns_where, row_of, zeros }
 import ./batch_parity { Syndromes }
@@ -91,7 +90,6 @@ pub fn Decoder.decode_batch(
 simd fn Decoder.decode_inner(edit self, bytes: [u8], frames: Columns) -> Columns {
   require bytes.size == batch.size
 
-  hint.no_inline()
   simd512.enable()
   var rows: Batch = [zeros; layout.frame_size]
   batch.load_frames(bytes, (place, row) => {
@@ -113,7 +111,6 @@ simd fn Decoder.decode_outer(
 ) {
   require samples.size == batch.sample_count, marks.size == batch.width
 
-  hint.no_inline()
   simd512.enable()
   var rows: Batch = [zeros; layout.frame_size]
   for lane in 0..lanes { rows[lane] = @deinterleaver.get(lane) }
@@ -207,7 +204,6 @@ simd fn Decoder.repair_blocks(
 ) {
   require marks.size == batch.width
 
-  hint.no_inline()
   simd512.enable()
   history = @deinterleaver.history(distrusted)
   var erasures = copy no_erasures, erasure_counts = zeros
@@ -259,7 +255,6 @@ inline fn mark_erased_samples(edit marks: [Marks], erasures: Suspects, blocks: C
 }
 
 fn Decoder.repair_column(edit self, k: batch.Column, suspects: Suspects) -> Marks {
-  hint.no_inline()
   var word: Frame = [0; layout.frame_size], erasures = u64(0)
   for lane in 0..lanes {
     word[lane] = @deinterleaver.byte(lane, k)

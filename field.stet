@@ -1,7 +1,6 @@
 // Arithmetic in GF(256), the field whose elements are bytes. Addition and subtraction are both `^`.
 // Every byte but 0 is a power of the generator 2, so a product is found by adding logarithms.
 
-import arrays
 import ./batch { Row, row_of }
 
 // x^8 + x^4 + x^3 + x^2 + 1, as on a compact disc.
@@ -89,8 +88,14 @@ pub inline fn divide_log(log: u8, exponent: u8) -> u8 {
 }
 
 // A shuffle can look up at most 64 bytes, so these tables are in quarters.
-const log_rows: [Row; 4] = arrays.filled_by(q => row_of(k => u8(min(logs[64 * q + k], period))))
-const power_rows: [Row; 4] = arrays.filled_by(q => row_of(k => powers[64 * q + k]))
+const log_rows = in_quarters(value => u8(min(logs[value], period)))
+const power_rows = in_quarters(exponent => powers[exponent])
+
+fn in_quarters(entry: fn(u8) -> u8) -> [Row; 4] {
+  var quarters = [batch.zeros; 4]
+  for index in 0..256 { quarters[index / 64][index % 64] = entry(u8(index)) }
+  quarters
+}
 
 inline fn look_up(quarters: [Row; 4], index: u8) -> u8 {
   at = index & 63

@@ -1,6 +1,5 @@
 // The staggered delay lines that spread each outer word over 56 frames, and gather it again.
 
-import arrays
 import ./batch { Columns, Count, Row }
 import ./layout { Frame, Lane, frames_per_step, lanes, steps_of }
 
@@ -85,7 +84,7 @@ pub inline fn History.has_any(self) -> Bool {
 
 // Returns the batch's outer words whose byte in this lane came from a distrusted frame.
 pub inline fn History.erased(self, lane: Lane) -> Columns {
-  @bits_from(256 - gathering_delays[lane])
+  @bits_from(256 - frames_per_step * gathering_steps(lane))
 }
 
 inline fn History.bits_from(self, first: Int) -> u64 {
@@ -103,14 +102,10 @@ const slack = 1024
 
 // Where a lane's oldest byte is in the window, and where its next one goes.
 type Line { oldest: Offset, next: Offset }
-type Delay = Int where 0 <= it <= layout.spread
 type Offset = Int where 0 <= it <= window_size - batch.width
 
 const spreading: [Line; lanes] = make_lines(lane => steps_of(lane))
 const gathering: [Line; lanes] = make_lines(lane => gathering_steps(lane))
-
-const gathering_delays: [Delay; lanes] =
-  arrays.filled_by(lane => frames_per_step * gathering_steps(lane))
 
 type DelayLines { bytes: [u8; window_size + slack] = [0; window_size + slack], start: Size = 0 }
   where start <= slack
@@ -148,7 +143,7 @@ inline fn DelayLines.advance(edit self, count: Count) {
   }
 }
 
-fn gathering_steps(lane: Lane) -> Lane { lanes - 1 - steps_of(lane) }
+inline fn gathering_steps(lane: Lane) -> Lane { lanes - 1 - steps_of(lane) }
 
 fn make_lines(steps: fn(Lane) -> Lane) -> [Line; lanes] {
   var lines = [Line { oldest: 0, next: 0 }; lanes], oldest = 0

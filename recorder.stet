@@ -1,6 +1,5 @@
 // Turns a stream of samples into the bytes of a disc.
 
-import hint
 import cpu/simd512
 import ./batch { Batch, Count }
 import ./batch_parity
@@ -93,7 +92,6 @@ fn write_blocks(edit interleaver: Interleaver, samples: [i16], count: Count, edi
 simd fn encode_outer(samples: [i16], edit interleaver: Interleaver) {
   require samples.size == batch.sample_count
 
-  hint.no_inline()
   simd512.enable()
   var rows: Batch = [batch.zeros; frame_size]
   batch.load_blocks(samples, (lane, row) => {
@@ -108,7 +106,6 @@ simd fn encode_outer(samples: [i16], edit interleaver: Interleaver) {
 simd fn encode_inner(interleaver: Interleaver, edit frames: [u8]) {
   require frames.size == batch.size
 
-  hint.no_inline()
   simd512.enable()
   var rows: Batch = [batch.zeros; frame_size]
   for lane in 0..lanes { rows[lane] = interleaver.get(lane) }
