@@ -1,0 +1,29 @@
+#!/usr/bin/env python3
+"""Runs the benchmark's five 74-minute discs on real vector instructions, with and without AVX-512.
+
+The answers are those of the codec before it was tuned, which worked a frame at a time.
+"""
+
+import re
+import subprocess
+import tempfile
+
+# Frames repaired and distrusted, blocks repaired and failed, and samples guessed. Then whether the
+# end was found, and the checksums of the damaged disc, the samples and the marks.
+EXPECTED = {
+    "clean": "0 0 0 0 0 true abe748f5 4732b72a dee19fe1",
+    "dusty": "1012081 13 0 0 0 true c9a1ffb0 4732b72a dee19fe1",
+    "scratched": "0 530853 4350492 0 0 true 93dd88d1 4732b72a dee19fe1",
+    "smudged": "59212 896636 5790216 146172 1169328 true f571c4f1 52e155c7 7d3c3a4d",
+    "gouged": "0 1644773 1104641 4359797 38359258 false 152c0cc9 7db50489 5a57bbfb",
+}
+
+for options in [[], ["--no-avx512"]]:
+    with tempfile.TemporaryDirectory() as folder:
+        program = f"{folder}/bench"
+        subprocess.run(["stet", "build", "bench/main.stet", "-o", program, *options], check=True)
+        for disc, expected in EXPECTED.items():
+            output = subprocess.check_output([program, "--disc", disc, "--checksums"], text=True)
+            report, checksums = output.splitlines()
+            found = re.findall(r": (\d+|true|false)", report) + checksums.split()[1:]
+            assert found == ["391608000", "16317221", *expected.split()], (disc, options, output)
