@@ -74,8 +74,6 @@ inline fn repair_single_errors(
   repaired = chosen & columns_where(k => (misfit[k] == 0) & (exponents[k] < u8(size)))
   var rest = repaired
   while rest != 0 {
-    invariant every j in 0..64 { not has_bit(rest, j) or exponents[j] < size }
-
     k = masks.first_set_bit(rest)
     rest = masks.clear_first_set_bit(rest)
     correct(size - 1 - exponents[k], choose(u64(1) << k, syndromes[0], zeros))

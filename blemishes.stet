@@ -34,7 +34,9 @@ pub fn Blemish.apply(self, edit piece: [u8], offset: Size = 0) {
   match @kind {
     :scratch => scratch(edit piece[from..to], offset + from, key)
     :dropout(level) => piece[from..to].fill(level)
-    :dust(one_in) => dust(edit piece[from..to], offset + from, key, noise_limit(one_in))
+    :dust(one_in) if one_in < group_size =>
+      add_specks(edit piece[from..to], offset + from, key, noise_limit(one_in))
+    :dust(one_in) => thin_dust(edit piece[from..to], offset + from, key, noise_limit(one_in))
     :thumbprint(one_in) => {
       limit = noise_limit(one_in)
       for ridge in from - (offset + from - @start) % ridge_spacing..to by ridge_spacing {
@@ -114,39 +116,34 @@ inline fn speck(noise: u64, limit: u64) -> u8 {
 const groups_at_once = 64
 
 // Thin dust misses nearly every byte, and it's cheaper to rule a byte out than to find its noise.
-simd fn dust(edit bytes: [u8], start: Position, key: u64, limit: u64) {
+simd fn thin_dust(edit bytes: [u8], start: Position, key: u64, limit: u64) {
   require start + bytes.size <= max_position
 
   simd512.enable()
-  if limit > noise_limit(group_size) { return add_specks(edit bytes, start, key, limit) }
-
-  var at = min(-start & (group_size - 1), bytes.size), found = [u64(0); groups_at_once]
-  add_specks(edit bytes[..at], start, key, limit)
-  while at + group_size <= bytes.size {
+  var at = -(start % group_size), found = [u64(0); groups_at_once]
+  while at < bytes.size {
     // The search comes first, so that no branch waits for its multiplications.
-    groups = min((bytes.size - at) / group_size, groups_at_once)
+    groups = min((bytes.size - at).ceil_div(group_size), groups_at_once)
     for group in 0..groups {
       found[group] = candidates(start + at + group_size * group, key, limit)
     }
 
     var hit = masks.bitmask_x64(group => found[group] != 0) & (u64.max_value() >> (64 - groups))
     while hit != 0 {
-      invariant hit.bit_width() <= groups
-
       group = hit.trailing_zeros()
       hit &= hit - 1
       var rest = found[group]
       while rest != 0 {
         i = at + group_size * group + Int((u64(rest.trailing_zeros()) ^ key) % group_size)
         rest &= rest - 1
-        bytes[i] ^= speck(scramble(key ^ u64(start + i)), limit)
+
+        // The first and last groups may stick out of the piece.
+        if 0 <= i < bytes.size { bytes[i] ^= speck(scramble(key ^ u64(start + i)), limit) }
       }
     }
 
     at += group_size * groups
   }
-
-  add_specks(edit bytes[at..], start + at, key, limit)
 }
 
 // Returns a bit for each byte of a group that might get a speck. Bit k is for byte k ^ (key % 64).

@@ -81,7 +81,10 @@ fn repair_damage(edit word: [u8], damage: u64, erasures: u64, max_errors: ErrorC
 // Returns the word's value at each of the generator's roots, which is also its residue's value.
 internal fn syndromes_of(damage: u64) -> [u8; parity_size] {
   var syndromes = u64(0)
-  for k in 0..8 { syndromes ^= values_at_roots[k][u8.wrap(damage >> (8 * k))] }
+  for n in 0..16 {
+    syndromes ^= values_at_roots[n][Int((damage >> (4 * n)) & 15)]
+  }
+
   syndromes.le_bytes()
 }
 
@@ -226,15 +229,17 @@ fn make_remainders() -> [[u64; 256]; 8] {
   table
 }
 
-// Byte j of values_at_roots[k][byte] is the value of byte * x^(7 - k) where x is 2^j.
-const values_at_roots: [[u64; 256]; 8] = make_values_at_roots()
+// Byte j of values_at_roots[n][half] is the value at 2^j of a residue whose nth half byte is
+// `half`. Going by half bytes makes this table an eighth of the size.
+const values_at_roots: [[u64; 16]; 16] = make_values_at_roots()
 
-fn make_values_at_roots() -> [[u64; 256]; 8] {
-  var table = [[u64(0); 256]; 8]
-  for k in 0..8 {
-    for byte in 0..256 {
+fn make_values_at_roots() -> [[u64; 16]; 16] {
+  var table = [[u64(0); 16]; 16]
+  for n in 0..16 {
+    for half in 0..16 {
+      byte = u8(if n % 2 == 0 { half } else { 16 * half })
       for j in 0..8 {
-        table[k][byte] |= u64(field.multiply_by_power(u8(byte), j * (7 - k))) << (8 * j)
+        table[n][half] |= u64(field.multiply_by_power(byte, j * (7 - n / 2))) << (8 * j)
       }
     }
   }
