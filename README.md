@@ -25,7 +25,7 @@ fn main() {
 The first scratch is repaired, and the second is smoothed over.
 
 ## Streaming
-`record` and `play` hold a whole disc. A `Recorder` and a `Player` take pieces of any size, and each keeps about 16 KB. They append to your buffers, so clear those as you go.
+`record` and `play` hold a whole disc. A `Recorder` and a `Player` take pieces of any size, and keep about 14 KB and 18 KB. They append to your buffers, so clear those as you go.
 
 | Call | What it does |
 |-|-|
@@ -42,7 +42,23 @@ demo/main.stet uses them to stream a tune through six discs, and prints how each
     stet build demo/main.stet -o tmp/demo
     tmp/demo --seconds 300
 
-On one core of a recent Xeon, five minutes take 0.08 s to record. They take 0.06 s to play from a clean disc, 0.2 s from a gouged one, and 1.3 s from pure noise. The demo needs under 1 MB, even for 74 minutes.
+## Speed
+The codec works on 64 frames at a time, side by side in vector registers (batch.stet). bench/main.stet times five 74-minute discs, in pieces of a tenth of a second:
+
+    stet build bench/main.stet -o tmp/bench
+    tmp/bench
+
+| Seconds, on one core of a recent Xeon | Record | Damage | Play |
+|-|-|-|-|
+| Clean | 0.17 | | 0.17 |
+| Dust on one byte in 1,000 | 0.17 | 0.34 | 0.20 |
+| A scratch of 1,900 bytes in every 60,000 | 0.17 | 0.02 | 0.23 |
+| A thumbprint of 20,000 bytes in every 60,000 | 0.17 | 0.05 | 0.36 |
+| A scratch of 6,000 bytes in every 60,000 | 0.17 | 0.04 | 0.27 |
+
+That's 2.5 s in all, in under 1 MB. With AVX2 in place of AVX-512 it's 7 s. If your project adds this package, a plain `stet build` is about 7% slower than a release, which is allowed the code that asks for AVX-512.
+
+Give each call at least a few thousand samples. One with fewer than nine frames goes a frame at a time, and takes about ten times as long for each.
 
 ## What it survives
 A block of 24 samples gets an outer (56, 48) code. Delay lines put its bytes four frames apart, and each frame gets an inner (64, 56) code. layout.stet has the details.
@@ -59,15 +75,16 @@ Heavy damage can fool a decoder, and then a wrong sample may go unmarked. About 
 
 ## What's proved, and what's tested
 Proved:
-- No disc can make the codec index out of range or overflow, apart from its counters, which would take thousands of years of audio to fill. One fact about the repair's algebra is checked at run time instead: that it never divides by zero.
-- When a block is played, each sample that the decoders left as bad is marked, and the others are unchanged. That the decoders pick the right ones is only tested.
+- No disc can make the codec index out of range or overflow, apart from its counters, which would take thousands of years of audio to fill. One fact about the algebra of a single word's repair is checked at run time instead: that it never divides by zero.
+- When a block is played, each sample that the decoders left as bad is marked, and the others are unchanged. That the decoders pick the right ones, and that each block is played once and in order, are only tested.
 - A guess is no louder than the loudest good sample in the three blocks that it's made from. That those are the right blocks, and that it's a good guess, are only tested.
-- A word that isn't repaired is left as it was.
-- Decoding a frame always ends, and doesn't allocate.
+- A word that `reed_solomon.repair` doesn't repair is left as it was. The player mostly repairs a batch at a time, and for that it's only tested.
+- Decoding a frame or a batch always ends, and doesn't allocate.
 
 Only tested:
 - An undamaged disc gives back exactly what was recorded, however either stream is divided.
 - Each code repairs every mix within its limit: every count of errors and erasures, in random places. The field arithmetic is tested on every pair of bytes.
 - The sizes of scratch above, and that under mixed damage each sample is right or marked, and failures are reported.
-- The disc's format and the smoothing match slow, plain versions (plain.tests).
+- The disc's format, the blemishes and all that the player gives match slow, plain versions (plain.tests and blemishes.tests). A batch's parity and repairs match those of each word by itself.
+- The benchmark's five discs give the answers that they did before the codec was tuned, with and without AVX-512 (test/five_discs.py).
 - Five minutes stream through each of the demo's discs in seconds (test/long_play.py). Memory was measured by hand.
