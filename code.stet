@@ -12,9 +12,9 @@ pub spec fn is_codeword(word: [u8]) -> Bool {
   every j in 0..8 { syndrome(word, j) == 0 }
 }
 
-pub spec fn syndrome(word: [u8], j: Int) -> u8 {
-  value(word, j) ^ value([0x15, 0x7c, 0x4a, 0x7f, 0xb9, 0x79, 0x37, 0x9e], j)
-}
+pub spec fn syndrome(word: [u8], j: Int) -> u8 { value(word, j) ^ value(mask, j) }
+
+pub const mask: [u8; 8] = [0x15, 0x7c, 0x4a, 0x7f, 0xb9, 0x79, 0x37, 0x9e]
 
 // The sound word that starts with these bytes.
 pub spec fn with_parity(bytes: [u8]) -> [u8] {

@@ -8,7 +8,11 @@
 
 pub module
 
-import ./field
+part proofs/parity
+
+import ./code { is_codeword }
+import ./field { times, two_to }
+import ./proofs/polynomials { bytes_by, carried, raised, value, value_at }
 
 pub const parity_size = 8
 pub const max_word_size = 64
@@ -33,12 +37,17 @@ pub fn is_word_size(size: Int) -> Bool { parity_size < size <= max_word_size and
 // Overwrites the last eight bytes of a word with the parity of the rest.
 pub inline fn seal(edit word: [u8]) {
   require is_word_size(word.size)
+  claim word == code.with_parity((old word)[..word.size - parity_size])
 
-  word.store_le64(word.size - parity_size, parity_of(word))
+  spec before = word
+  parity = parity_of(word)
+  word.store_le64(word.size - parity_size, parity)
+  proof parity_seals(before, word, parity)
 }
 
 pub inline fn is_sound(word: [u8]) -> Bool {
   require is_word_size(word.size)
+  claim result == is_codeword(word)
 
   residue(word) == 0
 }
@@ -80,8 +89,16 @@ fn repair_damage(edit word: [u8], damage: u64, erasures: u64, max_errors: ErrorC
 
 // Returns the word's value at each of the generator's roots, which is also its residue's value.
 internal fn syndromes_of(damage: u64) -> [u8; parity_size] {
+  claim every j in 0..8 { result[j] == packed_value(damage, j) }
+
   var syndromes = u64(0)
+  proof only_zero_has_no_values(0)
   for n in 0..16 {
+    invariant every j in 0..8 {
+      u8.wrap(syndromes >> (8 * j)) == packed_value(low_halves(damage, n), j)
+    }
+
+    proof one_more_half(syndromes, damage, n)
     syndromes ^= values_at_roots[n][Int((damage >> (4 * n)) & 15)]
   }
 
@@ -188,26 +205,49 @@ inline fn term(coefficient: u8, i: Degree, exponent: Size) -> u8 {
 // in the lowest byte. It depends only on the damage, and not on the data.
 inline fn residue(word: [u8]) -> u64 {
   require is_word_size(word.size)
+  claim every j in 0..8 { packed_value(result, j) == code.syndrome(word, j) }
+  claim (result == 0) == is_codeword(word)
 
-  parity_of(word) ^ word.load_le64(word.size - parity_size)
+  (parity, stored) = (parity_of(word), word.load_le64(word.size - parity_size))
+  proof residue_has_syndromes(word, parity, stored)
+  parity ^ stored
 }
 
 // Divides eight bytes at a time, as a fast CRC does. The eight lookups don't wait for each other.
 inline fn parity_of(word: [u8]) -> u64 {
   require is_word_size(word.size)
+  claim is_parity(word, result)
 
   var remainder = u64(0)
+  proof only_zero_has_no_values(0)
   for block in 0..word.size / 8 - 1 {
+    invariant every j in 0..8 { packed_value(remainder, j) == carried(word, 8 * block, j, 8) }
+
     bytes = remainder ^ word.load_le64(8 * block)
+    proof packed_values_add(remainder, word.load_le64(8 * block))
+    proof eight_more_bytes(word, 8 * block, word.load_le64(8 * block))
+    prove every j in 0..8 {
+      packed_value(bytes, j) == value_at(word, 8 * block + 8, two_to(j))
+    }
+
     remainder = 0
-    for k in 0..8 { remainder ^= remainders[k][u8.wrap(bytes >> (8 * k))] }
+    for k in 0..8 {
+      invariant every j in 0..8 {
+        packed_value(remainder, j) == carried(bytes_of(bytes), k, j, 16 - k)
+      }
+
+      proof one_more_remainder(remainder, bytes, k)
+      remainder ^= remainders[k][u8.wrap(bytes >> (8 * k))]
+    }
   }
 
+  proof packed_values_add(remainder, parity_mask)
+  proof mask_is_as_defined()
   remainder ^ parity_mask
 }
 
 // remainders[k][byte] is the remainder of byte * x^(15 - k) by the generator polynomial.
-const remainders: [[u64; 256]; 8] = make_remainders()
+const remainders = Remainders.of(make_remainders()) else panic("the remainders are right")
 
 fn make_remainders() -> [[u64; 256]; 8] {
   generator = make_generator()
@@ -231,7 +271,7 @@ fn make_remainders() -> [[u64; 256]; 8] {
 
 // Byte j of values_at_roots[n][half] is the value at 2^j of a residue whose nth half byte is
 // `half`. Going by half bytes makes this table an eighth of the size.
-const values_at_roots: [[u64; 16]; 16] = make_values_at_roots()
+const values_at_roots = ValuesAtRoots.of(make_values_at_roots()) else panic("the values are right")
 
 fn make_values_at_roots() -> [[u64; 16]; 16] {
   var table = [[u64(0); 16]; 16]

@@ -14,6 +14,7 @@ pub spec fn value_at(bytes: [u8], n: Int, x: u8) -> u8 {
   opaque
 
   decreases n
+  claim if n <= 0 { result == 0 }
 
   if n <= 0 { 0 } else { times(value_at(bytes, n - 1, x), x) ^ at(bytes, n - 1) }
 }
@@ -32,6 +33,7 @@ pub spec fn raised(x: u8, n: Int) -> u8 {
 
   decreases n
   claim if x != 0 { result != 0 }
+  claim if n <= 0 { result == 1 }
 
   if n <= 0 { 1 } else { times(raised(x, n - 1), x) }
 }
@@ -95,6 +97,39 @@ pub proof fn all_zeros(bytes: [u8], n: Int, x: u8) {
 
   unfold value_at(bytes, n, x)
   if n > 0 { all_zeros(bytes, n - 1, x) }
+}
+
+pub proof fn values_join(bytes: [u8], from: Int, tail: [u8], n: Int, x: u8) {
+  require from >= 0, n >= 0, every i in 0..n { at(tail, i) == at(bytes, from + i) }
+  claim value_at(bytes, from + n, x)
+    == times(value_at(bytes, from, x), raised(x, n)) ^ value_at(tail, n, x)
+  decreases n
+
+  unfold raised(x, n)
+  unfold value_at(tail, n, x)
+  if n > 0 {
+    unfold value_at(bytes, from + n, x)
+    values_join(bytes, from, tail, n - 1, x)
+    times_adds(times(value_at(bytes, from, x), raised(x, n - 1)), value_at(tail, n - 1, x), x)
+    times_associates(value_at(bytes, from, x), raised(x, n - 1), x)
+  }
+}
+
+// What the first n bytes add to the value at 2^j, when `more` bytes follow them.
+pub spec fn carried(bytes: [u8], n: Int, j: Int, more: Int) -> u8 {
+  times(value_at(bytes, n, two_to(j)), raised(two_to(j), more))
+}
+
+pub proof fn one_more_carried(bytes: [u8], n: Int, j: Int, more: Int) {
+  require n >= 0, more >= 0
+  claim carried(bytes, n + 1, j, more)
+    == carried(bytes, n, j, more + 1) ^ times(at(bytes, n), raised(two_to(j), more))
+
+  x = two_to(j)
+  unfold value_at(bytes, n + 1, x)
+  unfold raised(x, more + 1)
+  times_adds(times(value_at(bytes, n, x), x), at(bytes, n), raised(x, more))
+  times_associates(value_at(bytes, n, x), x, raised(x, more))
 }
 
 // A word's values at the powers of 2.
