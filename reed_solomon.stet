@@ -8,11 +8,14 @@
 
 pub module
 
-part proofs/parity
+part proofs/parity, proofs/repair
 
+import masks
 import ./code { is_codeword }
 import ./field { times, two_to }
-import ./proofs/polynomials { bytes_by, carried, raised, value, value_at }
+import ./proofs/bit_sets
+import ./proofs/locators { inverse_value }
+import ./proofs/polynomials { at, bytes_by, carried, point, raised, value, value_at }
 
 pub const parity_size = 8
 pub const max_word_size = 64
@@ -27,6 +30,7 @@ pub type ErrorCount = Int where 0 <= it <= parity_size / 2
 pub type Outcome = sound | repaired(ErrorCount) | beyond_repair
 
 type WordSize = Int where parity_size < it <= max_word_size
+type Exponent = Int where 0 <= it < max_word_size
 type Degree = Int where 0 <= it <= parity_size
 
 // The lowest coefficient comes first.
@@ -64,18 +68,40 @@ pub inline fn repair(edit word: [u8], erasures: u64 = 0, max_errors: ErrorCount 
     errors <= max_errors and 2 * errors + erasures.count_ones() <= parity_size
   }
 
+  // Every mix of errors and erasures within the limit is repaired, and nothing else is.
+  claim word == code.repaired(old word, erasures, max_errors)
+  claim (result is :sound) == is_codeword(old word)
+  claim (result is :beyond_repair)
+    == not (is_codeword(old word) or code.is_repairable(old word, erasures, max_errors))
+  claim if result is :repaired(errors) { errors == code.error_count(old word, word, erasures) }
+
   damage = residue(word)
+  proof if damage == 0 { code.sound_word_is_kept(word, erasures, max_errors) }
   if damage == 0 { :sound } else { repair_damage(edit word, damage, erasures, max_errors) }
 }
 
 fn repair_damage(edit word: [u8], damage: u64, erasures: u64, max_errors: ErrorCount) -> Outcome {
   require is_word_size(word.size), erasures.bit_width() <= word.size
+  proved require every j in 0..8 { packed_value(damage, j) == code.syndrome(word, j) }
+  claim word == code.repaired(old word, erasures, max_errors)
+  claim result is not :sound
+  claim (result is :repaired(_)) == code.is_repairable(old word, erasures, max_errors)
+  claim if result is :repaired(errors) {
+    errors == code.error_count(old word, word, erasures)
+      and errors <= max_errors
+      and 2 * errors + erasures.count_ones() <= parity_size
+  } else {
+    word == old word
+  }
 
+  proof code.repair_is_within_limit(word, erasures, max_errors)
   erasure_count = erasures.count_ones()
   if erasure_count > parity_size { return :beyond_repair }
 
   syndromes = syndromes_of(damage)
   (locator, degree) = find_locator(syndromes, erasures, word.size)
+  prove syndromes == code.syndromes_of(word)
+  proof repairable_is_found(word, erasures, max_errors, locator, degree)
   errors = degree - erasure_count
   if errors > max_errors or 2 * errors + erasure_count > parity_size { return :beyond_repair }
 
@@ -83,7 +109,19 @@ fn repair_damage(edit word: [u8], damage: u64, erasures: u64, max_errors: ErrorC
   places = if errors == 0 { erasures } else { find_places(locator, degree, word.size) }
   if places.count_ones() != degree { return :beyond_repair }
 
+  proof {
+    bit_sets.subset_is_smaller(erasures, places)
+    bit_sets.same_members(erasures | places, places)
+    bit_sets.counts_add(erasures, places)
+    locators.located_damage_exists(locator, word.size, places, syndromes)
+  }
+
   correct(edit word, places, locator, syndromes)
+  proof {
+    undone = polynomials.solution(word.size, places, syndromes)
+    code.damage_is_undone(old word, undone, places, word, erasures, max_errors)
+  }
+
   :repaired(errors)
 }
 
@@ -114,57 +152,173 @@ fn find_locator(
 ) -> (Polynomial, Degree) {
   require erasures.bit_width() <= size, erasures.count_ones() <= parity_size
   claim result.1 >= erasures.count_ones()
+  claim is_found(result.0, result.1, size, erasures, syndromes)
+  claim is_exact(result.0, result.1, size, erasures, syndromes)
 
   var locator: Polynomial = [1, 0, 0, 0, 0, 0, 0, 0, 0]
   var erasure_count = 0, rest = erasures
   while rest != 0 {
     invariant erasure_count + rest.count_ones() == erasures.count_ones()
     invariant rest.bit_width() <= size
+    invariant rest & ~erasures == 0 and (erasures ^ rest).count_ones() == erasure_count
+    invariant locators.is_start(locator, size, erasures ^ rest)
 
+    spec (shorter, done, place) = (locator, erasures ^ rest, rest.trailing_zeros())
     exponent = size - 1 - rest.trailing_zeros()
     rest &= rest - 1
     erasure_count += 1
     for i in reverse 0..erasure_count {
+      invariant every n in 0..9 {
+        locator[n] == shorter[n] ^ if n > i { times(shorter[n - 1], two_to(exponent)) } else { 0 }
+      }
+
       locator[i + 1] ^= field.multiply_by_power(locator[i], exponent)
+    }
+
+    proof {
+      prove has_bit(erasures ^ rest, place)
+        and done == (erasures ^ rest) & ~(u64(1) <<% place) by bits
+      bit_sets.same_members(done, bit_sets.without(erasures ^ rest, place))
+      locators.start_grows(shorter, locator, size, erasures ^ rest, place)
     }
   }
 
   // `earlier` is the locator from before its degree last grew, which was `age` steps ago.
   var degree = erasure_count
   var earlier = locator, earlier_degree = degree, earlier_mismatch = u8(1), age = 0
+  spec start = locator
+  proof unfold locators.search(start, erasure_count, syndromes, erasure_count)
   for step in erasure_count..parity_size {
+    spec now = locators.search(start, erasure_count, syndromes, step)
+
     invariant erasure_count <= degree <= step and earlier_degree >= 0 and age >= 0
     invariant degree + earlier_degree + age == step + erasure_count and earlier_mismatch != 0
+    invariant follows(locator, degree, now)
+      and is_remedy(now.remedy, earlier, earlier_mismatch, age + 1)
+    invariant every i in earlier_degree + 1..9 { earlier[i] == 0 }
+
+    proof {
+      unfold locators.search(start, erasure_count, syndromes, step + 1)
+      locators.search_stays_on_course(start, size, erasures, syndromes, step)
+      locators.same_mismatch(locator, now.terms, degree + 1, syndromes, syndromes, step)
+      remedy_ages(now.remedy, earlier, earlier_mismatch, age + 1)
+    }
 
     age += 1
-    var mismatch = u8(0)
-    for i in 0..=degree { mismatch ^= field.multiply(locator[i], syndromes[step - i]) }
+    mismatch = mismatch_at(step, locator, degree + 1, syndromes)
     if mismatch == 0 { continue }
 
     before = locator
     scale = field.divide(mismatch, earlier_mismatch)
-    for i in 0..=earlier_degree { locator[i + age] ^= field.multiply(earlier[i], scale) }
+    proof remedy_scales(now.remedy, earlier, earlier_mismatch, age, scale)
+    proof remedy_restarts(now.terms, before, mismatch)
+    add_multiple(edit locator, earlier, earlier_degree, age, scale)
     if earlier_degree + age > degree {
       (degree, earlier_degree) = (earlier_degree + age, degree)
       (earlier, earlier_mismatch, age) = (before, mismatch, 0)
     }
   }
 
+  proof search_ends(start, locator, degree, size, erasures, syndromes)
   (locator, degree)
+}
+
+// Weighs the syndromes from `last` back by the locator's first few terms.
+inline fn mismatch_at(
+  last: Int,
+  locator: Polynomial,
+  terms: Int,
+  syndromes: [u8; parity_size],
+) -> u8 {
+  require 0 <= terms <= last + 1, last < parity_size
+  claim result == locators.mismatch(locator, terms, syndromes, last)
+
+  var sum = u8(0)
+  for i in 0..terms {
+    invariant sum == locators.mismatch(locator, i, syndromes, last)
+
+    proof unfold locators.mismatch(locator, i + 1, syndromes, last)
+    sum ^= field.multiply(locator[i], syndromes[last - i])
+  }
+
+  sum
+}
+
+// Adds other * scale * x^shift.
+inline fn add_multiple(
+  edit sum: Polynomial,
+  other: Polynomial,
+  degree: Degree,
+  shift: Degree,
+  scale: u8,
+) {
+  require degree + shift <= parity_size
+  proved require every i in degree + 1..9 { other[i] == 0 }
+  claim every n in 0..10 {
+    at(sum, n) == at(old sum, n) ^ times(at(other, n - shift), scale)
+  }
+
+  for i in 0..degree + 1 {
+    invariant every n in 0..9 {
+      sum[n] == (old sum)[n] ^ if n < i + shift { times(at(other, n - shift), scale) } else { 0 }
+    }
+
+    sum[i + shift] ^= field.multiply(other[i], scale)
+  }
 }
 
 // Returns a bit for each place in the word at which the locator has a root (Chien's search).
 fn find_places(locator: Polynomial, degree: Degree, size: WordSize) -> u64 {
   claim result.bit_width() <= size
+  claim result == locators.roots_of(locator, degree, size)
 
+  spec roots = locators.roots_of(locator, degree, size)
   var places = u64(0)
   for place in 0..size {
-    var value = u8(0)
-    for i in 0..=degree { value ^= term(locator[i], i, size - 1 - place) }
-    places |= u64(value == 0) << place
+    invariant every p in 0..64 { has_bit(places, p) == (p < place and has_bit(roots, p)) }
+
+    is_root = evaluate(locator, degree + 1, size - 1 - place) == 0
+    proof locators.inverse_value_scales(locator, degree + 1, point(size, place))
+    prove is_root == has_bit(roots, place)
+    places |= u64(is_root) << place
   }
 
+  proof bit_sets.same_members(places, roots)
+  proof bit_sets.members_are_below(places, size)
   places
+}
+
+// Returns the sum of a polynomial's first few terms at 2^-exponent.
+inline fn evaluate(coefficients: [u8], terms: Size, exponent: Exponent) -> u8 {
+  require terms <= coefficients.size <= parity_size + 1
+  claim result == inverse_value(coefficients, terms, two_to(exponent))
+
+  var sum = u8(0)
+  for i in 0..terms {
+    invariant sum == inverse_value(coefficients, i, two_to(exponent))
+
+    proof unfold inverse_value(coefficients, i + 1, two_to(exponent))
+    sum ^= term(coefficients[i], i, exponent)
+  }
+
+  sum
+}
+
+// Does the same for its odd terms, which gives x times its derivative.
+inline fn slope_at(locator: Polynomial, degree: Degree, exponent: Exponent) -> u8 {
+  spec odd = locators.odd_terms(locator)
+  claim result == inverse_value(odd, degree + 1, two_to(exponent))
+
+  var sum = u8(0)
+  for pair in 0..(degree + 1) / 2 {
+    invariant sum == inverse_value(odd, 2 * pair, two_to(exponent))
+
+    proof unfold inverse_value(odd, 2 * pair + 2, two_to(exponent)) 2
+    sum ^= term(locator[2 * pair + 1], 2 * pair + 1, exponent)
+  }
+
+  proof unfold inverse_value(odd, degree + 1, two_to(exponent))
+  sum
 }
 
 // Works out how each damaged byte differs from what was written, and undoes that (Forney's
@@ -172,32 +326,46 @@ fn find_places(locator: Polynomial, degree: Degree, size: WordSize) -> u64 {
 fn correct(edit word: [u8], places: u64, locator: Polynomial, syndromes: [u8; parity_size]) {
   require is_word_size(word.size), places.bit_width() <= word.size
   require places.count_ones() <= parity_size
+  proved require locators.is_locator(locator, word.size, places, syndromes)
+  spec damage = polynomials.solution(old word.size, places, syndromes)
+  claim every p in 0..word.size { word[p] == (old word)[p] ^ damage[p] }
 
+  proof locators.located_damage_exists(locator, word.size, places, syndromes)
   degree = places.count_ones()
   var evaluator = [u8(0); parity_size]
   for i in 0..degree {
-    for j in 0..=i { evaluator[i] ^= field.multiply(locator[j], syndromes[i - j]) }
+    invariant every n in 0..i {
+      evaluator[n] == locators.mismatch(locator, n + 1, syndromes, n)
+    }
+
+    evaluator[i] = mismatch_at(i, locator, i + 1, syndromes)
   }
 
   var rest = places
   while rest != 0 {
-    place = rest.trailing_zeros()
-    rest &= rest - 1
-    exponent = word.size - 1 - place
-    var value = u8(0), slope = u8(0)
-    for i in 0..degree { value ^= term(evaluator[i], i, exponent) }
-    for i in 1..=degree by 2 { slope ^= term(locator[i], i, exponent) }
-
-    if slope == 0 {
-      panic("a polynomial with as many roots as its degree has no repeated root")
+    invariant rest & ~places == 0
+    invariant every p in 0..word.size {
+      word[p] == (old word)[p] ^ if has_bit(rest, p) { 0 } else { damage[p] }
     }
 
-    word[place] ^= field.divide(value, slope)
+    place = masks.first_set_bit(rest)
+    prove has_bit(places, place)
+    rest = masks.clear_first_set_bit(rest)
+    exponent = word.size - 1 - place
+    (value, slope) = (evaluate(evaluator, degree, exponent), slope_at(locator, degree, exponent))
+    proof locators.forney(locator, places, syndromes, damage, evaluator, place)
+    change = field.divide(value, slope)
+    proof field.factor_cancels(change, damage[place], slope)
+    word[place] ^= change
   }
 }
 
 // Returns coefficient * x^i, where x is 2^-exponent.
-inline fn term(coefficient: u8, i: Degree, exponent: Size) -> u8 {
+inline fn term(coefficient: u8, i: Degree, exponent: Exponent) -> u8 {
+  claim result == field.quotient(coefficient, raised(two_to(exponent), i)) by {
+    term_divides(coefficient, i, exponent)
+  }
+
   field.multiply_by_power(coefficient, field.period - i * exponent % field.period)
 }
 

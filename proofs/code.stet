@@ -155,3 +155,40 @@ pub proof fn only_one_parity(bytes: [u8], word: [u8]) {
 
   sound_words_are_far_apart(word, with_parity(bytes), parity_places(bytes.size))
 }
+
+pub proof fn damage_between(word: [u8], original: [u8]) {
+  spec damage = sum_of(word, original)
+
+  require word.size <= 64, original.size == word.size, is_codeword(original)
+
+  claim explains(damage, syndromes_of(word))
+  claim differences(damage, []) == differences(word, original)
+
+  undoing_damage(word, damage, original)
+  prove every p in 0..64 { (at(damage, p) != 0) == (at(word, p) != at(original, p)) }
+  bit_sets.same_members(differences(damage, []), differences(word, original))
+}
+
+// Undoing damage that explains the syndromes, and is within the limit, is the repair.
+pub proof fn damage_is_undone(
+  word: [u8],
+  damage: [u8],
+  places: u64,
+  after: [u8],
+  erasures: u64,
+  max_errors: Int,
+) {
+  spec errors = (places & ~erasures).count_ones()
+
+  require word.size <= 64, damage.size == word.size, after.size == word.size
+  require every p in 0..word.size { after[p] == word[p] ^ damage[p] }
+  require explains(damage, syndromes_of(word)), lies_in(damage, places)
+  require errors <= max_errors, 2 * errors + erasures.count_ones() <= 8
+
+  claim is_repairable(word, erasures, max_errors) and after == repaired(word, erasures, max_errors)
+
+  undoing_damage(word, damage, after)
+  prove every p in 0..64 { has_bit(places, p) or at(word, p) == at(after, p) }
+  subset_is_smaller(differences(word, after) & ~erasures, places & ~erasures)
+  only_one_repair(word, after, erasures, max_errors)
+}
