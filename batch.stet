@@ -3,6 +3,7 @@
 
 import masks
 import ./layout { Lane, block_samples, frame_size }
+import ./proofs/polynomials { bytes_by }
 
 pub const width = 64
 
@@ -27,9 +28,23 @@ pub const fewest = 9
 pub const zeros: Row = [0; width]
 
 pub inline fn row_of(item: fn(Column) -> u8) -> Row {
+  claim every k in 0..width { result[k] == item(k) }
+
   var row = zeros
   for k in 0..width { row[k] = item(k) }
   row
+}
+
+// Word k's bytes in these rows.
+pub spec fn stretch(rows: Batch, k: Int, from: Int, to: Int) -> [u8] {
+  opaque
+
+  claim result.size == max(to - from, 0)
+  claim if 0 <= k < 64 and 0 <= from and to <= 64 {
+    every i in 0..to - from { result[i] == rows[from + i][k] }
+  }
+
+  bytes_by(to - from, i => if 0 <= from + i < 64 { polynomials.at(rows[from + i], k) } else { 0 })
 }
 
 // A set of columns, with bit k for column k.
@@ -51,7 +66,11 @@ pub inline fn choose(columns: Columns, a: Row, b: Row) -> Row {
   row_of(k => if has(columns, k) { a[k] } else { b[k] })
 }
 
-pub inline fn add(a: Row, b: Row) -> Row { row_of(k => a[k] ^ b[k]) }
+pub inline fn add(a: Row, b: Row) -> Row {
+  claim every k in 0..width { result[k] == a[k] ^ b[k] }
+
+  row_of(k => a[k] ^ b[k])
+}
 
 // Gives each row to `put`, as soon as it's ready.
 pub inline fn load_frames(bytes: [u8], put: fn(Place, Row)) {

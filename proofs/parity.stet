@@ -91,18 +91,12 @@ proof fn parity_seals(before: [u8], word: [u8], parity: u64) {
 type Remainders = [[u64; 256]; 8] where remainders_are_right(it)
 type ValuesAtRoots = [[u64; 16]; 16] where values_at_roots_are_right(it)
 
-fn horner(packed: u64, j: Degree) -> u8 {
+fn horner(packed: u64, j: Int) -> u8 {
+  require 0 <= j < 8
   claim result == packed_value(packed, j)
 
-  var sum = u8(0)
-  for i in 0..8 {
-    invariant sum == value_at(bytes_of(packed), i, two_to(j))
-
-    proof unfold value_at(bytes_of(packed), i + 1, two_to(j))
-    sum = field.multiply_by_power(sum, j) ^ u8.wrap(packed >> (8 * i))
-  }
-
-  sum
+  prove packed.le_bytes() == bytes_of(packed)
+  polynomials.horner(packed.le_bytes(), j)
 }
 
 fn remainders_are_right(table: [[u64; 256]; 8]) -> Bool {

@@ -135,6 +135,22 @@ pub proof fn one_more_carried(bytes: [u8], n: Int, j: Int, more: Int) {
 // A word's values at the powers of 2.
 pub spec fn value(word: [u8], j: Int) -> u8 { value_at(word, word.size, two_to(j)) }
 
+// The same in code, for the checks that the build makes of its tables.
+pub fn horner(word: [u8], j: Int) -> u8 {
+  require 0 <= j < 8
+  claim result == value(word, j)
+
+  var sum = u8(0)
+  for i, byte in word {
+    invariant sum == value_at(word, i, two_to(j))
+
+    proof unfold value_at(word, i + 1, two_to(j))
+    sum = field.multiply_by_power(sum, j) ^ byte
+  }
+
+  sum
+}
+
 // The number that stands for a place in a word. The byte there adds itself times point^j to value
 // j.
 pub spec fn point(size: Int, place: Int) -> u8 { two_to(size - 1 - place) }
