@@ -2,18 +2,18 @@ import random
 import ./helpers { noise }
 
 test "frames become columns, and come back" (seed: u32) {
-  var rng = random.new(seed), rows: Batch = [zeros; 64], back = [u8(0); 4096]
+  var rng = random.new(seed), back = [u8(0); 4096]
   bytes = rng.bytes(4096)
-  load_frames(bytes, (place, row) => { rows[place] = row })
+  rows = load_frames(bytes)
   for i, byte in bytes { expect rows[i % 64][i / 64] == byte }
   store_frames(rows, edit back)
   expect back.list() == bytes
 }
 
 test "blocks become columns, low byte first, and come back" (seed: u32) {
-  var rng = random.new(seed), rows: Batch = [zeros; 64], back = [i16(0); 1536]
+  var rng = random.new(seed), back = [i16(0); 1536]
   samples = noise(1536, edit rng)
-  load_blocks(samples, (lane, row) => { rows[lane] = row })
+  rows = load_blocks(samples)
   for i, sample in samples {
     expect [rows[i % 24 * 2][i / 24], rows[i % 24 * 2 + 1][i / 24]] == u16.wrap(sample).le_bytes()
   }

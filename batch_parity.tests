@@ -1,10 +1,6 @@
 import random
 
-fn random_batch(edit rng: random.Rng) -> Batch {
-  var rows: Batch = [zeros; 64]
-  batch.load_frames(rng.bytes(4096), (place, row) => { rows[place] = row })
-  rows
-}
+fn random_batch(edit rng: random.Rng) -> Batch { batch.load_frames(rng.bytes(4096)) }
 
 test "a batch is sealed as each of its words would be" (seed: u32) {
   var rng = random.new(seed)

@@ -5,8 +5,7 @@ import ./batch_parity
 fn word_at(rows: Batch, k: Int) -> List<u8> { rows.map(row => row[k]) }
 
 fn sealed_batch(size: Size, edit rng: random.Rng) -> Batch {
-  var rows: Batch = [zeros; 64]
-  batch.load_frames(rng.bytes(4096), (place, row) => { rows[place] = row })
+  var rows = batch.load_frames(rng.bytes(4096))
   batch_parity.seal(edit rows, size)
   rows
 }

@@ -91,12 +91,8 @@ simd fn Decoder.decode_inner(edit self, bytes: [u8], frames: Columns) -> Columns
   require bytes.size == batch.size
 
   simd512.enable()
-  var rows: Batch = [zeros; layout.frame_size]
-  batch.load_frames(bytes, (place, row) => {
-    rows[place] = row
-    if place < lanes { @deinterleaver.put(place, row) }
-  })
-
+  rows = batch.load_frames(bytes)
+  for lane in 0..lanes { @deinterleaver.put(lane, rows[lane]) }
   syndromes = batch_parity.syndromes(rows, layout.frame_size)
   damaged = batch_parity.damaged(syndromes) & frames
   if damaged == 0 { 0 } else { @repair_frames(syndromes, damaged) }

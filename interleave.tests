@@ -43,13 +43,12 @@ test "a word comes back 220 frames later, with the marks of the frames that held
 
 test "a batch of any size is delayed as its words would be one at a time" (seed: u32) {
   var rng = random.new(seed), single = Interleaver.new(), batched = Interleaver.new()
-  var rows: batch.Batch = [batch.zeros; 64]
 
   // There are enough for the window to be copied back.
   for _ in 0..40 {
     count = rng.choice([1, 3, 47, 64, 1 + rng.below(64)]) else never
     var bytes = rng.bytes(4096)
-    batch.load_frames(bytes, (place, row) => { rows[place] = row })
+    var rows = batch.load_frames(bytes)
     for lane in 0..56 { batched.put(lane, rows[lane]) }
     for lane in 0..56 { rows[lane] = batched.get(lane) }
     batched.advance(count)

@@ -44,8 +44,17 @@ pub fn disc_size(samples: Size) -> Int {
   frame_size * (samples.ceil_div(block_samples) + 1 + spread)
 }
 
+// A sample's low byte is its byte 0.
+pub spec fn byte_of(sample: i16, which: Int) -> u8 {
+  if which == 0 { u8.wrap(u16.wrap(sample)) } else { u8.wrap(u16.wrap(sample) >> 8) }
+}
+
+pub spec fn sample_of(low: u8, high: u8) -> i16 { i16.wrap(u16(low) | (u16(high) << 8)) }
+
 pub inline fn to_word(samples: [i16]) -> Frame {
   require samples.size == block_samples
+  claim every p in 0..block_size { result[p] == byte_of(samples[p / 2], p % 2) }
+  claim every p in block_size..frame_size { result[p] == 0 }
 
   var word: Frame = [0; frame_size]
   for i in 0..block_samples { word.store_le16(2 * i, u16.wrap(samples[i])) }
@@ -53,6 +62,8 @@ pub inline fn to_word(samples: [i16]) -> Frame {
 }
 
 pub inline fn to_block(word: Frame) -> Block {
+  claim every i in 0..block_samples { result[i] == sample_of(word[2 * i], word[2 * i + 1]) }
+
   var block: Block = [0; block_samples]
   for i in 0..block_samples { block[i] = i16.wrap(word.load_le16(2 * i)) }
   block

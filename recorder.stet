@@ -93,14 +93,9 @@ simd fn encode_outer(samples: [i16], edit interleaver: Interleaver) {
   require samples.size == batch.sample_count
 
   simd512.enable()
-  var rows: Batch = [batch.zeros; frame_size]
-  batch.load_blocks(samples, (lane, row) => {
-    rows[lane] = row
-    interleaver.put(lane, row)
-  })
-
+  var rows = batch.load_blocks(samples)
   batch_parity.seal(edit rows, lanes)
-  for lane in layout.block_size..lanes { interleaver.put(lane, rows[lane]) }
+  for lane in 0..lanes { interleaver.put(lane, rows[lane]) }
 }
 
 simd fn encode_inner(interleaver: Interleaver, edit frames: [u8]) {
