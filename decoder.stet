@@ -92,7 +92,7 @@ simd fn Decoder.decode_inner(edit self, bytes: [u8], frames: Columns) -> Columns
 
   simd512.enable()
   rows = batch.load_frames(bytes)
-  for lane in 0..lanes { @deinterleaver.put(lane, rows[lane]) }
+  @deinterleaver.put(rows)
   syndromes = batch_parity.syndromes(rows, layout.frame_size)
   damaged = batch_parity.damaged(syndromes) & frames
   if damaged == 0 { 0 } else { @repair_frames(syndromes, damaged) }

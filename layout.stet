@@ -39,6 +39,15 @@ pub fn steps_of(lane: Lane) -> Lane {
   32 * (instant % 2) + 12 * channel + 2 * (instant / 2) + byte
 }
 
+// How many frames a lane is delayed by on the way to the disc.
+pub spec fn delay(lane: Int) -> Int {
+  opaque
+
+  claim 0 <= result <= spread
+
+  if 0 <= lane < lanes { frames_per_step * steps_of(lane) } else { 0 }
+}
+
 // Returns how many bytes a recording of this many samples takes on a disc.
 pub fn disc_size(samples: Size) -> Int {
   frame_size * (samples.ceil_div(block_samples) + 1 + spread)

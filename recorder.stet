@@ -95,7 +95,7 @@ simd fn encode_outer(samples: [i16], edit interleaver: Interleaver) {
   simd512.enable()
   var rows = batch.load_blocks(samples)
   batch_parity.seal(edit rows, lanes)
-  for lane in 0..lanes { interleaver.put(lane, rows[lane]) }
+  interleaver.put(rows)
 }
 
 simd fn encode_inner(interleaver: Interleaver, edit frames: [u8]) {
