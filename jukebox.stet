@@ -10,6 +10,7 @@ import ./decoder
 import ./layout
 import ./player
 import ./recorder
+import ./recording
 
 pub type Recorder = recorder.Recorder
 pub type Player = player.Player
@@ -20,6 +21,7 @@ pub type Counts = decoder.Counts
 // Records a whole disc at once. A Recorder does the same a piece at a time.
 pub fn record(samples: [i16]) -> List<u8> {
   claim result.size == layout.disc_size(samples.size)
+  claim result == recording.disc_of(samples)
 
   var disc = List<u8>(), writer = Recorder.new()
   disc.reserve(layout.disc_size(samples.size))
