@@ -6,6 +6,10 @@ pub proof fn sums_regroup(a: u8, b: u8, c: u8) {
   claim (a ^ b) ^ c == a ^ (b ^ c) and (a ^ b) ^ c == (a ^ c) ^ b by bits
 }
 
+pub proof fn sum_cancels(a: u8, b: u8, c: u8) {
+  claim (a ^ c == b ^ c) == (a == b) and (a ^ c) ^ c == a by bits
+}
+
 proof fn doubling_adds(a: u8, b: u8) { claim doubled(a ^ b) == doubled(a) ^ doubled(b) by bits }
 
 pub proof fn times_adds(a: u8, b: u8, c: u8) {
