@@ -45,6 +45,18 @@ pub spec fn stretch(rows: Batch, k: Int, from: Int, to: Int) -> [u8] {
   bytes_by(to - from, i => if 0 <= from + i < 64 { polynomials.at(rows[from + i], k) } else { 0 })
 }
 
+// Word k's bytes in all of these rows.
+pub spec fn column(rows: [Row], k: Int) -> [u8] {
+  opaque
+
+  claim result.size == rows.size
+  claim if 0 <= k < 64 {
+    every n in 0..rows.size { result[n] == rows[n][k] }
+  }
+
+  rows.map(row => polynomials.at(row, k))
+}
+
 // A set of columns, with bit k for column k.
 pub type Columns = u64
 
@@ -61,6 +73,10 @@ pub inline fn has(columns: Columns, k: Column) -> Bool { (columns >> k) & 1 == 1
 
 // Returns a's bytes in the given columns, and b's in the rest.
 pub inline fn choose(columns: Columns, a: Row, b: Row) -> Row {
+  claim every k in 0..width {
+    result[k] == if has_bit(columns, k) { a[k] } else { b[k] }
+  }
+
   row_of(k => if has(columns, k) { a[k] } else { b[k] })
 }
 

@@ -4,6 +4,14 @@ import ./batch_parity
 
 fn word_at(rows: Batch, k: Int) -> List<u8> { rows.map(row => row[k]) }
 
+// Repairs the rows in the delay lines. Those have no room for a frame's parity.
+fn in_lines(edit rows: Batch, work: fn(edit Deinterleaver)) {
+  var lines = Deinterleaver.new()
+  for lane in 0..56 { lines.correct(:oldest, lane, rows[lane]) }
+  work(edit lines)
+  for lane in 0..56 { rows[lane] = lines.get(lane) }
+}
+
 fn sealed_batch(size: Size, edit rng: random.Rng) -> Batch {
   var rows = batch.load_frames(rng.bytes(4096))
   batch_parity.seal(edit rows, size)
@@ -27,16 +35,16 @@ test "up to eight erasures are filled in, unless there's other damage" (seed: u3
   }
 
   (damaged, chosen) = (copy rows, rng.next() | rng.next())
-  repaired = fill_in(
-    size,
-    batch_parity.syndromes(damaged, size),
-    suspects,
-    chosen,
-    (place, change) => { rows[place] = add(rows[place], change) },
-  )
+  var repaired: Columns = 0
+  in_lines(edit rows, (edit lines) => {
+    repaired =
+      fill_in(size, batch_parity.syndromes(damaged, size), suspects, chosen, edit lines, :oldest)
+  })
+
   expect repaired == chosen & ~hopeless
   for k in 0..64 {
-    expect word_at(rows, k) == word_at(if batch.has(repaired, k) { original } else { damaged }, k)
+    expected = word_at(if batch.has(repaired, k) { original } else { damaged }, k)
+    expect word_at(rows, k)[..56] == expected[..56]
   }
 }
 
@@ -45,8 +53,10 @@ fn expect_same_repairs(damaged: Batch, size: Size, max_errors: ErrorCount, chose
   var rows = copy damaged
   syndromes = batch_parity.syndromes(rows, size)
   searched = chosen & columns_where(k => syndromes.any(row => row[k] != 0))
-  repairs = repair(size, syndromes, [0; 64], 0, searched, max_errors, (place, change) => {
-    rows[place] = add(rows[place], change)
+  var repairs = Repairs { words: 0, errors: zeros }
+  words: ProofOnly<Batch> = proof_only(damaged)
+  in_lines(edit rows, (edit lines) => {
+    repairs = repair(size, syndromes, [0; 64], 0, searched, max_errors, edit lines, :oldest, words)
   })
 
   for k in 0..64 {
@@ -57,7 +67,8 @@ fn expect_same_repairs(damaged: Batch, size: Size, max_errors: ErrorCount, chose
       :sound
     }
 
-    expect word_at(rows, k) == word and batch.has(repairs.words, k) == (outcome is :repaired(_))
+    expect word_at(rows, k)[..56] == word[..56]
+    expect batch.has(repairs.words, k) == (outcome is :repaired(_))
     if outcome is :repaired(errors) { expect repairs.errors[k] == errors }
   }
 }

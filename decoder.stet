@@ -1,12 +1,14 @@
 // The two decoders, and the rules for what each of them trusts.
 
 import cpu/simd512
-import ./batch { Batch, Columns, Count, choose, columns_where, row_of, zeros }
+import ./batch { Batch, Columns, Count, choose, columns_where, row_of, stretch, zeros }
 import ./batch_parity { Syndromes }
-import ./batch_repair { Suspects }
+import ./batch_repair { Suspects, holds_rows, suspects_of }
+import ./code
 import ./conceal { Marks, all_bad, all_good }
-import ./interleave { Deinterleaver }
+import ./interleave { Deinterleaver, wait }
 import ./layout { Block, Frame, block_samples, lanes }
+import ./proofs/bit_sets { count_in }
 import ./reed_solomon { parity_size }
 
 // Noise passes for a word with up to three errors about once in 27 million times, but for one with
@@ -95,7 +97,7 @@ simd fn Decoder.decode_inner(edit self, bytes: [u8], frames: Columns) -> Columns
   @deinterleaver.put(rows)
   syndromes = batch_parity.syndromes(rows, layout.frame_size)
   damaged = batch_parity.damaged(syndromes) & frames
-  if damaged == 0 { 0 } else { @repair_frames(syndromes, damaged) }
+  if damaged == 0 { 0 } else { @repair_frames(syndromes, damaged, proof_only(rows)) }
 }
 
 simd fn Decoder.decode_outer(
@@ -109,11 +111,21 @@ simd fn Decoder.decode_outer(
 
   simd512.enable()
   var rows: Batch = [zeros; layout.frame_size]
-  for lane in 0..lanes { rows[lane] = @deinterleaver.get(lane) }
+  for lane in 0..lanes {
+    invariant every n in 0..lane {
+      every k in 0..64 { rows[n][k] == @deinterleaver.held(n, k) }
+    }
+
+    rows[lane] = @deinterleaver.get(lane)
+  }
+
   syndromes = batch_parity.syndromes(rows, lanes)
   damaged = batch_parity.damaged(syndromes) & blocks
   marks.fill(all_good)
-  if damaged != 0 { @repair_blocks(syndromes, damaged, distrusted, edit marks) }
+  if damaged != 0 {
+    @repair_blocks(syndromes, damaged, distrusted, edit marks, proof_only(rows))
+  }
+
   batch.store_blocks(edit samples, lane => @deinterleaver.get(lane))
 }
 
@@ -134,7 +146,15 @@ inline fn repair_frame(edit frame: Frame, edit counts: Counts) -> Bool {
 }
 
 // Does the same for a batch's damaged frames, and returns those that can't be trusted.
-inline fn Decoder.repair_frames(edit self, syndromes: Syndromes, damaged: Columns) -> Columns {
+inline fn Decoder.repair_frames(
+  edit self,
+  syndromes: Syndromes,
+  damaged: Columns,
+  rows: ProofOnly<Batch>,
+) -> Columns {
+  proved require are_damaged(rows, 64, syndromes, damaged)
+    and holds_rows(@deinterleaver, :newest, rows)
+
   repairs = batch_repair.repair(
     layout.frame_size,
     syndromes,
@@ -142,9 +162,9 @@ inline fn Decoder.repair_frames(edit self, syndromes: Syndromes, damaged: Column
     0,
     damaged,
     4,
-    (place, change) => {
-      if place < lanes { @deinterleaver.correct_newest(place, change) }
-    },
+    edit @deinterleaver,
+    :newest,
+    rows,
   )
 
   trusted = repairs.words & columns_where(k => repairs.errors[k] <= trusted_errors)
@@ -197,19 +217,22 @@ simd fn Decoder.repair_blocks(
   damaged: Columns,
   distrusted: Columns,
   edit marks: [Marks],
+  rows: ProofOnly<Batch>,
 ) {
   require marks.size == batch.width
+  proved require are_damaged(rows, lanes, syndromes, damaged)
+    and holds_rows(@deinterleaver, :oldest, rows)
 
   simd512.enable()
-  history = @deinterleaver.history(distrusted)
-  var erasures = copy no_erasures, erasure_counts = zeros
-  for lane in 0..lanes {
-    erasures[lane] = history.erased(lane)
-    erasure_counts = choose(erasures[lane], row_of(k => erasure_counts[k] +% 1), erasure_counts)
+  var erasures = copy no_erasures
+  too_many = damaged & find_erasures(@deinterleaver.history(distrusted), edit erasures)
+  few = damaged & ~too_many
+  prove every k in 0..64 {
+    suspects_of(erasures, k).count_ones() == count_in(suspects_of(erasures, k), 0, lanes)
+  } by {
+    bit_sets.count_below(suspects_of(erasures, k), lanes)
   }
 
-  too_many = damaged & columns_where(k => erasure_counts[k] > parity_size)
-  few = damaged & ~too_many
   repairs = batch_repair.repair(
     lanes,
     syndromes,
@@ -217,9 +240,9 @@ simd fn Decoder.repair_blocks(
     few,
     too_many,
     trusted_errors,
-    (place, change) => {
-      if place < lanes { @deinterleaver.correct_oldest(place, change) }
-    },
+    edit @deinterleaver,
+    :oldest,
+    rows,
   )
 
   failed = too_many & ~repairs.words
@@ -233,6 +256,53 @@ simd fn Decoder.repair_blocks(
     k = rest.trailing_zeros()
     rest &= rest - 1
     marks[k] = @repair_column(k, erasures)
+  }
+}
+
+// Fills in which blocks each lane is erased in, and returns those with too many erasures.
+inline fn find_erasures(history: interleave.History, edit erasures: Suspects) -> Columns {
+  claim every lane in 0..64 {
+    erasures[lane] == if lane < lanes { history.erased(lane) } else { (old erasures)[lane] }
+  }
+
+  claim every k in 0..64 {
+    has_bit(result, k) == (count_in(suspects_of(erasures, k), 0, lanes) > 8)
+  }
+
+  var counts = zeros
+  for lane in 0..lanes {
+    invariant every n in 0..64 {
+      erasures[n] == if n < lane { history.erased(n) } else { (old erasures)[n] }
+    }
+
+    invariant every k in 0..64 { counts[k] == count_in(erased_lanes(history, k), 0, lane) }
+
+    erasures[lane] = history.erased(lane)
+    counts = choose(erasures[lane], row_of(k => counts[k] +% 1), counts)
+  }
+
+  prove every k in 0..64 { counts[k] == count_in(suspects_of(erasures, k), 0, lanes) } by {
+    bit_sets.same_counts(suspects_of(erasures, k), erased_lanes(history, k), 0, lanes)
+  }
+
+  columns_where(k => counts[k] > parity_size)
+}
+
+spec fn erased_lanes(history: interleave.History, k: Int) -> u64 {
+  opaque
+
+  claim every lane in 0..64 {
+    has_bit(result, lane) == (lane < lanes and history.has(256 - wait(lane) + k))
+  }
+
+  bit_sets.set_where(lane => lane < lanes and history.has(256 - wait(lane) + k))
+}
+
+spec fn are_damaged(rows: Batch, size: Int, syndromes: Syndromes, words: Columns) -> Bool {
+  every k in 0..64 {
+    (every j in 0..8 {
+      syndromes[j][k] == code.syndrome(stretch(rows, k, 0, size), j)
+    }) and not (has_bit(words, k) and code.is_codeword(stretch(rows, k, 0, size)))
   }
 }
 

@@ -143,13 +143,39 @@ pub inline fn Deinterleaver.byte(self, lane: Lane, k: batch.Column) -> edit u8 {
   @lines.bytes[@lines.start + gathering[lane].oldest + k]
 }
 
-// These add a correction to the row that's been put, or to the one that's to be got.
-pub inline fn Deinterleaver.correct_newest(edit self, lane: Lane, change: Row) {
-  @lines.add(gathering[lane].next, change)
+// A batch is repaired where it lies: in the rows that have been put, or those that are to be got.
+pub type End = newest | oldest
+
+pub spec fn End.start(self, lane: Int) -> Int {
+  if self is :newest { wait(lane) } else { 0 }
 }
 
-pub inline fn Deinterleaver.correct_oldest(edit self, lane: Lane, change: Row) {
-  @lines.add(gathering[lane].oldest, change)
+pub spec fn Deinterleaver.byte_at(self, end: End, lane: Lane, k: Int) -> u8 {
+  @held(lane, end.start(lane) + k)
+}
+
+// Nothing has changed but the batch at this end.
+pub spec fn Deinterleaver.has_same_rest(self, before: Deinterleaver, end: End) -> Bool {
+  @distrust == before.distrust and every lane in 0..lanes {
+    every i in 0..wait(lane) + 64 {
+      end.start(lane) <= i < end.start(lane) + 64 or @held(lane, i) == before.held(lane, i)
+    }
+  }
+}
+
+// Adds a correction to a row. A frame's own parity has no lane, so corrections to that are dropped.
+pub inline fn Deinterleaver.correct(edit self, end: End, place: batch.Place, change: Row) {
+  claim @has_same_rest(old self, end)
+  claim every lane in 0..lanes {
+    every k in 0..64 {
+      was = (old self).byte_at(end, lane, k)
+      @byte_at(end, lane, k) == if lane == place and change[k] != 0 { was ^ change[k] } else { was }
+    }
+  }
+
+  proof lines_have_their_delays()
+  if place >= lanes { return }
+  @lines.add(if end is :newest { gathering[place].next } else { gathering[place].oldest }, change)
 }
 
 pub inline fn Deinterleaver.advance(edit self, count: Count, distrusted: Columns) {
@@ -350,6 +376,13 @@ inline fn DelayLines.get(self, line: Line) -> Row {
 }
 
 inline fn DelayLines.add(edit self, offset: Offset, change: Row) {
+  spec first = old @start + offset
+  claim @start == old @start
+  claim every i in 0..@bytes.size {
+    @bytes[i]
+      == if first <= i < first + 64 { (old @bytes)[i] ^ change[i - first] } else { (old @bytes)[i] }
+  }
+
   start = @start + offset
   for k in 0..batch.width { @bytes[start + k] ^= change[k] }
 }

@@ -31,8 +31,22 @@ pub proof fn counts_join(set: u64, from: Int, middle: Int, to: Int) {
   claim count_in(set, from, to) == count_in(set, from, middle) + count_in(set, middle, to)
 }
 
+pub proof fn same_counts(a: u64, b: u64, from: Int, to: Int) {
+  require every k in from..to { has_bit(a, k) == has_bit(b, k) }
+  claim count_in(a, from, to) == count_in(b, from, to)
+}
+
 pub proof fn none_counted(set: u64, from: Int, to: Int) {
   claim (count_in(set, from, to) == 0) == every k in from..to { not has_bit(set, k) }
+}
+
+pub proof fn count_below(set: u64, end: Int) {
+  require 0 <= end <= 64, every k in end..64 { not has_bit(set, k) }
+  claim set.count_ones() == count_in(set, 0, end)
+
+  ones_are_members(set)
+  counts_join(set, 0, end, 64)
+  none_counted(set, end, 64)
 }
 
 proof fn counts_add_below(a: u64, b: u64, end: Int) {
@@ -78,4 +92,38 @@ pub spec fn without(set: u64, k: Int) -> u64 {
 pub proof fn members_are_below(set: u64, size: Int) {
   require 0 <= size <= 64
   claim (set.bit_width() <= size) == every k in size..64 { not has_bit(set, k) }
+}
+
+proof fn mirror_counts_below(a: u64, b: u64, size: Int, n: Int) {
+  require 0 <= n <= size <= 64, every x in 0..size { has_bit(a, x) == has_bit(b, size - 1 - x) }
+  claim count_in(a, 0, n) == count_in(b, size - n, size)
+  decreases n
+
+  if n > 0 {
+    mirror_counts_below(a, b, size, n - 1)
+    counts_join(b, size - n, size - n + 1, size)
+  }
+}
+
+pub proof fn mirror_has_same_count(a: u64, b: u64, size: Int) {
+  require 0 <= size <= 64, every x in 0..size { has_bit(a, x) == has_bit(b, size - 1 - x) }
+  require every x in size..64 { not has_bit(a, x) and not has_bit(b, x) }
+  claim a.count_ones() == b.count_ones()
+
+  mirror_counts_below(a, b, size, size)
+  count_below(a, size)
+  count_below(b, size)
+}
+
+pub proof fn no_members(set: u64) {
+  claim (set.count_ones() == 0) == (set == 0)
+  claim (set == 0) == every k in 0..64 { not has_bit(set, k) }
+}
+
+pub proof fn one_member(k: Int) {
+  require 0 <= k < 64
+  claim (u64(1) <<% k).count_ones() == 1
+    and every j in 0..64 { has_bit(u64(1) <<% k, j) == (j == k) }
+
+  cases k
 }
