@@ -71,7 +71,9 @@ test "a failure that the erasures don't explain marks the whole block" {
 test "blocks come out in order, once the delay lines have filled" {
   var rng = random.new(1), decoder = Decoder.new()
   samples = noise(48, edit rng)
-  blocks = plain.record(samples).chunks(64).filter_map(frame => decoder.decode(frame))
+  bytes = plain.record(samples)
+  disc: Disc = proof_only(bytes)
+  blocks = bytes.chunks(64).filter_map(frame => decoder.decode(frame, disc))
   expect blocks.size == 3 and blocks.all(block => block.is_bad == all_good)
   expect blocks[..2].flat_map(block => block.samples.list()) == samples
   expect decoder.counts == Counts { frames: 223 }

@@ -138,9 +138,43 @@ pub inline fn Deinterleaver.get(self, lane: Lane) -> Row {
   @lines.get(gathering[lane])
 }
 
-// One byte of the row that `get` returns.
-pub inline fn Deinterleaver.byte(self, lane: Lane, k: batch.Column) -> edit u8 {
-  @lines.bytes[@lines.start + gathering[lane].oldest + k]
+// One word of the rows that `get` returns.
+pub inline fn Deinterleaver.word(self, k: batch.Column) -> Frame {
+  claim every lane in 0..lanes { result[lane] == @held(lane, k) }
+
+  var word: Frame = [0; layout.frame_size]
+  for lane in 0..lanes {
+    invariant every n in 0..lane { word[n] == @held(n, k) }
+
+    word[lane] = @lines.bytes[@lines.start + gathering[lane].oldest + k]
+  }
+
+  word
+}
+
+pub inline fn Deinterleaver.replace_word(edit self, k: batch.Column, word: Frame) {
+  claim @distrust == old @distrust and @has_word(old self, k, word, lanes)
+
+  proof lines_have_their_delays()
+  for lane in 0..lanes {
+    invariant @has_word(old self, k, word, lane)
+
+    @lines.bytes[@lines.start + gathering[lane].oldest + k] = word[lane]
+  }
+}
+
+pub spec fn Deinterleaver.has_word(
+  self,
+  before: Deinterleaver,
+  k: Int,
+  word: Frame,
+  count: Int,
+) -> Bool {
+  every lane in 0..lanes {
+    every i in 0..wait(lane) + 64 {
+      @held(lane, i) == if i == k and lane < count { word[lane] } else { before.held(lane, i) }
+    }
+  }
 }
 
 // A batch is repaired where it lies: in the rows that have been put, or those that are to be got.

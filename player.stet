@@ -4,8 +4,9 @@ import masks
 import cpu/simd512
 import ./batch { Count }
 import ./conceal { Marks, all_bad, all_good, is_marked }
-import ./decoder { Counts, Decoder, tally }
+import ./decoder { Counts, Decoder, Disc, tally }
 import ./layout { block_samples, frame_size }
+import ./proofs/polynomials { at }
 
 // Samples that have been played, alternately left and right, with a mark for each.
 pub type Audio { pub readonly samples: List<i16>, pub readonly is_guessed: List<Bool> }
@@ -30,32 +31,41 @@ pub data Report {
 // Whether the whole recording was played with no guesses, as far as the decoders can tell.
 pub fn Report.is_intact(self) -> Bool { @is_end_found and @samples_guessed == 0 }
 
-// A block is smoothed from those on each side of it. And until two more have come, the one after
-// it might be the end mark, or end in padding. So it waits for three.
-const kept = 4
-const window = kept + batch.width
-
 pub unique type Player {
   decoder: Decoder,
 
   // Between calls, this starts with the bytes of a frame that isn't whole yet.
   pending: [u8; batch.size] = [0; batch.size],
   held: Size = 0,
+  window: Window = Window {},
 
-  // The latest four blocks as the decoders left them, and then room for a batch of new ones. What
-  // lies before the recording counts as bad.
-  samples: [i16; window * block_samples] = [0; window * block_samples],
-  marks: [Marks; window] = [all_bad; window],
-  samples_guessed: Size = 0,
+  // All of the disc's bytes so far. Only proofs have this, so it takes no memory.
+  pub readonly given: Disc = proof_only([]),
 } where held < frame_size
+  claim @given.size == frame_size * @decoder.counts.frames + @held
+  claim every i in 0..@held { @pending[i] == at(@given, @given.size - @held + i) }
+  claim @decoder.is_reading(@given)
 
-pub fn Player.new() -> Player { Player { decoder: Decoder.new() } }
+pub fn Player.new() -> Player {
+  claim result.given.size == 0
+
+  Player { decoder: Decoder.new() }
+}
 
 // What the decoders have seen so far.
-pub fn Player.counts(self) -> Counts { @decoder.counts }
+pub fn Player.counts(self) -> Counts {
+  claim result.frames == @given.size / frame_size and result.are_for(@given)
+
+  proof decoder.reading_goes_on(@decoder, @given, @given)
+  @decoder.counts
+}
 
 // Takes any number of the disc's bytes, and appends the samples that are ready.
 pub fn Player.play(edit self, bytes: [u8], edit audio: Audio) {
+  claim @given == old @given + bytes
+
+  @given = proof_only(@given + bytes)
+  proof decoder.reading_goes_on(@decoder, old @given, @given)
   frames = (@held + bytes.size) / frame_size
   if frames == 0 {
     @pending[@held..@held + bytes.size].copy_from(bytes)
@@ -68,18 +78,14 @@ pub fn Player.play(edit self, bytes: [u8], edit audio: Audio) {
   added = count * frame_size - @held
   @pending[@held..@held + added].copy_from(bytes[..added])
   audio.reserve(frames * block_samples)
-  @decoder.decode_batch(@pending, count, edit @samples[kept * block_samples..], edit @marks[kept..])
-  @advance(count, edit audio)
+  @window.play(edit @decoder, @pending, count, edit audio, @given)
 
   rest = bytes[added..]
   for n in 0..rest.size / batch.size {
-    @decoder.decode_batch(
-      rest.chunk(n, batch.size),
-      batch.width,
-      edit @samples[kept * block_samples..],
-      edit @marks[kept..],
-    )
-    @advance(batch.width, edit audio)
+    invariant @decoder.is_reading(@given)
+    invariant @decoder.counts.frames == old @decoder.counts.frames + count + 64 * n
+
+    @window.play(edit @decoder, rest.chunk(n, batch.size), batch.width, edit audio, @given)
   }
 
   @held = rest.size % batch.size
@@ -88,36 +94,60 @@ pub fn Player.play(edit self, bytes: [u8], edit audio: Audio) {
 
 // Appends the last samples, and says how the whole disc went.
 pub fn Player.finish(take self, edit audio: Audio) -> Report {
-  length = @recorded_length()
-  if @block_count() >= 2 {
-    // Padding isn't audio, so it mustn't be a neighbour in a guess, or be played as good.
-    last = kept - 2
-    padding = if length is some(samples) {
-      (@block_count() - 1) * block_samples - samples
-    } else {
-      0
-    }
+  claim result.counts.frames == @given.size / frame_size and result.counts.are_for(@given)
 
-    suspect_from = if length is none { @padding_start(last) } else { block_samples - padding }
-    @marks[last] |= all_bad >> suspect_from << suspect_from
-    @marks[last + 1] = all_bad
-
-    start = audio.samples.size
-    _ = @emit(if @block_count() > 2 { last - 1 } else { last }, last + 1, edit audio)
-    audio.remove_last(padding)
-    tally(edit @samples_guessed, audio.is_guessed[start..].count(it => it))
-  }
-
-  Report { counts: @counts(), samples_guessed: @samples_guessed, is_end_found: length is not none }
+  counts = @counts()
+  is_end_found = @window.finish(block_count(@decoder), edit audio)
+  Report { counts, samples_guessed: @window.samples_guessed, is_end_found }
 }
 
 // How many blocks have been decoded. It's negative while the delay lines are filling.
-fn Player.block_count(self) -> Int { @decoder.counts.frames - layout.spread }
+type BlockCount = Int where -layout.spread <= it <= Size.largest()
+
+fn block_count(decoder: Decoder) -> BlockCount { decoder.counts.frames - layout.spread }
+
+// A block is smoothed from those on each side of it. And until two more have come, the one after
+// it might be the end mark, or end in padding. So it waits for three.
+const kept = 4
+const window = kept + batch.width
+
+// The latest four blocks as the decoders left them, and then room for a batch of new ones. What
+// lies before the recording counts as bad.
+type Window {
+  samples: [i16; window * block_samples] = [0; window * block_samples],
+  marks: [Marks; window] = [all_bad; window],
+  samples_guessed: Size = 0,
+}
+
+// Decodes the first `count` frames of a batch, and appends the samples that are then ready.
+inline fn Window.play(
+  edit self,
+  edit decoder: Decoder,
+  bytes: [u8],
+  count: Count,
+  edit audio: Audio,
+  disc: Disc,
+) {
+  require bytes.size == batch.size
+  spec time = old decoder.counts.frames
+  proved require decoder.is_reading(disc)
+    and every i in 0..64 * count { bytes[i] == at(disc, 64 * time + i) }
+  claim decoder.is_reading(disc) and decoder.counts.frames == time + count
+
+  decoder.decode_batch(
+    bytes,
+    count,
+    edit @samples[kept * block_samples..],
+    edit @marks[kept..],
+    disc,
+  )
+  @advance(count, block_count(decoder), edit audio)
+}
 
 // Takes in the new blocks after the kept ones, and plays those that have now waited for three.
-simd fn Player.advance(edit self, count: Count, edit audio: Audio) {
+simd fn Window.advance(edit self, count: Count, blocks: BlockCount, edit audio: Audio) {
   simd512.enable()
-  first = max(kept - 3, kept + count - @block_count())
+  first = max(kept - 3, kept + count - blocks)
   if first < kept - 3 + count {
     tally(edit @samples_guessed, @emit(first, kept - 3 + count, edit audio))
   }
@@ -126,9 +156,29 @@ simd fn Player.advance(edit self, count: Count, edit audio: Audio) {
   @samples.copy_items(count * block_samples, 0, kept * block_samples)
 }
 
+// Appends the blocks that are still waiting, and returns whether the end mark was found.
+fn Window.finish(edit self, blocks: BlockCount, edit audio: Audio) -> Bool {
+  length = @recorded_length(blocks)
+  if blocks >= 2 {
+    // Padding isn't audio, so it mustn't be a neighbour in a guess, or be played as good.
+    last = kept - 2
+    padding = if length is some(samples) { (blocks - 1) * block_samples - samples } else { 0 }
+    suspect_from = if length is none { @padding_start(last) } else { block_samples - padding }
+    @marks[last] |= all_bad >> suspect_from << suspect_from
+    @marks[last + 1] = all_bad
+
+    start = audio.samples.size
+    _ = @emit(if blocks > 2 { last - 1 } else { last }, last + 1, edit audio)
+    audio.remove_last(padding)
+    tally(edit @samples_guessed, audio.is_guessed[start..].count(it => it))
+  }
+
+  length is not none
+}
+
 // Appends some of the window's blocks, and returns how many samples it guessed. All output passes
 // through here.
-inline fn Player.emit(self, from: Size, to: Size, edit audio: Audio) -> Size {
+inline fn Window.emit(self, from: Size, to: Size, edit audio: Audio) -> Size {
   require 0 < from < to <= batch.width + 1
 
   // Each sample is as the decoders left it and trusted by them, or else it's marked.
@@ -172,31 +222,35 @@ inline fn Player.emit(self, from: Size, to: Size, edit audio: Audio) -> Size {
   guessed
 }
 
-spec fn Player.is_played(self, block: Int, samples: [i16], is_guessed: [Bool], at: Int) -> Bool {
-  require 0 <= block < window, 0 <= at <= min(samples.size, is_guessed.size) - block_samples
+spec fn Window.is_played(self, block: Int, samples: [i16], is_guessed: [Bool], start: Int) -> Bool {
+  require 0 <= block < window, 0 <= start <= min(samples.size, is_guessed.size) - block_samples
 
   every i in 0..block_samples {
-    is_guessed[at + i] == is_marked(@marks[block], i)
-      and (is_guessed[at + i] or samples[at + i] == @samples[block * block_samples + i])
+    is_guessed[start + i] == is_marked(@marks[block], i)
+      and (is_guessed[start + i] or samples[start + i] == @samples[block * block_samples + i])
   }
 }
 
 // Writes a block over its place in the audio, with its bad samples smoothed and marked.
-inline fn Player.replay(self, block: Size, edit audio: Audio, at: Size) {
-  require 0 < block < window - 1, at + block_samples <= audio.samples.size
+inline fn Window.replay(self, block: Size, edit audio: Audio, start: Size) {
+  require 0 < block < window - 1, start + block_samples <= audio.samples.size
   claim audio.samples.size == old audio.samples.size
-  claim @is_played(block, audio.samples, audio.is_guessed, at)
+  claim @is_played(block, audio.samples, audio.is_guessed, start)
   claim every i in 0..audio.samples.size {
-    at <= i < at + block_samples
+    start <= i < start + block_samples
       or audio.samples[i] == old audio.samples[i] and audio.is_guessed[i] == old audio.is_guessed[i]
   }
 
   around = @samples[(block - 1) * block_samples..(block + 2) * block_samples]
-  conceal.smooth(around, @marks[block - 1..block + 2], edit audio.samples[at..at + block_samples])
+  conceal.smooth(
+    around,
+    @marks[block - 1..block + 2],
+    edit audio.samples[start..start + block_samples],
+  )
   is_bad = @marks[block]
   var row = [false; 32]
   for i in 0..32 { row[i] = (is_bad >> i) & 1 == 1 }
-  for i in 0..block_samples { audio.is_guessed[at + i] = row[i] }
+  for i in 0..block_samples { audio.is_guessed[start + i] = row[i] }
 }
 
 inline fn Audio.add(edit self, samples: [i16]) {
@@ -218,14 +272,14 @@ fn Audio.remove_last(edit self, count: Size) {
 }
 
 // Returns the number of samples, if the latest block is an end mark that fits the blocks before it.
-fn Player.recorded_length(self) -> Size? {
+fn Window.recorded_length(self, blocks: BlockCount) -> Size? {
   if @marks[kept - 1] != all_good { return none }
   samples = try layout.read_end_mark(@samples.chunk(kept - 1, block_samples))
-  if samples.ceil_div(block_samples) == @block_count() - 1 { samples } else { none }
+  if samples.ceil_div(block_samples) == blocks - 1 { samples } else { none }
 }
 
 // Returns the earliest place where a block's padding could start. Padding is all zeros.
-fn Player.padding_start(self, block: Size) -> Size {
+fn Window.padding_start(self, block: Size) -> Size {
   require block < window
 
   for i in reverse 0..block_samples {

@@ -192,3 +192,13 @@ pub proof fn damage_is_undone(
   subset_is_smaller(differences(word, after) & ~erasures, places & ~erasures)
   only_one_repair(word, after, erasures, max_errors)
 }
+
+// Allowing more errors doesn't change a repair that needed fewer.
+pub proof fn repair_stands(word: [u8], erasures: u64, fewer: Int, more: Int) {
+  require word.size <= 64, fewer <= more, is_repairable(word, erasures, fewer)
+  claim is_repairable(word, erasures, more)
+    and repaired(word, erasures, more) == repaired(word, erasures, fewer)
+
+  repair_is_within_limit(word, erasures, fewer)
+  only_one_repair(word, repaired(word, erasures, fewer), erasures, more)
+}

@@ -6,6 +6,10 @@ pub proof fn sums_regroup(a: u8, b: u8, c: u8) {
   claim (a ^ b) ^ c == a ^ (b ^ c) and (a ^ b) ^ c == (a ^ c) ^ b by bits
 }
 
+pub proof fn pairs_regroup(a: u8, b: u8, c: u8, d: u8) {
+  claim (a ^ b) ^ (c ^ d) == (a ^ c) ^ (b ^ d) by bits
+}
+
 pub proof fn sum_cancels(a: u8, b: u8, c: u8) {
   claim (a ^ c == b ^ c) == (a == b) and (a ^ c) ^ c == a by bits
 }

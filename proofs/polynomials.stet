@@ -1,7 +1,7 @@
 // Polynomials over the field, as lists of bytes with the highest coefficient first.
 
 import ../field { exponents_add, factor_cancels, factors_swap, powers_differ, powers_repeat }
-import ../field { quotient, times, times_adds, times_associates, two_to }
+import ../field { pairs_regroup, quotient, times, times_adds, times_associates, two_to }
 import ./bit_sets { without }
 
 // A list counts as having zeros before and after it.
@@ -74,6 +74,10 @@ pub proof fn values_add(a: [u8], b: [u8], scale: u8, sum: [u8], n: Int, x: u8) {
     times_adds(value_at(a, n - 1, x), times(value_at(b, n - 1, x), scale), x)
     times_adds(times(value_at(b, n - 1, x), x), at(b, n - 1), scale)
     factors_swap(value_at(b, n - 1, x), scale, x)
+    (a_so_far, b_so_far) = (times(value_at(a, n - 1, x), x), times(value_at(b, n - 1, x), x))
+    prove times(value_at(sum, n - 1, x), x) == a_so_far ^ times(b_so_far, scale)
+    prove at(sum, n - 1) == at(a, n - 1) ^ times(at(b, n - 1), scale)
+    pairs_regroup(a_so_far, times(b_so_far, scale), at(a, n - 1), times(at(b, n - 1), scale))
   }
 }
 
