@@ -8,6 +8,7 @@ must only panic explicitly
 
 import ./decoder
 import ./layout
+import ./playback
 import ./player
 import ./recorder
 import ./recording
@@ -32,6 +33,17 @@ pub fn record(samples: [i16]) -> List<u8> {
 
 // Plays a whole disc at once. A Player does the same a piece at a time.
 pub fn play(disc: [u8]) -> (Audio, Report) {
+  spec track = playback.whole(disc)
+  claim result.0.samples == playback.sound(track, 0, track.size)
+  claim result.0.is_guessed == playback.guesses(track, 0, track.size)
+  claim result.1.is_for(disc)
+
+  // The report counts every mark.
+  claim result.1.samples_guessed == result.0.is_guessed.count(it => it)
+
+  proof playback.later_bytes_change_nothing(disc, disc, 0)
+  proof playback.stretches_join(track, 0, playback.ready(disc), track.size)
+  proof unfold playback.guess_count(track, 0, track.size)
   var audio = Audio.new(), reader = Player.new()
   reader.play(disc, edit audio)
   report = reader.finish(edit audio)

@@ -5,6 +5,100 @@
 
 part proofs/playback
 
+import ./decoding { decoded_sample }
+import ./layout
+
+// Every block that these bytes complete, in order.
+pub spec fn decoded(disc: [u8]) -> [i16?] {
+  opaque
+
+  claim result.size == 24 * max(disc.size / 64 - 220, 0)
+  claim every i in 0..result.size { result[i] == decoded_sample(disc, i / 24, i % 24) }
+
+  range_list(0, 24 * (disc.size / 64 - 220)).map(i => decoded_sample(disc, i / 24, i % 24))
+}
+
+// All that's played of a whole disc. The last block is the end mark, and the one before it may end
+// in padding. If the mark isn't there, any silence at the end of that block is suspect.
+pub spec fn whole(disc: [u8]) -> [i16?] { ended(decoded(disc)) }
+
+pub spec fn ended(track: [i16?]) -> [i16?] {
+  opaque
+  spec end = track.size - 24
+  claim result.size == (recorded_length(track) else max(end, 0))
+  claim every i in 0..result.size {
+    result[i]
+      == if recorded_length(track) is none and could_be_padding(track, i) {
+        none
+      } else {
+        known_at(track, i)
+      }
+  }
+
+  if recorded_length(track) is some(length) {
+    return range_list(0, length).map(i => known_at(track, i))
+  }
+
+  range_list(0, track.size - 24)
+    .map(i => if could_be_padding(track, i) { none } else { known_at(track, i) })
+}
+
+// The number of samples, if the last block is an end mark that fits the blocks before it.
+pub spec fn recorded_length(track: [i16?]) -> Int? {
+  opaque
+
+  claim if result is some(length) { 0 <= length and track.size - 48 < length <= track.size - 24 }
+
+  end = track.size - 24
+  if any i in 0..24 { known_at(track, end + i) is none } { return none }
+  length = layout.read_end_mark(last_block(track)) else return none
+  if end - 24 < length <= end { some(length) } else { none }
+}
+
+pub spec fn last_block(track: [i16?]) -> [i16] {
+  opaque
+
+  claim result.size == 24
+    and every i in 0..24 { result[i] == (known_at(track, track.size - 24 + i) else 0) }
+
+  range_list(0, 24).map(i => known_at(track, track.size - 24 + i) else 0)
+}
+
+pub spec fn could_be_padding(track: [i16?], i: Int) -> Bool {
+  i >= track.size - 48 and every n in i..track.size - 24 { (known_at(track, n) else 0) == 0 }
+}
+
+// How many samples are played before `finish`. The last three blocks have to wait.
+pub spec fn ready(disc: [u8]) -> Int { 24 * max(disc.size / 64 - 223, 0) }
+
+// The samples that are played for a stretch of a track.
+pub spec fn sound(track: [i16?], from: Int, to: Int) -> [i16] {
+  opaque
+
+  claim result.size == max(to - from, 0)
+  claim every i in 0..result.size { result[i] == smoothed(track, from + i) }
+
+  range_list(from, to).map(i => smoothed(track, i))
+}
+
+// And their marks.
+pub spec fn guesses(track: [i16?], from: Int, to: Int) -> [Bool] {
+  opaque
+
+  claim result.size == max(to - from, 0)
+  claim every i in 0..result.size { result[i] == (known_at(track, from + i) is none) }
+
+  range_list(from, to).map(i => known_at(track, i) is none)
+}
+
+pub spec fn guess_count(track: [i16?], from: Int, to: Int) -> Int {
+  opaque
+
+  claim 0 <= result <= max(to - from, 0)
+
+  guesses(track, from, to).count(it => it)
+}
+
 // What lies before and after a track counts as bad.
 pub spec fn known_at(track: [i16?], i: Int) -> i16? {
   if 0 <= i < track.size { track[i] } else { none }

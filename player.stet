@@ -1,11 +1,16 @@
 // Turns the bytes of a disc back into a stream of samples.
 
+part proofs/player
+
 import masks
 import cpu/simd512
 import ./batch { Count }
 import ./conceal { Marks, all_bad, all_good, is_marked }
-import ./decoder { Counts, Decoder, Disc, tally }
+import ./decoder { Counts, Decoder, Disc, is_block, tally }
 import ./layout { block_samples, frame_size }
+import ./decoding
+import ./playback { decoded, guess_count, guesses, known_at, ready, sound }
+import ./proofs/bit_sets
 import ./proofs/polynomials { at }
 
 // Samples that have been played, alternately left and right, with a mark for each.
@@ -20,12 +25,27 @@ pub fn Audio.clear(edit self) {
   @is_guessed.clear()
 }
 
+// The audio is what it was, and then this stretch of a track, with just its bad samples marked.
+pub spec fn Audio.adds(self, before: Audio, track: [i16?], from: Int, to: Int) -> Bool {
+  @samples == before.samples + sound(track, from, to)
+    and @is_guessed == before.is_guessed + guesses(track, from, to)
+}
+
 pub data Report {
   counts: Counts,
   samples_guessed: Size,
 
   // False if the disc was cut short or its end mark was ruined, so the length may be wrong.
   is_end_found: Bool,
+}
+
+// The report counts every repair, failure and guess on this disc.
+pub spec fn Report.is_for(self, disc: [u8]) -> Bool {
+  track = playback.whole(disc)
+  @counts.frames == disc.size / frame_size
+    and @counts.are_for(disc)
+    and @samples_guessed == guess_count(track, 0, track.size)
+    and @is_end_found == (playback.recorded_length(decoded(disc)) is not none)
 }
 
 // Whether the whole recording was played with no guesses, as far as the decoders can tell.
@@ -45,10 +65,12 @@ pub unique type Player {
   claim @given.size == frame_size * @decoder.counts.frames + @held
   claim every i in 0..@held { @pending[i] == at(@given, @given.size - @held + i) }
   claim @decoder.is_reading(@given)
+  claim @window.is_at(decoded(@given), @decoder.counts.frames - 220)
 
 pub fn Player.new() -> Player {
   claim result.given.size == 0
 
+  proof unfold Window {}.holds(decoded([]), -224, kept)
   Player { decoder: Decoder.new() }
 }
 
@@ -64,8 +86,12 @@ pub fn Player.counts(self) -> Counts {
 pub fn Player.play(edit self, bytes: [u8], edit audio: Audio) {
   claim @given == old @given + bytes
 
+  // Each call plays on from where the last one stopped, so each block comes once, and in order.
+  claim audio.adds(old audio, decoded(@given), ready(old @given), ready(@given))
+
   @given = proof_only(@given + bytes)
   proof decoder.reading_goes_on(@decoder, old @given, @given)
+  proof window_stays_right(@window, old @given, @given)
   frames = (@held + bytes.size) / frame_size
   if frames == 0 {
     @pending[@held..@held + bytes.size].copy_from(bytes)
@@ -84,7 +110,21 @@ pub fn Player.play(edit self, bytes: [u8], edit audio: Audio) {
   for n in 0..rest.size / batch.size {
     invariant @decoder.is_reading(@given)
     invariant @decoder.counts.frames == old @decoder.counts.frames + count + 64 * n
+    invariant @window.is_at(decoded(@given), block_count(@decoder))
+    invariant audio.adds(
+      old audio,
+      decoded(@given),
+      ready(old @given),
+      played(block_count(@decoder)),
+    )
 
+    spec blocks = block_count(@decoder)
+    proof playback.stretches_join(
+      decoded(@given),
+      ready(old @given),
+      played(blocks),
+      played(blocks + 64),
+    )
     @window.play(edit @decoder, rest.chunk(n, batch.size), batch.width, edit audio, @given)
   }
 
@@ -94,10 +134,12 @@ pub fn Player.play(edit self, bytes: [u8], edit audio: Audio) {
 
 // Appends the last samples, and says how the whole disc went.
 pub fn Player.finish(take self, edit audio: Audio) -> Report {
-  claim result.counts.frames == @given.size / frame_size and result.counts.are_for(@given)
+  spec track = playback.whole(old @given)
+  claim audio.adds(old audio, track, ready(@given), track.size)
+  claim result.is_for(@given)
 
   counts = @counts()
-  is_end_found = @window.finish(block_count(@decoder), edit audio)
+  is_end_found = @window.finish(block_count(@decoder), edit audio, proof_only(decoded(@given)))
   Report { counts, samples_guessed: @window.samples_guessed, is_end_found }
 }
 
@@ -119,6 +161,9 @@ type Window {
   samples_guessed: Size = 0,
 }
 
+// All that the window moves along, which only proofs have.
+type Track = ProofOnly<List<i16?>>
+
 // Decodes the first `count` frames of a batch, and appends the samples that are then ready.
 inline fn Window.play(
   edit self,
@@ -132,7 +177,10 @@ inline fn Window.play(
   spec time = old decoder.counts.frames
   proved require decoder.is_reading(disc)
     and every i in 0..64 * count { bytes[i] == at(disc, 64 * time + i) }
+  proved require time + count <= disc.size / 64 and @is_at(decoded(disc), time - 220)
   claim decoder.is_reading(disc) and decoder.counts.frames == time + count
+  claim @is_at(decoded(disc), time + count - 220)
+  claim audio.adds(old audio, decoded(disc), played(time - 220), played(time + count - 220))
 
   decoder.decode_batch(
     bytes,
@@ -141,24 +189,50 @@ inline fn Window.play(
     edit @marks[kept..],
     disc,
   )
-  @advance(count, block_count(decoder), edit audio)
+  proof window_is_filled(old self, self, disc, time, count)
+  @advance(count, block_count(decoder), edit audio, proof_only(decoded(disc)))
 }
 
 // Takes in the new blocks after the kept ones, and plays those that have now waited for three.
-simd fn Window.advance(edit self, count: Count, blocks: BlockCount, edit audio: Audio) {
+simd fn Window.advance(
+  edit self,
+  count: Count,
+  blocks: BlockCount,
+  edit audio: Audio,
+  track: Track,
+) {
+  spec oldest = blocks - count - kept
+  proved require @holds(track, oldest, kept + count)
+  proved require @samples_guessed == guess_count(track, 0, played(blocks - count))
+  claim @is_at(track, blocks)
+    and audio.adds(old audio, track, played(blocks - count), played(blocks))
+
   simd512.enable()
   first = max(kept - 3, kept + count - blocks)
   if first < kept - 3 + count {
-    tally(edit @samples_guessed, @emit(first, kept - 3 + count, edit audio))
+    proof unfold @holds(track, oldest, kept + count)
+    proof unfold @holds(track, oldest, kept - 2 + count)
+    tally(
+      edit @samples_guessed,
+      @emit(first, kept - 3 + count, edit audio, track, proof_only(oldest)),
+    )
   }
 
   for i in 0..kept { @marks[i] = @marks[count + i] }
   @samples.copy_items(count * block_samples, 0, kept * block_samples)
+  proof window_moves(old self, self, track, oldest, count)
+  proof playback.stretches_join(track, 0, played(blocks - count), played(blocks))
 }
 
 // Appends the blocks that are still waiting, and returns whether the end mark was found.
-fn Window.finish(edit self, blocks: BlockCount, edit audio: Audio) -> Bool {
-  length = @recorded_length(blocks)
+fn Window.finish(edit self, blocks: BlockCount, edit audio: Audio, track: Track) -> Bool {
+  proved require track.size == 24 * max(blocks, 0) and @is_at(track, blocks)
+  spec whole = playback.ended(track)
+  claim audio.adds(old audio, whole, played(blocks), whole.size)
+  claim @samples_guessed == guess_count(whole, 0, whole.size)
+  claim result == (playback.recorded_length(track) is not none)
+
+  length = @recorded_length(blocks, track)
   if blocks >= 2 {
     // Padding isn't audio, so it mustn't be a neighbour in a guess, or be played as good.
     last = kept - 2
@@ -166,10 +240,26 @@ fn Window.finish(edit self, blocks: BlockCount, edit audio: Audio) -> Bool {
     suspect_from = if length is none { @padding_start(last) } else { block_samples - padding }
     @marks[last] |= all_bad >> suspect_from << suspect_from
     @marks[last + 1] = all_bad
+    proof window_is_ended(old self, self, track, blocks, suspect_from)
 
     start = audio.samples.size
-    _ = @emit(if blocks > 2 { last - 1 } else { last }, last + 1, edit audio)
+    _ = @emit(
+      if blocks > 2 { last - 1 } else { last },
+      last + 1,
+      edit audio,
+      proof_only(whole),
+      proof_only(blocks - kept),
+    )
     audio.remove_last(padding)
+    proof {
+      playback.stretches_join(whole, played(blocks), whole.size, 24 * (blocks - 1))
+      prove audio.adds(old audio, whole, played(blocks), whole.size)
+      prove audio.is_guessed[start..] == guesses(whole, played(blocks), whole.size)
+      unfold guess_count(whole, played(blocks), whole.size)
+      playback.stretches_join(whole, 0, played(blocks), whole.size)
+      playback.stretch_stands(track, whole, 0, played(blocks))
+    }
+
     tally(edit @samples_guessed, audio.is_guessed[start..].count(it => it))
   }
 
@@ -178,20 +268,18 @@ fn Window.finish(edit self, blocks: BlockCount, edit audio: Audio) -> Bool {
 
 // Appends some of the window's blocks, and returns how many samples it guessed. All output passes
 // through here.
-inline fn Window.emit(self, from: Size, to: Size, edit audio: Audio) -> Size {
+inline fn Window.emit(
+  self,
+  from: Size,
+  to: Size,
+  edit audio: Audio,
+  track: Track,
+  oldest: ProofOnly<Int>,
+) -> Size {
   require 0 < from < to <= batch.width + 1
-
-  // Each sample is as the decoders left it and trusted by them, or else it's marked.
-  spec first = old audio.samples.size
-  claim audio.samples.size == first + (to - from) * block_samples
-  claim every block in from..to {
-    @is_played(block, audio.samples, audio.is_guessed, first + (block - from) * block_samples)
-  }
-
-  // What was played before stays as it was.
-  claim every i in 0..first {
-    audio.samples[i] == old audio.samples[i] and audio.is_guessed[i] == old audio.is_guessed[i]
-  }
+  proved require @holds(track, oldest, to + 1)
+  claim audio.adds(old audio, track, 24 * (oldest + from), 24 * (oldest + to))
+  claim result == guess_count(track, 24 * (oldest + from), 24 * (oldest + to))
 
   // The blocks go out as if they were all good, and then the flawed ones are gone over.
   start = audio.samples.size
@@ -199,48 +287,83 @@ inline fn Window.emit(self, from: Size, to: Size, edit audio: Audio) -> Size {
   var flawed =
     batch.columns_where(k => @marks[k + 1] != all_good) & batch.columns_between(from - 1, to - 1)
   var guessed: Size = 0
+  spec var next: Int = from
+  prove every n in from..to {
+    @marks[n] != all_good
+      or is_played(
+        audio.samples,
+        audio.is_guessed,
+        start + 24 * (n - from),
+        track,
+        24 * (oldest + n),
+      )
+  } by {
+    unfold @holds(track, oldest, to + 1)
+    prove @shows(n, track, 24 * (oldest + n))
+  }
+
   while flawed != 0 {
-    invariant guessed + 32 * flawed.count_ones() <= 32 * 64
+    invariant from <= next <= to and guessed <= 32 * next
+    invariant guessed + @mark_count(next, to) == @mark_count(from, to)
     invariant audio.samples.size == start + (to - from) * block_samples
     invariant audio.is_guessed.size == audio.samples.size
     invariant every i in 0..start {
       audio.samples[i] == old audio.samples[i] and audio.is_guessed[i] == old audio.is_guessed[i]
     }
 
-    invariant every k in 0..64 { not has_bit(flawed, k) or from <= k + 1 < to }
+    invariant every n in 1..65 {
+      has_bit(flawed, n - 1) == (next <= n < to and @marks[n] != all_good)
+    }
+
     invariant every n in from..to {
       has_bit(flawed, n - 1)
-        or @is_played(n, audio.samples, audio.is_guessed, start + (n - from) * block_samples)
+        or is_played(
+          audio.samples,
+          audio.is_guessed,
+          start + 24 * (n - from),
+          track,
+          24 * (oldest + n),
+        )
     }
 
     block = masks.first_set_bit(flawed) + 1
     flawed = masks.clear_first_set_bit(flawed)
-    @replay(block, edit audio, start + (block - from) * block_samples)
+    proof unfold @holds(track, oldest, to + 1)
+    @replay(block, edit audio, start + (block - from) * block_samples, track, oldest)
     guessed += @marks[block].count_ones()
+    proof good_blocks_add_none(self, next, block, to)
+    proof unfold @mark_count(block, to)
+    spec next = block + 1
   }
 
+  proof good_blocks_add_none(self, next, to, to)
+  proof guesses_are_marks(self, track, oldest, from, to)
+  proof blocks_make_a_stretch(old audio, audio, track, oldest, from, to)
   guessed
 }
 
-spec fn Window.is_played(self, block: Int, samples: [i16], is_guessed: [Bool], start: Int) -> Bool {
-  require 0 <= block < window, 0 <= start <= min(samples.size, is_guessed.size) - block_samples
-
-  every i in 0..block_samples {
-    is_guessed[start + i] == is_marked(@marks[block], i)
-      and (is_guessed[start + i] or samples[start + i] == @samples[block * block_samples + i])
-  }
-}
-
 // Writes a block over its place in the audio, with its bad samples smoothed and marked.
-inline fn Window.replay(self, block: Size, edit audio: Audio, start: Size) {
+inline fn Window.replay(
+  self,
+  block: Size,
+  edit audio: Audio,
+  start: Size,
+  track: Track,
+  oldest: ProofOnly<Int>,
+) {
   require 0 < block < window - 1, start + block_samples <= audio.samples.size
+  spec place = 24 * (oldest + block)
+  proved require @shows(block - 1, track, place - 24)
+    and @shows(block, track, place)
+    and @shows(block + 1, track, place + 24)
   claim audio.samples.size == old audio.samples.size
-  claim @is_played(block, audio.samples, audio.is_guessed, start)
+  claim is_played(audio.samples, audio.is_guessed, start, track, place)
   claim every i in 0..audio.samples.size {
     start <= i < start + block_samples
       or audio.samples[i] == old audio.samples[i] and audio.is_guessed[i] == old audio.is_guessed[i]
   }
 
+  proof three_blocks_are_enough(self, block, track, place)
   around = @samples[(block - 1) * block_samples..(block + 2) * block_samples]
   conceal.smooth(
     around,
@@ -272,7 +395,12 @@ fn Audio.remove_last(edit self, count: Size) {
 }
 
 // Returns the number of samples, if the latest block is an end mark that fits the blocks before it.
-fn Window.recorded_length(self, blocks: BlockCount) -> Size? {
+fn Window.recorded_length(self, blocks: BlockCount, track: Track) -> Size? {
+  proved require track.size == 24 * max(blocks, 0) and @holds(track, blocks - kept, kept)
+  claim (result else -1) == (playback.recorded_length(track) else -1)
+
+  proof end_mark_is_last(self, track, blocks)
+  proof unfold playback.recorded_length(track)
   if @marks[kept - 1] != all_good { return none }
   samples = try layout.read_end_mark(@samples.chunk(kept - 1, block_samples))
   if samples.ceil_div(block_samples) == blocks - 1 { samples } else { none }
@@ -281,8 +409,11 @@ fn Window.recorded_length(self, blocks: BlockCount) -> Size? {
 // Returns the earliest place where a block's padding could start. Padding is all zeros.
 fn Window.padding_start(self, block: Size) -> Size {
   require block < window
+  claim @is_padding_start(block, result)
 
   for i in reverse 0..block_samples {
+    invariant every n in i..24 { @is_silent(block, n) }
+
     if not is_marked(@marks[block], i) and @samples[block * block_samples + i] != 0 { return i + 1 }
   }
 

@@ -1,4 +1,4 @@
-// A guess depends only on the samples near it.
+// A guess depends only on the samples near it, so a track can be played a stretch at a time.
 
 part of playback
 
@@ -73,4 +73,52 @@ proof fn blend_is_quiet(before: Nearest, after: Nearest, peak: u16) {
   unfold blend(before, after)
   cases before.distance
   cases after.distance
+}
+
+pub proof fn stretches_join(track: [i16?], from: Int, middle: Int, to: Int) {
+  require from <= middle <= to
+  claim sound(track, from, middle) + sound(track, middle, to) == sound(track, from, to)
+  claim guesses(track, from, middle) + guesses(track, middle, to) == guesses(track, from, to)
+  claim guess_count(track, from, middle) + guess_count(track, middle, to)
+    == guess_count(track, from, to)
+
+  prove guesses(track, from, middle) + guesses(track, middle, to) == guesses(track, from, to)
+
+  unfold guess_count(track, from, middle)
+  unfold guess_count(track, middle, to)
+  unfold guess_count(track, from, to)
+}
+
+// Two tracks that start alike are played alike, up to a block before they part.
+pub proof fn stretch_stands(a: [i16?], b: [i16?], from: Int, to: Int) {
+  require 0 <= from, to <= from or agree(a, b, 0, -24, to + 24)
+  claim sound(a, from, to) == sound(b, from, to) and guesses(a, from, to) == guesses(b, from, to)
+  claim guess_count(a, from, to) == guess_count(b, from, to)
+
+  prove every i in from..to { smoothed(a, i) == smoothed(b, i) } by {
+    smoothing_is_local(a, b, 0, i)
+  }
+
+  prove guesses(a, from, to) == guesses(b, from, to)
+
+  unfold guess_count(a, from, to)
+  unfold guess_count(b, from, to)
+}
+
+pub proof fn decoded_stands(disc: [u8], longer: [u8]) {
+  require decoding.starts(disc, longer)
+  claim every i in 0..decoded(disc).size { decoded(longer)[i] == decoded(disc)[i] } by {
+    decoding.sample_stands(disc, longer, i / 24, i % 24)
+  }
+}
+
+// What has been played doesn't depend on the bytes that come later, or on where the disc ends.
+pub proof fn later_bytes_change_nothing(disc: [u8], longer: [u8], from: Int) {
+  require decoding.starts(disc, longer), from >= 0
+  claim ready(disc) <= whole(longer).size
+  claim sound(decoded(disc), from, ready(disc)) == sound(whole(longer), from, ready(disc))
+  claim guesses(decoded(disc), from, ready(disc)) == guesses(whole(longer), from, ready(disc))
+
+  decoded_stands(disc, longer)
+  stretch_stands(decoded(disc), whole(longer), from, ready(disc))
 }

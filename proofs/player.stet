@@ -1,0 +1,280 @@
+// Ties the player's window of blocks to the track that playback.stet describes.
+
+part of player
+
+// This block of the window is the track's, from `start` on.
+spec fn Window.shows(self, block: Int, track: [i16?], start: Int) -> Bool {
+  0 <= block < window and every i in 0..24 {
+    known_at(track, start + i)
+      == if is_marked(@marks[block], i) { none } else { some(@samples[24 * block + i]) }
+  }
+}
+
+// The window starts with `count` of the track's blocks, from `first` on.
+spec fn Window.holds(self, track: [i16?], first: Int, count: Int) -> Bool {
+  opaque
+
+  every block in 0..count { @shows(block, track, 24 * (first + block)) }
+}
+
+// How many samples have been played when this many blocks have been decoded.
+spec fn played(blocks: Int) -> Int { 24 * max(blocks - 3, 0) }
+
+spec fn Window.is_at(self, track: [i16?], blocks: Int) -> Bool {
+  @holds(track, blocks - kept, kept) and @samples_guessed == guess_count(track, 0, played(blocks))
+}
+
+proof fn window_stays_right(latest: Window, disc: [u8], longer: [u8]) {
+  spec blocks = disc.size / 64 - 220
+
+  require decoding.starts(disc, longer), latest.is_at(decoded(disc), blocks)
+
+  claim latest.is_at(decoded(longer), blocks)
+
+  unfold latest.holds(decoded(disc), blocks - kept, kept)
+  unfold latest.holds(decoded(longer), blocks - kept, kept)
+  playback.decoded_stands(disc, longer)
+  playback.stretch_stands(decoded(disc), decoded(longer), 0, played(blocks))
+}
+
+proof fn window_is_filled(before: Window, after: Window, disc: [u8], time: Int, count: Count) {
+  require 0 <= time, time + count <= disc.size / 64, before.holds(decoded(disc), time - 224, kept)
+  require every k in 0..kept { after.marks[k] == before.marks[k] }
+  require every i in 0..24 * kept { after.samples[i] == before.samples[i] }
+  require every k in 0..count {
+    is_block(after.samples[24 * kept..], 24 * k, after.marks[kept + k], disc, time + k - 220)
+  }
+
+  claim after.holds(decoded(disc), time - 224, kept + count)
+
+  unfold before.holds(decoded(disc), time - 224, kept)
+  unfold after.holds(decoded(disc), time - 224, kept + count)
+  decoder.early_blocks_are_bad(disc)
+  prove every k in kept..kept + count { after.shows(k, decoded(disc), 24 * (time - 224 + k)) } by {
+    prove is_block(
+      after.samples[24 * kept..],
+      24 * (k - kept),
+      after.marks[k],
+      disc,
+      time + k - 224,
+    )
+  }
+}
+
+proof fn window_moves(before: Window, after: Window, track: [i16?], first: Int, count: Count) {
+  require before.holds(track, first, kept + count)
+  require every k in 0..kept { after.marks[k] == before.marks[count + k] }
+  require every i in 0..24 * kept { after.samples[i] == before.samples[24 * count + i] }
+  claim after.holds(track, first + count, kept)
+
+  unfold before.holds(track, first, kept + count)
+  unfold after.holds(track, first + count, kept)
+  prove every k in 0..kept { after.shows(k, track, 24 * (first + count + k)) } by {
+    prove before.shows(count + k, track, 24 * (first + count + k))
+  }
+}
+
+// The audio's 24 samples at `start` are the track's at `place`.
+spec fn is_played(
+  samples: [i16],
+  is_guessed: [Bool],
+  start: Int,
+  track: [i16?],
+  place: Int,
+) -> Bool {
+  0 <= start <= min(samples.size, is_guessed.size) - 24 and every i in 0..24 {
+    samples[start + i] == playback.smoothed(track, place + i)
+      and is_guessed[start + i] == (known_at(track, place + i) is none)
+  }
+}
+
+proof fn three_blocks_are_enough(latest: Window, block: Int, track: [i16?], place: Int) {
+  require latest.shows(block - 1, track, place - 24), latest.shows(block, track, place)
+  require latest.shows(block + 1, track, place + 24)
+
+  spec around = conceal.track_of(
+    latest.samples[24 * (block - 1)..24 * (block + 2)],
+    latest.marks[block - 1..block + 2],
+  )
+  claim every i in 0..24 {
+    playback.smoothed(around, 24 + i) == playback.smoothed(track, place + i)
+  }
+
+  prove every i in 0..72 { known_at(around, i) == known_at(track, i + place - 24) } by {
+    cases i / 24
+  }
+
+  prove every i in 0..24 {
+    playback.smoothed(around, 24 + i) == playback.smoothed(track, place + i)
+  } by {
+    playback.smoothing_is_local(around, track, place - 24, 24 + i)
+  }
+}
+
+proof fn some_marks_are_counted(marks: Marks, track: [i16?], place: Int, n: Int) {
+  require 0 <= n <= 24,
+    every i in 0..24 { is_marked(marks, i) == (known_at(track, place + i) is none) }
+  claim guess_count(track, place, place + n) == bit_sets.count_in(u64(marks), 0, n)
+  decreases n
+
+  if n > 0 {
+    some_marks_are_counted(marks, track, place, n - 1)
+    playback.stretches_join(track, place, place + n - 1, place + n)
+    unfold guess_count(track, place + n - 1, place + n)
+    prove playback.guesses(track, place + n - 1, place + n) == [is_marked(marks, n - 1)]
+  }
+}
+
+proof fn marks_are_counted(marks: Marks, track: [i16?], place: Int) {
+  require every i in 0..24 { is_marked(marks, i) == (known_at(track, place + i) is none) }
+  claim guess_count(track, place, place + 24) == marks.count_ones()
+
+  some_marks_are_counted(marks, track, place, 24)
+  bit_sets.count_below(u64(marks), 24)
+}
+
+// The marks in some of the window's blocks.
+spec fn Window.mark_count(self, from: Int, to: Int) -> Int {
+  opaque
+
+  decreases to - from
+  claim if to <= from { result == 0 }
+
+  if 0 <= from < to <= window { @marks[from].count_ones() + @mark_count(from + 1, to) } else { 0 }
+}
+
+proof fn good_blocks_add_none(latest: Window, from: Int, next: Int, to: Int) {
+  require 0 <= from <= next <= to <= window, every k in from..next { latest.marks[k] == all_good }
+  claim latest.mark_count(from, to) == latest.mark_count(next, to)
+  decreases next - from
+
+  unfold latest.mark_count(from, to)
+  if from < next { good_blocks_add_none(latest, from + 1, next, to) }
+}
+
+proof fn guesses_are_marks(latest: Window, track: [i16?], first: Int, from: Int, to: Int) {
+  require 0 <= from <= to < window, latest.holds(track, first, to + 1)
+  claim guess_count(track, 24 * (first + from), 24 * (first + to)) == latest.mark_count(from, to)
+  decreases to - from
+
+  if from < to {
+    unfold latest.mark_count(from, to)
+    unfold latest.holds(track, first, to + 1)
+    prove latest.shows(from, track, 24 * (first + from))
+    marks_are_counted(latest.marks[from], track, 24 * (first + from))
+    guesses_are_marks(latest, track, first, from + 1, to)
+    playback.stretches_join(track, 24 * (first + from), 24 * (first + from + 1), 24 * (first + to))
+  }
+}
+
+proof fn blocks_make_a_stretch(
+  before: Audio,
+  after: Audio,
+  track: [i16?],
+  first: Int,
+  from: Int,
+  to: Int,
+) {
+  spec start = before.samples.size
+
+  require from <= to, after.samples.size == start + 24 * (to - from)
+  require every i in 0..start {
+    after.samples[i] == before.samples[i] and after.is_guessed[i] == before.is_guessed[i]
+  }
+
+  require every n in from..to {
+    is_played(after.samples, after.is_guessed, start + 24 * (n - from), track, 24 * (first + n))
+  }
+
+  claim after.adds(before, track, 24 * (first + from), 24 * (first + to))
+
+  prove every i in start..after.samples.size {
+    after.samples[i] == playback.smoothed(track, 24 * (first + from) + i - start)
+      and after.is_guessed[i] == (known_at(track, 24 * (first + from) + i - start) is none)
+  } by {
+    (n, place) = (from + (i - start) / 24, (i - start) % 24)
+    prove is_played(
+      after.samples,
+      after.is_guessed,
+      start + 24 * (n - from),
+      track,
+      24 * (first + n),
+    )
+    prove after.samples[start + 24 * (n - from) + place]
+      == playback.smoothed(track, 24 * (first + n) + place)
+  }
+}
+
+proof fn end_mark_is_last(latest: Window, track: [i16?], blocks: Int) {
+  require track.size == 24 * max(blocks, 0), latest.holds(track, blocks - kept, kept)
+  claim (latest.marks[3] != all_good)
+    == any i in 0..24 { known_at(track, track.size - 24 + i) is none }
+  claim if latest.marks[3] == all_good { latest.samples[72..96] == playback.last_block(track) }
+
+  unfold latest.holds(track, blocks - kept, kept)
+  prove latest.shows(3, track, 24 * (blocks - 1))
+  prove every i in 0..24 {
+    is_marked(latest.marks[3], i) == (known_at(track, track.size - 24 + i) is none)
+  }
+
+  some_mark_is_set(latest.marks[3])
+}
+
+proof fn some_mark_is_set(marks: Marks) {
+  claim (marks != all_good) == any i in 0..24 { is_marked(marks, i) }
+}
+
+spec fn Window.is_silent(self, block: Int, i: Int) -> Bool {
+  require 0 <= block < window, 0 <= i < 24
+
+  is_marked(@marks[block], i) or @samples[24 * block + i] == 0
+}
+
+spec fn Window.is_padding_start(self, block: Int, start: Int) -> Bool {
+  require 0 <= block < window
+
+  0 <= start <= 24
+    and (every i in start..24 { @is_silent(block, i) })
+    and (start == 0 or not @is_silent(block, start - 1))
+}
+
+proof fn window_is_ended(before: Window, after: Window, track: [i16?], blocks: Int, start: Int) {
+  require blocks >= 2,
+    track.size == 24 * blocks,
+    before.holds(track, blocks - kept, kept),
+    0 <= start <= 24
+  require if playback.recorded_length(track) is some(length) {
+    length == 24 * (blocks - 2) + start
+  } else {
+    before.is_padding_start(2, start)
+  }
+
+  require after.samples == before.samples,
+    after.marks[0] == before.marks[0],
+    after.marks[1] == before.marks[1]
+  require every i in 0..24 {
+    is_marked(after.marks[2], i) == (is_marked(before.marks[2], i) or i >= start)
+  }
+
+  require after.marks[3] == all_bad
+
+  spec whole = playback.ended(track)
+  claim after.holds(whole, blocks - kept, kept)
+
+  unfold before.holds(track, blocks - kept, kept)
+  unfold after.holds(whole, blocks - kept, kept)
+  last = 24 * (blocks - 2)
+  prove before.shows(0, track, last - 48)
+    and before.shows(1, track, last - 24)
+    and before.shows(2, track, last)
+  if playback.recorded_length(track) is none {
+    prove every n in last + start..last + 24 { (known_at(track, n) else 0) == 0 } by {
+      prove before.is_silent(2, n - last)
+    }
+
+    prove start == 0 or (known_at(track, last + start - 1) else 0) != 0
+  }
+
+  prove after.shows(0, whole, last - 48) and after.shows(1, whole, last - 24)
+  prove after.shows(2, whole, last) and after.shows(3, whole, last + 24)
+}
