@@ -95,3 +95,5 @@ pub fn read_end_mark(block: [i16]) -> Size? {
   word = to_word(block)
   if word.starts_with(end_tag) { Size.of(word.load_le64(end_tag.size)) } else { none }
 }
+
+pub proof fn end_mark_is_read(samples: Size) { claim read_end_mark(end_mark(samples)) == samples }

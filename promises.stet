@@ -1,0 +1,96 @@
+// The spec's promises, for the real Recorder and Player, from one end to the other. Nothing calls
+// these functions. They're here to be proved, for all samples, discs and sizes of piece.
+
+part proofs/promises
+
+import ./code { is_codeword }
+import ./decoding { Fate, block_fate, erasures_of, frame_at, frame_fate, gathered, mended_frame }
+import ./jukebox { Audio, Counts, Player, Recorder, Report }
+import ./layout { delay }
+import ./playback { decoded, guesses, known_at, ready, sound, whole }
+import ./proofs/polynomials { at }
+import ./recording { block_bytes, disc_of, disc_so_far, max_samples, with_ending }
+
+// An undamaged disc gives back exactly what was recorded, however either stream is divided.
+pub fn round_trip(samples: [i16], record_sizes: [Size], play_sizes: [Size]) -> Played {
+  claim result.samples == samples and not result.is_guessed.has(true) and result.report.is_intact()
+
+  // And the report finds nothing wrong with it.
+  claim result.report.counts == Counts { frames: layout.disc_size(samples.size) / 64 }
+
+  disc = record_in_pieces(samples, record_sizes)
+  proof clean_disc_plays_exactly(samples)
+  play_in_pieces(disc, play_sizes)
+}
+
+pub fn record_in_pieces(samples: [i16], sizes: [Size]) -> List<u8> {
+  claim result == disc_of(samples)
+
+  var disc = List<u8>(), writer = Recorder.new(), start: Size = 0
+  for size in sizes {
+    invariant start <= samples.size and writer.given == samples[..start]
+    invariant disc == disc_so_far(writer.given)
+
+    end = start + min(size, samples.size - start)
+    writer.record(samples[start..end], edit disc)
+    start = end
+  }
+
+  writer.record(samples[start..], edit disc)
+  prove writer.given == samples
+  writer.finish(edit disc)
+  disc
+}
+
+pub data Played { samples: List<i16>, is_guessed: List<Bool>, report: Report }
+
+// Any disc, however damaged, plays the same however it's divided.
+pub fn division_makes_no_difference(disc: [u8], sizes: [Size]) -> Bool {
+  claim result
+
+  (audio, report) = jukebox.play(disc)
+  played = play_in_pieces(disc, sizes)
+  played.samples == audio.samples
+    and played.is_guessed == audio.is_guessed
+    and played.report == report
+}
+
+// Empties its buffer after each piece, as a caller with fixed memory does.
+pub fn play_in_pieces(disc: [u8], sizes: [Size]) -> Played {
+  spec track = whole(disc)
+  claim result.samples == sound(track, 0, track.size)
+  claim result.is_guessed == guesses(track, 0, track.size) and result.report.is_for(disc)
+
+  var samples = List<i16>(), is_guessed = List<Bool>()
+  var reader = Player.new(), piece = Audio.new(), start: Size = 0
+  for size in sizes.list() + [disc.size] {
+    invariant start <= disc.size and reader.given == disc[..start] and piece.samples.is_empty()
+    invariant samples == sound(track, 0, ready(reader.given))
+    invariant is_guessed == guesses(track, 0, ready(reader.given))
+
+    spec from = ready(reader.given)
+    end = start + min(size, disc.size - start)
+    reader.play(disc[start..end], edit piece)
+    proof playback.later_bytes_change_nothing(reader.given, disc, from)
+    proof playback.stretches_join(track, 0, from, ready(reader.given))
+    samples.extend(piece.samples)
+    is_guessed.extend(piece.is_guessed)
+    piece.clear()
+    start = end
+  }
+
+  prove reader.given == disc
+  report = reader.finish(edit piece)
+  proof playback.later_bytes_change_nothing(disc, disc, 0)
+  proof playback.stretches_join(track, 0, ready(disc), track.size)
+  Played { samples: samples + piece.samples, is_guessed: is_guessed + piece.is_guessed, report }
+}
+
+// What `jukebox.play` gives for this disc is these samples, with none guessed and the end found.
+pub spec fn plays_exactly(disc: [u8], samples: [i16]) -> Bool {
+  track = whole(disc)
+  sound(track, 0, track.size) == samples
+    and not guesses(track, 0, track.size).has(true)
+    and playback.guess_count(track, 0, track.size) == 0
+    and playback.recorded_length(decoded(disc)) is not none
+}

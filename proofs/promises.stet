@@ -1,0 +1,153 @@
+// Why playback.stet undoes recording.stet.
+
+part of promises
+
+proof fn bytes_make_a_sample(sample: i16) {
+  claim layout.sample_of(layout.byte_of(sample, 0), layout.byte_of(sample, 1)) == sample
+}
+
+// The outer word that a block was recorded as.
+spec fn outer_word(samples: [i16], block: Int) -> [u8] {
+  require samples.size <= max_samples
+
+  code.with_parity(block_bytes(with_ending(samples), block))
+}
+
+// The outer decoder ends up with that word.
+spec fn is_restored(disc: [u8], samples: [i16], block: Int) -> Bool {
+  require samples.size <= max_samples
+
+  (word, erasures) = (gathered(disc, block), erasures_of(disc, block))
+  block_fate(word, erasures) != :failed
+    and decoding.mended_block(word, erasures) == outer_word(samples, block)
+}
+
+proof fn sample_is_restored(disc: [u8], samples: [i16], block: Int, i: Int) {
+  require samples.size <= max_samples, 0 <= block, 0 <= i < 24, is_restored(disc, samples, block)
+
+  spec sample = recording.sample_at(with_ending(samples), 24 * block + i)
+  claim decoding.decoded_sample(disc, block, i) == some(sample)
+
+  unfold decoding.decoded_sample(disc, block, i)
+  bytes = block_bytes(with_ending(samples), block)
+  prove outer_word(samples, block)[2 * i] == bytes[2 * i] == layout.byte_of(sample, 0)
+  prove outer_word(samples, block)[2 * i + 1] == bytes[2 * i + 1] == layout.byte_of(sample, 1)
+  bytes_make_a_sample(sample)
+}
+
+proof fn ending_is_undone(track: [i16?], samples: [i16]) {
+  require samples.size <= max_samples, track.size == with_ending(samples).size
+  require every i in 0..track.size { track[i] == some(with_ending(samples)[i]) }
+  claim playback.recorded_length(track) == some(samples.size)
+  claim every i in 0..samples.size { playback.ended(track)[i] == some(samples[i]) }
+
+  prove playback.last_block(track) == layout.end_mark(samples.size)
+
+  layout.end_mark_is_read(samples.size)
+  unfold playback.recorded_length(track)
+}
+
+proof fn good_track_is_played_as_it_is(track: [i16?], samples: [i16]) {
+  require track.size == samples.size, every i in 0..track.size { track[i] == some(samples[i]) }
+  claim sound(track, 0, track.size) == samples and not guesses(track, 0, track.size).has(true)
+  claim playback.guess_count(track, 0, track.size) == 0
+
+  unfold playback.guess_count(track, 0, track.size)
+}
+
+proof fn restored_disc_plays_exactly(disc: [u8], samples: [i16]) {
+  require samples.size <= max_samples, disc.size == disc_of(samples).size
+  require every block in 0..disc.size / 64 - 220 { is_restored(disc, samples, block) }
+  claim plays_exactly(disc, samples)
+
+  prove every i in 0..decoded(disc).size { decoded(disc)[i] == some(with_ending(samples)[i]) } by {
+    sample_is_restored(disc, samples, i / 24, i % 24)
+  }
+
+  ending_is_undone(decoded(disc), samples)
+  good_track_is_played_as_it_is(whole(disc), samples)
+}
+
+proof fn frame_is_recorded(samples: [i16], time: Int) {
+  require samples.size <= max_samples, 0 <= time < disc_of(samples).size / 64
+  claim frame_at(disc_of(samples), time) == recording.frame(with_ending(samples), time)
+  claim is_codeword(frame_at(disc_of(samples), time))
+
+  prove every p in 0..64 {
+    disc_of(samples)[64 * time + p] == recording.frame(with_ending(samples), time)[p]
+  }
+}
+
+// The inner decoder ends up with the frame that was recorded.
+spec fn is_right(disc: [u8], samples: [i16], time: Int) -> Bool {
+  require samples.size <= max_samples
+
+  mended_frame(frame_at(disc, time)) == frame_at(disc_of(samples), time)
+}
+
+proof fn lane_is_right(disc: [u8], samples: [i16], block: Int, lane: Int) {
+  require samples.size <= max_samples, 0 <= block < disc_of(samples).size / 64 - 220, 0 <= lane < 56
+  require is_right(disc, samples, block + delay(lane))
+  claim gathered(disc, block)[lane] == outer_word(samples, block)[lane]
+
+  frame_is_recorded(samples, block + delay(lane))
+  prove recording.frame(with_ending(samples), block + delay(lane))[lane]
+    == recording.lane_bytes(with_ending(samples), block + delay(lane))[lane]
+}
+
+proof fn right_frames_give_a_sound_word(disc: [u8], samples: [i16], block: Int) {
+  require samples.size <= max_samples, 0 <= block < disc_of(samples).size / 64 - 220
+  require every time in block..block + 221 { is_right(disc, samples, time) }
+  claim is_codeword(gathered(disc, block)) and is_restored(disc, samples, block)
+
+  prove every lane in 0..56 {
+    gathered(disc, block)[lane] == outer_word(samples, block)[lane]
+  } by {
+    lane_is_right(disc, samples, block, lane)
+  }
+
+  prove gathered(disc, block) == outer_word(samples, block)
+
+  code.sound_word_is_kept(gathered(disc, block), 0, 3)
+  code.sound_word_is_kept(gathered(disc, block), erasures_of(disc, block), 4)
+}
+
+proof fn sound_words_are_not_counted(disc: [u8], stage: decoding.Stage, fate: Fate, frames: Int) {
+  require fate != :sound, every time in 0..frames { decoding.fate_at(disc, stage, time) == :sound }
+  claim decoding.fate_count(disc, stage, fate, frames) == 0
+  decreases frames
+
+  unfold decoding.fate_count(disc, stage, fate, frames)
+  if frames > 0 { sound_words_are_not_counted(disc, stage, fate, frames - 1) }
+}
+
+proof fn clean_disc_plays_exactly(samples: [i16]) {
+  require samples.size <= max_samples
+
+  spec disc = disc_of(samples)
+  spec frames = disc.size / 64
+  claim plays_exactly(disc, samples)
+  claim decoding.fate_count(disc, :inner, :repaired, frames) == 0
+    and decoding.fate_count(disc, :inner, :failed, frames) == 0
+  claim decoding.fate_count(disc, :outer, :repaired, frames) == 0
+    and decoding.fate_count(disc, :outer, :failed, frames) == 0
+
+  prove every time in 0..frames {
+    is_codeword(frame_at(disc, time)) and is_right(disc, samples, time)
+  } by {
+    frame_is_recorded(samples, time)
+    code.sound_word_is_kept(frame_at(disc, time), 0, 4)
+  }
+
+  prove every block in 0..frames - 220 {
+    is_codeword(gathered(disc, block)) and is_restored(disc, samples, block)
+  } by {
+    right_frames_give_a_sound_word(disc, samples, block)
+  }
+
+  restored_disc_plays_exactly(disc, samples)
+  sound_words_are_not_counted(disc, :inner, :repaired, frames)
+  sound_words_are_not_counted(disc, :inner, :failed, frames)
+  sound_words_are_not_counted(disc, :outer, :repaired, frames)
+  sound_words_are_not_counted(disc, :outer, :failed, frames)
+}
