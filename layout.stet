@@ -48,6 +48,20 @@ pub spec fn delay(lane: Int) -> Int {
   if 0 <= lane < lanes { frames_per_step * steps_of(lane) } else { 0 }
 }
 
+// The lane that's delayed by this many steps.
+pub spec fn lane_with(steps: Lane) -> Lane {
+  if 24 <= steps < 32 { return block_size + steps - 24 }
+  (half, rest) = (steps / 32, steps % 32)
+  4 * (2 * (rest % 12 / 2) + half) + 2 * (rest / 12) + rest % 2
+}
+
+pub proof fn each_lane_has_its_own_delay() {
+  claim every lane in 0..lanes { delay(lane) % 4 == 0 and lane_with(delay(lane) / 4) == lane } by {
+    unfold delay(lane)
+    cases lane
+  }
+}
+
 // Returns how many bytes a recording of this many samples takes on a disc.
 pub fn disc_size(samples: Size) -> Int {
   frame_size * (samples.ceil_div(block_samples) + 1 + spread)

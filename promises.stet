@@ -8,6 +8,7 @@ import ./decoding { Fate, block_fate, erasures_of, frame_at, frame_fate, gathere
 import ./jukebox { Audio, Counts, Player, Recorder, Report }
 import ./layout { delay }
 import ./playback { decoded, guesses, known_at, ready, sound, whole }
+import ./proofs/bit_sets { set_where }
 import ./proofs/polynomials { at }
 import ./recording { block_bytes, disc_of, disc_so_far, max_samples, with_ending }
 
@@ -84,6 +85,69 @@ pub fn play_in_pieces(disc: [u8], sizes: [Size]) -> Played {
   proof playback.later_bytes_change_nothing(disc, disc, 0)
   proof playback.stretches_join(track, 0, ready(disc), track.size)
   Played { samples: samples + piece.samples, is_guessed: is_guessed + piece.is_guessed, report }
+}
+
+// A disc plays exactly if no frame has more than four wrong bytes.
+pub proof fn dust_is_repaired(samples: [i16], disc: [u8]) {
+  require samples.size <= max_samples, disc.size == disc_of(samples).size
+  require every time in 0..disc.size / 64 {
+    code.error_count(frame_at(disc, time), frame_at(disc_of(samples), time), 0) <= 4
+  }
+
+  claim plays_exactly(disc, samples)
+
+  prove every time in 0..disc.size / 64 { is_right(disc, samples, time) } by {
+    frame_is_recorded(samples, time)
+    code.only_one_repair(frame_at(disc, time), frame_at(disc_of(samples), time), 0, 4)
+  }
+
+  prove every block in 0..disc.size / 64 - 220 { is_restored(disc, samples, block) } by {
+    right_frames_give_a_sound_word(disc, samples, block)
+  }
+
+  restored_disc_plays_exactly(disc, samples)
+}
+
+// The disc is the recording, apart from `size` bytes from `start` on, which may hold anything.
+pub spec fn is_scratched(disc: [u8], samples: [i16], start: Int, size: Int) -> Bool {
+  samples.size <= max_samples
+    and disc.size == disc_of(samples).size
+    and every i in 0..disc.size { start <= i < start + size or disc[i] == disc_of(samples)[i] }
+}
+
+// A scratch of up to 961 bytes is repaired, even if it's made to fool the inner decoder.
+pub proof fn short_scratch_is_repaired(samples: [i16], disc: [u8], start: Int) {
+  require is_scratched(disc, samples, start, 961)
+  claim plays_exactly(disc, samples)
+
+  other_frames_are_untouched(disc, samples, start, 961, 4)
+  prove every block in 0..disc.size / 64 - 220 { is_restored(disc, samples, block) } by {
+    few_lanes_are_restored(disc, samples, block, start.floor_div(64), 4)
+  }
+
+  restored_disc_plays_exactly(disc, samples)
+}
+
+// So is one of up to 1,985 bytes, unless the inner decoder trusts a wrong frame.
+pub proof fn long_scratch_is_repaired(samples: [i16], disc: [u8], start: Int) {
+  require is_scratched(disc, samples, start, 1985), is_never_fooled(disc, samples)
+  claim plays_exactly(disc, samples)
+
+  other_frames_are_untouched(disc, samples, start, 1985, 8)
+  prove every block in 0..disc.size / 64 - 220 { is_restored(disc, samples, block) } by {
+    few_lanes_are_restored(disc, samples, block, start.floor_div(64), 8)
+  }
+
+  restored_disc_plays_exactly(disc, samples)
+}
+
+pub spec fn is_never_fooled(disc: [u8], samples: [i16]) -> Bool {
+  require samples.size <= max_samples
+
+  every time in 0..disc.size / 64 {
+    frame_fate(frame_at(disc, time)) == :failed
+      or mended_frame(frame_at(disc, time)) == frame_at(disc_of(samples), time)
+  }
 }
 
 // What `jukebox.play` gives for this disc is these samples, with none guessed and the end found.

@@ -151,3 +151,81 @@ proof fn clean_disc_plays_exactly(samples: [i16]) {
   sound_words_are_not_counted(disc, :outer, :repaired, frames)
   sound_words_are_not_counted(disc, :outer, :failed, frames)
 }
+
+// The lanes of a block that lie in the frames from `first` on, for this many steps of four frames.
+spec fn lanes_within(block: Int, first: Int, steps: Int) -> u64 {
+  opaque
+
+  claim every lane in 0..64 {
+    has_bit(result, lane) == (lane < 56 and first <= block + delay(lane) < first + 4 * steps)
+  }
+
+  set_where(lane => lane < 56 and first <= block + delay(lane) < first + 4 * steps)
+}
+
+proof fn a_step_has_one_lane(block: Int, first: Int, steps: Int) {
+  require steps >= 0
+  claim lanes_within(block, first, steps).count_ones() <= steps
+  decreases steps
+
+  set = lanes_within(block, first, steps)
+  bit_sets.no_members(set)
+  if steps == 0 { return }
+  lane = layout.lane_with((first + 4 * steps - 1 - block).floor_div(4).clamp(0, 55))
+  layout.each_lane_has_its_own_delay()
+  a_step_has_one_lane(block, first, steps - 1)
+  bit_sets.subset_is_smaller(bit_sets.without(set, lane), lanes_within(block, first, steps - 1))
+}
+
+spec fn is_untouched_outside(disc: [u8], samples: [i16], first: Int, steps: Int) -> Bool {
+  require samples.size <= max_samples
+
+  every time in 0..disc.size / 64 {
+    first <= time < first + 4 * steps
+      or is_codeword(frame_at(disc, time)) and is_right(disc, samples, time)
+  }
+}
+
+proof fn other_frames_are_untouched(disc: [u8], samples: [i16], start: Int, size: Int, steps: Int) {
+  require is_scratched(disc, samples, start, size), size + 63 <= 256 * steps
+
+  spec first = start.floor_div(64)
+  claim is_untouched_outside(disc, samples, first, steps)
+
+  prove every time in 0..disc.size / 64 {
+    first <= time < first + 4 * steps
+      or is_codeword(frame_at(disc, time)) and is_right(disc, samples, time)
+  } by {
+    prove frame_at(disc, time) == frame_at(disc_of(samples), time)
+    frame_is_recorded(samples, time)
+    code.sound_word_is_kept(frame_at(disc, time), 0, 4)
+  }
+}
+
+proof fn few_lanes_are_restored(disc: [u8], samples: [i16], block: Int, first: Int, steps: Int) {
+  require samples.size <= max_samples,
+    disc.size == disc_of(samples).size,
+    0 <= block < disc.size / 64 - 220
+  require is_untouched_outside(disc, samples, first, steps)
+  require steps == 4 or steps == 8 and is_never_fooled(disc, samples)
+  claim is_restored(disc, samples, block)
+
+  (word, erasures) = (gathered(disc, block), erasures_of(disc, block))
+  (original, touched) = (outer_word(samples, block), lanes_within(block, first, steps))
+  errors = code.differences(word, original) & ~erasures
+  prove every lane in 0..56 {
+    is_right(disc, samples, block + delay(lane)) or has_bit(touched, lane)
+  }
+
+  prove every lane in 0..56 {
+    if is_right(disc, samples, block + delay(lane)) { word[lane] == original[lane] }
+  } by {
+    if is_right(disc, samples, block + delay(lane)) { lane_is_right(disc, samples, block, lane) }
+  }
+
+  a_step_has_one_lane(block, first, steps)
+  bit_sets.subset_is_smaller(erasures | code.differences(word, original), touched)
+  bit_sets.counts_add(erasures, code.differences(word, original))
+  if steps == 8 { bit_sets.same_members(errors, 0) }
+  code.only_one_repair(word, original, erasures, 4)
+}
