@@ -83,6 +83,12 @@ pub spec fn Job.is_fair(self) -> Bool {
     }
 }
 
+pub spec fn Job.is_needed(self) -> Bool {
+  @erased | @searched != 0 and every k in 0..64 {
+    not has_bit(@erased | @searched, k) or not code.is_codeword(@word(k))
+  }
+}
+
 // These words have been repaired, and the rest are as they were.
 pub spec fn Job.is_done(self, lines: Deinterleaver, end: End, words: Columns) -> Bool {
   every lane in 0..lanes {
@@ -117,6 +123,9 @@ pub simd fn repair(
   require max_errors > 0
   spec job = Job { size, rows, syndromes, erasures, erased, searched, max_errors }
   proved require job.is_fair() and holds_rows(lines, end, rows)
+
+  // No caller spends a repair on a sound word, or on a batch that has only those.
+  proved require job.is_needed()
 
   // A word that isn't repaired is left as it was, and so is all else in the delay lines.
   claim lines.has_same_rest(old lines, end)

@@ -124,6 +124,9 @@ pub fn Decoder.decode_batch(
   // Single frames and batches give the same blocks, marks and counts.
   claim @is_reading(disc) and @counts.frames == time + count
   claim every k in 0..count { is_block(samples, 24 * k, marks[k], disc, time + k - 220) }
+
+  // Only a few frames ever take the slow way, one at a time.
+  claim if count >= 9 { Decoder.decode never called }
   claim never allocates
   claim terminates
 
@@ -260,7 +263,8 @@ inline fn Decoder.repair_frames(
   rows: ProofOnly<Batch>,
   bytes: Disc,
 ) -> Columns {
-  proved require are_damaged(rows, 64, syndromes, damaged)
+  proved require damaged != 0
+    and are_damaged(rows, 64, syndromes, damaged)
     and holds_rows(@deinterleaver, :newest, rows)
   proved require every k in 0..64 { stretch(rows, k, 0, 64) == frame_at(bytes, k) }
   claim @deinterleaver.has_same_rest(old @deinterleaver, :newest)
@@ -381,7 +385,8 @@ simd fn Decoder.repair_blocks(
 ) {
   require marks.size == batch.width
   spec words = (old self).words(distrusted)
-  proved require are_damaged(rows, lanes, syndromes, damaged)
+  proved require damaged != 0
+    and are_damaged(rows, lanes, syndromes, damaged)
     and holds_rows(@deinterleaver, :oldest, rows)
   proved require every k in 0..64 {
     marks[k] == all_good and stretch(rows, k, 0, lanes) == words.word(k)

@@ -88,6 +88,7 @@ pub fn Player.play(edit self, bytes: [u8], edit audio: Audio) {
 
   // Each call plays on from where the last one stopped, so each block comes once, and in order.
   claim audio.adds(old audio, decoded(@given), ready(old @given), ready(@given))
+  claim terminates
 
   @given = proof_only(@given + bytes)
   proof decoder.reading_goes_on(@decoder, old @given, @given)
@@ -137,6 +138,7 @@ pub fn Player.finish(take self, edit audio: Audio) -> Report {
   spec track = playback.whole(old @given)
   claim audio.adds(old audio, track, ready(@given), track.size)
   claim result.is_for(@given)
+  claim terminates
 
   counts = @counts()
   is_end_found = @window.finish(block_count(@decoder), edit audio, proof_only(decoded(@given)))
@@ -356,6 +358,9 @@ inline fn Window.replay(
   proved require @shows(block - 1, track, place - 24)
     and @shows(block, track, place)
     and @shows(block + 1, track, place + 24)
+
+  // A block with no bad samples is never gone over.
+  proved require @marks[block] != all_good
   claim audio.samples.size == old audio.samples.size
   claim is_played(audio.samples, audio.is_guessed, start, track, place)
   claim every i in 0..audio.samples.size {

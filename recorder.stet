@@ -43,6 +43,7 @@ pub fn Recorder.record(edit self, samples: [i16], edit disc: List<u8>) {
   claim @given == old @given + samples
   claim disc == old disc + written
   claim disc_so_far(old @given) + written == disc_so_far(@given)
+  claim terminates
 
   spec time = @sample_count / 24
   @given = proof_only(@given + samples)
@@ -88,6 +89,7 @@ pub fn Recorder.record(edit self, samples: [i16], edit disc: List<u8>) {
 pub fn Recorder.finish(take self, edit disc: List<u8>) {
   claim disc == old disc + recording.last_frames(@given)
   claim disc_so_far(@given) + recording.last_frames(@given) == disc_of(@given)
+  claim terminates
 
   spec stream = recording.with_ending(@given)
   spec time = @sample_count / 24

@@ -75,6 +75,9 @@ pub inline fn repair(edit word: [u8], erasures: u64 = 0, max_errors: ErrorCount 
     == not (is_codeword(old word) or code.is_repairable(old word, erasures, max_errors))
   claim if result is :repaired(errors) { errors == code.error_count(old word, word, erasures) }
 
+  // A sound word costs only its parity check.
+  claim if is_codeword(old word) { repair_damage never called }
+
   damage = residue(word)
   proof if damage == 0 { code.sound_word_is_kept(word, erasures, max_errors) }
   if damage == 0 { :sound } else { repair_damage(edit word, damage, erasures, max_errors) }
