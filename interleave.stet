@@ -37,16 +37,21 @@ pub inline fn Interleaver.shift(edit self, edit frame: Frame) {
 }
 
 // To do the same for a batch, put its rows, get each lane's row, and then advance.
-pub inline fn Interleaver.put(edit self, rows: Batch) {
+pub inline fn Interleaver.put(edit self, rows: Batch, from: Size, to: Size) {
+  require from <= to <= lanes
   claim every lane in 0..lanes {
     every i in 0..delay(lane) + 64 {
       @held(lane, i)
-        == if i < delay(lane) { (old self).held(lane, i) } else { rows[lane][i - delay(lane)] }
+        == if from <= lane < to and i >= delay(lane) {
+          rows[lane][i - delay(lane)]
+        } else {
+          (old self).held(lane, i)
+        }
     }
   }
 
   proof lines_have_their_delays()
-  @lines.put(spreading, rows)
+  @lines.put(spreading, rows, from, to)
 }
 
 pub inline fn Interleaver.get(self, lane: Lane) -> Row {
@@ -129,7 +134,7 @@ pub inline fn Deinterleaver.put(edit self, rows: Batch) {
   }
 
   proof lines_have_their_delays()
-  @lines.put(gathering, rows)
+  @lines.put(gathering, rows, 0, lanes)
 }
 
 pub inline fn Deinterleaver.get(self, lane: Lane) -> Row {
@@ -366,12 +371,13 @@ inline fn DelayLines.exchange(edit self, edit frame: Frame, lines: [Line; lanes]
 }
 
 // What's stored from columns that aren't in use is overwritten by the next frames.
-inline fn DelayLines.put(edit self, lines: [Line; lanes], rows: Batch) {
+inline fn DelayLines.put(edit self, lines: [Line; lanes], rows: Batch, from: Size, to: Size) {
+  require from <= to <= lanes
   proved require are_apart(lines)
-  claim @has_rows(old self, lines, rows, lanes)
+  claim @has_rows(old self, lines, rows, from, to)
 
-  for lane in 0..lanes {
-    invariant @has_rows(old self, lines, rows, lane)
+  for lane in from..to {
+    invariant @has_rows(old self, lines, rows, from, lane)
 
     @store(lines[lane].next, rows[lane])
   }
@@ -382,13 +388,18 @@ spec fn DelayLines.has_rows(
   before: DelayLines,
   lines: [Line; lanes],
   rows: Batch,
-  count: Int,
+  from: Int,
+  to: Int,
 ) -> Bool {
   every n in 0..lanes {
     length = lines[n].length()
     every i in 0..length + 64 {
       @held(lines[n], i)
-        == if n < count and i >= length { rows[n][i - length] } else { before.held(lines[n], i) }
+        == if from <= n < to and i >= length {
+          rows[n][i - length]
+        } else {
+          before.held(lines[n], i)
+        }
     }
   }
 }

@@ -49,7 +49,7 @@ test "a batch of any size is delayed as its words would be one at a time" (seed:
     count = rng.choice([1, 3, 47, 64, 1 + rng.below(64)]) else never
     var bytes = rng.bytes(4096)
     var rows = batch.load_frames(bytes)
-    batched.put(rows)
+    batched.put(rows, 0, lanes)
     for lane in 0..56 { rows[lane] = batched.get(lane) }
     batched.advance(count)
     for k in 0..count {
