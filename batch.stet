@@ -95,18 +95,8 @@ pub inline fn load_frames(bytes: [u8]) -> Batch {
 
   var rows: Batch = [zeros; frame_size]
   for group in 0..4 {
-    invariant every place in 0..16 * group {
-      every k in 0..64 { rows[place][k] == bytes[64 * k + place] }
-    }
-
     turned = load_frame_parts(bytes, group)
-    for r in 0..16 {
-      invariant every place in 0..16 * group + r {
-        every k in 0..64 { rows[place][k] == bytes[64 * k + place] }
-      }
-
-      rows[16 * group + r] = turned[r]
-    }
+    for r in 0..16 { rows[16 * group + r] = turned[r] }
   }
 
   rows
@@ -129,14 +119,8 @@ pub inline fn store_frames(rows: Batch, edit bytes: [u8]) {
   claim every i in 0..size { bytes[i] == rows[i % 64][i / 64] }
 
   for group in 0..4 {
-    invariant every i in 0..size { i % 64 / 16 >= group or bytes[i] == rows[i % 64][i / 64] }
-
     turned = transposed(tile_of(r => rows[16 * group + r]))
     for r in 0..16 {
-      invariant every i in 0..size {
-        (i % 64 / 16, i / 64 % 16) >= (group, r) or bytes[i] == rows[i % 64][i / 64]
-      }
-
       for square in 0..4 {
         invariant every i in 0..size {
           (i % 64 / 16, i / 64 % 16, i / 1024) >= (group, r, square)
@@ -144,9 +128,6 @@ pub inline fn store_frames(rows: Batch, edit bytes: [u8]) {
         }
 
         at = frame_size * (16 * square + r) + 16 * group
-        prove every k in 0..16 {
-          turned[r][16 * square + k] == rows[16 * group + k][16 * square + r]
-        }
 
         store_part(edit bytes, at, turned[r], 16 * square, 16)
       }
@@ -177,14 +158,8 @@ pub inline fn load_blocks(samples: [i16]) -> Batch {
 
   var rows: Batch = [zeros; frame_size]
   for group in 0..3 {
-    invariant every lane in 0..16 * group { is_lane(rows[lane], samples, lane) }
-
     turned = load_block_parts(samples, group)
-    for r in 0..16 {
-      invariant every lane in 0..16 * group + r { is_lane(rows[lane], samples, lane) }
-
-      rows[16 * group + r] = turned[r]
-    }
+    for r in 0..16 { rows[16 * group + r] = turned[r] }
   }
 
   rows
@@ -225,16 +200,8 @@ pub inline fn store_blocks(edit samples: [i16], get: fn(Lane) -> Row) {
   claim every i in 0..sample_count { samples[i] == stored_sample(get, i) }
 
   for group in 0..3 {
-    invariant every i in 0..sample_count {
-      i % 24 / 8 >= group or samples[i] == stored_sample(get, i)
-    }
-
     turned = transposed(tile_of(r => get(16 * group + r)))
     for r in 0..16 {
-      invariant every i in 0..sample_count {
-        (i % 24 / 8, i / 24 % 16) >= (group, r) or samples[i] == stored_sample(get, i)
-      }
-
       var pairs = [i16(0); 32]
       for k in 0..32 {
         pairs[k] = i16.wrap(u16(turned[r][2 * k]) | (u16(turned[r][2 * k + 1]) << 8))
@@ -288,11 +255,7 @@ inline fn riffled(tile: Tile) -> Tile {
 
   var mixed: Tile = [zeros; 16]
   for r in 0..8 {
-    invariant every n in 0..2 * r { is_riffled(mixed[n], tile, n) }
-
     for half in 0..2 {
-      invariant every n in 0..2 * r + half { is_riffled(mixed[n], tile, n) }
-
       mixed[2 * r + half] = row_of(k => {
         at = k / 16 * 16 + 8 * half + k % 16 / 2
         if k % 2 == 0 { tile[r][at] } else { tile[r + 8][at] }

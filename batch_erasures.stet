@@ -117,7 +117,6 @@ inline fn suspect_places(size: WordSize, suspects: Suspects, chosen: Columns) ->
       bits |= if suspects[8 * row + k] & chosen != 0 { u8(1) << k } else { 0 }
     }
 
-    proof byte_joins(places, bits, row)
     places |= u64(bits) << (8 * row)
   }
 
@@ -143,15 +142,7 @@ inline fn push(edit stacks: Stacks, edit counts: Row, words: Columns, byte: u8) 
     }
   }
 
-  for n in reverse 1..parity_size {
-    invariant every m in 0..8 {
-      every k in 0..64 {
-        stacks[m][k] == (old stacks)[if m >= n and has_bit(words, k) { m - 1 } else { m }][k]
-      }
-    }
-
-    stacks[n] = choose(words, stacks[n - 1], stacks[n])
-  }
+  for n in reverse 1..parity_size { stacks[n] = choose(words, stacks[n - 1], stacks[n]) }
 
   stacks[0] = choose(words, [byte; 64], stacks[0])
   counts = choose(words, row_of(k => counts[k] +% 1), counts)
@@ -164,15 +155,7 @@ inline fn pop(edit stacks: Stacks, words: Columns) {
     }
   }
 
-  for n in 1..parity_size {
-    invariant every m in 0..8 {
-      every k in 0..64 {
-        stacks[m][k] == (old stacks)[if m < n - 1 and has_bit(words, k) { m + 1 } else { m }][k]
-      }
-    }
-
-    stacks[n - 1] = choose(words, stacks[n], stacks[n - 1])
-  }
+  for n in 1..parity_size { stacks[n - 1] = choose(words, stacks[n], stacks[n - 1]) }
 }
 
 // Replaces the syndromes with the damage at each exponent, and returns the words for which that
@@ -212,7 +195,6 @@ inline fn solve(
   // Sum n has only places n and up, so the last place is found first.
   var scales = [zeros; parity_size + 1]
   for n in reverse 0..most {
-    invariant scales[0] == zeros
     invariant every k in 0..64 {
       every j in 0..most {
         if problem.is_solved(k) {
@@ -252,7 +234,6 @@ inline fn solve(
     } by {
       place_is_shared(problem, exponents, counts, k, n, j)
       prove shared[j][k] == problem.share(exponents, counts, k, n + 1, j)
-      cases n < counts[k]
     }
   }
 
@@ -268,7 +249,6 @@ inline fn tallest(counts: Row) -> Size {
     invariant most <= n and every k in 0..64 { min(counts[k], n) <= most }
 
     taller = columns_where(k => counts[k] > u8(n))
-    prove every k in 0..64 { has_bit(taller, k) == (counts[k] > n) }
     most += Int(taller != 0)
   }
 
@@ -282,8 +262,6 @@ inline fn eliminate(edit sums: Stacks, exponents: Stacks, passes: Size) {
   claim every j in 0..8 { is_reduced(sums[j], old sums, exponents, min(passes, j), j) }
 
   for n in 0..passes {
-    invariant every j in 0..8 { is_reduced(sums[j], old sums, exponents, min(n, j), j) }
-
     for j in reverse n + 1..parity_size {
       invariant every i in 0..8 {
         is_reduced(sums[i], old sums, exponents, if i >= j { n + 1 } else { min(n, i) }, i)
@@ -329,7 +307,6 @@ inline fn multiply_gaps(
   proved require every k in 0..64 { elimination.is_rising(column(exponents, k), counts[k], 64) }
   claim scales[0] == zeros and every j in 0..n + 1 { are_gaps(scales[j], exponents, counts, n, j) }
 
-  proof field.powers_repeat(0)
   for j in 0..n {
     invariant scales[0] == zeros
       and every i in 0..j + 1 { are_gaps(scales[i], exponents, counts, n, i) }
@@ -341,7 +318,6 @@ inline fn multiply_gaps(
         or two_to(scales[j + 1][k]) == gaps(column(exponents, k), j + 1, two_to(exponents[n][k]))
     } by {
       prove at(column(exponents, k), j) < at(column(exponents, k), n) < 64
-      unfold gaps(column(exponents, k), j + 1, two_to(exponents[n][k]))
     }
   }
 }
@@ -362,19 +338,8 @@ inline fn substitute(edit sums: Stacks, n: Size, damage: Row, scales: [Row; pari
     }
   }
 
-  for j in 0..n {
-    invariant every i in 0..8 {
-      every k in 0..64 {
-        sums[i][k]
-          == (old sums)[i][k]
-            ^ if i < j { times(antilog(damage[k]), two_to(scales[i][k])) } else { 0 }
-      }
-    }
+  for j in 0..n { sums[j] = add(sums[j], times_powers(damage, scales[j])) }
 
-    sums[j] = add(sums[j], times_powers(damage, scales[j]))
-  }
-
-  proof field.powers_repeat(0)
   sums[n] = times_powers(damage, zeros)
 }
 

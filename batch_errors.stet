@@ -34,19 +34,14 @@ inline fn repair_single_errors(
       misfit[k] != 0 or before[k] == 0 and ratio(logs, k, j) == exponents[k]
     } by {
       prove misfit[k] == before[k] | (ratio(logs, k, j) ^ exponents[k])
-      field.sum_cancels(ratio(logs, k, j), exponents[k], exponents[k])
     }
   }
 
   repaired = chosen & columns_where(k => (misfit[k] == 0) & (exponents[k] < u8(size)))
-  prove every k in 0..64 {
-    if has_bit(repaired, k) { exponents[k] < size and is_single(size, logs, k) }
-  }
 
   var rest = repaired
   while rest != 0 {
     invariant every k in 0..64 { has_bit(repaired, k) or not has_bit(rest, k) }
-    invariant lines.has_same_rest(old lines, end)
     invariant has_singles(lines, old lines, end, size, syndromes, logs, repaired & ~rest)
 
     spec done = repaired & ~rest
@@ -109,7 +104,6 @@ inline fn find_locators(syndromes: Syndromes, logs: Syndromes, max_errors: Error
 
   var step = 0
   while step < parity_size {
-    invariant 0 <= step <= 8 and every i in 0..4 { are_logs(term_logs[i], terms[i]) }
     invariant every k in 0..64 {
       is_searching(Locators { terms, degrees }, remedy, syndromes, max_errors, k, step)
     }
@@ -142,12 +136,6 @@ inline fn find_locators(syndromes: Syndromes, logs: Syndromes, max_errors: Error
     step += 1
   }
 
-  prove every k in 0..64 {
-    Locators { terms, degrees }.follows(k, search_of(syndromes, k, 8), max_errors)
-  } by {
-    unfold is_searching(Locators { terms, degrees }, remedy, syndromes, max_errors, k, 8)
-  }
-
   Locators { terms, degrees }
 }
 
@@ -169,13 +157,9 @@ inline fn mismatches(
   claim every k in 0..64 { result[k] == mismatch_of(terms, count, syndromes, k, step) }
 
   var sum = syndromes[step]
-  prove every k in 0..64 { sum[k] == mismatch_of(terms, 0, syndromes, k, step) } by {
-    unfold locators.mismatch(polynomial(terms, k), 1, column(syndromes, k), step)
-  }
+  prove every k in 0..64 { sum[k] == mismatch_of(terms, 0, syndromes, k, step) }
 
   for i in 0..count {
-    invariant every k in 0..64 { sum[k] == mismatch_of(terms, i, syndromes, k, step) }
-
     sum = add(sum, products(term_logs[i], logs[step - 1 - i]))
     prove every k in 0..64 { sum[k] == mismatch_of(terms, i + 1, syndromes, k, step) } by {
       unfold locators.mismatch(polynomial(terms, k), i + 2, column(syndromes, k), step)
@@ -284,9 +268,6 @@ inline fn root_exponents(locator: Locators, word: batch.Column, size: WordSize) 
 
   spec terms = polynomial(locator.terms, word)
   var sum = zeros
-  prove every x in 0..64 { inverse_value(terms, 1, two_to(x)) == 1 } by {
-    unfold inverse_value(terms, 1, two_to(x))
-  }
 
   for i in 0..most_errors {
     invariant every x in 0..64 { sum[x] ^ 1 == inverse_value(terms, i + 1, two_to(x)) }
@@ -295,7 +276,6 @@ inline fn root_exponents(locator: Locators, word: batch.Column, size: WordSize) 
     start = runs.starts[i][locator.terms[i][word]]
     sum = row_of(x => sum[x] ^ runs.bytes[start + x])
     prove every x in 0..64 { sum[x] ^ 1 == inverse_value(terms, i + 2, two_to(x)) } by {
-      unfold inverse_value(terms, i + 2, two_to(x))
       run_divides(i, locator.terms[i][word], x)
       field.sums_regroup(before[x], runs.bytes[start + x], 1)
     }
@@ -333,7 +313,6 @@ inline fn mark(edit suspects: Suspects, size: WordSize, word: batch.Column, expo
     }
 
     exponent = masks.first_set_bit(rest)
-    prove has_bit(exponents, exponent)
     rest = masks.clear_first_set_bit(rest)
     suspects[size - 1 - exponent] |= u64(1) << word
   }

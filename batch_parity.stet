@@ -29,8 +29,6 @@ pub inline fn seal(edit rows: Batch, size: WordSize) {
   var parity = [zeros; parity_size - 1]
   prove every k in 0..64 {
     every i in 0..7 { weighed(values, k, 0)[i] == 0 }
-  } by {
-    unfold weighed(values, k, 0)
   }
 
   for j in 0..parity_size {
@@ -41,8 +39,6 @@ pub inline fn seal(edit rows: Batch, size: WordSize) {
     add_multiples(edit parity, values[j], i => parity_weights[j][i])
     prove every k in 0..64 {
       every i in 0..7 { parity[i][k] == weighed(values, k, j + 1)[i] }
-    } by {
-      unfold weighed(values, k, j + 1)
     }
   }
 
@@ -62,7 +58,6 @@ pub inline fn seal(edit rows: Batch, size: WordSize) {
     prove every k in 0..64 {
       last[k] == values[0][k] ^ value_at(weighed(values, k, 8), i + 1, 1)
     } by {
-      unfold value_at(weighed(values, k, 8), i + 1, 1)
       field.sums_regroup(values[0][k], value_at(weighed(values, k, 8), i, 1), parity[i][k])
     }
 
@@ -125,9 +120,6 @@ inline fn values_at_roots(rows: Batch, size: WordSize) -> Syndromes {
     invariant every k in 0..64 { sum[k] == value_at(stretch(rows, k, 0, size), i, 1) }
 
     sum = add(sum, rows[i])
-    prove every k in 0..64 { sum[k] == value_at(stretch(rows, k, 0, size), i + 1, 1) } by {
-      unfold value_at(stretch(rows, k, 0, size), i + 1, 1)
-    }
   }
 
   common = divided(rows, size, size, [19, 18, 16, 9, 0])
@@ -167,11 +159,6 @@ inline fn divided<n>(rows: Batch, end: WordSize, length: Size, divisor: [Size; n
     }
 
     var row = rows[i]
-    prove every k in 0..64 {
-      row[k] == divided_at(stretch(rows, k, start, end), divisor, i - start, 1)
-    } by {
-      unfold divided_at(stretch(rows, k, start, end), divisor, i - start, 1)
-    }
 
     for term in 1..n {
       invariant every k in 0..64 {
@@ -180,11 +167,6 @@ inline fn divided<n>(rows: Batch, end: WordSize, length: Size, divisor: [Size; n
 
       source = i - (divisor[0] - divisor[term])
       if end - length <= source < end - divisor[0] { row = add(row, left[source]) }
-      prove every k in 0..64 {
-        row[k] == divided_at(stretch(rows, k, start, end), divisor, i - start, term + 1)
-      } by {
-        unfold divided_at(stretch(rows, k, start, end), divisor, i - start, term + 1)
-      }
     }
 
     left[i] = row
@@ -217,15 +199,9 @@ inline fn evaluated<n>(rows: Batch, end: WordSize, roots: [Root; n]) -> [Row; n]
   var sums = [rows[end - 1]; n]
   prove every j in 0..n {
     every k in 0..64 { sums[j][k] == tail_value(rows, k, end, 1, roots[j]) }
-  } by {
-    unfold value_at(stretch(rows, k, end - 1, end), 1, two_to(roots[j]))
   }
 
   for i in 1..8 {
-    invariant every j in 0..n {
-      every k in 0..64 { sums[j][k] == tail_value(rows, k, end, i, roots[j]) }
-    }
-
     add_multiples(edit sums, rows[end - 1 - i], j => field.power(roots[j] * i))
     prove every j in 0..n {
       every k in 0..64 { sums[j][k] == tail_value(rows, k, end, i + 1, roots[j]) }

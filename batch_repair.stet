@@ -159,19 +159,12 @@ pub simd fn repair(
   }
 
   var logs: Syndromes = [zeros; parity_size]
-  for j in 0..parity_size {
-    invariant every i in 0..j { are_logs(logs[i], syndromes[i]) }
-
-    logs[j] = logs_of(syndromes[j])
-  }
+  for j in 0..parity_size { logs[j] = logs_of(syndromes[j]) }
 
   singles = repair_single_errors(size, syndromes, logs, searched, edit lines, end)
   proof single_errors_are_repairs(job, logs, singles)
   proof singles_are_mended(job, logs, old lines, lines, end, singles)
   spec middle = lines
-  prove every k in 0..64 { not has_bit(singles, k) or not has_bit(erased, k) } by {
-    sets_are_apart(job, k)
-  }
 
   if singles == searched | erased { return Repairs { words: singles, errors: [1; 64] } }
 

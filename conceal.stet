@@ -75,9 +75,7 @@ pub inline fn smooth(samples: [i16], marks: [Marks], edit block: [i16]) {
     track = track_of(samples, marks)
     if is_marked(bad, i) {
       prove known_at(track, 22 + i) == samples[22 + i]
-          and known_at(track, 26 + i) == samples[26 + i] by {
-        cases i
-      }
+        and known_at(track, 26 + i) == samples[26 + i]
 
       playback.lone_guess_is_the_mean(track, 24 + i, samples[22 + i], samples[26 + i])
     }
@@ -111,13 +109,6 @@ fn fill_gaps(edit block: [i16], places: Marks, samples: [i16], marks: [Marks]) {
   }
 
   if places & marks[0] & marks[1] & marks[2] == all_bad {
-    prove every i in 0..block_samples {
-      is_marked(places, i)
-        and is_marked(marks[0], i)
-        and is_marked(marks[1], i)
-        and is_marked(marks[2], i)
-    }
-
     prove every i in 0..block_samples { playback.smoothed(track, block_samples + i) == 0 } by {
       playback.long_gap_is_silent(track, block_samples + i)
     }
@@ -127,7 +118,6 @@ fn fill_gaps(edit block: [i16], places: Marks, samples: [i16], marks: [Marks]) {
 
   for place in 0..block_samples {
     if is_marked(places, place) {
-      proof unfold playback.smoothed(track, block_samples + place)
       block[place] = guess(good_before(samples, marks, place), good_after(samples, marks, place))
     }
   }
@@ -146,11 +136,7 @@ spec fn is_within(samples: [i16], marks: [Marks], peak: Int) -> Bool {
 // A short gap is bridged by a straight line. In a long one, the sound fades out and in again.
 fn guess(before: Neighbour, after: Neighbour) -> i16 {
   claim min(0, min(before.value, after.value)) <= result <= max(0, max(before.value, after.value))
-  claim result == blend(before.exact(), after.exact()) by {
-    unfold blend(before.exact(), after.exact())
-    cases before.distance
-    cases after.distance
-  }
+  claim result == blend(before.exact(), after.exact())
 
   span = min(before.distance + after.distance, reach)
   from_before = Int(before.value) * (span - before.distance)
@@ -170,7 +156,6 @@ fn good_before(samples: [i16], marks: [Marks], place: Place) -> Neighbour {
     invariant playback.gap(track, 24 + place, -2, 1)
       == playback.gap(track, 24 + place, -2, distance)
 
-    proof unfold playback.gap(track, 24 + place, -2, distance)
     at = place - channels * distance
     (block, i) = if at >= 0 { (1, at) } else { (0, at + block_samples) }
     if not is_marked(marks[block], i) {
@@ -192,7 +177,6 @@ fn good_after(samples: [i16], marks: [Marks], place: Place) -> Neighbour {
   for distance in 1..reach {
     invariant playback.gap(track, 24 + place, 2, 1) == playback.gap(track, 24 + place, 2, distance)
 
-    proof unfold playback.gap(track, 24 + place, 2, distance)
     at = place + channels * distance
     (block, i) = if at < block_samples { (1, at) } else { (2, at - block_samples) }
     if not is_marked(marks[block], i) {

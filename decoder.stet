@@ -133,7 +133,6 @@ pub fn Decoder.decode_batch(
   if count < batch.fewest {
     for k in 0..count {
       invariant @is_reading(disc) and @counts.frames == time + k
-      invariant every n in 0..k { is_block(samples, 24 * n, marks[n], disc, time + n - 220) }
 
       block = @decode(bytes.chunk(k, layout.frame_size), disc) else nothing
       proof early_blocks_are_bad(disc)
@@ -144,7 +143,6 @@ pub fn Decoder.decode_batch(
     return
   }
 
-  proof unfold @is_reading(disc)
   filling = (layout.spread - @counts.frames).clamp(0, count)
   frames = batch.columns_between(0, count)
   distrusted = @decode_inner(bytes, frames)
@@ -163,7 +161,6 @@ pub fn Decoder.decode_batch(
   @deinterleaver.advance(count, distrusted)
   prove holds_frames(@deinterleaver, disc, time + count)
   tally(edit @counts.frames, count)
-  proof unfold @is_reading(disc)
 }
 
 // Puts the frames in the delay lines, and returns those that can't be trusted.
@@ -177,9 +174,6 @@ simd fn Decoder.decode_inner(edit self, bytes: [u8], frames: Columns) -> Columns
   @deinterleaver.put(rows)
   syndromes = batch_parity.syndromes(rows, layout.frame_size)
   damaged = batch_parity.damaged(syndromes) & frames
-  prove every k in 0..64 {
-    has_bit(damaged, k) == (has_bit(frames, k) and not code.is_codeword(frame_at(bytes, k)))
-  }
 
   proof sound_frames_stand(bytes, frames, damaged)
   if damaged == 0 {
@@ -225,12 +219,6 @@ simd fn Decoder.decode_outer(
   }
 
   batch.store_blocks(edit samples, lane => @deinterleaver.get(lane))
-  prove every k in 0..64 {
-    every i in 0..24 {
-      samples[24 * k + i]
-        == layout.sample_of(@deinterleaver.held(2 * i, k), @deinterleaver.held(2 * i + 1, k))
-    }
-  }
 
   proof blocks_are_given(old self, self, blocks, damaged, distrusted, samples, marks)
 }
@@ -300,12 +288,6 @@ inline fn Decoder.repair_frames(
 
   trusted = repairs.words & columns_where(k => repairs.errors[k] <= trusted_errors)
   distrusted = damaged & ~trusted
-  prove every k in 0..64 {
-    code.is_repairable(frame_at(bytes, k), 0, 4)
-      or mended_frame(frame_at(bytes, k)) == frame_at(bytes, k)
-  } by {
-    code.repair_is_within_limit(frame_at(bytes, k), 0, 4)
-  }
 
   prove every k in 0..64 {
     has_bit(trusted, k) == (has_bit(damaged, k) and frame_fate(frame_at(bytes, k)) == :repaired)
@@ -499,13 +481,7 @@ inline fn mark_erased_samples(edit marks: [Marks], erasures: Suspects, blocks: C
     bytes[i / 8] = choose(erased, row_of(k => bytes[i / 8][k] | (u8(1) << (i % 8))), bytes[i / 8])
   }
 
-  for k in 0..batch.width {
-    invariant every n in 0..k {
-      every i in 0..24 { is_marked(marks[n], i) == has_bit(bytes[i / 8][n], i % 8) }
-    }
-
-    marks[k] = joined(bytes[0][k], bytes[1][k], bytes[2][k])
-  }
+  for k in 0..batch.width { marks[k] = joined(bytes[0][k], bytes[1][k], bytes[2][k]) }
 }
 
 inline fn joined(low: u8, middle: u8, high: u8) -> Marks {

@@ -86,7 +86,6 @@ pub fn multiply_by_power(a: u8, exponent: Int) -> u8 {
 pub fn divide(a: u8, b: u8) -> u8 {
   require b != 0
   claim times(result, b) == a by {
-    log_is_exponent(b)
     table_multiplies(a, period - logs[b])
     quotient_exists(a, b)
   }

@@ -65,7 +65,6 @@ pub inline fn Interleaver.advance(edit self, count: Count) {
     every i in 0..delay(lane) { @held(lane, i) == (old self).held(lane, i + count) }
   }
 
-  proof lines_have_their_delays()
   @lines.advance(count)
 }
 
@@ -118,7 +117,6 @@ pub inline fn Deinterleaver.shift(edit self, edit frame: Frame, is_distrusted: B
   proof lines_have_their_delays()
   @lines.exchange(edit frame, gathering)
   history = @history(u64(is_distrusted))
-  prove history.has(256) == is_distrusted
   @advance(1, u64(is_distrusted))
   history.first_erasures()
 }
@@ -149,8 +147,6 @@ pub inline fn Deinterleaver.word(self, k: batch.Column) -> Frame {
 
   var word: Frame = [0; layout.frame_size]
   for lane in 0..lanes {
-    invariant every n in 0..lane { word[n] == @held(n, k) }
-
     word[lane] = @lines.bytes[@lines.start + gathering[lane].oldest + k]
   }
 
@@ -160,7 +156,6 @@ pub inline fn Deinterleaver.word(self, k: batch.Column) -> Frame {
 pub inline fn Deinterleaver.replace_word(edit self, k: batch.Column, word: Frame) {
   claim @distrust == old @distrust and @has_word(old self, k, word, lanes)
 
-  proof lines_have_their_delays()
   for lane in 0..lanes {
     invariant @has_word(old self, k, word, lane)
 
@@ -226,7 +221,6 @@ pub inline fn Deinterleaver.advance(edit self, count: Count, distrusted: Columns
     @was_distrusted(n) == (old self).history(distrusted).has(n + count)
   }
 
-  proof lines_have_their_delays()
   @lines.advance(count)
   history = @history(distrusted)
   @distrust = [
@@ -262,7 +256,6 @@ inline fn History.first_erasures(self) -> u64 {
     for lane in 0..lanes {
       invariant every n in 0..64 { has_bit(erasures, n) == (n < lane and @has(256 - wait(n))) }
 
-      prove has_bit(@erased(lane), 0) == @has(256 - wait(lane))
       erasures |= (@erased(lane) & 1) << lane
     }
   }
@@ -321,9 +314,6 @@ proof fn lines_have_their_delays() {
   claim every lane in 0..lanes {
     spreading[lane].next == spreading[lane].oldest + delay(lane)
       and gathering[lane].next == gathering[lane].oldest + wait(lane)
-  } by {
-    unfold delay(lane)
-    cases lane
   }
 }
 
@@ -351,10 +341,6 @@ inline fn DelayLines.exchange(edit self, edit frame: Frame, lines: [Line; lanes]
   start = @start
   for lane in 0..lanes {
     invariant every n in 0..lanes {
-      frame[n] == if n < lane { @held(lines[n], 0) } else { (old frame)[n] }
-    }
-
-    invariant every n in 0..lanes {
       every i in 0..lines[n].length() + 1 {
         @held(lines[n], i)
           == if n < lane and i == lines[n].length() {
@@ -376,11 +362,7 @@ inline fn DelayLines.put(edit self, lines: [Line; lanes], rows: Batch, from: Siz
   proved require are_apart(lines)
   claim @has_rows(old self, lines, rows, from, to)
 
-  for lane in from..to {
-    invariant @has_rows(old self, lines, rows, from, lane)
-
-    @store(lines[lane].next, rows[lane])
-  }
+  for lane in from..to { @store(lines[lane].next, rows[lane]) }
 }
 
 spec fn DelayLines.has_rows(

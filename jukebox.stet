@@ -42,8 +42,6 @@ pub fn play(disc: [u8]) -> (Audio, Report) {
   claim result.1.samples_guessed == result.0.is_guessed.count(it => it)
 
   proof playback.later_bytes_change_nothing(disc, disc, 0)
-  proof playback.stretches_join(track, 0, playback.ready(disc), track.size)
-  proof unfold playback.guess_count(track, 0, track.size)
   var audio = Audio.new(), reader = Player.new()
   reader.play(disc, edit audio)
   report = reader.finish(edit audio)

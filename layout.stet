@@ -56,10 +56,7 @@ pub spec fn lane_with(steps: Lane) -> Lane {
 }
 
 pub proof fn each_lane_has_its_own_delay() {
-  claim every lane in 0..lanes { delay(lane) % 4 == 0 and lane_with(delay(lane) / 4) == lane } by {
-    unfold delay(lane)
-    cases lane
-  }
+  claim every lane in 0..lanes { delay(lane) % 4 == 0 and lane_with(delay(lane) / 4) == lane }
 }
 
 // Returns how many bytes a recording of this many samples takes on a disc.

@@ -70,7 +70,6 @@ pub unique type Player {
 pub fn Player.new() -> Player {
   claim result.given.size == 0
 
-  proof unfold Window {}.holds(decoded([]), -224, kept)
   Player { decoder: Decoder.new() }
 }
 
@@ -78,7 +77,6 @@ pub fn Player.new() -> Player {
 pub fn Player.counts(self) -> Counts {
   claim result.frames == @given.size / frame_size and result.are_for(@given)
 
-  proof decoder.reading_goes_on(@decoder, @given, @given)
   @decoder.counts
 }
 
@@ -119,13 +117,6 @@ pub fn Player.play(edit self, bytes: [u8], edit audio: Audio) {
       played(block_count(@decoder)),
     )
 
-    spec blocks = block_count(@decoder)
-    proof playback.stretches_join(
-      decoded(@given),
-      ready(old @given),
-      played(blocks),
-      played(blocks + 64),
-    )
     @window.play(edit @decoder, rest.chunk(n, batch.size), batch.width, edit audio, @given)
   }
 
@@ -212,8 +203,6 @@ simd fn Window.advance(
   simd512.enable()
   first = max(kept - 3, kept + count - blocks)
   if first < kept - 3 + count {
-    proof unfold @holds(track, oldest, kept + count)
-    proof unfold @holds(track, oldest, kept - 2 + count)
     tally(
       edit @samples_guessed,
       @emit(first, kept - 3 + count, edit audio, track, proof_only(oldest)),
@@ -254,10 +243,6 @@ fn Window.finish(edit self, blocks: BlockCount, edit audio: Audio, track: Track)
     )
     audio.remove_last(padding)
     proof {
-      playback.stretches_join(whole, played(blocks), whole.size, 24 * (blocks - 1))
-      prove audio.adds(old audio, whole, played(blocks), whole.size)
-      prove audio.is_guessed[start..] == guesses(whole, played(blocks), whole.size)
-      unfold guess_count(whole, played(blocks), whole.size)
       playback.stretches_join(whole, 0, played(blocks), whole.size)
       playback.stretch_stands(track, whole, 0, played(blocks))
     }
@@ -301,17 +286,11 @@ inline fn Window.emit(
       )
   } by {
     unfold @holds(track, oldest, to + 1)
-    prove @shows(n, track, 24 * (oldest + n))
   }
 
   while flawed != 0 {
     invariant from <= next <= to and guessed <= 32 * next
     invariant guessed + @mark_count(next, to) == @mark_count(from, to)
-    invariant audio.samples.size == start + (to - from) * block_samples
-    invariant audio.is_guessed.size == audio.samples.size
-    invariant every i in 0..start {
-      audio.samples[i] == old audio.samples[i] and audio.is_guessed[i] == old audio.is_guessed[i]
-    }
 
     invariant every n in 1..65 {
       has_bit(flawed, n - 1) == (next <= n < to and @marks[n] != all_good)
@@ -330,11 +309,9 @@ inline fn Window.emit(
 
     block = masks.first_set_bit(flawed) + 1
     flawed = masks.clear_first_set_bit(flawed)
-    proof unfold @holds(track, oldest, to + 1)
     @replay(block, edit audio, start + (block - from) * block_samples, track, oldest)
     guessed += @marks[block].count_ones()
     proof good_blocks_add_none(self, next, block, to)
-    proof unfold @mark_count(block, to)
     spec next = block + 1
   }
 
@@ -405,7 +382,6 @@ fn Window.recorded_length(self, blocks: BlockCount, track: Track) -> Size? {
   claim (result else -1) == (playback.recorded_length(track) else -1)
 
   proof end_mark_is_last(self, track, blocks)
-  proof unfold playback.recorded_length(track)
   if @marks[kept - 1] != all_good { return none }
   samples = try layout.read_end_mark(@samples.chunk(kept - 1, block_samples))
   if samples.ceil_div(block_samples) == blocks - 1 { samples } else { none }
@@ -417,8 +393,6 @@ fn Window.padding_start(self, block: Size) -> Size {
   claim @is_padding_start(block, result)
 
   for i in reverse 0..block_samples {
-    invariant every n in i..24 { @is_silent(block, n) }
-
     if not is_marked(@marks[block], i) and @samples[block * block_samples + i] != 0 { return i + 1 }
   }
 

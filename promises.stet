@@ -29,6 +29,7 @@ pub fn record_in_pieces(samples: [i16], sizes: [Size]) -> List<u8> {
 
   var disc = List<u8>(), writer = Recorder.new(), start: Size = 0
   for size in sizes {
+    // What has been written depends only on the samples so far.
     invariant start <= samples.size and writer.given == samples[..start]
     invariant disc == disc_so_far(writer.given)
 
@@ -73,7 +74,6 @@ pub fn play_in_pieces(disc: [u8], sizes: [Size]) -> Played {
     end = start + min(size, disc.size - start)
     reader.play(disc[start..end], edit piece)
     proof playback.later_bytes_change_nothing(reader.given, disc, from)
-    proof playback.stretches_join(track, 0, from, ready(reader.given))
     samples.extend(piece.samples)
     is_guessed.extend(piece.is_guessed)
     piece.clear()
@@ -82,8 +82,6 @@ pub fn play_in_pieces(disc: [u8], sizes: [Size]) -> Played {
 
   prove reader.given == disc
   report = reader.finish(edit piece)
-  proof playback.later_bytes_change_nothing(disc, disc, 0)
-  proof playback.stretches_join(track, 0, ready(disc), track.size)
   Played { samples: samples + piece.samples, is_guessed: is_guessed + piece.is_guessed, report }
 }
 

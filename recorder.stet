@@ -50,7 +50,6 @@ pub fn Recorder.record(edit self, samples: [i16], edit disc: List<u8>) {
   proof {
     lines_stay_right(@interleaver, old @given, @given)
     recording.later_samples_change_nothing(old @given, @given)
-    recording.frames_join(@given, 0, time, @given.size / 24)
   }
 
   held = @sample_count % block_samples
@@ -80,7 +79,6 @@ pub fn Recorder.record(edit self, samples: [i16], edit disc: List<u8>) {
     proof recording.frames_join(@given, time, now, now + 64)
   }
 
-  prove time + count + 64 * (rest.size / batch.sample_count) == @sample_count / 24
   left_over = rest.size % batch.sample_count
   @pending[..left_over].copy_from(rest[rest.size - left_over..])
 }
@@ -144,6 +142,7 @@ fn write_blocks(
 
   if count < batch.fewest {
     for block in 0..count {
+      // A frame at a time, this keeps the same two facts that a batch does.
       invariant is_at(interleaver, stream, time + block)
       invariant disc == old disc + frames(stream, time, time + block)
 
@@ -206,18 +205,10 @@ simd fn encode_outer(
 
   // Storing the samples' rows before their parity is worked out saves 3% of a recording's time.
   interleaver.put(rows, 0, layout.block_size)
-  spec unsealed = rows
   batch_parity.seal(edit rows, lanes)
-  prove every k in 0..64 {
-    every lane in 0..48 { rows[lane][k] == unsealed[lane][k] }
-  } by {
-    prove stretch(rows, k, 0, 56)[lane] == stretch(unsealed, k, 0, 48)[lane]
-  }
 
   prove every k in 0..count {
     every lane in 0..lanes { rows[lane][k] == outer_byte(stream, time + k, lane) }
-  } by {
-    prove stretch(rows, k, 0, 56)[lane] == rows[lane][k]
   }
 
   interleaver.put(rows, layout.block_size, lanes)

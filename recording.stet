@@ -86,11 +86,6 @@ pub spec fn frames(stream: [i16], from: Int, to: Int) -> [u8] {
 pub proof fn frames_join(stream: [i16], from: Int, middle: Int, to: Int) {
   require from <= middle <= to
   claim frames(stream, from, middle) + frames(stream, middle, to) == frames(stream, from, to)
-
-  joined = frames(stream, from, middle) + frames(stream, middle, to)
-  prove every i in 0..joined.size { joined[i] == frames(stream, from, to)[i] } by {
-    cases i < 64 * (middle - from)
-  }
 }
 
 // What has been written doesn't depend on the samples that come later.
@@ -101,10 +96,6 @@ pub proof fn later_samples_change_nothing(stream: [i16], longer: [i16]) {
   }
 
   claim frames(longer, 0, stream.size / 24) == disc_so_far(stream)
-
-  prove every block in 0..stream.size / 24 {
-    block_bytes(longer, block) == block_bytes(stream, block)
-  }
 
   prove every time in 0..stream.size / 24 { lane_bytes(longer, time) == lane_bytes(stream, time) }
 }

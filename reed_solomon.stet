@@ -97,7 +97,6 @@ fn repair_damage(edit word: [u8], damage: u64, erasures: u64, max_errors: ErrorC
     word == old word
   }
 
-  proof code.repair_is_within_limit(word, erasures, max_errors)
   erasure_count = erasures.count_ones()
   if erasure_count > parity_size { return :beyond_repair }
 
@@ -133,12 +132,7 @@ internal fn syndromes_of(damage: u64) -> [u8; parity_size] {
   claim every j in 0..8 { result[j] == packed_value(damage, j) }
 
   var syndromes = u64(0)
-  proof only_zero_has_no_values(0)
   for n in 0..16 {
-    invariant every j in 0..8 {
-      u8.wrap(syndromes >> (8 * j)) == packed_value(low_halves(damage, n), j)
-    }
-
     proof one_more_half(syndromes, damage, n)
     syndromes ^= values_at_roots[n][Int((damage >> (4 * n)) & 15)]
   }
@@ -237,12 +231,7 @@ inline fn mismatch_at(
   claim result == locators.mismatch(locator, terms, syndromes, last)
 
   var sum = u8(0)
-  for i in 0..terms {
-    invariant sum == locators.mismatch(locator, i, syndromes, last)
-
-    proof unfold locators.mismatch(locator, i + 1, syndromes, last)
-    sum ^= field.multiply(locator[i], syndromes[last - i])
-  }
+  for i in 0..terms { sum ^= field.multiply(locator[i], syndromes[last - i]) }
 
   sum
 }
@@ -261,13 +250,7 @@ inline fn add_multiple(
     at(sum, n) == at(old sum, n) ^ times(at(other, n - shift), scale)
   }
 
-  for i in 0..degree + 1 {
-    invariant every n in 0..9 {
-      sum[n] == (old sum)[n] ^ if n < i + shift { times(at(other, n - shift), scale) } else { 0 }
-    }
-
-    sum[i + shift] ^= field.multiply(other[i], scale)
-  }
+  for i in 0..degree + 1 { sum[i + shift] ^= field.multiply(other[i], scale) }
 }
 
 // Returns a bit for each place in the word at which the locator has a root (Chien's search).
@@ -282,11 +265,9 @@ fn find_places(locator: Polynomial, degree: Degree, size: WordSize) -> u64 {
 
     is_root = evaluate(locator, degree + 1, size - 1 - place) == 0
     proof locators.inverse_value_scales(locator, degree + 1, point(size, place))
-    prove is_root == has_bit(roots, place)
     places |= u64(is_root) << place
   }
 
-  proof bit_sets.same_members(places, roots)
   proof bit_sets.members_are_below(places, size)
   places
 }
@@ -300,7 +281,6 @@ inline fn evaluate(coefficients: [u8], terms: Size, exponent: Exponent) -> u8 {
   for i in 0..terms {
     invariant sum == inverse_value(coefficients, i, two_to(exponent))
 
-    proof unfold inverse_value(coefficients, i + 1, two_to(exponent))
     sum ^= term(coefficients[i], i, exponent)
   }
 
@@ -320,7 +300,6 @@ inline fn slope_at(locator: Polynomial, degree: Degree, exponent: Exponent) -> u
     sum ^= term(locator[2 * pair + 1], 2 * pair + 1, exponent)
   }
 
-  proof unfold inverse_value(odd, degree + 1, two_to(exponent))
   sum
 }
 

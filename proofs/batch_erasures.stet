@@ -43,14 +43,6 @@ proof fn stacks_skip(problem: Problem, exponents: Stacks, counts: Row, from: Int
   require 0 <= from <= end <= problem.size, problem.is_stacked(exponents, counts, from)
   require every p in from..end { problem.suspects[p] & problem.chosen == 0 }
   claim problem.is_stacked(exponents, counts, end)
-
-  prove every k in 0..64 {
-    counts[k] == count_in(problem.places(k), 0, end) and every n in 0..8 {
-      exponents[n][k] == nth_exponent(problem.places(k), problem.size, end, n)
-    }
-  } by {
-    elimination.skipping_places(problem.places(k), problem.size, from, end)
-  }
 }
 
 proof fn stacks_list_damage(problem: Problem, exponents: Stacks, counts: Row, k: Int) {
@@ -83,7 +75,6 @@ proof fn nothing_unexplained(problem: Problem, exponents: Stacks, counts: Row, m
     == every j in counts[k]..8 { problem.reduced(exponents, k, min(most, j), j) == 0 }
 
   stacks_list_damage(problem, exponents, counts, k)
-  unfold problem.is_solved(k)
   s = column(problem.syndromes, k)
   elimination.leftovers_tell(s, column(exponents, k), counts[k], problem.damage(k), most, 8)
 }
@@ -101,7 +92,6 @@ proof fn sum_is_shared(
   claim problem.reduced(exponents, k, j, j) == problem.share(exponents, counts, k, most, j)
 
   stacks_list_damage(problem, exponents, counts, k)
-  unfold problem.is_solved(k)
   s = column(problem.syndromes, k)
   elimination.sums_are_shares(s, column(exponents, k), counts[k], problem.damage(k), most, j)
 }
@@ -119,7 +109,6 @@ proof fn place_is_shared(problem: Problem, exponents: Stacks, counts: Row, k: In
     == problem.share(exponents, counts, k, n, j)
   claim j < n or problem.share(exponents, counts, k, n + 1, j) == added
 
-  unfold elimination.share(column(exponents, k), at(counts, k), problem.damage(k), n + 1, j)
   elimination.earlier_places_have_no_share(column(exponents, k), counts[k], problem.damage(k), n, n)
   field.sum_cancels(problem.share(exponents, counts, k, n, j), 0, added)
 }
@@ -131,7 +120,6 @@ proof fn gap_factors(low: u8, high: u8) {
   claim times(two_to(low), two_to(zech_logs[(high -% low) & 63])) == two_to(high) ^ two_to(low)
 
   d = Int(high) - low
-  prove (high -% low) & 63 == d
   prove field.power(zech_logs[d]) == 1 ^ field.power(d)
   field.times_adds(1, two_to(d), two_to(low))
   field.exponents_add(d, low)
@@ -149,14 +137,6 @@ spec fn are_gaps(logs: Row, exponents: Stacks, counts: Row, n: Int, j: Int) -> B
   every k in 0..64 {
     n >= counts[k] or two_to(logs[k]) == gaps(column(exponents, k), j, two_to(exponents[n][k]))
   }
-}
-
-proof fn byte_joins(set: u64, byte: u8, row: Int) {
-  require 0 <= row < 8
-  claim every p in 0..64 {
-    has_bit(set | (u64(byte) <<% (8 * row)), p)
-      == (has_bit(set, p) or p / 8 == row and has_bit(byte, p - 8 * row))
-  } by bits
 }
 
 proof fn highest_member(set: u64) {
@@ -212,8 +192,6 @@ spec fn is_corrected(
 
 proof fn nothing_is_corrected(lines: Deinterleaver, end: End, problem: Problem, words: Columns) {
   claim is_corrected(lines, lines, end, problem, words, problem.size)
-
-  prove every k in 0..64 { problem.damage(k).size == problem.size }
 }
 
 proof fn popping(
@@ -268,14 +246,7 @@ proof fn skipping_back(
   }
 
   prove every k in 0..64 {
-    every p in to..from { at(problem.damage(k), p) == 0 }
-  }
-
-  prove every k in 0..64 {
     count_in(problem.places(k), to, problem.size) == count_in(problem.places(k), from, problem.size)
-  } by {
-    bit_sets.counts_join(problem.places(k), to, from, problem.size)
-    bit_sets.none_counted(problem.places(k), to, from)
   }
 }
 

@@ -92,7 +92,6 @@ proof fn syndromes_rise(size: WordSize, syndromes: Syndromes, logs: Syndromes, k
   if j == 0 { return }
   x = two_to(ratio(logs, k, 1))
   syndromes_rise(size, syndromes, logs, k, j - 1)
-  unfold raised(x, j)
   prove ratio(logs, k, j) == ratio(logs, k, 1)
   prove syndromes[j][k] == times(x, syndromes[j - 1][k])
   field.times_associates(syndromes[0][k], raised(x, j - 1), x)
@@ -115,7 +114,6 @@ proof fn single_error_is_a_repair(job: Job, logs: Syndromes, k: Int) {
   amount = job.syndromes[0][k]
   damage = bytes_by(job.size, p => if p == place { amount } else { 0 })
   after = code.sum_of(job.word(k), damage)
-  syndromes_are_the_words(job, k)
   prove every j in 0..8 { value(damage, j) == job.syndromes[j][k] } by {
     polynomials.value_of_one_byte(damage, place, j)
     syndromes_rise(job.size, job.syndromes, logs, k, j)
@@ -204,10 +202,6 @@ proof fn search_starts(
   require 0 <= k < 64, now.degrees[k] == 0, every i in 0..4 { now.terms[i][k] == 0 }
   require remedy[0][k] == 0, every i in 1..4 { remedy[i][k] == no_log }
   claim is_searching(now, remedy, syndromes, most, k, 0)
-
-  unfold is_searching(now, remedy, syndromes, most, k, 0)
-  unfold locators.search([1], 0, column(syndromes, k), 0)
-  field.powers_repeat(0)
 }
 
 // What `cancel` does to one term of one word, or leaves alone.
@@ -286,60 +280,19 @@ proof fn search_steps(
   s = column(syndromes, k)
   was = search_of(syndromes, k, step)
   next = search_of(syndromes, k, step + 1)
-  unfold is_searching(before, old_remedy, syndromes, most, k, step)
-  unfold is_searching(now, remedy, syndromes, most, k, step + 1)
   unfold locators.search([1], 0, s, step + 1)
   if next.degree > most { return }
   search_is_on_course(syndromes, k, step)
   search_is_on_course(syndromes, k, step + 1)
-  prove was.degree <= min(step, most)
   locators.same_mismatch(polynomial(before.terms, k), was.terms, min(step, most) + 1, s, s, step)
   locators.zeros_add_no_mismatch(was.terms, was.degree + 1, min(step, most) + 1, s, step)
   prove miss == locators.mismatch(was.terms, was.degree + 1, s, step)
   prove now.degrees[k] == next.degree
     and next.terms == locators.corrected(was.terms, was.remedy, miss)
-  prove every i in 0..4 { now.terms[i][k] == at(next.terms, i + 1) } by {
-    prove is_cancelled(
-      now.terms,
-      remedy,
-      before.terms,
-      old_remedy,
-      i < min(step + 1, most),
-      i,
-      k,
-      miss,
-      grows,
-    )
-    if i >= min(step + 1, most) {
-      prove at(next.terms, i + 1) == 0 and at(was.terms, i + 1) == 0
-    }
-  }
-
-  prove next.remedy
-    == if grows {
-      locators.moved(was.terms, field.quotient(1, miss))
-    } else {
-      locators.moved(was.remedy, 1)
-    }
+  prove every i in 0..4 { now.terms[i][k] == at(next.terms, i + 1) }
 
   prove every i in 0..most { antilog(remedy[i][k]) == at(next.remedy, i + 1) } by {
-    if i > 0 {
-      prove is_cancelled(
-        now.terms,
-        remedy,
-        before.terms,
-        old_remedy,
-        i <= step + 1,
-        i - 1,
-        k,
-        miss,
-        grows,
-      )
-    }
-
-    if i > step + 1 {
-      prove at(next.remedy, i + 1) == 0 and at(was.remedy, i + 1) == 0
-    } else if grows {
+    if i <= step + 1 and grows {
       division_is_exact(antilog(remedy[i][k]), at(was.terms, i), miss)
     }
   }
@@ -480,7 +433,6 @@ proof fn filling_in_repairs(job: Job, problem: Problem, k: Int) {
 
   word = job.word(k)
   syndromes_are_the_words(job, k)
-  unfold problem.is_solved(k)
   polynomials.solution_fits(job.size, problem.places(k), column(job.syndromes, k))
   if job.is_repairable(k) {
     code.repair_is_within_limit(word, job.erasures_of(k), job.errors_allowed(k))
@@ -490,7 +442,6 @@ proof fn filling_in_repairs(job: Job, problem: Problem, k: Int) {
       problem.places(k),
       column(job.syndromes, k),
     )
-    prove problem.is_solved(k)
   }
 
   if problem.is_solved(k) {
@@ -561,11 +512,6 @@ proof fn suspects_are_posed(
   }
 }
 
-proof fn sets_are_apart(job: Job, k: Int) {
-  require job.is_fair()
-  claim not (has_bit(job.erased, k) and has_bit(job.searched, k))
-}
-
 proof fn singles_are_mended(
   job: Job,
   logs: Syndromes,
@@ -612,8 +558,5 @@ proof fn filled_are_mended(
       lines.byte_at(end, lane, k)
         == if has_bit(singles | filled, k) { at(job.repaired(k), lane) } else { job.rows[lane][k] }
     }
-  } by {
-    prove job.is_posed(problem, k)
-    cases has_bit(filled, k)
   }
 }

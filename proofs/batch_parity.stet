@@ -92,6 +92,8 @@ proof fn terms_add_quotients(word: [u8], divisor: [Size], terms: Int, j: Int) {
   before = divided_word(word, divisor, terms - 1)
   moved = bytes_by(size, i => if i - gap < length { at(left, i - gap) } else { 0 })
   terms_add_quotients(word, divisor, terms - 1, j)
+
+  // One more term adds a copy of the quotient, moved along by the gap.
   prove every i in 0..size { now[i] == before[i] ^ moved[i] } by {
     unfold divided_at(word, divisor, i, terms)
   }
@@ -199,7 +201,6 @@ proof fn weighed_values(values: Syndromes, k: Int, count: Int, m: Int) {
     == if m < count { times(values[m][k], two_to(8 * m)) } else { 0 }
   decreases count
 
-  unfold weighed(values, k, count)
   if count == 0 {
     polynomials.all_zeros(weighed(values, k, count), 8, two_to(m))
     return
@@ -207,7 +208,6 @@ proof fn weighed_values(values: Syndromes, k: Int, count: Int, m: Int) {
 
   weights = parity_weights[count - 1]
   weighed_values(values, k, count - 1, m)
-  prove are_weights(parity_weights)
   prove polynomials.horner(weights, m)
     == if m == count - 1 { field.power(8 * (count - 1)) } else { 0 }
   so_far = weighed(values, k, count - 1)
@@ -240,7 +240,6 @@ proof fn weighed_parity_seals(bytes: [u8], word: [u8], values: Syndromes, k: Int
     polynomials.exponents_multiply(j, 8)
     carry = times(values[j][k], two_to(8 * j))
     prove value(word, j) == carry ^ (carry ^ value(code.mask, j))
-    prove value(word, j) == value(code.mask, j) by bits
   }
 
   code.only_one_parity(bytes, word)

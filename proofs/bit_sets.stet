@@ -44,7 +44,6 @@ pub proof fn count_below(set: u64, end: Int) {
   require 0 <= end <= 64, every k in end..64 { not has_bit(set, k) }
   claim set.count_ones() == count_in(set, 0, end)
 
-  ones_are_members(set)
   counts_join(set, 0, end, 64)
   none_counted(set, end, 64)
 }
@@ -124,6 +123,4 @@ pub proof fn one_member(k: Int) {
   require 0 <= k < 64
   claim (u64(1) <<% k).count_ones() == 1
     and every j in 0..64 { has_bit(u64(1) <<% k, j) == (j == k) }
-
-  cases k
 }

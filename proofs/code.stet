@@ -44,7 +44,6 @@ pub proof fn sound_words_are_far_apart(a: [u8], b: [u8], places: u64) {
 
   undoing_damage(a, sum_of(a, b), b)
   polynomials.light_damage_shows(sum_of(a, b), places, 0)
-  prove every p in 0..a.size { a[p] == b[p] } by { prove sum_of(a, b)[p] == 0 }
 }
 
 proof fn repairs_agree(word: [u8], a: [u8], b: [u8], erasures: u64, max_errors: Int) {
@@ -68,7 +67,6 @@ proof fn byte_is_found(word: [u8], original: [u8], erasures: u64, most: Int, pla
   claim repaired_byte(word, erasures, most, place, last) == at(original, place)
   decreases last
 
-  unfold repaired_byte(word, erasures, most, place, last)
   prove every other: List<u8> {
     if is_within_limit(word, other, erasures, most) { other == original }
   } by {
@@ -85,8 +83,6 @@ pub proof fn only_one_repair(word: [u8], original: [u8], erasures: u64, max_erro
   claim is_repairable(word, erasures, max_errors)
   claim repaired(word, erasures, max_errors) == original
 
-  unfold is_repairable(word, erasures, max_errors)
-  unfold repaired(word, erasures, max_errors)
   prove every p in 0..word.size { repaired(word, erasures, max_errors)[p] == original[p] } by {
     byte_is_found(word, original, erasures, max_errors, p, 255)
   }
@@ -100,8 +96,6 @@ pub proof fn repair_is_within_limit(word: [u8], erasures: u64, max_errors: Int) 
     repaired(word, erasures, max_errors) == word
   }
 
-  unfold is_repairable(word, erasures, max_errors)
-  unfold repaired(word, erasures, max_errors)
   prove every original: List<u8> {
     if is_within_limit(word, original, erasures, max_errors) {
       repaired(word, erasures, max_errors) == original
@@ -116,7 +110,6 @@ pub proof fn sound_word_is_kept(word: [u8], erasures: u64, max_errors: Int) {
   claim repaired(word, erasures, max_errors) == word and error_count(word, word, erasures) == 0
 
   bit_sets.same_members(differences(word, word), 0)
-  repair_is_within_limit(word, erasures, max_errors)
   if erasures.count_ones() <= 8 { only_one_repair(word, word, erasures, max_errors) }
 }
 

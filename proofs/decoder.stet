@@ -50,6 +50,8 @@ pub proof fn reading_goes_on(decoder: Decoder, disc: [u8], longer: [u8]) {
 
   unfold decoder.is_reading(disc)
   unfold decoder.is_reading(longer)
+
+  // Later bytes change neither the frames so far, nor any of the four counts.
   decoding.frames_stand(disc, longer)
   decoding.count_stands(disc, longer, :inner, :repaired, decoder.counts.frames)
   decoding.count_stands(disc, longer, :inner, :failed, decoder.counts.frames)
@@ -64,8 +66,6 @@ proof fn one_more_fate(disc: [u8], time: Int) {
       fate_count(disc, stage, fate, time + 1)
         == fate_count(disc, stage, fate, time) + Int(decoding.fate_at(disc, stage, time) == fate)
     }
-  } by {
-    unfold fate_count(disc, stage, fate, time + 1)
   }
 }
 
@@ -75,6 +75,7 @@ proof fn no_blocks_yet(disc: [u8], time: Int, count: Int) {
     == fate_count(disc, :outer, :repaired, time)
   claim fate_count(disc, :outer, :failed, time + count) == fate_count(disc, :outer, :failed, time)
 
+  // Each count grows by the size of an empty set.
   decoding.fates_add(disc, :outer, :repaired, time, count, 0)
   decoding.fates_add(disc, :outer, :failed, time, count, 0)
 }
@@ -83,8 +84,6 @@ pub proof fn early_blocks_are_bad(disc: [u8]) {
   claim every i in 0..24 { is_marked(all_bad, i) }
   claim every block in -256..0 {
     every i in 0..24 { decoding.decoded_sample(disc, block, i) is none }
-  } by {
-    unfold decoding.decoded_sample(disc, block, i)
   }
 }
 
@@ -119,8 +118,6 @@ proof fn block_is_decoded(
   prove every i in 0..24 {
     decoding.decoded_sample(disc, block, i)
       == if is_marked(is_bad, i) { none } else { some(samples[start + i]) }
-  } by {
-    unfold decoding.decoded_sample(disc, block, i)
   }
 }
 
@@ -162,6 +159,7 @@ proof fn sound_frames_stand(bytes: [u8], frames: Columns, damaged: Columns) {
     code.sound_word_is_kept(frame_at(bytes, k), 0, 4)
   }
 
+  // Only a damaged frame can be repaired or fail.
   bit_sets.same_members(
     frames_with(bytes, frames, :repaired),
     frames_with(bytes, damaged, :repaired),
@@ -218,6 +216,8 @@ proof fn frames_are_decoded(
   prove every k in 0..count { frame_at(bytes, k) == frame_at(disc, time + k) }
   decoding.fates_add(disc, :inner, :repaired, time, count, frames_with(bytes, frames, :repaired))
   decoding.fates_add(disc, :inner, :failed, time, count, distrusted)
+
+  // The newest bytes of each lane are those of the mended frames.
   prove every lane in 0..lanes {
     every i in wait(lane)..wait(lane) + count {
       after.deinterleaver.held(lane, i)
@@ -311,7 +311,6 @@ proof fn nothing_is_mended(decoder: Decoder, words: Words, marks: [Marks]) {
     every k in 0..64 { marks[k] == all_good }
   claim decoder.has_mended(words, 0, marks)
 
-  unfold decoder.has_mended(words, 0, marks)
   bit_sets.no_members(words.with_fate(0, :repaired))
   bit_sets.no_members(words.with_fate(0, :failed))
 }
@@ -322,7 +321,6 @@ proof fn one_more_block(words: Words, done: Columns, k: Int, fate: Fate) {
   spec more = words.with_fate(done | (u64(1) <<% k), fate)
   claim more.count_ones() == words.with_fate(done, fate).count_ones() + Int(words.fate(k) == fate)
 
-  bit_sets.one_member(k)
   bit_sets.same_members(bit_sets.without(more, k), words.with_fate(done, fate))
 }
 
@@ -407,7 +405,6 @@ proof fn batch_is_mended(
         }
     }
   } by {
-    prove words.is_job(job, k)
     prove job.rows[lane][k] == job.word(k)[lane] == words.word(k)[lane]
     prove decoder.deinterleaver.byte_at(:oldest, lane, k) == decoder.deinterleaver.held(lane, k)
   }
@@ -420,8 +417,6 @@ proof fn batch_is_mended(
   } by {
     prove words.is_job(job, k)
   }
-
-  unfold decoder.has_mended(words, done, marks)
 }
 
 // What `decode_outer` does.
@@ -478,7 +473,6 @@ proof fn blocks_are_given(
 
   claim after.has_given_blocks(before, blocks, distrusted, samples, marks)
 
-  unfold after.has_mended(words, damaged, marks)
   bit_sets.same_members(words.with_fate(blocks, :repaired), words.with_fate(damaged, :repaired))
   bit_sets.same_members(words.with_fate(blocks, :failed), words.with_fate(damaged, :failed))
   prove every k in 0..64 {
@@ -552,16 +546,6 @@ proof fn blocks_are_decoded(
         and words.fate(k) == decoding.fate_at(disc, :outer, time + k)
   } by {
     word_is_gathered(words, count, disc, k)
-    prove has_bit(blocks, k)
-    block_is_decoded(
-      samples,
-      24 * k,
-      marks[k],
-      words.word(k),
-      words.erasures(k),
-      disc,
-      time + k - 220,
-    )
   }
 
   decoding.fates_add(disc, :outer, :repaired, time, count, words.with_fate(blocks, :repaired))

@@ -9,11 +9,7 @@ proof fn some_fates_add(disc: [u8], stage: Stage, fate: Fate, time: Int, count: 
     == fate_count(disc, stage, fate, time) + count_in(set, 0, count)
   decreases count
 
-  if count > 0 {
-    unfold fate_count(disc, stage, fate, time + count)
-    some_fates_add(disc, stage, fate, time, count - 1, set)
-    prove has_bit(set, count - 1) == (fate_at(disc, stage, time + count - 1) == fate)
-  }
+  if count > 0 { some_fates_add(disc, stage, fate, time, count - 1, set) }
 }
 
 pub proof fn fates_add(disc: [u8], stage: Stage, fate: Fate, time: Int, count: Int, set: u64) {
@@ -44,19 +40,12 @@ proof fn word_stands(disc: [u8], longer: [u8], block: Int) {
   claim erasures_of(longer, block) == erasures_of(disc, block)
 
   frames_stand(disc, longer)
-  prove every lane in 0..56 {
-    frame_at(longer, block + delay(lane)) == frame_at(disc, block + delay(lane))
-  }
-
-  bit_sets.same_members(erasures_of(longer, block), erasures_of(disc, block))
 }
 
 pub proof fn sample_stands(disc: [u8], longer: [u8], block: Int, i: Int) {
   require starts(disc, longer), block < max(disc.size / 64 - 220, 0)
   claim decoded_sample(longer, block, i) == decoded_sample(disc, block, i)
 
-  unfold decoded_sample(longer, block, i)
-  unfold decoded_sample(disc, block, i)
   if block >= 0 { word_stands(disc, longer, block) }
 }
 
@@ -66,8 +55,6 @@ pub proof fn count_stands(disc: [u8], longer: [u8], stage: Stage, fate: Fate, fr
   decreases frames
 
   if frames <= 0 { return }
-  unfold fate_count(longer, stage, fate, frames)
-  unfold fate_count(disc, stage, fate, frames)
   count_stands(disc, longer, stage, fate, frames - 1)
   frames_stand(disc, longer)
   if frames > 220 { word_stands(disc, longer, frames - 221) }

@@ -29,11 +29,6 @@ pub proof fn skipping_places(places: u64, size: Int, from: Int, end: Int) {
 
   if end == from { return }
   skipping_places(places, size, from, end - 1)
-  prove every n in 0..8 {
-    nth_exponent(places, size, end, n) == nth_exponent(places, size, end - 1, n)
-  } by {
-    unfold nth_exponent(places, size, end, n)
-  }
 }
 
 proof fn exponents_rise(places: u64, size: Int, end: Int, a: Int, b: Int) {
@@ -42,8 +37,6 @@ proof fn exponents_rise(places: u64, size: Int, end: Int, a: Int, b: Int) {
   claim a == b or nth_exponent(places, size, end, a) < nth_exponent(places, size, end, b)
   decreases end
 
-  unfold nth_exponent(places, size, end, a)
-  unfold nth_exponent(places, size, end, b)
   if not has_bit(places, end - 1) {
     exponents_rise(places, size, end - 1, a, b)
   } else if b > 0 {
@@ -57,7 +50,6 @@ pub proof fn place_is_listed(places: u64, size: Int, end: Int, p: Int) {
   claim nth_exponent(places, size, end, count_in(places, p + 1, end)) == size - 1 - p
   decreases end
 
-  unfold nth_exponent(places, size, end, count_in(places, p + 1, end))
   if p < end - 1 { place_is_listed(places, size, end - 1, p) }
 }
 
@@ -101,7 +93,6 @@ pub proof fn exponents_list_damage(exponents: [u8], places: u64, damage: [u8]) {
 
   claim lists(exponents, count, damage) and is_rising(exponents, count, size)
 
-  unfold lists(exponents, count, damage)
   prove every b in 0..count { at(exponents, b) < size } by {
     exponents_rise(places, size, size, b, b)
   }
@@ -114,7 +105,6 @@ pub proof fn exponents_list_damage(exponents: [u8], places: u64, damage: [u8]) {
 
   prove every p in 0..size { damage[p] == 0 or is_listed(exponents, count, size - 1 - p) } by {
     place_is_listed(places, size, size, p)
-    prove at(exponents, count_in(places, p + 1, size)) == size - 1 - p
     listed_means_any(exponents, count, size - 1 - p)
   }
 }
@@ -150,7 +140,6 @@ proof fn listed_places_vanish(exponents: [u8], n: Int, m: Int) {
   claim gaps(exponents, n, two_to(at(exponents, m))) == 0
   decreases n
 
-  unfold gaps(exponents, n, two_to(at(exponents, m)))
   if m < n - 1 { listed_places_vanish(exponents, n - 1, m) }
 }
 
@@ -179,7 +168,6 @@ proof fn reducing_thins(s: [u8], exponents: [u8], damage: [u8], n: Int, j: Int) 
 
   x = two_to(at(exponents, n - 1))
   before = thinned(damage, exponents, n - 1)
-  unfold reduced(s, exponents, n, j)
   reducing_thins(s, exponents, damage, n - 1, j)
   reducing_thins(s, exponents, damage, n - 1, j - 1)
   prove every p in 0..damage.size {
@@ -190,9 +178,7 @@ proof fn reducing_thins(s: [u8], exponents: [u8], damage: [u8], n: Int, j: Int) 
     times_associates(damage[p], gaps(exponents, n - 1, y), y ^ x)
   }
 
-  prove thinned(damage, exponents, n) == eliminated(before, x)
   polynomials.eliminated_values(before, x, j - n)
-  prove reduced(s, exponents, n - 1, j - 1) == value(before, j - n)
   field.sum_cancels(
     reduced(s, exponents, n - 1, j),
     value(before, j - n + 1),
@@ -204,7 +190,6 @@ proof fn nothing_is_left(exponents: [u8], count: Int, damage: [u8], n: Int, j: I
   require lists(exponents, count, damage), count <= n <= 8, 0 <= j < 8
   claim value(thinned(damage, exponents, n), j) == 0
 
-  unfold lists(exponents, count, damage)
   prove every m in 0..count { gaps(exponents, n, two_to(at(exponents, m))) == 0 } by {
     listed_places_vanish(exponents, n, m)
   }
@@ -269,7 +254,6 @@ pub proof fn earlier_places_have_no_share(
   claim share(exponents, count, damage, m, j) == 0
   decreases m
 
-  unfold share(exponents, count, damage, m, j)
   if m > 0 {
     earlier_places_have_no_share(exponents, count, damage, m - 1, j)
     listed_places_vanish(exponents, j, m - 1)
@@ -330,8 +314,6 @@ pub proof fn sums_are_shares(
   unfold lists(exponents, count, damage)
   reducing_thins(s, exponents, damage, j, j)
   shares_add_up(exponents, count, damage, most, j)
-  word = thinned(damage, exponents, j)
-  prove listed_part(word, exponents, count) == word
 }
 
 // No other damage to those places has the same syndromes.

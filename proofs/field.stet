@@ -35,17 +35,13 @@ proof fn times_doubled(a: u8, b: u8) {
 
   unfold times(doubled(a), b)
   unfold times(a, b)
-  if b != 0 {
-    times_doubled(a, b >> 1)
-    doubling_adds(doubled(times(a, b >> 1)), a)
-  }
+  if b != 0 { times_doubled(a, b >> 1) }
 }
 
 proof fn one_times(b: u8) {
   claim times(1, b) == b
   decreases b
 
-  unfold times(1, b)
   if b != 0 { one_times(b >> 1) }
 }
 
@@ -54,11 +50,9 @@ pub proof fn exponents_add(i: Int, j: Int) {
   claim times(two_to(i), two_to(j)) == two_to(i + j)
   decreases i
 
-  unfold two_to(i)
   if i == 0 {
     one_times(two_to(j))
   } else {
-    unfold two_to(i + j)
     exponents_add(i - 1, j)
     times_doubled(two_to(i - 1), two_to(j))
   }
@@ -69,7 +63,6 @@ proof fn table_holds_powers(e: Int) {
   claim powers[e] == two_to(e)
   decreases e
 
-  unfold two_to(e)
   if e > 0 {
     table_holds_powers(e - 1)
     table_doubles(e)
@@ -86,10 +79,6 @@ proof fn table_ends_in_zeros(e: Int) {
   claim powers[e] == 0
 }
 
-proof fn table_inverts(a: u8) {
-  claim if a == 0 { logs[a] == log_of_zero } else { logs[a] < period and powers[logs[a]] == a }
-}
-
 proof fn table_has_one_period(e: Int) {
   require 0 <= e < period
   claim logs[powers[e]] == e
@@ -98,7 +87,6 @@ proof fn table_has_one_period(e: Int) {
 proof fn log_is_exponent(a: u8) {
   claim if a == 0 { logs[a] == log_of_zero } else { logs[a] < period and two_to(logs[a]) == a }
 
-  table_inverts(a)
   if a != 0 { table_holds_powers(logs[a]) }
 }
 
@@ -107,7 +95,6 @@ pub proof fn powers_differ(i: Int, j: Int) {
   claim (two_to(i) == two_to(j)) == (i == j)
 
   table_holds_powers(i)
-  table_holds_powers(j)
   table_has_one_period(i)
   table_has_one_period(j)
 }
@@ -116,26 +103,16 @@ pub proof fn powers_repeat(e: Int) {
   require e >= 0
   claim two_to(e + period) == two_to(e) and two_to(0) == 1
 
-  table_holds_powers(period)
-  table_holds_powers(0)
   exponents_add(period, e)
-  one_times(two_to(e))
 }
 
-proof fn times_zero(a: u8) {
-  claim times(0, a) == 0 and times(a, 0) == 0
-
-  unfold times(a, 0)
-  times_adds(0, 0, a)
-}
+proof fn times_zero(a: u8) { claim times(0, a) == 0 and times(a, 0) == 0 }
 
 proof fn logs_add(a: u8, b: u8) {
   claim times(a, b) == if a == 0 or b == 0 { 0 } else { two_to(logs[a] + logs[b]) }
 
   times_zero(a)
-  times_zero(b)
   log_is_exponent(a)
-  log_is_exponent(b)
   exponents_add(logs[a], logs[b])
 }
 
@@ -146,13 +123,13 @@ proof fn times_commutes(a: u8, b: u8) {
   claim if a == 1 { times(a, b) == b }
 
   logs_add(a, b)
-  logs_add(b, a)
   one_times(b)
 }
 
 pub proof fn times_associates(a: u8, b: u8, c: u8) {
   claim times(times(a, b), c) == times(a, times(b, c))
 
+  // Products are sums of logarithms, and those associate.
   if a != 0 and b != 0 and c != 0 {
     log_is_exponent(a)
     log_is_exponent(b)
@@ -167,6 +144,7 @@ pub proof fn times_associates(a: u8, b: u8, c: u8) {
 pub proof fn factors_swap(a: u8, b: u8, c: u8) {
   claim times(times(a, b), c) == times(times(a, c), b)
 
+  // Each side is a times the product of b and c.
   times_associates(a, b, c)
   times_associates(a, c, b)
 }
@@ -202,9 +180,7 @@ proof fn table_multiplies(a: u8, exponent: Int) {
   claim powers[logs[a] + exponent] == times(a, two_to(exponent))
 
   log_is_exponent(a)
-  if a == 0 {
-    table_ends_in_zeros(logs[a] + exponent)
-  } else {
+  if a != 0 {
     table_holds_powers(logs[a] + exponent)
     exponents_add(logs[a], exponent)
   }

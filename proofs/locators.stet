@@ -25,8 +25,6 @@ pub proof fn same_mismatch(a: [u8], b: [u8], n: Int, s: [u8], t: [u8], last: Int
   claim mismatch(a, n, s, last) == mismatch(b, n, t, last)
   decreases n
 
-  unfold mismatch(a, n, s, last)
-  unfold mismatch(b, n, t, last)
   if n > 0 { same_mismatch(a, b, n - 1, s, t, last) }
 }
 
@@ -35,7 +33,6 @@ pub proof fn zeros_add_no_mismatch(terms: [u8], from: Int, n: Int, s: [u8], last
   claim mismatch(terms, n, s, last) == mismatch(terms, from, s, last)
   decreases n
 
-  unfold mismatch(terms, n, s, last)
   if n > from { zeros_add_no_mismatch(terms, from, n - 1, s, last) }
 }
 
@@ -62,8 +59,6 @@ proof fn moving_terms(terms: [u8], scale: u8, moved: [u8], n: Int, s: [u8], last
   claim mismatch(moved, n + 1, s, last + 1) == times(mismatch(terms, n, s, last), scale)
   decreases n
 
-  unfold mismatch(moved, n + 1, s, last + 1)
-  unfold mismatch(terms, n, s, last)
   if n > 0 {
     syndrome = at(s, last - (n - 1))
     moving_terms(terms, scale, moved, n - 1, s, last)
@@ -77,8 +72,6 @@ proof fn moved_value(terms: [u8], scale: u8, moved: [u8], n: Int, x: u8) {
   claim value_at(moved, n + 1, x) == times(value_at(terms, n, x), scale)
   decreases n
 
-  unfold value_at(moved, n + 1, x)
-  unfold value_at(terms, n, x)
   if n > 0 {
     moved_value(terms, scale, moved, n - 1, x)
     times_adds(times(value_at(terms, n - 1, x), x), at(terms, n - 1), scale)
@@ -110,7 +103,6 @@ proof fn mismatch_is_a_value(damage: [u8], terms: [u8], n: Int, s: [u8], j: Int)
     return
   }
 
-  unfold mismatch(terms, n, s, j + n - 1)
   mismatch_is_a_value(damage, terms, n - 1, s, j + 1)
   prove every p in 0..damage.size {
     weighted(damage, terms, n)[p]
@@ -150,23 +142,16 @@ proof fn root_divides(terms: [u8], n: Int, x: u8, y: u8) {
     == times(value_at(without_root(terms, x), n, y), y ^ x)
   decreases n
 
-  unfold value_at(terms, n + 1, x)
-  unfold value_at(terms, n + 1, y)
   if n > 0 {
     (lower, last) = (value_at(without_root(terms, x), n - 1, y), value_at(terms, n, x))
     root_divides(terms, n - 1, x, y)
-    unfold value_at(without_root(terms, x), n, y)
-    prove value_at(without_root(terms, x), n, y) == times(lower, y) ^ last
     times_adds(value_at(terms, n, y), last, y)
     times_adds(times(lower, y), last, y ^ x)
     times_adds(y, x, last)
     factors_swap(lower, y, y ^ x)
-    prove times(value_at(terms, n, y), y) ^ times(last, y) == times(times(lower, y), y ^ x)
     prove times(last, y ^ x) == times(last, y) ^ times(last, x)
     prove times(value_at(terms, n, y), y) ^ times(last, x)
       == times(times(lower, y) ^ last, y ^ x) by bits
-    prove value_at(terms, n + 1, y) == times(value_at(terms, n, y), y) ^ at(terms, n)
-    prove value_at(terms, n + 1, x) == times(last, x) ^ at(terms, n)
     prove value_at(terms, n + 1, y) ^ value_at(terms, n + 1, x)
       == times(value_at(terms, n, y), y) ^ times(last, x) by bits
   }
@@ -194,9 +179,6 @@ proof fn roots_are_few(terms: [u8], degree: Int, size: Int, places: u64) {
 
   if places == 0 { return }
   q = places.trailing_zeros()
-  prove has_bit(places, q)
-  unfold value_at(terms, 1, point(size, q))
-  prove degree > 0
   other_roots_remain(terms, degree, size, places, q)
   roots_are_few(without_root(terms, point(size, q)), degree - 1, size, without(places, q))
 }
@@ -231,9 +213,6 @@ pub proof fn inverse_value_scales(terms: [u8], n: Int, x: u8) {
   decreases n
 
   if n > 0 {
-    unfold inverse_value(terms, n, x)
-    unfold value_at(terms, n, x)
-    unfold raised(x, n)
     inverse_value_scales(terms, n - 1, x)
     last = quotient(at(terms, n - 1), raised(x, n - 1))
     times_adds(inverse_value(terms, n - 1, x), last, raised(x, n - 1))
@@ -331,10 +310,6 @@ proof fn evaluator_is_a_mismatch(terms: [u8], s: [u8], evaluator: [u8], n: Int, 
   rest = without_root(terms, x)
   moved = bytes_by(10, i => at(rest, i - 1))
   evaluator_is_a_mismatch(terms, s, evaluator, n - 1, x)
-  unfold value_at(evaluator, n, x)
-  prove every i in 0..n { at(rest, i) == at(terms, i) ^ times(at(moved, i), x) } by {
-    unfold value_at(terms, i + 1, x)
-  }
 
   mismatches_add(terms, moved, x, rest, n, s, n - 1)
   moving_terms(rest, 1, moved, n - 1, s, n - 2)
@@ -371,20 +346,15 @@ pub proof fn forney(terms: [u8], places: u64, s: [u8], damage: [u8], evaluator: 
   // Only the damage at q is left when the other roots weigh it.
   evaluator_is_a_mismatch(terms, s, evaluator, degree, x)
   mismatch_is_a_value(damage, rest, degree, s, 0)
-  prove every p in 0..damage.size { p == q or weighted(damage, rest, degree)[p] == 0 } by {
-    prove damage[p] == 0 or has_bit(without(places, q), p)
-  }
 
   polynomials.value_of_one_byte(weighted(damage, rest, degree), q, 0)
   prove value_at(evaluator, degree, x) == times(damage[q], height)
 
   slope_is_odd_terms(terms, degree + 1, x)
-  unfold value_at(rest, degree + 1, x)
   prove value_at(terms, degree + 1, x) == 0 and at(rest, degree) == 0
   prove value_at(rest, degree + 1, x) == times(height, x)
   prove value_at(odd_terms(terms), degree + 1, x) == times(height, x)
   inverse_value_scales(odd_terms(terms), degree + 1, x)
-  unfold raised(x, degree + 1)
   times_associates(slope, raised(x, degree), x)
   factor_cancels(times(slope, raised(x, degree)), times(height, x), x)
 

@@ -18,7 +18,6 @@ proof fn packed_values_add(a: u64, b: u64) {
   claim every j in 0..8 {
     packed_value(a ^ b, j) == packed_value(a, j) ^ packed_value(b, j)
   } by {
-    prove every i in 0..8 { bytes_of(a ^ b)[i] == bytes_of(a)[i] ^ bytes_of(b)[i] }
     polynomials.values_add(bytes_of(a), bytes_of(b), 1, bytes_of(a ^ b), 8, two_to(j))
   }
 }
@@ -26,22 +25,15 @@ proof fn packed_values_add(a: u64, b: u64) {
 proof fn only_zero_has_no_values(packed: u64) {
   claim (packed == 0) == every j in 0..8 { packed_value(packed, j) == 0 }
 
-  prove every j in 0..8 { packed_value(0, j) == 0 } by {
-    polynomials.all_zeros(bytes_of(0), 8, two_to(j))
-  }
+  prove every j in 0..8 { packed_value(0, j) == 0 }
 
   if (every j in 0..8 { packed_value(packed, j) == 0 }) {
-    prove every j in 0..8 { value(bytes_of(packed), j) == packed_value(packed, j) }
     polynomials.light_damage_shows(bytes_of(packed), 255, 0)
-    prove every i in 0..8 { u8.wrap(packed >> (8 * i)) == 0 } by { prove bytes_of(packed)[i] == 0 }
-    prove packed == 0 by bits
   }
 }
 
 internal proof fn mask_is_as_defined() {
   claim every j in 0..8 { packed_value(parity_mask, j) == value(code.mask, j) }
-
-  prove bytes_of(parity_mask) == code.mask
 }
 
 proof fn eight_more_bytes(word: [u8], from: Int, packed: u64) {
@@ -49,7 +41,6 @@ proof fn eight_more_bytes(word: [u8], from: Int, packed: u64) {
   claim every j in 0..8 {
     value_at(word, from + 8, two_to(j)) == carried(word, from, j, 8) ^ packed_value(packed, j)
   } by {
-    prove every i in 0..8 { bytes_of(packed)[i] == word[from + i] }
     polynomials.values_join(word, from, bytes_of(packed), 8, two_to(j))
   }
 }
@@ -68,7 +59,6 @@ proof fn residue_has_syndromes(word: [u8], parity: u64, stored: u64) {
   packed_values_add(parity, stored)
   eight_more_bytes(word, word.size - 8, stored)
   only_zero_has_no_values(parity ^ stored)
-  prove every j in 0..8 { packed_value(parity ^ stored, j) == code.syndrome(word, j) }
 }
 
 proof fn parity_seals(before: [u8], word: [u8], parity: u64) {
@@ -95,7 +85,6 @@ fn horner(packed: u64, j: Int) -> u8 {
   require 0 <= j < 8
   claim result == packed_value(packed, j)
 
-  prove packed.le_bytes() == bytes_of(packed)
   polynomials.horner(packed.le_bytes(), j)
 }
 

@@ -7,19 +7,11 @@ pub proof fn lone_guess_is_the_mean(track: [i16?], i: Int, before: i16, after: i
     known_at(track, i) is none,
     known_at(track, i + 2) == after
   claim smoothed(track, i) == (before + after) / 2
-
-  unfold smoothed(track, i)
-  unfold gap(track, i, -2, 1)
-  unfold gap(track, i, 2, 1)
-  unfold blend(nearest(track, i, -2), nearest(track, i, 2))
 }
 
 pub proof fn long_gap_is_silent(track: [i16?], i: Int) {
   require every n in i - 22..i + 23 { known_at(track, n) is none }
   claim smoothed(track, i) == 0
-
-  unfold smoothed(track, i)
-  unfold blend(nearest(track, i, -2), nearest(track, i, 2))
 }
 
 // Each sample of `a` in from..to is the same as the one of `b` that's `shift` further on.
@@ -32,24 +24,15 @@ proof fn same_gap(a: [i16?], b: [i16?], shift: Int, i: Int, step: Int, distance:
   claim gap(a, i, step, distance) == gap(b, i + shift, step, distance)
   decreases 12 - distance
 
-  unfold gap(a, i, step, distance)
-  unfold gap(b, i + shift, step, distance)
-  if distance < 12 {
-    prove known_at(a, i + step * distance) == known_at(b, i + shift + step * distance)
-    same_gap(a, b, shift, i, step, distance + 1)
-  }
+  if distance < 12 { same_gap(a, b, shift, i, step, distance + 1) }
 }
 
 pub proof fn smoothing_is_local(a: [i16?], b: [i16?], shift: Int, i: Int) {
   require agree(a, b, shift, i - 24, i + 25)
   claim smoothed(a, i) == smoothed(b, i + shift)
 
-  unfold smoothed(a, i)
-  unfold smoothed(b, i + shift)
   same_gap(a, b, shift, i, -2, 1)
   same_gap(a, b, shift, i, 2, 1)
-  prove nearest(a, i, -2) == nearest(b, i + shift, -2)
-  prove nearest(a, i, 2) == nearest(b, i + shift, 2)
 }
 
 // A guess is no louder than the good samples of its own channel that are within 11 of it.
@@ -58,6 +41,8 @@ pub proof fn guess_is_quiet(track: [i16?], i: Int, peak: u16) {
   claim -peak <= smoothed(track, i) <= peak
 
   unfold smoothed(track, i)
+
+  // A guess is a blend of two neighbours, and each is within the peak.
   (before, after) = (nearest(track, i, -2), nearest(track, i, 2))
   prove -peak <= (known_at(track, i + 2 * 0) else 0) <= peak
   prove before.distance == 12 or -peak <= (known_at(track, i + 2 * -before.distance) else 0) <= peak
@@ -69,10 +54,6 @@ proof fn blend_is_quiet(before: Nearest, after: Nearest, peak: u16) {
   require 1 <= before.distance <= 12, 1 <= after.distance <= 12
   require -peak <= before.value <= peak, -peak <= after.value <= peak
   claim -peak <= blend(before, after) <= peak
-
-  unfold blend(before, after)
-  cases before.distance
-  cases after.distance
 }
 
 pub proof fn stretches_join(track: [i16?], from: Int, middle: Int, to: Int) {
@@ -81,12 +62,6 @@ pub proof fn stretches_join(track: [i16?], from: Int, middle: Int, to: Int) {
   claim guesses(track, from, middle) + guesses(track, middle, to) == guesses(track, from, to)
   claim guess_count(track, from, middle) + guess_count(track, middle, to)
     == guess_count(track, from, to)
-
-  prove guesses(track, from, middle) + guesses(track, middle, to) == guesses(track, from, to)
-
-  unfold guess_count(track, from, middle)
-  unfold guess_count(track, middle, to)
-  unfold guess_count(track, from, to)
 }
 
 // Two tracks that start alike are played alike, up to a block before they part.
@@ -98,11 +73,6 @@ pub proof fn stretch_stands(a: [i16?], b: [i16?], from: Int, to: Int) {
   prove every i in from..to { smoothed(a, i) == smoothed(b, i) } by {
     smoothing_is_local(a, b, 0, i)
   }
-
-  prove guesses(a, from, to) == guesses(b, from, to)
-
-  unfold guess_count(a, from, to)
-  unfold guess_count(b, from, to)
 }
 
 pub proof fn decoded_stands(disc: [u8], longer: [u8]) {

@@ -31,8 +31,6 @@ proof fn window_stays_right(latest: Window, disc: [u8], longer: [u8]) {
 
   claim latest.is_at(decoded(longer), blocks)
 
-  unfold latest.holds(decoded(disc), blocks - kept, kept)
-  unfold latest.holds(decoded(longer), blocks - kept, kept)
   playback.decoded_stands(disc, longer)
   playback.stretch_stands(decoded(disc), decoded(longer), 0, played(blocks))
 }
@@ -47,18 +45,8 @@ proof fn window_is_filled(before: Window, after: Window, disc: [u8], time: Int, 
 
   claim after.holds(decoded(disc), time - 224, kept + count)
 
-  unfold before.holds(decoded(disc), time - 224, kept)
-  unfold after.holds(decoded(disc), time - 224, kept + count)
   decoder.early_blocks_are_bad(disc)
-  prove every k in kept..kept + count { after.shows(k, decoded(disc), 24 * (time - 224 + k)) } by {
-    prove is_block(
-      after.samples[24 * kept..],
-      24 * (k - kept),
-      after.marks[k],
-      disc,
-      time + k - 224,
-    )
-  }
+  prove every k in kept..kept + count { after.shows(k, decoded(disc), 24 * (time - 224 + k)) }
 }
 
 proof fn window_moves(before: Window, after: Window, track: [i16?], first: Int, count: Count) {
@@ -66,12 +54,6 @@ proof fn window_moves(before: Window, after: Window, track: [i16?], first: Int, 
   require every k in 0..kept { after.marks[k] == before.marks[count + k] }
   require every i in 0..24 * kept { after.samples[i] == before.samples[24 * count + i] }
   claim after.holds(track, first + count, kept)
-
-  unfold before.holds(track, first, kept + count)
-  unfold after.holds(track, first + count, kept)
-  prove every k in 0..kept { after.shows(k, track, 24 * (first + count + k)) } by {
-    prove before.shows(count + k, track, 24 * (first + count + k))
-  }
 }
 
 // The audio's 24 samples at `start` are the track's at `place`.
@@ -100,10 +82,6 @@ proof fn three_blocks_are_enough(latest: Window, block: Int, track: [i16?], plac
     playback.smoothed(around, 24 + i) == playback.smoothed(track, place + i)
   }
 
-  prove every i in 0..72 { known_at(around, i) == known_at(track, i + place - 24) } by {
-    cases i / 24
-  }
-
   prove every i in 0..24 {
     playback.smoothed(around, 24 + i) == playback.smoothed(track, place + i)
   } by {
@@ -121,7 +99,6 @@ proof fn some_marks_are_counted(marks: Marks, track: [i16?], place: Int, n: Int)
     some_marks_are_counted(marks, track, place, n - 1)
     playback.stretches_join(track, place, place + n - 1, place + n)
     unfold guess_count(track, place + n - 1, place + n)
-    prove playback.guesses(track, place + n - 1, place + n) == [is_marked(marks, n - 1)]
   }
 }
 
@@ -130,7 +107,6 @@ proof fn marks_are_counted(marks: Marks, track: [i16?], place: Int) {
   claim guess_count(track, place, place + 24) == marks.count_ones()
 
   some_marks_are_counted(marks, track, place, 24)
-  bit_sets.count_below(u64(marks), 24)
 }
 
 // The marks in some of the window's blocks.
@@ -148,7 +124,6 @@ proof fn good_blocks_add_none(latest: Window, from: Int, next: Int, to: Int) {
   claim latest.mark_count(from, to) == latest.mark_count(next, to)
   decreases next - from
 
-  unfold latest.mark_count(from, to)
   if from < next { good_blocks_add_none(latest, from + 1, next, to) }
 }
 
@@ -158,9 +133,6 @@ proof fn guesses_are_marks(latest: Window, track: [i16?], first: Int, from: Int,
   decreases to - from
 
   if from < to {
-    unfold latest.mark_count(from, to)
-    unfold latest.holds(track, first, to + 1)
-    prove latest.shows(from, track, 24 * (first + from))
     marks_are_counted(latest.marks[from], track, 24 * (first + from))
     guesses_are_marks(latest, track, first, from + 1, to)
     playback.stretches_join(track, 24 * (first + from), 24 * (first + from + 1), 24 * (first + to))
@@ -200,8 +172,6 @@ proof fn blocks_make_a_stretch(
       track,
       24 * (first + n),
     )
-    prove after.samples[start + 24 * (n - from) + place]
-      == playback.smoothed(track, 24 * (first + n) + place)
   }
 }
 
@@ -210,18 +180,6 @@ proof fn end_mark_is_last(latest: Window, track: [i16?], blocks: Int) {
   claim (latest.marks[3] != all_good)
     == any i in 0..24 { known_at(track, track.size - 24 + i) is none }
   claim if latest.marks[3] == all_good { latest.samples[72..96] == playback.last_block(track) }
-
-  unfold latest.holds(track, blocks - kept, kept)
-  prove latest.shows(3, track, 24 * (blocks - 1))
-  prove every i in 0..24 {
-    is_marked(latest.marks[3], i) == (known_at(track, track.size - 24 + i) is none)
-  }
-
-  some_mark_is_set(latest.marks[3])
-}
-
-proof fn some_mark_is_set(marks: Marks) {
-  claim (marks != all_good) == any i in 0..24 { is_marked(marks, i) }
 }
 
 spec fn Window.is_silent(self, block: Int, i: Int) -> Bool {
@@ -261,20 +219,11 @@ proof fn window_is_ended(before: Window, after: Window, track: [i16?], blocks: I
   spec whole = playback.ended(track)
   claim after.holds(whole, blocks - kept, kept)
 
-  unfold before.holds(track, blocks - kept, kept)
-  unfold after.holds(whole, blocks - kept, kept)
   last = 24 * (blocks - 2)
   prove before.shows(0, track, last - 48)
     and before.shows(1, track, last - 24)
     and before.shows(2, track, last)
   if playback.recorded_length(track) is none {
-    prove every n in last + start..last + 24 { (known_at(track, n) else 0) == 0 } by {
-      prove before.is_silent(2, n - last)
-    }
-
-    prove start == 0 or (known_at(track, last + start - 1) else 0) != 0
+    prove every n in last + start..last + 24 { (known_at(track, n) else 0) == 0 }
   }
-
-  prove after.shows(0, whole, last - 48) and after.shows(1, whole, last - 24)
-  prove after.shows(2, whole, last) and after.shows(3, whole, last + 24)
 }

@@ -43,8 +43,6 @@ pub proof fn exponents_multiply(i: Int, n: Int) {
   claim raised(two_to(i), n) == two_to(i * n)
   decreases n
 
-  unfold raised(two_to(i), n)
-  powers_repeat(0)
   if n > 0 {
     exponents_multiply(i, n - 1)
     exponents_add(i * (n - 1), i)
@@ -56,8 +54,6 @@ pub proof fn same_values(a: [u8], b: [u8], n: Int, x: u8) {
   claim value_at(a, n, x) == value_at(b, n, x)
   decreases n
 
-  unfold value_at(a, n, x)
-  unfold value_at(b, n, x)
   if n > 0 { same_values(a, b, n - 1, x) }
 }
 
@@ -66,17 +62,12 @@ pub proof fn values_add(a: [u8], b: [u8], scale: u8, sum: [u8], n: Int, x: u8) {
   claim value_at(sum, n, x) == value_at(a, n, x) ^ times(value_at(b, n, x), scale)
   decreases n
 
-  unfold value_at(a, n, x)
-  unfold value_at(b, n, x)
-  unfold value_at(sum, n, x)
   if n > 0 {
     values_add(a, b, scale, sum, n - 1, x)
     times_adds(value_at(a, n - 1, x), times(value_at(b, n - 1, x), scale), x)
     times_adds(times(value_at(b, n - 1, x), x), at(b, n - 1), scale)
     factors_swap(value_at(b, n - 1, x), scale, x)
     (a_so_far, b_so_far) = (times(value_at(a, n - 1, x), x), times(value_at(b, n - 1, x), x))
-    prove times(value_at(sum, n - 1, x), x) == a_so_far ^ times(b_so_far, scale)
-    prove at(sum, n - 1) == at(a, n - 1) ^ times(at(b, n - 1), scale)
     pairs_regroup(a_so_far, times(b_so_far, scale), at(a, n - 1), times(at(b, n - 1), scale))
   }
 }
@@ -99,7 +90,6 @@ pub proof fn all_zeros(bytes: [u8], n: Int, x: u8) {
   claim value_at(bytes, n, x) == 0
   decreases n
 
-  unfold value_at(bytes, n, x)
   if n > 0 { all_zeros(bytes, n - 1, x) }
 }
 
@@ -130,8 +120,6 @@ pub proof fn one_more_carried(bytes: [u8], n: Int, j: Int, more: Int) {
     == carried(bytes, n, j, more + 1) ^ times(at(bytes, n), raised(two_to(j), more))
 
   x = two_to(j)
-  unfold value_at(bytes, n + 1, x)
-  unfold raised(x, more + 1)
   times_adds(times(value_at(bytes, n, x), x), at(bytes, n), raised(x, more))
   times_associates(value_at(bytes, n, x), x, raised(x, more))
 }
@@ -148,7 +136,6 @@ pub fn horner(word: [u8], j: Int) -> u8 {
   for i, byte in word {
     invariant sum == value_at(word, i, two_to(j))
 
-    proof unfold value_at(word, i + 1, two_to(j))
     sum = field.multiply_by_power(sum, j) ^ byte
   }
 
@@ -185,8 +172,6 @@ proof fn points_shift_values(word: [u8], scaled: [u8], n: Int, j: Int) {
     == times(value_at(word, n, two_to(j + 1)), two_to(word.size - n))
   decreases n
 
-  unfold value_at(scaled, n, two_to(j))
-  unfold value_at(word, n, two_to(j + 1))
   if n > 0 {
     before = value_at(word, n - 1, two_to(j + 1))
     points_shift_values(word, scaled, n - 1, j)
@@ -209,7 +194,6 @@ pub proof fn values_step(a: [u8], b: [u8], scale: u8, sum: [u8], j: Int) {
 
   scaled = bytes_by(a.size, p => times(at(a, p), point(a.size, p)))
   points_shift_values(a, scaled, a.size, j)
-  powers_repeat(0)
   values_add(scaled, b, scale, sum, sum.size, two_to(j))
 }
 
@@ -278,7 +262,6 @@ pub proof fn one_byte_differs(a: [u8], b: [u8], place: Int) {
   gap = bytes_by(a.size, p => at(a, p) ^ at(b, p))
   values_add(b, gap, 1, a, a.size, two_to(0))
   value_of_one_byte(gap, place, 0)
-  unfold raised(point(a.size, place), 0)
 }
 
 // The damage to some places that has as many of the given values as there are places.
@@ -308,7 +291,6 @@ pub proof fn solution_fits(size: Int, places: u64, values: [u8]) {
   decreases places.count_ones()
 
   damage = solution(size, places, values)
-  unfold solution(size, places, values)
   if places == 0 { return }
   q = places.trailing_zeros()
   x = point(size, q)
@@ -320,7 +302,6 @@ pub proof fn solution_fits(size: Int, places: u64, values: [u8]) {
   } by {
     points_differ(size, p, q)
     prove p == q or damage[p] == quotient(rest[p], point(size, p) ^ x)
-    prove p != q or rest[p] == 0
   }
 
   one_byte_differs(damage, others, q)

@@ -28,7 +28,6 @@ proof fn sample_is_restored(disc: [u8], samples: [i16], block: Int, i: Int) {
   spec sample = recording.sample_at(with_ending(samples), 24 * block + i)
   claim decoding.decoded_sample(disc, block, i) == some(sample)
 
-  unfold decoding.decoded_sample(disc, block, i)
   bytes = block_bytes(with_ending(samples), block)
   prove outer_word(samples, block)[2 * i] == bytes[2 * i] == layout.byte_of(sample, 0)
   prove outer_word(samples, block)[2 * i + 1] == bytes[2 * i + 1] == layout.byte_of(sample, 1)
@@ -41,18 +40,13 @@ proof fn ending_is_undone(track: [i16?], samples: [i16]) {
   claim playback.recorded_length(track) == some(samples.size)
   claim every i in 0..samples.size { playback.ended(track)[i] == some(samples[i]) }
 
-  prove playback.last_block(track) == layout.end_mark(samples.size)
-
   layout.end_mark_is_read(samples.size)
-  unfold playback.recorded_length(track)
 }
 
 proof fn good_track_is_played_as_it_is(track: [i16?], samples: [i16]) {
   require track.size == samples.size, every i in 0..track.size { track[i] == some(samples[i]) }
   claim sound(track, 0, track.size) == samples and not guesses(track, 0, track.size).has(true)
   claim playback.guess_count(track, 0, track.size) == 0
-
-  unfold playback.guess_count(track, 0, track.size)
 }
 
 proof fn restored_disc_plays_exactly(disc: [u8], samples: [i16]) {
@@ -72,10 +66,6 @@ proof fn frame_is_recorded(samples: [i16], time: Int) {
   require samples.size <= max_samples, 0 <= time < disc_of(samples).size / 64
   claim frame_at(disc_of(samples), time) == recording.frame(with_ending(samples), time)
   claim is_codeword(frame_at(disc_of(samples), time))
-
-  prove every p in 0..64 {
-    disc_of(samples)[64 * time + p] == recording.frame(with_ending(samples), time)[p]
-  }
 }
 
 // The inner decoder ends up with the frame that was recorded.
@@ -90,6 +80,7 @@ proof fn lane_is_right(disc: [u8], samples: [i16], block: Int, lane: Int) {
   require is_right(disc, samples, block + delay(lane))
   claim gathered(disc, block)[lane] == outer_word(samples, block)[lane]
 
+  // The player gathers a lane from the very frame that the recorder delayed it to.
   frame_is_recorded(samples, block + delay(lane))
   prove recording.frame(with_ending(samples), block + delay(lane))[lane]
     == recording.lane_bytes(with_ending(samples), block + delay(lane))[lane]
@@ -106,10 +97,7 @@ proof fn right_frames_give_a_sound_word(disc: [u8], samples: [i16], block: Int) 
     lane_is_right(disc, samples, block, lane)
   }
 
-  prove gathered(disc, block) == outer_word(samples, block)
-
   code.sound_word_is_kept(gathered(disc, block), 0, 3)
-  code.sound_word_is_kept(gathered(disc, block), erasures_of(disc, block), 4)
 }
 
 proof fn sound_words_are_not_counted(disc: [u8], stage: decoding.Stage, fate: Fate, frames: Int) {
@@ -117,7 +105,6 @@ proof fn sound_words_are_not_counted(disc: [u8], stage: decoding.Stage, fate: Fa
   claim decoding.fate_count(disc, stage, fate, frames) == 0
   decreases frames
 
-  unfold decoding.fate_count(disc, stage, fate, frames)
   if frames > 0 { sound_words_are_not_counted(disc, stage, fate, frames - 1) }
 }
 
@@ -146,6 +133,8 @@ proof fn clean_disc_plays_exactly(samples: [i16]) {
   }
 
   restored_disc_plays_exactly(disc, samples)
+
+  // Every frame and block is sound, so each of the four counts is zero.
   sound_words_are_not_counted(disc, :inner, :repaired, frames)
   sound_words_are_not_counted(disc, :inner, :failed, frames)
   sound_words_are_not_counted(disc, :outer, :repaired, frames)
@@ -169,7 +158,6 @@ proof fn a_step_has_one_lane(block: Int, first: Int, steps: Int) {
   decreases steps
 
   set = lanes_within(block, first, steps)
-  bit_sets.no_members(set)
   if steps == 0 { return }
   lane = layout.lane_with((first + 4 * steps - 1 - block).floor_div(4).clamp(0, 55))
   layout.each_lane_has_its_own_delay()
@@ -196,7 +184,6 @@ proof fn other_frames_are_untouched(disc: [u8], samples: [i16], start: Int, size
     first <= time < first + 4 * steps
       or is_codeword(frame_at(disc, time)) and is_right(disc, samples, time)
   } by {
-    prove frame_at(disc, time) == frame_at(disc_of(samples), time)
     frame_is_recorded(samples, time)
     code.sound_word_is_kept(frame_at(disc, time), 0, 4)
   }
@@ -213,9 +200,6 @@ proof fn few_lanes_are_restored(disc: [u8], samples: [i16], block: Int, first: I
   (word, erasures) = (gathered(disc, block), erasures_of(disc, block))
   (original, touched) = (outer_word(samples, block), lanes_within(block, first, steps))
   errors = code.differences(word, original) & ~erasures
-  prove every lane in 0..56 {
-    is_right(disc, samples, block + delay(lane)) or has_bit(touched, lane)
-  }
 
   prove every lane in 0..56 {
     if is_right(disc, samples, block + delay(lane)) { word[lane] == original[lane] }

@@ -42,12 +42,6 @@ proof fn remedy_restarts(terms: [u8], before: [u8], mismatch: u8) {
 proof fn remedy_ages(remedy: [u8], earlier: [u8], mismatch: u8, moves: Int) {
   require moves >= 1, is_remedy(remedy, earlier, mismatch, moves)
   claim is_remedy(locators.moved(remedy, 1), earlier, mismatch, moves + 1)
-
-  prove every i in 0..10 {
-    times(at(locators.moved(remedy, 1), i), mismatch) == at(earlier, i - moves - 1)
-  } by {
-    prove at(locators.moved(remedy, 1), i) == at(remedy, i - 1)
-  }
 }
 
 // The damage that the syndromes and the erasures allow, if there is any, has just these places.
@@ -67,10 +61,6 @@ spec fn errors_in(damage: [u8], erasures: u64) -> u64 { code.differences(damage,
 proof fn errors_are_found(damage: [u8], erasures: u64) {
   require damage.size <= 64
   claim locators.are_the_errors(errors_in(damage, erasures), damage, erasures)
-
-  prove every p in 0..64 {
-    has_bit(code.differences(damage, []), p) == (at(damage, p) != 0)
-  }
 }
 
 spec fn is_light(damage: [u8], erasures: u64) -> Bool {
@@ -98,7 +88,6 @@ proof fn search_ends(start: [u8], terms: [u8], degree: Int, size: Int, erasures:
 
   roots = locators.roots_of(terms, degree, size)
   bit_sets.same_members(roots, locators.roots_of(found.terms, degree, size))
-  unfold is_exact(terms, degree, size, erasures, s)
   prove every damage: List<u8> {
     if damage.size == size and code.explains(damage, s) and is_light(damage, erasures) {
       degree == erasures.count_ones() + errors_in(damage, erasures).count_ones()
@@ -138,7 +127,6 @@ proof fn term_divides(coefficient: u8, i: Int, exponent: Int) {
   polynomials.exponents_multiply(exponent, i)
   field.powers_repeat(rest)
   field.powers_repeat(0)
-  prove power == two_to(rest)
   field.exponents_add(255 - rest, rest)
   field.times_associates(coefficient, two_to(255 - rest), power)
   field.factor_cancels(

@@ -146,7 +146,6 @@ pub proof fn start_grows(terms: [u8], grown: [u8], size: Int, erasures: u64, q: 
     prove p == q or has_bit(without(erasures, q), p)
     polynomials.values_add(terms, moved(terms, 1), point(size, q), grown, degree + 1, x)
     moved_value(terms, 1, moved(terms, 1), degree, x)
-    unfold value_at(terms, degree + 1, x)
     prove at(terms, degree) == 0
     prove value_at(terms, degree + 1, x) == times(value_at(terms, degree, x), x)
     prove value_at(grown, degree + 1, x)
@@ -165,9 +164,6 @@ proof fn step_stays_on_course(now: Search, size: Int, erasures: u64, s: [u8], st
   reach = step + 1 + erasures.count_ones() - now.degree
   miss = mismatch(now.terms, now.degree + 1, s, step)
   raising_covers(now.terms, now.degree, next.degree, size, erasures)
-  if miss != 0 {
-    raising_covers(now.remedy, reach, next.degree, size, erasures)
-  }
 
   correcting_covers(now.terms, now.remedy, miss, next.degree, size, erasures)
   prove every m in next.degree..step + 1 { mismatch(next.terms, next.degree + 1, s, m) == 0 } by {
@@ -177,7 +173,6 @@ proof fn step_stays_on_course(now: Search, size: Int, erasures: u64, s: [u8], st
     prove left == if m == step { miss } else { 0 }
     if miss != 0 {
       zeros_add_no_mismatch(now.remedy, reach + 1, next.degree + 1, s, m)
-      prove mismatch(now.remedy, next.degree + 1, s, m) == if m == step { 1 } else { 0 }
     }
 
     prove times(mismatch(now.remedy, next.degree + 1, s, m), miss) == left
@@ -190,7 +185,6 @@ proof fn step_stays_on_course(now: Search, size: Int, erasures: u64, s: [u8], st
     moving_covers(now.terms, quotient(1, miss), now.degree, size, erasures)
     moving_fits(now.terms, quotient(1, miss), now.degree, s, step)
   } else {
-    moving_covers(now.remedy, 1, reach, size, erasures)
     moving_fits(now.remedy, 1, reach, s, step)
   }
 }
@@ -204,7 +198,6 @@ pub proof fn search_stays_on_course(start: [u8], size: Int, erasures: u64, s: [u
 
   decreases step
 
-  unfold search(start, erased, s, step)
   if step == erased {
     moving_covers(start, 1, erased, size, erasures)
   } else {
@@ -236,16 +229,7 @@ proof fn fit_finds_errors(
     mismatch_is_a_value(damage, now.terms, now.degree + 1, s, j)
   }
 
-  prove every p in 0..damage.size { left[p] == 0 or has_bit(errors, p) } by {
-    prove damage[p] == 0 or has_bit(erasures, p) or has_bit(errors, p)
-  }
-
   polynomials.light_damage_shows(left, errors, 0)
-  prove every p in 0..damage.size {
-    damage[p] == 0 or value_at(now.terms, now.degree + 1, point(damage.size, p)) == 0
-  } by {
-    prove left[p] == 0
-  }
 
   if step < 8 {
     mismatch_is_a_value(damage, now.terms, now.degree + 1, s, step - now.degree)
@@ -270,7 +254,6 @@ pub proof fn degree_stays_low(
 
   decreases step
 
-  unfold search(start, erased, s, step)
   if step > erased {
     now = search(start, erased, s, step - 1)
     degree_stays_low(start, erasures, errors, damage, s, step - 1)
@@ -301,15 +284,11 @@ pub proof fn search_succeeds(start: [u8], erasures: u64, errors: u64, damage: [u
   claim (erasures | errors).count_ones() == found.degree
 
   roots = roots_of(found.terms, found.degree, damage.size)
-  prove every p in 0..damage.size { damage[p] == 0 or has_bit(erasures | errors, p) } by {
-    prove has_bit(erasures, p) or has_bit(errors, p) or damage[p] == 0
-  }
 
   search_stays_on_course(start, damage.size, erasures, s, 8)
   degree_stays_low(start, erasures, errors, damage, s, 8)
   fit_finds_errors(found, erasures, errors, damage, s, 8)
   roots_are_few(found.terms, found.degree, damage.size, roots)
   bit_sets.same_members(errors & ~erasures, errors)
-  bit_sets.counts_add(erasures, errors)
   bit_sets.subset_is_smaller(erasures | errors, roots)
 }
