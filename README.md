@@ -74,17 +74,32 @@ Each code repairs any mix in which **2 × errors + erasures ≤ 8**, and you can
 Heavy damage can fool a decoder, and then a wrong sample may go unmarked. About one frame of noise in 27 million is trusted, and the outer code usually catches that, unless it has already spent its parity on erasures.
 
 ## What's proved, and what's tested
-Proved:
-- No disc can make the codec index out of range or overflow, apart from its counters, which would take thousands of years of audio to fill. One fact about the algebra of a single word's repair is checked at run time instead: that it never divides by zero.
-- When a block is played, each sample that the decoders left as bad is marked, and the others are unchanged. That the decoders pick the right ones, and that each block is played once and in order, are only tested.
-- A guess is no louder than the loudest good sample in the three blocks that it's made from. That those are the right blocks, and that it's a good guess, are only tested.
-- A word that `reed_solomon.repair` doesn't repair is left as it was. The player mostly repairs a batch at a time, and for that it's only tested.
-- Decoding a frame or a batch always ends, and doesn't allocate.
+Four files say what the codec has to do, with no batches, tables or delay lines: code.stet (the codes and their limit), recording.stet (the disc), decoding.stet (the two decoders) and playback.stet (guesses, marks and the end of a disc). They aren't compiled. The real code is proved to match them, whether it takes a frame or a batch at a time, and promises.stet draws the conclusions. The lemmas are in proofs/.
+
+Proved, for every recording, every disc and every size of piece:
+- **The round trip.** An undamaged disc gives back exactly what was recorded, with nothing marked, and its report finds nothing wrong.
+- **Division.** How the samples are divided between calls makes no difference to the disc. How a disc is divided, however damaged it is, makes none to the samples, the marks or the report.
+- **A word's repair.** `reed_solomon.repair` repairs every mix of errors and erasures within its limit, to the one sound word that's that close. If there's no such word, it says so, and leaves the word as it was.
+- **A batch's repair.** The same goes for each word of a batch whose damage is all erasures or all errors, and nothing else in the delay lines changes. The player repairs a mix a word at a time, so each frame and block ends up as it would have by itself.
+- **Dust and scratches.** A disc plays exactly if no frame has more than four wrong bytes, or if its only damage is one scratch of up to 961 bytes, whatever those hold. So does one with a scratch of up to 1,985 bytes, unless the inner decoder trusts a wrong frame.
+- **Marks.** Each block is played once and in order. A sample is marked just if its block failed and it's suspect, or if the end mark is lost and it might be padding. Every other sample is as the decoders left it.
+- **The report.** It counts every mark, and every frame and block that was repaired or given up on, and says whether the end mark was found.
+- **Guesses.** Each is the line or the fade between the nearest good samples of its channel. It's no louder than the loudest good one within 11 samples of it in that channel.
+- **The cheap path.** A sound word gets a parity check and no repair, a batch of sound words never reaches the batch's repair, and a block with no bad samples is never smoothed. A batch of nine frames or more is never decoded a frame at a time.
+- **No crashes.** No disc can make the codec index out of range, divide by zero or overflow, apart from its counters, which would take thousands of years of audio to fill. Recording and playing always end, and decoding a frame or a batch doesn't allocate.
+
+Where the proofs stop:
+- Beyond a code's limit, they say what the decoders do, and not that it's right. A fooled decoder can leave a wrong sample unmarked. The odds of that are worked out by hand.
+- The code and the proofs share the order of the lanes and the bytes of the end mark (layout.stet). A change to those could keep every claim, and still make old discs unplayable. Only the tests of the format would notice.
+- They say which functions are called, and not how long those take.
+- They're about the source. That the vector instructions do the same is only tested.
+- They cover calls that return. So they leave out running out of memory, and a word of a size that `reed_solomon` doesn't take, which panics.
+
+Checked as the package is built: that its tables hold what the proofs take them to. The counters are checked at run time.
 
 Only tested:
-- An undamaged disc gives back exactly what was recorded, however either stream is divided.
-- Each code repairs every mix within its limit: every count of errors and erasures, in random places. The field arithmetic is tested on every pair of bytes.
-- The sizes of scratch above, and that under mixed damage each sample is right or marked, and failures are reported.
-- The disc's format, the blemishes and all that the player gives match slow, plain versions (plain.tests and blemishes.tests). A batch's parity and repairs match those of each word by itself.
+- The disc's format, the blemishes and all that the player gives match slow, plain versions (plain.tests and blemishes.tests).
+- That a scratch of up to 7,361 bytes leaves each lost sample between two good ones, that guesses are close to the real sound, and that under mixed damage each sample is right or marked.
 - The benchmark's five discs give the answers that they did before the codec was tuned, with and without AVX-512 (test/five_discs.py).
-- Five minutes stream through each of the demo's discs in seconds (test/long_play.py). Memory was measured by hand.
+- Five minutes stream through each of the demo's discs in seconds (test/long_play.py).
+- A 74-minute disc takes no more memory than one of ten seconds, to within half a megabyte, with each kind of damage (test/fixed_memory.py, which needs GNU time).
