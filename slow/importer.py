@@ -1,8 +1,9 @@
 #!/usr/bin/env python3
-"""Adds the package to a new project as a user does, and releases and runs the README's example.
+"""Adds the package to new projects as a user does, and releases and runs them.
 
-That release proves the package's claims again. It has neither proofs/found/, which `stet add`
-leaves out, nor this machine's cache. Run this from the project's top. It takes a few minutes.
+A release proves again whichever of the package's claims it rests on. It has neither proofs/found/,
+which `stet add` leaves out, nor this machine's cache. So a proof that only just passes here can
+stop a user from shipping. Run this from the project's top. It takes a few minutes.
 """
 
 import os
@@ -11,20 +12,71 @@ import re
 import subprocess
 import tempfile
 
-package = pathlib.Path.cwd()
-example = re.search(r"```stet\n(.*?)```", (package / "README.md").read_text(), re.DOTALL)[1]
+PACKAGE = pathlib.Path.cwd()
+EXAMPLE = re.search(r"```stet\n(.*?)```", (PACKAGE / "README.md").read_text(), re.DOTALL)[1]
 
-with tempfile.TemporaryDirectory() as folder:
-    project = pathlib.Path(folder, "user")
+# Makes every public call, and has a claim of its own that rests on each module's.
+EVERY_CALL = """\
+import discs/jukebox { Audio, Player, Recorder }
+import discs/jukebox/blemishes { Blemish }
+import discs/jukebox/reed_solomon
+
+fn marks_are_counted(samples: [i16], blemish: Blemish) -> Bool {
+  claim result
+
+  var disc = jukebox.record(samples)
+  size = disc.size
+  blemish.apply(edit disc)
+  (audio, report) = jukebox.play(disc)
+  size % 64 == 0 and report.samples_guessed == audio.is_guessed.count(it => it)
+}
+
+fn sealed_word_is_sound(bytes: [u8; 16]) -> Bool {
+  claim result
+
+  var word = copy bytes
+  reed_solomon.seal(edit word)
+  reed_solomon.is_sound(word) and reed_solomon.repair(edit word) is :sound
+}
+
+fn stream_comes_back(samples: [i16]) -> Bool {
+  var recorder = Recorder.new(), player = Player.new(), disc = List<u8>(), audio = Audio.new()
+  recorder.record(samples, edit disc)
+  recorder.finish(edit disc)
+  audio.clear()
+  player.play(disc, edit audio)
+  counts = player.counts()
+  report = player.finish(edit audio)
+  report.is_intact() and report.counts == counts and audio.samples == samples
+}
+
+fn main() {
+  samples = List.filled_by(20_000, i => i16(i))
+  scratch = Blemish { kind: :scratch, start: 20_000, size: 6000 }
+  Console.print("{marks_are_counted(samples, scratch)}")
+  Console.print("{sealed_word_is_sound([7; 16]) and reed_solomon.is_word_size(16)}")
+  Console.print("{stream_comes_back(samples)}")
+}
+"""
+
+
+def output_of_release(source, folder, name):
+    project = pathlib.Path(folder, name)
     project.mkdir()
-    environment = {**os.environ, "STET_CACHE": f"{folder}/cache"}
 
     def stet(*arguments):
+        environment = {**os.environ, "STET_CACHE": f"{folder}/cache"}
         subprocess.run(["stet", *arguments], cwd=project, env=environment, check=True)
 
     stet("new", ".", "tool", "empty")
-    stet("add", str(package), "discs/jukebox")
-    (project / "src/main.stet").write_text(example)
+    stet("add", str(PACKAGE), "discs/jukebox")
+    (project / "src/main.stet").write_text(source)
     stet("release")
-    output = subprocess.check_output([project / "out/user"], text=True)
+    return subprocess.check_output([project / "out" / name], text=True)
+
+
+with tempfile.TemporaryDirectory() as folder:
+    output = output_of_release(EVERY_CALL, folder, "every_call")
+    assert output == "true\ntrue\ntrue\n", output
+    output = output_of_release(EXAMPLE, folder, "example")
     assert re.fullmatch(r"88200 samples\n\d+ guessed, and end found: true\n", output), output
