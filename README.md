@@ -103,3 +103,4 @@ Only tested:
 - The benchmark's five discs give the answers that they did before the codec was tuned, with and without AVX-512 (test/five_discs.py).
 - Five minutes stream through each of the demo's discs in seconds (test/long_play.py).
 - A 74-minute disc takes no more memory than one of ten seconds, to within half a megabyte, with each kind of damage (test/fixed_memory.py, which needs GNU time).
+- A program that adds this package can be released, which proves these claims again on its own machine (slow/importer.py, which the gate doesn't run).

@@ -102,6 +102,32 @@ proof fn syndromes_are_the_words(job: Job, k: Int) {
   claim column(job.syndromes, k) == code.syndromes_of(job.word(k))
 }
 
+proof fn one_error_is_undone(word: [u8], place: Int, amount: u8, damage: [u8], max_errors: Int) {
+  require 0 <= place < word.size <= 64, amount != 0, max_errors > 0, damage.size == word.size
+  require every p in 0..word.size {
+    damage[p] == if p == place { amount } else { 0 }
+  }
+
+  require every j in 0..8 { value(damage, j) == code.syndrome(word, j) }
+
+  spec after = code.repaired(word, 0, max_errors)
+  claim code.is_repairable(word, 0, max_errors) and code.error_count(word, after, 0) == 1
+  claim every p in 0..word.size {
+    after[p] == if p == place { word[p] ^ amount } else { word[p] }
+  }
+
+  bit_sets.one_member(place)
+  code.damage_is_undone(word, damage, u64(1) <<% place, code.sum_of(word, damage), 0, max_errors)
+
+  // So the two words differ at that place, and nowhere else.
+  field.sum_cancels(amount, 0, word[place])
+  prove after[place] == word[place] ^ amount
+  prove at(after, place) != at(word, place)
+  prove every p in 0..64 { p == place or at(after, p) == at(word, p) }
+  prove every p in 0..64 { has_bit(code.differences(word, after), p) == (p == place) }
+  bit_sets.same_members(code.differences(word, after), u64(1) <<% place)
+}
+
 proof fn single_error_is_a_repair(job: Job, logs: Syndromes, k: Int) {
   require job.is_fair(), has_bit(job.searched, k), is_single(job.size, logs, k), job.max_errors > 0
   require every j in 0..8 { are_logs(logs[j], job.syndromes[j]) }
@@ -113,17 +139,16 @@ proof fn single_error_is_a_repair(job: Job, logs: Syndromes, k: Int) {
   place = job.size - 1 - ratio(logs, k, 1)
   amount = job.syndromes[0][k]
   damage = bytes_by(job.size, p => if p == place { amount } else { 0 })
-  after = code.sum_of(job.word(k), damage)
   prove every j in 0..8 { value(damage, j) == job.syndromes[j][k] } by {
     polynomials.value_of_one_byte(damage, place, j)
     syndromes_rise(job.size, job.syndromes, logs, k, j)
   }
 
+  // The amount isn't zero, since it has a logarithm.
+  prove antilog(logs[0][k]) == amount and amount != 0
   prove not has_bit(job.erased, k)
-  bit_sets.one_member(place)
-  code.damage_is_undone(job.word(k), damage, u64(1) <<% place, after, 0, job.max_errors)
-  prove amount != 0 and after[place] != job.word(k)[place]
-  bit_sets.same_members(code.differences(job.word(k), after), u64(1) <<% place)
+  prove job.erasures_of(k) == 0 and job.errors_allowed(k) == job.max_errors
+  one_error_is_undone(job.word(k), place, amount, damage, job.max_errors)
 }
 
 proof fn single_errors_are_repairs(job: Job, logs: Syndromes, singles: Columns) {

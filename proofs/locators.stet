@@ -239,6 +239,14 @@ proof fn first_term_counts(terms: [u8], n: Int, s: [u8], t: [u8], last: Int) {
   if n > 1 { first_term_counts(terms, n - 1, s, t, last) }
 }
 
+proof fn same_first_term(terms: [u8], n: Int, s: [u8], t: [u8], last: Int) {
+  require n >= 1, at(terms, 0) == 1, every j in last - n + 1..last { at(s, j) == at(t, j) }
+  require mismatch(terms, n, s, last) == 0, mismatch(terms, n, t, last) == 0
+  claim at(s, last) == at(t, last)
+
+  first_term_counts(terms, n, s, t, last)
+}
+
 proof fn later_values_fit(terms: [u8], places: u64, s: [u8], damage: [u8], end: Int) {
   require damage.size <= 64, is_locator(terms, damage.size, places, s), lies_in(damage, places)
   require end <= 8, every j in 0..places.count_ones() { value(damage, j) == at(s, j) }
@@ -255,8 +263,11 @@ proof fn later_values_fit(terms: [u8], places: u64, s: [u8], damage: [u8], end: 
     damage.size,
     field.two_to(end - 1 - degree),
   )
-  first_term_counts(terms, degree + 1, s, values, end - 1)
+
+  // Both lists fit the locator here, and they agree before here.
+  prove mismatch(terms, degree + 1, values, end - 1) == 0
   prove mismatch(terms, degree + 1, s, end - 1) == 0
+  same_first_term(terms, degree + 1, s, values, end - 1)
   prove value(damage, end - 1) == at(s, end - 1)
 }
 

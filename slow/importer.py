@@ -65,14 +65,14 @@ def output_of_release(source, folder, name):
     project.mkdir()
 
     def stet(*arguments):
-        environment = {**os.environ, "STET_CACHE": f"{folder}/cache"}
+        environment = {**os.environ, "STET_CACHE": tempfile.mkdtemp(dir=folder)}
         subprocess.run(["stet", *arguments], cwd=project, env=environment, check=True)
 
     stet("new", ".", "tool", "empty")
     stet("add", str(PACKAGE), "discs/jukebox")
     (project / "src/main.stet").write_text(source)
     stet("release")
-    return subprocess.check_output([project / "out" / name], text=True)
+    return subprocess.check_output([project / "out/main"], text=True)
 
 
 with tempfile.TemporaryDirectory() as folder:
