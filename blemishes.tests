@@ -31,6 +31,13 @@ test "a thumbprint only touches its ridges" {
   }
 }
 
+test "a second patch of dust doesn't wipe off the first" {
+  var disc = on_blank_disc(Blemish { kind: :dust(100), start: 0, size: 20_000 }, 20_000)
+  specks = disc.count(byte => byte != 0)
+  Blemish { kind: :dust(100), start: 5000, size: 10_000 }.apply(edit disc)
+  expect disc.count(byte => byte != 0) >= specks
+}
+
 test "damage doesn't depend on the pieces" (kind: Kind, start: u8, seed: u64, sizes: List<u8>) {
   blemish = Blemish { kind, start, size: 1300, seed }
   var disc = List.filled(2000, u8(0))
