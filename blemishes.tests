@@ -1,3 +1,4 @@
+import random
 import ./helpers { pieces }
 
 fn on_blank_disc(blemish: Blemish, size: Size) -> List<u8> {
@@ -36,6 +37,38 @@ test "a second patch of dust doesn't wipe off the first" {
   specks = disc.count(byte => byte != 0)
   Blemish { kind: :dust(100), start: 5000, size: 10_000 }.apply(edit disc)
   expect disc.count(byte => byte != 0) >= specks
+}
+
+// A blemish can't know what was recorded, so it's right for at most one of a byte's 256 values.
+test "later blemishes only undo damage by chance" (seed: u32) {
+  var rng = random.new(seed)
+  damage = List.filled_by(2 + rng.below(3), _ => Blemish {
+    kind: match rng.below(5) {
+      0 => :scratch
+      1 => :dropout(u8.wrap(rng.next()))
+      2 => :dust(1 + rng.below(4))
+      3 => :dust(60 + rng.below(10))
+      else => :thumbprint(1 + rng.below(4))
+    },
+    start: rng.below(16),
+    size: 32 + rng.below(32),
+    seed: u64(rng.chance(0.2)),
+  })
+
+  var times_undone = [0; 64]
+  for recorded in 0..256 {
+    var disc = [u8(recorded); 64], was_wrong = [false; 64]
+    for blemish in damage {
+      blemish.apply(edit disc)
+      for i, byte in disc {
+        if byte != recorded { was_wrong[i] = true }
+      }
+    }
+
+    for i, byte in disc { times_undone[i] += Int(was_wrong[i] and byte == recorded) }
+  }
+
+  expect times_undone.all(times => times <= 1)
 }
 
 test "damage doesn't depend on the pieces" (kind: Kind, start: u8, seed: u64, sizes: List<u8>) {
