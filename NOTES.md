@@ -19,3 +19,4 @@
 - A disc that's cut short, or has whole frames added after its end, is reported in the same way. One that's cut short loses the 221 blocks before the cut. With frames added, the end mark and the run-out are played as audio. Fewer than 64 stray bytes after a complete disc are ignored.
 - A gap of up to 11 samples in a channel is bridged by a straight line. At a longer one, or at either end of the recording, the sound fades over 12 samples.
 - If a block has more than eight erasures, the outer decoder still repairs it if at most three bytes are really wrong. Otherwise just the samples with an erased byte are guessed. If it fails with eight erasures or fewer, all 24 samples are guessed.
+- A blemish covers what's under it, so it only undoes earlier damage by chance, and about one speck in 256 changes nothing. Blemishes with the same seed put their specks in the same places, so dust only builds up if each layer has its own seed.

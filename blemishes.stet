@@ -12,10 +12,11 @@ import cpu/simd512
 pub type OneIn = Int where it >= 1
 
 // A scratch turns every byte to noise, and a dropout turns every byte to the given one. Dust
-// changes scattered bytes, and a thumbprint does that along its ridges.
+// covers scattered bytes with specks, and a thumbprint does that along its ridges.
 pub type Kind = scratch | dropout(u8) | dust(OneIn) | thumbprint(OneIn)
 
-// `start` and `size` are in bytes. Any part that's past the end of the disc does nothing.
+// `start` and `size` are in bytes. Any part that's past the end of the disc does nothing. Blemishes
+// with the same seed put their specks in the same places, so give each layer of dust its own.
 pub data Blemish { kind: Kind, start: Size, size: Size, seed: u64 = 0 }
 
 const ridge_spacing = 1200
@@ -105,12 +106,13 @@ simd fn scratch(edit bytes: [u8], start: Position, key: u64) {
 
 simd fn add_specks(edit bytes: [u8], start: Position, key: u64, limit: u64) {
   simd512.enable()
-  for i, edit byte in bytes { byte ^= speck(scramble(key ^ u64(start + i)), limit) }
+  for i, edit byte in bytes { byte = specked(byte, scramble(key ^ u64(start + i)), limit) }
 }
 
-// The high bits of the noise decide whether a byte changes, and the low bits decide how.
-inline fn speck(noise: u64, limit: u64) -> u8 {
-  if noise <= limit { u8(1 + u16.wrap(noise) % 255) } else { 0 }
+// The high bits of the noise decide whether a byte gets a speck, and the low bits decide how that
+// reads. It hides what's under it, so it can't cancel an earlier one, and it shows on silence.
+inline fn specked(byte: u8, noise: u64, limit: u64) -> u8 {
+  if noise <= limit { u8(1 + u16.wrap(noise) % 255) } else { byte }
 }
 
 const groups_at_once = 64
@@ -138,7 +140,9 @@ simd fn thin_dust(edit bytes: [u8], start: Position, key: u64, limit: u64) {
         rest &= rest - 1
 
         // The first and last groups may stick out of the piece.
-        if 0 <= i < bytes.size { bytes[i] ^= speck(scramble(key ^ u64(start + i)), limit) }
+        if 0 <= i < bytes.size {
+          bytes[i] = specked(bytes[i], scramble(key ^ u64(start + i)), limit)
+        }
       }
     }
 

@@ -90,7 +90,7 @@ fn plain_damage(blemish: Blemish, byte: u8, position: Int) -> u8 {
     :thumbprint(n) => if depth % 1200 < 160 { n } else { return byte }
   }
 
-  if noise.mul_high(u64(one_in)) == 0 { byte ^ u8(1 + u16.wrap(noise) % 255) } else { byte }
+  if noise.mul_high(u64(one_in)) == 0 { u8(1 + u16.wrap(noise) % 255) } else { byte }
 }
 
 fn plain_splitmix(n: u64) -> u64 {

@@ -1,7 +1,8 @@
 #!/usr/bin/env python3
 """Runs the benchmark's five 74-minute discs on real vector instructions, with and without AVX-512.
 
-The answers are those of the codec before it was tuned, which worked a frame at a time.
+The answers are those of the codec before it was tuned, which worked a frame at a time, on the
+same damaged discs.
 """
 
 import re
@@ -12,9 +13,9 @@ import tempfile
 # end was found, and the checksums of the damaged disc, the samples and the marks.
 EXPECTED = {
     "clean": "0 0 0 0 0 true abe748f5 4732b72a dee19fe1",
-    "dusty": "1012081 13 0 0 0 true c9a1ffb0 4732b72a dee19fe1",
+    "dusty": "1008249 13 0 0 0 true f452f1e6 4732b72a dee19fe1",
     "scratched": "0 530853 4350492 0 0 true 93dd88d1 4732b72a dee19fe1",
-    "smudged": "59212 896636 5790216 146172 1169328 true f571c4f1 52e155c7 7d3c3a4d",
+    "smudged": "59786 896038 5779976 143540 1148121 true dd905e84 6ac002f4 cdc9ab1e",
     "gouged": "0 1644773 1104641 4359797 38359258 false 152c0cc9 7db50489 5a57bbfb",
 }
 
