@@ -100,15 +100,24 @@ test "a ruined disc plays as marked silence" {
   expect not report.is_end_found and report.counts.blocks_failed == 43
 }
 
+// That's the end mark of 25 to 48 samples. The other blocks have no bytes in these frames.
+fn over_third_block() -> List<Blemish> {
+  List.filled_by(9, i => Blemish { kind: :scratch, start: 64 * (2 + 4 * i), size: 64 })
+}
+
 test "if only the end mark is lost, the audio is kept and the padding is marked" {
   var rng = random.new(7)
   samples = noise(30, edit rng)
-
-  // The end mark is the third block, and the other blocks have no bytes in these frames.
-  damage = List.filled_by(9, i => Blemish { kind: :scratch, start: 64 * (2 + 4 * i), size: 64 })
-  (audio, report) = play_damaged(samples, damage)
+  (audio, report) = play_damaged(samples, over_third_block())
   expect_honest(samples, audio, report)
   expect not report.is_end_found and audio.is_guessed == List.filled_by(48, i => i >= 30)
+}
+
+test "if only the end mark is lost, the last block's first sample isn't taken for padding" {
+  samples = List.filled_by(each(25, 48), i => if i < 24 { i16(12_000) } else { 0 })
+  (audio, report) = play_damaged(samples, over_third_block())
+  expect not report.is_end_found and audio.samples[..25] == samples[..25]
+  expect audio.is_guessed == List.filled_by(48, i => i >= 25)
 }
 
 test "under any mix of blemishes, a sample is right or is marked" {
