@@ -85,6 +85,18 @@ pub fn play_in_pieces(disc: [u8], sizes: [Size]) -> Played {
   Played { samples: samples + piece.samples, is_guessed: is_guessed + piece.is_guessed, report }
 }
 
+// A good sample is played as it is, if the disc is too long for the recording to have ended before
+// it. That holds whatever became of the end mark.
+pub proof fn good_sample_is_kept(disc: [u8], i: Size) {
+  require layout.disc_size(i) + 64 <= disc.size
+
+  spec track = whole(disc)
+  claim i < track.size
+  claim if known_at(decoded(disc), i) is some(sample) {
+    sound(track, 0, track.size)[i] == sample and not guesses(track, 0, track.size)[i]
+  }
+}
+
 // A disc plays exactly if no frame has more than four wrong bytes.
 pub proof fn dust_is_repaired(samples: [i16], disc: [u8]) {
   require samples.size <= max_samples, disc.size == disc_of(samples).size
