@@ -15,7 +15,7 @@
 ## Other rules
 - A recording may have an odd number of samples, or none. A disc has about 14 KB of run-out after the audio.
 - Playback lags 223 frames behind the bytes that it's given, which is 61 ms at 44.1 kHz. `finish` gives the rest.
-- If the end mark is ruined, the report says that the end wasn't found, and the last block is played whole. That adds up to 23 samples. Any silence at its end might be padding, so it's treated as bad, and is smoothed and marked.
+- If the end mark is ruined, the report says that the end wasn't found, and the last block is played whole. That adds up to 23 samples. Any silence at its end, after its first sample, might be padding, so it's treated as bad, and is smoothed and marked.
 - A disc that's cut short, or has whole frames added after its end, is reported in the same way. One that's cut short loses the 221 blocks before the cut. With frames added, the end mark and the run-out are played as audio. Fewer than 64 stray bytes after a complete disc are ignored.
 - A gap of up to 11 samples in a channel is bridged by a straight line. At a longer one, or at either end of the recording, the sound fades over 12 samples.
 - If a block has more than eight erasures, the outer decoder still repairs it if at most three bytes are really wrong. Otherwise just the samples with an erased byte are guessed. If it fails with eight erasures or fewer, all 24 samples are guessed.

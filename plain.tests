@@ -152,7 +152,7 @@ fn Playback.end(edit self, bytes: [u8], is_bad: [Bool]) {
     samples.truncate(length)
     @is_guessed.truncate(length)
   } else {
-    for i in reverse max(size - 24, 0)..size {
+    for i in reverse max(size - 23, 0)..size {
       if samples[i] != 0 and not @is_guessed[i] { break }
       @is_guessed[i] = true
     }

@@ -64,8 +64,9 @@ pub spec fn last_block(track: [i16?]) -> [i16] {
   range_list(0, 24).map(i => known_at(track, track.size - 24 + i) else 0)
 }
 
+// A last block starts with audio, so it has at most 23 samples of padding.
 pub spec fn could_be_padding(track: [i16?], i: Int) -> Bool {
-  i >= track.size - 48 and every n in i..track.size - 24 { (known_at(track, n) else 0) == 0 }
+  i > track.size - 48 and every n in i..track.size - 24 { (known_at(track, n) else 0) == 0 }
 }
 
 // How many samples are played before `finish`. The last three blocks have to wait.

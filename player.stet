@@ -387,14 +387,15 @@ fn Window.recorded_length(self, blocks: BlockCount, track: Track) -> Size? {
   if samples.ceil_div(block_samples) == blocks - 1 { samples } else { none }
 }
 
-// Returns the earliest place where a block's padding could start. Padding is all zeros.
+// Returns the earliest place where a block's padding could start. Padding is all zeros, and
+// comes after at least one sample.
 fn Window.padding_start(self, block: Size) -> Size {
   require block < window
   claim @is_padding_start(block, result)
 
-  for i in reverse 0..block_samples {
+  for i in reverse 1..block_samples {
     if not is_marked(@marks[block], i) and @samples[block * block_samples + i] != 0 { return i + 1 }
   }
 
-  0
+  1
 }

@@ -191,9 +191,9 @@ spec fn Window.is_silent(self, block: Int, i: Int) -> Bool {
 spec fn Window.is_padding_start(self, block: Int, start: Int) -> Bool {
   require 0 <= block < window
 
-  0 <= start <= 24
+  1 <= start <= 24
     and (every i in start..24 { @is_silent(block, i) })
-    and (start == 0 or not @is_silent(block, start - 1))
+    and (start == 1 or not @is_silent(block, start - 1))
 }
 
 proof fn window_is_ended(before: Window, after: Window, track: [i16?], blocks: Int, start: Int) {
