@@ -83,7 +83,7 @@ Proved, for every recording, every disc and every size of piece:
 - **A batch's repair.** The same goes for each word of a batch whose damage is all erasures or all errors, and nothing else in the delay lines changes. The player repairs a mix a word at a time, so each frame and block ends up as it would have by itself.
 - **Dust and scratches.** A disc plays exactly if no frame has more than four wrong bytes, or if its only damage is one scratch of up to 961 bytes, whatever those hold. So does one with a scratch of up to 1,985 bytes, unless the inner decoder trusts a wrong frame.
 - **Marks.** Each block is played once and in order. A sample is marked just if its block failed and it's suspect, or if the end mark is lost and it might be padding. Every other sample is as the decoders left it, and one that the disc's size shows to be audio is never taken for padding.
-- **The report.** It counts every mark, and every frame and block that was repaired or given up on, and says whether the end mark was found.
+- **The report.** It counts every mark, and every frame and block that was repaired or given up on, and says whether the end mark was found. `is_intact` is true just if it was, and nothing is marked.
 - **Guesses.** Each is the line or the fade between the nearest good samples of its channel. It's no louder than the loudest good one within 11 samples of it in that channel.
 - **The cheap path.** A sound word gets a parity check and no repair, a batch of sound words never reaches the batch's repair, and a block with no bad samples is never smoothed. A batch of nine frames or more is never decoded a frame at a time.
 - **No crashes.** No disc can make the codec index out of range, divide by zero or overflow, apart from its counters, which would take thousands of years of audio to fill. Recording and playing always end, and decoding a frame or a batch doesn't allocate.

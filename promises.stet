@@ -85,6 +85,14 @@ pub fn play_in_pieces(disc: [u8], sizes: [Size]) -> Played {
   Played { samples: samples + piece.samples, is_guessed: is_guessed + piece.is_guessed, report }
 }
 
+// A report calls a disc intact just if its end was found and no sample is marked.
+pub proof fn intact_means_no_guesses(disc: [u8], report: Report) {
+  require report.is_for(disc)
+
+  spec track = whole(disc)
+  claim report.is_intact() == (report.is_end_found and not guesses(track, 0, track.size).has(true))
+}
+
 // A good sample is played as it is, if the disc is too long for the recording to have ended before
 // it. That holds whatever became of the end mark.
 pub proof fn good_sample_is_kept(disc: [u8], i: Size) {
