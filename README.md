@@ -71,7 +71,9 @@ Each code repairs any mix in which **2 × errors + erasures ≤ 8**, and you can
 | Up to 7,361 bytes | A lost sample is guessed from the two good ones beside it |
 | Longer | Short gaps are bridged by a line, and long ones fade to silence |
 
-Heavy damage can fool a decoder, and then a wrong sample may go unmarked. About one frame of noise in 27 million is trusted, and the outer code usually catches that, unless it has already spent its parity on erasures.
+Heavy damage can fool a decoder, and then a wrong sample may go unmarked. There are two ways:
+- The inner decoder trusts about one frame of noise in 27 million, and any sound frame that's in the wrong place. The outer code usually catches that, unless the block has eight erasures or more.
+- A block with more than eight erasures is searched for three errors, and about one in 40 million is "repaired" to noise. That happens on about one in three 74-minute discs that are noise from end to end, and one in ten with a scratch of 6,000 bytes in every 60,000.
 
 ## What's proved, and what's tested
 Four files say what the codec has to do, with no batches, tables or delay lines: code.stet (the codes and their limit), recording.stet (the disc), decoding.stet (the two decoders) and playback.stet (guesses, marks and the end of a disc). They aren't compiled. The real code is proved to match them, whether it takes a frame or a batch at a time, and promises.stet draws the conclusions. The lemmas are in proofs/.
@@ -83,6 +85,7 @@ Proved, for every recording, every disc and every size of piece:
 - **A batch's repair.** The same goes for each word of a batch whose damage is all erasures or all errors, and nothing else in the delay lines changes. The player repairs a mix a word at a time, so each frame and block ends up as it would have by itself.
 - **Dust and scratches.** A disc plays exactly if no frame has more than four wrong bytes, or if its only damage is one scratch of up to 961 bytes, whatever those hold. So does one with a scratch of up to 1,985 bytes, unless the inner decoder trusts a wrong frame.
 - **Marks.** Each block is played once and in order. A sample is marked just if its block failed and it's suspect, or if the end mark is lost and it might be padding. Every other sample is as the decoders left it, and one that the disc's size shows to be audio is never taken for padding.
+- **Right or marked.** However heavy the damage, if the disc keeps its size and neither decoder is fooled, each sample is the one that was recorded or is marked. None is lost, and any that's added is marked.
 - **The report.** It counts every mark, and every frame and block that was repaired or given up on, and says whether the end mark was found. `is_intact` is true just if it was, and nothing is marked.
 - **Guesses.** Each is the line or the fade between the nearest good samples of its channel. It's no louder than the loudest good one within 11 samples of it in that channel.
 - **The cheap path.** A sound word gets a parity check and no repair, a batch of sound words never reaches the batch's repair, and a block with no bad samples is never smoothed. A batch of nine frames or more is never decoded a frame at a time.

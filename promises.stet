@@ -159,6 +159,41 @@ pub proof fn long_scratch_is_repaired(samples: [i16], disc: [u8], start: Int) {
   restored_disc_plays_exactly(disc, samples)
 }
 
+// However heavy the damage, each sample is right or is marked, unless a decoder is fooled. None is
+// lost, and any that's added is marked.
+pub proof fn wrong_samples_are_marked(samples: [i16], disc: [u8]) {
+  require samples.size <= max_samples, disc.size == disc_of(samples).size
+  require is_never_fooled(disc, samples), is_outer_never_fooled(disc, samples)
+
+  spec track = whole(disc)
+  claim samples.size <= track.size < samples.size + 24
+  claim every i in 0..track.size {
+    guesses(track, 0, track.size)[i]
+      or i < samples.size and sound(track, 0, track.size)[i] == samples[i]
+  }
+
+  prove every i in 0..decoded(disc).size {
+    decoded(disc)[i] is none or decoded(disc)[i] == some(with_ending(samples)[i])
+  } by {
+    sample_is_right_or_suspect(disc, samples, i / 24, i % 24)
+  }
+
+  ending_adds_only_guesses(decoded(disc), samples)
+}
+
+// Behind an inner decoder that isn't fooled, the outer one only can be where it has too many
+// erasures to fill in, and looks for three errors instead.
+pub spec fn is_outer_never_fooled(disc: [u8], samples: [i16]) -> Bool {
+  require samples.size <= max_samples
+
+  every block in 0..disc.size / 64 - 220 {
+    (word, erasures) = (gathered(disc, block), erasures_of(disc, block))
+    erasures.count_ones() <= 8
+      or block_fate(word, erasures) == :failed
+      or decoding.mended_block(word, erasures) == outer_word(samples, block)
+  }
+}
+
 pub spec fn is_never_fooled(disc: [u8], samples: [i16]) -> Bool {
   require samples.size <= max_samples
 

@@ -22,16 +22,27 @@ spec fn is_restored(disc: [u8], samples: [i16], block: Int) -> Bool {
     and decoding.mended_block(word, erasures) == outer_word(samples, block)
 }
 
+proof fn right_bytes_make_the_sample(word: [u8], samples: [i16], block: Int, i: Int) {
+  require samples.size <= max_samples, 0 <= i < 24
+  require at(word, 2 * i) == outer_word(samples, block)[2 * i]
+  require at(word, 2 * i + 1) == outer_word(samples, block)[2 * i + 1]
+
+  spec sample = recording.sample_at(with_ending(samples), 24 * block + i)
+  claim layout.sample_of(at(word, 2 * i), at(word, 2 * i + 1)) == sample
+
+  bytes = block_bytes(with_ending(samples), block)
+  prove outer_word(samples, block)[2 * i] == bytes[2 * i] == layout.byte_of(sample, 0)
+  prove outer_word(samples, block)[2 * i + 1] == bytes[2 * i + 1] == layout.byte_of(sample, 1)
+  bytes_make_a_sample(sample)
+}
+
 proof fn sample_is_restored(disc: [u8], samples: [i16], block: Int, i: Int) {
   require samples.size <= max_samples, 0 <= block, 0 <= i < 24, is_restored(disc, samples, block)
 
   spec sample = recording.sample_at(with_ending(samples), 24 * block + i)
   claim decoding.decoded_sample(disc, block, i) == some(sample)
 
-  bytes = block_bytes(with_ending(samples), block)
-  prove outer_word(samples, block)[2 * i] == bytes[2 * i] == layout.byte_of(sample, 0)
-  prove outer_word(samples, block)[2 * i + 1] == bytes[2 * i + 1] == layout.byte_of(sample, 1)
-  bytes_make_a_sample(sample)
+  right_bytes_make_the_sample(outer_word(samples, block), samples, block, i)
 }
 
 proof fn ending_is_undone(track: [i16?], samples: [i16]) {
@@ -212,4 +223,67 @@ proof fn few_lanes_are_restored(disc: [u8], samples: [i16], block: Int, first: I
   bit_sets.counts_add(erasures, code.differences(word, original))
   if steps == 8 { bit_sets.same_members(errors, 0) }
   code.only_one_repair(word, original, erasures, 4)
+}
+
+proof fn trusted_lanes_are_right(disc: [u8], samples: [i16], block: Int) {
+  require samples.size <= max_samples, disc.size == disc_of(samples).size
+  require 0 <= block < disc.size / 64 - 220, is_never_fooled(disc, samples)
+  claim every lane in 0..56 {
+    has_bit(erasures_of(disc, block), lane)
+      or gathered(disc, block)[lane] == outer_word(samples, block)[lane]
+  } by {
+    if is_right(disc, samples, block + delay(lane)) { lane_is_right(disc, samples, block, lane) }
+  }
+}
+
+proof fn few_erasures_are_filled(disc: [u8], samples: [i16], block: Int) {
+  require samples.size <= max_samples, disc.size == disc_of(samples).size
+  require 0 <= block < disc.size / 64 - 220, is_never_fooled(disc, samples)
+  require erasures_of(disc, block).count_ones() <= 8
+  claim is_restored(disc, samples, block)
+
+  (word, erasures) = (gathered(disc, block), erasures_of(disc, block))
+  trusted_lanes_are_right(disc, samples, block)
+  bit_sets.same_members(code.differences(word, outer_word(samples, block)) & ~erasures, 0)
+  code.only_one_repair(word, outer_word(samples, block), erasures, 4)
+}
+
+proof fn sample_is_right_or_suspect(disc: [u8], samples: [i16], block: Int, i: Int) {
+  require samples.size <= max_samples, disc.size == disc_of(samples).size
+  require 0 <= block < disc.size / 64 - 220, 0 <= i < 24
+  require is_never_fooled(disc, samples), is_outer_never_fooled(disc, samples)
+
+  spec sample = recording.sample_at(with_ending(samples), 24 * block + i)
+  claim decoding.decoded_sample(disc, block, i) is none
+    or decoding.decoded_sample(disc, block, i) == some(sample)
+
+  (word, erasures) = (gathered(disc, block), erasures_of(disc, block))
+  if erasures.count_ones() <= 8 { few_erasures_are_filled(disc, samples, block) }
+  if is_restored(disc, samples, block) {
+    sample_is_restored(disc, samples, block, i)
+  } else if not decoding.is_suspect(word, erasures, i) {
+    // A block that fails is left as it was, and both of this sample's bytes were trusted.
+    prove block_fate(word, erasures) == :failed
+    code.repair_is_within_limit(word, 0, 3)
+    trusted_lanes_are_right(disc, samples, block)
+    right_bytes_make_the_sample(word, samples, block, i)
+  }
+}
+
+proof fn ending_adds_only_guesses(track: [i16?], samples: [i16]) {
+  require samples.size <= max_samples, track.size == with_ending(samples).size
+  require every i in 0..track.size {
+    track[i] is none or track[i] == some(with_ending(samples)[i])
+  }
+
+  spec ended = playback.ended(track)
+  claim samples.size <= ended.size < samples.size + 24
+  claim every i in 0..ended.size {
+    ended[i] is none or i < samples.size and ended[i] == some(samples[i])
+  }
+
+  layout.end_mark_is_read(samples.size)
+  prove playback.recorded_length(track) is none
+    or playback.recorded_length(track) == some(samples.size)
+  prove every i in samples.size..track.size - 24 { playback.could_be_padding(track, i) }
 }
