@@ -71,6 +71,8 @@ Each code repairs any mix in which **2 × errors + erasures ≤ 8**, and you can
 | Up to 7,361 bytes | A lost sample is guessed from the two good ones beside it |
 | Longer | Short gaps are bridged by a line, and long ones fade to silence |
 
+A channel's first and last samples have only one neighbour, and fade from that. In a disc's last 14 KB, a scratch that's too long to repair can take the end mark. Then `is_end_found` is false, and up to 23 marked samples are added.
+
 Heavy damage can fool a decoder, and then a wrong sample may go unmarked. There are two ways:
 - The inner decoder trusts about one frame of noise in 27 million, and any sound frame that's in the wrong place. The outer code usually catches that, unless the block has eight erasures or more.
 - A block with more than eight erasures is searched for three errors, and about one in 40 million is "repaired" to noise. That happens on about one in three 74-minute discs that are noise from end to end, and one in ten with a scratch of 6,000 bytes in every 60,000.
@@ -102,7 +104,7 @@ Checked as the package is built: that its tables hold what the proofs take them 
 
 Only tested:
 - The disc's format, the blemishes and all that the player gives match slow, plain versions (plain.tests and blemishes.tests).
-- That a scratch of up to 7,361 bytes leaves each lost sample between two good ones, that guesses are close to the real sound, and that under mixed damage each sample is right or marked.
+- That a scratch of up to 7,361 bytes never takes two samples in a row from a channel, that guesses are close to the real sound, and that under mixed damage each sample is right or marked.
 - The benchmark's five discs give the answers that they did before the codec was tuned, with and without AVX-512 (test/five_discs.py).
 - Five minutes stream through each of the demo's discs in seconds (test/long_play.py).
 - A 74-minute disc takes no more memory than one of ten seconds, to within half a megabyte, with each kind of damage (test/fixed_memory.py, which needs GNU time).

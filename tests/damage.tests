@@ -78,6 +78,21 @@ test "a scratch of 7,361 bytes never takes two samples in a row from a channel" 
   for i in 2..samples.size { expect not (audio.is_guessed[i - 2] and audio.is_guessed[i]) }
 }
 
+test "at either end of a disc, such a scratch may take the end mark, but not two samples in a row" {
+  var rng = random.new(8), ends_lost = 0
+  samples = noise(999, edit rng)
+  last = record(samples).size - 7361
+  for start in 0..last + 127 by 127 {
+    scratch = Blemish { kind: :scratch, start: min(start, last), size: 7361 }
+    (audio, report) = play_damaged(samples, [scratch])
+    expect_honest(samples, audio, report)
+    for i in 2..samples.size { expect not (audio.is_guessed[i - 2] and audio.is_guessed[i]) }
+    ends_lost += Int(not report.is_end_found)
+  }
+
+  expect ends_lost > 0
+}
+
 test "a tone is smoothed to within a hundredth of its height" {
   tone = List.filled_by(12_000, i => i16((20_000.0 * (F64(i / 2) * 0.0627).sin()).to_int() else 0))
   (audio, report) = play_damaged(tone, [Blemish { kind: :scratch, start: 16_000, size: 7000 }])
