@@ -1,7 +1,11 @@
 # Notes
 
 ## Open questions about the spec
-- SPEC.md doesn't say whether a drive can lose its place on the disc. We take it that blemishes change bytes, and never add or remove any, so the player reads from the disc's first byte and doesn't search for frame boundaries.
+- SPEC.md doesn't say whether a drive can lose its place on the disc. We take it that blemishes change bytes, and never add or remove any, so the player reads from the disc's first byte and doesn't search for frame boundaries. So one lost byte silences and marks the rest of the disc, and one lost frame plays the rest 24 samples early. Both are reported as a missing end.
+- Should a block with more than eight erasures be searched for three errors, or two? We take three, which now and then plays up to 24 samples of unmarked noise (README.md has the odds). Two would make that 4,600 times rarer, but would guess three times as many samples under a thumbprint, and eight times as many under thick dust.
+- Can a disc be longer than what was recorded, as when it's padded to a whole sector? We take it that it can't. One more frame plays the padding and the end mark as audio, which is an unmarked click. The player could stop at an end mark only if the format kept audio from looking like one.
+- Should a disc that's cut short be played as far as it can be? We only play whole blocks, and take the last for a ruined end mark, so losing a disc's last byte loses its last block. Treating missing frames as erasures would repair a cut of up to 2 KB, but the player would have to work out where the disc had ended.
+- Should the length survive a scratch that's too long to repair? It's recorded once, and all 24 samples of the end mark have to be good. Recording it twice would change the format.
 
 ## What must always hold
 1. An undamaged disc gives back exactly what I recorded, from the first sample to the last, with nothing added.

@@ -63,7 +63,7 @@ Give each call at least a few thousand samples. One with fewer than nine frames 
 ## What it survives
 A block of 24 samples gets an outer (56, 48) code. Delay lines put its bytes four frames apart, and each frame gets an inner (64, 56) code. layout.stet has the details.
 
-Each code repairs any mix in which **2 × errors + erasures ≤ 8**, and you can use them by themselves, from `discs/jukebox/reed_solomon`. The inner decoder trusts a frame with up to three errors, and marks the others as erasures for the outer one. A clean word costs only a parity check.
+Each code repairs any mix in which **2 × errors + erasures ≤ 8**, and you can use them by themselves, from `discs/jukebox/reed_solomon`, on words of 16, 24, … or 64 bytes. The inner decoder trusts a frame with up to three errors, and marks the others as erasures for the outer one. A clean word costs only a parity check.
 
 | One scratch, on a disc that's otherwise clean | Result |
 |-|-|
@@ -98,14 +98,15 @@ Where the proofs stop:
 - The code and the proofs share the order of the lanes and the bytes of the end mark (layout.stet). A change to those could keep every claim, and still make old discs unplayable. Only the tests of the format would notice.
 - They say which functions are called, and not how long those take.
 - They're about the source. That the vector instructions do the same is only tested.
-- They cover calls that return. So they leave out running out of memory, and a word of a size that `reed_solomon` doesn't take, which panics.
+- They cover calls that return. So they leave out running out of memory, and giving `reed_solomon` a word of another size or an erasure past a word's end, which panics.
 
 Checked as the package is built: that its tables hold what the proofs take them to. The counters are checked at run time.
 
 Only tested:
 - The disc's format, the blemishes and all that the player gives match slow, plain versions (plain.tests and blemishes.tests).
+- That one blemish undoes another only by chance.
 - That a scratch of up to 7,361 bytes never takes two samples in a row from a channel, that guesses are close to the real sound, and that under mixed damage each sample is right or marked.
-- The benchmark's five discs give the answers that they did before the codec was tuned, with and without AVX-512 (test/five_discs.py).
+- The benchmark's five discs give the answers that the untuned codec gives, with and without AVX-512 (test/five_discs.py).
 - Five minutes stream through each of the demo's discs in seconds (test/long_play.py).
 - A 74-minute disc takes no more memory than one of ten seconds, to within half a megabyte, with each kind of damage (test/fixed_memory.py, which needs GNU time).
 - A program that adds this package can be released, which proves these claims again on its own machine (slow/importer.py, which the gate doesn't run).
