@@ -2,10 +2,6 @@
 
 part of promises
 
-proof fn bytes_make_a_sample(sample: i16) {
-  claim layout.sample_of(layout.byte_of(sample, 0), layout.byte_of(sample, 1)) == sample
-}
-
 // The outer word that a block was recorded as.
 spec fn outer_word(samples: [i16], block: Int) -> [u8] {
   require samples.size <= max_samples
@@ -29,11 +25,6 @@ proof fn right_bytes_make_the_sample(word: [u8], samples: [i16], block: Int, i: 
 
   spec sample = recording.sample_at(with_ending(samples), 24 * block + i)
   claim layout.sample_of(at(word, 2 * i), at(word, 2 * i + 1)) == sample
-
-  bytes = block_bytes(with_ending(samples), block)
-  prove outer_word(samples, block)[2 * i] == bytes[2 * i] == layout.byte_of(sample, 0)
-  prove outer_word(samples, block)[2 * i + 1] == bytes[2 * i + 1] == layout.byte_of(sample, 1)
-  bytes_make_a_sample(sample)
 }
 
 proof fn sample_is_restored(disc: [u8], samples: [i16], block: Int, i: Int) {
@@ -220,7 +211,6 @@ proof fn few_lanes_are_restored(disc: [u8], samples: [i16], block: Int, first: I
 
   a_step_has_one_lane(block, first, steps)
   bit_sets.subset_is_smaller(erasures | code.differences(word, original), touched)
-  bit_sets.counts_add(erasures, code.differences(word, original))
   if steps == 8 { bit_sets.same_members(errors, 0) }
   code.only_one_repair(word, original, erasures, 4)
 }
@@ -283,7 +273,11 @@ proof fn ending_adds_only_guesses(track: [i16?], samples: [i16]) {
   }
 
   layout.end_mark_is_read(samples.size)
+
+  // The end mark is either lost or right.
   prove playback.recorded_length(track) is none
     or playback.recorded_length(track) == some(samples.size)
+
+  // If it's lost, the padding is marked, since each of its samples is zero or bad.
   prove every i in samples.size..track.size - 24 { playback.could_be_padding(track, i) }
 }
