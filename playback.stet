@@ -55,6 +55,29 @@ pub spec fn recorded_length(track: [i16?]) -> Int? {
   if end - 24 < length <= end { some(length) } else { none }
 }
 
+// The count in a block that's a good end mark: none of its samples is bad, and its count fits the
+// blocks before it.
+pub spec fn end_mark_at(track: [i16?], block: Int) -> Int? {
+  opaque
+
+  claim if result is some(length) {
+    0 <= length and 24 * block - 24 < length <= 24 * block <= track.size - 24
+  }
+
+  if any i in 0..24 { known_at(track, 24 * block + i) is none } { return none }
+  length = layout.read_end_mark(block_at(track, block)) else return none
+  if 24 * block - 24 < length <= 24 * block { some(length) } else { none }
+}
+
+pub spec fn block_at(track: [i16?], block: Int) -> [i16] {
+  opaque
+
+  claim result.size == 24
+    and every i in 0..24 { result[i] == (known_at(track, 24 * block + i) else 0) }
+
+  range_list(0, 24).map(i => known_at(track, 24 * block + i) else 0)
+}
+
 pub spec fn last_block(track: [i16?]) -> [i16] {
   opaque
 

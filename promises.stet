@@ -7,7 +7,7 @@ import ./code { is_codeword }
 import ./decoding { Fate, block_fate, erasures_of, frame_at, frame_fate, gathered, mended_frame }
 import ./jukebox { Audio, Counts, Player, Recorder, Report }
 import ./layout { delay }
-import ./playback { decoded, guesses, known_at, ready, sound, whole }
+import ./playback { decoded, end_mark_at, guesses, known_at, ready, sound, whole }
 import ./proofs/bit_sets { set_where }
 import ./proofs/polynomials { at }
 import ./recording { block_bytes, disc_of, disc_so_far, max_samples, with_ending }
@@ -103,6 +103,31 @@ pub proof fn good_sample_is_kept(disc: [u8], i: Size) {
   claim if known_at(decoded(disc), i) is some(sample) {
     sound(track, 0, track.size)[i] == sample and not guesses(track, 0, track.size)[i]
   }
+}
+
+// `stored` is the disc, and then up to 4,095 bytes that may hold anything.
+pub spec fn is_stored_as(disc: [u8], stored: [u8]) -> Bool {
+  decoding.starts(disc, stored) and stored.size <= disc.size + 4095
+}
+
+// An undamaged disc plays exactly, whatever its audio looks like and whatever those bytes hold.
+pub proof fn stored_disc_plays_exactly(samples: [i16], stored: [u8]) {
+  require samples.size <= max_samples, is_stored_as(disc_of(samples), stored)
+  claim plays_exactly(stored, samples)
+}
+
+// However damaged a disc is, if its end mark is good then those bytes change no sample and no mark,
+// unless they decode to a later good end mark.
+pub proof fn extra_bytes_change_nothing(disc: [u8], stored: [u8]) {
+  spec mark = disc.size / 64 - 221
+
+  require disc.size % 64 == 0, is_stored_as(disc, stored)
+  require end_mark_at(decoded(disc), mark) is not none
+  require every block in mark + 1..mark + 64 { end_mark_at(decoded(stored), block) is none }
+
+  claim whole(stored) == whole(disc)
+  claim playback.recorded_length(decoded(disc)) is not none
+    and playback.recorded_length(decoded(stored)) is not none
 }
 
 // A disc plays exactly if no frame has more than four wrong bytes.
