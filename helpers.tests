@@ -15,3 +15,10 @@ pub fn pieces(total: Size, sizes: [u8]) -> List<(Int, Int)> {
 
   bounds + [(start, total)]
 }
+
+// Audio that looks like the end mark of a recording of this many samples.
+pub fn imitation(count: Size) -> List<i16> {
+  var bytes = concat(["Scratchproof Jukebox: end of recording. "])
+  bytes.put_le64(u64(count))
+  bytes.load_le16s(n => i16.wrap(n))
+}

@@ -102,13 +102,13 @@ test "a disc that's cut short says so, and doesn't pass off padding as audio" {
   }
 }
 
-test "stray bytes after a disc are ignored, but more frames are reported" {
+test "bytes after a disc are ignored, but more than 4,095 are reported" {
   samples: List<i16> = [1, 2, 3]
   disc = record(samples)
-  _ = expect_intact(disc + List.filled(63, u8(0)), samples)
+  for size in [63, 64, 4095] { _ = expect_intact(disc + List.filled(size, u8(0)), samples) }
 
   // The second disc's end mark is sound, but doesn't fit the number of blocks before it.
-  for extra in [List.filled(64, u8(0)), disc] {
+  for extra in [List.filled(4096, u8(0)), disc] {
     (audio, report) = play(disc + extra)
     expect not report.is_end_found and audio.samples.starts_with(samples)
   }

@@ -89,7 +89,7 @@ pub inline fn to_block(word: Frame) -> Block {
   block
 }
 
-// Only a disc's last block is ever read as an end mark, so audio that looks like one does no harm.
+// Audio may look like an end mark, but the real one comes after it, and the player takes the last.
 const end_tag = "Scratchproof Jukebox: end of recording. "
 
 pub fn end_mark(samples: Size) -> Block {

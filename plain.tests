@@ -136,19 +136,27 @@ fn Playback.repair_block(edit self, edit word: [u8], erasures: u64) -> List<Bool
   })
 }
 
-// Takes off the last block, and the padding if that block is an end mark, and smooths the rest.
+// Returns the count in this block, if it's a good end mark.
+fn end_mark_in(bytes: [u8], is_bad: [Bool], block: Size) -> Size? {
+  word = bytes.chunk(block, 48)
+  count = try Size.of(word.load_le64(40))
+  is_good = word.starts_with("Scratchproof Jukebox: end of recording. ")
+    and not is_bad.chunk(block, 24).has(true)
+    and count.ceil_div(24) == block
+  if is_good { count } else { none }
+}
+
+// Stops at the last good end mark among the last 64 blocks, or else takes off the last block. Then
+// smooths the rest.
 fn Playback.end(edit self, bytes: [u8], is_bad: [Bool]) {
   if bytes.is_empty() { return }
   size = is_bad.size - 24
   var samples = bytes[..2 * size].load_le16s(n => i16.wrap(n))
   @is_guessed = is_bad[..size].list()
 
-  length = Size.of(bytes.load_le64(bytes.size - 8)) else Int.max_value()
-  @is_end_found = bytes[2 * size..].starts_with("Scratchproof Jukebox: end of recording. ")
-    and not is_bad[size..].has(true)
-    and size - 24 < length <= size
-
-  if @is_end_found {
+  counts = List.filled_by(bytes.size / 48, block => end_mark_in(bytes, is_bad, block))
+  if counts.last_items(64).filter_map(count => count).last() is some(length) {
+    @is_end_found = true
     samples.truncate(length)
     @is_guessed.truncate(length)
   } else {

@@ -18,8 +18,8 @@ pub spec fn decoded(disc: [u8]) -> [i16?] {
   range_list(0, 24 * (disc.size / 64 - 220)).map(i => decoded_sample(disc, i / 24, i % 24))
 }
 
-// All that's played of a whole disc. The last block is the end mark, and the one before it may end
-// in padding. If the mark isn't there, any silence at the end of that block is suspect.
+// All that's played of a whole disc. It stops at the length in the end mark. If none is found, the
+// last block is taken for a ruined one, and any silence at the end of the block before is suspect.
 pub spec fn whole(disc: [u8]) -> [i16?] { ended(decoded(disc)) }
 
 pub spec fn ended(track: [i16?]) -> [i16?] {
@@ -43,16 +43,25 @@ pub spec fn ended(track: [i16?]) -> [i16?] {
     .map(i => if could_be_padding(track, i) { none } else { known_at(track, i) })
 }
 
-// The number of samples, if the last block is an end mark that fits the blocks before it.
+// The count in the last good end mark among the last 64 blocks.
 pub spec fn recorded_length(track: [i16?]) -> Int? {
   opaque
 
-  claim if result is some(length) { 0 <= length and track.size - 48 < length <= track.size - 24 }
+  claim if result is some(length) {
+    0 <= length and 24 * (track.size / 24 - 65) < length <= track.size - 24
+  }
 
-  end = track.size - 24
-  if any i in 0..24 { known_at(track, end + i) is none } { return none }
-  length = layout.read_end_mark(last_block(track)) else return none
-  if end - 24 < length <= end { some(length) } else { none }
+  last_end_mark(track, track.size / 24 - 64, track.size / 24)
+}
+
+pub spec fn last_end_mark(track: [i16?], from: Int, to: Int) -> Int? {
+  opaque
+
+  decreases to - from
+  claim if result is some(length) { 0 <= length and 24 * from - 24 < length <= track.size - 24 }
+
+  if to <= from { return none }
+  end_mark_at(track, to - 1) else last_end_mark(track, from, to - 1)
 }
 
 // The count in a block that's a good end mark: none of its samples is bad, and its count fits the
@@ -78,22 +87,13 @@ pub spec fn block_at(track: [i16?], block: Int) -> [i16] {
   range_list(0, 24).map(i => known_at(track, 24 * block + i) else 0)
 }
 
-pub spec fn last_block(track: [i16?]) -> [i16] {
-  opaque
-
-  claim result.size == 24
-    and every i in 0..24 { result[i] == (known_at(track, track.size - 24 + i) else 0) }
-
-  range_list(0, 24).map(i => known_at(track, track.size - 24 + i) else 0)
-}
-
 // A last block starts with audio, so it has at most 23 samples of padding.
 pub spec fn could_be_padding(track: [i16?], i: Int) -> Bool {
   i > track.size - 48 and every n in i..track.size - 24 { (known_at(track, n) else 0) == 0 }
 }
 
-// How many samples are played before `finish`. The last three blocks have to wait.
-pub spec fn ready(disc: [u8]) -> Int { 24 * max(disc.size / 64 - 223, 0) }
+// How many samples are played before `finish`. The last 66 blocks have to wait.
+pub spec fn ready(disc: [u8]) -> Int { 24 * max(disc.size / 64 - 286, 0) }
 
 // The samples that are played for a stretch of a track.
 pub spec fn sound(track: [i16?], from: Int, to: Int) -> [i16] {

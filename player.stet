@@ -35,7 +35,8 @@ pub data Report {
   counts: Counts,
   samples_guessed: Size,
 
-  // False if the disc was cut short or its end mark was ruined, so the length may be wrong.
+  // False if the disc was cut short, its end mark was ruined, or more than 4,095 bytes came after
+  // it. Then the length may be wrong.
   is_end_found: Bool,
 }
 
@@ -141,13 +142,18 @@ type BlockCount = Int where -layout.spread <= it <= Size.largest()
 
 fn block_count(decoder: Decoder) -> BlockCount { decoder.counts.frames - layout.spread }
 
-// A block is smoothed from those on each side of it. And until two more have come, the one after
-// it might be the end mark, or end in padding. So it waits for three.
-const kept = 4
+// Up to 4,095 bytes may follow a disc. That's 63 more blocks, so its end mark is among the last 64.
+const searched = 64
+
+// Any of those might be the end mark, and the block before that might end in padding. A block is
+// smoothed from those on each side of it, so one more has to wait, and one that's been played is
+// kept.
+const waiting = searched + 2
+const kept = waiting + 1
 const window = kept + batch.width
 
-// The latest four blocks as the decoders left them, and then room for a batch of new ones. What
-// lies before the recording counts as bad.
+// The latest blocks as the decoders left them, and then room for a batch of new ones. What lies
+// before the recording counts as bad.
 type Window {
   samples: [i16; window * block_samples] = [0; window * block_samples],
   marks: [Marks; window] = [all_bad; window],
@@ -186,7 +192,7 @@ inline fn Window.play(
   @advance(count, block_count(decoder), edit audio, proof_only(decoded(disc)))
 }
 
-// Takes in the new blocks after the kept ones, and plays those that have now waited for three.
+// Takes in the new blocks after the kept ones, and plays those that have waited long enough.
 simd fn Window.advance(
   edit self,
   count: Count,
@@ -201,12 +207,9 @@ simd fn Window.advance(
     and audio.adds(old audio, track, played(blocks - count), played(blocks))
 
   simd512.enable()
-  first = max(kept - 3, kept + count - blocks)
-  if first < kept - 3 + count {
-    tally(
-      edit @samples_guessed,
-      @emit(first, kept - 3 + count, edit audio, track, proof_only(oldest)),
-    )
+  first = max(1, kept + count - blocks)
+  if first <= count {
+    tally(edit @samples_guessed, @emit(first, count + 1, edit audio, track, proof_only(oldest)))
   }
 
   for i in 0..kept { @marks[i] = @marks[count + i] }
@@ -223,24 +226,25 @@ fn Window.finish(edit self, blocks: BlockCount, edit audio: Audio, track: Track)
   claim @samples_guessed == guess_count(whole, 0, whole.size)
   claim result == (playback.recorded_length(track) is not none)
 
-  length = @recorded_length(blocks, track)
-  if blocks >= 2 {
+  mark = @last_end_mark(blocks, track)
+  first = max(1, kept - blocks)
+  end = if mark is some(found) { found.block } else { kept - 1 }
+  if first < end {
     // Padding isn't audio, so it mustn't be a neighbour in a guess, or be played as good.
-    last = kept - 2
-    padding = if length is some(samples) { (blocks - 1) * block_samples - samples } else { 0 }
-    suspect_from = if length is none { @padding_start(last) } else { block_samples - padding }
+    last = end - 1
+    padding = mark?.padding else 0
+    suspect_from = if mark is none { @padding_start(last) } else { block_samples - padding }
     @marks[last] |= all_bad >> suspect_from << suspect_from
-    @marks[last + 1] = all_bad
-    proof window_is_ended(old self, self, track, blocks, suspect_from)
+    @marks[end] = all_bad
+    proof window_is_ended(old self, self, track, blocks, end, suspect_from)
 
+    // There may be one more block than a batch has.
     start = audio.samples.size
-    _ = @emit(
-      if blocks > 2 { last - 1 } else { last },
-      last + 1,
-      edit audio,
-      proof_only(whole),
-      proof_only(blocks - kept),
-    )
+    if first < last {
+      _ = @emit(first, last, edit audio, proof_only(whole), proof_only(blocks - kept))
+    }
+
+    _ = @emit(last, end, edit audio, proof_only(whole), proof_only(blocks - kept))
     audio.remove_last(padding)
     proof {
       playback.stretches_join(whole, 0, played(blocks), whole.size)
@@ -250,7 +254,7 @@ fn Window.finish(edit self, blocks: BlockCount, edit audio: Audio, track: Track)
     tally(edit @samples_guessed, audio.is_guessed[start..].count(it => it))
   }
 
-  length is not none
+  mark is not none
 }
 
 // Appends some of the window's blocks, and returns how many samples it guessed. All output passes
@@ -263,7 +267,7 @@ inline fn Window.emit(
   track: Track,
   oldest: ProofOnly<Int>,
 ) -> Size {
-  require 0 < from < to <= batch.width + 1
+  require 0 < from < to <= from + batch.width, from + batch.width <= window, to < window
   proved require @holds(track, oldest, to + 1)
   claim audio.adds(old audio, track, 24 * (oldest + from), 24 * (oldest + to))
   claim result == guess_count(track, 24 * (oldest + from), 24 * (oldest + to))
@@ -272,7 +276,7 @@ inline fn Window.emit(
   start = audio.samples.size
   audio.add(@samples[from * block_samples..to * block_samples])
   var flawed =
-    batch.columns_where(k => @marks[k + 1] != all_good) & batch.columns_between(from - 1, to - 1)
+    batch.columns_where(k => @marks[from + k] != all_good) & batch.columns_between(0, to - from)
   var guessed: Size = 0
   spec var next: Int = from
   prove every n in from..to {
@@ -292,12 +296,12 @@ inline fn Window.emit(
     invariant from <= next <= to and guessed <= 32 * next
     invariant guessed + @mark_count(next, to) == @mark_count(from, to)
 
-    invariant every n in 1..65 {
-      has_bit(flawed, n - 1) == (next <= n < to and @marks[n] != all_good)
+    invariant every n in from..from + 64 {
+      has_bit(flawed, n - from) == (next <= n < to and @marks[n] != all_good)
     }
 
     invariant every n in from..to {
-      has_bit(flawed, n - 1)
+      has_bit(flawed, n - from)
         or is_played(
           audio.samples,
           audio.is_guessed,
@@ -307,7 +311,7 @@ inline fn Window.emit(
         )
     }
 
-    block = masks.first_set_bit(flawed) + 1
+    block = from + masks.first_set_bit(flawed)
     flawed = masks.clear_first_set_bit(flawed)
     @replay(block, edit audio, start + (block - from) * block_samples, track, oldest)
     guessed += @marks[block].count_ones()
@@ -376,15 +380,23 @@ fn Audio.remove_last(edit self, count: Size) {
   @is_guessed.truncate(size)
 }
 
-// Returns the number of samples, if the latest block is an end mark that fits the blocks before it.
-fn Window.recorded_length(self, blocks: BlockCount, track: Track) -> Size? {
-  proved require track.size == 24 * max(blocks, 0) and @holds(track, blocks - kept, kept)
-  claim (result else -1) == (playback.recorded_length(track) else -1)
+// Where a good end mark is in the window, and how many samples of padding come before it.
+type EndMark { block: Size, padding: Size } where block < kept and padding < block_samples
 
-  proof end_mark_is_last(self, track, blocks)
-  if @marks[kept - 1] != all_good { return none }
-  samples = try layout.read_end_mark(@samples.chunk(kept - 1, block_samples))
-  if samples.ceil_div(block_samples) == blocks - 1 { samples } else { none }
+// Returns the last block that has no bad samples, and is an end mark that fits the blocks before
+// it.
+fn Window.last_end_mark(self, blocks: BlockCount, track: Track) -> EndMark? {
+  proved require track.size == 24 * max(blocks, 0) and @holds(track, blocks - kept, kept)
+
+  for block in reverse kept - searched..kept {
+    proof end_mark_is_shown(self, block, track, blocks - kept + block)
+    if @marks[block] != all_good { continue }
+    length = layout.read_end_mark(@samples.chunk(block, block_samples)) else continue
+    padding = (blocks - kept + block) * block_samples - length
+    if 0 <= padding < block_samples { return EndMark { block, padding } }
+  }
+
+  none
 }
 
 // Returns the earliest place where a block's padding could start. Padding is all zeros, and

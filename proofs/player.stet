@@ -18,7 +18,7 @@ spec fn Window.holds(self, track: [i16?], first: Int, count: Int) -> Bool {
 }
 
 // How many samples have been played when this many blocks have been decoded.
-spec fn played(blocks: Int) -> Int { 24 * max(blocks - 3, 0) }
+spec fn played(blocks: Int) -> Int { 24 * max(blocks - waiting, 0) }
 
 spec fn Window.is_at(self, track: [i16?], blocks: Int) -> Bool {
   @holds(track, blocks - kept, kept) and @samples_guessed == guess_count(track, 0, played(blocks))
@@ -36,17 +36,21 @@ proof fn window_stays_right(latest: Window, disc: [u8], longer: [u8]) {
 }
 
 proof fn window_is_filled(before: Window, after: Window, disc: [u8], time: Int, count: Count) {
-  require 0 <= time, time + count <= disc.size / 64, before.holds(decoded(disc), time - 224, kept)
+  require 0 <= time,
+    time + count <= disc.size / 64,
+    before.holds(decoded(disc), time - 220 - kept, kept)
   require every k in 0..kept { after.marks[k] == before.marks[k] }
   require every i in 0..24 * kept { after.samples[i] == before.samples[i] }
   require every k in 0..count {
     is_block(after.samples[24 * kept..], 24 * k, after.marks[kept + k], disc, time + k - 220)
   }
 
-  claim after.holds(decoded(disc), time - 224, kept + count)
+  claim after.holds(decoded(disc), time - 220 - kept, kept + count)
 
   decoder.early_blocks_are_bad(disc)
-  prove every k in kept..kept + count { after.shows(k, decoded(disc), 24 * (time - 224 + k)) }
+  prove every k in kept..kept + count {
+    after.shows(k, decoded(disc), 24 * (time - 220 - kept + k))
+  }
 }
 
 proof fn window_moves(before: Window, after: Window, track: [i16?], first: Int, count: Count) {
@@ -175,11 +179,13 @@ proof fn blocks_make_a_stretch(
   }
 }
 
-proof fn end_mark_is_last(latest: Window, track: [i16?], blocks: Int) {
-  require track.size == 24 * max(blocks, 0), latest.holds(track, blocks - kept, kept)
-  claim (latest.marks[3] != all_good)
-    == any i in 0..24 { known_at(track, track.size - 24 + i) is none }
-  claim if latest.marks[3] == all_good { latest.samples[72..96] == playback.last_block(track) }
+proof fn end_mark_is_shown(latest: Window, block: Int, track: [i16?], number: Int) {
+  require latest.shows(block, track, 24 * number)
+  claim (latest.marks[block] != all_good)
+    == any i in 0..24 { known_at(track, 24 * number + i) is none }
+  claim if latest.marks[block] == all_good {
+    latest.samples[24 * block..24 * block + 24] == playback.block_at(track, number)
+  }
 }
 
 spec fn Window.is_silent(self, block: Int, i: Int) -> Bool {
@@ -196,7 +202,14 @@ spec fn Window.is_padding_start(self, block: Int, start: Int) -> Bool {
     and (start == 1 or not @is_silent(block, start - 1))
 }
 
-proof fn window_is_ended(before: Window, after: Window, track: [i16?], blocks: Int, start: Int) {
+proof fn window_is_ended(
+  before: Window,
+  after: Window,
+  track: [i16?],
+  blocks: Int,
+  end: Int,
+  start: Int,
+) {
   require blocks >= 2,
     track.size == 24 * blocks,
     before.holds(track, blocks - kept, kept),

@@ -1,6 +1,8 @@
 // Plays discs that are followed by other bytes, as they are when they're stored in sectors.
 
 import jukebox { Audio, Player, Report, play, record }
+import random
+import ../helpers { imitation, noise }
 
 fn ramp(count: Size = 88_200) -> List<i16> { List.filled_by(count, i => i16(i % 2000)) }
 
@@ -23,13 +25,6 @@ fn expect_no_end(disc: [u8], size: Size, guessed: Size) {
   (audio, report) = play(disc)
   expect audio.samples.size == size and report.samples_guessed == guessed
   expect not report.is_end_found
-}
-
-// Audio that looks like the end mark of a recording of this many samples.
-fn imitation(count: Size) -> List<i16> {
-  var bytes = concat(["Scratchproof Jukebox: end of recording. "])
-  bytes.put_le64(u64(count))
-  bytes.load_le16s(n => i16.wrap(n))
 }
 
 test "a disc that's padded to a whole sector plays exactly, and its padding is counted" {
@@ -82,4 +77,38 @@ test "a disc without its last byte loses its last block" {
   short = disc[..disc.size - 1]
   expect_no_end(short, 88_176, 0)
   expect play(short).0.samples == ramp(88_176)
+}
+
+test "any number of extra frames is dropped, even with guesses beside the padding" {
+  var rng = random.new(1)
+  var disc = record(noise(each(1, 25, 1560, 1607), edit rng))
+  start = disc.size - 221 * 64 - 2000
+  disc[max(start, 0)..start + 4000].fill(0)
+  (alone, report) = play(disc)
+  expect report.is_end_found
+    and (alone.samples.size < 100 or alone.is_guessed.last_items(72).has(true))
+  for frames in 0..64 {
+    (audio, stored) = play(disc + rng.bytes(64 * frames + rng.below(64)))
+    expect audio.samples == alone.samples and audio.is_guessed == alone.is_guessed
+    expect stored == Report { ..report, counts: stored.counts }
+  }
+}
+
+// The first of the two cases that the bytes can't settle.
+test "if the real end mark is lost, an imitation among the last 64 blocks ends the recording" {
+  blocks_after = each(0, 62, 63)
+  samples = ramp(48) + imitation(40) + ramp(24 * blocks_after)
+  var disc = record(samples)
+  for step in 0..9 { disc.chunk(3 + blocks_after + 4 * step, 64).fill(0) }
+  (audio, report) = play(disc)
+  expect report.is_end_found == (blocks_after < 63)
+  expect audio.samples.size == if blocks_after < 63 { 40 } else { samples.size }
+}
+
+// And the second. A longer recording's disc starts with a damaged disc of a shorter one.
+test "extra bytes that decode to a later good end mark end the recording there" {
+  samples = ramp(24) + imitation(24) + ramp(240)
+  longer = record(samples)
+  expect_intact(play(longer[..record(ramp(24)).size]), ramp(24))
+  expect_intact(play(longer), samples)
 }

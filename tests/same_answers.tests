@@ -3,7 +3,7 @@
 import jukebox { Audio, Player, record }
 import random
 import jukebox/blemishes { Blemish, Kind }
-import ../helpers { noise }
+import ../helpers { imitation, noise }
 import ../plain { Playback }
 
 // Plays a disc in pieces of up to `longest` bytes.
@@ -13,7 +13,7 @@ fn expect_plain_playback(disc: [u8], longest: Size, edit rng: random.Rng) {
     end = min(at + 1 + rng.below(longest), disc.size)
     player.play(disc[at..end], edit audio)
     at = end
-    expect player.counts().frames == at / 64 and audio.samples.size == 24 * max(at / 64 - 223, 0)
+    expect player.counts().frames == at / 64 and audio.samples.size == 24 * max(at / 64 - 286, 0)
   }
 
   report = player.finish(edit audio)
@@ -69,5 +69,22 @@ test "any mix of damage is played as the plain version plays it" (seed: u32) {
   }
 
   if rng.chance(0.2) { disc.truncate(disc.size - rng.below(3000)) }
+  expect_plain_playback(disc, 1 << (6 + rng.below(10)), edit rng)
+}
+
+test "any mix of imitations, damage and extra bytes ends where the plain version ends" (seed: u32) {
+  var rng = random.new(seed)
+  var samples = noise(rng.below(3000), edit rng)
+  for block in 0..samples.size / 24 {
+    // About half of these have a count that fits.
+    count = max(24 * block + 12 - rng.below(48), 0)
+    if rng.chance(0.03) { samples.chunk(block, 24).copy_from(imitation(count)) }
+  }
+
+  var disc = record(samples)
+  start = max(disc.size - rng.below(16_000), 0)
+  Blemish { kind: :scratch, start, size: rng.below(4000), seed: rng.next() }.apply(edit disc)
+  if rng.chance(0.2) { disc.truncate(disc.size - rng.below(3000)) }
+  disc.append(rng.bytes(rng.below(4500)))
   expect_plain_playback(disc, 1 << (6 + rng.below(10)), edit rng)
 }
