@@ -99,9 +99,13 @@ pub fn end_mark(samples: Size) -> Block {
   to_block(word)
 }
 
+// Every end mark starts with this sample, so one comparison rules out nearly any other block.
+pub const end_mark_start = end_mark(0)[0]
+
 // Returns the number of samples that an end mark gives, or none if the block isn't one.
 pub fn read_end_mark(block: [i16]) -> Size? {
   require block.size == block_samples
+  claim result is none or block[0] == end_mark_start
 
   word = to_word(block)
   if word.starts_with(end_tag) { Size.of(word.load_le64(end_tag.size)) } else { none }

@@ -85,6 +85,17 @@ pub data Playback {
   blocks_repaired: Int = 0,
   blocks_failed: Int = 0,
   is_end_found: Bool = false,
+
+  // Which blocks are good end marks.
+  end_marks: List<Int> = [],
+}
+
+// How many samples a player gives for the first few frames. It's 223 frames behind, but it also
+// waits at an end mark that could still be the real one.
+pub fn Playback.ready(self, frames: Int) -> Int {
+  blocks = frames - 220
+  end = @end_marks.last_where(block => blocks - 64 <= block < blocks) else (blocks - 1)
+  24 * max(end - 2, 0)
 }
 
 // Plays a whole disc at once, and repairs one word at a time.
@@ -155,6 +166,10 @@ fn Playback.end(edit self, bytes: [u8], is_bad: [Bool]) {
   @is_guessed = is_bad[..size].list()
 
   counts = List.filled_by(bytes.size / 48, block => end_mark_in(bytes, is_bad, block))
+  for block, count in counts {
+    if count is not none { @end_marks.push(block) }
+  }
+
   if counts.last_items(64).filter_map(count => count).last() is some(length) {
     @is_end_found = true
     samples.truncate(length)

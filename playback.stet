@@ -43,25 +43,41 @@ pub spec fn ended(track: [i16?]) -> [i16?] {
     .map(i => if could_be_padding(track, i) { none } else { known_at(track, i) })
 }
 
-// The count in the last good end mark among the last 64 blocks.
+// The number of samples, if one of the last 64 blocks is a good end mark.
 pub spec fn recorded_length(track: [i16?]) -> Int? {
-  opaque
-
-  claim if result is some(length) {
-    0 <= length and 24 * (track.size / 24 - 65) < length <= track.size - 24
-  }
-
-  last_end_mark(track, track.size / 24 - 64, track.size / 24)
+  end_mark_at(track, end_of(track, track.size / 24))
 }
 
-pub spec fn last_end_mark(track: [i16?], from: Int, to: Int) -> Int? {
+// Where a track ends if it stops after this many blocks: at the last good end mark among the last
+// 64, or else at the last block.
+pub spec fn end_of(track: [i16?], blocks: Int) -> Int {
+  opaque
+
+  claim blocks - 64 <= result < blocks and has_no_end_mark(track, result + 1, blocks)
+  claim end_mark_at(track, result) is not none
+    or result == blocks - 1 and has_no_end_mark(track, blocks - 64, blocks)
+
+  last_end_mark(track, blocks - 64, blocks) else (blocks - 1)
+}
+
+spec fn last_end_mark(track: [i16?], from: Int, to: Int) -> Int? {
   opaque
 
   decreases to - from
-  claim if result is some(length) { 0 <= length and 24 * from - 24 < length <= track.size - 24 }
+  claim if result is some(block) {
+    from <= block < to
+      and end_mark_at(track, block) is not none
+      and has_no_end_mark(track, block + 1, to)
+  } else {
+    has_no_end_mark(track, from, to)
+  }
 
   if to <= from { return none }
-  end_mark_at(track, to - 1) else last_end_mark(track, from, to - 1)
+  if end_mark_at(track, to - 1) is none { last_end_mark(track, from, to - 1) } else { some(to - 1) }
+}
+
+pub spec fn has_no_end_mark(track: [i16?], from: Int, to: Int) -> Bool {
+  every block in from..to { end_mark_at(track, block) is none }
 }
 
 // The count in a block that's a good end mark: none of its samples is bad, and its count fits the
@@ -92,8 +108,14 @@ pub spec fn could_be_padding(track: [i16?], i: Int) -> Bool {
   i > track.size - 48 and every n in i..track.size - 24 { (known_at(track, n) else 0) == 0 }
 }
 
-// How many samples are played before `finish`. The last 66 blocks have to wait.
-pub spec fn ready(disc: [u8]) -> Int { 24 * max(disc.size / 64 - 286, 0) }
+// How many samples are played before `finish`. The block where the disc would end has to wait, with
+// the two before it and any after it.
+pub spec fn ready(disc: [u8]) -> Int {
+  // So playback lags by 223 to 286 frames.
+  claim 24 * max(disc.size / 64 - 286, 0) <= result <= 24 * max(disc.size / 64 - 223, 0)
+
+  24 * max(end_of(decoded(disc), disc.size / 64 - 220) - 2, 0)
+}
 
 // The samples that are played for a stretch of a track.
 pub spec fn sound(track: [i16?], from: Int, to: Int) -> [i16] {

@@ -9,7 +9,7 @@ import ./conceal { Marks, all_bad, all_good, is_marked }
 import ./decoder { Counts, Decoder, Disc, is_block, tally }
 import ./layout { block_samples, frame_size }
 import ./decoding
-import ./playback { decoded, guess_count, guesses, known_at, ready, sound }
+import ./playback { decoded, end_mark_at, end_of, guess_count, guesses, known_at, ready, sound }
 import ./proofs/bit_sets
 import ./proofs/polynomials { at }
 
@@ -67,6 +67,7 @@ pub unique type Player {
   claim every i in 0..@held { @pending[i] == at(@given, @given.size - @held + i) }
   claim @decoder.is_reading(@given)
   claim @window.is_at(decoded(@given), @decoder.counts.frames - 220)
+  claim @window.has_end(decoded(@given), @decoder.counts.frames - 220)
 
 pub fn Player.new() -> Player {
   claim result.given.size == 0
@@ -104,21 +105,25 @@ pub fn Player.play(edit self, bytes: [u8], edit audio: Audio) {
   added = count * frame_size - @held
   @pending[@held..@held + added].copy_from(bytes[..added])
   audio.reserve(frames * block_samples)
-  @window.play(edit @decoder, @pending, count, edit audio, @given)
-
   rest = bytes[added..]
-  for n in 0..rest.size / batch.size {
+  batches = rest.size / batch.size
+  @window.play(edit @decoder, @pending, count, batches == 0, edit audio, @given)
+
+  for n in 0..batches {
     invariant @decoder.is_reading(@given)
     invariant @decoder.counts.frames == old @decoder.counts.frames + count + 64 * n
     invariant @window.is_at(decoded(@given), block_count(@decoder))
+    invariant n < batches or @window.has_end(decoded(@given), block_count(@decoder))
+    invariant ready(old @given) <= played(block_count(@decoder) - @window.extra)
     invariant audio.adds(
       old audio,
       decoded(@given),
       ready(old @given),
-      played(block_count(@decoder)),
+      played(block_count(@decoder) - @window.extra),
     )
 
-    @window.play(edit @decoder, rest.chunk(n, batch.size), batch.width, edit audio, @given)
+    is_last = n == batches - 1
+    @window.play(edit @decoder, rest.chunk(n, batch.size), batch.width, is_last, edit audio, @given)
   }
 
   @held = rest.size % batch.size
@@ -133,7 +138,8 @@ pub fn Player.finish(take self, edit audio: Audio) -> Report {
   claim terminates
 
   counts = @counts()
-  is_end_found = @window.finish(block_count(@decoder), edit audio, proof_only(decoded(@given)))
+  blocks = block_count(@decoder) - @window.extra
+  is_end_found = @window.finish(blocks, edit audio, proof_only(decoded(@given)))
   Report { counts, samples_guessed: @window.samples_guessed, is_end_found }
 }
 
@@ -142,33 +148,37 @@ type BlockCount = Int where -layout.spread <= it <= Size.largest()
 
 fn block_count(decoder: Decoder) -> BlockCount { decoder.counts.frames - layout.spread }
 
-// Up to 4,095 bytes may follow a disc. That's 63 more blocks, so its end mark is among the last 64.
-const searched = 64
+// Up to 4,095 bytes may follow a disc, and they decode to this many blocks after its end mark.
+const most_extra = 63
 
-// Any of those might be the end mark, and the block before that might end in padding. A block is
-// smoothed from those on each side of it, so one more has to wait, and one that's been played is
-// kept.
-const waiting = searched + 2
-const kept = waiting + 1
-const window = kept + batch.width
+// A block is smoothed from those on each side of it. And the one after it might end in padding,
+// unless the disc goes on for two more. So it waits for three.
+const kept = 4
+const window = kept + most_extra + batch.width
 
-// The latest blocks as the decoders left them, and then room for a batch of new ones. What lies
-// before the recording counts as bad.
+// The latest blocks as the decoders left them, and then room for a batch of new ones. The disc
+// would end at the fourth if it stopped now. What lies before the recording counts as bad.
 type Window {
   samples: [i16; window * block_samples] = [0; window * block_samples],
   marks: [Marks; window] = [all_bad; window],
+
+  // How many blocks follow the fourth. There are none unless that's a good end mark, and then they
+  // wait until there's a later one, or there are too many for it to be the real one.
+  extra: Size = 0,
   samples_guessed: Size = 0,
-}
+} where extra <= most_extra
 
 // All that the window moves along, which only proofs have.
 type Track = ProofOnly<List<i16?>>
 
 // Decodes the first `count` frames of a batch, and appends the samples that are then ready.
+// Unless it's a call's last batch, a full one follows it, so the disc can't end in it.
 inline fn Window.play(
   edit self,
   edit decoder: Decoder,
   bytes: [u8],
   count: Count,
+  is_last: Bool,
   edit audio: Audio,
   disc: Disc,
 ) {
@@ -177,74 +187,143 @@ inline fn Window.play(
   proved require decoder.is_reading(disc)
     and every i in 0..64 * count { bytes[i] == at(disc, 64 * time + i) }
   proved require time + count <= disc.size / 64 and @is_at(decoded(disc), time - 220)
+  proved require count == batch.width or @has_end(decoded(disc), time - 220)
   claim decoder.is_reading(disc) and decoder.counts.frames == time + count
-  claim @is_at(decoded(disc), time + count - 220)
-  claim audio.adds(old audio, decoded(disc), played(time - 220), played(time + count - 220))
+  claim @is_at(decoded(disc), time + count - 220) and @extra <= old @extra + count
+  claim if is_last { @has_end(decoded(disc), time + count - 220) }
+  claim audio.adds(
+    old audio,
+    decoded(disc),
+    played(time - 220 - old @extra),
+    played(time + count - 220 - @extra),
+  )
 
+  start = kept + @extra
   decoder.decode_batch(
     bytes,
     count,
-    edit @samples[kept * block_samples..],
-    edit @marks[kept..],
+    edit @samples[start * block_samples..][..batch.sample_count],
+    edit @marks[start..][..batch.width],
     disc,
   )
   proof window_is_filled(old self, self, disc, time, count)
-  @advance(count, block_count(decoder), edit audio, proof_only(decoded(disc)))
+
+  // The end usually moves on by one batch, but it makes up for any time that it stood still.
+  track: Track = proof_only(decoded(disc))
+  blocks = block_count(decoder)
+  var later = @extra + count
+  @extra = if is_last { @count_extra(count, blocks, track) } else { 0 }
+  spec extra = @extra
+  while later > @extra {
+    invariant @extra == extra <= later and kept + later <= window
+    invariant @holds(track, blocks - later - kept, kept + later)
+    invariant @samples_guessed == guess_count(track, 0, played(blocks - later))
+    invariant later <= old @extra + count
+    invariant audio.adds(old audio, track, played(time - 220 - old @extra), played(blocks - later))
+    decreases later
+
+    step = min(later - @extra, batch.width)
+    later -= step
+    @advance(step, later, blocks - later, edit audio, track)
+  }
 }
 
-// Takes in the new blocks after the kept ones, and plays those that have waited long enough.
+// Returns how many blocks follow the last good end mark, now that there are `count` new ones. If
+// that would be too many, or there's no such mark, none do.
+inline fn Window.count_extra(self, count: Count, blocks: BlockCount, track: Track) -> Size {
+  spec filled = kept + @extra + count
+  proved require @holds(track, blocks - filled, filled)
+  proved require count == batch.width or @has_end(track, blocks - count)
+  claim result == blocks - 1 - end_of(track, blocks) and result <= @extra + count
+
+  start = kept + @extra
+  if may_have_end_mark(@samples[start * block_samples..][..batch.sample_count], count) {
+    for extra in 0..count {
+      invariant playback.has_no_end_mark(track, blocks - extra, blocks)
+
+      block = start + count - 1 - extra
+      if @end_mark_in(block, blocks - 1 - extra, track) is not none { return extra }
+    }
+  }
+
+  extra = @extra + count
+  is_waiting = extra <= most_extra and @end_mark_in(kept - 1, blocks - 1 - extra, track) is not none
+  if is_waiting { extra } else { 0 }
+}
+
+// Every block passes through here, so it looks at just one sample of each.
+fn may_have_end_mark(samples: [i16], count: Count) -> Bool {
+  require samples.size == batch.sample_count
+  claim result or every k in 0..count { samples[24 * k] != layout.end_mark_start }
+
+  for k in 0..count {
+    if samples[k * block_samples] == layout.end_mark_start { return true }
+  }
+
+  false
+}
+
+// Moves the end on by `count` blocks, and plays those that have now waited for three. Then there
+// are `blocks` up to the end, and `later` more after it.
 simd fn Window.advance(
   edit self,
   count: Count,
+  later: Size,
   blocks: BlockCount,
   edit audio: Audio,
   track: Track,
 ) {
+  require count + kept + later <= window
   spec oldest = blocks - count - kept
-  proved require @holds(track, oldest, kept + count)
+  proved require @holds(track, oldest, count + kept + later)
   proved require @samples_guessed == guess_count(track, 0, played(blocks - count))
-  claim @is_at(track, blocks)
-    and audio.adds(old audio, track, played(blocks - count), played(blocks))
+  claim @holds(track, blocks - kept, kept + later) and @extra == old @extra
+  claim @samples_guessed == guess_count(track, 0, played(blocks))
+  claim audio.adds(old audio, track, played(blocks - count), played(blocks))
 
   simd512.enable()
-  first = max(1, kept + count - blocks)
-  if first <= count {
-    tally(edit @samples_guessed, @emit(first, count + 1, edit audio, track, proof_only(oldest)))
+  first = max(kept - 3, kept + count - blocks)
+  if first < kept - 3 + count {
+    tally(
+      edit @samples_guessed,
+      @emit(first, kept - 3 + count, edit audio, track, proof_only(oldest)),
+    )
   }
 
-  for i in 0..kept { @marks[i] = @marks[count + i] }
-  @samples.copy_items(count * block_samples, 0, kept * block_samples)
-  proof window_moves(old self, self, track, oldest, count)
+  @marks.copy_items(count, 0, kept + later)
+  @samples.copy_items(count * block_samples, 0, (kept + later) * block_samples)
+  proof window_moves(old self, self, track, oldest, count, kept + later)
   proof playback.stretches_join(track, 0, played(blocks - count), played(blocks))
 }
 
-// Appends the blocks that are still waiting, and returns whether the end mark was found.
+// Appends the blocks that are waiting before the end, and returns whether the end mark was found.
+// `blocks` leaves out the extra ones.
 fn Window.finish(edit self, blocks: BlockCount, edit audio: Audio, track: Track) -> Bool {
-  proved require track.size == 24 * max(blocks, 0) and @is_at(track, blocks)
+  proved require track.size == 24 * max(blocks + @extra, 0) and @is_at(track, blocks + @extra)
+  proved require @has_end(track, blocks + @extra)
   spec whole = playback.ended(track)
   claim audio.adds(old audio, whole, played(blocks), whole.size)
   claim @samples_guessed == guess_count(whole, 0, whole.size)
   claim result == (playback.recorded_length(track) is not none)
 
-  mark = @last_end_mark(blocks, track)
-  first = max(1, kept - blocks)
-  end = if mark is some(found) { found.block } else { kept - 1 }
-  if first < end {
+  length = @end_mark_in(kept - 1, blocks - 1, track)
+  if blocks >= 2 {
     // Padding isn't audio, so it mustn't be a neighbour in a guess, or be played as good.
-    last = end - 1
-    padding = mark?.padding else 0
-    suspect_from = if mark is none { @padding_start(last) } else { block_samples - padding }
+    last = kept - 2
+    padding = if length is some(samples) { (blocks - 1) * block_samples - samples } else { 0 }
+    suspect_from = if length is none { @padding_start(last) } else { block_samples - padding }
     @marks[last] |= all_bad >> suspect_from << suspect_from
-    @marks[end] = all_bad
-    proof window_is_ended(old self, self, track, blocks, end, suspect_from)
+    @marks[last + 1] = all_bad
+    proof window_is_ended(old self, self, track, blocks, suspect_from)
 
-    // There may be one more block than a batch has.
     start = audio.samples.size
-    if first < last {
-      _ = @emit(first, last, edit audio, proof_only(whole), proof_only(blocks - kept))
-    }
-
-    _ = @emit(last, end, edit audio, proof_only(whole), proof_only(blocks - kept))
+    _ = @emit(
+      if blocks > 2 { last - 1 } else { last },
+      last + 1,
+      edit audio,
+      proof_only(whole),
+      proof_only(blocks - kept),
+    )
     audio.remove_last(padding)
     proof {
       playback.stretches_join(whole, 0, played(blocks), whole.size)
@@ -254,7 +333,7 @@ fn Window.finish(edit self, blocks: BlockCount, edit audio: Audio, track: Track)
     tally(edit @samples_guessed, audio.is_guessed[start..].count(it => it))
   }
 
-  mark is not none
+  length is not none
 }
 
 // Appends some of the window's blocks, and returns how many samples it guessed. All output passes
@@ -267,7 +346,7 @@ inline fn Window.emit(
   track: Track,
   oldest: ProofOnly<Int>,
 ) -> Size {
-  require 0 < from < to <= from + batch.width, from + batch.width <= window, to < window
+  require 0 < from < to <= batch.width + 1
   proved require @holds(track, oldest, to + 1)
   claim audio.adds(old audio, track, 24 * (oldest + from), 24 * (oldest + to))
   claim result == guess_count(track, 24 * (oldest + from), 24 * (oldest + to))
@@ -276,7 +355,7 @@ inline fn Window.emit(
   start = audio.samples.size
   audio.add(@samples[from * block_samples..to * block_samples])
   var flawed =
-    batch.columns_where(k => @marks[from + k] != all_good) & batch.columns_between(0, to - from)
+    batch.columns_where(k => @marks[k + 1] != all_good) & batch.columns_between(from - 1, to - 1)
   var guessed: Size = 0
   spec var next: Int = from
   prove every n in from..to {
@@ -296,12 +375,12 @@ inline fn Window.emit(
     invariant from <= next <= to and guessed <= 32 * next
     invariant guessed + @mark_count(next, to) == @mark_count(from, to)
 
-    invariant every n in from..from + 64 {
-      has_bit(flawed, n - from) == (next <= n < to and @marks[n] != all_good)
+    invariant every n in 1..65 {
+      has_bit(flawed, n - 1) == (next <= n < to and @marks[n] != all_good)
     }
 
     invariant every n in from..to {
-      has_bit(flawed, n - from)
+      has_bit(flawed, n - 1)
         or is_played(
           audio.samples,
           audio.is_guessed,
@@ -311,7 +390,7 @@ inline fn Window.emit(
         )
     }
 
-    block = from + masks.first_set_bit(flawed)
+    block = masks.first_set_bit(flawed) + 1
     flawed = masks.clear_first_set_bit(flawed)
     @replay(block, edit audio, start + (block - from) * block_samples, track, oldest)
     guessed += @marks[block].count_ones()
@@ -380,23 +459,17 @@ fn Audio.remove_last(edit self, count: Size) {
   @is_guessed.truncate(size)
 }
 
-// Where a good end mark is in the window, and how many samples of padding come before it.
-type EndMark { block: Size, padding: Size } where block < kept and padding < block_samples
+// Returns the number of samples, if this block is a good end mark: none of its samples is bad, and
+// its count fits the blocks that came before it on the disc.
+fn Window.end_mark_in(self, block: Size, blocks_before: Int, track: Track) -> Size? {
+  require block < window
+  proved require @shows(block, track, 24 * blocks_before)
+  claim (result else -1) == (end_mark_at(track, blocks_before) else -1)
 
-// Returns the last block that has no bad samples, and is an end mark that fits the blocks before
-// it.
-fn Window.last_end_mark(self, blocks: BlockCount, track: Track) -> EndMark? {
-  proved require track.size == 24 * max(blocks, 0) and @holds(track, blocks - kept, kept)
-
-  for block in reverse kept - searched..kept {
-    proof end_mark_is_shown(self, block, track, blocks - kept + block)
-    if @marks[block] != all_good { continue }
-    length = layout.read_end_mark(@samples.chunk(block, block_samples)) else continue
-    padding = (blocks - kept + block) * block_samples - length
-    if 0 <= padding < block_samples { return EndMark { block, padding } }
-  }
-
-  none
+  proof end_mark_is_shown(self, block, track, blocks_before)
+  if @marks[block] != all_good { return none }
+  samples = try layout.read_end_mark(@samples.chunk(block, block_samples))
+  if samples.ceil_div(block_samples) == blocks_before { samples } else { none }
 }
 
 // Returns the earliest place where a block's padding could start. Padding is all zeros, and

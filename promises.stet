@@ -123,7 +123,7 @@ pub proof fn extra_bytes_change_nothing(disc: [u8], stored: [u8]) {
 
   require disc.size % 64 == 0, is_stored_as(disc, stored)
   require end_mark_at(decoded(disc), mark) is not none
-  require every block in mark + 1..mark + 64 { end_mark_at(decoded(stored), block) is none }
+  require playback.has_no_end_mark(decoded(stored), mark + 1, mark + 64)
 
   claim whole(stored) == whole(disc)
   claim playback.recorded_length(decoded(disc)) is not none

@@ -17,11 +17,17 @@ spec fn Window.holds(self, track: [i16?], first: Int, count: Int) -> Bool {
   every block in 0..count { @shows(block, track, 24 * (first + block)) }
 }
 
-// How many samples have been played when this many blocks have been decoded.
-spec fn played(blocks: Int) -> Int { 24 * max(blocks - waiting, 0) }
+// How many samples have been played when there are this many blocks up to the end.
+spec fn played(blocks: Int) -> Int { 24 * max(blocks - 3, 0) }
 
 spec fn Window.is_at(self, track: [i16?], blocks: Int) -> Bool {
-  @holds(track, blocks - kept, kept) and @samples_guessed == guess_count(track, 0, played(blocks))
+  @holds(track, blocks - @extra - kept, kept + @extra)
+    and @samples_guessed == guess_count(track, 0, played(blocks - @extra))
+}
+
+// The fourth block is where the track would end if it stopped now.
+spec fn Window.has_end(self, track: [i16?], blocks: Int) -> Bool {
+  end_of(track, blocks) == blocks - 1 - @extra
 }
 
 proof fn window_stays_right(latest: Window, disc: [u8], longer: [u8]) {
@@ -32,32 +38,44 @@ proof fn window_stays_right(latest: Window, disc: [u8], longer: [u8]) {
   claim latest.is_at(decoded(longer), blocks)
 
   playback.decoded_stands(disc, longer)
-  playback.stretch_stands(decoded(disc), decoded(longer), 0, played(blocks))
+  playback.stretch_stands(decoded(disc), decoded(longer), 0, played(blocks - latest.extra))
 }
 
 proof fn window_is_filled(before: Window, after: Window, disc: [u8], time: Int, count: Count) {
-  require 0 <= time,
-    time + count <= disc.size / 64,
-    before.holds(decoded(disc), time - 220 - kept, kept)
-  require every k in 0..kept { after.marks[k] == before.marks[k] }
-  require every i in 0..24 * kept { after.samples[i] == before.samples[i] }
+  spec start = kept + before.extra
+  spec oldest = time - 220 - start
+
+  require 0 <= time, time + count <= disc.size / 64, before.holds(decoded(disc), oldest, start)
+  require every k in 0..start { after.marks[k] == before.marks[k] }
+  require every i in 0..24 * start { after.samples[i] == before.samples[i] }
   require every k in 0..count {
-    is_block(after.samples[24 * kept..], 24 * k, after.marks[kept + k], disc, time + k - 220)
+    is_block(
+      after.samples[24 * start..][..1536],
+      24 * k,
+      after.marks[start + k],
+      disc,
+      time + k - 220,
+    )
   }
 
-  claim after.holds(decoded(disc), time - 220 - kept, kept + count)
+  claim after.holds(decoded(disc), oldest, start + count)
 
   decoder.early_blocks_are_bad(disc)
-  prove every k in kept..kept + count {
-    after.shows(k, decoded(disc), 24 * (time - 220 - kept + k))
-  }
+  prove every k in start..start + count { after.shows(k, decoded(disc), 24 * (oldest + k)) }
 }
 
-proof fn window_moves(before: Window, after: Window, track: [i16?], first: Int, count: Count) {
-  require before.holds(track, first, kept + count)
-  require every k in 0..kept { after.marks[k] == before.marks[count + k] }
-  require every i in 0..24 * kept { after.samples[i] == before.samples[24 * count + i] }
-  claim after.holds(track, first + count, kept)
+proof fn window_moves(
+  before: Window,
+  after: Window,
+  track: [i16?],
+  first: Int,
+  count: Count,
+  left: Int,
+) {
+  require count + left <= window, before.holds(track, first, count + left)
+  require every k in 0..left { after.marks[k] == before.marks[count + k] }
+  require every i in 0..24 * left { after.samples[i] == before.samples[24 * count + i] }
+  claim after.holds(track, first + count, left)
 }
 
 // The audio's 24 samples at `start` are the track's at `place`.
@@ -202,16 +220,10 @@ spec fn Window.is_padding_start(self, block: Int, start: Int) -> Bool {
     and (start == 1 or not @is_silent(block, start - 1))
 }
 
-proof fn window_is_ended(
-  before: Window,
-  after: Window,
-  track: [i16?],
-  blocks: Int,
-  end: Int,
-  start: Int,
-) {
+proof fn window_is_ended(before: Window, after: Window, track: [i16?], blocks: Int, start: Int) {
   require blocks >= 2,
-    track.size == 24 * blocks,
+    track.size == 24 * (blocks + before.extra),
+    before.has_end(track, blocks + before.extra),
     before.holds(track, blocks - kept, kept),
     0 <= start <= 24
   require if playback.recorded_length(track) is some(length) {

@@ -112,3 +112,16 @@ test "extra bytes that decode to a later good end mark end the recording there" 
   expect_intact(play(longer[..record(ramp(24)).size]), ramp(24))
   expect_intact(play(longer), samples)
 }
+
+test "audio after an imitation is held back for 63 frames, and no longer" {
+  samples = ramp(240) + imitation(240) + ramp(4800)
+  disc = record(samples)
+  var player = Player.new(), audio = Audio.new()
+  player.play(disc[..64 * (231 + 63)], edit audio)
+  expect audio.samples == samples[..24 * 8]
+
+  // With a whole batch, that lets 127 blocks go at once.
+  frames = each(1, 64, 65)
+  player.play(disc[64 * (231 + 63)..][..64 * frames], edit audio)
+  expect audio.samples == samples[..24 * (8 + 63 + frames)]
+}

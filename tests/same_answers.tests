@@ -8,18 +8,20 @@ import ../plain { Playback }
 
 // Plays a disc in pieces of up to `longest` bytes.
 fn expect_plain_playback(disc: [u8], longest: Size, edit rng: random.Rng) {
+  expected = plain.play(disc)
   var player = Player.new(), audio = Audio.new(), at = 0
   while at < disc.size {
     end = min(at + 1 + rng.below(longest), disc.size)
     player.play(disc[at..end], edit audio)
     at = end
-    expect player.counts().frames == at / 64 and audio.samples.size == 24 * max(at / 64 - 286, 0)
+    expect player.counts().frames == at / 64 and audio.samples.size == expected.ready(at / 64)
   }
 
   report = player.finish(edit audio)
   counts = report.counts
   expect report.samples_guessed == audio.is_guessed.count(it => it)
-  expect plain.play(disc) == Playback {
+  expect expected == Playback {
+    ..expected,
     samples: audio.samples,
     is_guessed: audio.is_guessed,
     frames_repaired: counts.frames_repaired,
