@@ -244,8 +244,11 @@ inline fn Window.count_extra(self, count: Count, blocks: BlockCount, track: Trac
       block = start + count - 1 - extra
       if @end_mark_in(block, blocks - 1 - extra, track) is not none { return extra }
     }
+  } else {
+    proof no_block_is_an_end_mark(self, track, blocks, count)
   }
 
+  prove playback.has_no_end_mark(track, blocks - count, blocks)
   extra = @extra + count
   is_waiting = extra <= most_extra and @end_mark_in(kept - 1, blocks - 1 - extra, track) is not none
   if is_waiting { extra } else { 0 }

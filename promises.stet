@@ -93,10 +93,17 @@ pub proof fn intact_means_no_guesses(disc: [u8], report: Report) {
   claim report.is_intact() == (report.is_end_found and not guesses(track, 0, track.size).has(true))
 }
 
+// The disc's last block isn't a good end mark, but one of the 63 before it is.
+pub spec fn ends_early(disc: [u8]) -> Bool {
+  last = disc.size / 64 - 221
+  end_mark_at(decoded(disc), last) is none
+    and not playback.has_no_end_mark(decoded(disc), last - 63, last)
+}
+
 // A good sample is played as it is, if the disc is too long for the recording to have ended before
-// it. That holds whatever became of the end mark.
+// it. That holds whatever became of the end mark, but one that's early may have 63 frames after it.
 pub proof fn good_sample_is_kept(disc: [u8], i: Size) {
-  require layout.disc_size(i) + 64 <= disc.size
+  require layout.disc_size(i) + (if ends_early(disc) { 4096 } else { 64 }) <= disc.size
 
   spec track = whole(disc)
   claim i < track.size
@@ -114,6 +121,15 @@ pub spec fn is_stored_as(disc: [u8], stored: [u8]) -> Bool {
 pub proof fn stored_disc_plays_exactly(samples: [i16], stored: [u8]) {
   require samples.size <= max_samples, is_stored_as(disc_of(samples), stored)
   claim plays_exactly(stored, samples)
+
+  (disc, mark) = (disc_of(samples), samples.size.ceil_div(24))
+  clean_disc_plays_exactly(samples)
+  prove end_mark_at(decoded(disc), mark) is not none
+  prove every block in mark + 1..mark + 64 { end_mark_at(decoded(stored), block) is none } by {
+    run_out_block_is_no_end_mark(samples, stored, block)
+  }
+
+  extra_bytes_change_nothing(disc, stored)
 }
 
 // However damaged a disc is, if its end mark is good then those bytes change no sample and no mark,
@@ -128,6 +144,11 @@ pub proof fn extra_bytes_change_nothing(disc: [u8], stored: [u8]) {
   claim whole(stored) == whole(disc)
   claim playback.recorded_length(decoded(disc)) is not none
     and playback.recorded_length(decoded(stored)) is not none
+
+  playback.decoded_stands(disc, stored)
+  playback.end_marks_stand(disc, stored)
+  prove playback.end_of(decoded(disc), decoded(disc).size / 24) == mark
+  prove playback.end_of(decoded(stored), decoded(stored).size / 24) == mark
 }
 
 // A disc plays exactly if no frame has more than four wrong bytes.
@@ -184,14 +205,16 @@ pub proof fn long_scratch_is_repaired(samples: [i16], disc: [u8], start: Int) {
   restored_disc_plays_exactly(disc, samples)
 }
 
-// However heavy the damage, each sample is right or is marked, unless a decoder is fooled. None is
-// lost, and any that's added is marked.
+// However heavy the damage, each sample is right or is marked, unless a decoder is fooled. Any
+// that's added is marked. None is lost, unless the end mark is lost and the audio imitates one near
+// it.
 pub proof fn wrong_samples_are_marked(samples: [i16], disc: [u8]) {
   require samples.size <= max_samples, disc.size == disc_of(samples).size
   require is_never_fooled(disc, samples), is_outer_never_fooled(disc, samples)
 
   spec track = whole(disc)
-  claim samples.size <= track.size < samples.size + 24
+  claim track.size < samples.size + 24
+  claim samples.size <= track.size or ends_early(disc) and imitates_an_end_mark(samples)
   claim every i in 0..track.size {
     guesses(track, 0, track.size)[i]
       or i < samples.size and sound(track, 0, track.size)[i] == samples[i]
@@ -204,6 +227,21 @@ pub proof fn wrong_samples_are_marked(samples: [i16], disc: [u8]) {
   }
 
   ending_adds_only_guesses(decoded(disc), samples)
+}
+
+// One of the last 63 blocks of audio is what the end mark of a shorter recording would be.
+pub spec fn imitates_an_end_mark(samples: [i16]) -> Bool {
+  require samples.size <= max_samples
+
+  blocks = samples.size.ceil_div(24)
+  any block in max(blocks - 63, 0)..blocks { is_imitation(samples, block) }
+}
+
+pub spec fn is_imitation(samples: [i16], block: Int) -> Bool {
+  require samples.size <= max_samples, 0 <= block < samples.size.ceil_div(24)
+
+  layout.read_end_mark(with_ending(samples)[24 * block..24 * block + 24]) is some(length)
+    and 24 * block - 24 < length <= 24 * block
 }
 
 // Behind an inner decoder that isn't fooled, the outer one only can be where it has too many

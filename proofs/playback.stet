@@ -82,6 +82,39 @@ pub proof fn decoded_stands(disc: [u8], longer: [u8]) {
   }
 }
 
+pub proof fn same_end_mark(a: [i16?], b: [i16?], block: Int) {
+  require agree(a, b, 0, 24 * block, 24 * block + 24)
+  claim end_mark_at(a, block) == end_mark_at(b, block)
+
+  prove block_at(a, block) == block_at(b, block)
+
+  unfold end_mark_at(a, block)
+  unfold end_mark_at(b, block)
+}
+
+pub proof fn end_marks_stand(disc: [u8], longer: [u8]) {
+  require decoding.starts(disc, longer)
+  claim every block: Int {
+    block >= disc.size / 64 - 220
+      or end_mark_at(decoded(longer), block) == end_mark_at(decoded(disc), block)
+  } by {
+    decoded_stands(disc, longer)
+    if block < disc.size / 64 - 220 { same_end_mark(decoded(disc), decoded(longer), block) }
+  }
+}
+
+// More bytes don't change where the disc would have ended, and can only move its end on.
+pub proof fn end_stands(disc: [u8], longer: [u8]) {
+  spec blocks = disc.size / 64 - 220
+
+  require decoding.starts(disc, longer)
+
+  claim end_of(decoded(longer), blocks) == end_of(decoded(disc), blocks)
+  claim end_of(decoded(disc), blocks) <= end_of(decoded(longer), longer.size / 64 - 220)
+
+  end_marks_stand(disc, longer)
+}
+
 // What has been played doesn't depend on the bytes that come later, or on where the disc ends.
 pub proof fn later_bytes_change_nothing(disc: [u8], longer: [u8], from: Int) {
   require decoding.starts(disc, longer), from >= 0
@@ -90,5 +123,6 @@ pub proof fn later_bytes_change_nothing(disc: [u8], longer: [u8], from: Int) {
   claim guesses(decoded(disc), from, ready(disc)) == guesses(whole(longer), from, ready(disc))
 
   decoded_stands(disc, longer)
+  end_stands(disc, longer)
   stretch_stands(decoded(disc), whole(longer), from, ready(disc))
 }

@@ -35,8 +35,11 @@ proof fn window_stays_right(latest: Window, disc: [u8], longer: [u8]) {
 
   require decoding.starts(disc, longer), latest.is_at(decoded(disc), blocks)
 
-  claim latest.is_at(decoded(longer), blocks)
+  require latest.has_end(decoded(disc), blocks)
 
+  claim latest.is_at(decoded(longer), blocks) and latest.has_end(decoded(longer), blocks)
+
+  playback.end_stands(disc, longer)
   playback.decoded_stands(disc, longer)
   playback.stretch_stands(decoded(disc), decoded(longer), 0, played(blocks - latest.extra))
 }
@@ -203,6 +206,22 @@ proof fn end_mark_is_shown(latest: Window, block: Int, track: [i16?], number: In
     == any i in 0..24 { known_at(track, 24 * number + i) is none }
   claim if latest.marks[block] == all_good {
     latest.samples[24 * block..24 * block + 24] == playback.block_at(track, number)
+  }
+}
+
+proof fn no_block_is_an_end_mark(latest: Window, track: [i16?], blocks: Int, count: Count) {
+  spec start = kept + latest.extra
+
+  require latest.holds(track, blocks - count - start, start + count)
+  require every k in 0..count {
+    latest.samples[24 * start..][..1536][24 * k] != layout.end_mark_start
+  }
+
+  claim every number in blocks - count..blocks { end_mark_at(track, number) is none } by {
+    k = number - (blocks - count)
+    prove latest.samples[24 * start..][..1536][24 * k] != layout.end_mark_start
+    end_mark_is_shown(latest, start + k, track, number)
+    unfold end_mark_at(track, number)
   }
 }
 

@@ -36,13 +36,31 @@ proof fn sample_is_restored(disc: [u8], samples: [i16], block: Int, i: Int) {
   right_bytes_make_the_sample(outer_word(samples, block), samples, block, i)
 }
 
+proof fn end_mark_is_right_or_lost(track: [i16?], samples: [i16]) {
+  require samples.size <= max_samples, track.size == with_ending(samples).size
+  require every i in 0..track.size {
+    track[i] is none or track[i] == some(with_ending(samples)[i])
+  }
+
+  spec mark = samples.size.ceil_div(24)
+  spec is_lost = any i in 0..24 { known_at(track, 24 * mark + i) is none }
+  claim end_mark_at(track, mark) == if is_lost { none } else { some(samples.size) }
+
+  layout.end_mark_is_read(samples.size)
+  unfold end_mark_at(track, mark)
+  if not is_lost {
+    prove playback.block_at(track, mark) == layout.end_mark(samples.size)
+  }
+}
+
 proof fn ending_is_undone(track: [i16?], samples: [i16]) {
   require samples.size <= max_samples, track.size == with_ending(samples).size
   require every i in 0..track.size { track[i] == some(with_ending(samples)[i]) }
   claim playback.recorded_length(track) == some(samples.size)
   claim every i in 0..samples.size { playback.ended(track)[i] == some(samples[i]) }
 
-  layout.end_mark_is_read(samples.size)
+  end_mark_is_right_or_lost(track, samples)
+  prove playback.end_of(track, track.size / 24) == samples.size.ceil_div(24)
 }
 
 proof fn good_track_is_played_as_it_is(track: [i16?], samples: [i16]) {
@@ -267,17 +285,102 @@ proof fn ending_adds_only_guesses(track: [i16?], samples: [i16]) {
   }
 
   spec ended = playback.ended(track)
-  claim samples.size <= ended.size < samples.size + 24
+  spec mark = samples.size.ceil_div(24)
+  claim ended.size < samples.size + 24
+  claim samples.size <= ended.size
+    or end_mark_at(track, mark) is none
+      and not playback.has_no_end_mark(track, mark - 63, mark)
+      and imitates_an_end_mark(samples)
   claim every i in 0..ended.size {
     ended[i] is none or i < samples.size and ended[i] == some(samples[i])
   }
 
-  layout.end_mark_is_read(samples.size)
-
-  // The end mark is either lost or right.
-  prove playback.recorded_length(track) is none
-    or playback.recorded_length(track) == some(samples.size)
+  end_mark_is_right_or_lost(track, samples)
+  end = playback.end_of(track, track.size / 24)
+  if end < mark {
+    unfold end_mark_at(track, end)
+    prove playback.block_at(track, end) == with_ending(samples)[24 * end..24 * end + 24]
+    prove is_imitation(samples, end)
+    return
+  }
 
   // If it's lost, the padding is marked, since each of its samples is zero or bad.
   prove every i in samples.size..track.size - 24 { playback.could_be_padding(track, i) }
+}
+
+// The first four bytes and the ninth are five that an end mark never has as zeros.
+spec fn tag_lanes() -> u64 { 0b1_0000_1111 }
+
+proof fn end_mark_is_not_silent(word: [u8], block: [i16]) {
+  require block.size == 24, layout.read_end_mark(block) is not none
+  require every i in 0..24 {
+    block[i] == layout.sample_of(at(word, 2 * i), at(word, 2 * i + 1))
+  }
+
+  claim at(word, 0) != 0 and at(word, 1) != 0 and at(word, 2) != 0 and at(word, 3) != 0
+  claim at(word, 8) != 0
+}
+
+// A lane of the run-out that's still on the disc is trusted, and is zero.
+proof fn run_out_lane_is_silent(samples: [i16], stored: [u8], block: Int, lane: Int) {
+  require samples.size <= max_samples, decoding.starts(disc_of(samples), stored), 0 <= lane < 48
+  require samples.size.ceil_div(24) < block, block + delay(lane) < disc_of(samples).size / 64
+  claim gathered(stored, block)[lane] == 0 and not has_bit(erasures_of(stored, block), lane)
+
+  time = block + delay(lane)
+  decoding.frames_stand(disc_of(samples), stored)
+  frame_is_recorded(samples, time)
+  prove frame_at(stored, time) == recording.frame(with_ending(samples), time)
+  code.sound_word_is_kept(frame_at(stored, time), 0, 4)
+  prove frame_at(stored, time)[lane] == recording.lane_bytes(with_ending(samples), time)[lane]
+  prove block_bytes(with_ending(samples), block)[lane] == 0
+}
+
+// The outer decoder changes at most four bytes that weren't erased.
+proof fn five_bytes_are_too_many(word: [u8], erasures: u64, places: u64) {
+  require word.size == 56, places.count_ones() == 5
+  require every p in 0..64 { not has_bit(places, p) or not has_bit(erasures, p) }
+  claim any p in 0..64 {
+    has_bit(places, p) and at(decoding.mended_block(word, erasures), p) == at(word, p)
+  }
+
+  mended = decoding.mended_block(word, erasures)
+  if every p in 0..64 { not has_bit(places, p) or at(mended, p) != at(word, p) } {
+    (filled, most) = if erasures.count_ones() > 8 { (u64(0), 3) } else { (erasures, 4) }
+    code.repair_is_within_limit(word, filled, most)
+    bit_sets.subset_is_smaller(places, code.differences(word, mended) & ~filled)
+  }
+}
+
+// A block that's completed by extra bytes still has most of its bytes in the silent run-out.
+proof fn run_out_block_is_no_end_mark(samples: [i16], stored: [u8], block: Int) {
+  require samples.size <= max_samples, decoding.starts(disc_of(samples), stored)
+  require samples.size.ceil_div(24) < block < samples.size.ceil_div(24) + 64
+  claim end_mark_at(decoded(stored), block) is none
+
+  track = decoded(stored)
+  if end_mark_at(track, block) is none { return }
+  (word, erasures) = (gathered(stored, block), erasures_of(stored, block))
+  mended = decoding.mended_block(word, erasures)
+  unfold end_mark_at(track, block)
+  prove every i in 0..24 {
+    playback.block_at(track, block)[i] == layout.sample_of(at(mended, 2 * i), at(mended, 2 * i + 1))
+  } by {
+    prove known_at(track, 24 * block + i) == decoding.decoded_sample(stored, block, i)
+    unfold decoding.decoded_sample(stored, block, i)
+  }
+
+  end_mark_is_not_silent(mended, playback.block_at(track, block))
+  prove every lane in 0..64 {
+    not has_bit(tag_lanes(), lane)
+      or at(word, lane) == 0 and at(mended, lane) != 0 and not has_bit(erasures, lane)
+  } by {
+    if has_bit(tag_lanes(), lane) {
+      prove 0 <= lane < 4 or lane == 8
+      prove delay(lane) <= 52 by { unfold delay(lane) }
+      run_out_lane_is_silent(samples, stored, block, lane)
+    }
+  }
+
+  five_bytes_are_too_many(word, erasures, tag_lanes())
 }
