@@ -25,7 +25,7 @@ fn main() {
 The first scratch is repaired, and the second is smoothed over.
 
 ## Streaming
-`record` and `play` hold a whole disc. A `Recorder` and a `Player` take pieces of any size, and keep about 14 KB and 18 KB. They append to your buffers, so clear those as you go.
+`record` and `play` hold a whole disc. A `Recorder` and a `Player` take pieces of any size, and keep about 14 KB and 21 KB. They append to your buffers, so clear those as you go.
 
 | Call | What it does |
 |-|-|
@@ -77,17 +77,32 @@ Heavy damage can fool a decoder, and then a wrong sample may go unmarked. There 
 - The inner decoder trusts about one frame of noise in 27 million, and any sound frame that's in the wrong place. The outer code usually catches that, unless the block has eight erasures or more.
 - A block with more than eight erasures is searched for three errors, and about one in 40 million is "repaired" to noise. That happens on about one in three 74-minute discs that are noise from end to end, and one in ten with a scratch of 6,000 bytes in every 60,000.
 
+## Where a recording ends
+A disc may be followed by up to 4,095 bytes that aren't part of it, as when it's stored in sectors. They may hold anything.
+
+An end mark is good if none of its samples is bad and its count fits the blocks before it. The recording ends at the last good end mark among the last 64 blocks, and nothing from there on is played. So if a disc's end mark is good, the extra bytes change neither the samples, the marks, `samples_guessed` nor `is_end_found`. The counts of frames and blocks do cover them, so an intact disc may show distrusted frames and failed blocks.
+
+If none of those 64 blocks is a good end mark, `is_end_found` is false, and every block but the last is played. That happens if:
+- The end mark is ruined. Then any extra frames add to the length, and what's left of the mark is played as audio.
+- The disc is cut short.
+- There are 4,096 extra bytes or more. Then the end mark is played as audio, which is an unmarked click.
+
+Audio may imitate an end mark, and an undamaged disc still gives all of it back. But the bytes can't settle two cases, and in both the player reports that it found the end:
+- If the real mark is ruined or cut off, and an imitation is among the last 64 blocks, the recording ends at the imitation. The audio from there on is lost, and `is_intact` may still be true.
+- If the extra bytes decode to a later good end mark, the recording ends there, and the real mark is played as audio. That takes a damaged disc.
+
 ## What's proved, and what's tested
 Four files say what the codec has to do, with no batches, tables or delay lines: code.stet (the codes and their limit), recording.stet (the disc), decoding.stet (the two decoders) and playback.stet (guesses, marks and the end of a disc). They aren't compiled. The real code is proved to match them, whether it takes a frame or a batch at a time, and promises.stet draws the conclusions. The lemmas are in proofs/.
 
 Proved, for every recording, every disc and every size of piece:
 - **The round trip.** An undamaged disc gives back exactly what was recorded, with nothing marked, and its report finds nothing wrong.
-- **Division.** How the samples are divided between calls makes no difference to the disc. How a disc is divided, however damaged it is, makes none to the samples, the marks or the report.
+- **Extra bytes.** An undamaged disc plays exactly with any 4,095 bytes or fewer after it. However damaged a disc is, if its end mark is good then those bytes change no sample and no mark, and the end is still found, unless they decode to a later good end mark.
+- **Division.** How the samples are divided between calls makes no difference to the disc. How a disc is divided, however damaged it is and whatever follows it, makes none to the samples, the marks or the report. Playback lags by 223 to 286 frames.
 - **A word's repair.** `reed_solomon.repair` repairs every mix of errors and erasures within its limit, to the one sound word that's that close. If there's no such word, it says so, and leaves the word as it was.
 - **A batch's repair.** The same goes for each word of a batch whose damage is all erasures or all errors, and nothing else in the delay lines changes. The player repairs a mix a word at a time, so each frame and block ends up as it would have by itself.
 - **Dust and scratches.** A disc plays exactly if no frame has more than four wrong bytes, or if its only damage is one scratch of up to 961 bytes, whatever those hold. So does one with a scratch of up to 1,985 bytes, unless the inner decoder trusts a wrong frame.
-- **Marks.** Each block is played once and in order. A sample is marked just if its block failed and it's suspect, or if the end mark is lost and it might be padding. Every other sample is as the decoders left it, and one that the disc's size shows to be audio is never taken for padding.
-- **Right or marked.** However heavy the damage, if the disc keeps its size and neither decoder is fooled, each sample is the one that was recorded or is marked. None is lost, and any that's added is marked.
+- **Marks.** Each block up to the end is played once and in order. A sample is marked just if its block failed and it's suspect, or if the end mark is lost and it might be padding. Every other sample is as the decoders left it, and one that the disc's size shows to be audio is never taken for padding. If the last block isn't a good end mark and one of the 63 before it is, that size leaves out 63 frames.
+- **Right or marked.** However heavy the damage, if the disc keeps its size and neither decoder is fooled, each sample is the one that was recorded or is marked. Any that's added is marked. None is lost, unless the end mark is lost and one of the last 63 blocks of audio imitates one.
 - **The report.** It counts every mark, and every frame and block that was repaired or given up on, and says whether the end mark was found. `is_intact` is true just if it was, and nothing is marked.
 - **Guesses.** Each is the line or the fade between the nearest good samples of its channel. It's no louder than the loudest good one within 11 samples of it in that channel.
 - **The cheap path.** A sound word gets a parity check and no repair, a batch of sound words never reaches the batch's repair, and a block with no bad samples is never smoothed. A batch of nine frames or more is never decoded a frame at a time.
