@@ -1,4 +1,5 @@
 import random
+import ./contents { Track }
 
 pub fn noise(count: Size, edit rng: random.Rng) -> List<i16> {
   List.filled_by(count, _ => i16.wrap(rng.next()))
@@ -21,4 +22,18 @@ pub fn imitation(count: Size) -> List<i16> {
   var bytes = concat(["Scratchproof Jukebox: end of recording. "])
   bytes.put_le64(u64(count))
   bytes.load_le16s(n => i16.wrap(n))
+}
+
+// These have 88,190 samples in all.
+pub fn four_tracks() -> List<Track> {
+  [
+    Track { title: "One", length: 30_010 },
+    Track { title: "", length: 0 },
+    Track { title: "Café", length: 4990 },
+    Track { title: "Four", length: 53_190 },
+  ]
+}
+
+pub fn untitled(lengths: [Int]) -> List<Track> {
+  lengths.map(length => Track { title: "", length })
 }

@@ -6,6 +6,7 @@ pub module
 // Every index, shift and sum in the codec has to be proved safe, whatever is on the disc.
 must only panic explicitly
 
+import ./contents
 import ./decoder
 import ./layout
 import ./playback
@@ -18,6 +19,10 @@ pub type Player = player.Player
 pub type Audio = player.Audio
 pub type Report = player.Report
 pub type Counts = decoder.Counts
+
+pub type Track = contents.Track
+pub type Contents = contents.Contents
+pub type RecordError = contents.RecordError
 
 // Records a whole disc at once. A Recorder does the same a piece at a time.
 pub fn record(samples: [i16]) -> List<u8> {
