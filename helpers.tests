@@ -37,3 +37,14 @@ pub fn four_tracks() -> List<Track> {
 pub fn untitled(lengths: [Int]) -> List<Track> {
   lengths.map(length => Track { title: "", length })
 }
+
+// Makes three bytes wrong in each frame that has none in from..to.
+pub fn add_three_errors(edit bytes: [u8], from: Int, to: Int, edit rng: random.Rng) {
+  var places = List.filled_by(64, place => place)
+  for start in 0..bytes.size by 64 {
+    if start + 64 <= from or to <= start {
+      rng.shuffle(edit places)
+      for place in places[..3] { bytes[start + place] ^= u8(1 + rng.below(255)) }
+    }
+  }
+}

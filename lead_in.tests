@@ -1,0 +1,79 @@
+import random
+import ./helpers { add_three_errors, noise }
+import ./jukebox
+
+fn lead_in_for(table: [u8]) -> List<u8> {
+  var bytes = List<u8>()
+  write(table, edit bytes)
+  bytes
+}
+
+fn some_table(seed: Int) -> List<u8> {
+  var rng = random.new(seed)
+  rng.bytes(table_size)
+}
+
+// Differs from a table in just one byte.
+fn near_twin(table: [u8]) -> List<u8> {
+  var twin = table.list()
+  twin[0] ^= 1
+  twin
+}
+
+test "a table is read back from 65,536 bytes, whatever follows them" {
+  bytes = lead_in_for(some_table(1))
+  expect bytes.size == 65_536 and read(bytes) == some_table(1)
+  expect read(bytes + lead_in_for(some_table(2))) == some_table(1)
+  expect read(bytes[..each(0, 64, 65_535)]) is none
+}
+
+test "it survives 20,000 bytes of anything, with three wrong bytes in each other frame" {
+  var rng = random.new(1)
+  table = some_table(1)
+  clean = lead_in_for(table)
+
+  // A scratch at 63 or at 21,823 touches 314 frames.
+  start = each(0, 63, 21_823, 22_222, 45_536)
+  cover = each(
+    List.filled(size, u8(0)),
+    rng.bytes(size),
+    lead_in_for(near_twin(table)),
+    clean[64..].list() + clean[..64].list(),
+  )
+
+  var bytes = copy clean
+  bytes[start..start + 20_000].copy_from(cover[start..start + 20_000])
+  add_three_errors(edit bytes, start, start + 20_000, edit rng)
+  expect read(bytes) == table
+}
+
+test "one copy of a piece is enough" {
+  var bytes = lead_in_for(some_table(1))
+  spared = each(0..3)
+  for n in 0..3 {
+    if n != spared { bytes.chunk(7 + 341 * n, 64).fill(0) }
+  }
+
+  expect read(bytes) == some_table(1)
+}
+
+test "a longer patch of another lead-in gives nothing, until it's a scratch short of the whole" {
+  table = some_table(1)
+  var bytes = lead_in_for(table)
+  patch = each(315, 512, 683, 709, 710)
+  bytes[..64 * patch].copy_from(lead_in_for(near_twin(table))[..64 * patch])
+  expect read(bytes) == if patch < 710 { none } else { some(near_twin(table)) }
+}
+
+test "two sound copies of a wrong piece give nothing" {
+  var bytes = lead_in_for(some_table(1))
+  for n in [0, 341] { bytes.copy_items(64 * (n + 1), 64 * n, 64) }
+  expect read(bytes) is none
+}
+
+test "no frame of a plain disc is taken for one of a lead-in" {
+  var rng = random.new(1)
+  disc = jukebox.record(noise(24_000, edit rng))
+  expect disc.chunks(64).all(frame => word_in(frame) is none)
+  expect disc.size > size and read(disc) is none
+}
