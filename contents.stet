@@ -1,4 +1,10 @@
-// An album's list of tracks, and the rules for what it may hold.
+// An album's list of tracks, the rules for what it may hold, and how the lead-in's table has it.
+//
+// The table starts with a byte for the number of tracks. Then each track has a slot of 73 bytes:
+// 8 for its length, low byte first, one for the size of its title, and 64 for the title. All that
+// isn't used is zero.
+
+import ./lead_in
 
 pub const most_tracks = 99
 pub const most_title_bytes = 64
@@ -52,3 +58,42 @@ pub fn Contents.start_of(self, track: Size) -> Size {
 
 // How many samples the whole album has.
 pub fn Contents.length(self) -> Size { @start_of(@tracks.size) }
+
+const slot_size = 9 + most_title_bytes
+
+// Appends the lead-in of an album with these contents.
+internal fn Contents.write(self, edit album: List<u8>) { lead_in.write(@table(), edit album) }
+
+// Returns the contents in an album's lead-in, if it has any.
+pub fn read(album: [u8]) -> Contents? { from_table(try lead_in.read(album)) }
+
+fn Contents.table(self) -> List<u8> {
+  var table = List.filled(lead_in.table_size, u8(0))
+  table[0] = u8(@tracks.size)
+  for i, track in @tracks {
+    start = 1 + slot_size * i
+    table.store_le64(start, u64(track.length))
+    table[start + 8] = u8(track.title.size)
+    table[start + 9..][..track.title.size].copy_from(track.title)
+  }
+
+  table
+}
+
+// A table may be forged, so its tracks have to pass the same checks as those that are recorded.
+fn from_table(table: [u8]) -> Contents? {
+  require table.size == lead_in.table_size
+
+  count = Int(table[0])
+  if count > most_tracks { return none }
+  var tracks = List<Track>()
+  for i in 0..count { tracks.push(try track_in(table[1..].chunk(i, slot_size))) }
+  Contents.of(tracks) catch _ { return none }
+}
+
+fn track_in(slot: [u8]) -> Track? {
+  require slot.size == slot_size
+
+  title = try slot.slice(9, 9 + Int(slot[8]))
+  Track { title: try title.utf8(), length: try Int.of(slot.load_le64(0)) }
+}

@@ -27,3 +27,37 @@ test "lengths that no end mark could count are an error, and don't overflow" {
   expect Contents.of(untitled([Size.largest(), 2])) fails :album_too_long
   expect Contents.of(untitled([2, Int.max_value() - 1])) fails :album_too_long
 }
+
+type Title = Text where it.size <= 64
+type Entries = List<(Title, u32)> where 1 <= it.size <= 99
+
+test "any titles and lengths are read back from a table" (entries: Entries) {
+  tracks = entries.map(((title, pairs)) => Track { title, length: 2 * Int(pairs) })
+  expect from_table(Contents.of(tracks).table())?.tracks == tracks
+}
+
+test "the longest list is read back from a lead-in" {
+  var tracks = List.filled(99, Track { title: "\0".repeat(62) + "é", length: 0 })
+  tracks[98].length = Size.largest()
+  var album = List<u8>()
+  Contents.of(tracks).write(edit album)
+  expect read(album)?.tracks == tracks
+}
+
+test "a forged lead-in whose tracks couldn't be recorded has no contents" {
+  (place, byte) = each(
+    (0, 0),     // No tracks
+    (0, 100),   // Too many
+    (0, 255),   // More than the table has room for
+    (1, 3),     // An odd length
+    (8, 1),     // Too long in all
+    (8, 255),   // Too long for an Int
+    (9, 65),    // A title that overruns its slot
+    (10, 255),  // A title that isn't UTF-8
+  )
+
+  var table = Contents.of(four_tracks()).table(), album = List<u8>()
+  table[place] = u8(byte)
+  lead_in.write(table, edit album)
+  expect read(album) is none
+}

@@ -9,6 +9,7 @@ must only panic explicitly
 import ./contents
 import ./decoder
 import ./layout
+import ./lead_in
 import ./playback
 import ./player
 import ./recorder
@@ -23,6 +24,9 @@ pub type Counts = decoder.Counts
 pub type Track = contents.Track
 pub type Contents = contents.Contents
 pub type RecordError = contents.RecordError
+
+// An album is this many bytes of lead-in, and then a plain disc of all its samples.
+pub const lead_in_size = lead_in.size
 
 // Records a whole disc at once. A Recorder does the same a piece at a time.
 pub fn record(samples: [i16]) -> List<u8> {
@@ -52,3 +56,7 @@ pub fn play(disc: [u8]) -> (Audio, Report) {
   report = reader.finish(edit audio)
   (audio, report)
 }
+
+// Returns an album's tracks, or none if it has no lead-in that can be read. This only looks at the
+// first `lead_in_size` bytes.
+pub fn read_contents(album: [u8]) -> Contents? { contents.read(album) }
