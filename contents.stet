@@ -19,6 +19,8 @@ pub type RecordError =
   | title_too_long(Size)
   | bad_length(Size)
   | album_too_long
+  | too_many_samples
+  | too_few_samples
 
 RecordError is Shown {
   fn text(self) -> Text {
@@ -28,6 +30,8 @@ RecordError is Shown {
       :title_too_long(track) => "track {track} has a title of more than {most_title_bytes} bytes"
       :bad_length(track) => "track {track} has an odd or negative number of samples"
       :album_too_long => "the tracks have more samples than an end mark can count"
+      :too_many_samples => "there are more samples than the tracks have"
+      :too_few_samples => "there are fewer samples than the tracks have"
     }
   }
 }

@@ -24,6 +24,8 @@ pub fn imitation(count: Size) -> List<i16> {
   bytes.load_le16s(n => i16.wrap(n))
 }
 
+pub fn ramp(count: Size) -> List<i16> { List.filled_by(count, i => i16(i % 2000)) }
+
 // These have 88,190 samples in all.
 pub fn four_tracks() -> List<Track> {
   [

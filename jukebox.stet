@@ -6,6 +6,7 @@ pub module
 // Every index, shift and sum in the codec has to be proved safe, whatever is on the disc.
 must only panic explicitly
 
+import ./album_recorder
 import ./contents
 import ./decoder
 import ./layout
@@ -23,6 +24,7 @@ pub type Counts = decoder.Counts
 
 pub type Track = contents.Track
 pub type Contents = contents.Contents
+pub type AlbumRecorder = album_recorder.AlbumRecorder
 pub type RecordError = contents.RecordError
 
 // An album is this many bytes of lead-in, and then a plain disc of all its samples.
@@ -55,6 +57,16 @@ pub fn play(disc: [u8]) -> (Audio, Report) {
   reader.play(disc, edit audio)
   report = reader.finish(edit audio)
   (audio, report)
+}
+
+// Records a whole album at once. An AlbumRecorder does the same a piece at a time.
+pub fn record_album(tracks: [Track], samples: [i16]) -> List<u8> fails RecordError {
+  var album = List<u8>()
+  var writer = AlbumRecorder.new(tracks, edit album)
+  album.reserve(layout.disc_size(samples.size))
+  writer.record(samples, edit album)
+  writer.finish(edit album)
+  album
 }
 
 // Returns an album's tracks, or none if it has no lead-in that can be read. This only looks at the

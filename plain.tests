@@ -1,6 +1,8 @@
 // A slow and obvious version of the codec. All that it shares with the package is the repair of a
 // single word, which has tests of its own.
 
+import sha256
+import ./contents { Track }
 import ./reed_solomon
 
 // The outer word's bytes, from the least delayed to the most.
@@ -56,6 +58,26 @@ pub fn record(samples: [i16]) -> List<u8> {
   }
 
   disc
+}
+
+pub fn record_album(tracks: [Track], samples: [i16]) -> List<u8> {
+  var table = [u8(tracks.size)].list()
+  for track in tracks {
+    table.put_le64(u64(track.length))
+    table.push(u8(track.title.size))
+    table.extend(track.title)
+    table.grow_by(64 - track.title.size, 0)
+  }
+
+  table.grow_to(341 * 24, 0)
+  hash = sha256.sha256(table)
+  var album = List<u8>()
+  for n in 0..1024 {
+    word = with_parity(concat([table.chunk(n % 341, 24), hash]))
+    album.append(List.filled_by(64, p => if p < 60 { word[p] } else { 255 - word[p] }))
+  }
+
+  album + record(samples)
 }
 
 // Smooths a whole recording at once, one gap at a time.
