@@ -15,6 +15,7 @@ import ./playback
 import ./player
 import ./recorder
 import ./recording
+import ./stretch
 
 pub type Recorder = recorder.Recorder
 pub type Player = player.Player
@@ -26,6 +27,9 @@ pub type Track = contents.Track
 pub type Contents = contents.Contents
 pub type AlbumRecorder = album_recorder.AlbumRecorder
 pub type RecordError = contents.RecordError
+pub type Stretch = stretch.Stretch
+pub type StretchError = stretch.StretchError
+pub type ByteRange = stretch.ByteRange
 
 // An album is this many bytes of lead-in, and then a plain disc of all its samples.
 pub const lead_in_size = lead_in.size

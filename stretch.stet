@@ -1,0 +1,53 @@
+// The part of an album that's to be played, and the bytes that it takes to play it.
+
+import ./contents { Contents }
+import ./layout { block_samples, frame_size }
+import ./lead_in
+
+pub type StretchError = no_such_track | bad_start | ends_before_start
+
+StretchError is Shown {
+  fn text(self) -> Text {
+    match self {
+      :no_such_track => "the album has no such track"
+      :bad_start => "a stretch starts an even number of samples into a track, up to its length"
+      :ends_before_start => "a stretch can't end with an earlier track than it starts in"
+    }
+  }
+}
+
+// The samples in from..to, counting through the whole album.
+pub type Stretch { pub readonly from: Size, pub readonly to: Size, pub readonly album_length: Size }
+  where from <= to <= album_length
+
+// Starts `skip` samples into a track, and runs to the end of that track or of `last_track`. Tracks
+// are counted from 0.
+pub fn Stretch.of(listed: Contents, track: Int, skip: Int = 0, last_track: Int? = none) -> Stretch
+    fails StretchError {
+  last = last_track else track
+  if not (0 <= track < listed.tracks.size and 0 <= last < listed.tracks.size) {
+    fail :no_such_track
+  }
+
+  if last < track { fail :ends_before_start }
+  if skip < 0 or skip > listed.tracks[track].length or skip % 2 != 0 { fail :bad_start }
+  Stretch {
+    from: listed.start_of(track) + skip,
+    to: listed.start_of(last + 1),
+    album_length: listed.length(),
+  }
+}
+
+// The bytes in start..end, counting from the album's first.
+pub data ByteRange { start: Int, end: Int } where 0 <= start <= end
+
+// The frames of the stretch's own blocks, and of one on each side, which a guess may rest on. The
+// album always has one more after them, since it has an end mark.
+pub fn Stretch.range(self) -> ByteRange {
+  start = lead_in.size + frame_size * @first_block()
+  if @from == @to { return ByteRange { start, end: start } }
+  ByteRange { start, end: lead_in.size + layout.disc_size(@to) }
+}
+
+// The block that the range starts with.
+internal fn Stretch.first_block(self) -> Size { max(@from / block_samples - 1, 0) }
