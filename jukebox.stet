@@ -29,6 +29,8 @@ pub type AlbumRecorder = album_recorder.AlbumRecorder
 pub type RecordError = contents.RecordError
 pub type Stretch = stretch.Stretch
 pub type StretchError = stretch.StretchError
+pub type StretchPlayer = player.StretchPlayer
+pub type StretchReport = player.StretchReport
 pub type ByteRange = stretch.ByteRange
 
 // An album is this many bytes of lead-in, and then a plain disc of all its samples.
@@ -76,3 +78,12 @@ pub fn record_album(tracks: [Track], samples: [i16]) -> List<u8> fails RecordErr
 // Returns an album's tracks, or none if it has no lead-in that can be read. This only looks at the
 // first `lead_in_size` bytes.
 pub fn read_contents(album: [u8]) -> Contents? { contents.read(album) }
+
+// Plays a stretch of an album that's all in memory, and may be cut short. A StretchPlayer does the
+// same a piece at a time, from just the bytes that it needs.
+pub fn play_stretch(album: [u8], chosen: Stretch) -> (Audio, StretchReport) {
+  var audio = Audio.new(), reader = StretchPlayer.new(chosen)
+  reader.play(album[min(reader.range.start, album.size)..], edit audio)
+  report = reader.finish(edit audio)
+  (audio, report)
+}

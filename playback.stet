@@ -43,6 +43,17 @@ pub spec fn ended(track: [i16?]) -> [i16?] {
     .map(i => if could_be_padding(track, i) { none } else { known_at(track, i) })
 }
 
+// An album's disc stops at the length in its contents, or where its bytes do, whatever its end mark
+// says.
+pub spec fn up_to(disc: [u8], length: Int) -> [i16?] {
+  opaque
+
+  claim result.size == min(decoded(disc).size, max(length, 0))
+  claim every i in 0..result.size { result[i] == decoded(disc)[i] }
+
+  decoded(disc)[..min(decoded(disc).size, max(length, 0))]
+}
+
 // The number of samples, if one of the last 64 blocks is a good end mark.
 pub spec fn recorded_length(track: [i16?]) -> Int? {
   end_mark_at(track, end_of(track, track.size / 24))

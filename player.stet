@@ -1,6 +1,6 @@
 // Turns the bytes of a disc back into a stream of samples.
 
-part proofs/player
+part stretch_player, proofs/player
 
 import masks
 import cpu/simd512
@@ -12,6 +12,7 @@ import ./decoding
 import ./playback { decoded, end_mark_at, end_of, guess_count, guesses, known_at, ready, sound }
 import ./proofs/bit_sets
 import ./proofs/polynomials { at }
+import ./stretch { ByteRange, Stretch }
 
 // Samples that have been played, alternately left and right, with a mark for each.
 pub type Audio { pub readonly samples: List<i16>, pub readonly is_guessed: List<Bool> }
@@ -452,6 +453,13 @@ inline fn Audio.add(edit self, samples: [i16]) {
 fn Audio.reserve(edit self, more: Size) {
   @samples.reserve(more)
   @is_guessed.reserve(more)
+}
+
+fn Audio.remove(edit self, start: Size, count: Size) {
+  require start + count <= @samples.size
+
+  @samples.remove_range(start, start + count)
+  @is_guessed.remove_range(start, start + count)
 }
 
 fn Audio.remove_last(edit self, count: Size) {

@@ -41,13 +41,26 @@ pub fn Stretch.of(listed: Contents, track: Int, skip: Int = 0, last_track: Int? 
 // The bytes in start..end, counting from the album's first.
 pub data ByteRange { start: Int, end: Int } where 0 <= start <= end
 
+pub fn ByteRange.size(self) -> Int { @end - @start }
+
 // The frames of the stretch's own blocks, and of one on each side, which a guess may rest on. The
 // album always has one more after them, since it has an end mark.
-pub fn Stretch.range(self) -> ByteRange {
+internal fn Stretch.range(self) -> ByteRange {
   start = lead_in.size + frame_size * @first_block()
   if @from == @to { return ByteRange { start, end: start } }
   ByteRange { start, end: lead_in.size + layout.disc_size(@to) }
 }
 
 // The block that the range starts with.
-internal fn Stretch.first_block(self) -> Size { max(@from / block_samples - 1, 0) }
+fn Stretch.first_block(self) -> Size { max(@from / block_samples - 1, 0) }
+
+// The same samples, counting from that block.
+internal fn Stretch.within_range(self) -> Stretch {
+  skipped = block_samples * @first_block()
+  Stretch { from: @from - skipped, to: @to - skipped, album_length: @album_length - skipped }
+}
+
+// How far the stretch has got by the end of this many blocks.
+internal fn Stretch.reached(self, blocks: Int) -> Size {
+  (block_samples * blocks).clamp(@from, @to)
+}
