@@ -120,12 +120,29 @@ pub fn Playback.ready(self, frames: Int) -> Int {
   24 * max(end - 2, 0)
 }
 
-// Plays a whole disc at once, and repairs one word at a time.
+// Plays a whole disc at once.
 pub fn play(disc: [u8]) -> Playback {
   var playback = Playback {}
+  (bytes, is_bad) = playback.decode(disc)
+  playback.end(bytes, is_bad)
+  playback
+}
+
+// Plays the disc of an album that has this many samples, or as much as there is of it.
+pub fn play_album(disc: [u8], length: Size) -> Playback {
+  var playback = Playback {}
+  (bytes, is_bad) = playback.decode(disc)
+  samples = bytes.load_le16s(n => i16.wrap(n))
+  playback.is_guessed = is_bad.first_items(length).list()
+  playback.samples = smooth(samples.first_items(length), playback.is_guessed)
+  playback
+}
+
+// Repairs one word at a time. Returns the bytes of each whole block, and which samples are bad.
+fn Playback.decode(edit self, disc: [u8]) -> (List<u8>, List<Bool>) {
   var frames = List.filled_by(disc.size / 64, i => disc.chunk(i, 64).list())
   var is_distrusted = List<Bool>()
-  for edit frame in frames { is_distrusted.push(not playback.repair_frame(edit frame)) }
+  for edit frame in frames { is_distrusted.push(not @repair_frame(edit frame)) }
 
   order = lanes_in_order()
   var bytes = List<u8>(), is_bad = List<Bool>()
@@ -136,12 +153,11 @@ pub fn play(disc: [u8]) -> Playback {
       erasures |= u64(is_distrusted[time + 4 * steps]) << lane
     }
 
-    is_bad.append(playback.repair_block(edit word, erasures))
+    is_bad.append(@repair_block(edit word, erasures))
     bytes.extend(word[..48])
   }
 
-  playback.end(bytes, is_bad)
-  playback
+  (bytes, is_bad)
 }
 
 // Returns whether the frame is trusted.
