@@ -3,7 +3,7 @@
 
 import cli
 import crc
-import jukebox { Audio, Player, Recorder }
+import jukebox { AlbumRecorder, Audio, Player, Recorder, Stretch, StretchPlayer, Track }
 import jukebox/blemishes { Blemish, Kind }
 
 // Times the codec.
@@ -12,6 +12,7 @@ data Options {
   piece: Piece = 8820,  // how many samples are recorded in each call
   disc: Condition?,     // use only this disc
   checksums: Bool,      // print checksums of the disc, the samples and the marks
+  album: Bool,          // record each disc as an album, and play that as one stretch
 }
 
 type Piece = u32 where it > 0
@@ -58,7 +59,7 @@ fn Checksums.add(edit self, disc: [u8], audio: Audio) {
   @marks = crc.crc32(@marks, audio.is_guessed.map(mark => u8(mark)))
 }
 
-fn time_of(work: fn()) -> Duration {
+fn time_of<E>(work: fn() fails E) -> Duration fails E {
   start = Clock.monotonic()
   work()
   Clock.monotonic() - start
@@ -66,42 +67,89 @@ fn time_of(work: fn()) -> Duration {
 
 fn in_ms(time: Duration) -> Text { (1000.0 * time.float_seconds()).to_fixed(2) }
 
-fn run(condition: Condition, options: Options) {
+fn Options.pieces(self) -> Int { Int(@seconds) * samples_per_second / @piece }
+
+// One disc, on its way from a recorder to a player.
+type Run {
+  condition: Condition,
+  options: Options,
+  disc: List<u8> = [],
+  audio: Audio = Audio.new(),
+  offset: Size = 0,
+  played: Int = 0,
+  sums: Checksums = Checksums {},
+  recording: Duration = 0s,
+  damaging: Duration = 0s,
+  playing: Duration = 0s,
+}
+
+fn Run.stream<E>(edit self, record: fn([i16], edit List<u8>) fails E, play: fn([u8], edit Audio))
+    fails E {
+  var samples = List.filled(@options.piece, i16(0))
+  for piece in 0..@options.pieces() {
+    synthesise(edit samples, piece * @options.piece)
+    @recording += time_of(() => record(samples, edit @disc))
+    @damaging += time_of(() => @condition.damage(edit @disc, @offset))
+    @playing += time_of(() => play(@disc, edit @audio))
+    if @options.checksums { @sums.add(@disc, @audio) }
+    @offset += @disc.size
+    @played += @audio.samples.size
+    @disc.clear()
+    @audio.clear()
+  }
+}
+
+fn Run.print(edit self, report: Str) {
+  Console.print("{@condition}: {@played + @audio.samples.size} samples, {report}")
+  if @options.checksums {
+    @sums.add(@disc, @audio)
+    Console.print("  checksums {@sums.disc.hex(8)} {@sums.samples.hex(8)} {@sums.marks.hex(8)}")
+  }
+
+  (record, damage, play) = (in_ms(@recording), in_ms(@damaging), in_ms(@playing))
+  Log.line("{@condition}: record {record} ms, damage {damage} ms, play {play} ms")
+}
+
+fn Run.plain(edit self) {
   var recorder = Recorder.new(), player = Player.new()
-  var samples = List.filled(options.piece, i16(0)), disc = List<u8>(), audio = Audio.new()
-  var offset: Size = 0, played = 0, sums = Checksums {}
-  var recording = 0s, damaging = 0s, playing = 0s
-  for piece in 0..Int(options.seconds) * samples_per_second / options.piece {
-    synthesise(edit samples, piece * options.piece)
-    recording += time_of(() => recorder.record(samples, edit disc))
-    damaging += time_of(() => condition.damage(edit disc, offset))
-    playing += time_of(() => player.play(disc, edit audio))
-    if options.checksums { sums.add(disc, audio) }
-    offset += disc.size
-    played += audio.samples.size
-    disc.clear()
-    audio.clear()
-  }
+  @stream(
+    (samples, edit disc) => recorder.record(samples, edit disc),
+    (disc, edit audio) => player.play(disc, edit audio),
+  )
 
-  recorder.finish(edit disc)
-  condition.damage(edit disc, offset)
-  player.play(disc, edit audio)
-  report = player.finish(edit audio)
-  Console.print("{condition}: {played + audio.samples.size} samples, {report}")
-  if options.checksums {
-    sums.add(disc, audio)
-    Console.print("  checksums {sums.disc.hex(8)} {sums.samples.hex(8)} {sums.marks.hex(8)}")
-  }
+  recorder.finish(edit @disc)
+  @condition.damage(edit @disc, @offset)
+  player.play(@disc, edit @audio)
+  report = player.finish(edit @audio)
+  @print("{report}")
+}
 
-  (record, damage, play) = (in_ms(recording), in_ms(damaging), in_ms(playing))
-  Log.line("{condition}: record {record} ms, damage {damage} ms, play {play} ms")
+// The lead-in is kept apart, so that the rest gets the same damage as the plain disc does.
+fn Run.album(edit self) {
+  var lead_in = List<u8>()
+  tracks = [Track { title: "Sawtooth", length: @options.pieces() * @options.piece }]
+  var recorder = AlbumRecorder.new(tracks, edit lead_in)
+  contents = jukebox.read_contents(lead_in) else panic("an undamaged album has contents")
+  var player = StretchPlayer.new(Stretch.of(contents, 0))
+  @stream(
+    (samples, edit disc) => recorder.record(samples, edit disc),
+    (disc, edit audio) => player.play(disc, edit audio),
+  )
+
+  recorder.finish(edit @disc)
+  @condition.damage(edit @disc, @offset)
+  player.play(@disc, edit @audio)
+  report = player.finish(edit @audio)
+  @print("{report}")
 }
 
 fn main() -> u8 {
   options = cli.read<Options>("bench") catch e { return cli.report(e) }
   for condition in Condition.all {
     is_wanted = if options.disc is some(only) { only == condition } else { condition.is_usual }
-    if is_wanted { run(condition, options) }
+    if not is_wanted { continue }
+    var run = Run { condition, options }
+    if options.album { run.album() } else { run.plain() }
   }
 
   0

@@ -2,7 +2,7 @@
 """Runs the benchmark's five 74-minute discs on real vector instructions, with and without AVX-512.
 
 The answers are those of the codec before it was tuned, which worked a frame at a time, on the
-same damaged discs.
+same damaged discs. As an album, each has the same answers, and no samples are missing.
 """
 
 import re
@@ -19,12 +19,21 @@ EXPECTED = {
     "gouged": "0 1644773 1104641 4359797 38359258 false 152c0cc9 7db50489 5a57bbfb",
 }
 
+
+def answers(program, *arguments):
+    output = subprocess.check_output([program, *arguments, "--checksums"], text=True)
+    report, checksums = output.splitlines()
+    return re.findall(r": (\d+|true|false)", report) + checksums.split()[1:]
+
+
 for options in [[], ["--no-avx512"]]:
     with tempfile.TemporaryDirectory() as folder:
         program = f"{folder}/bench"
         subprocess.run(["stet", "build", "bench/main.stet", "-o", program, *options], check=True)
         for disc, expected in EXPECTED.items():
-            output = subprocess.check_output([program, "--disc", disc, "--checksums"], text=True)
-            report, checksums = output.splitlines()
-            found = re.findall(r": (\d+|true|false)", report) + checksums.split()[1:]
-            assert found == ["391608000", "16317221", *expected.split()], (disc, options, output)
+            found = answers(program, "--disc", disc)
+            assert found == ["391608000", "16317221", *expected.split()], (disc, options, found)
+
+            # An album's report says how many are missing, in place of whether the end was found.
+            as_album = ["0" if word in ("true", "false") else word for word in found]
+            assert answers(program, "--disc", disc, "--album") == as_album, (disc, options)

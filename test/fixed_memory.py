@@ -1,5 +1,5 @@
 #!/usr/bin/env python3
-"""Checks that a long disc takes no more memory than a short one, on every kind of damage.
+"""Checks that a long disc or album takes no more memory than a short one, whatever its damage.
 
 GNU time reads the peak. Python can't, since a child of its own starts out with Python's peak.
 """
@@ -9,6 +9,10 @@ import tempfile
 
 DISCS = ["clean", "dusty", "scratched", "smudged", "gouged", "filthy", "ruined"]
 
+# Albums share the decoder, so these are enough: no guesses, some, and nothing else.
+ALBUMS = ["clean", "gouged", "ruined"]
+RUNS = [["--disc", disc] for disc in DISCS] + [["--disc", disc, "--album"] for disc in ALBUMS]
+
 # Samples in a piece, and the long disc's seconds. Small pieces go a frame at a time.
 STREAMS = [(8820, 4440), (100, 600)]
 
@@ -16,8 +20,8 @@ STREAMS = [(8820, 4440), (100, 600)]
 SLACK_KB = 512
 
 
-def peak_kb(program, disc, piece, seconds):
-    command = [program, "--disc", disc, "--piece", str(piece), "--seconds", str(seconds)]
+def peak_kb(program, options, piece, seconds):
+    command = [program, *options, "--piece", str(piece), "--seconds", str(seconds)]
     run = subprocess.run(["time", "-f", "%M", *command], check=True, capture_output=True, text=True)
     return int(run.stderr.splitlines()[-1])
 
@@ -26,7 +30,7 @@ with tempfile.TemporaryDirectory() as folder:
     program = f"{folder}/bench"
     subprocess.run(["stet", "build", "bench/main.stet", "-o", program], check=True)
     for piece, seconds in STREAMS:
-        for disc in DISCS:
-            short, long = peak_kb(program, disc, piece, 10), peak_kb(program, disc, piece, seconds)
-            print(f"{disc}, in pieces of {piece}: {short} KB for 10 s, {long} KB for {seconds} s")
+        for options in RUNS:
+            short, long = (peak_kb(program, options, piece, length) for length in [10, seconds])
+            print(f"{options}, in pieces of {piece}: {short} KB for 10 s, {long} KB for {seconds} s")
             assert long <= short + SLACK_KB
