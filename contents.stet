@@ -4,6 +4,8 @@
 // 8 for its length, low byte first, one for the size of its title, and 64 for the title. All that
 // isn't used is zero.
 
+part proofs/contents
+
 import ./lead_in
 
 pub const most_tracks = 99
@@ -36,14 +38,31 @@ RecordError is Shown {
   }
 }
 
+pub spec fn total_length(tracks: [Track]) -> Int { tracks.sum(track => track.length) }
+
+pub spec fn is_allowed(tracks: [Track]) -> Bool {
+  1 <= tracks.size <= 99
+    and (every track in tracks {
+      track.title.size <= 64 and track.length >= 0 and track.length % 2 == 0
+    })
+    and total_length(tracks) <= 1 << 56
+}
+
 // A list of tracks that an album can hold.
 pub type Contents { pub readonly tracks: List<Track> }
+  claim is_allowed(@tracks)
 
 pub fn Contents.of(tracks: [Track]) -> Contents fails RecordError {
+  claim succeeds == is_allowed(tracks)
+  claim if succeeds { result.tracks == tracks }
+
   if tracks.is_empty() { fail :no_tracks }
   if tracks.size > most_tracks { fail :too_many_tracks }
   var total: Size = 0
   for i, track in tracks {
+    invariant total == total_length(tracks[..i])
+
+    proof lengths_add_up(tracks, i, tracks.size)
     if track.title.size > most_title_bytes { fail :title_too_long(i) }
     if track.length < 0 or track.length % 2 != 0 { fail :bad_length(i) }
     if track.length > Size.largest() - total { fail :album_too_long }
@@ -56,12 +75,25 @@ pub fn Contents.of(tracks: [Track]) -> Contents fails RecordError {
 // How many samples come before this track.
 pub fn Contents.start_of(self, track: Size) -> Size {
   require track <= @tracks.size
+  claim result == total_length(@tracks[..track])
 
-  @tracks[..track].sum(earlier => earlier.length)
+  var start: Size = 0
+  for earlier in 0..track {
+    invariant start == total_length(@tracks[..earlier])
+
+    proof lengths_add_up(@tracks, earlier, track)
+    start += @tracks[earlier].length
+  }
+
+  start
 }
 
 // How many samples the whole album has.
-pub fn Contents.length(self) -> Size { @start_of(@tracks.size) }
+pub fn Contents.length(self) -> Size {
+  claim result == total_length(@tracks)
+
+  @start_of(@tracks.size)
+}
 
 const slot_size = 9 + most_title_bytes
 

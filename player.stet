@@ -1,6 +1,6 @@
 // Turns the bytes of a disc back into a stream of samples.
 
-part stretch_player, proofs/player
+part stretch_player, proofs/player, proofs/stretch_player
 
 import masks
 import cpu/simd512
@@ -10,6 +10,7 @@ import ./decoder { Counts, Decoder, Disc, is_block, tally }
 import ./layout { block_samples, frame_size }
 import ./decoding
 import ./playback { decoded, end_mark_at, end_of, guess_count, guesses, known_at, ready, sound }
+import ./playback { up_to }
 import ./proofs/bit_sets
 import ./proofs/polynomials { at }
 import ./stretch { ByteRange, Stretch }

@@ -1,6 +1,6 @@
 // The part of an album that's to be played, and the bytes that it takes to play it.
 
-import ./contents { Contents }
+import ./contents { Contents, total_length }
 import ./layout { block_samples, frame_size }
 import ./lead_in
 
@@ -24,6 +24,16 @@ pub type Stretch { pub readonly from: Size, pub readonly to: Size, pub readonly 
 // are counted from 0.
 pub fn Stretch.of(listed: Contents, track: Int, skip: Int = 0, last_track: Int? = none) -> Stretch
     fails StretchError {
+  spec tracks = listed.tracks
+  spec through = last_track else track
+  claim succeeds
+    == (0 <= track <= through < tracks.size and 0 <= skip <= tracks[track].length and skip % 2 == 0)
+  claim if succeeds {
+    result.from == total_length(tracks[..track]) + skip
+      and result.to == total_length(tracks[..through + 1])
+      and result.album_length == total_length(tracks)
+  }
+
   last = last_track else track
   if not (0 <= track < listed.tracks.size and 0 <= last < listed.tracks.size) {
     fail :no_such_track
@@ -31,6 +41,7 @@ pub fn Stretch.of(listed: Contents, track: Int, skip: Int = 0, last_track: Int? 
 
   if last < track { fail :ends_before_start }
   if skip < 0 or skip > listed.tracks[track].length or skip % 2 != 0 { fail :bad_start }
+  proof contents.lengths_add_up(listed.tracks, track, last + 1)
   Stretch {
     from: listed.start_of(track) + skip,
     to: listed.start_of(last + 1),
@@ -46,6 +57,9 @@ pub fn ByteRange.size(self) -> Int { @end - @start }
 // The frames of the stretch's own blocks, and of one on each side, which a guess may rest on. The
 // album always has one more after them, since it has an end mark.
 internal fn Stretch.range(self) -> ByteRange {
+  claim 65_536 <= result.start and result.end <= 65_536 + layout.disc_size(@album_length)
+  claim 24 * (result.end - result.start - 20_000) <= 64 * (@to - @from)
+
   start = lead_in.size + frame_size * @first_block()
   if @from == @to { return ByteRange { start, end: start } }
   ByteRange { start, end: lead_in.size + layout.disc_size(@to) }
@@ -62,5 +76,10 @@ internal fn Stretch.within_range(self) -> Stretch {
 
 // How far the stretch has got by the end of this many blocks.
 internal fn Stretch.reached(self, blocks: Int) -> Size {
+  require -Size.largest() <= blocks <= Size.largest()
+  claim result == @place_after(blocks)
+
   (block_samples * blocks).clamp(@from, @to)
 }
+
+pub spec fn Stretch.place_after(self, blocks: Int) -> Int { min(max(24 * blocks, @from), @to) }

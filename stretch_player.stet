@@ -14,7 +14,7 @@ pub unique type StretchPlayer {
   pub readonly range: ByteRange,
 
   // The range is decoded as if it were a disc of its own, so this counts from its first block.
-  wanted: Stretch,
+  pub readonly wanted: Stretch,
   decoder: Decoder,
 
   // Between calls, this starts with the bytes of a frame that isn't whole yet.
@@ -25,20 +25,49 @@ pub unique type StretchPlayer {
   // All of the range's bytes so far. Only proofs have this, so it takes no memory.
   pub readonly given: Disc = proof_only([]),
 } where held < frame_size
+  claim @given.size == frame_size * @decoder.counts.frames + @held
+  claim @given.size <= @range.end - @range.start
+  claim every i in 0..@held { @pending[i] == at(@given, @given.size - @held + i) }
+  claim @decoder.is_reading(@given)
+  claim @window.is_playing(
+    @wanted,
+    up_to(@given, @wanted.album_length),
+    @decoder.counts.frames - 220,
+  )
+
+// The recording as far as it has been decoded, from the range's first block on.
+pub spec fn StretchPlayer.track(self) -> [i16?] { up_to(@given, @wanted.album_length) }
+
+// How far it has played. The newest block waits for the next.
+pub spec fn StretchPlayer.place(self) -> Int { @wanted.place_after(@given.size / 64 - 221) }
 
 pub fn StretchPlayer.new(chosen: Stretch) -> StretchPlayer {
+  claim result.range == chosen.range() and result.wanted == chosen.within_range()
+  claim result.given.size == 0
+
   StretchPlayer { range: chosen.range(), wanted: chosen.within_range(), decoder: Decoder.new() }
 }
 
 // What the decoders have seen so far.
-pub fn StretchPlayer.counts(self) -> Counts { @decoder.counts }
+pub fn StretchPlayer.counts(self) -> Counts {
+  claim result.frames == @given.size / frame_size and result.are_for(@given)
+
+  @decoder.counts
+}
 
 // Takes any number of the album's bytes, from the start of the range on, and appends the samples
 // that are ready. It ignores those beyond the range.
 pub fn StretchPlayer.play(edit self, bytes: [u8], edit audio: Audio) {
+  claim @range == old @range and @wanted == old @wanted
+  claim @given == old @given + bytes[..min(bytes.size, @range.end - @range.start - old @given.size)]
+  claim audio.adds(old audio, @track(), (old self).place(), @place())
+  claim terminates
+
   room = @range.size() - frame_size * @decoder.counts.frames - @held
   needed = bytes[..min(bytes.size, room)]
   @given = proof_only(@given + needed)
+  proof decoder.reading_goes_on(@decoder, old @given, @given)
+  proof playing_goes_on(@window, @wanted, old @given, @given)
   frames = (@held + needed.size) / frame_size
   if frames == 0 {
     @pending[@held..@held + needed.size].copy_from(needed)
@@ -53,8 +82,15 @@ pub fn StretchPlayer.play(edit self, bytes: [u8], edit audio: Audio) {
   audio.reserve(frames * block_samples)
   @window.play_part(edit @decoder, @pending, count, @wanted, edit audio, @given)
 
+  spec track = up_to(@given, @wanted.album_length)
+  spec from = (old self).place()
   rest = needed[added..]
   for n in 0..rest.size / batch.size {
+    invariant @decoder.is_reading(@given)
+    invariant @decoder.counts.frames == old @decoder.counts.frames + count + 64 * n
+    invariant @window.is_playing(@wanted, track, block_count(@decoder))
+    invariant audio.adds(old audio, track, from, @wanted.place_after(block_count(@decoder) - 1))
+
     whole = rest.chunk(n, batch.size)
     @window.play_part(edit @decoder, whole, batch.width, @wanted, edit audio, @given)
   }
@@ -65,12 +101,21 @@ pub fn StretchPlayer.play(edit self, bytes: [u8], edit audio: Audio) {
 
 // Says how the stretch went. If the bytes stopped early, this first appends the last whole block.
 pub fn StretchPlayer.finish(take self, edit audio: Audio) -> StretchReport {
+  spec end = (old @wanted).place_after(old @given.size / 64 - 220)
+  claim audio.adds(old audio, @track(), @place(), end)
+  claim result.samples_guessed == guess_count(@track(), @wanted.from, end)
+  claim result.samples_missing == @wanted.to - end
+  claim result.counts.frames == @given.size / frame_size and result.counts.are_for(@given)
+  claim terminates
+
+  counts = @counts()
   blocks = block_count(@decoder)
-  track: Track = proof_only(playback.up_to(@given, @wanted.album_length))
+  track: Track = proof_only(up_to(@given, @wanted.album_length))
   @window.marks[waiting] = all_bad
+  proof nothing_follows(old @window, @window, track, blocks)
   @window.advance_part(1, blocks - waiting, @wanted, edit audio, track)
   StretchReport {
-    counts: @decoder.counts,
+    counts,
     samples_guessed: @window.samples_guessed,
     samples_missing: @wanted.to - @wanted.reached(blocks),
   }
@@ -91,6 +136,19 @@ fn Window.play_part(
   disc: Disc,
 ) {
   require bytes.size == batch.size
+  spec time = old decoder.counts.frames
+  spec recorded = up_to(disc, wanted.album_length)
+  proved require decoder.is_reading(disc)
+    and every i in 0..64 * count { bytes[i] == at(disc, 64 * time + i) }
+  proved require time + count <= disc.size / 64 and @is_playing(wanted, recorded, time - 220)
+  claim decoder.is_reading(disc) and decoder.counts.frames == time + count
+  claim @is_playing(wanted, recorded, time + count - 220)
+  claim audio.adds(
+    old audio,
+    recorded,
+    wanted.place_after(time - 221),
+    wanted.place_after(time + count - 221),
+  )
 
   oldest = block_count(decoder) - waiting
   decoder.decode_batch(
@@ -101,8 +159,10 @@ fn Window.play_part(
     disc,
   )
 
+  spec unmarked = self
   @mark_from(wanted.album_length - block_samples * oldest, waiting + count)
-  track: Track = proof_only(playback.up_to(disc, wanted.album_length))
+  proof part_is_filled(old self, unmarked, self, disc, wanted.album_length, time, count)
+  track: Track = proof_only(up_to(disc, wanted.album_length))
   @advance_part(count, oldest, wanted, edit audio, track)
 }
 
@@ -110,8 +170,13 @@ fn Window.play_part(
 // mark aren't audio, so they mustn't be neighbours in a guess.
 inline fn Window.mark_from(edit self, end: Int, blocks: Size) {
   require blocks <= window
+  claim @samples == old @samples and @samples_guessed == old @samples_guessed
+  claim @is_marked_from(old self, end, blocks)
 
   for block in max(end / block_samples, 0)..blocks {
+    invariant @is_marked_from(old self, end, min(block, blocks))
+    invariant every k in block..window { @marks[k] == old @marks[k] }
+
     first = max(end - block_samples * block, 0)
     @marks[block] |= all_bad >> first << first
   }
@@ -126,6 +191,17 @@ simd fn Window.advance_part(
   edit audio: Audio,
   track: Track,
 ) {
+  require -Size.largest() <= oldest < Size.largest() - count
+  proved require @holds(track, oldest, waiting + count)
+  proved require @samples_guessed == guess_count(track, wanted.from, wanted.place_after(oldest + 1))
+  claim @is_playing(wanted, track, oldest + waiting + count)
+  claim audio.adds(
+    old audio,
+    track,
+    wanted.place_after(oldest + 1),
+    wanted.place_after(oldest + 1 + count),
+  )
+
   simd512.enable()
   from = wanted.reached(oldest + 1) - block_samples * oldest
   to = wanted.reached(oldest + 1 + count) - block_samples * oldest
@@ -135,6 +211,8 @@ simd fn Window.advance_part(
 
   @marks.copy_items(count, 0, waiting)
   @samples.copy_items(count * block_samples, 0, waiting * block_samples)
+  proof window_moves(old self, self, track, oldest, count, waiting)
+  proof playback.stretches_join(track, wanted.from, 24 * oldest + from, 24 * oldest + to)
 }
 
 // Does as `emit` does for the window's samples in from..to, which needn't be whole blocks.
@@ -147,6 +225,9 @@ inline fn Window.emit_part(
   oldest: ProofOnly<Int>,
 ) -> Size {
   require block_samples <= from < to <= block_samples * (batch.width + 1)
+  proved require @holds(track, oldest, to.ceil_div(24) + 1)
+  claim audio.adds(old audio, track, 24 * oldest + from, 24 * oldest + to)
+  claim result == guess_count(track, 24 * oldest + from, 24 * oldest + to)
 
   (first, end) = (from / block_samples, to.ceil_div(block_samples))
   (before, after) = (from - first * block_samples, end * block_samples - to)
@@ -156,5 +237,6 @@ inline fn Window.emit_part(
 
   audio.remove_last(after)
   audio.remove(start, before)
+  prove audio.is_guessed[start..] == guesses(track, 24 * oldest + from, 24 * oldest + to)
   audio.is_guessed[start..].count(it => it)
 }

@@ -1,0 +1,78 @@
+// Ties a stretch's window of blocks to the track that playback.stet describes.
+
+part of player
+
+// The window has the last two of this many blocks, and has played what's wanted of all but the
+// last.
+spec fn Window.is_playing(self, wanted: Stretch, track: [i16?], blocks: Int) -> Bool {
+  @holds(track, blocks - waiting, waiting)
+    and @samples_guessed == guess_count(track, wanted.from, wanted.place_after(blocks - 1))
+}
+
+spec fn Window.is_marked_from(self, before: Window, end: Int, blocks: Int) -> Bool {
+  blocks <= window and every k in 0..blocks {
+    every i in 0..24 {
+      is_marked(@marks[k], i) == (is_marked(before.marks[k], i) or 24 * k + i >= end)
+    }
+  }
+}
+
+proof fn playing_goes_on(latest: Window, wanted: Stretch, disc: [u8], longer: [u8]) {
+  spec blocks = disc.size / 64 - 220
+  spec track = up_to(disc, wanted.album_length)
+  spec later = up_to(longer, wanted.album_length)
+
+  require decoding.starts(disc, longer), latest.is_playing(wanted, track, blocks)
+
+  claim latest.is_playing(wanted, later, blocks)
+
+  playback.decoded_stands(disc, longer)
+  playback.stretch_stands(track, later, wanted.from, wanted.place_after(blocks - 1))
+}
+
+proof fn part_is_filled(
+  before: Window,
+  unmarked: Window,
+  after: Window,
+  disc: [u8],
+  length: Size,
+  time: Int,
+  count: Count,
+) {
+  spec oldest = time - 220 - waiting
+  spec track = up_to(disc, length)
+
+  require 0 <= time, time + count <= disc.size / 64, before.holds(track, oldest, waiting)
+  require every k in 0..waiting { unmarked.marks[k] == before.marks[k] }
+  require every i in 0..24 * waiting { unmarked.samples[i] == before.samples[i] }
+  require every k in 0..count {
+    is_block(
+      unmarked.samples[24 * waiting..][..1536],
+      24 * k,
+      unmarked.marks[waiting + k],
+      disc,
+      time + k - 220,
+    )
+  }
+
+  require after.samples == unmarked.samples
+  require after.is_marked_from(unmarked, length - 24 * oldest, waiting + count)
+
+  claim after.holds(track, oldest, waiting + count)
+
+  decoder.early_blocks_are_bad(disc)
+  prove every k in 0..waiting { after.shows(k, track, 24 * (oldest + k)) } by {
+    prove before.shows(k, track, 24 * (oldest + k))
+  }
+
+  prove every k in waiting..waiting + count { after.shows(k, track, 24 * (oldest + k)) } by {
+    prove unmarked.shows(k, decoded(disc), 24 * (oldest + k))
+  }
+}
+
+proof fn nothing_follows(before: Window, after: Window, track: [i16?], blocks: Int) {
+  require before.holds(track, blocks - waiting, waiting), track.size <= 24 * max(blocks, 0)
+  require after.samples == before.samples, after.marks[waiting] == all_bad
+  require every k in 0..waiting { after.marks[k] == before.marks[k] }
+  claim after.holds(track, blocks - waiting, waiting + 1)
+}
