@@ -5,8 +5,14 @@
 // of the whole table, so that no frame of one album's lead-in can pass for another's. Last comes
 // the inner code's parity, with its last four bytes inverted.
 
+part proofs/lead_in
+
 import sha256
+import ./code { is_codeword }
+import ./decoding { frame_at }
 import ./layout { Frame, frame_size }
+import ./proofs/bit_sets
+import ./proofs/polynomials { at, bytes_by }
 import ./reed_solomon
 
 pub const size = 65_536
@@ -22,58 +28,127 @@ const most_lost = 314
 type Hash = [u8; 32]
 type FrameNumber = Int where 0 <= it < frames
 
+// The lead-in for a table.
+pub spec fn bytes_for(table: [u8]) -> [u8] {
+  opaque
+
+  claim result.size == 65_536
+  claim every i in 0..65_536 { result[i] == flipped(word_of(table, i / 64))[i % 64] }
+
+  bytes_by(65_536, i => flipped(word_of(table, i / 64))[i % 64])
+}
+
+// The album's nth frame has at most three bytes that differ from that lead-in's.
+pub spec fn is_close(album: [u8], table: [u8], n: Int) -> Bool {
+  code.error_count(frame_at(album, n), frame_at(bytes_for(table), n), 0) <= 3
+}
+
+// How many of its first few frames have more.
+pub spec fn far_count(album: [u8], table: [u8], end: Int) -> Int {
+  opaque
+
+  decreases end
+  claim 0 <= result <= max(end, 0)
+
+  if end <= 0 {
+    0
+  } else {
+    far_count(album, table, end - 1) + Int(not is_close(album, table, end - 1))
+  }
+}
+
+// The album starts with that lead-in, apart from 20,000 bytes from `start` on, which may hold
+// anything, and up to three wrong bytes in each frame that those don't touch.
+pub spec fn is_scratched(album: [u8], table: [u8], start: Int) -> Bool {
+  album.size >= 65_536 and table.size == table_size and every n in 0..1024 {
+    start < 64 * n + 64 and 64 * n < start + 20_000 or is_close(album, table, n)
+  }
+}
+
 // Appends the lead-in for this table.
 pub fn write(table: [u8], edit album: List<u8>) {
   require table.size == table_size
+  claim album == old album + bytes_for(table)
 
   hash = sha256.sha256(table)
-  for n in 0..frames { album.extend(inverted(word_for(table, hash, n))) }
+  for n in 0..frames {
+    invariant album == old album + bytes_for(table)[..64 * n]
+
+    album.extend(inverted(word_for(table, hash, n)))
+  }
 }
 
 // Returns the table of an album's lead-in, or none if that's too short or too damaged.
 pub fn read(album: [u8]) -> List<u8>? {
+  claim (result is not none) == has_table(album)
+  claim if result is some(table) { table == voted_table(album) }
+  claim terminates
+
   if album.size < size { return none }
-  words = List.filled_by(frames, n => word_in(album.chunk(n, frame_size)))
+  words = List.filled_by(frames, n => word_in(album, n))
   var table = List<u8>()
   for piece in 0..pieces {
-    word = try vote(words[piece], words[piece + pieces], words[piece + 2 * pieces])
+    invariant table == voted_table(album)[..24 * piece]
+
+    word = vote(words[piece], words[piece + pieces], words[piece + 2 * pieces])
+    prove word == voted_word(album, piece)
     table.extend(word[..piece_size])
   }
 
   // If more is lost than one scratch takes, what's left may be a patch of some other album.
+  prove table == voted_table(album)
   hash = sha256.sha256(table)
   var lost = 0
-  for n in 0..frames { lost += Int(words[n] != word_for(table, hash, n)) }
+  for n in 0..frames {
+    invariant lost == far_count(album, table, n)
+
+    proof close_frame_is_repaired(album, table, n)
+    lost += Int(words[n] != word_for(table, hash, n))
+  }
+
   if lost <= most_lost { table } else { none }
 }
 
 // A scratch can leave a sound word that's wrong, so two that agree outvote the third.
-fn vote(first: Frame?, second: Frame?, third: Frame?) -> Frame? {
-  if first is not none and first == second { first } else { third else first else second }
+fn vote(first: Frame, second: Frame, third: Frame) -> Frame {
+  claim result == winner(first, second, third)
+
+  if reed_solomon.is_sound(first) and (first == second or not reed_solomon.is_sound(third)) {
+    return first
+  }
+
+  if reed_solomon.is_sound(third) { third } else { second }
 }
 
 fn word_for(table: [u8], hash: Hash, n: FrameNumber) -> Frame {
   require table.size == table_size
+  proved require hash == sha256.sha256_of(table)
+  claim result == word_of(table, n)
 
   var word: Frame = [0; frame_size]
   word[..piece_size].copy_from(table.chunk(n % pieces, piece_size))
   word[piece_size..][..hash.size].copy_from(hash)
+  prove word[..56] == payload(table, n % 341)
   reed_solomon.seal(edit word)
   word
 }
 
-// Returns the word in a frame that has up to three wrong bytes.
-fn word_in(frame: [u8]) -> Frame? {
-  require frame.size == frame_size
+// Repairs up to three wrong bytes. A word with more is left as it is, and isn't sound.
+fn word_in(album: [u8], n: FrameNumber) -> Frame {
+  require album.size >= size
+  claim result == word_at(album, n)
 
-  var word = inverted(frame)
-  if reed_solomon.repair(edit word, max_errors: 3) is :beyond_repair { none } else { word }
+  var word = inverted(album.chunk(n, frame_size))
+  prove word == flipped(frame_at(album, n))
+  _ = reed_solomon.repair(edit word, max_errors: 3)
+  word
 }
 
 // This makes four errors in a plain disc's frame, which is one more than `word_in` repairs. So no
 // audio can pass for a lead-in.
 fn inverted(frame: [u8]) -> Frame {
   require frame.size == frame_size
+  claim result == flipped(frame)
 
   var word: Frame = [0; frame_size]
   for p in 0..frame_size {

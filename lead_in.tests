@@ -74,6 +74,6 @@ test "two sound copies of a wrong piece give nothing" {
 test "no frame of a plain disc is taken for one of a lead-in" {
   var rng = random.new(1)
   disc = jukebox.record(noise(24_000, edit rng))
-  expect disc.chunks(64).all(frame => word_in(frame) is none)
+  expect List.filled_by(frames, n => word_in(disc, n)).all(word => not reed_solomon.is_sound(word))
   expect disc.size > size and read(disc) is none
 }
