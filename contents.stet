@@ -7,6 +7,7 @@
 part proofs/contents
 
 import ./lead_in
+import ./proofs/polynomials { at, bytes_by }
 
 pub const most_tracks = 99
 pub const most_title_bytes = 64
@@ -97,39 +98,121 @@ pub fn Contents.length(self) -> Size {
 
 const slot_size = 9 + most_title_bytes
 
+spec fn slot_for(track: Track) -> [u8] {
+  opaque
+
+  claim result.size == 73
+  claim every p in 0..73 { result[p] == slot_byte(track, p) }
+
+  bytes_by(73, p => slot_byte(track, p))
+}
+
+spec fn slot_byte(track: Track, p: Int) -> u8 {
+  if p < 8 { return at(u64.wrap(track.length).le_bytes(), p) }
+  if p == 8 { u8.wrap(track.title.size) } else { at(track.title.bytes, p - 9) }
+}
+
+pub spec fn table_for(tracks: [Track]) -> [u8] {
+  opaque
+
+  claim result.size == lead_in.table_size
+  claim every i in 0..lead_in.table_size { result[i] == table_byte(tracks, i) }
+
+  bytes_by(lead_in.table_size, i => table_byte(tracks, i))
+}
+
+spec fn table_byte(tracks: [Track], i: Int) -> u8 {
+  if i <= 0 { return u8.wrap(tracks.size) }
+  if i <= 73 * tracks.size { slot_for(tracks[(i - 1) / 73])[(i - 1) % 73] } else { 0 }
+}
+
 // Appends the lead-in of an album with these contents.
-internal fn Contents.write(self, edit album: List<u8>) { lead_in.write(@table(), edit album) }
+internal fn Contents.write(self, edit album: List<u8>) {
+  claim album == old album + lead_in.bytes_for(table_for(@tracks))
+
+  lead_in.write(@table(), edit album)
+}
 
 // Returns the contents in an album's lead-in, if it has any.
-pub fn read(album: [u8]) -> Contents? { from_table(try lead_in.read(album)) }
-
-fn Contents.table(self) -> List<u8> {
-  var table = List.filled(lead_in.table_size, u8(0))
-  table[0] = u8(@tracks.size)
-  for i, track in @tracks {
-    start = 1 + slot_size * i
-    table.store_le64(start, u64(track.length))
-    table[start + 8] = u8(track.title.size)
-    table[start + 9..][..track.title.size].copy_from(track.title)
+pub fn read(album: [u8]) -> Contents? {
+  claim result is none or lead_in.has_table(album)
+  claim every tracks: List<Track> {
+    if lead_in.has_table(album) and is_table_of(lead_in.voted_table(album), tracks) {
+      result is some(listed) and listed.tracks == tracks
+    }
   }
 
+  claim terminates
+
+  from_table(try lead_in.read(album))
+}
+
+pub spec fn is_table_of(table: [u8], tracks: [Track]) -> Bool {
+  is_allowed(tracks) and table == table_for(tracks)
+}
+
+fn Contents.table(self) -> List<u8> {
+  claim result == table_for(@tracks)
+
+  var table: List<u8> = [u8(@tracks.size)]
+  for i, track in @tracks {
+    invariant table == table_for(@tracks)[..1 + 73 * i]
+
+    table.extend(to_slot(track))
+  }
+
+  table.grow_to(lead_in.table_size, 0)
   table
 }
 
 // A table may be forged, so its tracks have to pass the same checks as those that are recorded.
 fn from_table(table: [u8]) -> Contents? {
   require table.size == lead_in.table_size
+  claim every written: List<Track> {
+    if is_table_of(table, written) { result is some(listed) and listed.tracks == written }
+  }
 
   count = Int(table[0])
   if count > most_tracks { return none }
   var tracks = List<Track>()
-  for i in 0..count { tracks.push(try track_in(table[1..].chunk(i, slot_size))) }
+  for i in 0..count {
+    invariant tracks.size == i
+    invariant every written: List<Track> {
+      if is_table_of(table, written) { written.size == count and tracks == written[..i] }
+    }
+
+    slot = table[1..].chunk(i, slot_size)
+    prove every written: List<Track> {
+      if is_table_of(table, written) { is_slot_of(slot, written[i]) }
+    }
+
+    tracks.push(try from_slot(slot))
+  }
+
   Contents.of(tracks) catch _ { return none }
 }
 
-fn track_in(slot: [u8]) -> Track? {
+fn to_slot(track: Track) -> [u8; slot_size] {
+  proved require track.title.size <= most_title_bytes and track.length >= 0
+  claim result == slot_for(track)
+
+  var slot = [u8(0); slot_size]
+  slot.store_le64(0, u64(track.length))
+  slot[8] = u8(track.title.size)
+  slot[9..][..track.title.size].copy_from(track.title)
+  slot
+}
+
+fn from_slot(slot: [u8]) -> Track? {
   require slot.size == slot_size
+  claim every track: Track {
+    if is_slot_of(slot, track) { result == track }
+  }
 
   title = try slot.slice(9, 9 + Int(slot[8]))
   Track { title: try title.utf8(), length: try Int.of(slot.load_le64(0)) }
+}
+
+spec fn is_slot_of(slot: [u8], track: Track) -> Bool {
+  track.title.size <= 64 and track.length >= 0 and slot == slot_for(track)
 }
