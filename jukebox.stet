@@ -67,6 +67,9 @@ pub fn play(disc: [u8]) -> (Audio, Report) {
 
 // Records a whole album at once. An AlbumRecorder does the same a piece at a time.
 pub fn record_album(tracks: [Track], samples: [i16]) -> List<u8> fails RecordError {
+  claim succeeds == (contents.is_allowed(tracks) and samples.size == contents.total_length(tracks))
+  claim if succeeds { result == album_recorder.album_of(tracks, samples) }
+
   var album = List<u8>()
   var writer = AlbumRecorder.new(tracks, edit album)
   album.reserve(layout.disc_size(samples.size))
@@ -82,8 +85,18 @@ pub fn read_contents(album: [u8]) -> Contents? { contents.read(album) }
 // Plays a stretch of an album that's all in memory, and may be cut short. A StretchPlayer does the
 // same a piece at a time, from just the bytes that it needs.
 pub fn play_stretch(album: [u8], chosen: Stretch) -> (Audio, StretchReport) {
+  claim chosen.is_played_as(album, result.0.samples, result.0.is_guessed)
+  claim result.1.is_for(album, chosen)
+
   var audio = Audio.new(), reader = StretchPlayer.new(chosen)
   reader.play(album[min(reader.range.start, album.size)..], edit audio)
+  proof stretch.range_is_enough(album, chosen, reader.given)
+  proof playback.stretches_join(
+    reader.track(),
+    reader.wanted.from,
+    reader.place(),
+    reader.wanted.place_after(reader.given.size / 64 - 220),
+  )
   report = reader.finish(edit audio)
   (audio, report)
 }

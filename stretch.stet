@@ -1,8 +1,12 @@
 // The part of an album that's to be played, and the bytes that it takes to play it.
 
+part proofs/stretch
+
 import ./contents { Contents, total_length }
+import ./decoding
 import ./layout { block_samples, frame_size }
 import ./lead_in
+import ./playback { guess_count, guesses, sound, up_to }
 
 pub type StretchError = no_such_track | bad_start | ends_before_start
 
@@ -19,6 +23,27 @@ StretchError is Shown {
 // The samples in from..to, counting through the whole album.
 pub type Stretch { pub readonly from: Size, pub readonly to: Size, pub readonly album_length: Size }
   where from <= to <= album_length
+
+// The album's one recording, as the decoders leave it if they start from its first frame.
+pub spec fn Stretch.recording_in(self, album: [u8]) -> [i16?] {
+  up_to(album[min(65_536, album.size)..], @album_length)
+}
+
+// Where the stretch ends in that, which is early if the album is cut short.
+pub spec fn Stretch.end_in(self, album: [u8]) -> Int {
+  min(max(@recording_in(album).size, @from), @to)
+}
+
+// These are that recording's samples and marks, at the stretch's place.
+pub spec fn Stretch.is_played_as(self, album: [u8], samples: [i16], is_guessed: [Bool]) -> Bool {
+  samples == sound(@recording_in(album), @from, @end_in(album))
+    and is_guessed == guesses(@recording_in(album), @from, @end_in(album))
+}
+
+// As much of the stretch's range as the album has.
+pub spec fn Stretch.bytes_in(self, album: [u8]) -> [u8] {
+  album[min(@range().start, album.size)..min(@range().end, album.size)]
+}
 
 // Starts `skip` samples into a track, and runs to the end of that track or of `last_track`. Tracks
 // are counted from 0.

@@ -6,6 +6,16 @@ part of player
 // The counts cover all that was read, which includes a block on each side of the stretch.
 pub data StretchReport { counts: Counts, samples_guessed: Size, samples_missing: Size }
 
+// The report counts every guess and missing sample of the stretch, and every repair and failure in
+// its range.
+pub spec fn StretchReport.is_for(self, album: [u8], chosen: Stretch) -> Bool {
+  (track, end) = (chosen.recording_in(album), chosen.end_in(album))
+  @counts.frames == chosen.bytes_in(album).size / frame_size
+    and @counts.are_for(chosen.bytes_in(album))
+    and @samples_guessed == guess_count(track, chosen.from, end)
+    and @samples_missing == chosen.to - end
+}
+
 // Whether the whole stretch was played with no guesses, as far as the decoders can tell.
 pub fn StretchReport.is_intact(self) -> Bool { @samples_guessed == 0 and @samples_missing == 0 }
 

@@ -59,3 +59,24 @@ pub proof fn count_stands(disc: [u8], longer: [u8], stage: Stage, fate: Fate, fr
   frames_stand(disc, longer)
   if frames > 220 { word_stands(disc, longer, frames - 221) }
 }
+
+// The piece is the disc's bytes, from the start of this frame on.
+pub spec fn lies_at(piece: [u8], disc: [u8], first: Int) -> Bool {
+  0 <= first
+    and 64 * first + piece.size <= disc.size
+    and every i in 0..piece.size { disc[64 * first + i] == piece[i] }
+}
+
+// A block depends only on its own frames, so a decoder can start at any frame.
+pub proof fn sample_shifts(piece: [u8], disc: [u8], first: Int, block: Int, i: Int) {
+  require lies_at(piece, disc, first), 0 <= block < piece.size / 64 - 220
+  claim decoded_sample(disc, first + block, i) == decoded_sample(piece, block, i)
+
+  prove every time in 0..piece.size / 64 { frame_at(disc, first + time) == frame_at(piece, time) }
+  prove gathered(disc, first + block) == gathered(piece, block)
+  prove every lane in 0..56 {
+    frame_at(disc, first + block + delay(lane)) == frame_at(piece, block + delay(lane))
+  }
+
+  bit_sets.same_members(erasures_of(disc, first + block), erasures_of(piece, block))
+}

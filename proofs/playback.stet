@@ -126,3 +126,26 @@ pub proof fn later_bytes_change_nothing(disc: [u8], longer: [u8], from: Int) {
   end_stands(disc, longer)
   stretch_stands(decoded(disc), whole(longer), from, ready(disc))
 }
+
+// A stretch is played alike in two tracks that are alike from a block before it to a block after.
+pub proof fn stretch_shifts(a: [i16?], b: [i16?], shift: Int, from: Int, to: Int) {
+  require to <= from or agree(a, b, shift, from - 24, to + 24)
+  claim sound(a, from, to) == sound(b, from + shift, to + shift)
+  claim guesses(a, from, to) == guesses(b, from + shift, to + shift)
+  claim guess_count(a, from, to) == guess_count(b, from + shift, to + shift)
+
+  prove every i in from..to { smoothed(a, i) == smoothed(b, i + shift) } by {
+    smoothing_is_local(a, b, shift, i)
+  }
+
+  prove guesses(a, from, to) == guesses(b, from + shift, to + shift)
+}
+
+pub proof fn decoded_shifts(piece: [u8], disc: [u8], first: Int) {
+  require decoding.lies_at(piece, disc, first)
+  claim every i in 0..decoded(piece).size {
+    decoded(disc)[24 * first + i] == decoded(piece)[i]
+  } by {
+    decoding.sample_shifts(piece, disc, first, i / 24, i % 24)
+  }
+}
