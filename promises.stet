@@ -1,16 +1,20 @@
 // The spec's promises, for the real Recorder and Player, from one end to the other. Nothing calls
 // these functions. They're here to be proved, for all samples, discs and sizes of piece.
 
-part proofs/promises
+part album_promises, proofs/promises
 
+import ./album_recorder { AlbumRecorder, album_of }
 import ./code { is_codeword }
+import ./contents { Contents, RecordError, Track, is_allowed, table_for, total_length }
 import ./decoding { Fate, block_fate, erasures_of, frame_at, frame_fate, gathered, mended_frame }
-import ./jukebox { Audio, Counts, Player, Recorder, Report }
+import ./jukebox { Audio, Counts, Player, Recorder, Report, StretchPlayer, StretchReport }
 import ./layout { delay }
+import ./lead_in
 import ./playback { decoded, end_mark_at, guesses, known_at, ready, sound, whole }
 import ./proofs/bit_sets { set_where }
 import ./proofs/polynomials { at }
 import ./recording { block_bytes, disc_of, disc_so_far, max_samples, with_ending }
+import ./stretch { Stretch, StretchError }
 
 // An undamaged disc gives back exactly what was recorded, however either stream is divided.
 pub fn round_trip(samples: [i16], record_sizes: [Size], play_sizes: [Size]) -> Played {
