@@ -1,5 +1,5 @@
 # Scratchproof Jukebox Codec
-A Stet package that carries 16-bit stereo audio through scratches, dust and thumbprints on a simulated optical disc, by cross-interleaved Reed-Solomon coding. What it can't repair, it smooths over and marks.
+A Stet package that carries 16-bit stereo audio through scratches, dust and thumbprints on a simulated optical disc, by cross-interleaved Reed-Solomon coding. What it can't repair, it smooths over and marks. A disc holds one plain recording, or an [album](#albums) of tracks that you can list and jump to.
 
 Add it to a project with `stet add PATH/TO/THIS/FOLDER discs/jukebox`.
 
@@ -42,6 +42,56 @@ demo/main.stet uses them to stream a tune through six discs, and prints how each
     stet build demo/main.stet -o tmp/demo
     tmp/demo --seconds 300
 
+## Albums
+An album is a lead-in of 65,536 bytes that lists its tracks, and then the plain disc of all their samples. So there's no gap between tracks, and `jukebox.play(album[jukebox.lead_in_size..])` plays it too.
+
+```stet
+import discs/jukebox { Audio, Stretch, StretchPlayer, Track }
+
+fn main() -> u8 {
+  tracks = [Track { title: "One", length: 30_010 }, Track { title: "Café", length: 4990 }]
+  samples = List.filled_by(35_000, i => i16(i % 2000))
+  album = jukebox.record_album(tracks, samples)
+
+  contents = jukebox.read_contents(album[..jukebox.lead_in_size]) else {
+    Log.line("this disc has no contents")
+    return 1
+  }
+
+  for i, track in contents.tracks { Console.print("{i}: {track.title}, {track.length} samples") }
+
+  // Tracks count from 0, so this is "Café".
+  var player = StretchPlayer.new(Stretch.of(contents, 1)), audio = Audio.new()
+  range = player.range
+  player.play(album[range.start..min(range.end, album.size)], edit audio)
+  report = player.finish(edit audio)
+  Console.print("{audio.samples.size} samples, intact: {report.is_intact()}")
+  0
+}
+```
+
+An album has 1 to 99 tracks. Each has a title of up to 64 bytes and an even number of samples, and either may be empty. Any other list fails with a `RecordError`, and so do more or fewer samples than it says, or more than the 2^56 that an end mark can count.
+
+| Call | What it does |
+|-|-|
+| `AlbumRecorder.new(tracks, edit album)` | Checks the tracks, and appends the lead-in. |
+| `recorder.record(samples, edit album)` | Takes a piece of any size, across the joins. If it has too many samples, this fails and takes none. |
+| `recorder.finish(edit album)` | Appends the rest, or fails if samples are still to come. |
+| `jukebox.read_contents(bytes)` | Returns the `Contents` in the first 65,536 bytes, or none. |
+| `Stretch.of(contents, track, skip: 1000, last_track: 3)` | Chooses what to play: from an even number of samples into a track, to the end of a later one. Without those two, it's the whole track. Any other choice fails with a `StretchError`. |
+| `StretchPlayer.new(stretch)` | Its `range` is the album's bytes that it needs: at most 64 for every 24 samples, plus 20,000. |
+| `player.play(bytes, edit audio)` | Takes pieces of any size from `range.start` on, ignores what's beyond `range.end`, and appends the samples that are ready. |
+| `player.counts()` | Says how many frames and blocks have been repaired or given up on so far. |
+| `player.finish(edit audio)` | Appends any last samples, and returns a `StretchReport`. |
+| `jukebox.play_stretch(album, stretch)` | Does all that for an album that's in memory. |
+
+A stretch has the samples and marks that the whole album has at that place, so a guess may rest on a sample in the next track. Lengths come from the contents alone, and the end mark isn't used. If the bytes stop early, each block whose frames all arrived is played, and `samples_missing` counts the rest. `is_intact()` says that none is missing or guessed. The report's `counts` cover the range, which has a block on each side of the stretch, so an intact stretch may show a failed block.
+
+### What the contents survive
+They survive any one scratch of up to 20,000 bytes, whatever it holds, together with three wrong bytes in each frame that it doesn't touch. The lead-in has three copies of the list, and each of its 1,024 frames has the list's SHA-256 (lead_in.stet).
+
+A list is only accepted if at least 710 frames are within three bytes of what they'd be for that list. So much heavier damage gives no contents, and not wrong ones. The odds that noise, dropouts or misplaced frames fool it are about one in 2^256, since a wrong list would need the right one's hash, or 710 frames with its own. But a lead-in that has 710 frames or more overwritten by another album's is that album's lead-in with a scratch, and is read as that.
+
 ## Speed
 The codec works on 64 frames at a time, side by side in vector registers (batch.stet). bench/main.stet times five 74-minute discs, in pieces of a tenth of a second:
 
@@ -57,6 +107,8 @@ The codec works on 64 frames at a time, side by side in vector registers (batch.
 | A scratch of 6,000 bytes in every 60,000 | 0.17 | 0.04 | 0.27 |
 
 That's 2.5 s in all, in under 1 MB. With AVX2 in place of AVX-512 it's 7 s. If your project adds this package, a plain `stet build` is about 7% slower than a release, which is allowed the code that asks for AVX-512.
+
+Albums record and play as fast, which `tmp/bench --album` shows. Reading the contents takes about half a millisecond, and 72 KB while it lasts.
 
 Give each call at least a few thousand samples. One with fewer than nine frames goes a frame at a time, and takes about ten times as long for each.
 
@@ -78,7 +130,7 @@ Heavy damage can fool a decoder, and then a wrong sample may go unmarked. There 
 - A block with more than eight erasures is searched for three errors, and about one in 40 million is "repaired" to noise. That happens on about one in three 74-minute discs that are noise from end to end, and one in ten with a scratch of 6,000 bytes in every 60,000.
 
 ## Where a recording ends
-A disc may be followed by up to 4,095 bytes that aren't part of it, as when it's stored in sectors. They may hold anything.
+This is about plain discs. A disc may be followed by up to 4,095 bytes that aren't part of it, as when it's stored in sectors. They may hold anything.
 
 An end mark is good if none of its samples is bad and its count fits the blocks before it. The recording ends at the last good end mark among the last 64 blocks, and nothing from there on is played. So if a disc's end mark is good, the extra bytes change neither the samples, the marks, `samples_guessed` nor `is_end_found`. The counts of frames and blocks do cover them, so an intact disc may show distrusted frames and failed blocks.
 
@@ -108,9 +160,18 @@ Proved, for every recording, every disc and every size of piece:
 - **The cheap path.** A sound word gets a parity check and no repair, a batch of sound words never reaches the batch's repair, and a block with no bad samples is never smoothed. A batch of nine frames or more is never decoded a frame at a time.
 - **No crashes.** No disc can make the codec index out of range, divide by zero or overflow, apart from its counters, which would take thousands of years of audio to fill. Recording and playing always end, and decoding a frame or a batch doesn't allocate.
 
+Proved for albums (album_promises.stet), for every list of tracks, every stretch and every size of piece:
+- **Recording.** It fails just if the list isn't allowed or the number of samples is wrong. Otherwise the album is a lead-in of 65,536 bytes and then the plain disc, however the samples are divided.
+- **The round trip.** An undamaged album gives back exactly its titles and lengths, and each stretch's samples, intact. Every stretch also plays exactly after any damage that the plain disc would play exactly through.
+- **The contents.** They survive any one scratch of up to 20,000 bytes, with three wrong bytes in each other frame. Fewer than 65,536 bytes have none, and nor does an undamaged plain disc. Any that are read are a list that could be recorded. That 710 frames agree with the table they're read from is checked on every call.
+- **Stretches.** Choosing one fails just if it isn't allowed. Its range lies within the album, and is at most 64 bytes for every 24 samples, plus 20,000.
+- **Part of the whole.** However an album is damaged, cut short or added to, a stretch has the samples and marks that playing all its tracks gives at that place. Those are the decoders' samples up to the length in the contents, smoothed as one recording that ends there, or at the last whole block.
+- **The report.** It counts each guessed and each missing sample, and each frame and block in the range that was repaired or given up on.
+- **No crashes.** No album, even a forged one, can make this package's code index out of range, divide by zero or overflow, apart from those same counters. Reading the contents and playing always end.
+
 Where the proofs stop:
-- Beyond a code's limit, they say what the decoders do, and not that it's right. A fooled decoder can leave a wrong sample unmarked. The odds of that are worked out by hand.
-- The code and the proofs share the order of the lanes and the bytes of the end mark (layout.stet). A change to those could keep every claim, and still make old discs unplayable. Only the tests of the format would notice.
+- Beyond a code's limit, they say what the decoders do, and not that it's right. A fooled decoder can leave a wrong sample unmarked. The odds of that are worked out by hand, and so are those of wrong contents.
+- The code and the proofs share the order of the lanes and the bytes of the end mark (layout.stet). A change to those could keep every claim, and still make old discs unplayable. Only the tests of the format would notice. The same goes for the lead-in's format.
 - They say which functions are called, and not how long those take.
 - They're about the source. That the vector instructions do the same is only tested.
 - They cover calls that return. So they leave out running out of memory, and giving `reed_solomon` a word of another size or an erasure past a word's end, which panics.
@@ -118,10 +179,12 @@ Where the proofs stop:
 Checked as the package is built: that its tables hold what the proofs take them to. The counters are checked at run time.
 
 Only tested:
-- The disc's format, the blemishes and all that the player gives match slow, plain versions (plain.tests and blemishes.tests).
+- The formats of discs and albums, the blemishes and all that the players give match slow, plain versions (plain.tests and blemishes.tests).
+- That all of a stretch is played by the end of its range, without waiting for `finish`.
 - That one blemish undoes another only by chance.
 - That a scratch of up to 7,361 bytes never takes two samples in a row from a channel, that guesses are close to the real sound, and that under mixed damage each sample is right or marked.
-- The benchmark's five discs give the answers that the untuned codec gives, with and without AVX-512 (test/five_discs.py).
+- The benchmark's five discs give the answers that the untuned codec gives, with and without AVX-512, and give the same as albums (test/five_discs.py).
+- The last track of a 74-minute album plays exactly from just its range (test/last_track.py).
 - Five minutes stream through each of the demo's discs in seconds (test/long_play.py).
-- A 74-minute disc takes no more memory than one of ten seconds, to within half a megabyte, with each kind of damage (test/fixed_memory.py, which needs GNU time).
+- A 74-minute disc takes no more memory than one of ten seconds, to within half a megabyte, with each kind of damage. Nor does an album that's clean, gouged or ruined (test/fixed_memory.py, which needs GNU time).
 - A program that adds this package can be released, which proves these claims again on its own machine (slow/importer.py, which the gate doesn't run).

@@ -74,7 +74,7 @@ pub fn Contents.of(tracks: [Track]) -> Contents fails RecordError {
 }
 
 // How many samples come before this track.
-pub fn Contents.start_of(self, track: Size) -> Size {
+internal fn Contents.start_of(self, track: Size) -> Size {
   require track <= @tracks.size
   claim result == total_length(@tracks[..track])
 

@@ -13,11 +13,12 @@ import subprocess
 import tempfile
 
 PACKAGE = pathlib.Path.cwd()
-EXAMPLE = re.search(r"```stet\n(.*?)```", (PACKAGE / "README.md").read_text(), re.DOTALL)[1]
+README = (PACKAGE / "README.md").read_text()
+EXAMPLE, ALBUM_EXAMPLE = re.findall(r"```stet\n(.*?)```", README, re.DOTALL)
 
 # Makes every public call, and has a claim of its own that rests on each module's.
 EVERY_CALL = """\
-import discs/jukebox { Audio, Player, Recorder }
+import discs/jukebox { AlbumRecorder, Audio, Player, Recorder, Stretch, StretchPlayer, Track }
 import discs/jukebox/blemishes { Blemish }
 import discs/jukebox/reed_solomon
 
@@ -50,12 +51,40 @@ fn stream_comes_back(samples: [i16]) -> Bool {
   report.is_intact() and report.counts == counts and audio.samples == samples
 }
 
+fn guesses_fit_the_stretch(album: [u8], chosen: Stretch) -> Bool {
+  claim result
+
+  (audio, report) = jukebox.play_stretch(album, chosen)
+  audio.samples.size + report.samples_missing == chosen.to - chosen.from
+    and report.samples_guessed <= audio.samples.size
+}
+
+fn album_comes_back(samples: [i16]) -> Bool {
+  tracks = [Track { title: "All", length: samples.size }]
+  var album = List<u8>()
+  var recorder = AlbumRecorder.new(tracks, edit album)
+  recorder.record(samples, edit album)
+  recorder.finish(edit album)
+  contents = jukebox.read_contents(album) else return false
+  chosen = Stretch.of(contents, 0, skip: 2, last_track: 0)
+  var player = StretchPlayer.new(chosen), audio = Audio.new()
+  player.play(album[player.range.start..][..player.range.size()], edit audio)
+  counts = player.counts()
+  report = player.finish(edit audio)
+  report.is_intact()
+    and report.counts == counts
+    and audio.samples == samples[2..contents.length()]
+    and album == jukebox.record_album(tracks, samples)
+    and guesses_fit_the_stretch(album, chosen)
+}
+
 fn main() {
   samples = List.filled_by(20_000, i => i16(i))
   scratch = Blemish { kind: :scratch, start: 20_000, size: 6000 }
   Console.print("{marks_are_counted(samples, scratch)}")
   Console.print("{sealed_word_is_sound([7; 16]) and reed_solomon.is_word_size(16)}")
   Console.print("{stream_comes_back(samples)}")
+  Console.print("{album_comes_back(samples)}")
 }
 """
 
@@ -77,6 +106,8 @@ def output_of_release(source, folder, name):
 
 with tempfile.TemporaryDirectory() as folder:
     output = output_of_release(EVERY_CALL, folder, "every_call")
-    assert output == "true\ntrue\ntrue\n", output
+    assert output == "true\ntrue\ntrue\ntrue\n", output
     output = output_of_release(EXAMPLE, folder, "example")
     assert re.fullmatch(r"88200 samples\n\d+ guessed, and end found: true\n", output), output
+    output = output_of_release(ALBUM_EXAMPLE, folder, "album_example")
+    assert output == "0: One, 30010 samples\n1: Café, 4990 samples\n4990 samples, intact: true\n", output
