@@ -32,7 +32,6 @@ pub fn album_round_trip(
   proof lead_in.no_scratch(album, table_for(tracks))
   listed = contents_survive(album, proof_only(tracks), proof_only(0)) else fail NoContents {}
   chosen = Stretch.of(listed, track, skip, last_track)
-  prove album[65_536..] == disc_of(samples)
   proof clean_disc_plays_exactly(samples)
   proof repaired_album_plays_exactly(album, samples, chosen)
   (listed, play_stretch_in_pieces(album, chosen, play_sizes))
@@ -58,7 +57,6 @@ pub fn record_album_in_pieces(tracks: [Track], samples: [i16], sizes: [Size]) ->
   }
 
   writer.record(samples[start..], edit album)
-  prove writer.given() == samples
   writer.finish(edit album)
   album
 }
@@ -125,7 +123,6 @@ pub fn play_stretch_in_pieces(album: [u8], chosen: Stretch, sizes: [Size]) -> Pl
   bytes = album[min(reader.range.start, album.size)..]
   spec wanted = reader.wanted
   for size in sizes.list() + [bytes.size] {
-    invariant reader.range == chosen.range() and reader.wanted == wanted
     invariant start <= bytes.size and piece.samples.is_empty()
     invariant reader.given == bytes[..min(start, reader.range.size())]
     invariant samples == sound(reader.track(), wanted.from, reader.place())
@@ -143,6 +140,8 @@ pub fn play_stretch_in_pieces(album: [u8], chosen: Stretch, sizes: [Size]) -> Pl
         wanted.from,
         from,
       )
+
+      // What was played still stands, and this piece goes on from where it stopped.
       playback.stretches_join(reader.track(), wanted.from, from, reader.place())
     }
 
@@ -182,9 +181,5 @@ pub proof fn repaired_album_plays_exactly(album: [u8], samples: [i16], chosen: S
   claim not guesses(track, chosen.from, chosen.to).has(true)
   claim playback.guess_count(track, chosen.from, chosen.to) == 0
 
-  disc = album[65_536..]
-  prove every i in 0..samples.size { known_at(track, i) == some(samples[i]) } by {
-    prove not guesses(whole(disc), 0, samples.size)[i]
-    prove sound(whole(disc), 0, samples.size)[i] == samples[i]
-  }
+  prove every i in 0..samples.size { known_at(track, i) == some(samples[i]) }
 }

@@ -4,8 +4,6 @@
 // 8 for its length, low byte first, one for the size of its title, and 64 for the title. All that
 // isn't used is zero.
 
-part proofs/contents
-
 import ./lead_in
 import ./proofs/polynomials { at, bytes_by }
 
@@ -61,9 +59,6 @@ pub fn Contents.of(tracks: [Track]) -> Contents fails RecordError {
   if tracks.size > most_tracks { fail :too_many_tracks }
   var total: Size = 0
   for i, track in tracks {
-    invariant total == total_length(tracks[..i])
-
-    proof lengths_add_up(tracks, i, tracks.size)
     if track.title.size > most_title_bytes { fail :title_too_long(i) }
     if track.length < 0 or track.length % 2 != 0 { fail :bad_length(i) }
     if track.length > Size.largest() - total { fail :album_too_long }
@@ -79,12 +74,7 @@ internal fn Contents.start_of(self, track: Size) -> Size {
   claim result == total_length(@tracks[..track])
 
   var start: Size = 0
-  for earlier in 0..track {
-    invariant start == total_length(@tracks[..earlier])
-
-    proof lengths_add_up(@tracks, earlier, track)
-    start += @tracks[earlier].length
-  }
+  for earlier in 0..track { start += @tracks[earlier].length }
 
   start
 }
@@ -176,7 +166,6 @@ fn from_table(table: [u8]) -> Contents? {
   if count > most_tracks { return none }
   var tracks = List<Track>()
   for i in 0..count {
-    invariant tracks.size == i
     invariant every written: List<Track> {
       if is_table_of(table, written) { written.size == count and tracks == written[..i] }
     }

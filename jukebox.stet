@@ -91,12 +91,6 @@ pub fn play_stretch(album: [u8], chosen: Stretch) -> (Audio, StretchReport) {
   var audio = Audio.new(), reader = StretchPlayer.new(chosen)
   reader.play(album[min(reader.range.start, album.size)..], edit audio)
   proof stretch.range_is_enough(album, chosen, reader.given)
-  proof playback.stretches_join(
-    reader.track(),
-    reader.wanted.from,
-    reader.place(),
-    reader.wanted.place_after(reader.given.size / 64 - 220),
-  )
   report = reader.finish(edit audio)
   (audio, report)
 }

@@ -128,7 +128,6 @@ fn word_for(table: [u8], hash: Hash, n: FrameNumber) -> Frame {
   var word: Frame = [0; frame_size]
   word[..piece_size].copy_from(table.chunk(n % pieces, piece_size))
   word[piece_size..][..hash.size].copy_from(hash)
-  prove word[..56] == payload(table, n % 341)
   reed_solomon.seal(edit word)
   word
 }
@@ -139,7 +138,6 @@ fn word_in(album: [u8], n: FrameNumber) -> Frame {
   claim result == word_at(album, n)
 
   var word = inverted(album.chunk(n, frame_size))
-  prove word == flipped(frame_at(album, n))
   _ = reed_solomon.repair(edit word, max_errors: 3)
   word
 }

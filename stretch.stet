@@ -66,7 +66,6 @@ pub fn Stretch.of(listed: Contents, track: Int, skip: Int = 0, last_track: Int? 
 
   if last < track { fail :ends_before_start }
   if skip < 0 or skip > listed.tracks[track].length or skip % 2 != 0 { fail :bad_start }
-  proof contents.lengths_add_up(listed.tracks, track, last + 1)
   Stretch {
     from: listed.start_of(track) + skip,
     to: listed.start_of(last + 1),

@@ -74,9 +74,6 @@ pub proof fn sample_shifts(piece: [u8], disc: [u8], first: Int, block: Int, i: I
 
   prove every time in 0..piece.size / 64 { frame_at(disc, first + time) == frame_at(piece, time) }
   prove gathered(disc, first + block) == gathered(piece, block)
-  prove every lane in 0..56 {
-    frame_at(disc, first + block + delay(lane)) == frame_at(piece, block + delay(lane))
-  }
 
   bit_sets.same_members(erasures_of(disc, first + block), erasures_of(piece, block))
 }

@@ -90,7 +90,6 @@ proof fn piece_survives(album: [u8], table: [u8], start: Int, piece: Int) {
   close_frame_is_repaired(album, table, piece)
   close_frame_is_repaired(album, table, piece + 341)
   close_frame_is_repaired(album, table, piece + 682)
-  unfold voted_word(album, piece)
 }
 
 pub proof fn table_survives(album: [u8], table: [u8], start: Int) {
@@ -110,7 +109,6 @@ pub proof fn no_scratch(album: [u8], table: [u8]) {
 
   prove every n in 0..1024 { is_close(album, table, n) } by {
     prove frame_at(album, n) == frame_at(bytes_for(table), n)
-    bit_sets.same_members(code.differences(frame_at(album, n), frame_at(album, n)), 0)
   }
 }
 

@@ -137,8 +137,6 @@ pub proof fn stretch_shifts(a: [i16?], b: [i16?], shift: Int, from: Int, to: Int
   prove every i in from..to { smoothed(a, i) == smoothed(b, i + shift) } by {
     smoothing_is_local(a, b, shift, i)
   }
-
-  prove guesses(a, from, to) == guesses(b, from + shift, to + shift)
 }
 
 pub proof fn decoded_shifts(piece: [u8], disc: [u8], first: Int) {

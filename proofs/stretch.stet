@@ -14,6 +14,8 @@ pub proof fn range_is_enough(album: [u8], chosen: Stretch, bytes: [u8]) {
   claim wanted.to - end == chosen.to - chosen.end_in(album)
 
   (disc, first) = (album[min(65_536, album.size)..], chosen.first_block())
+
+  // The range ends where the album does, or has a block to spare.
   prove end + 24 * first == chosen.end_in(album)
   if wanted.from < end {
     playback.decoded_shifts(bytes, disc, first)

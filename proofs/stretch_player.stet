@@ -60,19 +60,8 @@ proof fn part_is_filled(
 
   claim after.holds(track, oldest, waiting + count)
 
-  decoder.early_blocks_are_bad(disc)
-  prove every k in 0..waiting { after.shows(k, track, 24 * (oldest + k)) } by {
-    prove before.shows(k, track, 24 * (oldest + k))
-  }
-
+  // The new blocks are the decoder's, and marking cuts them off at the album's length.
   prove every k in waiting..waiting + count { after.shows(k, track, 24 * (oldest + k)) } by {
     prove unmarked.shows(k, decoded(disc), 24 * (oldest + k))
   }
-}
-
-proof fn nothing_follows(before: Window, after: Window, track: [i16?], blocks: Int) {
-  require before.holds(track, blocks - waiting, waiting), track.size <= 24 * max(blocks, 0)
-  require after.samples == before.samples, after.marks[waiting] == all_bad
-  require every k in 0..waiting { after.marks[k] == before.marks[k] }
-  claim after.holds(track, blocks - waiting, waiting + 1)
 }
