@@ -1,5 +1,8 @@
 # Notes
 
+## Open question
+Should the list of rough spots be allowed to grow without limit? A disc can have a new spot every second, so listing each one apart can't be done in the fixed memory that SPEC.md and rule 7 ask for. Fixed memory wins for now: a report has at most 8,192 spots, and the last of those takes in every later guess. That makes no difference to anything that plays for under 2 hours and 16 minutes. With no limit, a player would keep up to 24 more bytes for each second that it plays.
+
 ## What must always hold
 1. An undamaged disc gives back exactly what I recorded, from the first sample to the last, with nothing added, even audio that looks like an end mark.
 2. How I divide the samples, or the disc and its extra bytes, between calls makes no difference to what comes out.
@@ -12,6 +15,8 @@
 9. However damaged an album is, a stretch has exactly the samples and marks that playing the whole album gives at that place.
 10. An undamaged album gives back exactly my titles, lengths and samples, however I divide them or its bytes between calls.
 11. No album, however ruined or forged, crashes the reading of its contents or its playing.
+12. Every guessed sample lies in exactly one listed spot, and every spot starts and ends on a guessed sample.
+13. Each spot's count is the number of guesses in it, so the counts add up to the report's total.
 
 ## Other rules
 - A plain recording may have an odd number of samples, or none. A disc has about 14 KB of run-out after the audio.
@@ -30,3 +35,6 @@
 - A stretch needs one range of the album, of at most 64 bytes for every 24 samples, plus 20,000. An empty stretch needs no bytes. Bytes beyond the range are ignored, and aren't counted.
 - An album is repaired and smoothed as one recording, and its lengths come from the contents alone. A guess never rests on padding or the end mark, and no good sample is suspected of being padding.
 - A stretch's block is played once the next one is decoded, so all of it is out by the end of its range. If the bytes stop early, `finish` plays the last whole block as the recording's end. The rest is counted as missing, and nothing is played for it.
+- Both reports list the rough spots in order, each with the places of its first and last guesses, and how many it has. A lone guess is a spot, and repaired damage isn't.
+- Guesses with fewer than 88,200 good samples between them, counting both channels, are in the same spot. After that many or more, the next guess starts a new one, unless there are already 8,192. The list grows as spots are found, to at most 192 KB.
+- A place counts the samples of both channels from 0, through the whole disc or album. A spot may run across a join. A stretch's spots cover only its own guesses, and missing samples are in no spot.
