@@ -4,6 +4,7 @@
 import sha256
 import ./contents { Track }
 import ./reed_solomon
+import ./spots { Spot }
 
 // The outer word's bytes, from the least delayed to the most.
 fn lanes_in_order() -> List<Int> {
@@ -95,6 +96,25 @@ pub fn smooth(samples: [i16], is_bad: [Bool]) -> List<i16> {
     fading_out = if left >= 0 and back < 12 { Int(samples[left]) * (12 - back) } else { 0 }
     fading_in = if right < samples.size and on < 12 { Int(samples[right]) * (12 - on) } else { 0 }
     i16((fading_out + fading_in) / 12)
+  })
+}
+
+// The rough spots in a whole recording's marks, the first of which is at `start`.
+pub fn spots_in(is_guessed: [Bool], start: Size = 0) -> List<Spot> {
+  var groups = List<List<Int>>(), good = 0
+  for i, is_guess in is_guessed {
+    if is_guess {
+      if groups.is_empty() or good >= 88_200 and groups.size < 8192 { groups.push([]) }
+      groups[groups.size - 1].push(start + i)
+    }
+
+    good = if is_guess { 0 } else { good + 1 }
+  }
+
+  groups.map(places => Spot {
+    first: places[0],
+    last: places[places.size - 1],
+    guessed: places.size,
   })
 }
 
