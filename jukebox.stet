@@ -15,6 +15,7 @@ import ./playback
 import ./player
 import ./recorder
 import ./recording
+import ./spots
 import ./stretch
 
 pub type Recorder = recorder.Recorder
@@ -22,6 +23,7 @@ pub type Player = player.Player
 pub type Audio = player.Audio
 pub type Report = player.Report
 pub type Counts = decoder.Counts
+pub type Spot = spots.Spot
 
 pub type Track = contents.Track
 pub type Contents = contents.Contents
@@ -35,6 +37,9 @@ pub type ByteRange = stretch.ByteRange
 
 // An album is this many bytes of lead-in, and then a plain disc of all its samples.
 pub const lead_in_size = lead_in.size
+
+// A report lists at most this many rough spots. Then the last takes in every later guess.
+pub const max_spots = spots.max_spots
 
 // Records a whole disc at once. A Recorder does the same a piece at a time.
 pub fn record(samples: [i16]) -> List<u8> {

@@ -6,13 +6,14 @@ import masks
 import cpu/simd512
 import ./batch { Count }
 import ./conceal { Marks, all_bad, all_good, is_marked }
-import ./decoder { Counts, Decoder, Disc, is_block, tally }
+import ./decoder { Counts, Decoder, Disc, is_block }
 import ./layout { block_samples, frame_size }
 import ./decoding
 import ./playback { decoded, end_mark_at, end_of, guess_count, guesses, known_at, ready, sound }
 import ./playback { up_to }
 import ./proofs/bit_sets
 import ./proofs/polynomials { at }
+import ./spots { GuessLog, Spot }
 import ./stretch { ByteRange, Stretch }
 
 // Samples that have been played, alternately left and right, with a mark for each.
@@ -40,6 +41,9 @@ pub data Report {
   // False if the disc was cut short, its end mark was ruined, or more than 4,095 bytes came after
   // it. Then the length may be wrong.
   is_end_found: Bool,
+
+  // Where the guesses are, in order.
+  spots: List<Spot>,
 }
 
 // The report counts every repair, failure and guess on this disc.
@@ -60,7 +64,7 @@ pub unique type Player {
   // Between calls, this starts with the bytes of a frame that isn't whole yet.
   pending: [u8; batch.size] = [0; batch.size],
   held: Size = 0,
-  window: Window = Window {},
+  window: Window = Window { log: GuessLog.new(0) },
 
   // All of the disc's bytes so far. Only proofs have this, so it takes no memory.
   pub readonly given: Disc = proof_only([]),
@@ -142,7 +146,7 @@ pub fn Player.finish(take self, edit audio: Audio) -> Report {
   counts = @counts()
   blocks = block_count(@decoder) - @window.extra
   is_end_found = @window.finish(blocks, edit audio, proof_only(decoded(@given)))
-  Report { counts, samples_guessed: @window.samples_guessed, is_end_found }
+  Report { counts, samples_guessed: @window.log.total, is_end_found, spots: @window.log.spots }
 }
 
 // How many blocks have been decoded. It's negative while the delay lines are filling.
@@ -167,7 +171,7 @@ type Window {
   // How many blocks follow the fourth. There are none unless that's a good end mark, and then they
   // wait until there's a later one, or there are too many for it to be the real one.
   extra: Size = 0,
-  samples_guessed: Size = 0,
+  log: GuessLog,
 } where extra <= most_extra
 
 // All that the window moves along, which only proofs have.
@@ -219,7 +223,7 @@ inline fn Window.play(
   while later > @extra {
     invariant @extra == extra <= later and kept + later <= window
     invariant @holds(track, blocks - later - kept, kept + later)
-    invariant @samples_guessed == guess_count(track, 0, played(blocks - later))
+    invariant @log.total == guess_count(track, 0, played(blocks - later))
     invariant later <= old @extra + count
     invariant audio.adds(old audio, track, played(time - 220 - old @extra), played(blocks - later))
     decreases later
@@ -281,18 +285,17 @@ simd fn Window.advance(
   require count + kept + later <= window
   spec oldest = blocks - count - kept
   proved require @holds(track, oldest, count + kept + later)
-  proved require @samples_guessed == guess_count(track, 0, played(blocks - count))
+  proved require @log.total == guess_count(track, 0, played(blocks - count))
   claim @holds(track, blocks - kept, kept + later) and @extra == old @extra
-  claim @samples_guessed == guess_count(track, 0, played(blocks))
+  claim @log.total == guess_count(track, 0, played(blocks))
   claim audio.adds(old audio, track, played(blocks - count), played(blocks))
 
   simd512.enable()
   first = max(kept - 3, kept + count - blocks)
   if first < kept - 3 + count {
-    tally(
-      edit @samples_guessed,
-      @emit(first, kept - 3 + count, edit audio, track, proof_only(oldest)),
-    )
+    start = audio.samples.size
+    guessed = @emit(first, kept - 3 + count, edit audio, track, proof_only(oldest))
+    @log.add(audio.is_guessed[start..], guessed)
   }
 
   @marks.copy_items(count, 0, kept + later)
@@ -308,7 +311,7 @@ fn Window.finish(edit self, blocks: BlockCount, edit audio: Audio, track: Track)
   proved require @has_end(track, blocks + @extra)
   spec whole = playback.ended(track)
   claim audio.adds(old audio, whole, played(blocks), whole.size)
-  claim @samples_guessed == guess_count(whole, 0, whole.size)
+  claim @log.total == guess_count(whole, 0, whole.size)
   claim result == (playback.recorded_length(track) is not none)
 
   length = @end_mark_in(kept - 1, blocks - 1, track)
@@ -335,7 +338,8 @@ fn Window.finish(edit self, blocks: BlockCount, edit audio: Audio, track: Track)
       playback.stretch_stands(track, whole, 0, played(blocks))
     }
 
-    tally(edit @samples_guessed, audio.is_guessed[start..].count(it => it))
+    is_guessed = audio.is_guessed[start..]
+    @log.add(is_guessed, is_guessed.count(it => it))
   }
 
   length is not none

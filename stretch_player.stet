@@ -30,7 +30,7 @@ pub unique type StretchPlayer {
   // Between calls, this starts with the bytes of a frame that isn't whole yet.
   pending: [u8; batch.size] = [0; batch.size],
   held: Size = 0,
-  window: Window = Window {},
+  window: Window,
 
   // All of the range's bytes so far. Only proofs have this, so it takes no memory.
   pub readonly given: Disc = proof_only([]),
@@ -55,7 +55,12 @@ pub fn StretchPlayer.new(chosen: Stretch) -> StretchPlayer {
   claim result.range == chosen.range() and result.wanted == chosen.within_range()
   claim result.given.size == 0
 
-  StretchPlayer { range: chosen.range(), wanted: chosen.within_range(), decoder: Decoder.new() }
+  StretchPlayer {
+    range: chosen.range(),
+    wanted: chosen.within_range(),
+    decoder: Decoder.new(),
+    window: Window { log: GuessLog.new(chosen.from) },
+  }
 }
 
 // What the decoders have seen so far.
@@ -125,7 +130,7 @@ pub fn StretchPlayer.finish(take self, edit audio: Audio) -> StretchReport {
   @window.advance_part(1, blocks - waiting, @wanted, edit audio, track)
   StretchReport {
     counts,
-    samples_guessed: @window.samples_guessed,
+    samples_guessed: @window.log.total,
     samples_missing: @wanted.to - @wanted.reached(blocks),
   }
 }
@@ -179,7 +184,7 @@ fn Window.play_part(
 // mark aren't audio, so they mustn't be neighbours in a guess.
 inline fn Window.mark_from(edit self, end: Int, blocks: Size) {
   require blocks <= window
-  claim @samples == old @samples and @samples_guessed == old @samples_guessed
+  claim @samples == old @samples and identical(@log, old @log)
   claim @is_marked_from(old self, end, blocks)
 
   for block in max(end / block_samples, 0)..blocks {
@@ -199,7 +204,7 @@ simd fn Window.advance_part(
 ) {
   require -Size.largest() <= oldest < Size.largest() - count
   proved require @holds(track, oldest, waiting + count)
-  proved require @samples_guessed == guess_count(track, wanted.from, wanted.place_after(oldest + 1))
+  proved require @log.total == guess_count(track, wanted.from, wanted.place_after(oldest + 1))
   claim @is_playing(wanted, track, oldest + waiting + count)
   claim audio.adds(
     old audio,
@@ -212,7 +217,9 @@ simd fn Window.advance_part(
   from = wanted.reached(oldest + 1) - block_samples * oldest
   to = wanted.reached(oldest + 1 + count) - block_samples * oldest
   if from < to {
-    tally(edit @samples_guessed, @emit_part(from, to, edit audio, track, proof_only(oldest)))
+    start = audio.samples.size
+    guessed = @emit_part(from, to, edit audio, track, proof_only(oldest))
+    @log.add(audio.is_guessed[start..], guessed)
   }
 
   @marks.copy_items(count, 0, waiting)

@@ -10,13 +10,16 @@ import subprocess
 import tempfile
 
 # Frames repaired and distrusted, blocks repaired and failed, and samples guessed. Then whether the
-# end was found, and the checksums of the damaged disc, the samples and the marks.
+# end was found, the rough spot if there is one, and the checksums of the damaged disc, the samples
+# and the marks. The spots were worked out from those marks, a sample at a time.
 EXPECTED = {
     "clean": "0 0 0 0 0 true abe748f5 4732b72a dee19fe1",
     "dusty": "1008249 13 0 0 0 true f452f1e6 4732b72a dee19fe1",
     "scratched": "0 530853 4350492 0 0 true 93dd88d1 4732b72a dee19fe1",
-    "smudged": "59786 896038 5779976 143540 1148121 true dd905e84 6ac002f4 cdc9ab1e",
-    "gouged": "0 1644773 1104641 4359797 38359258 false 152c0cc9 7db50489 5a57bbfb",
+    "smudged": "59786 896038 5779976 143540 1148121 true 17067 391607132 1148121"
+    " dd905e84 6ac002f4 cdc9ab1e",
+    "gouged": "0 1644773 1104641 4359797 38359258 false 15727 391607998 38359258"
+    " 152c0cc9 7db50489 5a57bbfb",
 }
 
 
@@ -35,5 +38,5 @@ for options in [[], ["--no-avx512"]]:
             assert found == ["391608000", "16317221", *expected.split()], (disc, options, found)
 
             # An album's report says how many are missing, in place of whether the end was found.
-            as_album = ["0" if word in ("true", "false") else word for word in found]
+            as_album = ["0" if word in ("true", "false") else word for word in found[:8] + found[-3:]]
             assert answers(program, "--disc", disc, "--album") == as_album, (disc, options)

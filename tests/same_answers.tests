@@ -20,6 +20,7 @@ fn expect_plain_playback(disc: [u8], longest: Size, edit rng: random.Rng) {
   report = player.finish(edit audio)
   counts = report.counts
   expect report.samples_guessed == audio.is_guessed.count(it => it)
+  expect report.spots == plain.spots_in(expected.is_guessed)
   expect expected == Playback {
     ..expected,
     samples: audio.samples,

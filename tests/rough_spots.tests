@@ -1,0 +1,68 @@
+// Finds the rough spots of damaged discs, through the package's public interface.
+
+import jukebox { Audio, Player, Spot, play, record }
+import ../helpers { ramp }
+
+fn the_disc() -> List<u8> { record(ramp(441_000)) }
+
+fn scratch(edit disc: [u8], offsets: [Int]) {
+  for offset in offsets { disc[offset..][..5000].fill(0) }
+}
+
+fn nick(edit disc: [u8], frame: Size) {
+  for step in [0, 4, 8, 12, 16, 20, 24, 28, 220] { disc.chunk(frame + step, 64).fill(0) }
+}
+
+fn spot(first: Size, last: Size, guessed: Size) -> Spot { Spot { first, last, guessed } }
+
+test "an undamaged disc has no spots, and nor has one that's fully repaired" {
+  var disc = the_disc()
+  expect disc.size == 1_190_144 and play(disc).1.spots.is_empty()
+  disc[100_000..][..1900].fill(0)
+  expect play(disc).1.spots.is_empty()
+}
+
+test "one scratch makes one spot" {
+  var disc = the_disc()
+  scratch(edit disc, [100_000])
+  expect play(disc).1.spots == [spot(32_983, 38_608, 1832)]
+}
+
+test "scratches within a second share a spot, even if the disc is given a byte at a time" {
+  var disc = the_disc()
+  scratch(edit disc, [100_000, 160_000, 700_000])
+  (_, report) = play(disc)
+  expect report.samples_guessed == 5496
+  expect report.spots == [spot(32_983, 61_120, 3664), spot(257_983, 263_608, 1832)]
+
+  var player = Player.new(), audio = Audio.new()
+  for byte in disc {
+    player.play([byte], edit audio)
+    audio.clear()
+  }
+
+  expect player.finish(edit audio) == report
+}
+
+test "nicks with a second of good sound between them are two spots, and closer ones are one" {
+  var apart = the_disc(), closer = the_disc()
+  for frame in [1020, 4696] { nick(edit apart, frame) }
+  for frame in [1020, 4695] { nick(edit closer, frame) }
+  expect play(apart).1.spots == [spot(24_480, 24_503, 5), spot(112_704, 112_727, 5)]
+  expect play(closer).1.spots == [spot(24_480, 112_703, 10)]
+}
+
+test "a scratch that takes the end mark makes a spot at the end" {
+  var disc = the_disc()
+  scratch(edit disc, [1_182_000])
+  (_, report) = play(disc)
+  expect not report.is_end_found and report.spots == [spot(438_727, 440_998, 772)]
+}
+
+test "what's already in the caller's buffer is in no spot, and moves none" {
+  var disc = the_disc(), player = Player.new()
+  scratch(edit disc, [100_000])
+  var audio = play(disc).0
+  player.play(disc, edit audio)
+  expect player.finish(edit audio).spots == [spot(32_983, 38_608, 1832)]
+}
