@@ -4,7 +4,14 @@
 part of player
 
 // The counts cover all that was read, which includes a block on each side of the stretch.
-pub data StretchReport { counts: Counts, samples_guessed: Size, samples_missing: Size }
+pub data StretchReport {
+  counts: Counts,
+  samples_guessed: Size,
+  samples_missing: Size,
+
+  // Where the stretch's own guesses are, in order, counting through the whole album.
+  spots: List<Spot>,
+}
 
 // The report counts every guess and missing sample of the stretch, and every repair and failure in
 // its range.
@@ -132,6 +139,7 @@ pub fn StretchPlayer.finish(take self, edit audio: Audio) -> StretchReport {
     counts,
     samples_guessed: @window.log.total,
     samples_missing: @wanted.to - @wanted.reached(blocks),
+    spots: @window.log.spots,
   }
 }
 

@@ -38,5 +38,5 @@ for options in [[], ["--no-avx512"]]:
             assert found == ["391608000", "16317221", *expected.split()], (disc, options, found)
 
             # An album's report says how many are missing, in place of whether the end was found.
-            as_album = ["0" if word in ("true", "false") else word for word in found[:8] + found[-3:]]
+            as_album = ["0" if word in ("true", "false") else word for word in found]
             assert answers(program, "--disc", disc, "--album") == as_album, (disc, options)

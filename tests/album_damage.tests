@@ -29,6 +29,7 @@ fn expect_stretch(album: [u8], chosen: Stretch, whole: plain.Playback, edit rng:
   expect samples + piece.samples == whole.samples[from..to]
   expect marks + piece.is_guessed == whole.is_guessed[from..to]
   expect report.samples_guessed == whole.is_guessed[from..to].count(it => it)
+  expect report.spots == plain.spots_in(whole.is_guessed[from..to], from)
   expect report.samples_missing == (chosen.to - chosen.from) - (to - from)
   expect report.counts == counts_in(album[min(range.start, album.size)..min(range.end, album.size)])
 }

@@ -1,7 +1,8 @@
-// Finds the rough spots of damaged discs, through the package's public interface.
+// Finds the rough spots of damaged discs and albums, through the package's public interface.
 
-import jukebox { Audio, Player, Spot, play, record }
-import ../helpers { ramp }
+import jukebox { Audio, Contents, Player, Spot, Stretch, StretchPlayer, StretchReport, Track }
+import jukebox { play, record }
+import ../helpers { ramp, untitled }
 
 fn the_disc() -> List<u8> { record(ramp(441_000)) }
 
@@ -65,4 +66,49 @@ test "what's already in the caller's buffer is in no spot, and moves none" {
   var audio = play(disc).0
   player.play(disc, edit audio)
   expect player.finish(edit audio).spots == [spot(32_983, 38_608, 1832)]
+}
+
+fn scratched_album() -> List<u8> {
+  tracks = [
+    Track { title: "A", length: 48_000 },
+    Track { title: "B", length: 152_000 },
+    Track { title: "C", length: 241_000 },
+  ]
+
+  var album = jukebox.record_album(tracks, ramp(441_000))
+  scratch(edit album[jukebox.lead_in_size..], [100_000, 160_000, 700_000])
+  album
+}
+
+fn report_on(album: [u8], track: Int, skip: Int = 0, last: Int? = none) -> StretchReport {
+  contents = jukebox.read_contents(album) else panic("it has contents")
+  jukebox.play_stretch(album, Stretch.of(contents, track, skip, last)).1
+}
+
+test "a spot may run across a join, and a track has its part of it at the same place" {
+  album = scratched_album()
+  expect report_on(album, 0, last: 2).spots
+    == [spot(32_983, 61_120, 3664), spot(257_983, 263_608, 1832)]
+  expect report_on(album, 0).spots == [spot(32_983, 38_608, 1832)]
+  expect report_on(album, 1).spots == [spot(55_495, 61_120, 1832)]
+  expect report_on(album, 2).spots == [spot(257_983, 263_608, 1832)]
+}
+
+test "a stretch that starts inside a track has no spots from before its start" {
+  album = scratched_album()
+  expect report_on(album, 2, skip: 60_000).spots == [spot(260_002, 263_608, 1130)]
+  expect report_on(album, 1, skip: 100_000).spots.is_empty()
+}
+
+test "missing samples are in no spot" {
+  report = report_on(scratched_album()[..775_536], 2)
+  expect report.samples_missing == 180_048 and report.spots == [spot(257_983, 260_949, 958)]
+}
+
+test "a spot may lie at the very end of the longest album that contents can claim" {
+  end = Size.largest()
+  forged = Contents.of(untitled([end - 100, 100]))
+  var player = StretchPlayer.new(Stretch.of(forged, 1)), audio = Audio.new()
+  player.play(List.filled(player.range.size(), u8(0)), edit audio)
+  expect player.finish(edit audio).spots == [spot(end - 100, end - 1, 100)]
 }
