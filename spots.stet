@@ -40,11 +40,37 @@ pub inline fn GuessLog.add(edit self, is_guessed: [Bool], guessed: Size) {
 }
 
 // The spot that runs from the first of these guesses to the last.
-fn spot_in(is_guessed: [Bool], start: Size, guessed: Size) -> Spot {
-  var first: Size = 0, last = is_guessed.size - 1
-  while not is_guessed[first] { first += 1 }
-  while not is_guessed[last] { last -= 1 }
-  Spot { first: start + first, last: start + last, guessed }
+simd fn spot_in(is_guessed: [Bool], start: Size, guessed: Size) -> Spot {
+  Spot { first: start + first_guess(is_guessed), last: start + last_guess(is_guessed), guessed }
+}
+
+// Good sound is passed over this many marks at a time. One at a time makes a smudged disc a tenth
+// slower to play.
+const stride = 32
+
+inline fn first_guess(is_guessed: [Bool]) -> Size {
+  var at: Size = 0
+  while at + stride <= is_guessed.size and not has_guess(is_guessed[at..][..stride]) {
+    at += stride
+  }
+
+  while not is_guessed[at] { at += 1 }
+  at
+}
+
+inline fn last_guess(is_guessed: [Bool]) -> Size {
+  var end = is_guessed.size
+  while end >= stride and not has_guess(is_guessed[end - stride..end]) { end -= stride }
+  while not is_guessed[end - 1] { end -= 1 }
+  end - 1
+}
+
+inline fn has_guess(is_guessed: [Bool]) -> Bool {
+  require is_guessed.size == stride
+
+  var found = u8(0)
+  for i in 0..stride { found |= u8(is_guessed[i]) }
+  found != 0
 }
 
 fn add_spot(edit spots: List<Spot>, next: Spot) {

@@ -20,6 +20,15 @@ test "a second of good sound parts two guesses, and one sample less doesn't" {
     == [Spot { first: 10, last: 10, guessed: 1 }, Spot { first: 88_211, last: 88_211, guessed: 1 }]
 }
 
+test "a lone guess is a spot, wherever it is in a piece" {
+  size = each(1, 31, 32, 33, 64, 100)
+  for at in 0..size {
+    var log = GuessLog.new(0)
+    log.add(List.filled_by(size, i => i == at), 1)
+    expect log.spots == [Spot { first: at, last: at, guessed: 1 }]
+  }
+}
+
 test "the spots are the plain version's, however the marks are divided" {
   var rng = random.new(each(0..40)), is_guessed = List<Bool>()
   for _ in 0..rng.below(8) {
