@@ -3,7 +3,8 @@
 
 import cli
 import crc
-import jukebox { AlbumRecorder, Audio, Player, Recorder, Stretch, StretchPlayer, Track }
+import jukebox { AlbumRecorder, Audio, Counts, Player, Recorder, Spot }
+import jukebox { Stretch, StretchPlayer, Track }
 import jukebox/blemishes { Blemish, Kind }
 
 // Times the codec.
@@ -22,21 +23,23 @@ Options is cli.Cli { disc as "--disc" }
 const samples_per_second = 88_200
 const turn_size = 60_000
 
-// The last two are unusual, and are only used if they're asked for.
-table Condition | kind: Kind     | bytes_per_turn: Size | is_usual: Bool {
-  clean         | :scratch       | 0                    | true
-  dusty         | :dust(1000)    | turn_size            | true
-  scratched     | :scratch       | 1900                 | true
-  smudged       | :thumbprint(4) | 20_000               | true
-  gouged        | :scratch       | 6000                 | true
-  filthy        | :dust(25)      | turn_size            | false
-  ruined        | :scratch       | turn_size            | false
+// The last three are unusual, and are only used if they're asked for. A spotted disc has a new
+// rough spot about as often as a disc can.
+table Condition | kind: Kind     | size: Size | period: Size | is_usual: Bool {
+  clean         | :scratch       | 0          | turn_size    | true
+  dusty         | :dust(1000)    | turn_size  | turn_size    | true
+  scratched     | :scratch       | 1900       | turn_size    | true
+  smudged       | :thumbprint(4) | 20_000     | turn_size    | true
+  gouged        | :scratch       | 6000       | turn_size    | true
+  filthy        | :dust(25)      | turn_size  | turn_size    | false
+  ruined        | :scratch       | turn_size  | turn_size    | false
+  spotted       | :scratch       | 3000       | 250_000      | false
 }
 
 fn Condition.damage(self, edit piece: [u8], offset: Size) {
-  for turn in offset / turn_size..=(offset + piece.size) / turn_size {
-    start = (turn + 1) * turn_size - @bytes_per_turn
-    Blemish { kind: @kind, start, size: @bytes_per_turn }.apply(edit piece, offset)
+  for n in offset / @period..=(offset + piece.size) / @period {
+    start = (n + 1) * @period - @size
+    Blemish { kind: @kind, start, size: @size }.apply(edit piece, offset)
   }
 }
 
@@ -99,8 +102,12 @@ fn Run.stream<E>(edit self, record: fn([i16], edit List<u8>) fails E, play: fn([
   }
 }
 
-fn Run.print(edit self, report: Str) {
-  Console.print("{@condition}: {@played + @audio.samples.size} samples, {report}")
+fn Run.print(edit self, counts: Counts, guessed: Size, ending: Str, spots: [Spot]) {
+  played = @played + @audio.samples.size
+  Console.print("{@condition}: {played} samples, {counts}, guessed: {guessed}, {ending}")
+
+  // As one text, a long list would take more memory than the codec does.
+  for spot in spots { Console.print("  {spot}") }
   if @options.checksums {
     @sums.add(@disc, @audio)
     Console.print("  checksums {@sums.disc.hex(8)} {@sums.samples.hex(8)} {@sums.marks.hex(8)}")
@@ -121,7 +128,7 @@ fn Run.plain(edit self) {
   @condition.damage(edit @disc, @offset)
   player.play(@disc, edit @audio)
   report = player.finish(edit @audio)
-  @print("{report}")
+  @print(report.counts, report.samples_guessed, "end found: {report.is_end_found}", report.spots)
 }
 
 // The lead-in is kept apart, so that the rest gets the same damage as the plain disc does.
@@ -140,7 +147,7 @@ fn Run.album(edit self) {
   @condition.damage(edit @disc, @offset)
   player.play(@disc, edit @audio)
   report = player.finish(edit @audio)
-  @print("{report}")
+  @print(report.counts, report.samples_guessed, "missing: {report.samples_missing}", report.spots)
 }
 
 fn main() -> u8 {

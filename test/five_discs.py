@@ -25,8 +25,8 @@ EXPECTED = {
 
 def answers(program, *arguments):
     output = subprocess.check_output([program, *arguments, "--checksums"], text=True)
-    report, checksums = output.splitlines()
-    return re.findall(r": (\d+|true|false)", report) + checksums.split()[1:]
+    report, checksums = output.split("checksums")
+    return re.findall(r": (\d+|true|false)", report) + checksums.split()
 
 
 for options in [[], ["--no-avx512"]]:

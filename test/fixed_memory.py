@@ -20,10 +20,22 @@ STREAMS = [(8820, 4440), (100, 600)]
 SLACK_KB = 512
 
 
+# A spotted disc fills the list of spots in under three hours. If the list went on growing, it would
+# have 800 KB after ten.
+SPOTTED = [["--disc", "spotted"], ["--disc", "spotted", "--album"]]
+SPOTTED_SECONDS = 36_000
+
+
 def peak_kb(program, options, piece, seconds):
     command = [program, *options, "--piece", str(piece), "--seconds", str(seconds)]
     run = subprocess.run(["time", "-f", "%M", *command], check=True, capture_output=True, text=True)
     return int(run.stderr.splitlines()[-1])
+
+
+def check(program, options, piece, seconds):
+    short, long = (peak_kb(program, options, piece, length) for length in [10, seconds])
+    print(f"{options}, in pieces of {piece}: {short} KB for 10 s, {long} KB for {seconds} s")
+    assert long <= short + SLACK_KB
 
 
 with tempfile.TemporaryDirectory() as folder:
@@ -31,6 +43,9 @@ with tempfile.TemporaryDirectory() as folder:
     subprocess.run(["stet", "build", "bench/main.stet", "-o", program], check=True)
     for piece, seconds in STREAMS:
         for options in RUNS:
-            short, long = (peak_kb(program, options, piece, length) for length in [10, seconds])
-            print(f"{options}, in pieces of {piece}: {short} KB for 10 s, {long} KB for {seconds} s")
-            assert long <= short + SLACK_KB
+            check(program, options, piece, seconds)
+
+    for options in SPOTTED:
+        report = subprocess.check_output([program, *options, "--seconds", "10800"], text=True)
+        assert report.count("Spot {") == 8192
+        check(program, options, 8820, SPOTTED_SECONDS)
