@@ -60,8 +60,9 @@ pub fn play(disc: [u8]) -> (Audio, Report) {
   claim result.0.is_guessed == playback.guesses(track, 0, track.size)
   claim result.1.is_for(disc)
 
-  // The report counts every mark.
+  // The report counts every mark, and says where they are.
   claim result.1.samples_guessed == result.0.is_guessed.count(it => it)
+  claim spots.are_for(result.1.spots, result.0.is_guessed, 0)
 
   proof playback.later_bytes_change_nothing(disc, disc, 0)
   var audio = Audio.new(), reader = Player.new()

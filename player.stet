@@ -52,6 +52,7 @@ pub spec fn Report.is_for(self, disc: [u8]) -> Bool {
   @counts.frames == disc.size / frame_size
     and @counts.are_for(disc)
     and @samples_guessed == guess_count(track, 0, track.size)
+    and spots.are_for(@spots, guesses(track, 0, track.size), 0)
     and @is_end_found == (playback.recorded_length(decoded(disc)) is not none)
 }
 
@@ -74,6 +75,7 @@ pub unique type Player {
   claim @decoder.is_reading(@given)
   claim @window.is_at(decoded(@given), @decoder.counts.frames - 220)
   claim @window.has_end(decoded(@given), @decoder.counts.frames - 220)
+  claim @window.log.start == 0
 
 pub fn Player.new() -> Player {
   claim result.given.size == 0
@@ -223,7 +225,7 @@ inline fn Window.play(
   while later > @extra {
     invariant @extra == extra <= later and kept + later <= window
     invariant @holds(track, blocks - later - kept, kept + later)
-    invariant @log.total == guess_count(track, 0, played(blocks - later))
+    invariant @log.given == guesses(track, 0, played(blocks - later))
     invariant later <= old @extra + count
     invariant audio.adds(old audio, track, played(time - 220 - old @extra), played(blocks - later))
     decreases later
@@ -285,9 +287,9 @@ simd fn Window.advance(
   require count + kept + later <= window
   spec oldest = blocks - count - kept
   proved require @holds(track, oldest, count + kept + later)
-  proved require @log.total == guess_count(track, 0, played(blocks - count))
+  proved require @log.given == guesses(track, 0, played(blocks - count))
   claim @holds(track, blocks - kept, kept + later) and @extra == old @extra
-  claim @log.total == guess_count(track, 0, played(blocks))
+  claim @log.given == guesses(track, 0, played(blocks))
   claim audio.adds(old audio, track, played(blocks - count), played(blocks))
 
   simd512.enable()
@@ -311,7 +313,7 @@ fn Window.finish(edit self, blocks: BlockCount, edit audio: Audio, track: Track)
   proved require @has_end(track, blocks + @extra)
   spec whole = playback.ended(track)
   claim audio.adds(old audio, whole, played(blocks), whole.size)
-  claim @log.total == guess_count(whole, 0, whole.size)
+  claim @log.given == guesses(whole, 0, whole.size)
   claim result == (playback.recorded_length(track) is not none)
 
   length = @end_mark_in(kept - 1, blocks - 1, track)

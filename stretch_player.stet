@@ -21,6 +21,7 @@ pub spec fn StretchReport.is_for(self, album: [u8], chosen: Stretch) -> Bool {
     and @counts.are_for(chosen.bytes_in(album))
     and @samples_guessed == guess_count(track, chosen.from, end)
     and @samples_missing == chosen.to - end
+    and spots.are_for(@spots, guesses(track, chosen.from, end), chosen.from)
 }
 
 // Whether the whole stretch was played with no guesses, as far as the decoders can tell.
@@ -55,12 +56,15 @@ pub unique type StretchPlayer {
 // The recording as far as it has been decoded, from the range's first block on.
 pub spec fn StretchPlayer.track(self) -> [i16?] { up_to(@given, @wanted.album_length) }
 
+// Where the stretch starts, counting through the whole album.
+pub spec fn StretchPlayer.start(self) -> Int { @window.log.start }
+
 // How far it has played. The newest block waits for the next.
 pub spec fn StretchPlayer.place(self) -> Int { @wanted.place_after(@given.size / 64 - 221) }
 
 pub fn StretchPlayer.new(chosen: Stretch) -> StretchPlayer {
   claim result.range == chosen.range() and result.wanted == chosen.within_range()
-  claim result.given.size == 0
+  claim result.given.size == 0 and result.start() == chosen.from
 
   StretchPlayer {
     range: chosen.range(),
@@ -80,7 +84,7 @@ pub fn StretchPlayer.counts(self) -> Counts {
 // Takes any number of the album's bytes, from the start of the range on, and appends the samples
 // that are ready. It ignores those beyond the range.
 pub fn StretchPlayer.play(edit self, bytes: [u8], edit audio: Audio) {
-  claim @range == old @range and @wanted == old @wanted
+  claim @range == old @range and @wanted == old @wanted and @start() == (old self).start()
   claim @given == old @given + bytes[..min(bytes.size, @range.end - @range.start - old @given.size)]
   claim audio.adds(old audio, @track(), (old self).place(), @place())
   claim terminates
@@ -126,6 +130,7 @@ pub fn StretchPlayer.finish(take self, edit audio: Audio) -> StretchReport {
   spec end = (old @wanted).place_after(old @given.size / 64 - 220)
   claim audio.adds(old audio, @track(), @place(), end)
   claim result.samples_guessed == guess_count(@track(), @wanted.from, end)
+  claim spots.are_for(result.spots, guesses(@track(), @wanted.from, end), (old self).start())
   claim result.samples_missing == @wanted.to - end
   claim result.counts.frames == @given.size / frame_size and result.counts.are_for(@given)
   claim terminates
@@ -212,7 +217,7 @@ simd fn Window.advance_part(
 ) {
   require -Size.largest() <= oldest < Size.largest() - count
   proved require @holds(track, oldest, waiting + count)
-  proved require @log.total == guess_count(track, wanted.from, wanted.place_after(oldest + 1))
+  proved require @log.given == guesses(track, wanted.from, wanted.place_after(oldest + 1))
   claim @is_playing(wanted, track, oldest + waiting + count)
   claim audio.adds(
     old audio,

@@ -22,7 +22,7 @@ spec fn played(blocks: Int) -> Int { 24 * max(blocks - 3, 0) }
 
 spec fn Window.is_at(self, track: [i16?], blocks: Int) -> Bool {
   @holds(track, blocks - @extra - kept, kept + @extra)
-    and @log.total == guess_count(track, 0, played(blocks - @extra))
+    and @log.given == guesses(track, 0, played(blocks - @extra))
 }
 
 // The fourth block is where the track would end if it stopped now.

@@ -6,7 +6,7 @@ part of player
 // last.
 spec fn Window.is_playing(self, wanted: Stretch, track: [i16?], blocks: Int) -> Bool {
   @holds(track, blocks - waiting, waiting)
-    and @log.total == guess_count(track, wanted.from, wanted.place_after(blocks - 1))
+    and @log.given == guesses(track, wanted.from, wanted.place_after(blocks - 1))
 }
 
 spec fn Window.is_marked_from(self, before: Window, end: Int, blocks: Int) -> Bool {
