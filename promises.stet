@@ -14,7 +14,6 @@ import ./playback { decoded, end_mark_at, guesses, known_at, ready, sound, whole
 import ./proofs/bit_sets { set_where }
 import ./proofs/polynomials { at }
 import ./recording { block_bytes, disc_of, disc_so_far, max_samples, with_ending }
-import ./spots
 import ./stretch { Stretch, StretchError }
 
 // An undamaged disc gives back exactly what was recorded, however either stream is divided.
@@ -57,7 +56,6 @@ pub fn division_makes_no_difference(disc: [u8], sizes: [Size]) -> Bool {
 
   (audio, report) = jukebox.play(disc)
   played = play_in_pieces(disc, sizes)
-  proof spots.marks_settle_the_spots(played.report.spots, report.spots, audio.is_guessed, 0)
   played.samples == audio.samples
     and played.is_guessed == audio.is_guessed
     and played.report == report

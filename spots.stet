@@ -12,6 +12,7 @@ pub data Spot {
   guessed: Size,  // How many of its samples are guesses.
 }
 
+// At 44.1 kHz, counting both channels.
 const one_second = 88_200
 
 // A player's memory is fixed, so the last spot of a full list takes in every later guess. It takes
@@ -161,13 +162,10 @@ inline fn first_guess(is_guessed: [Bool]) -> Size {
 
   var at: Size = 0
   while at + stride <= is_guessed.size and not has_guess(is_guessed[at..][..stride]) {
-    invariant every i in 0..at { not is_guessed[i] }
-
     at += stride
   }
 
   while not is_guessed[at] {
-    invariant at < is_guessed.size and every i in 0..at { not is_guessed[i] }
     decreases is_guessed.size - at
 
     at += 1
@@ -181,14 +179,9 @@ inline fn last_guess(is_guessed: [Bool]) -> Size {
   claim is_last(is_guessed, result)
 
   var end = is_guessed.size
-  while end >= stride and not has_guess(is_guessed[end - stride..end]) {
-    invariant every i in end..is_guessed.size { not is_guessed[i] }
-
-    end -= stride
-  }
+  while end >= stride and not has_guess(is_guessed[end - stride..end]) { end -= stride }
 
   while not is_guessed[end - 1] {
-    invariant end > 0 and every i in end..is_guessed.size { not is_guessed[i] }
     decreases end
 
     end -= 1

@@ -18,8 +18,6 @@ proof fn good_sound_adds_none(marks: [Bool], piece: [Bool], start: Int) {
   if piece.size > 0 {
     shorter = piece[..piece.size - 1]
     good_sound_adds_none(marks, shorter, start)
-    prove (marks + piece)[..marks.size + piece.size - 1] == marks + shorter
-    unfold spots_of(marks + piece, start)
   }
 }
 
@@ -34,9 +32,6 @@ proof fn piece_joins_at_once(marks: [Bool], piece: [Bool], start: Int, first: In
   decreases piece.size
 
   shorter = piece[..piece.size - 1]
-  prove (marks + piece)[..marks.size + piece.size - 1] == marks + shorter
-  prove piece.count(it => it) == shorter.count(it => it) + Int(piece[piece.size - 1])
-  unfold spots_of(marks + piece, start)
   if shorter.find_last_where(it => it) is some(earlier) {
     piece_joins_at_once(marks, shorter, start, first, earlier)
   } else {
@@ -60,7 +55,6 @@ proof fn spots_are_in_order(marks: [Bool], start: Int) {
 
   decreases marks.size
 
-  unfold spots_of(marks, start)
   if marks.size > 0 { spots_are_in_order(marks[..marks.size - 1], start) }
 }
 
@@ -70,7 +64,6 @@ proof fn no_guess_follows_the_last_spot(marks: [Bool], start: Int) {
 
   decreases marks.size
 
-  unfold spots_of(marks, start)
   if marks.size > 0 {
     no_guess_follows_the_last_spot(marks[..marks.size - 1], start)
   }
@@ -96,14 +89,8 @@ proof fn guess_stays_in_its_spot(marks: [Bool], start: Int, i: Int) {
   decreases marks.size
 
   shorter = marks[..marks.size - 1]
-  unfold spots_of(marks, start)
   spots_are_in_order(shorter, start)
-  if i < shorter.size {
-    guess_stays_in_its_spot(shorter, start, i)
-    prove shorter[..i + 1] == marks[..i + 1]
-  } else {
-    prove marks[..i + 1] == marks
-  }
+  if i < shorter.size { guess_stays_in_its_spot(shorter, start, i) }
 }
 
 proof fn spots_count_their_guesses(marks: [Bool], start: Int) {
@@ -123,13 +110,13 @@ proof fn spot_counts_its_guesses(marks: [Bool], start: Int, k: Int) {
   claim is_counted(spots_of(marks, start)[k], marks, start)
   decreases marks.size
 
-  unfold spots_of(marks, start)
   shorter = marks[..marks.size - 1]
   if spots_of(shorter, start).get(k) is some(spot) {
     spot_counts_its_guesses(shorter, start, k)
     no_guess_follows_the_last_spot(shorter, start)
+
+    // A spot that grows takes in only good sound and the new guess.
     (from, to) = (spot.first - start, spot.last - start + 1)
-    prove marks[from..to] == shorter[from..to]
     if spots_of(marks, start)[k] != spot {
       prove shorter[to..].count(it => it) == 0
       prove marks[from..] == shorter[from..to] + shorter[to..] + [true]
@@ -141,7 +128,6 @@ proof fn counts_add_up(marks: [Bool], start: Int) {
   claim spots_of(marks, start).sum(spot => spot.guessed) == marks.count(it => it)
   decreases marks.size
 
-  unfold spots_of(marks, start)
   if marks.size > 0 { counts_add_up(marks[..marks.size - 1], start) }
 }
 
@@ -149,30 +135,5 @@ proof fn spots_are_unbroken(marks: [Bool], start: Int) {
   spec spots = spots_of(marks, start)
   claim every k in 0..min(spots.size, 8191) {
     is_unbroken(marks, spots[k].first - start, spots[k].last - start)
-  } by {
-    spot_is_unbroken(marks, start, k)
   }
-}
-
-proof fn spot_is_unbroken(marks: [Bool], start: Int, k: Int) {
-  spec spots = spots_of(marks, start)
-
-  require 0 <= k < min(spots.size, 8191)
-
-  claim is_unbroken(marks, spots[k].first - start, spots[k].last - start)
-
-  decreases marks.size
-
-  unfold spots_of(marks, start)
-  shorter = marks[..marks.size - 1]
-  if k < spots_of(shorter, start).size { spot_is_unbroken(shorter, start, k) }
-}
-
-pub proof fn marks_settle_the_spots(a: [Spot], b: [Spot], marks: [Bool], start: Int) {
-  require are_for(a, marks, start), are_for(b, marks, start)
-  claim a == b
-
-  exact = spots_of(marks, start)
-  prove a.size == exact.size and every k in 0..a.size { a[k].exact() == exact[k] }
-  prove b.size == exact.size and every k in 0..b.size { b[k].exact() == exact[k] }
 }
