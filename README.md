@@ -19,13 +19,24 @@ fn main() {
     // audio.is_guessed[i] says whether audio.samples[i] is a guess.
     Console.print("{report.samples_guessed} guessed, and end found: {report.is_end_found}")
   }
+
+  for spot in report.spots {
+    Console.print("rough from {spot.first} to {spot.last}, with {spot.guessed} guessed")
+  }
 }
 ```
 
 The first scratch is repaired, and the second is smoothed over.
 
+## Rough spots
+The report on a disc, or on a stretch of an album, lists its `spots` in order. A `Spot` has the places of its `first` and `last` guessed samples, and how many of its samples were `guessed`. Places count the samples of both channels from 0, so divide by 88,200 for seconds.
+
+- Guesses with fewer than 88,200 good samples between them are in the same spot, and a lone guess is a spot too. Damage that was repaired makes none.
+- On an album, places count through the whole album, and a spot may run across a join. A stretch's spots cover only its own guesses, and missing samples are in none.
+- To keep memory fixed, a report has at most `jukebox.max_spots`, which is 8,192. The last spot of a full list takes in every later guess. It takes over 2 hours and 16 minutes of sound to have that many.
+
 ## Streaming
-`record` and `play` hold a whole disc. A `Recorder` and a `Player` take pieces of any size, and keep about 14 KB and 21 KB. They append to your buffers, so clear those as you go.
+`record` and `play` hold a whole disc. A `Recorder` and a `Player` take pieces of any size, and keep about 14 KB and 21 KB. A player also keeps 24 bytes for each rough spot, up to 192 KB. They append to your buffers, so clear those as you go.
 
 | Call | What it does |
 |-|-|
@@ -156,6 +167,7 @@ Proved, for every recording, every disc and every size of piece:
 - **Marks.** Each block up to the end is played once and in order. A sample is marked just if its block failed and it's suspect, or if the end mark is lost and it might be padding. Every other sample is as the decoders left it, and one that the disc's size shows to be audio is never taken for padding. If the last block isn't a good end mark and one of the 63 before it is, that size leaves out 63 frames.
 - **Right or marked.** However heavy the damage, if the disc keeps its size and neither decoder is fooled, each sample is the one that was recorded or is marked. Any that's added is marked. None is lost, unless the end mark is lost and one of the last 63 blocks of audio imitates one.
 - **The report.** It counts every mark, and every frame and block that was repaired or given up on, and says whether the end mark was found. `is_intact` is true just if it was, and nothing is marked.
+- **Rough spots** (spots.stet). Every guess lies in exactly one spot, and every spot starts and ends on a guess. Each spot's count is the number of guesses in it, and the counts add up to the report's. Spots are in order, with a second or more of good sound between them, and never that much within one, unless it's the 8,192nd. There are no more than that.
 - **Guesses.** Each is the line or the fade between the nearest good samples of its channel. It's no louder than the loudest good one within 11 samples of it in that channel.
 - **The cheap path.** A sound word gets a parity check and no repair, a batch of sound words never reaches the batch's repair, and a block with no bad samples is never smoothed. A batch of nine frames or more is never decoded a frame at a time.
 - **No crashes.** No disc can make the codec index out of range, divide by zero or overflow, apart from its counters, which would take thousands of years of audio to fill. Recording and playing always end, and decoding a frame or a batch doesn't allocate.
@@ -166,7 +178,7 @@ Proved for albums (album_promises.stet), for every list of tracks, every stretch
 - **The contents.** They survive any one scratch of up to 20,000 bytes, with three wrong bytes in each other frame. Fewer than 65,536 bytes have none, and nor does an undamaged plain disc. Any that are read are a list that could be recorded. That 710 frames agree with the table they're read from is checked on every call.
 - **Stretches.** Choosing one fails just if it isn't allowed. Its range lies within the album, and is at most 64 bytes for every 24 samples, plus 20,000.
 - **Part of the whole.** However an album is damaged, cut short or added to, a stretch has the samples and marks that playing all its tracks gives at that place. Those are the decoders' samples up to the length in the contents, smoothed as one recording that ends there, or at the last whole block.
-- **The report.** It counts each guessed and each missing sample, and each frame and block in the range that was repaired or given up on.
+- **The report.** It counts each guessed and each missing sample, and each frame and block in the range that was repaired or given up on. Its spots keep the same rules as a plain disc's, for just the stretch's guesses, at their places in the whole album.
 - **No crashes.** No album, even a forged one, can make this package's code index out of range, divide by zero or overflow, apart from those same counters. Reading the contents and playing always end.
 
 Where the proofs stop:
@@ -186,5 +198,5 @@ Only tested:
 - The benchmark's five discs give the answers that the untuned codec gives, with and without AVX-512, and give the same as albums (test/five_discs.py).
 - The last track of a 74-minute album plays exactly from just its range (test/last_track.py).
 - Five minutes stream through each of the demo's discs in seconds (test/long_play.py).
-- A 74-minute disc takes no more memory than one of ten seconds, to within half a megabyte, with each kind of damage. Nor does an album that's clean, gouged or ruined (test/fixed_memory.py, which needs GNU time).
+- A 74-minute disc takes no more memory than one of ten seconds, to within half a megabyte, with each kind of damage. Nor does an album that's clean, gouged or ruined, or ten hours of a disc or an album with a new rough spot about every second (test/fixed_memory.py, which needs GNU time).
 - A program that adds this package can be released, which proves these claims again on its own machine (slow/importer.py, which the gate doesn't run).

@@ -32,6 +32,14 @@ fn marks_are_counted(samples: [i16], blemish: Blemish) -> Bool {
   size % 64 == 0 and report.samples_guessed == audio.is_guessed.count(it => it)
 }
 
+fn spots_add_up(samples: [i16], blemish: Blemish) -> Bool {
+  var disc = jukebox.record(samples)
+  blemish.apply(edit disc)
+  (_, report) = jukebox.play(disc)
+  0 < report.spots.size <= jukebox.max_spots
+    and report.spots.sum(spot => spot.guessed) == report.samples_guessed
+}
+
 fn sealed_word_is_sound(bytes: [u8; 16]) -> Bool {
   claim result
 
@@ -82,6 +90,7 @@ fn main() {
   samples = List.filled_by(20_000, i => i16(i))
   scratch = Blemish { kind: :scratch, start: 20_000, size: 6000 }
   Console.print("{marks_are_counted(samples, scratch)}")
+  Console.print("{spots_add_up(samples, scratch)}")
   Console.print("{sealed_word_is_sound([7; 16]) and reed_solomon.is_word_size(16)}")
   Console.print("{stream_comes_back(samples)}")
   Console.print("{album_comes_back(samples)}")
@@ -106,8 +115,9 @@ def output_of_release(source, folder, name):
 
 with tempfile.TemporaryDirectory() as folder:
     output = output_of_release(EVERY_CALL, folder, "every_call")
-    assert output == "true\ntrue\ntrue\ntrue\n", output
+    assert output == 5 * "true\n", output
     output = output_of_release(EXAMPLE, folder, "example")
-    assert re.fullmatch(r"88200 samples\n\d+ guessed, and end found: true\n", output), output
+    totals = r"88200 samples\n(\d+) guessed, and end found: true\n"
+    assert re.fullmatch(totals + r"rough from \d+ to \d+, with \1 guessed\n", output), output
     output = output_of_release(ALBUM_EXAMPLE, folder, "album_example")
     assert output == "0: One, 30010 samples\n1: Café, 4990 samples\n4990 samples, intact: true\n", output
