@@ -7,8 +7,8 @@ import ./decoder { tally }
 // A run of guesses with less than a second of good sound between one and the next. Places count the
 // samples of both channels from 0, through the whole disc or album.
 pub data Spot {
-  first: Size,    // The place of its first guess.
-  last: Size,     // The place of its last.
+  first: Int,     // The place of its first guess.
+  last: Int,      // The place of its last.
   guessed: Size,  // How many of its samples are guesses.
 }
 
@@ -105,20 +105,21 @@ pub type GuessLog {
   pub readonly total: Size = 0,
   pub readonly spots: List<Spot> = [],
 
-  // The place of the next sample to be played.
-  place: Size,
+  // The first sample's place. Forged contents can put that anywhere, so it's kept out of the
+  // counter.
+  pub readonly start: Size,
+  played: Size = 0,
 
-  // The first place, and all the marks since. Only proofs have these, so they take no memory.
-  pub readonly start: ProofOnly<Size>,
+  // All the marks so far. Only proofs have this, so it takes no memory.
   pub readonly given: ProofOnly<List<Bool>> = proof_only([]),
 }
-  claim @place == @start + @given.size and @total == @given.count(it => it)
+  claim @played == @given.size and @total == @given.count(it => it)
   claim are_for(@spots, @given, @start)
 
 pub fn GuessLog.new(start: Size) -> GuessLog {
   claim result.start == start and result.given.size == 0
 
-  GuessLog { place: start, start: proof_only(start) }
+  GuessLog { start }
 }
 
 // Takes the marks of the next few samples. The caller has counted the guesses among them, so good
@@ -128,8 +129,8 @@ pub inline fn GuessLog.add(edit self, is_guessed: [Bool], guessed: Size) {
   proved require guessed == is_guessed.count(it => it)
   claim @given == old @given + is_guessed and @start == old @start
 
-  start = @place
-  tally(edit @place, is_guessed.size)
+  start = @start + @played
+  tally(edit @played, is_guessed.size)
   if guessed > 0 {
     @total += guessed
     next = spot_in(is_guessed, start, guessed)
@@ -144,8 +145,8 @@ pub inline fn GuessLog.add(edit self, is_guessed: [Bool], guessed: Size) {
 }
 
 // The spot that runs from the first of these guesses to the last.
-simd fn spot_in(is_guessed: [Bool], start: Size, guessed: Size) -> Spot {
-  proved require is_guessed.has(true) and start + is_guessed.size <= Size.largest()
+simd fn spot_in(is_guessed: [Bool], start: Int, guessed: Size) -> Spot {
+  proved require is_guessed.has(true) and 0 <= start <= 2 * Size.largest()
   claim is_first(is_guessed, result.first - start) and is_last(is_guessed, result.last - start)
   claim result.guessed == guessed
 
@@ -200,7 +201,10 @@ inline fn has_guess(is_guessed: [Bool]) -> Bool {
 }
 
 fn add_spot(edit spots: List<Spot>, next: Spot) {
-  proved require every spot in spots { spot.guessed + next.guessed <= Size.largest() }
+  proved require every spot in spots {
+    0 <= spot.last < next.first and spot.guessed + next.guessed <= Size.largest()
+  }
+
   claim spots.map(spot => spot.exact())
     == joined((old spots).map(spot => spot.exact()), next.exact())
 
