@@ -101,6 +101,8 @@ A stretch has the samples and marks that the whole album has at that place, so a
 ### What the contents survive
 They survive any one scratch of up to 20,000 bytes, whatever it holds, together with three wrong bytes in each frame that it doesn't touch. The lead-in has three copies of the list, and each of its 1,024 frames has the list's SHA-256 (lead_in.stet).
 
+They survive less dust than the audio does. Dust on one byte in 30 usually leaves the audio exact and the contents unreadable, and then the album only plays as a plain disc.
+
 A list is only accepted if at least 710 frames are within three bytes of what they'd be for that list. So much heavier damage gives no contents, and not wrong ones. The odds that noise, dropouts or misplaced frames fool it are about one in 2^256, since a wrong list would need the right one's hash, or 710 frames with its own. But a lead-in that has 710 frames or more overwritten by another album's is that album's lead-in with a scratch, and is read as that.
 
 ## Speed
@@ -130,14 +132,14 @@ Each code repairs any mix in which **2 × errors + erasures ≤ 8**, and you can
 
 | One scratch, on a disc that's otherwise clean | Result |
 |-|-|
-| Up to 1,985 bytes | Repaired |
+| Up to 1,985 bytes | Repaired, except that about one in a million fools the inner decoder |
 | Up to 7,361 bytes | A lost sample is guessed from the two good ones beside it |
 | Longer | Short gaps are bridged by a line, and long ones fade to silence |
 
 A channel's first and last samples have only one neighbour, and fade from that. In a disc's last 14 KB, a scratch that's too long to repair can take the end mark. Then `is_end_found` is false, and up to 23 marked samples are added.
 
-Heavy damage can fool a decoder, and then a wrong sample may go unmarked. There are two ways:
-- The inner decoder trusts about one frame of noise in 27 million, and any sound frame that's in the wrong place. The outer code usually catches that, unless the block has eight erasures or more.
+Damage can fool a decoder, and then a wrong sample may go unmarked. There are two ways:
+- The inner decoder trusts about one frame of noise in 27 million, and any sound frame that's in the wrong place. The outer code usually catches that, unless the block has eight erasures or more. It only catches the ends of a long run of misplaced frames.
 - A block with more than eight erasures is searched for three errors, and about one in 40 million is "repaired" to noise. That happens on about one in three 74-minute discs that are noise from end to end, and one in ten with a scratch of 6,000 bytes in every 60,000.
 
 ## Where a recording ends
@@ -155,27 +157,28 @@ Audio may imitate an end mark, and an undamaged disc still gives all of it back.
 - If the extra bytes decode to a later good end mark, the recording ends there, and the real mark is played as audio. That takes a damaged disc.
 
 ## What's proved, and what's tested
-Four files say what the codec has to do, with no batches, tables or delay lines: code.stet (the codes and their limit), recording.stet (the disc), decoding.stet (the two decoders) and playback.stet (guesses, marks and the end of a disc). They aren't compiled. The real code is proved to match them, whether it takes a frame or a batch at a time, and promises.stet draws the conclusions. The lemmas are in proofs/.
+Four files say plainly what the codec has to do: code.stet (the codes and their limit), recording.stet (the disc), decoding.stet (the two decoders) and playback.stet (guesses, marks and the end of a disc). They aren't compiled. The real code is proved to match them, whether it takes one frame at a time or a batch of up to 64, and promises.stet draws the conclusions. The lemmas are in proofs/.
 
 Proved, for every recording, every disc and every size of piece:
 - **The round trip.** An undamaged disc gives back exactly what was recorded, with nothing marked, and its report finds nothing wrong.
 - **Extra bytes.** An undamaged disc plays exactly with any 4,095 bytes or fewer after it. However damaged a disc is, if its end mark is good then those bytes change no sample and no mark, and the end is still found, unless they decode to a later good end mark.
 - **Division.** How the samples are divided between calls makes no difference to the disc. How a disc is divided, however damaged it is and whatever follows it, makes none to the samples, the marks or the report. Playback lags by 223 to 286 frames.
 - **A word's repair.** `reed_solomon.repair` repairs every mix of errors and erasures within its limit, to the one sound word that's that close. If there's no such word, it says so, and leaves the word as it was.
-- **A batch's repair.** The same goes for each word of a batch whose damage is all erasures or all errors, and nothing else in the delay lines changes. The player repairs a mix a word at a time, so each frame and block ends up as it would have by itself.
+- **A batch's repair.** Each frame and block of a batch ends up just as it would have if it were repaired by itself.
 - **Dust and scratches.** A disc plays exactly if no frame has more than four wrong bytes, or if its only damage is one scratch of up to 961 bytes, whatever those hold. So does one with a scratch of up to 1,985 bytes, unless the inner decoder trusts a wrong frame.
-- **Marks.** Each block up to the end is played once and in order. A sample is marked just if its block failed and it's suspect, or if the end mark is lost and it might be padding. Every other sample is as the decoders left it, and one that the disc's size shows to be audio is never taken for padding. If the last block isn't a good end mark and one of the 63 before it is, that size leaves out 63 frames.
-- **Right or marked.** However heavy the damage, if the disc keeps its size and neither decoder is fooled, each sample is the one that was recorded or is marked. Any that's added is marked. None is lost, unless the end mark is lost and one of the last 63 blocks of audio imitates one.
+- **Marks.** Each block up to the end is played once and in order. A sample is marked just if the decoders suspect it and couldn't repair its block, or if the end mark is lost and it might be padding. Every other sample is played as the decoders left it.
+- **Audio isn't taken for padding** if the disc is too long for the recording to have ended before it. Where the last good end mark is followed by more blocks, the disc's last 63 frames don't count, since they may be extra bytes.
+- **Right or marked.** However heavy the damage, each sample is the one that was recorded or is marked, provided that neither decoder is fooled, and the disc isn't cut short or followed by extra bytes. Any sample that's added is marked. None is lost, unless the end mark is lost and one of the last 63 blocks of audio imitates one.
 - **The report.** It counts every mark, and every frame and block that was repaired or given up on, and says whether the end mark was found. `is_intact` is true just if it was, and nothing is marked.
-- **Rough spots** (spots.stet). Every guess lies in exactly one spot, and every spot starts and ends on a guess. Each spot's count is the number of guesses in it, and the counts add up to the report's. Spots are in order, with a second or more of good sound between them, and never that much within one, unless it's the 8,192nd. There are no more than that.
+- **Rough spots** (spots.stet). Every guess lies in exactly one spot, and every spot starts and ends on a guess. Each spot's count is the number of guesses in it, and the counts add up to the report's. There are at most 8,192 spots, in order, with a second or more of good sound between them. Only the 8,192nd can have an unbroken second of good sound within it.
 - **Guesses.** Each is the line or the fade between the nearest good samples of its channel. It's no louder than the loudest good one within 11 samples of it in that channel.
 - **The cheap path.** A sound word gets a parity check and no repair, a batch of sound words never reaches the batch's repair, and a block with no bad samples is never smoothed. A batch of nine frames or more is never decoded a frame at a time.
 - **No crashes.** No disc can make the codec index out of range, divide by zero or overflow, apart from its counters, which would take thousands of years of audio to fill. Recording and playing always end, and decoding a frame or a batch doesn't allocate.
 
 Proved for albums (album_promises.stet), for every list of tracks, every stretch and every size of piece:
 - **Recording.** It fails just if the list isn't allowed or the number of samples is wrong. Otherwise the album is a lead-in of 65,536 bytes and then the plain disc, however the samples are divided.
-- **The round trip.** An undamaged album gives back exactly its titles and lengths, and each stretch's samples, intact. Every stretch also plays exactly after any damage that the plain disc would play exactly through.
-- **The contents.** They survive any one scratch of up to 20,000 bytes, with three wrong bytes in each other frame. Fewer than 65,536 bytes have none, and nor does an undamaged plain disc. Any that are read are a list that could be recorded. That 710 frames agree with the table they're read from is checked on every call.
+- **The round trip.** An undamaged album gives back exactly its titles and lengths, and each stretch's samples, intact. Every stretch also plays exactly through any damage that a plain disc would, provided that the contents can still be read.
+- **The contents.** They survive any one scratch of up to 20,000 bytes, with three wrong bytes in each other frame. Fewer than 65,536 bytes have none, and nor does an undamaged plain disc. Any that are read are a list that could be recorded. Under heavier damage, it isn't proved that they're the right list, but every call checks that at least 710 of the lead-in's 1,024 frames agree with what it read.
 - **Stretches.** Choosing one fails just if it isn't allowed. Its range lies within the album, and is at most 64 bytes for every 24 samples, plus 20,000.
 - **Part of the whole.** However an album is damaged, cut short or added to, a stretch has the samples and marks that playing all its tracks gives at that place. Those are the decoders' samples up to the length in the contents, smoothed as one recording that ends there, or at the last whole block.
 - **The report.** It counts each guessed and each missing sample, and each frame and block in the range that was repaired or given up on. Its spots keep the same rules as a plain disc's, for just the stretch's guesses, at their places in the whole album.
@@ -183,6 +186,7 @@ Proved for albums (album_promises.stet), for every list of tracks, every stretch
 
 Where the proofs stop:
 - Beyond a code's limit, they say what the decoders do, and not that it's right. A fooled decoder can leave a wrong sample unmarked. The odds of that are worked out by hand, and so are those of wrong contents.
+- They don't say that the bytes came from the right place, and nothing checks it. If a drive skips whole frames, or a `StretchPlayer` is given bytes that start whole frames away from its range, the wrong samples are played unmarked, and a stretch may be reported intact.
 - The code and the proofs share the order of the lanes and the bytes of the end mark (layout.stet). A change to those could keep every claim, and still make old discs unplayable. Only the tests of the format would notice. The same goes for the lead-in's format.
 - They say which functions are called, and not how long those take.
 - They're about the source. That the vector instructions do the same is only tested.
@@ -193,6 +197,7 @@ Checked as the package is built: that its tables hold what the proofs take them 
 Only tested:
 - The formats of discs and albums, the blemishes and all that the players give match slow, plain versions (plain.tests and blemishes.tests).
 - That all of a stretch is played by the end of its range, without waiting for `finish`.
+- That a stretch's `is_intact` is false when a sample is guessed or missing. The two counts that it goes by are proved.
 - That one blemish undoes another only by chance.
 - That a scratch of up to 7,361 bytes never takes two samples in a row from a channel, that guesses are close to the real sound, and that under mixed damage each sample is right or marked.
 - The benchmark's five discs give the answers that the untuned codec gives, with and without AVX-512, and give the same as albums (test/five_discs.py).
