@@ -36,6 +36,15 @@ pub fn four_tracks() -> List<Track> {
   ]
 }
 
+// These have 441,000.
+pub fn three_tracks() -> List<Track> {
+  [
+    Track { title: "A", length: 48_000 },
+    Track { title: "B", length: 152_000 },
+    Track { title: "C", length: 241_000 },
+  ]
+}
+
 pub fn untitled(lengths: [Int]) -> List<Track> {
   lengths.map(length => Track { title: "", length })
 }
