@@ -38,10 +38,13 @@ pub spec fn bytes_for(table: [u8]) -> [u8] {
   bytes_by(65_536, i => flipped(word_of(table, i / 64))[i % 64])
 }
 
-// The album's nth frame has at most three bytes that differ from that lead-in's.
-pub spec fn is_close(album: [u8], table: [u8], n: Int) -> Bool {
-  code.error_count(frame_at(album, n), frame_at(bytes_for(table), n), 0) <= 3
+// How many bytes of the album's nth frame differ from that lead-in's.
+spec fn wrong_bytes(album: [u8], table: [u8], n: Int) -> Int {
+  code.error_count(frame_at(album, n), frame_at(bytes_for(table), n), 0)
 }
+
+// At most three do.
+pub spec fn is_close(album: [u8], table: [u8], n: Int) -> Bool { wrong_bytes(album, table, n) <= 3 }
 
 // How many of its first few frames have more.
 pub spec fn far_count(album: [u8], table: [u8], end: Int) -> Int {
@@ -57,12 +60,32 @@ pub spec fn far_count(album: [u8], table: [u8], end: Int) -> Int {
   }
 }
 
+// The album starts with that lead-in, and has lost no more of its frames than one scratch takes.
+pub spec fn fits(album: [u8], table: [u8]) -> Bool {
+  album.size >= 65_536 and table.size == table_size and far_count(album, table, 1024) <= 314
+}
+
+// It does, and no piece has more than 13 wrong bytes among its three copies, wherever they lie.
+pub spec fn is_dusty(album: [u8], table: [u8]) -> Bool {
+  fits(album, table) and every piece in 0..341 {
+    wrong_bytes(album, table, piece)
+        + wrong_bytes(album, table, piece + 341)
+        + wrong_bytes(album, table, piece + 682)
+      <= 13
+  }
+}
+
 // The album starts with that lead-in, apart from 20,000 bytes from `start` on, which may hold
 // anything, and up to three wrong bytes in each frame that those don't touch.
 pub spec fn is_scratched(album: [u8], table: [u8], start: Int) -> Bool {
   album.size >= 65_536 and table.size == table_size and every n in 0..1024 {
     start < 64 * n + 64 and 64 * n < start + 20_000 or is_close(album, table, n)
   }
+}
+
+// Two tables with the same hash. Nobody has found such a pair, but no proof can rule one out.
+pub spec fn is_collision(a: [u8], b: [u8]) -> Bool {
+  a != b and sha256.sha256_of(a) == sha256.sha256_of(b)
 }
 
 // Appends the lead-in for this table.
@@ -82,6 +105,10 @@ pub fn write(table: [u8], edit album: List<u8>) {
 pub fn read(album: [u8]) -> List<u8>? {
   claim (result is not none) == has_table(album)
   claim if result is some(table) { table == voted_table(album) }
+  claim every table: List<u8> {
+    if is_dusty(album, table) and not is_collision(voted_table(album), table) { result == table }
+  }
+
   claim terminates
 
   if album.size < size { return none }

@@ -47,6 +47,46 @@ test "it survives 20,000 bytes of anything, with three wrong bytes in each other
   expect read(bytes) == table
 }
 
+// Makes this many bytes of a frame wrong.
+fn spoil(edit frame: [u8], count: Size, edit rng: random.Rng) {
+  var places = List.filled_by(64, place => place)
+  rng.shuffle(edit places)
+  for place in places[..count] { frame[place] ^= u8(1 + rng.below(255)) }
+}
+
+test "it survives 13 wrong bytes in each of 104 pieces, however the copies share them" (seed: u32) {
+  var rng = random.new(seed)
+  table = rng.bytes(table_size)
+  var bytes = lead_in_for(table), order = List.filled_by(341, piece => piece)
+  rng.shuffle(edit order)
+  for piece in order[..104] {
+    var counts = [0; 3]
+    for _ in 0..13 { counts[rng.below(3)] += 1 }
+    for n, count in counts {
+      spoil(edit bytes.chunk(piece + 341 * n, 64), count, edit rng)
+    }
+  }
+
+  expect read(bytes) == table
+}
+
+test "it survives 13 wrong bytes that lead two copies toward the same wrong word" {
+  var bytes = lead_in_for(some_table(1))
+
+  // The wrong word differs in its first byte, and in the eight of its parity.
+  var wrong = word_in(bytes, 7)
+  wrong[0] ^= 1
+  reed_solomon.seal(edit wrong)
+  spared = each(0..3)
+  for (step, count) in [(1, 6), (2, 7)] {
+    edit frame = bytes.chunk(7 + 341 * ((spared + step) % 3), 64)
+    frame[0] = wrong[0]
+    frame[56..][..count - 1].copy_from(inverted(wrong)[56..][..count - 1])
+  }
+
+  expect read(bytes) == some_table(1)
+}
+
 test "one copy of a piece is enough" {
   var bytes = lead_in_for(some_table(1))
   spared = each(0..3)
