@@ -17,6 +17,7 @@ Should the list of rough spots be allowed to grow without limit? A disc can have
 11. No album, however ruined or forged, crashes the reading of its contents or its playing.
 12. Every guessed sample lies in exactly one listed spot, and every spot starts and ends on a guessed sample.
 13. Each spot's count is the number of guesses in it, so the counts add up to the report's total.
+14. Any contents that an earlier version could read are still read, and are the same.
 
 ## Other rules
 - A plain recording may have an odd number of samples, or none. A disc has about 14 KB of run-out after the audio.
@@ -30,7 +31,7 @@ Should the list of rough spots be allowed to grow without limit? A disc can have
 - A blemish covers what's under it, so it only undoes earlier damage by chance, and about one speck in 256 changes nothing. Blemishes with the same seed put their specks in the same places, so dust only builds up if each layer has its own seed.
 - An album has 1 to 99 tracks, each with a title of up to 64 bytes and an even number of samples. Any other list is an error, and so are more or fewer samples than it says. A piece with too many is refused whole, and the recorder can go on.
 - An album is a lead-in of 65,536 bytes, and then the plain disc of all its samples.
-- The contents survive one scratch of up to 20,000 bytes, with three wrong bytes in each other frame. Under heavier damage they're right, or there are none, and there are always none once more than 314 of the lead-in's frames are lost, which is the most that such a scratch takes. The one exception is a lead-in that's overwritten by another album's, so far that it's that one with a scratch. Fewer than 65,536 bytes have none, and nor does an undamaged plain disc.
+- The contents survive one scratch of up to 20,000 bytes, with three wrong bytes in each other frame. Dust on one byte in 30 almost never takes them, and on one in 25 seldom. Under heavier damage they're right, or there are none, and there are always none once more than 314 of the lead-in's frames are lost, which is the most that such a scratch takes. A frame with four wrong bytes or more is lost, even if it helps to rebuild the list. The one exception is a lead-in that's overwritten by another album's, so far that it's that one with a scratch. Fewer than 65,536 bytes have none, and nor does an undamaged plain disc.
 - A stretch starts an even number of samples into a track, up to its length, and runs to the end of that track or a later one. Any other choice is an error.
 - A stretch needs one range of the album, of at most 64 bytes for every 24 samples, plus 20,000. An empty stretch needs no bytes. Bytes beyond the range are ignored, and aren't counted.
 - An album is repaired and smoothed as one recording, and its lengths come from the contents alone. A guess never rests on padding or the end mark, and no good sample is suspected of being padding.

@@ -101,7 +101,17 @@ A stretch has the samples and marks that the whole album has at that place, so a
 ### What the contents survive
 They survive any one scratch of up to 20,000 bytes, whatever it holds, together with three wrong bytes in each frame that it doesn't touch. The lead-in has three copies of the list, and each of its 1,024 frames has the list's SHA-256 (lead_in.stet).
 
-They survive less dust than the audio does. Dust on one byte in 30 usually leaves the audio exact and the contents unreadable, and then the album only plays as a plain disc.
+They nearly always survive dust on up to one byte in 25, by which point the music has guesses. These are measured on an album of five seconds, with 100,000 seeds for the contents and 1,000 for the samples. No seed gave wrong contents.
+
+| Dust on one byte in | Seeds that lose the contents | Samples that are guessed | Seeds with no guess |
+|-|-|-|-|
+| 50 | None | 1 in 55 million | 99.9% |
+| 40 | None | 1 in 2 million | 97% |
+| 30 | 0.001% | 1 in 12,000 | 3% |
+| 25 | 0.013% | 1 in 900 | None |
+| 24 | 1.2% | 1 in 540 | None |
+| 23 | 35% | 1 in 320 | None |
+| 20 | All | 1 in 66 | None |
 
 A list is only accepted if at least 710 frames are within three bytes of what they'd be for that list. So much heavier damage gives no contents, and not wrong ones. The odds that noise, dropouts or misplaced frames fool it are about one in 2^256, since a wrong list would need the right one's hash, or 710 frames with its own. But a lead-in that has 710 frames or more overwritten by another album's is that album's lead-in with a scratch, and is read as that.
 
@@ -121,7 +131,7 @@ The codec works on 64 frames at a time, side by side in vector registers (batch.
 
 That's 2.5 s in all, in under 1 MB. With AVX2 in place of AVX-512 it's 7 s. If your project adds this package, a plain `stet build` is about 7% slower than a release, which is allowed the code that asks for AVX-512.
 
-Albums record and play as fast, which `tmp/bench --album` shows. Reading the contents takes about half a millisecond, and 72 KB while it lasts.
+Albums record and play as fast, which `tmp/bench --album` shows. Reading the contents takes about half a millisecond, or three times that under heavy dust, and up to 80 KB while it lasts.
 
 Give each call at least a few thousand samples. One with fewer than nine frames goes a frame at a time, and takes about ten times as long for each.
 
@@ -178,7 +188,8 @@ Proved, for every recording, every disc and every size of piece:
 Proved for albums (album_promises.stet), for every list of tracks, every stretch and every size of piece:
 - **Recording.** It fails just if the list isn't allowed or the number of samples is wrong. Otherwise the album is a lead-in of 65,536 bytes and then the plain disc, however the samples are divided.
 - **The round trip.** An undamaged album gives back exactly its titles and lengths, and each stretch's samples, intact. Every stretch also plays exactly through any damage that a plain disc would, provided that the contents can still be read.
-- **The contents.** They survive any one scratch of up to 20,000 bytes, with three wrong bytes in each other frame. Fewer than 65,536 bytes have none, and nor does an undamaged plain disc. Any that are read are a list that could be recorded. Under heavier damage, it isn't proved that they're the right list, but every call checks that at least 710 of the lead-in's 1,024 frames agree with what it read.
+- **The contents.** They survive any one scratch of up to 20,000 bytes, with three wrong bytes in each other frame. Fewer than 65,536 bytes have none, and nor does an undamaged plain disc. Any that are read are a list that could be recorded. Every call checks that at least 710 of the lead-in's 1,024 frames agree with what it read.
+- **Dusty contents.** They also survive 13 wrong bytes among the three copies of each piece of the list, if at most 314 frames have four or more. That's unless the damage makes a second list with the same SHA-256, and no such pair is known. Heavier dust is only measured.
 - **Stretches.** Choosing one fails just if it isn't allowed. Its range lies within the album, and is at most 64 bytes for every 24 samples, plus 20,000.
 - **Part of the whole.** However an album is damaged, cut short or added to, a stretch has the samples and marks that playing all its tracks gives at that place. Those are the decoders' samples up to the length in the contents, smoothed as one recording that ends there, or at the last whole block.
 - **The report.** It counts each guessed and each missing sample, and each frame and block in the range that was repaired or given up on. Its spots keep the same rules as a plain disc's, for just the stretch's guesses, at their places in the whole album.
@@ -196,6 +207,7 @@ Checked as the package is built: that its tables hold what the proofs take them 
 
 Only tested:
 - The formats of discs and albums, the blemishes and all that the players give match slow, plain versions (plain.tests and blemishes.tests).
+- That the contents survive dust on one byte in 30 with each of 200 seeds, and on one in 25 with at least 190.
 - That all of a stretch is played by the end of its range, without waiting for `finish`.
 - That a stretch's `is_intact` is false when a sample is guessed or missing. The two counts that it goes by are proved.
 - That one blemish undoes another only by chance.

@@ -75,6 +75,16 @@ pub fn contents_survive(
   jukebox.read_contents(album)
 }
 
+// They also survive up to 13 wrong bytes among the three copies of each piece of the list, if no
+// more than 314 frames have four or more.
+pub fn contents_survive_dust(album: [u8], tracks: ProofOnly<List<Track>>) -> Contents? {
+  proved require is_allowed(tracks) and lead_in.is_dusty(album, table_for(tracks))
+  claim result is some(listed) and listed.tracks == tracks
+    or lead_in.is_collision(lead_in.voted_table(album), table_for(tracks))
+
+  jukebox.read_contents(album)
+}
+
 // An undamaged plain disc has no contents, whatever its audio.
 pub fn plain_disc_has_no_contents(samples: [i16]) -> Bool {
   claim result
@@ -85,7 +95,9 @@ pub fn plain_disc_has_no_contents(samples: [i16]) -> Bool {
       frame_is_recorded(samples, time)
     }
 
-    lead_in.sound_frames_are_far(disc, lead_in.voted_table(disc), 1024)
+    prove every table: List<u8> { not lead_in.fits(disc, table) } by {
+      lead_in.sound_frames_are_far(disc, table, 1024)
+    }
   }
 
   jukebox.read_contents(disc) is none

@@ -125,9 +125,9 @@ internal fn Contents.write(self, edit album: List<u8>) {
 
 // Returns the contents in an album's lead-in, if it has any.
 pub fn read(album: [u8]) -> Contents? {
-  claim result is none or lead_in.has_table(album)
+  claim result is none or any table: List<u8> { lead_in.fits(album, table) }
   claim every tracks: List<Track> {
-    if lead_in.has_table(album) and is_table_of(lead_in.voted_table(album), tracks) {
+    if is_allowed(tracks) and lead_in.is_legible(album, table_for(tracks)) {
       result is some(listed) and listed.tracks == tracks
     }
   }
@@ -137,7 +137,7 @@ pub fn read(album: [u8]) -> Contents? {
   from_table(try lead_in.read(album))
 }
 
-pub spec fn is_table_of(table: [u8], tracks: [Track]) -> Bool {
+spec fn is_table_of(table: [u8], tracks: [Track]) -> Bool {
   is_allowed(tracks) and table == table_for(tracks)
 }
 

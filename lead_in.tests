@@ -97,12 +97,30 @@ test "one copy of a piece is enough" {
   expect read(bytes) == some_table(1)
 }
 
+// No copy can be repaired and their blend is wrong, so only the vote finds this.
+test "a piece is read from its second copy, if just the rest of that frame is ruined" {
+  var bytes = lead_in_for(some_table(1))
+  for n in [0, 2] { bytes.chunk(7 + 341 * n, 64).fill(0) }
+  bytes.chunk(7 + 341, 64)[24..].fill(0)
+  expect read(bytes) == some_table(1)
+}
+
 test "a longer patch of another lead-in gives nothing, until it's a scratch short of the whole" {
   table = some_table(1)
   var bytes = lead_in_for(table)
   patch = each(315, 512, 683, 709, 710)
   bytes[..64 * patch].copy_from(lead_in_for(near_twin(table))[..64 * patch])
   expect read(bytes) == if patch < 710 { none } else { some(near_twin(table)) }
+}
+
+test "four wrong bytes in 314 frames are repaired, but in 315 they give nothing" {
+  var rng = random.new(1), bytes = lead_in_for(some_table(1))
+  lost = each(314, 315)
+  for n in 0..lost {
+    spoil(edit bytes.chunk(n / 3 + 341 * (n % 3), 64), 4, edit rng)
+  }
+
+  expect read(bytes) == if lost == 314 { some(some_table(1)) } else { none }
 }
 
 test "two sound copies of a wrong piece give nothing" {

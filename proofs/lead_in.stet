@@ -1,4 +1,4 @@
-// What's read from any lead-in, and why that's the right table after a scratch.
+// What's read from any lead-in, and why that's the right table after a scratch or dust.
 
 part of lead_in
 
@@ -55,13 +55,10 @@ pub spec fn voted_table(album: [u8]) -> [u8] {
   bytes_by(table_size, i => voted_word(album, i / 24)[i % 24])
 }
 
-pub spec fn has_table(album: [u8]) -> Bool {
-  album.size >= 65_536 and far_count(album, voted_table(album), 1024) <= 314
-}
-
-proof fn close_frame_is_repaired(album: [u8], table: [u8], n: Int) {
+proof fn flipping_keeps_wrong_bytes(album: [u8], table: [u8], n: Int) {
   require 0 <= n < 1024
-  claim is_close(album, table, n) == (word_at(album, n) == word_of(table, n))
+  claim wrong_bytes(album, table, n)
+    == code.error_count(flipped(frame_at(album, n)), word_of(table, n), 0)
 
   (found, word) = (flipped(frame_at(album, n)), word_of(table, n))
   prove frame_at(bytes_for(table), n) == flipped(word)
@@ -69,6 +66,14 @@ proof fn close_frame_is_repaired(album: [u8], table: [u8], n: Int) {
     code.differences(found, word),
     code.differences(frame_at(album, n), flipped(word)),
   )
+}
+
+proof fn close_frame_is_repaired(album: [u8], table: [u8], n: Int) {
+  require 0 <= n < 1024
+  claim is_close(album, table, n) == (word_at(album, n) == word_of(table, n))
+
+  (found, word) = (flipped(frame_at(album, n)), word_of(table, n))
+  flipping_keeps_wrong_bytes(album, table, n)
   if is_close(album, table, n) { code.only_one_repair(found, word, 0, 3) }
   code.repair_is_within_limit(found, 0, 3)
   if found == word { code.sound_word_is_kept(found, 0, 3) }
@@ -94,7 +99,7 @@ proof fn piece_survives(album: [u8], table: [u8], start: Int, piece: Int) {
 
 pub proof fn table_survives(album: [u8], table: [u8], start: Int) {
   require is_scratched(album, table, start)
-  claim has_table(album) and voted_table(album) == table
+  claim fits(album, table) and voted_table(album) == table
 
   prove every i in 0..table_size { voted_table(album)[i] == table[i] } by {
     piece_survives(album, table, start, i / 24)
@@ -109,6 +114,78 @@ pub proof fn no_scratch(album: [u8], table: [u8]) {
 
   prove every n in 0..1024 { is_close(album, table, n) } by {
     prove frame_at(album, n) == frame_at(bytes_for(table), n)
+  }
+}
+
+proof fn no_frame_is_close_to_both(album: [u8], a: [u8], b: [u8], end: Int) {
+  require 0 <= end <= 1024, sha256.sha256_of(a) != sha256.sha256_of(b)
+  claim far_count(album, a, end) + far_count(album, b, end) >= end
+  decreases end
+
+  if end > 0 {
+    no_frame_is_close_to_both(album, a, b, end - 1)
+    close_frame_is_repaired(album, a, end - 1)
+    close_frame_is_repaired(album, b, end - 1)
+    prove word_of(a, end - 1)[24..56] == sha256.sha256_of(a)
+    prove word_of(b, end - 1)[24..56] == sha256.sha256_of(b)
+  }
+}
+
+spec fn distance_to_all(word: [u8], first: [u8], second: [u8], third: [u8]) -> Int {
+  code.error_count(first, word, 0)
+    + code.error_count(second, word, 0)
+    + code.error_count(third, word, 0)
+}
+
+spec fn is_near(word: [u8], first: [u8], second: [u8], third: [u8]) -> Bool {
+  word.size == 64 and is_codeword(word) and distance_to_all(word, first, second, third) <= 13
+}
+
+proof fn dusty_piece_is_near(album: [u8], table: [u8], piece: Int) {
+  require is_dusty(album, table), 0 <= piece < 341
+  claim is_near(
+    word_of(table, piece),
+    flipped(frame_at(album, piece)),
+    flipped(frame_at(album, piece + 341)),
+    flipped(frame_at(album, piece + 682)),
+  )
+
+  flipping_keeps_wrong_bytes(album, table, piece)
+  flipping_keeps_wrong_bytes(album, table, piece + 341)
+  flipping_keeps_wrong_bytes(album, table, piece + 682)
+}
+
+// One of the three copies has at most four of the 13 wrong bytes.
+proof fn near_word_is_a_repair(word: [u8], first: [u8], second: [u8], third: [u8]) {
+  require is_near(word, first, second, third), first.size == 64, second.size == 64, third.size == 64
+  claim is_repair_of(word, first) or is_repair_of(word, second) or is_repair_of(word, third)
+
+  if code.error_count(first, word, 0) <= 4 { code.only_one_repair(first, word, 0, 4) }
+  if code.error_count(second, word, 0) <= 4 { code.only_one_repair(second, word, 0, 4) }
+  if code.error_count(third, word, 0) <= 4 { code.only_one_repair(third, word, 0, 4) }
+}
+
+spec fn is_repair_of(word: [u8], frame: [u8]) -> Bool {
+  code.is_repairable(frame, 0, 4) and code.repaired(frame, 0, 4) == word
+}
+
+// Two sound words are nine bytes apart, so their distances to three frames add up to 27 or more.
+proof fn only_one_word_is_near(a: [u8], b: [u8], first: [u8], second: [u8], third: [u8]) {
+  claim if is_near(a, first, second, third) and is_near(b, first, second, third) { a == b }
+
+  nine_bytes_apart(a, b, first)
+  nine_bytes_apart(a, b, second)
+  nine_bytes_apart(a, b, third)
+}
+
+proof fn nine_bytes_apart(a: [u8], b: [u8], frame: [u8]) {
+  spec are_sound = a.size == 64 and b.size == 64 and is_codeword(a) and is_codeword(b)
+  spec total = code.error_count(frame, a, 0) + code.error_count(frame, b, 0)
+  claim if are_sound and total <= 8 { a == b }
+
+  bit_sets.counts_add(code.differences(frame, a), code.differences(frame, b))
+  if are_sound and total <= 8 {
+    code.sound_words_are_far_apart(a, b, code.differences(frame, a) | code.differences(frame, b))
   }
 }
 
