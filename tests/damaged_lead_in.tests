@@ -1,6 +1,6 @@
 // What's left of an album whose lead-in is damaged, through the package's public interface.
 
-import jukebox { lead_in_size, read_contents, record_album }
+import jukebox { lead_in_size, play, read_contents, record_album }
 import jukebox/blemishes { Blemish, OneIn }
 import ../helpers { ramp, three_tracks }
 
@@ -42,4 +42,19 @@ test "they survive the loss of 314 frames, but not of 315" {
   expect read_contents(album)?.tracks == three_tracks()
   album[..20_160].fill(0)
   expect read_contents(album) is none
+}
+
+fn with_zeros(disc: [u8], count: Size) -> List<u8> {
+  var bytes = disc.list()
+  bytes[..count].fill(0)
+  bytes
+}
+
+test "an album without contents plays exactly, from after its lead-in" {
+  album = with_zeros(the_album(), 20_160)
+  expect read_contents(album) is none
+  start = if read_contents(album) is not none { lead_in_size } else { 0 }
+  (audio, report) = play(album[start..])
+  expect audio.samples.size == 441_000
+  expect audio.samples == ramp(441_000) and report.is_intact()
 }
