@@ -103,6 +103,53 @@ pub fn plain_disc_has_no_contents(samples: [i16]) -> Bool {
   jukebox.read_contents(disc) is none
 }
 
+// Nor is it taken for an album, however little of it there is to go by.
+pub fn plain_disc_is_no_album(samples: [i16], size: Size) -> Bool {
+  claim result
+
+  whole_disc = jukebox.record(samples)
+  disc = whole_disc[..min(size, whole_disc.size)]
+  proof {
+    end = min(disc.size / 64, 1024)
+    prove every time in 0..end { is_codeword(frame_at(disc, time)) } by {
+      frame_is_recorded(samples, time)
+      prove frame_at(disc, time) == frame_at(whole_disc, time)
+    }
+
+    prove every table: List<u8> { not lead_in.fits(disc, table) } by {
+      lead_in.sound_frames_are_far(disc, table, end)
+    }
+
+    lead_in.sound_frames_are_not_outnumbered(disc)
+  }
+
+  not jukebox.is_album(disc)
+}
+
+// An album whose contents can be read is always taken for one.
+pub fn contents_make_an_album(disc: [u8]) -> Bool {
+  claim result
+
+  jukebox.read_contents(disc) is none or jukebox.is_album(disc)
+}
+
+// So is one with a scratch of up to 32,000 bytes, whatever that holds. So a jukebox that asks won't
+// play its lead-in.
+pub fn scratched_album_is_recognised(
+  album: [u8],
+  tracks: ProofOnly<List<Track>>,
+  start: ProofOnly<Int>,
+) -> Bool {
+  proved require album.size >= 65_536 and every i in 0..65_536 {
+    start <= i < start + 32_000 or album[i] == lead_in.bytes_for(table_for(tracks))[i]
+  }
+
+  claim result
+
+  proof lead_in.most_frames_are_spared(album, table_for(tracks), start)
+  jukebox.is_album(album)
+}
+
 pub data PlayedStretch { samples: List<i16>, is_guessed: List<Bool>, report: StretchReport }
 
 // However damaged an album is, and however it's divided, a stretch has the samples and marks that

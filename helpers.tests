@@ -59,3 +59,10 @@ pub fn add_three_errors(edit bytes: [u8], from: Int, to: Int, edit rng: random.R
     }
   }
 }
+
+// Makes this many of the bytes wrong.
+pub fn spoil(edit bytes: [u8], count: Size, edit rng: random.Rng) {
+  var places = List.filled_by(bytes.size, place => place)
+  rng.shuffle(edit places)
+  for place in places[..count] { bytes[place] ^= u8(1 + rng.below(255)) }
+}

@@ -88,6 +88,14 @@ pub fn record_album(tracks: [Track], samples: [i16]) -> List<u8> fails RecordErr
 // first `lead_in_size` bytes.
 pub fn read_contents(album: [u8]) -> Contents? { contents.read(album) }
 
+// Says whether a disc starts with a lead-in, which has to be skipped even if its contents are lost.
+// This only looks at the first `lead_in_size` bytes. A wholly ruined lead-in isn't recognised.
+pub fn is_album(disc: [u8]) -> Bool {
+  claim result == (read_contents(disc) is not none or lead_in.has_more_frames(disc))
+
+  read_contents(disc) is not none
+}
+
 // Plays a stretch of an album that's all in memory, and may be cut short. A StretchPlayer does the
 // same a piece at a time, from just the bytes that it needs.
 pub fn play_stretch(album: [u8], chosen: Stretch) -> (Audio, StretchReport) {

@@ -103,6 +103,29 @@ pub proof fn only_one_table_fits(album: [u8], a: [u8], b: [u8]) {
   if sha256.sha256_of(a) != sha256.sha256_of(b) { no_frame_is_close_to_both(album, a, b, 1024) }
 }
 
+// Of the disc's first 1,024 frames, or as many whole ones as it has, more pass as a lead-in's than
+// as a plain disc's. Each may have three wrong bytes, so one can pass as both.
+pub spec fn has_more_frames(disc: [u8]) -> Bool {
+  end = min(disc.size / 64, 1024)
+  passing_count(disc, :lead_in, end) > passing_count(disc, :plain, end)
+}
+
+spec type FrameKind = lead_in | plain
+
+spec fn passes_as(kind: FrameKind, frame: [u8]) -> Bool {
+  code.is_repairable(if kind is :lead_in { flipped(frame) } else { frame }, 0, 3)
+}
+
+spec fn passing_count(disc: [u8], kind: FrameKind, end: Int) -> Int {
+  opaque
+
+  decreases end
+  claim 0 <= result <= max(end, 0)
+
+  if end <= 0 { return 0 }
+  passing_count(disc, kind, end - 1) + Int(passes_as(kind, frame_at(disc, end - 1)))
+}
+
 // Appends the lead-in for this table.
 pub fn write(table: [u8], edit album: List<u8>) {
   require table.size == table_size

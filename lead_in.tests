@@ -1,5 +1,5 @@
 import random
-import ./helpers { add_three_errors, noise }
+import ./helpers { add_three_errors, noise, spoil }
 import ./jukebox
 
 fn lead_in_for(table: [u8]) -> List<u8> {
@@ -45,13 +45,6 @@ test "it survives 20,000 bytes of anything, with three wrong bytes in each other
   bytes[start..start + 20_000].copy_from(cover[start..start + 20_000])
   add_three_errors(edit bytes, start, start + 20_000, edit rng)
   expect read(bytes) == table
-}
-
-// Makes this many bytes of a frame wrong.
-fn spoil(edit frame: [u8], count: Size, edit rng: random.Rng) {
-  var places = List.filled_by(64, place => place)
-  rng.shuffle(edit places)
-  for place in places[..count] { frame[place] ^= u8(1 + rng.below(255)) }
 }
 
 test "it survives 13 wrong bytes in each of 104 pieces, however the copies share them" (seed: u32) {

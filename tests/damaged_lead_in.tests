@@ -1,8 +1,9 @@
 // What's left of an album whose lead-in is damaged, through the package's public interface.
 
-import jukebox { lead_in_size, play, read_contents, record_album }
+import jukebox { is_album, lead_in_size, play, read_contents, record, record_album }
+import random
 import jukebox/blemishes { Blemish, OneIn }
-import ../helpers { ramp, three_tracks }
+import ../helpers { noise, ramp, spoil, three_tracks, untitled }
 
 fn the_album() -> List<u8> { record_album(three_tracks(), ramp(441_000)) }
 
@@ -53,8 +54,67 @@ fn with_zeros(disc: [u8], count: Size) -> List<u8> {
 test "an album without contents plays exactly, from after its lead-in" {
   album = with_zeros(the_album(), 20_160)
   expect read_contents(album) is none
-  start = if read_contents(album) is not none { lead_in_size } else { 0 }
+  start = if is_album(album) { lead_in_size } else { 0 }
   (audio, report) = play(album[start..])
   expect audio.samples.size == 441_000
   expect audio.samples == ramp(441_000) and report.is_intact()
+}
+
+test "it's still an album with one frame of its lead-in left, under heavy dust, or cut short" {
+  album = the_album()
+  for bytes in [with_zeros(album, 65_472), dusty(album, 10, 0), album[..65_535].list()] {
+    expect read_contents(bytes) is none and is_album(bytes)
+  }
+}
+
+test "a plain disc isn't an album, even if it's damaged or its audio is a lead-in" {
+  disc = record(ramp(441_000))
+  expect not is_album(disc)
+  expect not is_album(with_zeros(disc, 20_160))
+  expect not is_album(dusty(disc, 10, 0))
+  expect not is_album(record(the_album()[..lead_in_size].load_le16s(n => i16.wrap(n))))
+}
+
+test "with no whole frame of a lead-in, there's no album" {
+  album = the_album()
+  expect not is_album([]) and not is_album(album[..63]) and is_album(album[..64])
+  expect not is_album(with_zeros(album, lead_in_size))
+  expect not is_album(with_zeros(album, 65_472)[..65_535])
+  for level in 0..256 { expect not is_album([u8(level); 64]) }
+}
+
+test "frames after the first 65,536 bytes don't count" {
+  album = the_album()
+  expect not is_album(List.filled(lead_in_size, u8(0)) + album[..64].list())
+  expect is_album(with_zeros(album, 65_472)[..lead_in_size + 64])
+}
+
+// Two bytes are all that it takes to put a frame within three of both kinds.
+test "if every frame passes as both kinds, it's an album just if its contents can be read" {
+  var album = the_album(), disc = record(ramp(441_000))
+  for end in 64..=lead_in_size by 64 {
+    for at in end - 2..end { (album[at], disc[at]) = (~album[at], ~disc[at]) }
+  }
+
+  expect read_contents(album)?.tracks == three_tracks() and is_album(album)
+  expect not is_album(album[..65_535]) and not is_album(disc)
+}
+
+test "any mix of frames is an album just if more of them are a lead-in's" (seed: u32) {
+  var rng = random.new(seed), bytes = List<u8>(), lead_in_frames = 0, plain_frames = 0
+  (album, disc) = (record_album(untitled([0]), []), record(noise(2000, edit rng)))
+  for _ in 0..rng.below(1 << rng.below(9)) {
+    (is_lead_in, wrong) = (rng.below(2) == 0, rng.below(6))
+    source = if is_lead_in { album } else { disc }
+    var frame = source.chunk(rng.below(300), 64).list()
+
+    // The last four bytes are spared, since they're what tells the two kinds apart.
+    spoil(edit frame[..60], wrong, edit rng)
+    bytes.append(frame)
+    lead_in_frames += Int(is_lead_in and wrong <= 3)
+    plain_frames += Int(not is_lead_in and wrong <= 3)
+  }
+
+  bytes.extend(album[..rng.below(64)])
+  expect is_album(bytes) == (lead_in_frames > plain_frames)
 }
