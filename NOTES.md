@@ -18,6 +18,8 @@ Should the list of rough spots be allowed to grow without limit? A disc can have
 12. Every guessed sample lies in exactly one listed spot, and every spot starts and ends on a guessed sample.
 13. Each spot's count is the number of guesses in it, so the counts add up to the report's total.
 14. Any contents that an earlier version could read are still read, and are the same.
+15. An undamaged plain disc is never taken for an album, whatever its audio.
+16. An album whose contents can be read is always taken for one.
 
 ## Other rules
 - A plain recording may have an odd number of samples, or none. A disc has about 14 KB of run-out after the audio.

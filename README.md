@@ -54,7 +54,7 @@ demo/main.stet uses them to stream a tune through six discs, and prints how each
     tmp/demo --seconds 300
 
 ## Albums
-An album is a lead-in of 65,536 bytes that lists its tracks, and then the plain disc of all their samples. So there's no gap between tracks, and `jukebox.play(album[jukebox.lead_in_size..])` plays it too.
+An album is a lead-in of 65,536 bytes that lists its tracks, and then the plain disc of all their samples. So there's no gap between tracks, and `jukebox.play` [can play what follows the lead-in](#when-there-are-no-contents).
 
 ```stet
 import discs/jukebox { Audio, Stretch, StretchPlayer, Track }
@@ -89,6 +89,7 @@ An album has 1 to 99 tracks. Each has a title of up to 64 bytes and an even numb
 | `recorder.record(samples, edit album)` | Takes a piece of any size, across the joins. If it has too many samples, this fails and takes none. |
 | `recorder.finish(edit album)` | Appends the rest, or fails if samples are still to come. |
 | `jukebox.read_contents(bytes)` | Returns the `Contents` in the first 65,536 bytes, or none. |
+| `jukebox.is_album(bytes)` | Says whether the first 65,536 bytes are a lead-in, even if its contents are lost. |
 | `Stretch.of(contents, track, skip: 1000, last_track: 3)` | Chooses what to play: from an even number of samples into a track, to the end of a later one. Without those two, it's the whole track. Any other choice fails with a `StretchError`. |
 | `StretchPlayer.new(stretch)` | Its `range` is the album's bytes that it needs: at most 64 for every 24 samples, plus 20,000. |
 | `player.play(bytes, edit audio)` | Takes pieces of any size from `range.start` on, ignores what's beyond `range.end`, and appends the samples that are ready. |
@@ -114,6 +115,33 @@ They nearly always survive dust on up to one byte in 25, by which point the musi
 | 20 | All | 1 in 66 | None |
 
 A list is only accepted if at least 710 frames are within three bytes of what they'd be for that list. So much heavier damage gives no contents, and not wrong ones. The odds that noise, dropouts or misplaced frames fool it are about one in 2^256, since a wrong list would need the right one's hash, or 710 frames with its own. But a lead-in that has 710 frames or more overwritten by another album's is that album's lead-in with a scratch, and is read as that.
+
+### When there are no contents
+The disc may be a plain one, or an album that has lost them. Ask which, since a lead-in that's played starts the music late, with a loud click that isn't marked.
+
+```stet
+import discs/jukebox { Track }
+
+fn main() {
+  samples = List.filled_by(35_000, i => i16(i % 2000))
+  var disc = jukebox.record_album([Track { title: "One", length: 35_000 }], samples)
+  disc[..30_000].fill(0)
+  play_without_contents(disc)
+}
+
+fn play_without_contents(disc: [u8]) {
+  is_album = jukebox.is_album(disc)
+
+  // An album may be cut short, even within its lead-in.
+  start = if is_album { min(jukebox.lead_in_size, disc.size) } else { 0 }
+  (audio, report) = jukebox.play(disc[start..])
+  Console.print("album: {is_album}, {audio.samples.size} samples, intact: {report.is_intact()}")
+}
+```
+
+A disc is an album if its contents can be read. It also is if more of the frames in its first 65,536 bytes pass as a lead-in's than as a plain disc's, allowing three wrong bytes in each. Otherwise it isn't, as in a tie. A shorter disc is judged by the whole frames that it has.
+
+So one good frame can be enough. But **a wholly ruined lead-in can't be recognised, and clicks if it's played.**
 
 ## Speed
 The codec works on 64 frames at a time, side by side in vector registers (batch.stet). bench/main.stet times five 74-minute discs, in pieces of a tenth of a second:
@@ -190,6 +218,7 @@ Proved for albums (album_promises.stet), for every list of tracks, every stretch
 - **The round trip.** An undamaged album gives back exactly its titles and lengths, and each stretch's samples, intact. Every stretch also plays exactly through any damage that a plain disc would, provided that the contents can still be read.
 - **The contents.** They survive any one scratch of up to 20,000 bytes, with three wrong bytes in each other frame. Fewer than 65,536 bytes have none, and nor does an undamaged plain disc. Any that are read are a list that could be recorded. Every call checks that at least 710 of the lead-in's 1,024 frames agree with what it read.
 - **Dusty contents.** They also survive 13 wrong bytes among the three copies of each piece of the list, if at most 314 frames have four or more. That's unless the damage makes a second list with the same SHA-256, and no such pair is known. Heavier dust is only measured.
+- **Telling an album from a plain disc.** `is_album` follows [its rule](#when-there-are-no-contents) for any bytes. An undamaged plain disc is never taken for an album, whatever its audio, and nor is any first part of one. An album always is if its contents can be read, or if its lead-in's only damage is one scratch of up to 32,000 bytes.
 - **Stretches.** Choosing one fails just if it isn't allowed. Its range lies within the album, and is at most 64 bytes for every 24 samples, plus 20,000.
 - **Part of the whole.** However an album is damaged, cut short or added to, a stretch has the samples and marks that playing all its tracks gives at that place. Those are the decoders' samples up to the length in the contents, smoothed as one recording that ends there, or at the last whole block.
 - **The report.** It counts each guessed and each missing sample, and each frame and block in the range that was repaired or given up on. Its spots keep the same rules as a plain disc's, for just the stretch's guesses, at their places in the whole album.

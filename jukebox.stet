@@ -93,7 +93,7 @@ pub fn read_contents(album: [u8]) -> Contents? { contents.read(album) }
 pub fn is_album(disc: [u8]) -> Bool {
   claim result == (read_contents(disc) is not none or lead_in.has_more_frames(disc))
 
-  read_contents(disc) is not none
+  lead_in.is_likely(disc) or read_contents(disc) is not none
 }
 
 // Plays a stretch of an album that's all in memory, and may be cut short. A StretchPlayer does the

@@ -316,6 +316,36 @@ fn distance(a: Frame, b: Frame) -> Int {
   count
 }
 
+// Whether the disc's first frames look more like a lead-in's than like a plain disc's.
+pub fn is_likely(disc: [u8]) -> Bool {
+  claim result == has_more_frames(disc)
+  claim terminates
+
+  var as_lead_in = 0, as_plain = 0
+  for n in 0..min(disc.size / frame_size, frames) {
+    invariant as_lead_in == passing_count(disc, :lead_in, n)
+    invariant as_plain == passing_count(disc, :plain, n)
+
+    frame = disc.chunk(n, frame_size)
+    prove frame == frame_at(disc, n)
+    as_lead_in += Int(passes(inverted(frame)))
+    as_plain += Int(passes(frame))
+  }
+
+  as_lead_in > as_plain
+}
+
+// Whether a frame is within three bytes of a sound word.
+fn passes(frame: [u8]) -> Bool {
+  require frame.size == frame_size
+  claim result == code.is_repairable(frame, 0, 3)
+
+  var word: Frame = [0; frame_size]
+  word.copy_from(frame)
+  proof sound_frame_passes(frame)
+  reed_solomon.repair(edit word, max_errors: 3) is not :beyond_repair
+}
+
 fn word_for(table: [u8], hash: Hash, n: FrameNumber) -> Frame {
   require table.size == table_size
   proved require hash == sha256.sha256_of(table)

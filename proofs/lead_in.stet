@@ -243,6 +243,7 @@ pub proof fn sound_frames_are_not_outnumbered(disc: [u8]) {
 
 proof fn recorded_frame_passes_once(table: [u8], n: Int) {
   require 0 <= n < 1024
+
   spec frame = frame_at(bytes_for(table), n)
   claim passes_as(:lead_in, frame) and not passes_as(:plain, frame)
 
@@ -264,9 +265,11 @@ spec fn is_spared_outside(album: [u8], table: [u8], start: Int) -> Bool {
 // A scratch of 32,000 bytes touches up to 501 frames.
 proof fn spared_frames_pass(album: [u8], table: [u8], start: Int, end: Int) {
   require is_spared_outside(album, table, start), 0 <= end <= 1024
+
   spec touched = (end - start.floor_div(64)).clamp(0, 501)
   claim passing_count(album, :lead_in, end) >= end - touched
   claim passing_count(album, :plain, end) <= touched
+
   decreases end
 
   if end > 0 {

@@ -14,7 +14,7 @@ import tempfile
 
 PACKAGE = pathlib.Path.cwd()
 README = (PACKAGE / "README.md").read_text()
-EXAMPLE, ALBUM_EXAMPLE = re.findall(r"```stet\n(.*?)```", README, re.DOTALL)
+EXAMPLE, ALBUM_EXAMPLE, FALLBACK_EXAMPLE = re.findall(r"```stet\n(.*?)```", README, re.DOTALL)
 
 # Makes every public call, and has a claim of its own that rests on each module's.
 EVERY_CALL = """\
@@ -83,6 +83,7 @@ fn album_comes_back(samples: [i16]) -> Bool {
     and report.counts == counts
     and audio.samples == samples[2..contents.length()]
     and album == jukebox.record_album(tracks, samples)
+    and jukebox.is_album(album)
     and guesses_fit_the_stretch(album, chosen)
 }
 
@@ -121,3 +122,5 @@ with tempfile.TemporaryDirectory() as folder:
     assert re.fullmatch(totals + r"rough from \d+ to \d+, with \1 guessed\n", output), output
     output = output_of_release(ALBUM_EXAMPLE, folder, "album_example")
     assert output == "0: One, 30010 samples\n1: Café, 4990 samples\n4990 samples, intact: true\n", output
+    output = output_of_release(FALLBACK_EXAMPLE, folder, "fallback_example")
+    assert output == "album: true, 35000 samples, intact: true\n", output
