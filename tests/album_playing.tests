@@ -2,7 +2,7 @@
 
 import jukebox { Audio, Contents, Counts, Stretch, StretchPlayer, StretchReport }
 import jukebox { play_stretch, read_contents, record_album }
-import ../helpers { four_tracks, imitation, ramp, untitled }
+import ../helpers { four_tracks, imitation, ramp, three_tracks, untitled }
 
 fn the_album() -> List<u8> { record_album(four_tracks(), ramp(88_190)) }
 
@@ -47,6 +47,13 @@ test "a stretch that starts inside a track plays from just its range, before it'
   report = player.finish(edit audio)
   expect_intact((audio, report), ramp(35_000)[31_010..])
   expect report.counts == Counts { frames: range.size() / 64 }
+}
+
+test "a player shows the stretch that was chosen, which can be played again" {
+  album = record_album(three_tracks(), ramp(441_000))
+  player = StretchPlayer.new(Stretch.of(contents_of(album), 2))
+  expect (player.wanted.from, player.wanted.to) == (200_000, 441_000)
+  expect_intact(play_stretch(album, player.wanted), ramp(441_000)[200_000..])
 }
 
 test "a scratch over a join is smoothed as one recording" {
