@@ -92,18 +92,21 @@ internal fn Stretch.range(self) -> ByteRange {
 // The block that the range starts with.
 fn Stretch.first_block(self) -> Size { max(@from / block_samples - 1, 0) }
 
-// The same samples, counting from that block.
-internal fn Stretch.within_range(self) -> Stretch {
+// A stretch's samples, counting from the first block of its range. It's a type of its own so that it
+// can't be played or shown as a Stretch, which always counts through the whole album.
+internal data Span { from: Size, to: Size, album_length: Size } where from <= to <= album_length
+
+internal fn Stretch.within_range(self) -> Span {
   skipped = block_samples * @first_block()
-  Stretch { from: @from - skipped, to: @to - skipped, album_length: @album_length - skipped }
+  Span { from: @from - skipped, to: @to - skipped, album_length: @album_length - skipped }
 }
 
 // How far the stretch has got by the end of this many blocks.
-internal fn Stretch.reached(self, blocks: Int) -> Size {
+internal fn Span.reached(self, blocks: Int) -> Size {
   require -Size.largest() <= blocks <= Size.largest()
   claim result == @place_after(blocks)
 
   (block_samples * blocks).clamp(@from, @to)
 }
 
-pub spec fn Stretch.place_after(self, blocks: Int) -> Int { min(max(24 * blocks, @from), @to) }
+internal spec fn Span.place_after(self, blocks: Int) -> Int { min(max(24 * blocks, @from), @to) }
