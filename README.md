@@ -91,7 +91,7 @@ An album has 1 to 99 tracks. Each has a title of up to 64 bytes and an even numb
 | `jukebox.read_contents(bytes)` | Returns the `Contents` in the first 65,536 bytes, or none. |
 | `jukebox.is_album(bytes)` | Says whether the first 65,536 bytes are a lead-in, even if its contents are lost. |
 | `Stretch.of(contents, track, skip: 1000, last_track: 3)` | Chooses what to play: from an even number of samples into a track, to the end of a later one. Without those two, it's the whole track. Any other choice fails with a `StretchError`. |
-| `StretchPlayer.new(stretch)` | Its `range` is the album's bytes that it needs: at most 64 for every 24 samples, plus 20,000. |
+| `StretchPlayer.new(stretch)` | Its `wanted` is that stretch, and its `range` is the album's bytes that it needs: at most 64 for every 24 samples, plus 20,000. |
 | `player.play(bytes, edit audio)` | Takes pieces of any size from `range.start` on, ignores what's beyond `range.end`, and appends the samples that are ready. |
 | `player.counts()` | Says how many frames and blocks have been repaired or given up on so far. |
 | `player.finish(edit audio)` | Appends any last samples, and returns a `StretchReport`. |
@@ -219,7 +219,7 @@ Proved for albums (album_promises.stet), for every list of tracks, every stretch
 - **The contents.** They survive any one scratch of up to 20,000 bytes, with three wrong bytes in each other frame. Fewer than 65,536 bytes have none, and nor does an undamaged plain disc. Any that are read are a list that could be recorded. Every call checks that at least 710 of the lead-in's 1,024 frames agree with what it read.
 - **Dusty contents.** They also survive 13 wrong bytes among the three copies of each piece of the list, if at most 314 frames have four or more. That's unless the damage makes a second list with the same SHA-256, and no such pair is known. Heavier dust is only measured.
 - **Telling an album from a plain disc.** `is_album` follows [its rule](#when-there-are-no-contents) for any bytes. An undamaged plain disc is never taken for an album, whatever its audio, and nor is any first part of one. An album always is if its contents can be read, or if its lead-in's only damage is one scratch of up to 32,000 bytes.
-- **Stretches.** Choosing one fails just if it isn't allowed. Its range lies within the album, and is at most 64 bytes for every 24 samples, plus 20,000.
+- **Stretches.** Choosing one fails just if it isn't allowed. Its range lies within the album, and is at most 64 bytes for every 24 samples, plus 20,000. A player's `wanted` is the stretch that it was given.
 - **Part of the whole.** However an album is damaged, cut short or added to, a stretch has the samples and marks that playing all its tracks gives at that place. Those are the decoders' samples up to the length in the contents, smoothed as one recording that ends there, or at the last whole block.
 - **The report.** It counts each guessed and each missing sample, and each frame and block in the range that was repaired or given up on. Its spots keep the same rules as a plain disc's, for just the stretch's guesses, at their places in the whole album.
 - **No crashes.** No album, even a forged one, can make this package's code index out of range, divide by zero or overflow, apart from those same counters. Reading the contents and playing always end.

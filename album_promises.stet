@@ -180,12 +180,12 @@ pub fn play_stretch_in_pieces(album: [u8], chosen: Stretch, sizes: [Size]) -> Pl
   var samples = List<i16>(), is_guessed = List<Bool>()
   var reader = StretchPlayer.new(chosen), piece = Audio.new(), start: Size = 0
   bytes = album[min(reader.range.start, album.size)..]
-  spec wanted = reader.wanted
+  spec span = reader.span
   for size in sizes.list() + [bytes.size] {
     invariant start <= bytes.size and piece.samples.is_empty()
     invariant reader.given == bytes[..min(start, reader.range.size())]
-    invariant samples == sound(reader.track(), wanted.from, reader.place())
-    invariant is_guessed == guesses(reader.track(), wanted.from, reader.place())
+    invariant samples == sound(reader.track(), span.from, reader.place())
+    invariant is_guessed == guesses(reader.track(), span.from, reader.place())
 
     spec given = reader.given
     spec from = reader.place()
@@ -194,14 +194,14 @@ pub fn play_stretch_in_pieces(album: [u8], chosen: Stretch, sizes: [Size]) -> Pl
     proof {
       playback.decoded_stands(given, reader.given)
       playback.stretch_stands(
-        playback.up_to(given, wanted.album_length),
+        playback.up_to(given, span.album_length),
         reader.track(),
-        wanted.from,
+        span.from,
         from,
       )
 
       // What was played still stands, and this piece goes on from where it stopped.
-      playback.stretches_join(reader.track(), wanted.from, from, reader.place())
+      playback.stretches_join(reader.track(), span.from, from, reader.place())
     }
 
     samples.extend(piece.samples)
@@ -214,9 +214,9 @@ pub fn play_stretch_in_pieces(album: [u8], chosen: Stretch, sizes: [Size]) -> Pl
     stretch.range_is_enough(album, chosen, reader.given)
     playback.stretches_join(
       reader.track(),
-      wanted.from,
+      span.from,
       reader.place(),
-      wanted.place_after(reader.given.size / 64 - 220),
+      span.place_after(reader.given.size / 64 - 220),
     )
   }
 

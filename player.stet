@@ -14,7 +14,7 @@ import ./playback { up_to }
 import ./proofs/bit_sets
 import ./proofs/polynomials { at }
 import ./spots { GuessLog, Spot }
-import ./stretch { ByteRange, Stretch }
+import ./stretch { ByteRange, Span, Stretch }
 
 // Samples that have been played, alternately left and right, with a mark for each.
 pub type Audio { pub readonly samples: List<i16>, pub readonly is_guessed: List<Bool> }

@@ -92,8 +92,8 @@ internal fn Stretch.range(self) -> ByteRange {
 // The block that the range starts with.
 fn Stretch.first_block(self) -> Size { max(@from / block_samples - 1, 0) }
 
-// A stretch's samples, counting from the first block of its range. It's a type of its own so that it
-// can't be played or shown as a Stretch, which always counts through the whole album.
+// A stretch's samples, counting from the first block of its range. It's a type of its own so that
+// it can't be played or shown as a Stretch, which always counts through the whole album.
 internal data Span { from: Size, to: Size, album_length: Size } where from <= to <= album_length
 
 internal fn Stretch.within_range(self) -> Span {

@@ -28,11 +28,14 @@ pub spec fn StretchReport.is_for(self, album: [u8], chosen: Stretch) -> Bool {
 pub fn StretchReport.is_intact(self) -> Bool { @samples_guessed == 0 and @samples_missing == 0 }
 
 pub unique type StretchPlayer {
+  // The stretch that was chosen.
+  pub readonly wanted: Stretch,
+
   // The album's bytes that it needs.
   pub readonly range: ByteRange,
 
   // The range is decoded as if it were a disc of its own, so this counts from its first block.
-  pub readonly wanted: Stretch,
+  internal readonly span: Span,
   decoder: Decoder,
 
   // Between calls, this starts with the bytes of a frame that isn't whole yet.
@@ -47,28 +50,26 @@ pub unique type StretchPlayer {
   claim @given.size <= @range.end - @range.start
   claim every i in 0..@held { @pending[i] == at(@given, @given.size - @held + i) }
   claim @decoder.is_reading(@given)
-  claim @window.is_playing(
-    @wanted,
-    up_to(@given, @wanted.album_length),
-    @decoder.counts.frames - 220,
-  )
+  claim @window.is_playing(@span, up_to(@given, @span.album_length), @decoder.counts.frames - 220)
 
 // The recording as far as it has been decoded, from the range's first block on.
-pub spec fn StretchPlayer.track(self) -> [i16?] { up_to(@given, @wanted.album_length) }
+pub spec fn StretchPlayer.track(self) -> [i16?] { up_to(@given, @span.album_length) }
 
 // Where the stretch starts, counting through the whole album.
 pub spec fn StretchPlayer.start(self) -> Int { @window.log.start }
 
 // How far it has played. The newest block waits for the next.
-pub spec fn StretchPlayer.place(self) -> Int { @wanted.place_after(@given.size / 64 - 221) }
+pub spec fn StretchPlayer.place(self) -> Int { @span.place_after(@given.size / 64 - 221) }
 
 pub fn StretchPlayer.new(chosen: Stretch) -> StretchPlayer {
-  claim result.range == chosen.range() and result.wanted == chosen.within_range()
+  claim result.wanted == chosen
+  claim result.range == chosen.range() and result.span == chosen.within_range()
   claim result.given.size == 0 and result.start() == chosen.from
 
   StretchPlayer {
+    wanted: chosen,
     range: chosen.range(),
-    wanted: chosen.within_range(),
+    span: chosen.within_range(),
     decoder: Decoder.new(),
     window: Window { log: GuessLog.new(chosen.from) },
   }
@@ -84,7 +85,8 @@ pub fn StretchPlayer.counts(self) -> Counts {
 // Takes any number of the album's bytes, from the start of the range on, and appends the samples
 // that are ready. It ignores those beyond the range.
 pub fn StretchPlayer.play(edit self, bytes: [u8], edit audio: Audio) {
-  claim @range == old @range and @wanted == old @wanted and @start() == (old self).start()
+  claim @wanted == old @wanted
+  claim @range == old @range and @span == old @span and @start() == (old self).start()
   claim @given == old @given + bytes[..min(bytes.size, @range.end - @range.start - old @given.size)]
   claim audio.adds(old audio, @track(), (old self).place(), @place())
   claim terminates
@@ -93,7 +95,7 @@ pub fn StretchPlayer.play(edit self, bytes: [u8], edit audio: Audio) {
   needed = bytes[..min(bytes.size, room)]
   @given = proof_only(@given + needed)
   proof decoder.reading_goes_on(@decoder, old @given, @given)
-  proof playing_goes_on(@window, @wanted, old @given, @given)
+  proof playing_goes_on(@window, @span, old @given, @given)
   frames = (@held + needed.size) / frame_size
   if frames == 0 {
     @pending[@held..@held + needed.size].copy_from(needed)
@@ -106,19 +108,19 @@ pub fn StretchPlayer.play(edit self, bytes: [u8], edit audio: Audio) {
   added = count * frame_size - @held
   @pending[@held..@held + added].copy_from(needed[..added])
   audio.reserve(frames * block_samples)
-  @window.play_part(edit @decoder, @pending, count, @wanted, edit audio, @given)
+  @window.play_part(edit @decoder, @pending, count, @span, edit audio, @given)
 
-  spec track = up_to(@given, @wanted.album_length)
+  spec track = up_to(@given, @span.album_length)
   spec from = (old self).place()
   rest = needed[added..]
   for n in 0..rest.size / batch.size {
     invariant @decoder.is_reading(@given)
     invariant @decoder.counts.frames == old @decoder.counts.frames + count + 64 * n
-    invariant @window.is_playing(@wanted, track, block_count(@decoder))
-    invariant audio.adds(old audio, track, from, @wanted.place_after(block_count(@decoder) - 1))
+    invariant @window.is_playing(@span, track, block_count(@decoder))
+    invariant audio.adds(old audio, track, from, @span.place_after(block_count(@decoder) - 1))
 
     whole = rest.chunk(n, batch.size)
-    @window.play_part(edit @decoder, whole, batch.width, @wanted, edit audio, @given)
+    @window.play_part(edit @decoder, whole, batch.width, @span, edit audio, @given)
   }
 
   @held = rest.size % batch.size
@@ -127,23 +129,23 @@ pub fn StretchPlayer.play(edit self, bytes: [u8], edit audio: Audio) {
 
 // Says how the stretch went. If the bytes stopped early, this first appends the last whole block.
 pub fn StretchPlayer.finish(take self, edit audio: Audio) -> StretchReport {
-  spec end = (old @wanted).place_after(old @given.size / 64 - 220)
+  spec end = (old @span).place_after(old @given.size / 64 - 220)
   claim audio.adds(old audio, @track(), @place(), end)
-  claim result.samples_guessed == guess_count(@track(), @wanted.from, end)
-  claim spots.are_for(result.spots, guesses(@track(), @wanted.from, end), (old self).start())
-  claim result.samples_missing == @wanted.to - end
+  claim result.samples_guessed == guess_count(@track(), @span.from, end)
+  claim spots.are_for(result.spots, guesses(@track(), @span.from, end), (old self).start())
+  claim result.samples_missing == @span.to - end
   claim result.counts.frames == @given.size / frame_size and result.counts.are_for(@given)
   claim terminates
 
   counts = @counts()
   blocks = block_count(@decoder)
-  track: Track = proof_only(up_to(@given, @wanted.album_length))
+  track: Track = proof_only(up_to(@given, @span.album_length))
   @window.marks[waiting] = all_bad
-  @window.advance_part(1, blocks - waiting, @wanted, edit audio, track)
+  @window.advance_part(1, blocks - waiting, @span, edit audio, track)
   StretchReport {
     counts,
     samples_guessed: @window.log.total,
-    samples_missing: @wanted.to - @wanted.reached(blocks),
+    samples_missing: @span.to - @span.reached(blocks),
     spots: @window.log.spots,
   }
 }
@@ -158,23 +160,23 @@ fn Window.play_part(
   edit decoder: Decoder,
   bytes: [u8],
   count: Count,
-  wanted: Stretch,
+  span: Span,
   edit audio: Audio,
   disc: Disc,
 ) {
   require bytes.size == batch.size
   spec time = old decoder.counts.frames
-  spec recorded = up_to(disc, wanted.album_length)
+  spec recorded = up_to(disc, span.album_length)
   proved require decoder.is_reading(disc)
     and every i in 0..64 * count { bytes[i] == at(disc, 64 * time + i) }
-  proved require time + count <= disc.size / 64 and @is_playing(wanted, recorded, time - 220)
+  proved require time + count <= disc.size / 64 and @is_playing(span, recorded, time - 220)
   claim decoder.is_reading(disc) and decoder.counts.frames == time + count
-  claim @is_playing(wanted, recorded, time + count - 220)
+  claim @is_playing(span, recorded, time + count - 220)
   claim audio.adds(
     old audio,
     recorded,
-    wanted.place_after(time - 221),
-    wanted.place_after(time + count - 221),
+    span.place_after(time - 221),
+    span.place_after(time + count - 221),
   )
 
   oldest = block_count(decoder) - waiting
@@ -187,10 +189,10 @@ fn Window.play_part(
   )
 
   spec unmarked = self
-  @mark_from(wanted.album_length - block_samples * oldest, waiting + count)
-  proof part_is_filled(old self, unmarked, self, disc, wanted.album_length, time, count)
-  track: Track = proof_only(up_to(disc, wanted.album_length))
-  @advance_part(count, oldest, wanted, edit audio, track)
+  @mark_from(span.album_length - block_samples * oldest, waiting + count)
+  proof part_is_filled(old self, unmarked, self, disc, span.album_length, time, count)
+  track: Track = proof_only(up_to(disc, span.album_length))
+  @advance_part(count, oldest, span, edit audio, track)
 }
 
 // Marks the samples from `end` on as bad, in the window's first few blocks. Padding and the end
@@ -211,24 +213,24 @@ simd fn Window.advance_part(
   edit self,
   count: Count,
   oldest: Int,
-  wanted: Stretch,
+  span: Span,
   edit audio: Audio,
   track: Track,
 ) {
   require -Size.largest() <= oldest < Size.largest() - count
   proved require @holds(track, oldest, waiting + count)
-  proved require @log.given == guesses(track, wanted.from, wanted.place_after(oldest + 1))
-  claim @is_playing(wanted, track, oldest + waiting + count)
+  proved require @log.given == guesses(track, span.from, span.place_after(oldest + 1))
+  claim @is_playing(span, track, oldest + waiting + count)
   claim audio.adds(
     old audio,
     track,
-    wanted.place_after(oldest + 1),
-    wanted.place_after(oldest + 1 + count),
+    span.place_after(oldest + 1),
+    span.place_after(oldest + 1 + count),
   )
 
   simd512.enable()
-  from = wanted.reached(oldest + 1) - block_samples * oldest
-  to = wanted.reached(oldest + 1 + count) - block_samples * oldest
+  from = span.reached(oldest + 1) - block_samples * oldest
+  to = span.reached(oldest + 1 + count) - block_samples * oldest
   if from < to {
     start = audio.samples.size
     guessed = @emit_part(from, to, edit audio, track, proof_only(oldest))
@@ -240,7 +242,7 @@ simd fn Window.advance_part(
 
   // The window now starts `count` blocks later, and its guesses join those that came before.
   proof window_moves(old self, self, track, oldest, count, waiting)
-  proof playback.stretches_join(track, wanted.from, 24 * oldest + from, 24 * oldest + to)
+  proof playback.stretches_join(track, span.from, 24 * oldest + from, 24 * oldest + to)
 }
 
 // Does as `emit` does for the window's samples in from..to, which needn't be whole blocks.

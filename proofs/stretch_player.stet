@@ -4,9 +4,9 @@ part of player
 
 // The window has the last two of this many blocks, and has played what's wanted of all but the
 // last.
-spec fn Window.is_playing(self, wanted: Stretch, track: [i16?], blocks: Int) -> Bool {
+spec fn Window.is_playing(self, span: Span, track: [i16?], blocks: Int) -> Bool {
   @holds(track, blocks - waiting, waiting)
-    and @log.given == guesses(track, wanted.from, wanted.place_after(blocks - 1))
+    and @log.given == guesses(track, span.from, span.place_after(blocks - 1))
 }
 
 spec fn Window.is_marked_from(self, before: Window, end: Int, blocks: Int) -> Bool {
@@ -17,17 +17,17 @@ spec fn Window.is_marked_from(self, before: Window, end: Int, blocks: Int) -> Bo
   }
 }
 
-proof fn playing_goes_on(latest: Window, wanted: Stretch, disc: [u8], longer: [u8]) {
+proof fn playing_goes_on(latest: Window, span: Span, disc: [u8], longer: [u8]) {
   spec blocks = disc.size / 64 - 220
-  spec track = up_to(disc, wanted.album_length)
-  spec later = up_to(longer, wanted.album_length)
+  spec track = up_to(disc, span.album_length)
+  spec later = up_to(longer, span.album_length)
 
-  require decoding.starts(disc, longer), latest.is_playing(wanted, track, blocks)
+  require decoding.starts(disc, longer), latest.is_playing(span, track, blocks)
 
-  claim latest.is_playing(wanted, later, blocks)
+  claim latest.is_playing(span, later, blocks)
 
   playback.decoded_stands(disc, longer)
-  playback.stretch_stands(track, later, wanted.from, wanted.place_after(blocks - 1))
+  playback.stretch_stands(track, later, span.from, span.place_after(blocks - 1))
 }
 
 proof fn part_is_filled(
