@@ -1,5 +1,8 @@
 #!/usr/bin/env python3
-"""Runs README.md's examples in a project that adds the package, on their own discs and on others."""
+"""Tries README.md's examples in a project that adds the package.
+
+It proves that no disc can make an index, a slice or a sum in an example fail, and runs some.
+"""
 
 import pathlib
 import re
@@ -32,8 +35,8 @@ def with_any_disc(example):
         r"= if Env.args().is_empty() { \1 } else { io.read_stdin() }\n",
         example,
     )
-    assert count == 1, example
-    return "import io\n" + source
+    assert count == 1 and "panic" not in example, example
+    return "must only panic explicitly\n\nimport io\n" + source
 
 
 with tempfile.TemporaryDirectory() as project:
@@ -43,6 +46,7 @@ with tempfile.TemporaryDirectory() as project:
 
     def build(source, name):
         pathlib.Path(project, "src/main.stet").write_text(source)
+        stet("prove")
         stet("build", "--dev", "-o", f"tmp/{name}")
         return f"{project}/tmp/{name}"
 
