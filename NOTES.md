@@ -20,6 +20,7 @@ Should the list of rough spots be allowed to grow without limit? A disc can have
 14. Any contents that an earlier version could read are still read, and are the same.
 15. An undamaged plain disc is never taken for an album, whatever its audio.
 16. An album whose contents can be read is always taken for one.
+17. No disc crashes one of README.md's examples.
 
 ## Other rules
 - A plain recording may have an odd number of samples, or none. A disc has about 14 KB of run-out after the audio.

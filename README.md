@@ -57,14 +57,14 @@ demo/main.stet uses them to stream a tune through six discs, and prints how each
 An album is a lead-in of 65,536 bytes that lists its tracks, and then the plain disc of all their samples. So there's no gap between tracks, and `jukebox.play` [can play what follows the lead-in](#when-there-are-no-contents).
 
 ```stet
-import discs/jukebox { Audio, Stretch, StretchPlayer, Track }
+import discs/jukebox { Stretch, Track }
 
 fn main() -> u8 {
   tracks = [Track { title: "One", length: 30_010 }, Track { title: "Café", length: 4990 }]
   samples = List.filled_by(35_000, i => i16(i % 2000))
   album = jukebox.record_album(tracks, samples)
 
-  contents = jukebox.read_contents(album[..jukebox.lead_in_size]) else {
+  contents = jukebox.read_contents(album) else {
     Log.line("this disc has no contents")
     return 1
   }
@@ -72,11 +72,14 @@ fn main() -> u8 {
   for i, track in contents.tracks { Console.print("{i}: {track.title}, {track.length} samples") }
 
   // Tracks count from 0, so this is "Café".
-  var player = StretchPlayer.new(Stretch.of(contents, 1)), audio = Audio.new()
-  range = player.range
-  player.play(album[range.start..min(range.end, album.size)], edit audio)
-  report = player.finish(edit audio)
-  Console.print("{audio.samples.size} samples, intact: {report.is_intact()}")
+  chosen = Stretch.of(contents, 1) catch _ {
+    Log.line("this album has only one track")
+    return 1
+  }
+
+  (audio, report) = jukebox.play_stretch(album, chosen)
+  missing = report.samples_missing
+  Console.print("{audio.samples.size} samples, {missing} missing, intact: {report.is_intact()}")
   0
 }
 ```
@@ -88,10 +91,10 @@ An album has 1 to 99 tracks. Each has a title of up to 64 bytes and an even numb
 | `AlbumRecorder.new(tracks, edit album)` | Checks the tracks, and appends the lead-in. |
 | `recorder.record(samples, edit album)` | Takes a piece of any size, across the joins. If it has too many samples, this fails and takes none. |
 | `recorder.finish(edit album)` | Appends the rest, or fails if samples are still to come. |
-| `jukebox.read_contents(bytes)` | Returns the `Contents` in the first 65,536 bytes, or none. |
+| `jukebox.read_contents(bytes)` | Returns the `Contents` in the first 65,536 bytes, or none. Like `is_album`, it takes any number of bytes. |
 | `jukebox.is_album(bytes)` | Says whether the first 65,536 bytes are a lead-in, even if its contents are lost. |
 | `Stretch.of(contents, track, skip: 1000, last_track: 3)` | Chooses what to play: from an even number of samples into a track, to the end of a later one. Without those two, it's the whole track. Any other choice fails with a `StretchError`. |
-| `StretchPlayer.new(stretch)` | Its `wanted` is that stretch, and its `range` is the album's bytes that it needs: at most 64 for every 24 samples, plus 20,000. |
+| `StretchPlayer.new(stretch)` | Its `wanted` is that stretch, and its `range` is the album's bytes that it needs: at most 64 for every 24 samples, plus 20,000. An album that's cut short may end before the range starts. |
 | `player.play(bytes, edit audio)` | Takes pieces of any size from `range.start` on, ignores what's beyond `range.end`, and appends the samples that are ready. |
 | `player.counts()` | Says how many frames and blocks have been repaired or given up on so far. |
 | `player.finish(edit audio)` | Appends any last samples, and returns a `StretchReport`. |
@@ -121,11 +124,12 @@ The disc may be a plain one, or an album that has lost them. Ask which, since a 
 
 ```stet
 import discs/jukebox { Track }
+import discs/jukebox/blemishes { Blemish }
 
 fn main() {
   samples = List.filled_by(35_000, i => i16(i % 2000))
   var disc = jukebox.record_album([Track { title: "One", length: 35_000 }], samples)
-  disc[..30_000].fill(0)
+  Blemish { kind: :scratch, start: 0, size: 30_000 }.apply(edit disc)
   play_without_contents(disc)
 }
 
@@ -223,6 +227,8 @@ Proved for albums (album_promises.stet), for every list of tracks, every stretch
 - **Part of the whole.** However an album is damaged, cut short or added to, a stretch has the samples and marks that playing all its tracks gives at that place. Those are the decoders' samples up to the length in the contents, smoothed as one recording that ends there, or at the last whole block.
 - **The report.** It counts each guessed and each missing sample, and each frame and block in the range that was repaired or given up on. Its spots keep the same rules as a plain disc's, for just the stretch's guesses, at their places in the whole album.
 - **No crashes.** No album, even a forged one, can make this package's code index out of range, divide by zero or overflow, apart from those same counters. Reading the contents and playing always end.
+
+No disc can make an index or a slice in this page's examples fail. test/readme_examples.py proves that, in a project that adds the package.
 
 Where the proofs stop:
 - Beyond a code's limit, they say what the decoders do, and not that it's right. A fooled decoder can leave a wrong sample unmarked. The odds of that are worked out by hand, and so are those of wrong contents.

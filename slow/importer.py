@@ -121,6 +121,7 @@ with tempfile.TemporaryDirectory() as folder:
     totals = r"88200 samples\n(\d+) guessed, and end found: true\n"
     assert re.fullmatch(totals + r"rough from \d+ to \d+, with \1 guessed\n", output), output
     output = output_of_release(ALBUM_EXAMPLE, folder, "album_example")
-    assert output == "0: One, 30010 samples\n1: Café, 4990 samples\n4990 samples, intact: true\n", output
+    listing = "0: One, 30010 samples\n1: Café, 4990 samples\n"
+    assert output == listing + "4990 samples, 0 missing, intact: true\n", output
     output = output_of_release(FALLBACK_EXAMPLE, folder, "fallback_example")
     assert output == "album: true, 35000 samples, intact: true\n", output

@@ -46,7 +46,7 @@ with tempfile.TemporaryDirectory() as project:
 
     def build(source, name):
         pathlib.Path(project, "src/main.stet").write_text(source)
-        stet("prove")
+        stet("prove", "--thorough")
         stet("build", "--dev", "-o", f"tmp/{name}")
         return f"{project}/tmp/{name}"
 
@@ -71,7 +71,7 @@ with tempfile.TemporaryDirectory() as project:
     listing = "0: One, 30010 samples\n1: Café, 4990 samples\n"
     expect(run(album_example, album[:100_000]), 0, listing + "0 samples, 4990 missing, intact: false\n")
     expect(run(album_example), 0, listing + "4990 samples, 0 missing, intact: true\n")
-    expect(run(album_example, single), 1, "0: One, 30010 samples\nthe album has no such track\n")
+    expect(run(album_example, single), 1, "0: One, 30010 samples\nthis album has only one track\n")
     assert len(plain) == 40_832
     for disc in [plain, b""]:
         expect(run(album_example, disc), 1, "this disc has no contents\n")
