@@ -228,7 +228,7 @@ Proved for albums (album_promises.stet), for every list of tracks, every stretch
 - **The report.** It counts each guessed and each missing sample, and each frame and block in the range that was repaired or given up on. Its spots keep the same rules as a plain disc's, for just the stretch's guesses, at their places in the whole album.
 - **No crashes.** No album, even a forged one, can make this package's code index out of range, divide by zero or overflow, apart from those same counters. Reading the contents and playing always end.
 
-No disc can make an index or a slice in this page's examples fail. test/readme_examples.py proves that, in a project that adds the package.
+No disc can make an index or a slice in this page's examples fail. test/from_outside.py proves that, in a project that adds the package.
 
 Where the proofs stop:
 - Beyond a code's limit, they say what the decoders do, and not that it's right. A fooled decoder can leave a wrong sample unmarked. The odds of that are worked out by hand, and so are those of wrong contents.

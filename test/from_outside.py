@@ -1,7 +1,8 @@
 #!/usr/bin/env python3
-"""Tries README.md's examples in a project that adds the package.
+"""Checks what only shows in a project that adds the package.
 
-It proves that no disc can make an index, a slice or a sum in an example fail, and runs some.
+It proves that no disc can make an index, a slice or a sum in one of README.md's examples fail, and
+runs them. It also prints reports, since Stet has stricter rules for printing an added package's types.
 """
 
 import pathlib
@@ -26,6 +27,31 @@ fn main() {
   if kind == "plain" { io.write_stdout(jukebox.record(samples[..10_000])) }
 }
 """
+
+PRINTER = """\
+import discs/jukebox { Stretch, Track }
+
+fn main() {
+  samples = List.filled_by(441_000, i => i16(i % 2000))
+  var disc = jukebox.record(samples)
+  disc[100_000..105_000].fill(0)
+  Console.print("{jukebox.play(disc).1}")
+
+  tracks = [("A", 48_000), ("B", 152_000), ("C", 241_000)].map(((title, length)) => Track { title, length })
+  album = jukebox.record_album(tracks, samples)
+  contents = jukebox.read_contents(album) else panic("an undamaged album has contents")
+  Console.print("{jukebox.play_stretch(album[..400_000], Stretch.of(contents, 2)).1}")
+}
+"""
+
+PRINTED = (
+    "Report { counts: Counts { frames: 18596, frames_repaired: 0, frames_distrusted: 79, "
+    "blocks_repaired: 62, blocks_failed: 235 }, samples_guessed: 1832, is_end_found: true, "
+    "spots: [Spot { first: 32983, last: 38608, guessed: 1832 }] }\n"
+    "StretchReport { counts: Counts { frames: 0, frames_repaired: 0, frames_distrusted: 0, "
+    "blocks_repaired: 0, blocks_failed: 0 }, samples_guessed: 0, samples_missing: 241000, "
+    "spots: [] }\n"
+)
 
 
 def with_any_disc(example):
@@ -79,3 +105,5 @@ with tempfile.TemporaryDirectory() as project:
     expect(run(fallback), 0, "album: true, 35000 samples, intact: true\n")
     expect(run(fallback, album[:65_535]), 0, "album: true, 0 samples, intact: false\n")
     expect(run(fallback, b""), 0, "album: false, 0 samples, intact: false\n")
+
+    expect(run(build(PRINTER, "printer")), 0, PRINTED)
