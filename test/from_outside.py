@@ -53,6 +53,36 @@ PRINTED = (
     "spots: [] }\n"
 )
 
+# This stops checking if a report, or anything in one, gains a field that can't be printed.
+PRINTING_TESTS = """\
+import discs/jukebox { Report, Spot, StretchReport }
+
+fn expect_all(printed: Str, fields: [Text], spots: [Spot]) {
+  expect fields.all(field => printed.contains(field))
+  expect printed.contains(spots.map(spot => "{spot}").join(", "))
+  expect printed.count("Spot") == spots.size
+}
+
+test "any report prints every field and spot" (report: Report) {
+  Report { counts, samples_guessed, is_end_found, spots } = report
+  fields = ["{counts}", "samples_guessed: {samples_guessed},", "is_end_found: {is_end_found},"]
+  expect_all("{report}", fields, spots)
+}
+
+test "so does any stretch's report" (report: StretchReport) {
+  StretchReport { counts, samples_guessed, samples_missing, spots } = report
+  fields = ["{counts}", "samples_guessed: {samples_guessed},", "samples_missing: {samples_missing},"]
+  expect_all("{report}", fields, spots)
+}
+
+test "a full list of spots is printed to its end" {
+  spots = List.filled_by(jukebox.max_spots, i => Spot { first: 100_000 * i, last: 100_000 * i, guessed: 1 })
+  counts = jukebox.Counts {}
+  expect_all("{Report { counts, samples_guessed: 0, is_end_found: true, spots }}", [], spots)
+  expect_all("{StretchReport { counts, samples_guessed: 0, samples_missing: 0, spots }}", [], spots)
+}
+"""
+
 
 def with_any_disc(example):
     """Has an example take its disc from standard input, if it's given an argument."""
@@ -106,4 +136,6 @@ with tempfile.TemporaryDirectory() as project:
     expect(run(fallback, album[:65_535]), 0, "album: true, 0 samples, intact: false\n")
     expect(run(fallback, b""), 0, "album: false, 0 samples, intact: false\n")
 
+    pathlib.Path(project, "src/printing.tests").write_text(PRINTING_TESTS)
+    stet("test", "src/printing.tests")
     expect(run(build(PRINTER, "printer")), 0, PRINTED)
