@@ -26,7 +26,7 @@ fn main() {
 }
 ```
 
-The first scratch is repaired, and the second is smoothed over.
+The first scratch is repaired, and the second is smoothed over. `"{report}"` prints a whole report, of a disc or a stretch, with every field and every spot.
 
 ## Rough spots
 The report on a disc, or on a stretch of an album, lists its `spots` in order. A `Spot` has the places of its `first` and `last` guessed samples, and how many of its samples were `guessed`. Places count the samples of both channels from 0, so divide by 88,200 for seconds.
@@ -245,6 +245,7 @@ Only tested:
 - That the contents survive dust on one byte in 30 with each of 200 seeds, and on one in 25 with at least 190.
 - That all of a stretch is played by the end of its range, without waiting for `finish`.
 - That a stretch's `is_intact` is false when a sample is guessed or missing. The two counts that it goes by are proved.
+- That both kinds of report print whole, in a project that adds the package (test/from_outside.py).
 - That one blemish undoes another only by chance.
 - That a scratch of up to 7,361 bytes never takes two samples in a row from a channel, that guesses are close to the real sound, and that under mixed damage each sample is right or marked.
 - The benchmark's five discs give the answers that the untuned codec gives, with and without AVX-512, and give the same as albums (test/five_discs.py).

@@ -46,6 +46,16 @@ pub data Report {
   spots: List<Spot>,
 }
 
+// A program that adds this package can't print a record that holds a list, unless it has such a
+// line.
+Report is Shown {
+  fn text(self) -> Text {
+    Report { counts, samples_guessed, is_end_found, spots: listed } = self
+    "Report \{ counts: {counts}, samples_guessed: {samples_guessed}, "
+      + "is_end_found: {is_end_found}, spots: {listed} }"
+  }
+}
+
 // The report counts every repair, failure and guess on this disc.
 pub spec fn Report.is_for(self, disc: [u8]) -> Bool {
   track = playback.whole(disc)

@@ -13,6 +13,14 @@ pub data StretchReport {
   spots: List<Spot>,
 }
 
+StretchReport is Shown {
+  fn text(self) -> Text {
+    StretchReport { counts, samples_guessed, samples_missing, spots: listed } = self
+    "StretchReport \{ counts: {counts}, samples_guessed: {samples_guessed}, "
+      + "samples_missing: {samples_missing}, spots: {listed} }"
+  }
+}
+
 // The report counts every guess and missing sample of the stretch, and every repair and failure in
 // its range.
 pub spec fn StretchReport.is_for(self, album: [u8], chosen: Stretch) -> Bool {
