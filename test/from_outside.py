@@ -2,7 +2,7 @@
 """Checks what only shows in a project that adds the package.
 
 It proves that no disc can make an index, a slice or a sum in one of README.md's examples fail, and
-runs them. It also prints reports, since Stet has stricter rules for printing an added package's types.
+runs those about albums. It also prints reports, which an added package has stricter rules for.
 """
 
 import pathlib
@@ -92,19 +92,26 @@ def with_any_disc(example):
         example,
     )
     assert count == 1 and "panic" not in example, example
-    return "must only panic explicitly\n\nimport io\n" + source
+    return "import io\n" + source
 
 
 with tempfile.TemporaryDirectory() as project:
 
     def stet(*arguments):
-        subprocess.run(["stet", *arguments], cwd=project, check=True)
+        done = subprocess.run(["stet", *arguments], cwd=project, capture_output=True, text=True)
+        assert done.returncode == 0, done.stdout + done.stderr
+        return done.stdout + done.stderr
 
     def build(source, name):
         pathlib.Path(project, "src/main.stet").write_text(source)
-        stet("prove", "--thorough")
         stet("build", "--dev", "-o", f"tmp/{name}")
         return f"{project}/tmp/{name}"
+
+    def build_example(example, name):
+        program = build(with_any_disc(example), name)
+        verdict = stet("check", "-v")
+        assert re.search(r"^Guards +\d+ proved, 0 remain$", verdict, re.MULTILINE), verdict
+        return program
 
     def run(program, disc=None):
         command = [program] if disc is None else [program, "stdin"]
@@ -121,7 +128,7 @@ with tempfile.TemporaryDirectory() as project:
         subprocess.check_output([recorder, kind]) for kind in ["album", "single", "plain"]
     )
     _, album_example, fallback = (
-        build(with_any_disc(example), f"example_{i}") for i, example in enumerate(EXAMPLES)
+        build_example(example, f"example_{i}") for i, example in enumerate(EXAMPLES)
     )
 
     listing = "0: One, 30010 samples\n1: Café, 4990 samples\n"
