@@ -1,8 +1,5 @@
 # Notes
 
-## Open question
-Should the list of rough spots be allowed to grow without limit? A disc can have a new spot every second, so listing each one apart can't be done in the fixed memory that SPEC.md and rule 7 ask for. Fixed memory wins for now: a report has at most 8,192 spots, and the last of those takes in every later guess. That makes no difference to anything that plays for under 2 hours and 16 minutes. With no limit, a player would keep up to 24 more bytes for each second that it plays.
-
 ## What must always hold
 1. An undamaged disc gives back exactly what I recorded, from the first sample to the last, with nothing added, even audio that looks like an end mark.
 2. How I divide the samples, or the disc and its extra bytes, between calls makes no difference to what comes out.
