@@ -113,7 +113,6 @@ pub fn plain_disc_is_no_album(samples: [i16], size: Size) -> Bool {
     end = min(disc.size / 64, 1024)
     prove every time in 0..end { is_codeword(frame_at(disc, time)) } by {
       frame_is_recorded(samples, time)
-      prove frame_at(disc, time) == frame_at(whole_disc, time)
     }
 
     prove every table: List<u8> { not lead_in.fits(disc, table) } by {

@@ -163,7 +163,6 @@ pub fn read(album: [u8]) -> List<u8>? {
     voted.extend(word[..piece_size])
   }
 
-  prove voted == voted_table(album)
   prove every table: List<u8> {
     if fits(album, voted) and fits(album, table) { voted == table or is_collision(voted, table) }
   } by {
@@ -187,6 +186,7 @@ fn is_confirmed(table: [u8], words: [Frame], album: ProofOnly<List<u8>>) -> Bool
   hash = sha256.sha256(table)
   var lost = 0
   for n in 0..frames {
+    // A frame repairs to the table's own word just if it has at most three wrong bytes.
     invariant lost == far_count(album, table, n)
 
     proof close_frame_is_repaired(album, table, n)
@@ -237,7 +237,6 @@ fn nearest_table(album: [u8]) -> List<u8> {
 
   var found = List<u8>()
   for piece in 0..pieces {
-    invariant found.size == 24 * piece
     invariant every table: List<u8> {
       if is_dusty(album, table) { found == table[..24 * piece] }
     }
@@ -323,6 +322,7 @@ pub fn is_likely(disc: [u8]) -> Bool {
 
   var as_lead_in = 0, as_plain = 0
   for n in 0..min(disc.size / frame_size, frames) {
+    // Each frame is tried both ways, so it may count on both sides.
     invariant as_lead_in == passing_count(disc, :lead_in, n)
     invariant as_plain == passing_count(disc, :plain, n)
 
@@ -342,7 +342,6 @@ fn passes(frame: [u8]) -> Bool {
 
   var word: Frame = [0; frame_size]
   word.copy_from(frame)
-  proof sound_frame_passes(frame)
   reed_solomon.repair(edit word, max_errors: 3) is not :beyond_repair
 }
 

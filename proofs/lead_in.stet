@@ -126,8 +126,6 @@ proof fn no_frame_is_close_to_both(album: [u8], a: [u8], b: [u8], end: Int) {
     no_frame_is_close_to_both(album, a, b, end - 1)
     close_frame_is_repaired(album, a, end - 1)
     close_frame_is_repaired(album, b, end - 1)
-    prove word_of(a, end - 1)[24..56] == sha256.sha256_of(a)
-    prove word_of(b, end - 1)[24..56] == sha256.sha256_of(b)
   }
 }
 
@@ -183,7 +181,6 @@ proof fn nine_bytes_apart(a: [u8], b: [u8], frame: [u8]) {
   spec total = code.error_count(frame, a, 0) + code.error_count(frame, b, 0)
   claim if are_sound and total <= 8 { a == b }
 
-  bit_sets.counts_add(code.differences(frame, a), code.differences(frame, b))
   if are_sound and total <= 8 {
     code.sound_words_are_far_apart(a, b, code.differences(frame, a) | code.differences(frame, b))
   }
@@ -227,11 +224,6 @@ proof fn sound_frames_pass(disc: [u8], end: Int) {
 proof fn sound_frame_passes(frame: [u8]) {
   require frame.size == 64
   claim if is_codeword(frame) { code.is_repairable(frame, 0, 3) }
-
-  if is_codeword(frame) {
-    code.sound_word_is_kept(frame, 0, 3)
-    code.only_one_repair(frame, frame, 0, 3)
-  }
 }
 
 pub proof fn sound_frames_are_not_outnumbered(disc: [u8]) {
@@ -275,9 +267,6 @@ proof fn spared_frames_pass(album: [u8], table: [u8], start: Int, end: Int) {
   if end > 0 {
     spared_frames_pass(album, table, start, end - 1)
     recorded_frame_passes_once(table, end - 1)
-    if not (0 <= end - 1 - start.floor_div(64) < 501) {
-      prove frame_at(album, end - 1) == frame_at(bytes_for(table), end - 1)
-    }
   }
 }
 
