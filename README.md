@@ -221,7 +221,7 @@ Proved for albums (album_promises.stet), for every list of tracks, every stretch
 - **Recording.** It fails just if the list isn't allowed or the number of samples is wrong. Otherwise the album is a lead-in of 65,536 bytes and then the plain disc, however the samples are divided.
 - **The round trip.** An undamaged album gives back exactly its titles and lengths, and each stretch's samples, intact. Every stretch also plays exactly through any damage that a plain disc would, provided that the contents can still be read.
 - **The contents.** They survive any one scratch of up to 20,000 bytes, with three wrong bytes in each other frame. Fewer than 65,536 bytes have none, and nor does an undamaged plain disc. Any that are read are a list that could be recorded. Every call checks that at least 710 of the lead-in's 1,024 frames agree with what it read.
-- **Dusty contents.** They also survive 13 wrong bytes among the three copies of each piece of the list, if at most 314 frames have four or more. That's unless the damage makes a second list with the same SHA-256, and no such pair is known. Heavier dust is only measured.
+- **Dusty contents.** They also survive 13 wrong bytes among the three frames that hold each piece of the list, if at most 314 frames have four or more. That's unless the damage makes a second list with the same SHA-256, and no such pair is known. Heavier dust is only measured.
 - **Telling an album from a plain disc.** `is_album` follows [its rule](#when-there-are-no-contents) for any bytes. An undamaged plain disc is never taken for an album, whatever its audio, and nor is any first part of one. An album always is if its contents can be read, or if its lead-in's only damage is one scratch of up to 32,000 bytes.
 - **Stretches.** Choosing one fails just if it isn't allowed. Its range lies within the album, and is at most 64 bytes for every 24 samples, plus 20,000. A player's `wanted` is the stretch that it was given.
 - **Part of the whole.** However an album is damaged, cut short or added to, a stretch has the samples and marks that playing all its tracks gives at that place. Those are the decoders' samples up to the length in the contents, smoothed as one recording that ends there, or at the last whole block.
