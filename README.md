@@ -228,7 +228,7 @@ Proved for albums (album_promises.stet), for every list of tracks, every stretch
 - **The report.** It counts each guessed and each missing sample, and each frame and block in the range that was repaired or given up on. Its spots keep the same rules as a plain disc's, for just the stretch's guesses, at their places in the whole album.
 - **No crashes.** No album, even a forged one, can make this package's code index out of range, divide by zero or overflow, apart from those same counters. Reading the contents and playing always end.
 
-No disc can make an index or a slice in this page's examples fail. test/from_outside.py proves that, in a project that adds the package.
+No disc can make an index or a slice in this page's examples fail. test/readme_examples.py has that proved.
 
 Where the proofs stop:
 - Beyond a code's limit, they say what the decoders do, and not that it's right. A fooled decoder can leave a wrong sample unmarked. The odds of that are worked out by hand, and so are those of wrong contents.
@@ -245,7 +245,7 @@ Only tested:
 - That the contents survive dust on one byte in 30 with each of 200 seeds, and on one in 25 with at least 190.
 - That all of a stretch is played by the end of its range, without waiting for `finish`.
 - That a stretch's `is_intact` is false when a sample is guessed or missing. The two counts that it goes by are proved.
-- That both kinds of report print whole, in a project that adds the package (test/from_outside.py).
+- That both kinds of report print whole, even in a project that adds the package (slow/printing.py, which the gate doesn't run).
 - That one blemish undoes another only by chance.
 - That a scratch of up to 7,361 bytes never takes two samples in a row from a channel, that guesses are close to the real sound, and that under mixed damage each sample is right or marked.
 - The benchmark's five discs give the answers that the untuned codec gives, with and without AVX-512, and give the same as albums (test/five_discs.py).
