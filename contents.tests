@@ -1,4 +1,5 @@
 import ./helpers { four_tracks, untitled }
+import ./jukebox
 
 test "tracks follow one another with no gaps" {
   contents = Contents.of(four_tracks())
@@ -60,4 +61,10 @@ test "a forged lead-in whose tracks couldn't be recorded has no contents" {
   table[place] = u8(byte)
   lead_in.write(table, edit album)
   expect read(album) is none
+}
+
+test "a sound lead-in whose table is all zeros has no contents, but is still an album" {
+  var album = List<u8>()
+  lead_in.write(List.filled(lead_in.table_size, u8(0)), edit album)
+  expect read(album) is none and jukebox.is_album(album)
 }

@@ -1,4 +1,4 @@
-import ./helpers { four_tracks, untitled }
+import ./helpers { four_tracks, three_tracks, untitled }
 
 fn four() -> Contents { Contents.of(four_tracks()) }
 
@@ -19,6 +19,12 @@ test "any other choice is an error" {
   expect Stretch.of(four(), 2, skip: each(1, 4992, -2, Int.max_value())) fails :bad_start
   expect Stretch.of(four(), 2, skip: 4992, last_track: 3) fails :bad_start
   expect Stretch.of(four(), 2, last_track: each(0, 1)) fails :ends_before_start
+}
+
+test "an error says what's wrong with the choice" {
+  var printed = ""
+  _ = Stretch.of(Contents.of(three_tracks()), 2, last_track: 1) catch e { printed = "{e}" }
+  expect printed == "a stretch can't end with an earlier track than it starts in"
 }
 
 test "a range has the stretch's blocks, and one on each side" {

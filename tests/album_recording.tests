@@ -62,6 +62,12 @@ test "a bad list, or the wrong number of samples, is an error" {
   expect record_album(four_tracks(), ramp(88_192)) fails :too_many_samples
 }
 
+test "an error says which track is at fault" {
+  var printed = ""
+  _ = record_album(untitled([2, 3]), ramp(5)) catch e { printed = "{e}" }
+  expect printed == "track 1 has an odd or negative number of samples"
+}
+
 test "what's refused writes nothing, and the recorder can go on" {
   var album = List<u8>()
   expect AlbumRecorder.new(untitled([3]), edit album) fails :bad_length(0)

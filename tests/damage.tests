@@ -1,6 +1,6 @@
 // Plays damaged discs, through the package's public interface.
 
-import jukebox { Audio, Report, play, record }
+import jukebox { Audio, Report, Spot, play, record }
 import random
 import jukebox/blemishes { Blemish, Kind }
 import ../helpers { noise }
@@ -164,4 +164,17 @@ test "a dropout doesn't silence a click without marking it" {
   dropout = Blemish { kind: :dropout(each(0, 255)), start: 64 * (200 + 4 * 24), size: 64 * 40 }
   (audio, report) = play_damaged(samples, [dropout])
   expect_honest(samples, audio, report)
+}
+
+// This is a limit of the codec, which README.md gives. The search for three errors is fooled.
+test "on near silence, two dropouts that are close together can leave wrong samples unmarked" {
+  samples = List.filled_by(48_000, i => i16(-((0x443a71 >> (i % 24)) & 1)))
+  dropouts = [64_000, 72_192].map(start => Blemish { kind: :dropout(0), start, size: 6144 })
+  (audio, report) = play_damaged(samples, dropouts)
+  expect report.is_end_found and report.samples_guessed == 4332
+  expect report.spots == [Spot { first: 19_971, last: 28_600, guessed: 4332 }]
+
+  is_unnoticed =
+    List.filled_by(48_000, i => audio.samples[i] != samples[i] and not audio.is_guessed[i])
+  expect is_unnoticed.count(it => it) == 96
 }

@@ -1,6 +1,6 @@
 // What's left of an album whose lead-in is damaged, through the package's public interface.
 
-import jukebox { is_album, lead_in_size, play, read_contents, record, record_album }
+import jukebox { Spot, is_album, lead_in_size, play, read_contents, record, record_album }
 import random
 import jukebox/blemishes { Blemish, OneIn }
 import ../helpers { noise, ramp, spoil, three_tracks, untitled }
@@ -31,6 +31,38 @@ test "the contents survive dust on one byte in 30" { expect survivals(30) == 200
 
 test "dust on one byte in 25 seldom takes them" { expect survivals(25) >= 190 }
 
+// How many of the lead-in's frames have four wrong bytes or more.
+fn lost_frames(damaged: [u8], album: [u8]) -> Int {
+  var lost = 0
+  for start in 0..lead_in_size by 64 {
+    var wrong = 0
+    for at in start..start + 64 { wrong += Int(damaged[at] != album[at]) }
+    lost += Int(wrong >= 4)
+  }
+
+  lost
+}
+
+// What dust does to a byte depends only on its place, so the lead-in has what it would have if the
+// dust were over all of the album.
+test "heavier dust takes them just when it takes more than 314 frames, and leaves an album" {
+  set_time_limit(120s)
+  (one_in, expected) = each((24, 196), (23, 125))
+  album = the_album()
+  expect dusty(album, one_in, 0).starts_with(dusty(album[..lead_in_size], one_in, 0))
+
+  var survived = 0
+  for seed in 0..200 {
+    damaged = dusty(album[..lead_in_size], one_in, seed)
+    is_legible = lost_frames(damaged, album) <= 314
+    expect read_contents(damaged)?.tracks == if is_legible { some(three_tracks()) } else { none }
+    expect is_album(damaged)
+    survived += Int(is_legible)
+  }
+
+  expect survived == expected
+}
+
 test "they survive the same four wrong bytes in each copy of a piece" {
   var album = the_album()
   for start in [6400, 28_224, 50_048] { album[start..start + 4].fill(0xaa) }
@@ -58,6 +90,13 @@ test "an album without contents plays exactly, from after its lead-in" {
   (audio, report) = play(album[start..])
   expect audio.samples.size == 441_000
   expect audio.samples == ramp(441_000) and report.is_intact()
+}
+
+test "a lead-in that's played as a plain disc comes before the music, as a rough spot" {
+  (audio, report) = play(the_album())
+  expect audio.samples.size == 465_576 and audio.samples.last_items(441_000) == ramp(441_000)
+  expect not report.is_end_found and report.counts.frames_distrusted == 1024
+  expect report.spots == [Spot { first: 0, last: 24_575, guessed: 22_576 }]
 }
 
 test "it's still an album with one frame of its lead-in left, under heavy dust, or cut short" {

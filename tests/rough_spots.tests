@@ -60,6 +60,13 @@ test "a scratch that takes the end mark makes a spot at the end" {
   expect not report.is_end_found and report.spots == [spot(438_727, 440_998, 772)]
 }
 
+test "silence that might be padding makes a spot, though no block fails" {
+  disc = record(List.filled(100, i16(0)))
+  (audio, report) = play(disc[..disc.size - 1])
+  expect audio.samples.size == 96 and not report.is_end_found and report.counts.blocks_failed == 0
+  expect report.spots == [spot(73, 95, 23)] and report.samples_guessed == 23
+}
+
 test "what's already in the caller's buffer is in no spot, and moves none" {
   var disc = the_disc(), player = Player.new()
   scratch(edit disc, [100_000])
