@@ -1,5 +1,8 @@
+// What several files of tests share.
+
 import random
-import ./contents { Track }
+import ./jukebox { Audio, Track }
+import ./player { Report, StretchReport }
 
 pub fn noise(count: Size, edit rng: random.Rng) -> List<i16> {
   List.filled_by(count, _ => i16.wrap(rng.next()))
@@ -45,24 +48,49 @@ pub fn three_tracks() -> List<Track> {
   ]
 }
 
+pub fn four_track_album() -> List<u8> { jukebox.record_album(four_tracks(), ramp(88_190)) }
+
+pub fn three_track_album() -> List<u8> { jukebox.record_album(three_tracks(), ramp(441_000)) }
+
 pub fn untitled(lengths: [Int]) -> List<Track> {
   lengths.map(length => Track { title: "", length })
 }
 
+// Makes `errors` bytes of a word wrong, and marks `erased` others, of which about a quarter stay
+// right. Returns the marks.
+pub fn spoil_and_erase(edit word: [u8], errors: Size, erased: Size, edit rng: random.Rng) -> u64 {
+  var erasures = u64(0)
+  for i, place in rng.sample(List.filled_by(word.size, i => i), errors + erased) {
+    if i < erased { erasures |= u64(1) << place }
+    if i >= erased or rng.chance(0.75) { word[place] ^= u8(1 + rng.below(255)) }
+  }
+
+  erasures
+}
+
+pub fn spoil(edit word: [u8], errors: Size, edit rng: random.Rng) {
+  _ = spoil_and_erase(edit word, errors, 0, edit rng)
+}
+
 // Makes three bytes wrong in each frame that has none in from..to.
 pub fn add_three_errors(edit bytes: [u8], from: Int, to: Int, edit rng: random.Rng) {
-  var places = List.filled_by(64, place => place)
   for start in 0..bytes.size by 64 {
-    if start + 64 <= from or to <= start {
-      rng.shuffle(edit places)
-      for place in places[..3] { bytes[start + place] ^= u8(1 + rng.below(255)) }
-    }
+    if start + 64 <= from or to <= start { spoil(edit bytes[start..start + 64], 3, edit rng) }
   }
 }
 
-// Makes this many of the bytes wrong.
-pub fn spoil(edit bytes: [u8], count: Size, edit rng: random.Rng) {
-  var places = List.filled_by(bytes.size, place => place)
-  rng.shuffle(edit places)
-  for place in places[..count] { bytes[place] ^= u8(1 + rng.below(255)) }
+pub trait AnyReport { is_intact(self) -> Bool }
+
+pub Report is AnyReport {
+  fn is_intact(self) -> Bool { Report.is_intact(self) }
+}
+
+pub StretchReport is AnyReport {
+  fn is_intact(self) -> Bool { StretchReport.is_intact(self) }
+}
+
+pub fn expect_intact<R: AnyReport>(played: (Audio, R), samples: [i16]) {
+  (audio, report) = played
+  expect audio.samples.size == samples.size and report.is_intact()
+  expect audio.samples == samples and not audio.is_guessed.has(true)
 }

@@ -1,5 +1,5 @@
 import random
-import ./helpers { noise, pieces }
+import ./helpers { expect_intact, noise, pieces }
 import ./plain
 
 test "the disc matches the plain version" {
@@ -32,15 +32,11 @@ test "batches and single frames make the same disc, in any mix" {
   expect disc == plain.record(samples)
 }
 
-fn expect_intact(disc: [u8], samples: [i16]) -> Counts {
-  (audio, report) = play(disc)
-  expect audio.samples == samples and not audio.is_guessed.has(true) and report.is_intact()
-  report.counts
-}
-
 fn expect_round_trip(samples: [i16]) {
   disc = record(samples)
-  expect expect_intact(disc, samples) == Counts { frames: disc.size / 64 }
+  played = play(disc)
+  expect_intact(played, samples)
+  expect played.1.counts == Counts { frames: disc.size / 64 }
 }
 
 test "an undamaged disc gives back what was recorded" (samples: List<i16>) {
@@ -105,7 +101,9 @@ test "a disc that's cut short says so, and doesn't pass off padding as audio" {
 test "bytes after a disc are ignored, but more than 4,095 are reported" {
   samples: List<i16> = [1, 2, 3]
   disc = record(samples)
-  for size in [63, 64, 4095] { _ = expect_intact(disc + List.filled(size, u8(0)), samples) }
+  for size in [63, 64, 4095] {
+    expect_intact(play(disc + List.filled(size, u8(0))), samples)
+  }
 
   // The second disc's end mark is sound, but doesn't fit the number of blocks before it.
   for extra in [List.filled(4096, u8(0)), disc] {

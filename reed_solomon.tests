@@ -1,4 +1,5 @@
 import random
+import ./helpers { spoil, spoil_and_erase }
 
 fn random_word(size: Size, edit rng: random.Rng) -> List<u8> {
   var word = rng.bytes(size)
@@ -51,18 +52,6 @@ test "no word of one repeated byte is sound" {
   }
 }
 
-// Changes `errors` bytes, and marks `erased` others, of which about a quarter stay right. Returns
-// the marks.
-fn spoil(edit word: [u8], errors: Size, erased: Size, edit rng: random.Rng) -> u64 {
-  var erasures = u64(0)
-  for i, place in rng.sample(List.filled_by(word.size, i => i), errors + erased) {
-    if i < erased { erasures |= u64(1) << place }
-    if i >= erased or rng.chance(0.75) { word[place] ^= u8(1 + rng.below(255)) }
-  }
-
-  erasures
-}
-
 test "every mix of errors and erasures within the limit is repaired" (seed: u32) {
   var rng = random.new(seed)
   for size in 16..=64 by 8 {
@@ -70,7 +59,7 @@ test "every mix of errors and erasures within the limit is repaired" (seed: u32)
       for erased in 0..=8 - 2 * errors {
         original = random_word(size, edit rng)
         var word = copy original
-        erasures = spoil(edit word, errors, erased, edit rng)
+        erasures = spoil_and_erase(edit word, errors, erased, edit rng)
         expected: Outcome = if word == original { :sound } else { :repaired(errors) }
         expect repair(edit word, erasures) == expected
         expect word == original
@@ -103,7 +92,7 @@ test "heavier damage is left alone, or is changed to a sound word within the lim
   for erased in 0..=10 {
     for errors in max(0, (10 - erased) / 2)..=6 {
       var word = random_word(rng.choice([16, 56, 64]) else never, edit rng)
-      erasures = spoil(edit word, errors, erased, edit rng)
+      erasures = spoil_and_erase(edit word, errors, erased, edit rng)
       damaged = copy word
       outcome = repair(edit word, erasures)
       if outcome is :repaired(found) {
@@ -123,7 +112,7 @@ test "a lower limit refuses the errors that it leaves parity to detect" (seed: u
   for max_errors in 0..=3 {
     for errors in 1..=8 - max_errors {
       var word = random_word(64, edit rng)
-      _ = spoil(edit word, errors, 0, edit rng)
+      spoil(edit word, errors, edit rng)
       expected: Outcome = if errors <= max_errors { :repaired(errors) } else { :beyond_repair }
       expect repair(edit word, max_errors: max_errors) == expected
     }

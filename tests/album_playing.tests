@@ -2,9 +2,7 @@
 
 import jukebox { Audio, Contents, Counts, Stretch, StretchPlayer, StretchReport }
 import jukebox { play_stretch, read_contents, record_album }
-import ../helpers { four_tracks, imitation, ramp, three_tracks, untitled }
-
-fn the_album() -> List<u8> { record_album(four_tracks(), ramp(88_190)) }
+import ../helpers { expect_intact, four_track_album, imitation, ramp, three_track_album, untitled }
 
 fn contents_of(album: [u8]) -> Contents { read_contents(album) else panic("it has contents") }
 
@@ -20,13 +18,8 @@ fn play_track(album: [u8], track: Int, skip: Int = 0, last: Int? = none) -> (Aud
   (audio, report)
 }
 
-fn expect_intact(played: (Audio, StretchReport), samples: [i16]) {
-  (audio, report) = played
-  expect audio.samples == samples and not audio.is_guessed.has(true) and report.is_intact()
-}
-
 test "each track plays exactly, and so do all four as one stretch" {
-  (album, samples) = (the_album(), ramp(88_190))
+  (album, samples) = (four_track_album(), ramp(88_190))
   expect_intact(play_track(album, 0), samples[..30_010])
   expect_intact(play_track(album, 1), [])
   expect_intact(play_track(album, 2), samples[30_010..35_000])
@@ -36,7 +29,7 @@ test "each track plays exactly, and so do all four as one stretch" {
 }
 
 test "a stretch that starts inside a track plays from just its range, before it's finished" {
-  album = the_album()
+  album = four_track_album()
   var player = StretchPlayer.new(Stretch.of(contents_of(album), 2, skip: 1000)), audio = Audio.new()
   range = player.range
   player.play(album[range.start..range.end], edit audio)
@@ -50,14 +43,14 @@ test "a stretch that starts inside a track plays from just its range, before it'
 }
 
 test "a player shows the stretch that was chosen, which can be played again" {
-  album = record_album(three_tracks(), ramp(441_000))
+  album = three_track_album()
   player = StretchPlayer.new(Stretch.of(contents_of(album), 2))
   expect (player.wanted.from, player.wanted.to) == (200_000, 441_000)
   expect_intact(play_stretch(album, player.wanted), ramp(441_000)[200_000..])
 }
 
 test "a scratch over a join is smoothed as one recording" {
-  var album = the_album()
+  var album = four_track_album()
   album[155_536..160_536].fill(0)
   expect play_track(album, 0, last: 3).1.samples_guessed == 1832
   expect play_track(album, 0).1.samples_guessed == 210
@@ -74,7 +67,7 @@ test "a scratch over a join is smoothed as one recording" {
 }
 
 test "a ruined end mark doesn't change the last track's length, and nor do bytes after it" {
-  var album = the_album()
+  var album = four_track_album()
   album[306_880..311_880].fill(0)
   album.grow_by(each(0, 10_000), 0)
   (audio, report) = play_track(album, 3)
@@ -84,7 +77,7 @@ test "a ruined end mark doesn't change the last track's length, and nor do bytes
 }
 
 test "if the bytes stop early, the rest of a stretch is missing" {
-  (album, samples) = (the_album()[..200_000].list(), ramp(88_190))
+  (album, samples) = (four_track_album()[..200_000].list(), ramp(88_190))
   expect_intact(play_track(album, 0), samples[..30_010])
   expect_intact(play_track(album, 2), samples[30_010..35_000])
 
@@ -95,7 +88,7 @@ test "if the bytes stop early, the rest of a stretch is missing" {
 }
 
 test "without the album's last byte, every track is intact" {
-  expect play_track(the_album()[..314_879], each(0..4)).1.is_intact()
+  expect play_track(four_track_album()[..314_879], each(0..4)).1.is_intact()
 }
 
 test "audio that imitates an end mark is all played, even if the real one is cut off" {
@@ -110,7 +103,7 @@ test "an album with no samples plays nothing" {
 
 test "contents that claim far more than the album has only make samples missing" {
   forged = Contents.of(untitled([Size.largest() - 2, 2]))
-  (audio, report) = play_stretch(the_album(), Stretch.of(forged, 0, last_track: 1))
+  (audio, report) = play_stretch(four_track_album(), Stretch.of(forged, 0, last_track: 1))
   expect audio.samples.size == 88_224 and report.samples_missing == Size.largest() - 88_224
-  expect play_stretch(the_album(), Stretch.of(forged, 1)).1.samples_missing == 2
+  expect play_stretch(four_track_album(), Stretch.of(forged, 1)).1.samples_missing == 2
 }

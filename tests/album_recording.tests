@@ -2,7 +2,7 @@
 
 import jukebox { AlbumRecorder, Track, play, read_contents, record, record_album }
 import random
-import ../helpers { add_three_errors, four_tracks, pieces, ramp, untitled }
+import ../helpers { add_three_errors, four_track_album, four_tracks, pieces, ramp, untitled }
 import ../plain
 
 fn full_list() -> List<Track> {
@@ -10,7 +10,7 @@ fn full_list() -> List<Track> {
 }
 
 test "an album is a lead-in, and then the plain disc of its samples" {
-  album = record_album(four_tracks(), ramp(88_190))
+  album = four_track_album()
   expect album.size == 314_880 and album.last_items(249_344) == record(ramp(88_190))
   expect read_contents(album)?.tracks == four_tracks()
   expect read_contents(album[..jukebox.lead_in_size])?.tracks == four_tracks()
@@ -48,8 +48,7 @@ test "without its lead-in an album has no contents, but still plays as a plain d
 }
 
 test "a plain disc has no contents, even if its audio is a lead-in" {
-  samples =
-    each(ramp(88_190), record_album(four_tracks(), ramp(88_190)).load_le16s(n => i16.wrap(n)))
+  samples = each(ramp(88_190), four_track_album().load_le16s(n => i16.wrap(n)))
   expect read_contents(record(samples)) is none
 }
 

@@ -3,7 +3,7 @@
 import jukebox { Audio, Report, Spot, play, record }
 import random
 import jukebox/blemishes { Blemish, Kind }
-import ../helpers { noise }
+import ../helpers { expect_intact, noise }
 import ../plain
 
 fn play_damaged(samples: [i16], damage: [Blemish]) -> (Audio, Report) {
@@ -13,9 +13,9 @@ fn play_damaged(samples: [i16], damage: [Blemish]) -> (Audio, Report) {
 }
 
 fn expect_repaired(samples: [i16], damage: [Blemish]) {
-  (audio, report) = play_damaged(samples, damage)
-  expect audio.samples == samples and not audio.is_guessed.has(true)
-  expect report.is_intact() and report.counts.blocks_failed == 0
+  played = play_damaged(samples, damage)
+  expect_intact(played, samples)
+  expect played.1.counts.blocks_failed == 0
 }
 
 // Every sample is either right or marked, and the marked ones are smoothed and counted.

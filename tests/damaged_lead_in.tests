@@ -3,9 +3,7 @@
 import jukebox { Spot, is_album, lead_in_size, play, read_contents, record, record_album }
 import random
 import jukebox/blemishes { Blemish, OneIn }
-import ../helpers { noise, ramp, spoil, three_tracks, untitled }
-
-fn the_album() -> List<u8> { record_album(three_tracks(), ramp(441_000)) }
+import ../helpers { noise, ramp, spoil, three_track_album, three_tracks, untitled }
 
 fn dusty(disc: [u8], one_in: OneIn, seed: Int) -> List<u8> {
   var bytes = disc.list()
@@ -15,7 +13,7 @@ fn dusty(disc: [u8], one_in: OneIn, seed: Int) -> List<u8> {
 
 // How many of the seeds from 0 to 199 leave the contents. No seed may give wrong ones.
 fn survivals(one_in: OneIn) -> Int {
-  album = the_album()
+  album = three_track_album()
   var count = 0
   for seed in 0..200 {
     if read_contents(dusty(album[..lead_in_size], one_in, seed)) is some(listed) {
@@ -48,7 +46,7 @@ fn lost_frames(damaged: [u8], album: [u8]) -> Int {
 test "heavier dust takes them just when it takes more than 314 frames, and leaves an album" {
   set_time_limit(120s)
   (one_in, expected) = each((24, 196), (23, 125))
-  album = the_album()
+  album = three_track_album()
   expect dusty(album, one_in, 0).starts_with(dusty(album[..lead_in_size], one_in, 0))
 
   var survived = 0
@@ -64,13 +62,13 @@ test "heavier dust takes them just when it takes more than 314 frames, and leave
 }
 
 test "they survive the same four wrong bytes in each copy of a piece" {
-  var album = the_album()
+  var album = three_track_album()
   for start in [6400, 28_224, 50_048] { album[start..start + 4].fill(0xaa) }
   expect read_contents(album)?.tracks == three_tracks()
 }
 
 test "they survive the loss of 314 frames, but not of 315" {
-  var album = the_album()
+  var album = three_track_album()
   album[..20_096].fill(0)
   expect read_contents(album)?.tracks == three_tracks()
   album[..20_160].fill(0)
@@ -84,7 +82,7 @@ fn with_zeros(disc: [u8], count: Size) -> List<u8> {
 }
 
 test "an album without contents plays exactly, from after its lead-in" {
-  album = with_zeros(the_album(), 20_160)
+  album = with_zeros(three_track_album(), 20_160)
   expect read_contents(album) is none
   start = if is_album(album) { lead_in_size } else { 0 }
   (audio, report) = play(album[start..])
@@ -93,14 +91,14 @@ test "an album without contents plays exactly, from after its lead-in" {
 }
 
 test "a lead-in that's played as a plain disc comes before the music, as a rough spot" {
-  (audio, report) = play(the_album())
+  (audio, report) = play(three_track_album())
   expect audio.samples.size == 465_576 and audio.samples.last_items(441_000) == ramp(441_000)
   expect not report.is_end_found and report.counts.frames_distrusted == 1024
   expect report.spots == [Spot { first: 0, last: 24_575, guessed: 22_576 }]
 }
 
 test "it's still an album with one frame of its lead-in left, under heavy dust, or cut short" {
-  album = the_album()
+  album = three_track_album()
   for bytes in [with_zeros(album, 65_472), dusty(album, 10, 0), album[..65_535].list()] {
     expect read_contents(bytes) is none and is_album(bytes)
   }
@@ -111,11 +109,11 @@ test "a plain disc isn't an album, even if it's damaged or its audio is a lead-i
   expect not is_album(disc)
   expect not is_album(with_zeros(disc, 20_160))
   expect not is_album(dusty(disc, 10, 0))
-  expect not is_album(record(the_album()[..lead_in_size].load_le16s(n => i16.wrap(n))))
+  expect not is_album(record(three_track_album()[..lead_in_size].load_le16s(n => i16.wrap(n))))
 }
 
 test "with no whole frame of a lead-in, there's no album" {
-  album = the_album()
+  album = three_track_album()
   expect not is_album([]) and not is_album(album[..63]) and is_album(album[..64])
   expect not is_album(with_zeros(album, lead_in_size))
   expect not is_album(with_zeros(album, 65_472)[..65_535])
@@ -123,14 +121,14 @@ test "with no whole frame of a lead-in, there's no album" {
 }
 
 test "frames after the first 65,536 bytes don't count" {
-  album = the_album()
+  album = three_track_album()
   expect not is_album(List.filled(lead_in_size, u8(0)) + album[..64].list())
   expect is_album(with_zeros(album, 65_472)[..lead_in_size + 64])
 }
 
 // Two bytes are all that it takes to put a frame within three of both kinds.
 test "if every frame passes as both kinds, it's an album just if its contents can be read" {
-  var album = the_album(), disc = record(ramp(441_000))
+  var album = three_track_album(), disc = record(ramp(441_000))
   for end in 64..=lead_in_size by 64 {
     for at in end - 2..end { (album[at], disc[at]) = (~album[at], ~disc[at]) }
   }

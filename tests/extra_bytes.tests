@@ -2,9 +2,9 @@
 
 import jukebox { Audio, Player, Report, play, record }
 import random
-import ../helpers { imitation, noise }
+import ../helpers { expect_intact, imitation, noise, ramp }
 
-fn ramp(count: Size = 88_200) -> List<i16> { List.filled_by(count, i => i16(i % 2000)) }
+fn one_second() -> List<i16> { ramp(88_200) }
 
 fn zeros(count: Size) -> List<u8> { List.filled(count, u8(0)) }
 
@@ -15,12 +15,6 @@ fn play_by(disc: [u8], piece_size: Size) -> (Audio, Report) {
   (audio, report)
 }
 
-fn expect_intact(played: (Audio, Report), samples: [i16]) {
-  (audio, report) = played
-  expect audio.samples.size == samples.size and report.is_intact()
-  expect audio.samples == samples and not audio.is_guessed.has(true)
-}
-
 fn expect_no_end(disc: [u8], size: Size, guessed: Size) {
   (audio, report) = play(disc)
   expect audio.samples.size == size and report.samples_guessed == guessed
@@ -28,21 +22,21 @@ fn expect_no_end(disc: [u8], size: Size, guessed: Size) {
 }
 
 test "a disc that's padded to a whole sector plays exactly, and its padding is counted" {
-  played = play(record(ramp()) + zeros(512))
-  expect_intact(played, ramp())
+  played = play(record(one_second()) + zeros(512))
+  expect_intact(played, one_second())
   expect played.1.counts.frames == 3904 and played.1.counts.frames_distrusted == 8
 }
 
 test "4,095 extra bytes aren't played, however they're divided" {
-  disc = record(ramp())
+  disc = record(one_second())
   longer = disc + each(List.filled(4095, u8(255)), disc[..4095].list())
   played = play_by(longer, each(1, 2048, longer.size))
-  expect_intact(played, ramp())
+  expect_intact(played, one_second())
   expect played.1 == play(longer).1
 }
 
 test "4,096 extra bytes are too many, and the end isn't found" {
-  expect_no_end(record(ramp()) + zeros(4096), 89_736, 23)
+  expect_no_end(record(one_second()) + zeros(4096), 89_736, 23)
 }
 
 test "an empty recording stays empty when it's padded" {
@@ -66,14 +60,14 @@ test "audio that imitates an end mark is all played, with padding or without" {
 }
 
 test "if the end mark is ruined, padding can't be told from audio" {
-  var disc = record(ramp())
+  var disc = record(one_second())
   disc[241_344..246_344].fill(0)
   expect_no_end(disc, 88_200, 748)
   expect_no_end(disc + zeros(512), 88_392, 821)
 }
 
 test "a disc without its last byte loses its last block" {
-  disc = record(ramp())
+  disc = record(one_second())
   short = disc[..disc.size - 1]
   expect_no_end(short, 88_176, 0)
   expect play(short).0.samples == ramp(88_176)

@@ -1,8 +1,8 @@
 // Finds the rough spots of damaged discs and albums, through the package's public interface.
 
-import jukebox { Audio, Contents, Player, Spot, Stretch, StretchPlayer, StretchReport, Track }
+import jukebox { Audio, Contents, Player, Spot, Stretch, StretchPlayer, StretchReport }
 import jukebox { play, record }
-import ../helpers { ramp, untitled }
+import ../helpers { ramp, three_track_album, untitled }
 
 fn the_disc() -> List<u8> { record(ramp(441_000)) }
 
@@ -76,13 +76,7 @@ test "what's already in the caller's buffer is in no spot, and moves none" {
 }
 
 fn scratched_album() -> List<u8> {
-  tracks = [
-    Track { title: "A", length: 48_000 },
-    Track { title: "B", length: 152_000 },
-    Track { title: "C", length: 241_000 },
-  ]
-
-  var album = jukebox.record_album(tracks, ramp(441_000))
+  var album = three_track_album()
   scratch(edit album[jukebox.lead_in_size..], [100_000, 160_000, 700_000])
   album
 }

@@ -1,8 +1,8 @@
 // What each player has given out after pieces that stop just before, on and just after a frame's
 // end.
 
-import jukebox { Audio, Contents, Player, Stretch, StretchPlayer, record, record_album }
-import ../helpers { ramp, three_tracks }
+import jukebox { Audio, Contents, Player, Stretch, StretchPlayer, record }
+import ../helpers { ramp, three_track_album, three_tracks }
 
 const sizes = [14_335, 0, 1, 575, 577, 4097]
 const frames = [223, 223, 224, 232, 242, 306]
@@ -23,7 +23,7 @@ test "a player keeps 223 frames behind, and finishes with all but the last block
 }
 
 test "a stretch's player keeps one block back, and finishes with it" {
-  album = record_album(three_tracks(), ramp(441_000))
+  album = three_track_album()
   played = [16, 16, 40, 232, 472, 2008]
   var player = StretchPlayer.new(Stretch.of(Contents.of(three_tracks()), 2)), audio = Audio.new()
   var at = player.range.start
