@@ -1,5 +1,6 @@
 import random
 import ./helpers { expect_intact, noise, pieces }
+import ./piecemeal { play_in_pieces }
 import ./plain
 
 test "the disc matches the plain version" {
@@ -64,27 +65,20 @@ test "playback is the same however the disc is divided" (seed: u32, sizes: List<
   at = rng.below(disc.size - scratch)
   disc[at..at + scratch].copy_from(rng.bytes(scratch))
 
-  var reader = Player.new(), piece = Audio.new(), samples = List<i16>(), marks = List<Bool>()
-  for (start, end) in pieces(disc.size, sizes.repeat(200)) {
-    reader.play(disc[start..end], edit piece)
-    samples.extend(piece.samples)
-    marks.extend(piece.is_guessed)
-    piece.clear()
-  }
-
+  repeated = sizes.map(size => Int(size)).repeat(200)
+  played = play_in_pieces(() => Player.new(), disc, n => repeated.get(n) else disc.size)
   (whole, report) = play(disc)
-  expect reader.finish(edit piece) == report
-  expect samples + piece.samples == whole.samples and marks + piece.is_guessed == whole.is_guessed
+  expect played.report == report
+  expect played.audio.samples == whole.samples and played.audio.is_guessed == whole.is_guessed
 }
 
 test "a disc can be recorded a sample at a time, and played a byte at a time" {
-  var rng = random.new(1), disc = List<u8>(), audio = Audio.new()
-  var writer = Recorder.new(), reader = Player.new()
+  var rng = random.new(1), disc = List<u8>(), writer = Recorder.new()
   samples = noise(1001, edit rng)
   for sample in samples { writer.record([sample], edit disc) }
   writer.finish(edit disc)
-  for byte in disc { reader.play([byte], edit audio) }
-  expect reader.finish(edit audio).is_intact() and audio.samples == samples
+  played = play_in_pieces(() => Player.new(), disc, _ => 1)
+  expect_intact((played.audio, played.report), samples)
 }
 
 test "a disc that's cut short says so, and doesn't pass off padding as audio" {

@@ -1,33 +1,27 @@
 // Compares stretches of damaged albums with a slow, plain version that plays the whole album.
 
-import jukebox { Audio, Contents, Counts, Stretch, StretchPlayer, record_album }
+import jukebox { Contents, Counts, Stretch, StretchPlayer, record_album }
 import random
 import jukebox/blemishes { Blemish, Kind }
 import ../helpers { noise, untitled }
+import ../piecemeal { Piecemeal, play_in_pieces }
 import ../plain
 
-// Gives the player pieces of all sizes, up to the album's end, and empties the buffer after each.
+// Gives the player pieces of all sizes, up to the album's end.
 fn expect_stretch(album: [u8], chosen: Stretch, whole: plain.Playback, edit rng: random.Rng) {
-  var player = StretchPlayer.new(chosen), piece = Audio.new()
-  var samples = List<i16>(), marks = List<Bool>()
-  range = player.range
-  var at = range.start
-  while at < album.size {
-    end = min(at + rng.below(1 << (4 + rng.below(11))), album.size)
-    player.play(album[at..end], edit piece)
-    samples.extend(piece.samples)
-    marks.extend(piece.is_guessed)
-    piece.clear()
-    at = end
-  }
+  range = StretchPlayer.new(chosen).range
+  Piecemeal { audio, report, progress, .. } = play_in_pieces(
+    () => StretchPlayer.new(chosen),
+    album[min(range.start, album.size)..],
+    _ => rng.below(1 << (4 + rng.below(11))),
+  )
 
   // Only the last whole block ever waits for `finish`, and only if the bytes stopped early.
-  report = player.finish(edit piece)
-  expect piece.samples.size <= if range.end <= album.size { 0 } else { 24 }
+  waited = audio.samples.size - (progress.last()?.samples else 0)
+  expect waited <= if range.end <= album.size { 0 } else { 24 }
 
   (from, to) = (min(chosen.from, whole.samples.size), min(chosen.to, whole.samples.size))
-  expect samples + piece.samples == whole.samples[from..to]
-  expect marks + piece.is_guessed == whole.is_guessed[from..to]
+  expect audio.samples == whole.samples[from..to] and audio.is_guessed == whole.is_guessed[from..to]
   expect report.samples_guessed == whole.is_guessed[from..to].count(it => it)
   expect report.spots == plain.spots_in(whole.is_guessed[from..to], from)
   expect report.samples_missing == (chosen.to - chosen.from) - (to - from)

@@ -3,17 +3,18 @@
 import jukebox { Audio, Contents, Counts, Stretch, StretchPlayer, StretchReport }
 import jukebox { play_stretch, read_contents, record_album }
 import ../helpers { expect_intact, four_track_album, imitation, ramp, three_track_album, untitled }
+import ../piecemeal { play_in_pieces }
 
 fn contents_of(album: [u8]) -> Contents { read_contents(album) else panic("it has contents") }
 
 // Also checks that it's the same when it's given a byte at a time.
 fn play_track(album: [u8], track: Int, skip: Int = 0, last: Int? = none) -> (Audio, StretchReport) {
   chosen = Stretch.of(contents_of(album), track, skip, last)
-  var player = StretchPlayer.new(chosen), piecemeal = Audio.new()
-  for byte in album[min(player.range.start, album.size)..] { player.play([byte], edit piecemeal) }
+  bytes = album[min(StretchPlayer.new(chosen).range.start, album.size)..]
+  by_byte = play_in_pieces(() => StretchPlayer.new(chosen), bytes, _ => 1)
   (audio, report) = play_stretch(album, chosen)
-  expect player.counts() == report.counts and player.finish(edit piecemeal) == report
-  expect piecemeal.samples == audio.samples and piecemeal.is_guessed == audio.is_guessed
+  expect by_byte.counts == report.counts and by_byte.report == report
+  expect by_byte.audio.samples == audio.samples and by_byte.audio.is_guessed == audio.is_guessed
   expect report.samples_guessed == audio.is_guessed.count(it => it)
   (audio, report)
 }

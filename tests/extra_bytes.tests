@@ -3,17 +3,11 @@
 import jukebox { Audio, Player, Report, play, record }
 import random
 import ../helpers { expect_intact, imitation, noise, ramp }
+import ../piecemeal { play_in_pieces }
 
 fn one_second() -> List<i16> { ramp(88_200) }
 
 fn zeros(count: Size) -> List<u8> { List.filled(count, u8(0)) }
-
-fn play_by(disc: [u8], piece_size: Size) -> (Audio, Report) {
-  var player = Player.new(), audio = Audio.new()
-  for piece in disc.chunks(piece_size) { player.play(piece, edit audio) }
-  report = player.finish(edit audio)
-  (audio, report)
-}
 
 fn expect_no_end(disc: [u8], size: Size, guessed: Size) {
   (audio, report) = play(disc)
@@ -30,9 +24,10 @@ test "a disc that's padded to a whole sector plays exactly, and its padding is c
 test "4,095 extra bytes aren't played, however they're divided" {
   disc = record(one_second())
   longer = disc + each(List.filled(4095, u8(255)), disc[..4095].list())
-  played = play_by(longer, each(1, 2048, longer.size))
-  expect_intact(played, one_second())
-  expect played.1 == play(longer).1
+  size = each(1, 2048, longer.size)
+  played = play_in_pieces(() => Player.new(), longer, _ => size)
+  expect_intact((played.audio, played.report), one_second())
+  expect played.report == play(longer).1
 }
 
 test "4,096 extra bytes are too many, and the end isn't found" {

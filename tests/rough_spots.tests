@@ -3,6 +3,7 @@
 import jukebox { Audio, Contents, Player, Spot, Stretch, StretchPlayer, StretchReport }
 import jukebox { play, record }
 import ../helpers { ramp, three_track_album, untitled }
+import ../piecemeal { play_in_pieces }
 
 fn the_disc() -> List<u8> { record(ramp(441_000)) }
 
@@ -35,14 +36,7 @@ test "scratches within a second share a spot, even if the disc is given a byte a
   (_, report) = play(disc)
   expect report.samples_guessed == 5496
   expect report.spots == [spot(32_983, 61_120, 3664), spot(257_983, 263_608, 1832)]
-
-  var player = Player.new(), audio = Audio.new()
-  for byte in disc {
-    player.play([byte], edit audio)
-    audio.clear()
-  }
-
-  expect player.finish(edit audio) == report
+  expect play_in_pieces(() => Player.new(), disc, _ => 1).report == report
 }
 
 test "nicks with a second of good sound between them are two spots, and closer ones are one" {

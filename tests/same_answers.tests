@@ -1,23 +1,21 @@
 // Compares everything that the player gives with the plain version, even where both are fooled.
 
-import jukebox { Audio, Player, record }
+import jukebox { Player, record }
 import random
 import jukebox/blemishes { Blemish, Kind }
 import ../helpers { imitation, noise }
+import ../piecemeal { Piecemeal, play_in_pieces }
 import ../plain { Playback }
 
 // Plays a disc in pieces of up to `longest` bytes.
 fn expect_plain_playback(disc: [u8], longest: Size, edit rng: random.Rng) {
   expected = plain.play(disc)
-  var player = Player.new(), audio = Audio.new(), at = 0
-  while at < disc.size {
-    end = min(at + 1 + rng.below(longest), disc.size)
-    player.play(disc[at..end], edit audio)
-    at = end
-    expect player.counts().frames == at / 64 and audio.samples.size == expected.ready(at / 64)
+  Piecemeal { audio, report, progress, .. } =
+    play_in_pieces(() => Player.new(), disc, _ => 1 + rng.below(longest))
+  for so_far in progress {
+    expect so_far.frames == so_far.bytes / 64 and so_far.samples == expected.ready(so_far.frames)
   }
 
-  report = player.finish(edit audio)
   counts = report.counts
   expect report.samples_guessed == audio.is_guessed.count(it => it)
   expect report.spots == plain.spots_in(expected.is_guessed)
