@@ -183,8 +183,8 @@ pub fn play_stretch_in_pieces(album: [u8], chosen: Stretch, sizes: [Size]) -> Pl
   for size in sizes.list() + [bytes.size] {
     invariant start <= bytes.size and piece.samples.is_empty()
     invariant reader.given == bytes[..min(start, reader.range.size())]
-    invariant samples == sound(reader.track(), span.from, reader.place())
-    invariant is_guessed == guesses(reader.track(), span.from, reader.place())
+    invariant samples == sound(reader.signal(), span.from, reader.place())
+    invariant is_guessed == guesses(reader.signal(), span.from, reader.place())
 
     spec given = reader.given
     spec from = reader.place()
@@ -194,13 +194,13 @@ pub fn play_stretch_in_pieces(album: [u8], chosen: Stretch, sizes: [Size]) -> Pl
       playback.decoded_stands(given, reader.given)
       playback.stretch_stands(
         playback.up_to(given, span.album_length),
-        reader.track(),
+        reader.signal(),
         span.from,
         from,
       )
 
       // What was played still stands, and this piece goes on from where it stopped.
-      playback.stretches_join(reader.track(), span.from, from, reader.place())
+      playback.stretches_join(reader.signal(), span.from, from, reader.place())
     }
 
     samples.extend(piece.samples)
@@ -212,7 +212,7 @@ pub fn play_stretch_in_pieces(album: [u8], chosen: Stretch, sizes: [Size]) -> Pl
   proof {
     stretch.range_is_enough(album, chosen, reader.given)
     playback.stretches_join(
-      reader.track(),
+      reader.signal(),
       span.from,
       reader.place(),
       span.place_after(reader.given.size / 64 - 220),
@@ -233,11 +233,11 @@ pub proof fn repaired_album_plays_exactly(album: [u8], samples: [i16], chosen: S
   require album.size >= 65_536, plays_exactly(album[65_536..], samples)
   require chosen.album_length == samples.size
 
-  spec track = chosen.recording_in(album)
+  spec signal = chosen.recording_in(album)
   claim chosen.end_in(album) == chosen.to
-  claim sound(track, chosen.from, chosen.to) == samples[chosen.from..chosen.to]
-  claim not guesses(track, chosen.from, chosen.to).has(true)
-  claim playback.guess_count(track, chosen.from, chosen.to) == 0
+  claim sound(signal, chosen.from, chosen.to) == samples[chosen.from..chosen.to]
+  claim not guesses(signal, chosen.from, chosen.to).has(true)
+  claim playback.guess_count(signal, chosen.from, chosen.to) == 0
 
-  prove every i in 0..samples.size { known_at(track, i) == some(samples[i]) }
+  prove every i in 0..samples.size { known_at(signal, i) == some(samples[i]) }
 }

@@ -23,7 +23,7 @@ spec fn Neighbour.exact(self) -> Nearest { Nearest { value: @value, distance: @d
 const no_neighbour = Neighbour { value: 0, distance: reach }
 
 // Three blocks in a row, as playback.stet has them.
-pub spec fn track_of(samples: [i16], marks: [Marks]) -> [i16?] {
+pub spec fn signal_of(samples: [i16], marks: [Marks]) -> [i16?] {
   opaque
 
   require samples.size == 3 * block_samples, marks.size == 3
@@ -43,7 +43,7 @@ pub inline fn smooth(samples: [i16], marks: [Marks], edit block: [i16]) {
   }
 
   claim every i in 0..block_samples {
-    block[i] == playback.smoothed(track_of(samples, marks), block_samples + i)
+    block[i] == playback.smoothed(signal_of(samples, marks), block_samples + i)
   }
 
   // A guess never makes a bang, whatever the bad samples held.
@@ -70,14 +70,14 @@ pub inline fn smooth(samples: [i16], marks: [Marks], edit block: [i16]) {
   in_gaps = bad & (bad_before | bad_after)
   prove every i in 0..block_samples {
     is_marked(in_gaps, i)
-      or block[i] == playback.smoothed(track_of(samples, marks), block_samples + i)
+      or block[i] == playback.smoothed(signal_of(samples, marks), block_samples + i)
   } by {
-    track = track_of(samples, marks)
+    signal = signal_of(samples, marks)
     if is_marked(bad, i) {
-      prove known_at(track, 22 + i) == samples[22 + i]
-        and known_at(track, 26 + i) == samples[26 + i]
+      prove known_at(signal, 22 + i) == samples[22 + i]
+        and known_at(signal, 26 + i) == samples[26 + i]
 
-      playback.lone_guess_is_the_mean(track, 24 + i, samples[22 + i], samples[26 + i])
+      playback.lone_guess_is_the_mean(signal, 24 + i, samples[22 + i], samples[26 + i])
     }
   }
 
@@ -96,10 +96,10 @@ inline fn mean(a: i16, b: i16) -> i16 {
 fn fill_gaps(edit block: [i16], places: Marks, samples: [i16], marks: [Marks]) {
   require samples.size == 3 * block_samples, marks.size == 3, block.size == block_samples
   proved require every i in 0..block_samples { is_marked(marks[1], i) or not is_marked(places, i) }
-  spec track = track_of(samples, marks)
+  spec signal = signal_of(samples, marks)
   claim every i in 0..block_samples { is_marked(places, i) or block[i] == old block[i] }
   claim every i in 0..block_samples {
-    not is_marked(places, i) or block[i] == playback.smoothed(track, block_samples + i)
+    not is_marked(places, i) or block[i] == playback.smoothed(signal, block_samples + i)
   }
 
   claim every peak: u16 {
@@ -109,8 +109,8 @@ fn fill_gaps(edit block: [i16], places: Marks, samples: [i16], marks: [Marks]) {
   }
 
   if places & marks[0] & marks[1] & marks[2] == all_bad {
-    prove every i in 0..block_samples { playback.smoothed(track, block_samples + i) == 0 } by {
-      playback.long_gap_is_silent(track, block_samples + i)
+    prove every i in 0..block_samples { playback.smoothed(signal, block_samples + i) == 0 } by {
+      playback.long_gap_is_silent(signal, block_samples + i)
     }
 
     return block.fill(0)
@@ -146,15 +146,15 @@ fn guess(before: Neighbour, after: Neighbour) -> i16 {
 
 fn good_before(samples: [i16], marks: [Marks], place: Place) -> Neighbour {
   require samples.size == 3 * block_samples, marks.size == 3
-  spec track = track_of(samples, marks)
-  claim result.exact() == nearest(track, block_samples + place, -2)
+  spec signal = signal_of(samples, marks)
+  claim result.exact() == nearest(signal, block_samples + place, -2)
   claim every peak: u16 {
     if is_within(samples, marks, peak) { -Int(peak) <= result.value <= peak }
   }
 
   for distance in 1..reach {
-    invariant playback.gap(track, 24 + place, -2, 1)
-      == playback.gap(track, 24 + place, -2, distance)
+    invariant playback.gap(signal, 24 + place, -2, 1)
+      == playback.gap(signal, 24 + place, -2, distance)
 
     at = place - channels * distance
     (block, i) = if at >= 0 { (1, at) } else { (0, at + block_samples) }
@@ -168,14 +168,15 @@ fn good_before(samples: [i16], marks: [Marks], place: Place) -> Neighbour {
 
 fn good_after(samples: [i16], marks: [Marks], place: Place) -> Neighbour {
   require samples.size == 3 * block_samples, marks.size == 3
-  spec track = track_of(samples, marks)
-  claim result.exact() == nearest(track, block_samples + place, 2)
+  spec signal = signal_of(samples, marks)
+  claim result.exact() == nearest(signal, block_samples + place, 2)
   claim every peak: u16 {
     if is_within(samples, marks, peak) { -Int(peak) <= result.value <= peak }
   }
 
   for distance in 1..reach {
-    invariant playback.gap(track, 24 + place, 2, 1) == playback.gap(track, 24 + place, 2, distance)
+    invariant playback.gap(signal, 24 + place, 2, 1)
+      == playback.gap(signal, 24 + place, 2, distance)
 
     at = place + channels * distance
     (block, i) = if at < block_samples { (1, at) } else { (2, at - block_samples) }

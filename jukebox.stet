@@ -55,9 +55,9 @@ pub fn record(samples: [i16]) -> List<u8> {
 
 // Plays a whole disc at once. A Player does the same a piece at a time.
 pub fn play(disc: [u8]) -> (Audio, Report) {
-  spec track = playback.whole(disc)
-  claim result.0.samples == playback.sound(track, 0, track.size)
-  claim result.0.is_guessed == playback.guesses(track, 0, track.size)
+  spec signal = playback.whole(disc)
+  claim result.0.samples == playback.sound(signal, 0, signal.size)
+  claim result.0.is_guessed == playback.guesses(signal, 0, signal.size)
   claim result.1.is_for(disc)
 
   // The report counts every mark, and says where they are.

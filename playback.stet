@@ -1,7 +1,7 @@
 // What a disc sounds like, with no window of blocks. None of this is compiled. A Player is proved
 // to give exactly this.
 //
-// A track is a list of samples, with none in place of each that's known to be bad.
+// A signal is a list of decoded samples, with none in place of each that's known to be bad.
 
 part proofs/playback
 
@@ -22,25 +22,25 @@ pub spec fn decoded(disc: [u8]) -> [i16?] {
 // last block is taken for a ruined one, and any silence at the end of the block before is suspect.
 pub spec fn whole(disc: [u8]) -> [i16?] { ended(decoded(disc)) }
 
-pub spec fn ended(track: [i16?]) -> [i16?] {
+pub spec fn ended(signal: [i16?]) -> [i16?] {
   opaque
-  spec end = track.size - 24
-  claim result.size == (recorded_length(track) else max(end, 0))
+  spec end = signal.size - 24
+  claim result.size == (recorded_length(signal) else max(end, 0))
   claim every i in 0..result.size {
     result[i]
-      == if recorded_length(track) is none and could_be_padding(track, i) {
+      == if recorded_length(signal) is none and could_be_padding(signal, i) {
         none
       } else {
-        known_at(track, i)
+        known_at(signal, i)
       }
   }
 
-  if recorded_length(track) is some(length) {
-    return range_list(0, length).map(i => known_at(track, i))
+  if recorded_length(signal) is some(length) {
+    return range_list(0, length).map(i => known_at(signal, i))
   }
 
-  range_list(0, track.size - 24)
-    .map(i => if could_be_padding(track, i) { none } else { known_at(track, i) })
+  range_list(0, signal.size - 24)
+    .map(i => if could_be_padding(signal, i) { none } else { known_at(signal, i) })
 }
 
 // An album's disc stops at the length in its contents, or where its bytes do, whatever its end mark
@@ -55,68 +55,72 @@ pub spec fn up_to(disc: [u8], length: Int) -> [i16?] {
 }
 
 // The number of samples, if one of the last 64 blocks is a good end mark.
-pub spec fn recorded_length(track: [i16?]) -> Int? {
-  end_mark_at(track, end_of(track, track.size / 24))
+pub spec fn recorded_length(signal: [i16?]) -> Int? {
+  end_mark_at(signal, end_of(signal, signal.size / 24))
 }
 
-// Where a track ends if it stops after this many blocks: at the last good end mark among the last
+// Where a signal ends if it stops after this many blocks: at the last good end mark among the last
 // 64, or else at the last block.
-pub spec fn end_of(track: [i16?], blocks: Int) -> Int {
+pub spec fn end_of(signal: [i16?], blocks: Int) -> Int {
   opaque
 
-  claim blocks - 64 <= result < blocks and has_no_end_mark(track, result + 1, blocks)
-  claim end_mark_at(track, result) is not none
-    or result == blocks - 1 and has_no_end_mark(track, blocks - 64, blocks)
+  claim blocks - 64 <= result < blocks and has_no_end_mark(signal, result + 1, blocks)
+  claim end_mark_at(signal, result) is not none
+    or result == blocks - 1 and has_no_end_mark(signal, blocks - 64, blocks)
 
-  last_end_mark(track, blocks - 64, blocks) else (blocks - 1)
+  last_end_mark(signal, blocks - 64, blocks) else (blocks - 1)
 }
 
-spec fn last_end_mark(track: [i16?], from: Int, to: Int) -> Int? {
+spec fn last_end_mark(signal: [i16?], from: Int, to: Int) -> Int? {
   opaque
 
   decreases to - from
   claim if result is some(block) {
     from <= block < to
-      and end_mark_at(track, block) is not none
-      and has_no_end_mark(track, block + 1, to)
+      and end_mark_at(signal, block) is not none
+      and has_no_end_mark(signal, block + 1, to)
   } else {
-    has_no_end_mark(track, from, to)
+    has_no_end_mark(signal, from, to)
   }
 
   if to <= from { return none }
-  if end_mark_at(track, to - 1) is none { last_end_mark(track, from, to - 1) } else { some(to - 1) }
+  if end_mark_at(signal, to - 1) is none {
+    last_end_mark(signal, from, to - 1)
+  } else {
+    some(to - 1)
+  }
 }
 
-pub spec fn has_no_end_mark(track: [i16?], from: Int, to: Int) -> Bool {
-  every block in from..to { end_mark_at(track, block) is none }
+pub spec fn has_no_end_mark(signal: [i16?], from: Int, to: Int) -> Bool {
+  every block in from..to { end_mark_at(signal, block) is none }
 }
 
 // The count in a block that's a good end mark: none of its samples is bad, and its count fits the
 // blocks before it.
-pub spec fn end_mark_at(track: [i16?], block: Int) -> Int? {
+pub spec fn end_mark_at(signal: [i16?], block: Int) -> Int? {
   opaque
 
   claim if result is some(length) {
-    0 <= length and 24 * block - 24 < length <= 24 * block <= track.size - 24
+    0 <= length and 24 * block - 24 < length <= 24 * block <= signal.size - 24
   }
 
-  if any i in 0..24 { known_at(track, 24 * block + i) is none } { return none }
-  length = layout.read_end_mark(block_at(track, block)) else return none
+  if any i in 0..24 { known_at(signal, 24 * block + i) is none } { return none }
+  length = layout.read_end_mark(block_at(signal, block)) else return none
   if 24 * block - 24 < length <= 24 * block { some(length) } else { none }
 }
 
-pub spec fn block_at(track: [i16?], block: Int) -> [i16] {
+pub spec fn block_at(signal: [i16?], block: Int) -> [i16] {
   opaque
 
   claim result.size == 24
-    and every i in 0..24 { result[i] == (known_at(track, 24 * block + i) else 0) }
+    and every i in 0..24 { result[i] == (known_at(signal, 24 * block + i) else 0) }
 
-  range_list(0, 24).map(i => known_at(track, 24 * block + i) else 0)
+  range_list(0, 24).map(i => known_at(signal, 24 * block + i) else 0)
 }
 
 // A last block starts with audio, so it has at most 23 samples of padding.
-pub spec fn could_be_padding(track: [i16?], i: Int) -> Bool {
-  i > track.size - 48 and every n in i..track.size - 24 { (known_at(track, n) else 0) == 0 }
+pub spec fn could_be_padding(signal: [i16?], i: Int) -> Bool {
+  i > signal.size - 48 and every n in i..signal.size - 24 { (known_at(signal, n) else 0) == 0 }
 }
 
 // How many samples are played before `finish`. The block where the disc would end has to wait, with
@@ -128,49 +132,49 @@ pub spec fn ready(disc: [u8]) -> Int {
   24 * max(end_of(decoded(disc), disc.size / 64 - 220) - 2, 0)
 }
 
-// The samples that are played for a stretch of a track.
-pub spec fn sound(track: [i16?], from: Int, to: Int) -> [i16] {
+// The samples that are played for a stretch of a signal.
+pub spec fn sound(signal: [i16?], from: Int, to: Int) -> [i16] {
   opaque
 
   claim result.size == max(to - from, 0)
-  claim every i in 0..result.size { result[i] == smoothed(track, from + i) }
+  claim every i in 0..result.size { result[i] == smoothed(signal, from + i) }
 
-  range_list(from, to).map(i => smoothed(track, i))
+  range_list(from, to).map(i => smoothed(signal, i))
 }
 
 // And their marks.
-pub spec fn guesses(track: [i16?], from: Int, to: Int) -> [Bool] {
+pub spec fn guesses(signal: [i16?], from: Int, to: Int) -> [Bool] {
   opaque
 
   claim result.size == max(to - from, 0)
-  claim every i in 0..result.size { result[i] == (known_at(track, from + i) is none) }
+  claim every i in 0..result.size { result[i] == (known_at(signal, from + i) is none) }
 
-  range_list(from, to).map(i => known_at(track, i) is none)
+  range_list(from, to).map(i => known_at(signal, i) is none)
 }
 
-pub spec fn guess_count(track: [i16?], from: Int, to: Int) -> Int {
+pub spec fn guess_count(signal: [i16?], from: Int, to: Int) -> Int {
   opaque
 
   claim 0 <= result <= max(to - from, 0)
 
-  guesses(track, from, to).count(it => it)
+  guesses(signal, from, to).count(it => it)
 }
 
-// What lies before and after a track counts as bad.
-pub spec fn known_at(track: [i16?], i: Int) -> i16? {
-  if 0 <= i < track.size { track[i] } else { none }
+// What lies before and after a signal counts as bad.
+pub spec fn known_at(signal: [i16?], i: Int) -> i16? {
+  if 0 <= i < signal.size { signal[i] } else { none }
 }
 
 // How many steps it is to a good sample, trying from `distance` on, and giving up at 12.
-pub spec fn gap(track: [i16?], i: Int, step: Int, distance: Int) -> Int {
+pub spec fn gap(signal: [i16?], i: Int, step: Int, distance: Int) -> Int {
   opaque
 
   decreases 12 - distance
   claim min(distance, 12) <= result <= 12
 
   if distance >= 12 { return 12 }
-  if known_at(track, i + step * distance) is none {
-    gap(track, i, step, distance + 1)
+  if known_at(signal, i + step * distance) is none {
+    gap(signal, i, step, distance + 1)
   } else {
     distance
   }
@@ -179,10 +183,10 @@ pub spec fn gap(track: [i16?], i: Int, step: Int, distance: Int) -> Int {
 pub spec data Nearest { value: i16, distance: Int }
 
 // The nearest good sample in the same channel, before this one if `step` is -2, and after it if 2.
-pub spec fn nearest(track: [i16?], i: Int, step: Int) -> Nearest {
-  distance = gap(track, i, step, 1)
+pub spec fn nearest(signal: [i16?], i: Int, step: Int) -> Nearest {
+  distance = gap(signal, i, step, 1)
   Nearest {
-    value: if distance < 12 { known_at(track, i + step * distance) else 0 } else { 0 },
+    value: if distance < 12 { known_at(signal, i + step * distance) else 0 } else { 0 },
     distance,
   }
 }
@@ -199,10 +203,10 @@ pub spec fn blend(before: Nearest, after: Nearest) -> i16 {
   }
 }
 
-pub spec fn smoothed(track: [i16?], i: Int) -> i16 {
+pub spec fn smoothed(signal: [i16?], i: Int) -> i16 {
   opaque
 
-  claim if known_at(track, i) is some(sample) { result == sample }
+  claim if known_at(signal, i) is some(sample) { result == sample }
 
-  known_at(track, i) else blend(nearest(track, i, -2), nearest(track, i, 2))
+  known_at(signal, i) else blend(nearest(signal, i, -2), nearest(signal, i, 2))
 }

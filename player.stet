@@ -28,10 +28,10 @@ pub fn Audio.clear(edit self) {
   @is_guessed.clear()
 }
 
-// The audio is what it was, and then this stretch of a track, with just its bad samples marked.
-pub spec fn Audio.adds(self, before: Audio, track: [i16?], from: Int, to: Int) -> Bool {
-  @samples == before.samples + sound(track, from, to)
-    and @is_guessed == before.is_guessed + guesses(track, from, to)
+// The audio is what it was, and then this stretch of a signal, with just its bad samples marked.
+pub spec fn Audio.adds(self, before: Audio, signal: [i16?], from: Int, to: Int) -> Bool {
+  @samples == before.samples + sound(signal, from, to)
+    and @is_guessed == before.is_guessed + guesses(signal, from, to)
 }
 
 pub data Report {
@@ -58,11 +58,11 @@ Report is Shown {
 
 // The report counts every repair, failure and guess on this disc.
 pub spec fn Report.is_for(self, disc: [u8]) -> Bool {
-  track = playback.whole(disc)
+  signal = playback.whole(disc)
   @counts.frames == disc.size / frame_size
     and @counts.are_for(disc)
-    and @samples_guessed == guess_count(track, 0, track.size)
-    and spots.are_for(@spots, guesses(track, 0, track.size), 0)
+    and @samples_guessed == guess_count(signal, 0, signal.size)
+    and spots.are_for(@spots, guesses(signal, 0, signal.size), 0)
     and @is_end_found == (playback.recorded_length(decoded(disc)) is not none)
 }
 
@@ -150,8 +150,8 @@ pub fn Player.play(edit self, bytes: [u8], edit audio: Audio) {
 
 // Appends the last samples, and says how the whole disc went.
 pub fn Player.finish(take self, edit audio: Audio) -> Report {
-  spec track = playback.whole(old @given)
-  claim audio.adds(old audio, track, ready(@given), track.size)
+  spec signal = playback.whole(old @given)
+  claim audio.adds(old audio, signal, ready(@given), signal.size)
   claim result.is_for(@given)
   claim terminates
 
@@ -187,7 +187,7 @@ type Window {
 } where extra <= most_extra
 
 // All that the window moves along, which only proofs have.
-type Track = ProofOnly<List<i16?>>
+type Signal = ProofOnly<List<i16?>>
 
 // Decodes the first `count` frames of a batch, and appends the samples that are then ready.
 // Unless it's a call's last batch, a full one follows it, so the disc can't end in it.
@@ -227,48 +227,49 @@ inline fn Window.play(
   proof window_is_filled(old self, self, disc, time, count)
 
   // The end usually moves on by one batch, but it makes up for any time that it stood still.
-  track: Track = proof_only(decoded(disc))
+  signal: Signal = proof_only(decoded(disc))
   blocks = block_count(decoder)
   var later = @extra + count
-  @extra = if is_last { @count_extra(count, blocks, track) } else { 0 }
+  @extra = if is_last { @count_extra(count, blocks, signal) } else { 0 }
   spec extra = @extra
   while later > @extra {
     invariant @extra == extra <= later and kept + later <= window
-    invariant @holds(track, blocks - later - kept, kept + later)
-    invariant @log.given == guesses(track, 0, played(blocks - later))
+    invariant @holds(signal, blocks - later - kept, kept + later)
+    invariant @log.given == guesses(signal, 0, played(blocks - later))
     invariant later <= old @extra + count
-    invariant audio.adds(old audio, track, played(time - 220 - old @extra), played(blocks - later))
+    invariant audio.adds(old audio, signal, played(time - 220 - old @extra), played(blocks - later))
     decreases later
 
     step = min(later - @extra, batch.width)
     later -= step
-    @advance(step, later, blocks - later, edit audio, track)
+    @advance(step, later, blocks - later, edit audio, signal)
   }
 }
 
 // Returns how many blocks follow the last good end mark, now that there are `count` new ones. If
 // that would be too many, or there's no such mark, none do.
-inline fn Window.count_extra(self, count: Count, blocks: BlockCount, track: Track) -> Size {
+inline fn Window.count_extra(self, count: Count, blocks: BlockCount, signal: Signal) -> Size {
   spec filled = kept + @extra + count
-  proved require @holds(track, blocks - filled, filled)
-  proved require count == batch.width or @has_end(track, blocks - count)
-  claim result == blocks - 1 - end_of(track, blocks) and result <= @extra + count
+  proved require @holds(signal, blocks - filled, filled)
+  proved require count == batch.width or @has_end(signal, blocks - count)
+  claim result == blocks - 1 - end_of(signal, blocks) and result <= @extra + count
 
   start = kept + @extra
   if may_have_end_mark(@samples[start * block_samples..][..batch.sample_count], count) {
     for extra in 0..count {
-      invariant playback.has_no_end_mark(track, blocks - extra, blocks)
+      invariant playback.has_no_end_mark(signal, blocks - extra, blocks)
 
       block = start + count - 1 - extra
-      if @end_mark_in(block, blocks - 1 - extra, track) is not none { return extra }
+      if @end_mark_in(block, blocks - 1 - extra, signal) is not none { return extra }
     }
   } else {
-    proof no_block_is_an_end_mark(self, track, blocks, count)
+    proof no_block_is_an_end_mark(self, signal, blocks, count)
   }
 
-  prove playback.has_no_end_mark(track, blocks - count, blocks)
+  prove playback.has_no_end_mark(signal, blocks - count, blocks)
   extra = @extra + count
-  is_waiting = extra <= most_extra and @end_mark_in(kept - 1, blocks - 1 - extra, track) is not none
+  is_waiting =
+    extra <= most_extra and @end_mark_in(kept - 1, blocks - 1 - extra, signal) is not none
   if is_waiting { extra } else { 0 }
 }
 
@@ -292,41 +293,41 @@ simd fn Window.advance(
   later: Size,
   blocks: BlockCount,
   edit audio: Audio,
-  track: Track,
+  signal: Signal,
 ) {
   require count + kept + later <= window
   spec oldest = blocks - count - kept
-  proved require @holds(track, oldest, count + kept + later)
-  proved require @log.given == guesses(track, 0, played(blocks - count))
-  claim @holds(track, blocks - kept, kept + later) and @extra == old @extra
-  claim @log.given == guesses(track, 0, played(blocks))
-  claim audio.adds(old audio, track, played(blocks - count), played(blocks))
+  proved require @holds(signal, oldest, count + kept + later)
+  proved require @log.given == guesses(signal, 0, played(blocks - count))
+  claim @holds(signal, blocks - kept, kept + later) and @extra == old @extra
+  claim @log.given == guesses(signal, 0, played(blocks))
+  claim audio.adds(old audio, signal, played(blocks - count), played(blocks))
 
   simd512.enable()
   first = max(kept - 3, kept + count - blocks)
   if first < kept - 3 + count {
     start = audio.samples.size
-    guessed = @emit(first, kept - 3 + count, edit audio, track, proof_only(oldest))
+    guessed = @emit(first, kept - 3 + count, edit audio, signal, proof_only(oldest))
     @log.add(audio.is_guessed[start..], guessed)
   }
 
   @marks.copy_items(count, 0, kept + later)
   @samples.copy_items(count * block_samples, 0, (kept + later) * block_samples)
-  proof window_moves(old self, self, track, oldest, count, kept + later)
-  proof playback.stretches_join(track, 0, played(blocks - count), played(blocks))
+  proof window_moves(old self, self, signal, oldest, count, kept + later)
+  proof playback.stretches_join(signal, 0, played(blocks - count), played(blocks))
 }
 
 // Appends the blocks that are waiting before the end, and returns whether the end mark was found.
 // `blocks` leaves out the extra ones.
-fn Window.finish(edit self, blocks: BlockCount, edit audio: Audio, track: Track) -> Bool {
-  proved require track.size == 24 * max(blocks + @extra, 0) and @is_at(track, blocks + @extra)
-  proved require @has_end(track, blocks + @extra)
-  spec whole = playback.ended(track)
+fn Window.finish(edit self, blocks: BlockCount, edit audio: Audio, signal: Signal) -> Bool {
+  proved require signal.size == 24 * max(blocks + @extra, 0) and @is_at(signal, blocks + @extra)
+  proved require @has_end(signal, blocks + @extra)
+  spec whole = playback.ended(signal)
   claim audio.adds(old audio, whole, played(blocks), whole.size)
   claim @log.given == guesses(whole, 0, whole.size)
-  claim result == (playback.recorded_length(track) is not none)
+  claim result == (playback.recorded_length(signal) is not none)
 
-  length = @end_mark_in(kept - 1, blocks - 1, track)
+  length = @end_mark_in(kept - 1, blocks - 1, signal)
   if blocks >= 2 {
     // Padding isn't audio, so it mustn't be a neighbour in a guess, or be played as good.
     last = kept - 2
@@ -334,7 +335,7 @@ fn Window.finish(edit self, blocks: BlockCount, edit audio: Audio, track: Track)
     suspect_from = if length is none { @padding_start(last) } else { block_samples - padding }
     @marks[last] |= all_bad >> suspect_from << suspect_from
     @marks[last + 1] = all_bad
-    proof window_is_ended(old self, self, track, blocks, suspect_from)
+    proof window_is_ended(old self, self, signal, blocks, suspect_from)
 
     start = audio.samples.size
     _ = @emit(
@@ -347,7 +348,7 @@ fn Window.finish(edit self, blocks: BlockCount, edit audio: Audio, track: Track)
     audio.remove_last(padding)
     proof {
       playback.stretches_join(whole, 0, played(blocks), whole.size)
-      playback.stretch_stands(track, whole, 0, played(blocks))
+      playback.stretch_stands(signal, whole, 0, played(blocks))
     }
 
     is_guessed = audio.is_guessed[start..]
@@ -364,13 +365,13 @@ inline fn Window.emit(
   from: Size,
   to: Size,
   edit audio: Audio,
-  track: Track,
+  signal: Signal,
   oldest: ProofOnly<Int>,
 ) -> Size {
   require 0 < from < to <= batch.width + 1
-  proved require @holds(track, oldest, to + 1)
-  claim audio.adds(old audio, track, 24 * (oldest + from), 24 * (oldest + to))
-  claim result == guess_count(track, 24 * (oldest + from), 24 * (oldest + to))
+  proved require @holds(signal, oldest, to + 1)
+  claim audio.adds(old audio, signal, 24 * (oldest + from), 24 * (oldest + to))
+  claim result == guess_count(signal, 24 * (oldest + from), 24 * (oldest + to))
 
   // The blocks go out as if they were all good, and then the flawed ones are gone over.
   start = audio.samples.size
@@ -385,11 +386,11 @@ inline fn Window.emit(
         audio.samples,
         audio.is_guessed,
         start + 24 * (n - from),
-        track,
+        signal,
         24 * (oldest + n),
       )
   } by {
-    unfold @holds(track, oldest, to + 1)
+    unfold @holds(signal, oldest, to + 1)
   }
 
   while flawed != 0 {
@@ -406,22 +407,22 @@ inline fn Window.emit(
           audio.samples,
           audio.is_guessed,
           start + 24 * (n - from),
-          track,
+          signal,
           24 * (oldest + n),
         )
     }
 
     block = masks.first_set_bit(flawed) + 1
     flawed = masks.clear_first_set_bit(flawed)
-    @replay(block, edit audio, start + (block - from) * block_samples, track, oldest)
+    @replay(block, edit audio, start + (block - from) * block_samples, signal, oldest)
     guessed += @marks[block].count_ones()
     proof good_blocks_add_none(self, next, block, to)
     spec next = block + 1
   }
 
   proof good_blocks_add_none(self, next, to, to)
-  proof guesses_are_marks(self, track, oldest, from, to)
-  proof blocks_make_a_stretch(old audio, audio, track, oldest, from, to)
+  proof guesses_are_marks(self, signal, oldest, from, to)
+  proof blocks_make_a_stretch(old audio, audio, signal, oldest, from, to)
   guessed
 }
 
@@ -431,25 +432,25 @@ inline fn Window.replay(
   block: Size,
   edit audio: Audio,
   start: Size,
-  track: Track,
+  signal: Signal,
   oldest: ProofOnly<Int>,
 ) {
   require 0 < block < window - 1, start + block_samples <= audio.samples.size
   spec place = 24 * (oldest + block)
-  proved require @shows(block - 1, track, place - 24)
-    and @shows(block, track, place)
-    and @shows(block + 1, track, place + 24)
+  proved require @shows(block - 1, signal, place - 24)
+    and @shows(block, signal, place)
+    and @shows(block + 1, signal, place + 24)
 
   // A block with no bad samples is never gone over.
   proved require @marks[block] != all_good
   claim audio.samples.size == old audio.samples.size
-  claim is_played(audio.samples, audio.is_guessed, start, track, place)
+  claim is_played(audio.samples, audio.is_guessed, start, signal, place)
   claim every i in 0..audio.samples.size {
     start <= i < start + block_samples
       or audio.samples[i] == old audio.samples[i] and audio.is_guessed[i] == old audio.is_guessed[i]
   }
 
-  proof three_blocks_are_enough(self, block, track, place)
+  proof three_blocks_are_enough(self, block, signal, place)
   around = @samples[(block - 1) * block_samples..(block + 2) * block_samples]
   conceal.smooth(
     around,
@@ -489,12 +490,12 @@ fn Audio.remove_last(edit self, count: Size) {
 
 // Returns the number of samples, if this block is a good end mark: none of its samples is bad, and
 // its count fits the blocks that came before it on the disc.
-fn Window.end_mark_in(self, block: Size, blocks_before: Int, track: Track) -> Size? {
+fn Window.end_mark_in(self, block: Size, blocks_before: Int, signal: Signal) -> Size? {
   require block < window
-  proved require @shows(block, track, 24 * blocks_before)
-  claim (result else -1) == (end_mark_at(track, blocks_before) else -1)
+  proved require @shows(block, signal, 24 * blocks_before)
+  claim (result else -1) == (end_mark_at(signal, blocks_before) else -1)
 
-  proof end_mark_is_shown(self, block, track, blocks_before)
+  proof end_mark_is_shown(self, block, signal, blocks_before)
   if @marks[block] != all_good { return none }
   samples = try layout.read_end_mark(@samples.chunk(block, block_samples))
   if samples.ceil_div(block_samples) == blocks_before { samples } else { none }

@@ -63,16 +63,16 @@ pub fn division_makes_no_difference(disc: [u8], sizes: [Size]) -> Bool {
 
 // Empties its buffer after each piece, as a caller with fixed memory does.
 pub fn play_in_pieces(disc: [u8], sizes: [Size]) -> Played {
-  spec track = whole(disc)
-  claim result.samples == sound(track, 0, track.size)
-  claim result.is_guessed == guesses(track, 0, track.size) and result.report.is_for(disc)
+  spec signal = whole(disc)
+  claim result.samples == sound(signal, 0, signal.size)
+  claim result.is_guessed == guesses(signal, 0, signal.size) and result.report.is_for(disc)
 
   var samples = List<i16>(), is_guessed = List<Bool>()
   var reader = Player.new(), piece = Audio.new(), start: Size = 0
   for size in sizes.list() + [disc.size] {
     invariant start <= disc.size and reader.given == disc[..start] and piece.samples.is_empty()
-    invariant samples == sound(track, 0, ready(reader.given))
-    invariant is_guessed == guesses(track, 0, ready(reader.given))
+    invariant samples == sound(signal, 0, ready(reader.given))
+    invariant is_guessed == guesses(signal, 0, ready(reader.given))
 
     spec from = ready(reader.given)
     end = start + min(size, disc.size - start)
@@ -93,8 +93,9 @@ pub fn play_in_pieces(disc: [u8], sizes: [Size]) -> Played {
 pub proof fn intact_means_no_guesses(disc: [u8], report: Report) {
   require report.is_for(disc)
 
-  spec track = whole(disc)
-  claim report.is_intact() == (report.is_end_found and not guesses(track, 0, track.size).has(true))
+  spec signal = whole(disc)
+  claim report.is_intact()
+    == (report.is_end_found and not guesses(signal, 0, signal.size).has(true))
 }
 
 // The disc's last block isn't a good end mark, but one of the 63 before it is.
@@ -109,10 +110,10 @@ pub spec fn ends_early(disc: [u8]) -> Bool {
 pub proof fn good_sample_is_kept(disc: [u8], i: Size) {
   require layout.disc_size(i) + (if ends_early(disc) { 4096 } else { 64 }) <= disc.size
 
-  spec track = whole(disc)
-  claim i < track.size
+  spec signal = whole(disc)
+  claim i < signal.size
   claim if known_at(decoded(disc), i) is some(sample) {
-    sound(track, 0, track.size)[i] == sample and not guesses(track, 0, track.size)[i]
+    sound(signal, 0, signal.size)[i] == sample and not guesses(signal, 0, signal.size)[i]
   }
 }
 
@@ -216,12 +217,12 @@ pub proof fn wrong_samples_are_marked(samples: [i16], disc: [u8]) {
   require samples.size <= max_samples, disc.size == disc_of(samples).size
   require is_never_fooled(disc, samples), is_outer_never_fooled(disc, samples)
 
-  spec track = whole(disc)
-  claim track.size < samples.size + 24
-  claim samples.size <= track.size or ends_early(disc) and imitates_an_end_mark(samples)
-  claim every i in 0..track.size {
-    guesses(track, 0, track.size)[i]
-      or i < samples.size and sound(track, 0, track.size)[i] == samples[i]
+  spec signal = whole(disc)
+  claim signal.size < samples.size + 24
+  claim samples.size <= signal.size or ends_early(disc) and imitates_an_end_mark(samples)
+  claim every i in 0..signal.size {
+    guesses(signal, 0, signal.size)[i]
+      or i < samples.size and sound(signal, 0, signal.size)[i] == samples[i]
   }
 
   prove every i in 0..decoded(disc).size {
@@ -272,9 +273,9 @@ pub spec fn is_never_fooled(disc: [u8], samples: [i16]) -> Bool {
 
 // What `jukebox.play` gives for this disc is these samples, with none guessed and the end found.
 pub spec fn plays_exactly(disc: [u8], samples: [i16]) -> Bool {
-  track = whole(disc)
-  sound(track, 0, track.size) == samples
-    and not guesses(track, 0, track.size).has(true)
-    and playback.guess_count(track, 0, track.size) == 0
+  signal = whole(disc)
+  sound(signal, 0, signal.size) == samples
+    and not guesses(signal, 0, signal.size).has(true)
+    and playback.guess_count(signal, 0, signal.size) == 0
     and playback.recorded_length(decoded(disc)) is not none
 }

@@ -24,12 +24,12 @@ StretchReport is Shown {
 // The report counts every guess and missing sample of the stretch, and every repair and failure in
 // its range.
 pub spec fn StretchReport.is_for(self, album: [u8], chosen: Stretch) -> Bool {
-  (track, end) = (chosen.recording_in(album), chosen.end_in(album))
+  (signal, end) = (chosen.recording_in(album), chosen.end_in(album))
   @counts.frames == chosen.bytes_in(album).size / frame_size
     and @counts.are_for(chosen.bytes_in(album))
-    and @samples_guessed == guess_count(track, chosen.from, end)
+    and @samples_guessed == guess_count(signal, chosen.from, end)
     and @samples_missing == chosen.to - end
-    and spots.are_for(@spots, guesses(track, chosen.from, end), chosen.from)
+    and spots.are_for(@spots, guesses(signal, chosen.from, end), chosen.from)
 }
 
 // Whether the whole stretch was played with no guesses, as far as the decoders can tell.
@@ -61,7 +61,10 @@ pub unique type StretchPlayer {
   claim @window.is_playing(@span, up_to(@given, @span.album_length), @decoder.counts.frames - 220)
 
 // The recording as far as it has been decoded, from the range's first block on.
-pub spec fn StretchPlayer.track(self) -> [i16?] { up_to(@given, @span.album_length) }
+internal spec fn StretchPlayer.signal(self) -> [i16?] { up_to(@given, @span.album_length) }
+
+// The public name for that, which an importer's claims may use. It has nothing to do with a Track.
+pub spec fn StretchPlayer.track(self) -> [i16?] { @signal() }
 
 // Where the stretch starts, counting through the whole album.
 pub spec fn StretchPlayer.start(self) -> Int { @window.log.start }
@@ -96,7 +99,7 @@ pub fn StretchPlayer.play(edit self, bytes: [u8], edit audio: Audio) {
   claim @wanted == old @wanted
   claim @range == old @range and @span == old @span and @start() == (old self).start()
   claim @given == old @given + bytes[..min(bytes.size, @range.end - @range.start - old @given.size)]
-  claim audio.adds(old audio, @track(), (old self).place(), @place())
+  claim audio.adds(old audio, @signal(), (old self).place(), @place())
   claim terminates
 
   room = @range.size() - frame_size * @decoder.counts.frames - @held
@@ -118,14 +121,14 @@ pub fn StretchPlayer.play(edit self, bytes: [u8], edit audio: Audio) {
   audio.reserve(frames * block_samples)
   @window.play_part(edit @decoder, @pending, count, @span, edit audio, @given)
 
-  spec track = up_to(@given, @span.album_length)
+  spec signal = up_to(@given, @span.album_length)
   spec from = (old self).place()
   rest = needed[added..]
   for n in 0..rest.size / batch.size {
     invariant @decoder.is_reading(@given)
     invariant @decoder.counts.frames == old @decoder.counts.frames + count + 64 * n
-    invariant @window.is_playing(@span, track, block_count(@decoder))
-    invariant audio.adds(old audio, track, from, @span.place_after(block_count(@decoder) - 1))
+    invariant @window.is_playing(@span, signal, block_count(@decoder))
+    invariant audio.adds(old audio, signal, from, @span.place_after(block_count(@decoder) - 1))
 
     whole = rest.chunk(n, batch.size)
     @window.play_part(edit @decoder, whole, batch.width, @span, edit audio, @given)
@@ -138,18 +141,18 @@ pub fn StretchPlayer.play(edit self, bytes: [u8], edit audio: Audio) {
 // Says how the stretch went. If the bytes stopped early, this first appends the last whole block.
 pub fn StretchPlayer.finish(take self, edit audio: Audio) -> StretchReport {
   spec end = (old @span).place_after(old @given.size / 64 - 220)
-  claim audio.adds(old audio, @track(), @place(), end)
-  claim result.samples_guessed == guess_count(@track(), @span.from, end)
-  claim spots.are_for(result.spots, guesses(@track(), @span.from, end), (old self).start())
+  claim audio.adds(old audio, @signal(), @place(), end)
+  claim result.samples_guessed == guess_count(@signal(), @span.from, end)
+  claim spots.are_for(result.spots, guesses(@signal(), @span.from, end), (old self).start())
   claim result.samples_missing == @span.to - end
   claim result.counts.frames == @given.size / frame_size and result.counts.are_for(@given)
   claim terminates
 
   counts = @counts()
   blocks = block_count(@decoder)
-  track: Track = proof_only(up_to(@given, @span.album_length))
+  signal: Signal = proof_only(up_to(@given, @span.album_length))
   @window.marks[waiting] = all_bad
-  @window.advance_part(1, blocks - waiting, @span, edit audio, track)
+  @window.advance_part(1, blocks - waiting, @span, edit audio, signal)
   StretchReport {
     counts,
     samples_guessed: @window.log.total,
@@ -199,8 +202,8 @@ fn Window.play_part(
   spec unmarked = self
   @mark_from(span.album_length - block_samples * oldest, waiting + count)
   proof part_is_filled(old self, unmarked, self, disc, span.album_length, time, count)
-  track: Track = proof_only(up_to(disc, span.album_length))
-  @advance_part(count, oldest, span, edit audio, track)
+  signal: Signal = proof_only(up_to(disc, span.album_length))
+  @advance_part(count, oldest, span, edit audio, signal)
 }
 
 // Marks the samples from `end` on as bad, in the window's first few blocks. Padding and the end
@@ -223,15 +226,15 @@ simd fn Window.advance_part(
   oldest: Int,
   span: Span,
   edit audio: Audio,
-  track: Track,
+  signal: Signal,
 ) {
   require -Size.largest() <= oldest < Size.largest() - count
-  proved require @holds(track, oldest, waiting + count)
-  proved require @log.given == guesses(track, span.from, span.place_after(oldest + 1))
-  claim @is_playing(span, track, oldest + waiting + count)
+  proved require @holds(signal, oldest, waiting + count)
+  proved require @log.given == guesses(signal, span.from, span.place_after(oldest + 1))
+  claim @is_playing(span, signal, oldest + waiting + count)
   claim audio.adds(
     old audio,
-    track,
+    signal,
     span.place_after(oldest + 1),
     span.place_after(oldest + 1 + count),
   )
@@ -241,7 +244,7 @@ simd fn Window.advance_part(
   to = span.reached(oldest + 1 + count) - block_samples * oldest
   if from < to {
     start = audio.samples.size
-    guessed = @emit_part(from, to, edit audio, track, proof_only(oldest))
+    guessed = @emit_part(from, to, edit audio, signal, proof_only(oldest))
     @log.add(audio.is_guessed[start..], guessed)
   }
 
@@ -249,8 +252,8 @@ simd fn Window.advance_part(
   @samples.copy_items(count * block_samples, 0, waiting * block_samples)
 
   // The window now starts `count` blocks later, and its guesses join those that came before.
-  proof window_moves(old self, self, track, oldest, count, waiting)
-  proof playback.stretches_join(track, span.from, 24 * oldest + from, 24 * oldest + to)
+  proof window_moves(old self, self, signal, oldest, count, waiting)
+  proof playback.stretches_join(signal, span.from, 24 * oldest + from, 24 * oldest + to)
 }
 
 // Does as `emit` does for the window's samples in from..to, which needn't be whole blocks.
@@ -259,18 +262,18 @@ inline fn Window.emit_part(
   from: Size,
   to: Size,
   edit audio: Audio,
-  track: Track,
+  signal: Signal,
   oldest: ProofOnly<Int>,
 ) -> Size {
   require block_samples <= from < to <= block_samples * (batch.width + 1)
-  proved require @holds(track, oldest, to.ceil_div(24) + 1)
-  claim audio.adds(old audio, track, 24 * oldest + from, 24 * oldest + to)
-  claim result == guess_count(track, 24 * oldest + from, 24 * oldest + to)
+  proved require @holds(signal, oldest, to.ceil_div(24) + 1)
+  claim audio.adds(old audio, signal, 24 * oldest + from, 24 * oldest + to)
+  claim result == guess_count(signal, 24 * oldest + from, 24 * oldest + to)
 
   (first, end) = (from / block_samples, to.ceil_div(block_samples))
   (before, after) = (from - first * block_samples, end * block_samples - to)
   start = audio.samples.size
-  guessed = @emit(first, end, edit audio, track, oldest)
+  guessed = @emit(first, end, edit audio, signal, oldest)
   if before == 0 and after == 0 { return guessed }
 
   audio.remove_last(after)

@@ -17,7 +17,7 @@ type Seconds = Size where it <= Int.max_value() / samples_per_second / 1024
 
 Options is cli.Cli { disc as "--disc" }
 
-// A mark on a disc meets the track once in each turn.
+// A mark on a disc passes under the laser once in each turn.
 const turn_size = 60_000
 
 table Condition | kind: Kind     | bytes_per_turn: Size {

@@ -1,17 +1,17 @@
-// A guess depends only on the samples near it, so a track can be played a stretch at a time.
+// A guess depends only on the samples near it, so a signal can be played a stretch at a time.
 
 part of playback
 
-pub proof fn lone_guess_is_the_mean(track: [i16?], i: Int, before: i16, after: i16) {
-  require known_at(track, i - 2) == before,
-    known_at(track, i) is none,
-    known_at(track, i + 2) == after
-  claim smoothed(track, i) == (before + after) / 2
+pub proof fn lone_guess_is_the_mean(signal: [i16?], i: Int, before: i16, after: i16) {
+  require known_at(signal, i - 2) == before,
+    known_at(signal, i) is none,
+    known_at(signal, i + 2) == after
+  claim smoothed(signal, i) == (before + after) / 2
 }
 
-pub proof fn long_gap_is_silent(track: [i16?], i: Int) {
-  require every n in i - 22..i + 23 { known_at(track, n) is none }
-  claim smoothed(track, i) == 0
+pub proof fn long_gap_is_silent(signal: [i16?], i: Int) {
+  require every n in i - 22..i + 23 { known_at(signal, n) is none }
+  claim smoothed(signal, i) == 0
 }
 
 // Each sample of `a` in from..to is the same as the one of `b` that's `shift` further on.
@@ -36,17 +36,18 @@ pub proof fn smoothing_is_local(a: [i16?], b: [i16?], shift: Int, i: Int) {
 }
 
 // A guess is no louder than the good samples of its own channel that are within 11 of it.
-pub proof fn guess_is_quiet(track: [i16?], i: Int, peak: u16) {
-  require every d in -11..12 { -peak <= (known_at(track, i + 2 * d) else 0) <= peak }
-  claim -peak <= smoothed(track, i) <= peak
+pub proof fn guess_is_quiet(signal: [i16?], i: Int, peak: u16) {
+  require every d in -11..12 { -peak <= (known_at(signal, i + 2 * d) else 0) <= peak }
+  claim -peak <= smoothed(signal, i) <= peak
 
-  unfold smoothed(track, i)
+  unfold smoothed(signal, i)
 
   // A guess is a blend of two neighbours, and each is within the peak.
-  (before, after) = (nearest(track, i, -2), nearest(track, i, 2))
-  prove -peak <= (known_at(track, i + 2 * 0) else 0) <= peak
-  prove before.distance == 12 or -peak <= (known_at(track, i + 2 * -before.distance) else 0) <= peak
-  prove after.distance == 12 or -peak <= (known_at(track, i + 2 * after.distance) else 0) <= peak
+  (before, after) = (nearest(signal, i, -2), nearest(signal, i, 2))
+  prove -peak <= (known_at(signal, i + 2 * 0) else 0) <= peak
+  prove before.distance == 12
+    or -peak <= (known_at(signal, i + 2 * -before.distance) else 0) <= peak
+  prove after.distance == 12 or -peak <= (known_at(signal, i + 2 * after.distance) else 0) <= peak
   blend_is_quiet(before, after, peak)
 }
 
@@ -56,15 +57,15 @@ proof fn blend_is_quiet(before: Nearest, after: Nearest, peak: u16) {
   claim -peak <= blend(before, after) <= peak
 }
 
-pub proof fn stretches_join(track: [i16?], from: Int, middle: Int, to: Int) {
+pub proof fn stretches_join(signal: [i16?], from: Int, middle: Int, to: Int) {
   require from <= middle <= to
-  claim sound(track, from, middle) + sound(track, middle, to) == sound(track, from, to)
-  claim guesses(track, from, middle) + guesses(track, middle, to) == guesses(track, from, to)
-  claim guess_count(track, from, middle) + guess_count(track, middle, to)
-    == guess_count(track, from, to)
+  claim sound(signal, from, middle) + sound(signal, middle, to) == sound(signal, from, to)
+  claim guesses(signal, from, middle) + guesses(signal, middle, to) == guesses(signal, from, to)
+  claim guess_count(signal, from, middle) + guess_count(signal, middle, to)
+    == guess_count(signal, from, to)
 }
 
-// Two tracks that start alike are played alike, up to a block before they part.
+// Two signals that start alike are played alike, up to a block before they part.
 pub proof fn stretch_stands(a: [i16?], b: [i16?], from: Int, to: Int) {
   require 0 <= from, to <= from or agree(a, b, 0, -24, to + 24)
   claim sound(a, from, to) == sound(b, from, to) and guesses(a, from, to) == guesses(b, from, to)
@@ -127,7 +128,7 @@ pub proof fn later_bytes_change_nothing(disc: [u8], longer: [u8], from: Int) {
   stretch_stands(decoded(disc), whole(longer), from, ready(disc))
 }
 
-// A stretch is played alike in two tracks that are alike from a block before it to a block after.
+// A stretch is played alike in two signals that are alike from a block before it to a block after.
 pub proof fn stretch_shifts(a: [i16?], b: [i16?], shift: Int, from: Int, to: Int) {
   require to <= from or agree(a, b, shift, from - 24, to + 24)
   claim sound(a, from, to) == sound(b, from + shift, to + shift)

@@ -36,37 +36,37 @@ proof fn sample_is_restored(disc: [u8], samples: [i16], block: Int, i: Int) {
   right_bytes_make_the_sample(outer_word(samples, block), samples, block, i)
 }
 
-proof fn end_mark_is_right_or_lost(track: [i16?], samples: [i16]) {
-  require samples.size <= max_samples, track.size == with_ending(samples).size
-  require every i in 0..track.size {
-    track[i] is none or track[i] == some(with_ending(samples)[i])
+proof fn end_mark_is_right_or_lost(signal: [i16?], samples: [i16]) {
+  require samples.size <= max_samples, signal.size == with_ending(samples).size
+  require every i in 0..signal.size {
+    signal[i] is none or signal[i] == some(with_ending(samples)[i])
   }
 
   spec mark = samples.size.ceil_div(24)
-  spec is_lost = any i in 0..24 { known_at(track, 24 * mark + i) is none }
-  claim end_mark_at(track, mark) == if is_lost { none } else { some(samples.size) }
+  spec is_lost = any i in 0..24 { known_at(signal, 24 * mark + i) is none }
+  claim end_mark_at(signal, mark) == if is_lost { none } else { some(samples.size) }
 
   layout.end_mark_is_read(samples.size)
-  unfold end_mark_at(track, mark)
+  unfold end_mark_at(signal, mark)
   if not is_lost {
-    prove playback.block_at(track, mark) == layout.end_mark(samples.size)
+    prove playback.block_at(signal, mark) == layout.end_mark(samples.size)
   }
 }
 
-proof fn ending_is_undone(track: [i16?], samples: [i16]) {
-  require samples.size <= max_samples, track.size == with_ending(samples).size
-  require every i in 0..track.size { track[i] == some(with_ending(samples)[i]) }
-  claim playback.recorded_length(track) == some(samples.size)
-  claim every i in 0..samples.size { playback.ended(track)[i] == some(samples[i]) }
+proof fn ending_is_undone(signal: [i16?], samples: [i16]) {
+  require samples.size <= max_samples, signal.size == with_ending(samples).size
+  require every i in 0..signal.size { signal[i] == some(with_ending(samples)[i]) }
+  claim playback.recorded_length(signal) == some(samples.size)
+  claim every i in 0..samples.size { playback.ended(signal)[i] == some(samples[i]) }
 
-  end_mark_is_right_or_lost(track, samples)
-  prove playback.end_of(track, track.size / 24) == samples.size.ceil_div(24)
+  end_mark_is_right_or_lost(signal, samples)
+  prove playback.end_of(signal, signal.size / 24) == samples.size.ceil_div(24)
 }
 
-proof fn good_track_is_played_as_it_is(track: [i16?], samples: [i16]) {
-  require track.size == samples.size, every i in 0..track.size { track[i] == some(samples[i]) }
-  claim sound(track, 0, track.size) == samples and not guesses(track, 0, track.size).has(true)
-  claim playback.guess_count(track, 0, track.size) == 0
+proof fn good_signal_is_played_as_it_is(signal: [i16?], samples: [i16]) {
+  require signal.size == samples.size, every i in 0..signal.size { signal[i] == some(samples[i]) }
+  claim sound(signal, 0, signal.size) == samples and not guesses(signal, 0, signal.size).has(true)
+  claim playback.guess_count(signal, 0, signal.size) == 0
 }
 
 proof fn restored_disc_plays_exactly(disc: [u8], samples: [i16]) {
@@ -79,7 +79,7 @@ proof fn restored_disc_plays_exactly(disc: [u8], samples: [i16]) {
   }
 
   ending_is_undone(decoded(disc), samples)
-  good_track_is_played_as_it_is(whole(disc), samples)
+  good_signal_is_played_as_it_is(whole(disc), samples)
 }
 
 proof fn frame_is_recorded(samples: [i16], time: Int) {
@@ -278,34 +278,34 @@ proof fn sample_is_right_or_suspect(disc: [u8], samples: [i16], block: Int, i: I
   }
 }
 
-proof fn ending_adds_only_guesses(track: [i16?], samples: [i16]) {
-  require samples.size <= max_samples, track.size == with_ending(samples).size
-  require every i in 0..track.size {
-    track[i] is none or track[i] == some(with_ending(samples)[i])
+proof fn ending_adds_only_guesses(signal: [i16?], samples: [i16]) {
+  require samples.size <= max_samples, signal.size == with_ending(samples).size
+  require every i in 0..signal.size {
+    signal[i] is none or signal[i] == some(with_ending(samples)[i])
   }
 
-  spec ended = playback.ended(track)
+  spec ended = playback.ended(signal)
   spec mark = samples.size.ceil_div(24)
   claim ended.size < samples.size + 24
   claim samples.size <= ended.size
-    or end_mark_at(track, mark) is none
-      and not playback.has_no_end_mark(track, mark - 63, mark)
+    or end_mark_at(signal, mark) is none
+      and not playback.has_no_end_mark(signal, mark - 63, mark)
       and imitates_an_end_mark(samples)
   claim every i in 0..ended.size {
     ended[i] is none or i < samples.size and ended[i] == some(samples[i])
   }
 
-  end_mark_is_right_or_lost(track, samples)
-  end = playback.end_of(track, track.size / 24)
+  end_mark_is_right_or_lost(signal, samples)
+  end = playback.end_of(signal, signal.size / 24)
   if end < mark {
-    unfold end_mark_at(track, end)
-    prove playback.block_at(track, end) == with_ending(samples)[24 * end..24 * end + 24]
+    unfold end_mark_at(signal, end)
+    prove playback.block_at(signal, end) == with_ending(samples)[24 * end..24 * end + 24]
     prove is_imitation(samples, end)
     return
   }
 
   // If it's lost, the padding is marked, since each of its samples is zero or bad.
-  prove every i in samples.size..track.size - 24 { playback.could_be_padding(track, i) }
+  prove every i in samples.size..signal.size - 24 { playback.could_be_padding(signal, i) }
 }
 
 // The first four bytes and the ninth are five that an end mark never has as zeros.
@@ -358,19 +358,20 @@ proof fn run_out_block_is_no_end_mark(samples: [i16], stored: [u8], block: Int) 
   require samples.size.ceil_div(24) < block < samples.size.ceil_div(24) + 64
   claim end_mark_at(decoded(stored), block) is none
 
-  track = decoded(stored)
-  if end_mark_at(track, block) is none { return }
+  signal = decoded(stored)
+  if end_mark_at(signal, block) is none { return }
   (word, erasures) = (gathered(stored, block), erasures_of(stored, block))
   mended = decoding.mended_block(word, erasures)
-  unfold end_mark_at(track, block)
+  unfold end_mark_at(signal, block)
   prove every i in 0..24 {
-    playback.block_at(track, block)[i] == layout.sample_of(at(mended, 2 * i), at(mended, 2 * i + 1))
+    playback.block_at(signal, block)[i]
+      == layout.sample_of(at(mended, 2 * i), at(mended, 2 * i + 1))
   } by {
-    prove known_at(track, 24 * block + i) == decoding.decoded_sample(stored, block, i)
+    prove known_at(signal, 24 * block + i) == decoding.decoded_sample(stored, block, i)
     unfold decoding.decoded_sample(stored, block, i)
   }
 
-  end_mark_is_not_silent(mended, playback.block_at(track, block))
+  end_mark_is_not_silent(mended, playback.block_at(signal, block))
   prove every lane in 0..64 {
     not has_bit(tag_lanes(), lane)
       or at(word, lane) == 0 and at(mended, lane) != 0 and not has_bit(erasures, lane)

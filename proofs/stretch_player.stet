@@ -1,12 +1,12 @@
-// Ties a stretch's window of blocks to the track that playback.stet describes.
+// Ties a stretch's window of blocks to the signal that playback.stet describes.
 
 part of player
 
 // The window has the last two of this many blocks, and has played what's wanted of all but the
 // last.
-spec fn Window.is_playing(self, span: Span, track: [i16?], blocks: Int) -> Bool {
-  @holds(track, blocks - waiting, waiting)
-    and @log.given == guesses(track, span.from, span.place_after(blocks - 1))
+spec fn Window.is_playing(self, span: Span, signal: [i16?], blocks: Int) -> Bool {
+  @holds(signal, blocks - waiting, waiting)
+    and @log.given == guesses(signal, span.from, span.place_after(blocks - 1))
 }
 
 spec fn Window.is_marked_from(self, before: Window, end: Int, blocks: Int) -> Bool {
@@ -19,15 +19,15 @@ spec fn Window.is_marked_from(self, before: Window, end: Int, blocks: Int) -> Bo
 
 proof fn playing_goes_on(latest: Window, span: Span, disc: [u8], longer: [u8]) {
   spec blocks = disc.size / 64 - 220
-  spec track = up_to(disc, span.album_length)
+  spec signal = up_to(disc, span.album_length)
   spec later = up_to(longer, span.album_length)
 
-  require decoding.starts(disc, longer), latest.is_playing(span, track, blocks)
+  require decoding.starts(disc, longer), latest.is_playing(span, signal, blocks)
 
   claim latest.is_playing(span, later, blocks)
 
   playback.decoded_stands(disc, longer)
-  playback.stretch_stands(track, later, span.from, span.place_after(blocks - 1))
+  playback.stretch_stands(signal, later, span.from, span.place_after(blocks - 1))
 }
 
 proof fn part_is_filled(
@@ -40,9 +40,9 @@ proof fn part_is_filled(
   count: Count,
 ) {
   spec oldest = time - 220 - waiting
-  spec track = up_to(disc, length)
+  spec signal = up_to(disc, length)
 
-  require 0 <= time, time + count <= disc.size / 64, before.holds(track, oldest, waiting)
+  require 0 <= time, time + count <= disc.size / 64, before.holds(signal, oldest, waiting)
   require every k in 0..waiting { unmarked.marks[k] == before.marks[k] }
   require every i in 0..24 * waiting { unmarked.samples[i] == before.samples[i] }
   require every k in 0..count {
@@ -58,10 +58,10 @@ proof fn part_is_filled(
   require after.samples == unmarked.samples
   require after.is_marked_from(unmarked, length - 24 * oldest, waiting + count)
 
-  claim after.holds(track, oldest, waiting + count)
+  claim after.holds(signal, oldest, waiting + count)
 
   // The new blocks are the decoder's, and marking cuts them off at the album's length.
-  prove every k in waiting..waiting + count { after.shows(k, track, 24 * (oldest + k)) } by {
+  prove every k in waiting..waiting + count { after.shows(k, signal, 24 * (oldest + k)) } by {
     prove unmarked.shows(k, decoded(disc), 24 * (oldest + k))
   }
 }
