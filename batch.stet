@@ -34,7 +34,7 @@ pub inline fn row_of(item: fn(Column) -> u8) -> Row {
 }
 
 // Word k's bytes in these rows.
-pub spec fn stretch(rows: Batch, k: Int, from: Int, to: Int) -> [u8] {
+pub spec fn word_bytes(rows: Batch, k: Int, from: Int, to: Int) -> [u8] {
   opaque
 
   claim result.size == max(to - from, 0)

@@ -7,7 +7,7 @@
 
 part proofs/batch_parity
 
-import ./batch { Batch, Columns, Row, add, row_of, stretch, zeros }
+import ./batch { Batch, Columns, Row, add, row_of, word_bytes, zeros }
 import ./code
 import ./field { times, two_to }
 import ./proofs/polynomials { at, bytes_by, value, value_at }
@@ -16,13 +16,15 @@ import ./reed_solomon { max_word_size, parity_mask, parity_size }
 pub type Syndromes = [Row; parity_size]
 
 type Root = Int where 0 <= it < parity_size
-type WordSize = Int where 48 <= it <= max_word_size
+
+// How many of a batch's rows are read. The fewest is an outer word without its parity.
+type RowCount = Int where 48 <= it <= max_word_size
 
 // Overwrites the last eight of the first `size` rows with the parity of the rest.
-pub inline fn seal(edit rows: Batch, size: WordSize) {
+pub inline fn seal(edit rows: Batch, size: RowCount) {
   require size >= 48 + parity_size
   claim every k in 0..64 {
-    stretch(rows, k, 0, size) == code.with_parity(stretch(old rows, k, 0, size - parity_size))
+    word_bytes(rows, k, 0, size) == code.with_parity(word_bytes(old rows, k, 0, size - parity_size))
   }
 
   values = values_at_roots(rows, size - parity_size)
@@ -66,21 +68,28 @@ pub inline fn seal(edit rows: Batch, size: WordSize) {
 
   rows[size - 1] = row_of(k => last[k] ^ mask[parity_size - 1])
   prove every k in 0..64 {
-    stretch(rows, k, 0, size) == code.with_parity(stretch(old rows, k, 0, size - 8))
+    word_bytes(rows, k, 0, size) == code.with_parity(word_bytes(old rows, k, 0, size - 8))
   } by {
     last_parity_byte(values, k)
     prove every i in 0..8 {
       rows[size - 8 + i][k] == weighed(values, k, 8)[i] ^ code.mask[i]
     }
 
-    weighed_parity_seals(stretch(old rows, k, 0, size - 8), stretch(rows, k, 0, size), values, k)
+    weighed_parity_seals(
+      word_bytes(old rows, k, 0, size - 8),
+      word_bytes(rows, k, 0, size),
+      values,
+      k,
+    )
   }
 }
 
 // Returns the syndromes of the words in the first `size` rows. A sound word's are all zero.
-pub inline fn syndromes(rows: Batch, size: WordSize) -> Syndromes {
+pub inline fn syndromes(rows: Batch, size: RowCount) -> Syndromes {
   claim every k in 0..64 {
-    every j in 0..8 { result[j][k] == code.syndrome(stretch(rows, k, 0, size), j) }
+    every j in 0..8 {
+      result[j][k] == code.syndrome(word_bytes(rows, k, 0, size), j)
+    }
   }
 
   var values = values_at_roots(rows, size)
@@ -108,16 +117,16 @@ pub inline fn damaged(values: Syndromes) -> Columns {
 
 // A divisor is written as the exponents of its terms. Each root's own has many, so most of the
 // dividing is done by a multiple of it that has few. The first of those serves both 2^1 and 2^5.
-inline fn values_at_roots(rows: Batch, size: WordSize) -> Syndromes {
+inline fn values_at_roots(rows: Batch, size: RowCount) -> Syndromes {
   claim every k in 0..64 {
-    every j in 0..8 { result[j][k] == value(stretch(rows, k, 0, size), j) }
+    every j in 0..8 { result[j][k] == value(word_bytes(rows, k, 0, size), j) }
   }
 
   proof divisors_have_their_roots()
   proof field.powers_repeat(0)
   var sum = zeros
   for i in 0..size {
-    invariant every k in 0..64 { sum[k] == value_at(stretch(rows, k, 0, size), i, 1) }
+    invariant every k in 0..64 { sum[k] == value_at(word_bytes(rows, k, 0, size), i, 1) }
 
     sum = add(sum, rows[i])
   }
@@ -138,7 +147,7 @@ inline fn values_at_roots(rows: Batch, size: WordSize) -> Syndromes {
 
 // Long division of the polynomials in the `length` rows before `end`. The remainders are left in
 // the last of those rows.
-inline fn divided<n>(rows: Batch, end: WordSize, length: Size, divisor: [Size; n]) -> Batch {
+inline fn divided<n>(rows: Batch, end: RowCount, length: Size, divisor: [Size; n]) -> Batch {
   require n > 0, length <= end
   proved require is_divisor(divisor) and divisor[0] <= length
   claim every j in 0..8 {
@@ -154,7 +163,7 @@ inline fn divided<n>(rows: Batch, end: WordSize, length: Size, divisor: [Size; n
   for i in end - length..end {
     invariant every k in 0..64 {
       every p in start..i {
-        left[p][k] == divided_at(stretch(rows, k, start, end), divisor, p - start, n)
+        left[p][k] == divided_at(word_bytes(rows, k, start, end), divisor, p - start, n)
       }
     }
 
@@ -162,7 +171,7 @@ inline fn divided<n>(rows: Batch, end: WordSize, length: Size, divisor: [Size; n
 
     for term in 1..n {
       invariant every k in 0..64 {
-        row[k] == divided_at(stretch(rows, k, start, end), divisor, i - start, term)
+        row[k] == divided_at(word_bytes(rows, k, start, end), divisor, i - start, term)
       }
 
       source = i - (divisor[0] - divisor[term])
@@ -182,8 +191,8 @@ inline fn divided<n>(rows: Batch, end: WordSize, length: Size, divisor: [Size; n
     prove every k in 0..64 {
       tail_value(left, k, end, divisor[0], j) == tail_value(rows, k, end, length, j)
     } by {
-      remainder = stretch(left, k, end - divisor[0], end)
-      remainder_keeps_value(stretch(rows, k, start, end), divisor, remainder, j)
+      remainder = word_bytes(left, k, end - divisor[0], end)
+      remainder_keeps_value(word_bytes(rows, k, start, end), divisor, remainder, j)
     }
   }
 
@@ -191,7 +200,7 @@ inline fn divided<n>(rows: Batch, end: WordSize, length: Size, divisor: [Size; n
 }
 
 // Returns the values at these powers of 2 of the polynomials in the eight rows before `end`.
-inline fn evaluated<n>(rows: Batch, end: WordSize, roots: [Root; n]) -> [Row; n] {
+inline fn evaluated<n>(rows: Batch, end: RowCount, roots: [Root; n]) -> [Row; n] {
   claim every j in 0..n {
     every k in 0..64 { result[j][k] == tail_value(rows, k, end, 8, roots[j]) }
   }

@@ -8,7 +8,9 @@ part batch_erasures, batch_errors, proofs/batch_erasures, proofs/batch_errors
 
 import masks
 import cpu/simd512
-import ./batch { Batch, Columns, Row, add, choose, column, columns_where, row_of, stretch, zeros }
+import ./batch {
+  Batch, Columns, Row, add, choose, column, columns_where, row_of, word_bytes, zeros,
+}
 import ./batch_parity { Syndromes }
 import ./code
 import ./field { add_exponents, antilog, divide_log, logs_of, no_log, products }
@@ -19,12 +21,10 @@ import ./proofs/bit_sets { count_in, set_where }
 import ./proofs/elimination { gaps, nth_exponent, reduced }
 import ./proofs/locators { Search, inverse_value }
 import ./proofs/polynomials { at, bytes_by, raised, value }
-import ./reed_solomon { ErrorCount, max_word_size, parity_size }
+import ./reed_solomon { ErrorCount, WordSize, max_word_size, parity_size }
 
 // For each place in a word, the words in which it's suspect.
 pub type Suspects = [Columns; max_word_size]
-
-type WordSize = Int where parity_size < it <= max_word_size
 
 // Up to eight bytes for each word, of which the first is in row 0.
 type Stacks = [Row; parity_size]
@@ -43,7 +43,7 @@ pub spec data Job {
   max_errors: ErrorCount,
 }
 
-pub spec fn Job.word(self, k: Int) -> [u8] { stretch(@rows, k, 0, @size) }
+pub spec fn Job.word(self, k: Int) -> [u8] { word_bytes(@rows, k, 0, @size) }
 
 // An erased word is allowed no errors, and a searched one is allowed no erasures.
 pub spec fn Job.is_repairable(self, k: Int) -> Bool {

@@ -4,7 +4,7 @@ part proofs/decoder
 
 import masks
 import cpu/simd512
-import ./batch { Batch, Columns, Count, choose, columns_where, row_of, stretch, zeros }
+import ./batch { Batch, Columns, Count, choose, columns_where, row_of, word_bytes, zeros }
 import ./batch_parity { Syndromes }
 import ./batch_repair { Job, Suspects, holds_rows, suspects_of }
 import ./code
@@ -170,7 +170,7 @@ simd fn Decoder.decode_inner(edit self, bytes: [u8], frames: Columns) -> Columns
 
   simd512.enable()
   rows = batch.load_frames(bytes)
-  prove every k in 0..64 { stretch(rows, k, 0, 64) == frame_at(bytes, k) }
+  prove every k in 0..64 { word_bytes(rows, k, 0, 64) == frame_at(bytes, k) }
   @deinterleaver.put(rows)
   syndromes = batch_parity.syndromes(rows, layout.frame_size)
   damaged = batch_parity.damaged(syndromes) & frames
@@ -204,7 +204,7 @@ simd fn Decoder.decode_outer(
   }
 
   spec words = @words(distrusted)
-  prove every k in 0..64 { stretch(rows, k, 0, lanes) == words.word(k) }
+  prove every k in 0..64 { word_bytes(rows, k, 0, lanes) == words.word(k) }
   syndromes = batch_parity.syndromes(rows, lanes)
   damaged = batch_parity.damaged(syndromes) & blocks
   prove every k in 0..64 {
@@ -254,7 +254,7 @@ inline fn Decoder.repair_frames(
   proved require damaged != 0
     and are_damaged(rows, 64, syndromes, damaged)
     and holds_rows(@deinterleaver, :newest, rows)
-  proved require every k in 0..64 { stretch(rows, k, 0, 64) == frame_at(bytes, k) }
+  proved require every k in 0..64 { word_bytes(rows, k, 0, 64) == frame_at(bytes, k) }
   claim @deinterleaver.has_same_rest(old @deinterleaver, :newest)
   claim every lane in 0..lanes {
     every k in 0..64 {
@@ -371,7 +371,7 @@ simd fn Decoder.repair_blocks(
     and are_damaged(rows, lanes, syndromes, damaged)
     and holds_rows(@deinterleaver, :oldest, rows)
   proved require every k in 0..64 {
-    marks[k] == all_good and stretch(rows, k, 0, lanes) == words.word(k)
+    marks[k] == all_good and word_bytes(rows, k, 0, lanes) == words.word(k)
   }
 
   claim @has_mended(words, damaged, marks)

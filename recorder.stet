@@ -3,7 +3,7 @@
 part proofs/recorder
 
 import cpu/simd512
-import ./batch { Batch, Count, stretch }
+import ./batch { Batch, Count, word_bytes }
 import ./batch_parity
 import ./interleave { Interleaver }
 import ./layout { block_samples, delay, frame_size, lanes }
@@ -201,7 +201,7 @@ simd fn encode_outer(
 
   simd512.enable()
   var rows = batch.load_blocks(samples)
-  prove every k in 0..count { stretch(rows, k, 0, 48) == block_bytes(stream, time + k) }
+  prove every k in 0..count { word_bytes(rows, k, 0, 48) == block_bytes(stream, time + k) }
 
   // Storing the samples' rows before their parity is worked out saves 3% of a recording's time.
   interleaver.put(rows, 0, layout.block_size)
@@ -235,10 +235,10 @@ simd fn encode_inner(
     rows[lane] = interleaver.get(lane)
   }
 
-  prove every k in 0..count { stretch(rows, k, 0, 56) == lane_bytes(stream, time + k) }
+  prove every k in 0..count { word_bytes(rows, k, 0, 56) == lane_bytes(stream, time + k) }
   batch_parity.seal(edit rows, frame_size)
   batch.store_frames(rows, edit bytes)
   prove every i in 0..64 * count { bytes[i] == frames(stream, time, time + count)[i] } by {
-    prove stretch(rows, i / 64, 0, 64)[i % 64] == bytes[i]
+    prove word_bytes(rows, i / 64, 0, 64)[i % 64] == bytes[i]
   }
 }

@@ -29,7 +29,7 @@ pub type ErrorCount = Int where 0 <= it <= parity_size / 2
 // `repaired` holds the number of errors that were found outside the erasures.
 pub type Outcome = sound | repaired(ErrorCount) | beyond_repair
 
-type WordSize = Int where parity_size < it <= max_word_size
+internal type WordSize = Int where parity_size < it <= max_word_size
 type Exponent = Int where 0 <= it < max_word_size
 type Degree = Int where 0 <= it <= parity_size
 

@@ -4,7 +4,7 @@ part of batch_parity
 
 // The value at 2^j of word k's bytes in the `length` rows before `end`.
 spec fn tail_value(rows: Batch, k: Int, end: Int, length: Int, j: Int) -> u8 {
-  value(stretch(rows, k, end - length, end), j)
+  value(word_bytes(rows, k, end - length, end), j)
 }
 
 proof fn tail_grows(rows: Batch, k: Int, end: Int, length: Int, j: Int) {
@@ -12,8 +12,8 @@ proof fn tail_grows(rows: Batch, k: Int, end: Int, length: Int, j: Int) {
   claim tail_value(rows, k, end, length + 1, j)
     == tail_value(rows, k, end, length, j) ^ times(rows[end - 1 - length][k], two_to(j * length))
 
-  longer = stretch(rows, k, end - (length + 1), end)
-  polynomials.values_join(longer, 1, stretch(rows, k, end - length, end), length, two_to(j))
+  longer = word_bytes(rows, k, end - (length + 1), end)
+  polynomials.values_join(longer, 1, word_bytes(rows, k, end - length, end), length, two_to(j))
   unfold value_at(longer, 1, two_to(j))
   polynomials.exponents_multiply(j, length)
 }

@@ -124,8 +124,8 @@ proof fn block_is_decoded(
 spec fn are_damaged(rows: Batch, size: Int, syndromes: Syndromes, words: Columns) -> Bool {
   every k in 0..64 {
     (every j in 0..8 {
-      syndromes[j][k] == code.syndrome(stretch(rows, k, 0, size), j)
-    }) and not (has_bit(words, k) and code.is_codeword(stretch(rows, k, 0, size)))
+      syndromes[j][k] == code.syndrome(word_bytes(rows, k, 0, size), j)
+    }) and not (has_bit(words, k) and code.is_codeword(word_bytes(rows, k, 0, size)))
   }
 }
 
