@@ -215,7 +215,7 @@ pub fn play_stretch_in_pieces(album: [u8], chosen: Stretch, sizes: [Size]) -> Pl
       reader.signal(),
       span.from,
       reader.place(),
-      span.place_after(reader.given.size / 64 - 220),
+      span.place_after(blocks_in(reader.given)),
     )
   }
 

@@ -11,7 +11,7 @@ import ./code
 import ./conceal { Marks, all_bad, all_good, is_marked }
 import ./decoding { Fate, block_fate, fate_count, frame_at, frame_fate, mended_block, mended_frame }
 import ./interleave { Deinterleaver, History, wait }
-import ./layout { Block, Frame, block_samples, lanes }
+import ./layout { Block, Frame, block_samples, lanes, spread }
 import ./proofs/bit_sets { count_in, set_where }
 import ./proofs/polynomials { at }
 import ./reed_solomon { parity_size }
@@ -78,9 +78,9 @@ inline fn Decoder.decode(edit self, bytes: [u8], disc: Disc) -> Decoded? {
   proved require @is_reading(disc) and bytes == frame_at(disc, time)
   claim @is_reading(disc) and @counts.frames == time + 1
   claim if result is some(block) {
-    is_block(block.samples, 0, block.is_bad, disc, time - 220)
+    is_block(block.samples, 0, block.is_bad, disc, time - spread)
   } else {
-    time < 220
+    time < spread
   }
 
   claim never allocates
@@ -95,14 +95,14 @@ inline fn Decoder.decode(edit self, bytes: [u8], disc: Disc) -> Decoded? {
   prove holds_frames(@deinterleaver, disc, time + 1)
   proof one_more_fate(disc, time)
   @counts.frames += 1
-  if @counts.frames <= layout.spread { return none }
+  if @counts.frames <= spread { return none }
 
-  proof bit_sets.same_members(erasures, decoding.erasures_of(disc, time - 220))
-  prove frame[..lanes] == decoding.gathered(disc, time - 220)
+  proof bit_sets.same_members(erasures, decoding.erasures_of(disc, time - spread))
+  prove frame[..lanes] == decoding.gathered(disc, time - spread)
   spec word = frame[..lanes]
   is_bad = repair_block(edit frame, erasures, edit @counts)
   samples = layout.to_block(frame)
-  proof block_is_decoded(samples, 0, is_bad, word, erasures, disc, time - 220)
+  proof block_is_decoded(samples, 0, is_bad, word, erasures, disc, time - spread)
   Decoded { samples, is_bad }
 }
 
@@ -123,7 +123,7 @@ pub fn Decoder.decode_batch(
 
   // Single frames and batches give the same blocks, marks and counts.
   claim @is_reading(disc) and @counts.frames == time + count
-  claim every k in 0..count { is_block(samples, 24 * k, marks[k], disc, time + k - 220) }
+  claim every k in 0..count { is_block(samples, 24 * k, marks[k], disc, time + k - spread) }
 
   // Only a few frames ever take the slow way, one at a time.
   claim if count >= 9 { Decoder.decode never called }
@@ -143,7 +143,7 @@ pub fn Decoder.decode_batch(
     return
   }
 
-  filling = (layout.spread - @counts.frames).clamp(0, count)
+  filling = (spread - @counts.frames).clamp(0, count)
   frames = batch.columns_between(0, count)
   distrusted = @decode_inner(bytes, frames)
   proof frames_are_decoded(old self, self, bytes, count, frames, distrusted, disc)

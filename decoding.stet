@@ -4,12 +4,16 @@
 part proofs/decoding
 
 import ./code { is_codeword, is_repairable }
-import ./layout { delay, sample_of }
+import ./layout { delay, sample_of, spread }
 import ./proofs/bit_sets { count_in, set_where }
 import ./proofs/polynomials { at, bytes_by }
 
 // A frame that has failed is distrusted, and a block that has failed has bad samples.
 pub type Fate = sound | repaired | failed
+
+// How many blocks these bytes complete. A block's last byte lies `spread` frames after its first,
+// so this is negative while the delay lines are filling.
+pub spec fn blocks_in(disc: [u8]) -> Int { disc.size / 64 - spread }
 
 pub spec fn frame_at(disc: [u8], time: Int) -> [u8] {
   opaque
@@ -104,10 +108,10 @@ pub type Stage = inner | outer
 // The fate of the nth frame, or of the block that it completes.
 pub spec fn fate_at(disc: [u8], stage: Stage, time: Int) -> Fate {
   if stage is :inner { return frame_fate(frame_at(disc, time)) }
-  if time < 220 {
+  if time < spread {
     :sound
   } else {
-    block_fate(gathered(disc, time - 220), erasures_of(disc, time - 220))
+    block_fate(gathered(disc, time - spread), erasures_of(disc, time - spread))
   }
 }
 

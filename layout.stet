@@ -22,7 +22,7 @@ pub type Frame = [u8; frame_size]
 // The bytes of an outer word lie this many frames apart.
 pub const frames_per_step = 4
 
-// The longest delay, in frames.
+// The longest delay, which is 220 frames.
 pub const spread = frames_per_step * (lanes - 1)
 
 pub type Lane = Int where 0 <= it < lanes

@@ -5,17 +5,17 @@
 
 part proofs/playback
 
-import ./decoding { decoded_sample }
+import ./decoding { blocks_in, decoded_sample }
 import ./layout
 
 // Every block that these bytes complete, in order.
 pub spec fn decoded(disc: [u8]) -> [i16?] {
   opaque
 
-  claim result.size == 24 * max(disc.size / 64 - 220, 0)
+  claim result.size == 24 * max(blocks_in(disc), 0)
   claim every i in 0..result.size { result[i] == decoded_sample(disc, i / 24, i % 24) }
 
-  range_list(0, 24 * (disc.size / 64 - 220)).map(i => decoded_sample(disc, i / 24, i % 24))
+  range_list(0, 24 * blocks_in(disc)).map(i => decoded_sample(disc, i / 24, i % 24))
 }
 
 // All that's played of a whole disc. It stops at the length in the end mark. If none is found, the
@@ -126,10 +126,10 @@ pub spec fn could_be_padding(signal: [i16?], i: Int) -> Bool {
 // How many samples are played before `finish`. The block where the disc would end has to wait, with
 // the two before it and any after it.
 pub spec fn ready(disc: [u8]) -> Int {
-  // So playback lags by 223 to 286 frames.
-  claim 24 * max(disc.size / 64 - 286, 0) <= result <= 24 * max(disc.size / 64 - 223, 0)
+  // So three blocks always wait, and up to 63 more may.
+  claim 24 * max(blocks_in(disc) - 3 - 63, 0) <= result <= 24 * max(blocks_in(disc) - 3, 0)
 
-  24 * max(end_of(decoded(disc), disc.size / 64 - 220) - 2, 0)
+  24 * max(end_of(decoded(disc), blocks_in(disc)) - 2, 0)
 }
 
 // The samples that are played for a stretch of a signal.

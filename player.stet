@@ -7,8 +7,8 @@ import cpu/simd512
 import ./batch { Count }
 import ./conceal { Marks, all_bad, all_good, is_marked }
 import ./decoder { Counts, Decoder, Disc, is_block }
-import ./layout { block_samples, frame_size }
-import ./decoding
+import ./layout { block_samples, frame_size, spread }
+import ./decoding { blocks_in }
 import ./playback { decoded, end_mark_at, end_of, guess_count, guesses, known_at, ready, sound }
 import ./playback { up_to }
 import ./proofs/bit_sets
@@ -83,8 +83,8 @@ pub unique type Player {
   claim @given.size == frame_size * @decoder.counts.frames + @held
   claim every i in 0..@held { @pending[i] == at(@given, @given.size - @held + i) }
   claim @decoder.is_reading(@given)
-  claim @window.is_at(decoded(@given), @decoder.counts.frames - 220)
-  claim @window.has_end(decoded(@given), @decoder.counts.frames - 220)
+  claim @window.is_at(decoded(@given), @decoder.counts.frames - spread)
+  claim @window.has_end(decoded(@given), @decoder.counts.frames - spread)
   claim @window.log.start == 0
 
 pub fn Player.new() -> Player {
@@ -162,9 +162,9 @@ pub fn Player.finish(take self, edit audio: Audio) -> Report {
 }
 
 // How many blocks have been decoded. It's negative while the delay lines are filling.
-type BlockCount = Int where -layout.spread <= it <= Size.largest()
+type BlockCount = Int where -spread <= it <= Size.largest()
 
-fn block_count(decoder: Decoder) -> BlockCount { decoder.counts.frames - layout.spread }
+fn block_count(decoder: Decoder) -> BlockCount { decoder.counts.frames - spread }
 
 // Up to 4,095 bytes may follow a disc, and they decode to this many blocks after its end mark.
 const most_extra = 63
@@ -204,16 +204,16 @@ inline fn Window.play(
   spec time = old decoder.counts.frames
   proved require decoder.is_reading(disc)
     and every i in 0..64 * count { bytes[i] == at(disc, 64 * time + i) }
-  proved require time + count <= disc.size / 64 and @is_at(decoded(disc), time - 220)
-  proved require count == batch.width or @has_end(decoded(disc), time - 220)
+  proved require time + count <= disc.size / 64 and @is_at(decoded(disc), time - spread)
+  proved require count == batch.width or @has_end(decoded(disc), time - spread)
   claim decoder.is_reading(disc) and decoder.counts.frames == time + count
-  claim @is_at(decoded(disc), time + count - 220) and @extra <= old @extra + count
-  claim if is_last { @has_end(decoded(disc), time + count - 220) }
+  claim @is_at(decoded(disc), time + count - spread) and @extra <= old @extra + count
+  claim if is_last { @has_end(decoded(disc), time + count - spread) }
   claim audio.adds(
     old audio,
     decoded(disc),
-    played(time - 220 - old @extra),
-    played(time + count - 220 - @extra),
+    played(time - spread - old @extra),
+    played(time + count - spread - @extra),
   )
 
   start = kept + @extra
@@ -237,7 +237,12 @@ inline fn Window.play(
     invariant @holds(signal, blocks - later - kept, kept + later)
     invariant @log.given == guesses(signal, 0, played(blocks - later))
     invariant later <= old @extra + count
-    invariant audio.adds(old audio, signal, played(time - 220 - old @extra), played(blocks - later))
+    invariant audio.adds(
+      old audio,
+      signal,
+      played(time - spread - old @extra),
+      played(blocks - later),
+    )
     decreases later
 
     step = min(later - @extra, batch.width)

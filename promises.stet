@@ -6,9 +6,10 @@ part album_promises, proofs/promises
 import ./album_recorder { AlbumRecorder, album_of }
 import ./code { is_codeword }
 import ./contents { Contents, RecordError, Track, is_allowed, table_for, total_length }
-import ./decoding { Fate, block_fate, erasures_of, frame_at, frame_fate, gathered, mended_frame }
+import ./decoding { Fate, block_fate, blocks_in, erasures_of, frame_at, frame_fate, gathered }
+import ./decoding { mended_frame }
 import ./jukebox { Audio, Counts, Player, Recorder, Report, StretchPlayer, StretchReport }
-import ./layout { delay }
+import ./layout { delay, spread }
 import ./lead_in
 import ./playback { decoded, end_mark_at, guesses, known_at, ready, sound, whole }
 import ./proofs/bit_sets { set_where }
@@ -89,6 +90,13 @@ pub fn play_in_pieces(disc: [u8], sizes: [Size]) -> Played {
   Played { samples: samples + piece.samples, is_guessed: is_guessed + piece.is_guessed, report }
 }
 
+// Playback lags by 223 to 286 frames. The other claims count from `spread`, so they'd all follow a
+// change to it. This one writes its numbers out, and wouldn't.
+pub proof fn lag_is_223_to_286_frames(disc: [u8]) {
+  claim spread == 220
+  claim 24 * max(disc.size / 64 - 286, 0) <= ready(disc) <= 24 * max(disc.size / 64 - 223, 0)
+}
+
 // A report calls a disc intact just if its end was found and no sample is marked.
 pub proof fn intact_means_no_guesses(disc: [u8], report: Report) {
   require report.is_for(disc)
@@ -100,7 +108,7 @@ pub proof fn intact_means_no_guesses(disc: [u8], report: Report) {
 
 // The disc's last block isn't a good end mark, but one of the 63 before it is.
 pub spec fn ends_early(disc: [u8]) -> Bool {
-  last = disc.size / 64 - 221
+  last = blocks_in(disc) - 1
   end_mark_at(decoded(disc), last) is none
     and not playback.has_no_end_mark(decoded(disc), last - 63, last)
 }
@@ -140,7 +148,7 @@ pub proof fn stored_disc_plays_exactly(samples: [i16], stored: [u8]) {
 // However damaged a disc is, if its end mark is good then those bytes change no sample and no mark,
 // unless they decode to a later good end mark.
 pub proof fn extra_bytes_change_nothing(disc: [u8], stored: [u8]) {
-  spec mark = disc.size / 64 - 221
+  spec mark = blocks_in(disc) - 1
 
   require disc.size % 64 == 0, is_stored_as(disc, stored)
   require end_mark_at(decoded(disc), mark) is not none
@@ -170,7 +178,7 @@ pub proof fn dust_is_repaired(samples: [i16], disc: [u8]) {
     code.only_one_repair(frame_at(disc, time), frame_at(disc_of(samples), time), 0, 4)
   }
 
-  prove every block in 0..disc.size / 64 - 220 { is_restored(disc, samples, block) } by {
+  prove every block in 0..blocks_in(disc) { is_restored(disc, samples, block) } by {
     right_frames_give_a_sound_word(disc, samples, block)
   }
 
@@ -190,7 +198,7 @@ pub proof fn short_scratch_is_repaired(samples: [i16], disc: [u8], start: Int) {
   claim plays_exactly(disc, samples)
 
   other_frames_are_untouched(disc, samples, start, 961, 4)
-  prove every block in 0..disc.size / 64 - 220 { is_restored(disc, samples, block) } by {
+  prove every block in 0..blocks_in(disc) { is_restored(disc, samples, block) } by {
     few_lanes_are_restored(disc, samples, block, start.floor_div(64), 4)
   }
 
@@ -203,7 +211,7 @@ pub proof fn long_scratch_is_repaired(samples: [i16], disc: [u8], start: Int) {
   claim plays_exactly(disc, samples)
 
   other_frames_are_untouched(disc, samples, start, 1985, 8)
-  prove every block in 0..disc.size / 64 - 220 { is_restored(disc, samples, block) } by {
+  prove every block in 0..blocks_in(disc) { is_restored(disc, samples, block) } by {
     few_lanes_are_restored(disc, samples, block, start.floor_div(64), 8)
   }
 
@@ -254,7 +262,7 @@ pub spec fn is_imitation(samples: [i16], block: Int) -> Bool {
 pub spec fn is_outer_never_fooled(disc: [u8], samples: [i16]) -> Bool {
   require samples.size <= max_samples
 
-  every block in 0..disc.size / 64 - 220 {
+  every block in 0..blocks_in(disc) {
     (word, erasures) = (gathered(disc, block), erasures_of(disc, block))
     erasures.count_ones() <= 8
       or block_fate(word, erasures) == :failed

@@ -94,7 +94,7 @@ pub fn Recorder.finish(take self, edit disc: List<u8>) {
   proof {
     lines_stay_right(@interleaver, @given, stream)
     recording.later_samples_change_nothing(@given, stream)
-    recording.frames_join(stream, 0, time, @given.size.ceil_div(24) + 221)
+    recording.frames_join(stream, 0, time, recording.frame_count(@given))
   }
 
   held = @sample_count % block_samples

@@ -2,15 +2,18 @@
 // A Recorder is proved to write exactly this.
 
 import ./code { with_parity }
-import ./layout { byte_of, delay }
+import ./layout { byte_of, delay, spread }
 import ./proofs/polynomials { at, bytes_by }
 
 // The whole disc for these samples.
 pub spec fn disc_of(samples: [i16]) -> [u8] {
   require samples.size <= max_samples
 
-  frames(with_ending(samples), 0, samples.size.ceil_div(24) + 221)
+  frames(with_ending(samples), 0, frame_count(samples))
 }
+
+// It has a frame for each block of audio, one for the end mark, and the run-out.
+pub spec fn frame_count(samples: [i16]) -> Int { samples.size.ceil_div(24) + 1 + spread }
 
 pub const max_samples = 1 << 56
 
@@ -21,7 +24,7 @@ pub spec fn disc_so_far(samples: [i16]) -> [u8] { frames(samples, 0, samples.siz
 pub spec fn last_frames(samples: [i16]) -> [u8] {
   require samples.size <= max_samples
 
-  frames(with_ending(samples), samples.size / 24, samples.size.ceil_div(24) + 221)
+  frames(with_ending(samples), samples.size / 24, frame_count(samples))
 }
 
 // Pads the last block, and adds the end mark.

@@ -3,7 +3,7 @@
 part proofs/stretch
 
 import ./contents { Contents, total_length }
-import ./decoding
+import ./decoding { blocks_in }
 import ./layout { block_samples, frame_size }
 import ./lead_in
 import ./playback { guess_count, guesses, sound, up_to }

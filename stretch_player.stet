@@ -58,7 +58,11 @@ pub unique type StretchPlayer {
   claim @given.size <= @range.end - @range.start
   claim every i in 0..@held { @pending[i] == at(@given, @given.size - @held + i) }
   claim @decoder.is_reading(@given)
-  claim @window.is_playing(@span, up_to(@given, @span.album_length), @decoder.counts.frames - 220)
+  claim @window.is_playing(
+    @span,
+    up_to(@given, @span.album_length),
+    @decoder.counts.frames - spread,
+  )
 
 // The recording as far as it has been decoded, from the range's first block on.
 internal spec fn StretchPlayer.signal(self) -> [i16?] { up_to(@given, @span.album_length) }
@@ -70,7 +74,7 @@ pub spec fn StretchPlayer.track(self) -> [i16?] { @signal() }
 pub spec fn StretchPlayer.start(self) -> Int { @window.log.start }
 
 // How far it has played. The newest block waits for the next.
-pub spec fn StretchPlayer.place(self) -> Int { @span.place_after(@given.size / 64 - 221) }
+pub spec fn StretchPlayer.place(self) -> Int { @span.place_after(blocks_in(@given) - 1) }
 
 pub fn StretchPlayer.new(chosen: Stretch) -> StretchPlayer {
   claim result.wanted == chosen
@@ -140,7 +144,7 @@ pub fn StretchPlayer.play(edit self, bytes: [u8], edit audio: Audio) {
 
 // Says how the stretch went. If the bytes stopped early, this first appends the last whole block.
 pub fn StretchPlayer.finish(take self, edit audio: Audio) -> StretchReport {
-  spec end = (old @span).place_after(old @given.size / 64 - 220)
+  spec end = (old @span).place_after(blocks_in(old @given))
   claim audio.adds(old audio, @signal(), @place(), end)
   claim result.samples_guessed == guess_count(@signal(), @span.from, end)
   claim spots.are_for(result.spots, guesses(@signal(), @span.from, end), (old self).start())
@@ -180,14 +184,14 @@ fn Window.play_part(
   spec recorded = up_to(disc, span.album_length)
   proved require decoder.is_reading(disc)
     and every i in 0..64 * count { bytes[i] == at(disc, 64 * time + i) }
-  proved require time + count <= disc.size / 64 and @is_playing(span, recorded, time - 220)
+  proved require time + count <= disc.size / 64 and @is_playing(span, recorded, time - spread)
   claim decoder.is_reading(disc) and decoder.counts.frames == time + count
-  claim @is_playing(span, recorded, time + count - 220)
+  claim @is_playing(span, recorded, time + count - spread)
   claim audio.adds(
     old audio,
     recorded,
-    span.place_after(time - 221),
-    span.place_after(time + count - 221),
+    span.place_after(time - spread - 1),
+    span.place_after(time + count - spread - 1),
   )
 
   oldest = block_count(decoder) - waiting

@@ -70,7 +70,7 @@ proof fn one_more_fate(disc: [u8], time: Int) {
 }
 
 proof fn no_blocks_yet(disc: [u8], time: Int, count: Int) {
-  require time >= 0, 0 <= count <= 64, time + count <= 220
+  require time >= 0, 0 <= count <= 64, time + count <= spread
   claim fate_count(disc, :outer, :repaired, time + count)
     == fate_count(disc, :outer, :repaired, time)
   claim fate_count(disc, :outer, :failed, time + count) == fate_count(disc, :outer, :failed, time)
@@ -494,14 +494,14 @@ proof fn blocks_are_given(
 proof fn word_is_gathered(words: Words, count: Count, disc: [u8], k: Int) {
   spec time = words.before.counts.frames
 
-  require 0 <= k < count, time + k >= 220
+  require 0 <= k < count, time + k >= spread
   require holds_bytes(words.before.deinterleaver, disc, time, count),
     holds_history(words.history, disc, time, count)
 
-  claim words.word(k) == decoding.gathered(disc, time + k - 220)
-  claim words.erasures(k) == decoding.erasures_of(disc, time + k - 220)
+  claim words.word(k) == decoding.gathered(disc, time + k - spread)
+  claim words.erasures(k) == decoding.erasures_of(disc, time + k - spread)
 
-  bit_sets.same_members(words.erasures(k), decoding.erasures_of(disc, time + k - 220))
+  bit_sets.same_members(words.erasures(k), decoding.erasures_of(disc, time + k - spread))
 }
 
 proof fn blocks_are_decoded(
@@ -518,12 +518,12 @@ proof fn blocks_are_decoded(
   spec words = before.words(distrusted)
 
   require marks.size == 64, after.has_given_blocks(before, blocks, distrusted, samples, marks)
-  require every k in 0..64 { has_bit(blocks, k) == (k < count and time + k >= 220) }
+  require every k in 0..64 { has_bit(blocks, k) == (k < count and time + k >= spread) }
   require holds_bytes(before.deinterleaver, disc, time, count),
     holds_history(words.history, disc, time, count)
 
   claim every k in 0..count {
-    time + k < 220 or is_block(samples, 24 * k, marks[k], disc, time + k - 220)
+    time + k < spread or is_block(samples, 24 * k, marks[k], disc, time + k - spread)
   }
 
   claim after.counts.adds_blocks(
@@ -541,8 +541,8 @@ proof fn blocks_are_decoded(
 
   unfold after.has_given_blocks(before, blocks, distrusted, samples, marks)
   prove every k in 0..count {
-    time + k < 220
-      or is_block(samples, 24 * k, marks[k], disc, time + k - 220)
+    time + k < spread
+      or is_block(samples, 24 * k, marks[k], disc, time + k - spread)
         and words.fate(k) == decoding.fate_at(disc, :outer, time + k)
   } by {
     word_is_gathered(words, count, disc, k)

@@ -35,7 +35,7 @@ pub proof fn frames_stand(disc: [u8], longer: [u8]) {
 }
 
 proof fn word_stands(disc: [u8], longer: [u8], block: Int) {
-  require starts(disc, longer), 0 <= block < disc.size / 64 - 220
+  require starts(disc, longer), 0 <= block < blocks_in(disc)
   claim gathered(longer, block) == gathered(disc, block)
   claim erasures_of(longer, block) == erasures_of(disc, block)
 
@@ -43,7 +43,7 @@ proof fn word_stands(disc: [u8], longer: [u8], block: Int) {
 }
 
 pub proof fn sample_stands(disc: [u8], longer: [u8], block: Int, i: Int) {
-  require starts(disc, longer), block < max(disc.size / 64 - 220, 0)
+  require starts(disc, longer), block < max(blocks_in(disc), 0)
   claim decoded_sample(longer, block, i) == decoded_sample(disc, block, i)
 
   if block >= 0 { word_stands(disc, longer, block) }
@@ -57,7 +57,7 @@ pub proof fn count_stands(disc: [u8], longer: [u8], stage: Stage, fate: Fate, fr
   if frames <= 0 { return }
   count_stands(disc, longer, stage, fate, frames - 1)
   frames_stand(disc, longer)
-  if frames > 220 { word_stands(disc, longer, frames - 221) }
+  if frames > spread { word_stands(disc, longer, frames - 1 - spread) }
 }
 
 // The piece is the disc's bytes, from the start of this frame on.
@@ -69,7 +69,7 @@ pub spec fn lies_at(piece: [u8], disc: [u8], first: Int) -> Bool {
 
 // A block depends only on its own frames, so a decoder can start at any frame.
 pub proof fn sample_shifts(piece: [u8], disc: [u8], first: Int, block: Int, i: Int) {
-  require lies_at(piece, disc, first), 0 <= block < piece.size / 64 - 220
+  require lies_at(piece, disc, first), 0 <= block < blocks_in(piece)
   claim decoded_sample(disc, first + block, i) == decoded_sample(piece, block, i)
 
   prove every time in 0..piece.size / 64 { frame_at(disc, first + time) == frame_at(piece, time) }

@@ -96,22 +96,22 @@ pub proof fn same_end_mark(a: [i16?], b: [i16?], block: Int) {
 pub proof fn end_marks_stand(disc: [u8], longer: [u8]) {
   require decoding.starts(disc, longer)
   claim every block: Int {
-    block >= disc.size / 64 - 220
+    block >= blocks_in(disc)
       or end_mark_at(decoded(longer), block) == end_mark_at(decoded(disc), block)
   } by {
     decoded_stands(disc, longer)
-    if block < disc.size / 64 - 220 { same_end_mark(decoded(disc), decoded(longer), block) }
+    if block < blocks_in(disc) { same_end_mark(decoded(disc), decoded(longer), block) }
   }
 }
 
 // More bytes don't change where the disc would have ended, and can only move its end on.
 pub proof fn end_stands(disc: [u8], longer: [u8]) {
-  spec blocks = disc.size / 64 - 220
+  spec blocks = blocks_in(disc)
 
   require decoding.starts(disc, longer)
 
   claim end_of(decoded(longer), blocks) == end_of(decoded(disc), blocks)
-  claim end_of(decoded(disc), blocks) <= end_of(decoded(longer), longer.size / 64 - 220)
+  claim end_of(decoded(disc), blocks) <= end_of(decoded(longer), blocks_in(longer))
 
   end_marks_stand(disc, longer)
 }

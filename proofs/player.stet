@@ -31,7 +31,7 @@ spec fn Window.has_end(self, signal: [i16?], blocks: Int) -> Bool {
 }
 
 proof fn window_stays_right(latest: Window, disc: [u8], longer: [u8]) {
-  spec blocks = disc.size / 64 - 220
+  spec blocks = blocks_in(disc)
 
   require decoding.starts(disc, longer), latest.is_at(decoded(disc), blocks)
 
@@ -46,7 +46,7 @@ proof fn window_stays_right(latest: Window, disc: [u8], longer: [u8]) {
 
 proof fn window_is_filled(before: Window, after: Window, disc: [u8], time: Int, count: Count) {
   spec start = kept + before.extra
-  spec oldest = time - 220 - start
+  spec oldest = time - spread - start
 
   require 0 <= time, time + count <= disc.size / 64, before.holds(decoded(disc), oldest, start)
   require every k in 0..start { after.marks[k] == before.marks[k] }
@@ -57,7 +57,7 @@ proof fn window_is_filled(before: Window, after: Window, disc: [u8], time: Int, 
       24 * k,
       after.marks[start + k],
       disc,
-      time + k - 220,
+      time + k - spread,
     )
   }
 

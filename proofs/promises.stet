@@ -71,7 +71,7 @@ proof fn good_signal_is_played_as_it_is(signal: [i16?], samples: [i16]) {
 
 proof fn restored_disc_plays_exactly(disc: [u8], samples: [i16]) {
   require samples.size <= max_samples, disc.size == disc_of(samples).size
-  require every block in 0..disc.size / 64 - 220 { is_restored(disc, samples, block) }
+  require every block in 0..blocks_in(disc) { is_restored(disc, samples, block) }
   claim plays_exactly(disc, samples)
 
   prove every i in 0..decoded(disc).size { decoded(disc)[i] == some(with_ending(samples)[i]) } by {
@@ -96,7 +96,7 @@ spec fn is_right(disc: [u8], samples: [i16], time: Int) -> Bool {
 }
 
 proof fn lane_is_right(disc: [u8], samples: [i16], block: Int, lane: Int) {
-  require samples.size <= max_samples, 0 <= block < disc_of(samples).size / 64 - 220, 0 <= lane < 56
+  require samples.size <= max_samples, 0 <= block < blocks_in(disc_of(samples)), 0 <= lane < 56
   require is_right(disc, samples, block + delay(lane))
   claim gathered(disc, block)[lane] == outer_word(samples, block)[lane]
 
@@ -107,8 +107,8 @@ proof fn lane_is_right(disc: [u8], samples: [i16], block: Int, lane: Int) {
 }
 
 proof fn right_frames_give_a_sound_word(disc: [u8], samples: [i16], block: Int) {
-  require samples.size <= max_samples, 0 <= block < disc_of(samples).size / 64 - 220
-  require every time in block..block + 221 { is_right(disc, samples, time) }
+  require samples.size <= max_samples, 0 <= block < blocks_in(disc_of(samples))
+  require every time in block..block + spread + 1 { is_right(disc, samples, time) }
   claim is_codeword(gathered(disc, block)) and is_restored(disc, samples, block)
 
   prove every lane in 0..56 {
@@ -146,7 +146,7 @@ proof fn clean_disc_plays_exactly(samples: [i16]) {
     code.sound_word_is_kept(frame_at(disc, time), 0, 4)
   }
 
-  prove every block in 0..frames - 220 {
+  prove every block in 0..frames - spread {
     is_codeword(gathered(disc, block)) and is_restored(disc, samples, block)
   } by {
     right_frames_give_a_sound_word(disc, samples, block)
@@ -212,7 +212,7 @@ proof fn other_frames_are_untouched(disc: [u8], samples: [i16], start: Int, size
 proof fn few_lanes_are_restored(disc: [u8], samples: [i16], block: Int, first: Int, steps: Int) {
   require samples.size <= max_samples,
     disc.size == disc_of(samples).size,
-    0 <= block < disc.size / 64 - 220
+    0 <= block < blocks_in(disc)
   require is_untouched_outside(disc, samples, first, steps)
   require steps == 4 or steps == 8 and is_never_fooled(disc, samples)
   claim is_restored(disc, samples, block)
@@ -235,7 +235,7 @@ proof fn few_lanes_are_restored(disc: [u8], samples: [i16], block: Int, first: I
 
 proof fn trusted_lanes_are_right(disc: [u8], samples: [i16], block: Int) {
   require samples.size <= max_samples, disc.size == disc_of(samples).size
-  require 0 <= block < disc.size / 64 - 220, is_never_fooled(disc, samples)
+  require 0 <= block < blocks_in(disc), is_never_fooled(disc, samples)
   claim every lane in 0..56 {
     has_bit(erasures_of(disc, block), lane)
       or gathered(disc, block)[lane] == outer_word(samples, block)[lane]
@@ -246,7 +246,7 @@ proof fn trusted_lanes_are_right(disc: [u8], samples: [i16], block: Int) {
 
 proof fn few_erasures_are_filled(disc: [u8], samples: [i16], block: Int) {
   require samples.size <= max_samples, disc.size == disc_of(samples).size
-  require 0 <= block < disc.size / 64 - 220, is_never_fooled(disc, samples)
+  require 0 <= block < blocks_in(disc), is_never_fooled(disc, samples)
   require erasures_of(disc, block).count_ones() <= 8
   claim is_restored(disc, samples, block)
 
@@ -258,7 +258,7 @@ proof fn few_erasures_are_filled(disc: [u8], samples: [i16], block: Int) {
 
 proof fn sample_is_right_or_suspect(disc: [u8], samples: [i16], block: Int, i: Int) {
   require samples.size <= max_samples, disc.size == disc_of(samples).size
-  require 0 <= block < disc.size / 64 - 220, 0 <= i < 24
+  require 0 <= block < blocks_in(disc), 0 <= i < 24
   require is_never_fooled(disc, samples), is_outer_never_fooled(disc, samples)
 
   spec sample = recording.sample_at(with_ending(samples), 24 * block + i)

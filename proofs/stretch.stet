@@ -7,7 +7,7 @@ pub proof fn range_is_enough(album: [u8], chosen: Stretch, bytes: [u8]) {
 
   spec span = chosen.within_range()
   spec piece = up_to(bytes, span.album_length)
-  spec end = span.place_after(bytes.size / 64 - 220)
+  spec end = span.place_after(blocks_in(bytes))
   claim chosen.is_played_as(album, sound(piece, span.from, end), guesses(piece, span.from, end))
   claim guess_count(piece, span.from, end)
     == guess_count(chosen.recording_in(album), chosen.from, chosen.end_in(album))

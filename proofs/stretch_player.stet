@@ -18,7 +18,7 @@ spec fn Window.is_marked_from(self, before: Window, end: Int, blocks: Int) -> Bo
 }
 
 proof fn playing_goes_on(latest: Window, span: Span, disc: [u8], longer: [u8]) {
-  spec blocks = disc.size / 64 - 220
+  spec blocks = blocks_in(disc)
   spec signal = up_to(disc, span.album_length)
   spec later = up_to(longer, span.album_length)
 
@@ -39,7 +39,7 @@ proof fn part_is_filled(
   time: Int,
   count: Count,
 ) {
-  spec oldest = time - 220 - waiting
+  spec oldest = time - spread - waiting
   spec signal = up_to(disc, length)
 
   require 0 <= time, time + count <= disc.size / 64, before.holds(signal, oldest, waiting)
@@ -51,7 +51,7 @@ proof fn part_is_filled(
       24 * k,
       unmarked.marks[waiting + k],
       disc,
-      time + k - 220,
+      time + k - spread,
     )
   }
 
