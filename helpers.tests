@@ -2,7 +2,7 @@
 
 import random
 import ./jukebox { Audio, Track }
-import ./player { Report, StretchReport }
+import ./reports { Report, StretchReport }
 
 pub fn noise(count: Size, edit rng: random.Rng) -> List<i16> {
   List.filled_by(count, _ => i16.wrap(rng.next()))

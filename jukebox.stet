@@ -7,6 +7,7 @@ pub module
 must only panic explicitly
 
 import ./album_recorder
+import ./audio
 import ./contents
 import ./decoder
 import ./layout
@@ -15,13 +16,14 @@ import ./playback
 import ./player
 import ./recorder
 import ./recording
+import ./reports
 import ./spots
 import ./stretch
 
 pub type Recorder = recorder.Recorder
 pub type Player = player.Player
-pub type Audio = player.Audio
-pub type Report = player.Report
+pub type Audio = audio.Audio
+pub type Report = reports.Report
 pub type Counts = decoder.Counts
 pub type Spot = spots.Spot
 
@@ -32,7 +34,7 @@ pub type RecordError = contents.RecordError
 pub type Stretch = stretch.Stretch
 pub type StretchError = stretch.StretchError
 pub type StretchPlayer = player.StretchPlayer
-pub type StretchReport = player.StretchReport
+pub type StretchReport = reports.StretchReport
 pub type ByteRange = stretch.ByteRange
 
 // An album is this many bytes of lead-in, and then a plain disc of all its samples.

@@ -1,7 +1,8 @@
 // Plays a disc or a stretch a piece at a time, for the tests.
 
 import ./jukebox { Audio, Counts }
-import ./player { Player, Report, StretchPlayer, StretchReport }
+import ./player { Player, StretchPlayer }
+import ./reports { Report, StretchReport }
 
 pub trait AnyPlayer {
   type Report: Equal

@@ -4,6 +4,7 @@ part stretch_player, proofs/player, proofs/stretch_player
 
 import masks
 import cpu/simd512
+import ./audio { Audio }
 import ./batch { Count }
 import ./conceal { Marks, all_bad, all_good, is_marked }
 import ./decoder { Counts, Decoder, Disc, is_block }
@@ -13,61 +14,9 @@ import ./playback { decoded, end_mark_at, end_of, guess_count, guesses, known_at
 import ./playback { up_to }
 import ./proofs/bit_sets
 import ./proofs/polynomials { at }
+import ./reports { Report, StretchReport }
 import ./spots { GuessLog, Spot }
 import ./stretch { ByteRange, Span, Stretch }
-
-// Samples that have been played, alternately left and right, with a mark for each.
-pub type Audio { pub readonly samples: List<i16>, pub readonly is_guessed: List<Bool> }
-  claim @samples.size == @is_guessed.size
-
-pub fn Audio.new() -> Audio { Audio { samples: [], is_guessed: [] } }
-
-// Makes room for the next piece of a stream, in the same memory.
-pub fn Audio.clear(edit self) {
-  @samples.clear()
-  @is_guessed.clear()
-}
-
-// The audio is what it was, and then this stretch of a signal, with just its bad samples marked.
-pub spec fn Audio.adds(self, before: Audio, signal: [i16?], from: Int, to: Int) -> Bool {
-  @samples == before.samples + sound(signal, from, to)
-    and @is_guessed == before.is_guessed + guesses(signal, from, to)
-}
-
-pub data Report {
-  counts: Counts,
-  samples_guessed: Size,
-
-  // False if the disc was cut short, its end mark was ruined, or more than 4,095 bytes came after
-  // it. Then the length may be wrong.
-  is_end_found: Bool,
-
-  // Where the guesses are, in order.
-  spots: List<Spot>,
-}
-
-// A program that adds this package can't print a record that holds a list, unless it has such a
-// line.
-Report is Shown {
-  fn text(self) -> Text {
-    Report { counts, samples_guessed, is_end_found, spots: listed } = self
-    "Report \{ counts: {counts}, samples_guessed: {samples_guessed}, "
-      + "is_end_found: {is_end_found}, spots: {listed} }"
-  }
-}
-
-// The report counts every repair, failure and guess on this disc.
-pub spec fn Report.is_for(self, disc: [u8]) -> Bool {
-  signal = playback.whole(disc)
-  @counts.frames == disc.size / frame_size
-    and @counts.are_for(disc)
-    and @samples_guessed == guess_count(signal, 0, signal.size)
-    and spots.are_for(@spots, guesses(signal, 0, signal.size), 0)
-    and @is_end_found == (playback.recorded_length(decoded(disc)) is not none)
-}
-
-// Whether the whole recording was played with no guesses, as far as the decoders can tell.
-pub fn Report.is_intact(self) -> Bool { @is_end_found and @samples_guessed == 0 }
 
 pub unique type Player {
   decoder: Decoder,
@@ -457,40 +406,7 @@ inline fn Window.replay(
 
   proof three_blocks_are_enough(self, block, signal, place)
   around = @samples[(block - 1) * block_samples..(block + 2) * block_samples]
-  conceal.smooth(
-    around,
-    @marks[block - 1..block + 2],
-    edit audio.samples[start..start + block_samples],
-  )
-  is_bad = @marks[block]
-  var row = [false; 32]
-  for i in 0..32 { row[i] = (is_bad >> i) & 1 == 1 }
-  for i in 0..block_samples { audio.is_guessed[start + i] = row[i] }
-}
-
-inline fn Audio.add(edit self, samples: [i16]) {
-  @samples.extend(samples)
-  @is_guessed.grow_by(samples.size, false)
-}
-
-fn Audio.reserve(edit self, more: Size) {
-  @samples.reserve(more)
-  @is_guessed.reserve(more)
-}
-
-fn Audio.remove(edit self, start: Size, count: Size) {
-  require start + count <= @samples.size
-
-  @samples.remove_range(start, start + count)
-  @is_guessed.remove_range(start, start + count)
-}
-
-fn Audio.remove_last(edit self, count: Size) {
-  require count <= @samples.size
-
-  size = @samples.size - count
-  @samples.truncate(size)
-  @is_guessed.truncate(size)
+  audio.overwrite(start, around, @marks[block - 1..block + 2])
 }
 
 // Returns the number of samples, if this block is a good end mark: none of its samples is bad, and

@@ -3,37 +3,7 @@
 
 part of player
 
-// The counts cover all that was read, which includes a block on each side of the stretch.
-pub data StretchReport {
-  counts: Counts,
-  samples_guessed: Size,
-  samples_missing: Size,
-
-  // Where the stretch's own guesses are, in order, counting through the whole album.
-  spots: List<Spot>,
-}
-
-StretchReport is Shown {
-  fn text(self) -> Text {
-    StretchReport { counts, samples_guessed, samples_missing, spots: listed } = self
-    "StretchReport \{ counts: {counts}, samples_guessed: {samples_guessed}, "
-      + "samples_missing: {samples_missing}, spots: {listed} }"
-  }
-}
-
-// The report counts every guess and missing sample of the stretch, and every repair and failure in
-// its range.
-pub spec fn StretchReport.is_for(self, album: [u8], chosen: Stretch) -> Bool {
-  (signal, end) = (chosen.recording_in(album), chosen.end_in(album))
-  @counts.frames == chosen.bytes_in(album).size / frame_size
-    and @counts.are_for(chosen.bytes_in(album))
-    and @samples_guessed == guess_count(signal, chosen.from, end)
-    and @samples_missing == chosen.to - end
-    and spots.are_for(@spots, guesses(signal, chosen.from, end), chosen.from)
-}
-
-// Whether the whole stretch was played with no guesses, as far as the decoders can tell.
-pub fn StretchReport.is_intact(self) -> Bool { @samples_guessed == 0 and @samples_missing == 0 }
+import ./reports
 
 pub unique type StretchPlayer {
   // The stretch that was chosen.
