@@ -8,8 +8,9 @@ import ./audio { Audio }
 import ./batch { Count }
 import ./conceal { Marks, all_bad, all_good, is_marked }
 import ./decoder { Counts, Decoder, Disc, is_block }
-import ./layout { block_samples, frame_size, spread }
 import ./decoding { blocks_in }
+import ./intake { BlockCount, Intake }
+import ./layout { block_samples, frame_size, spread }
 import ./playback { decoded, end_mark_at, end_of, guess_count, guesses, known_at, ready, sound }
 import ./playback { up_to }
 import ./proofs/bit_sets
@@ -19,34 +20,28 @@ import ./spots { GuessLog, Spot }
 import ./stretch { ByteRange, Span, Stretch }
 
 pub unique type Player {
-  decoder: Decoder,
-
-  // Between calls, this starts with the bytes of a frame that isn't whole yet.
-  pending: [u8; batch.size] = [0; batch.size],
-  held: Size = 0,
+  intake: Intake,
   window: Window = Window { log: GuessLog.new(0) },
 
   // All of the disc's bytes so far. Only proofs have this, so it takes no memory.
   pub readonly given: Disc = proof_only([]),
-} where held < frame_size
-  claim @given.size == frame_size * @decoder.counts.frames + @held
-  claim every i in 0..@held { @pending[i] == at(@given, @given.size - @held + i) }
-  claim @decoder.is_reading(@given)
-  claim @window.is_at(decoded(@given), @decoder.counts.frames - spread)
-  claim @window.has_end(decoded(@given), @decoder.counts.frames - spread)
+}
+  claim @intake.is_reading(@given, [])
+  claim @window.is_at(decoded(@given), @intake.blocks())
+  claim @window.has_end(decoded(@given), @intake.blocks())
   claim @window.log.start == 0
 
 pub fn Player.new() -> Player {
   claim result.given.size == 0
 
-  Player { decoder: Decoder.new() }
+  Player { intake: Intake.new() }
 }
 
 // What the decoders have seen so far.
 pub fn Player.counts(self) -> Counts {
   claim result.frames == @given.size / frame_size and result.are_for(@given)
 
-  @decoder.counts
+  @intake.counts()
 }
 
 // Takes any number of the disc's bytes, and appends the samples that are ready.
@@ -58,43 +53,27 @@ pub fn Player.play(edit self, bytes: [u8], edit audio: Audio) {
   claim terminates
 
   @given = proof_only(@given + bytes)
-  proof decoder.reading_goes_on(@decoder, old @given, @given)
+  proof intake.reading_goes_on(@intake, old @given, bytes)
   proof window_stays_right(@window, old @given, @given)
-  frames = (@held + bytes.size) / frame_size
-  if frames == 0 {
-    @pending[@held..@held + bytes.size].copy_from(bytes)
-    @held += bytes.size
-    return
-  }
-
-  // The first batch has the held bytes, and is as short as it takes for the others to be full.
-  count = (frames - 1) % batch.width + 1
-  added = count * frame_size - @held
-  @pending[@held..@held + added].copy_from(bytes[..added])
-  audio.reserve(frames * block_samples)
-  rest = bytes[added..]
-  batches = rest.size / batch.size
-  @window.play(edit @decoder, @pending, count, batches == 0, edit audio, @given)
-
-  for n in 0..batches {
-    invariant @decoder.is_reading(@given)
-    invariant @decoder.counts.frames == old @decoder.counts.frames + count + 64 * n
-    invariant @window.is_at(decoded(@given), block_count(@decoder))
-    invariant n < batches or @window.has_end(decoded(@given), block_count(@decoder))
-    invariant ready(old @given) <= played(block_count(@decoder) - @window.extra)
+  var rest = bytes
+  while @intake.frames_in(rest) > 0 {
+    invariant @intake.is_reading(@given, rest) and @window.is_at(decoded(@given), @intake.blocks())
+    invariant @window.has_end(decoded(@given), @intake.blocks()) or @intake.has_full_batches(rest)
+    invariant ready(old @given) <= played(@intake.blocks() - @window.extra)
     invariant audio.adds(
       old audio,
       decoded(@given),
       ready(old @given),
-      played(block_count(@decoder) - @window.extra),
+      played(@intake.blocks() - @window.extra),
     )
+    decreases rest.size
 
-    is_last = n == batches - 1
-    @window.play(edit @decoder, rest.chunk(n, batch.size), batch.width, is_last, edit audio, @given)
+    audio.reserve(@intake.frames_in(rest) * block_samples)
+    taken = @window.play(edit @intake, rest, edit audio, @given)
+    rest = rest[taken..]
   }
 
-  @held = rest.size % batch.size
-  @pending[..@held].copy_from(rest[rest.size - @held..])
+  @intake.hold(rest, @given)
 }
 
 // Appends the last samples, and says how the whole disc went.
@@ -105,15 +84,10 @@ pub fn Player.finish(take self, edit audio: Audio) -> Report {
   claim terminates
 
   counts = @counts()
-  blocks = block_count(@decoder) - @window.extra
+  blocks = @intake.blocks() - @window.extra
   is_end_found = @window.finish(blocks, edit audio, proof_only(decoded(@given)))
   Report { counts, samples_guessed: @window.log.total, is_end_found, spots: @window.log.spots }
 }
-
-// How many blocks have been decoded. It's negative while the delay lines are filling.
-type BlockCount = Int where -spread <= it <= Size.largest()
-
-fn block_count(decoder: Decoder) -> BlockCount { decoder.counts.frames - spread }
 
 // Up to 4,095 bytes may follow a disc, and they decode to this many blocks after its end mark.
 const most_extra = 63
@@ -138,46 +112,43 @@ type Window {
 // All that the window moves along, which only proofs have.
 type Signal = ProofOnly<List<i16?>>
 
-// Decodes the first `count` frames of a batch, and appends the samples that are then ready.
+// Decodes one batch, appends the samples that are then ready, and returns how many bytes it took.
 // Unless it's a call's last batch, a full one follows it, so the disc can't end in it.
 inline fn Window.play(
   edit self,
-  edit decoder: Decoder,
+  edit intake: Intake,
   bytes: [u8],
-  count: Count,
-  is_last: Bool,
   edit audio: Audio,
   disc: Disc,
-) {
-  require bytes.size == batch.size
-  spec time = old decoder.counts.frames
-  proved require decoder.is_reading(disc)
-    and every i in 0..64 * count { bytes[i] == at(disc, 64 * time + i) }
-  proved require time + count <= disc.size / 64 and @is_at(decoded(disc), time - spread)
-  proved require count == batch.width or @has_end(decoded(disc), time - spread)
-  claim decoder.is_reading(disc) and decoder.counts.frames == time + count
-  claim @is_at(decoded(disc), time + count - spread) and @extra <= old @extra + count
-  claim if is_last { @has_end(decoded(disc), time + count - spread) }
+) -> Size {
+  require intake.frames_in(bytes) > 0
+  spec before = (old intake).blocks()
+  proved require intake.is_reading(disc, bytes) and @is_at(decoded(disc), before)
+  proved require @has_end(decoded(disc), before) or intake.has_full_batches(bytes)
+  claim 0 < result <= bytes.size and intake.is_reading(disc, bytes[result..])
+  claim @is_at(decoded(disc), intake.blocks()) and before - old @extra <= intake.blocks() - @extra
+  claim @has_end(decoded(disc), intake.blocks()) or intake.has_full_batches(bytes[result..])
   claim audio.adds(
     old audio,
     decoded(disc),
-    played(time - spread - old @extra),
-    played(time + count - spread - @extra),
+    played(before - old @extra),
+    played(intake.blocks() - @extra),
   )
 
   start = kept + @extra
-  decoder.decode_batch(
+  taken = intake.decode(
     bytes,
-    count,
     edit @samples[start * block_samples..][..batch.sample_count],
     edit @marks[start..][..batch.width],
     disc,
   )
-  proof window_is_filled(old self, self, disc, time, count)
+  count = taken.frames
+  proof window_is_filled(old self, self, disc, before + spread, count)
 
   // The end usually moves on by one batch, but it makes up for any time that it stood still.
   signal: Signal = proof_only(decoded(disc))
-  blocks = block_count(decoder)
+  blocks = intake.blocks()
+  is_last = intake.frames_in(bytes[taken.bytes..]) == 0
   var later = @extra + count
   @extra = if is_last { @count_extra(count, blocks, signal) } else { 0 }
   spec extra = @extra
@@ -186,18 +157,15 @@ inline fn Window.play(
     invariant @holds(signal, blocks - later - kept, kept + later)
     invariant @log.given == guesses(signal, 0, played(blocks - later))
     invariant later <= old @extra + count
-    invariant audio.adds(
-      old audio,
-      signal,
-      played(time - spread - old @extra),
-      played(blocks - later),
-    )
+    invariant audio.adds(old audio, signal, played(before - old @extra), played(blocks - later))
     decreases later
 
     step = min(later - @extra, batch.width)
     later -= step
     @advance(step, later, blocks - later, edit audio, signal)
   }
+
+  taken.bytes
 }
 
 // Returns how many blocks follow the last good end mark, now that there are `count` new ones. If

@@ -14,25 +14,14 @@ pub unique type StretchPlayer {
 
   // The range is decoded as if it were a disc of its own, so this counts from its first block.
   internal readonly span: Span,
-  decoder: Decoder,
-
-  // Between calls, this starts with the bytes of a frame that isn't whole yet.
-  pending: [u8; batch.size] = [0; batch.size],
-  held: Size = 0,
+  intake: Intake,
   window: Window,
 
   // All of the range's bytes so far. Only proofs have this, so it takes no memory.
   pub readonly given: Disc = proof_only([]),
-} where held < frame_size
-  claim @given.size == frame_size * @decoder.counts.frames + @held
-  claim @given.size <= @range.end - @range.start
-  claim every i in 0..@held { @pending[i] == at(@given, @given.size - @held + i) }
-  claim @decoder.is_reading(@given)
-  claim @window.is_playing(
-    @span,
-    up_to(@given, @span.album_length),
-    @decoder.counts.frames - spread,
-  )
+}
+  claim @intake.is_reading(@given, []) and @given.size <= @range.end - @range.start
+  claim @window.is_playing(@span, up_to(@given, @span.album_length), @intake.blocks())
 
 // The recording as far as it has been decoded, from the range's first block on.
 internal spec fn StretchPlayer.signal(self) -> [i16?] { up_to(@given, @span.album_length) }
@@ -55,7 +44,7 @@ pub fn StretchPlayer.new(chosen: Stretch) -> StretchPlayer {
     wanted: chosen,
     range: chosen.range(),
     span: chosen.within_range(),
-    decoder: Decoder.new(),
+    intake: Intake.new(),
     window: Window { log: GuessLog.new(chosen.from) },
   }
 }
@@ -64,7 +53,7 @@ pub fn StretchPlayer.new(chosen: Stretch) -> StretchPlayer {
 pub fn StretchPlayer.counts(self) -> Counts {
   claim result.frames == @given.size / frame_size and result.are_for(@given)
 
-  @decoder.counts
+  @intake.counts()
 }
 
 // Takes any number of the album's bytes, from the start of the range on, and appends the samples
@@ -76,40 +65,26 @@ pub fn StretchPlayer.play(edit self, bytes: [u8], edit audio: Audio) {
   claim audio.adds(old audio, @signal(), (old self).place(), @place())
   claim terminates
 
-  room = @range.size() - frame_size * @decoder.counts.frames - @held
-  needed = bytes[..min(bytes.size, room)]
+  needed = bytes[..min(bytes.size, @range.size() - @intake.size())]
   @given = proof_only(@given + needed)
-  proof decoder.reading_goes_on(@decoder, old @given, @given)
+  proof intake.reading_goes_on(@intake, old @given, needed)
   proof playing_goes_on(@window, @span, old @given, @given)
-  frames = (@held + needed.size) / frame_size
-  if frames == 0 {
-    @pending[@held..@held + needed.size].copy_from(needed)
-    @held += needed.size
-    return
-  }
-
-  // The first batch has the held bytes, and is as short as it takes for the others to be full.
-  count = (frames - 1) % batch.width + 1
-  added = count * frame_size - @held
-  @pending[@held..@held + added].copy_from(needed[..added])
-  audio.reserve(frames * block_samples)
-  @window.play_part(edit @decoder, @pending, count, @span, edit audio, @given)
-
   spec signal = up_to(@given, @span.album_length)
   spec from = (old self).place()
-  rest = needed[added..]
-  for n in 0..rest.size / batch.size {
-    invariant @decoder.is_reading(@given)
-    invariant @decoder.counts.frames == old @decoder.counts.frames + count + 64 * n
-    invariant @window.is_playing(@span, signal, block_count(@decoder))
-    invariant audio.adds(old audio, signal, from, @span.place_after(block_count(@decoder) - 1))
+  var rest = needed
+  while @intake.frames_in(rest) > 0 {
+    invariant @intake.is_reading(@given, rest)
+      and @window.is_playing(@span, signal, @intake.blocks())
+    invariant from <= @span.place_after(@intake.blocks() - 1)
+    invariant audio.adds(old audio, signal, from, @span.place_after(@intake.blocks() - 1))
+    decreases rest.size
 
-    whole = rest.chunk(n, batch.size)
-    @window.play_part(edit @decoder, whole, batch.width, @span, edit audio, @given)
+    audio.reserve(@intake.frames_in(rest) * block_samples)
+    taken = @window.play_part(edit @intake, rest, @span, edit audio, @given)
+    rest = rest[taken..]
   }
 
-  @held = rest.size % batch.size
-  @pending[..@held].copy_from(rest[rest.size - @held..])
+  @intake.hold(rest, @given)
 }
 
 // Says how the stretch went. If the bytes stopped early, this first appends the last whole block.
@@ -123,7 +98,7 @@ pub fn StretchPlayer.finish(take self, edit audio: Audio) -> StretchReport {
   claim terminates
 
   counts = @counts()
-  blocks = block_count(@decoder)
+  blocks = @intake.blocks()
   signal: Signal = proof_only(up_to(@given, @span.album_length))
   @window.marks[waiting] = all_bad
   @window.advance_part(1, blocks - waiting, @span, edit audio, signal)
@@ -139,45 +114,44 @@ pub fn StretchPlayer.finish(take self, edit audio: Audio) -> StretchReport {
 // next, and the one before it.
 const waiting = 2
 
-// Decodes the first `count` frames of a batch, and appends the wanted samples that are then ready.
+// Decodes one batch, appends the wanted samples that are then ready, and returns how many bytes it
+// took.
 fn Window.play_part(
   edit self,
-  edit decoder: Decoder,
+  edit intake: Intake,
   bytes: [u8],
-  count: Count,
   span: Span,
   edit audio: Audio,
   disc: Disc,
-) {
-  require bytes.size == batch.size
-  spec time = old decoder.counts.frames
+) -> Size {
+  require intake.frames_in(bytes) > 0
+  spec before = (old intake).blocks()
   spec recorded = up_to(disc, span.album_length)
-  proved require decoder.is_reading(disc)
-    and every i in 0..64 * count { bytes[i] == at(disc, 64 * time + i) }
-  proved require time + count <= disc.size / 64 and @is_playing(span, recorded, time - spread)
-  claim decoder.is_reading(disc) and decoder.counts.frames == time + count
-  claim @is_playing(span, recorded, time + count - spread)
+  proved require intake.is_reading(disc, bytes) and @is_playing(span, recorded, before)
+  claim 0 < result <= bytes.size and intake.is_reading(disc, bytes[result..])
+  claim @is_playing(span, recorded, intake.blocks()) and before < intake.blocks()
   claim audio.adds(
     old audio,
     recorded,
-    span.place_after(time - spread - 1),
-    span.place_after(time + count - spread - 1),
+    span.place_after(before - 1),
+    span.place_after(intake.blocks() - 1),
   )
 
-  oldest = block_count(decoder) - waiting
-  decoder.decode_batch(
+  oldest = intake.blocks() - waiting
+  taken = intake.decode(
     bytes,
-    count,
     edit @samples[waiting * block_samples..][..batch.sample_count],
     edit @marks[waiting..][..batch.width],
     disc,
   )
 
+  count = taken.frames
   spec unmarked = self
   @mark_from(span.album_length - block_samples * oldest, waiting + count)
-  proof part_is_filled(old self, unmarked, self, disc, span.album_length, time, count)
+  proof part_is_filled(old self, unmarked, self, disc, span.album_length, before + spread, count)
   signal: Signal = proof_only(up_to(disc, span.album_length))
   @advance_part(count, oldest, span, edit audio, signal)
+  taken.bytes
 }
 
 // Marks the samples from `end` on as bad, in the window's first few blocks. Padding and the end
