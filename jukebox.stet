@@ -19,6 +19,7 @@ import ./recording
 import ./reports
 import ./spots
 import ./stretch
+import ./stretch_player
 
 pub type Recorder = recorder.Recorder
 pub type Player = player.Player
@@ -33,7 +34,7 @@ pub type AlbumRecorder = album_recorder.AlbumRecorder
 pub type RecordError = contents.RecordError
 pub type Stretch = stretch.Stretch
 pub type StretchError = stretch.StretchError
-pub type StretchPlayer = player.StretchPlayer
+pub type StretchPlayer = stretch_player.StretchPlayer
 pub type StretchReport = reports.StretchReport
 pub type ByteRange = stretch.ByteRange
 

@@ -1,8 +1,9 @@
 // Plays a disc or a stretch a piece at a time, for the tests.
 
 import ./jukebox { Audio, Counts }
-import ./player { Player, StretchPlayer }
+import ./player { Player }
 import ./reports { Report, StretchReport }
+import ./stretch_player { StretchPlayer }
 
 pub trait AnyPlayer {
   type Report: Equal

@@ -1,9 +1,15 @@
-// Turns one range of an album's bytes back into a stretch of its samples. It has a Player's
-// decoder and window, but never looks for an end mark, since the contents give the length.
+// Turns one range of an album's bytes back into a stretch of its samples.
 
-part of player
-
-import ./reports
+import ./audio { Audio }
+import ./decoder { Counts, Disc }
+import ./decoding { blocks_in }
+import ./intake { Intake }
+import ./layout { block_samples, frame_size }
+import ./playback { guess_count, guesses, up_to }
+import ./reports { StretchReport }
+import ./spots
+import ./stretch { ByteRange, Span, Stretch }
+import ./stretch_window { StretchWindow }
 
 pub unique type StretchPlayer {
   // The stretch that was chosen.
@@ -15,7 +21,7 @@ pub unique type StretchPlayer {
   // The range is decoded as if it were a disc of its own, so this counts from its first block.
   internal readonly span: Span,
   intake: Intake,
-  window: Window,
+  window: StretchWindow,
 
   // All of the range's bytes so far. Only proofs have this, so it takes no memory.
   pub readonly given: Disc = proof_only([]),
@@ -45,7 +51,7 @@ pub fn StretchPlayer.new(chosen: Stretch) -> StretchPlayer {
     range: chosen.range(),
     span: chosen.within_range(),
     intake: Intake.new(),
-    window: Window { log: GuessLog.new(chosen.from) },
+    window: StretchWindow.new(chosen.from),
   }
 }
 
@@ -68,7 +74,7 @@ pub fn StretchPlayer.play(edit self, bytes: [u8], edit audio: Audio) {
   needed = bytes[..min(bytes.size, @range.size() - @intake.size())]
   @given = proof_only(@given + needed)
   proof intake.reading_goes_on(@intake, old @given, needed)
-  proof playing_goes_on(@window, @span, old @given, @given)
+  proof stretch_window.playing_goes_on(@window, @span, old @given, @given)
   spec signal = up_to(@given, @span.album_length)
   spec from = (old self).place()
   var rest = needed
@@ -80,7 +86,7 @@ pub fn StretchPlayer.play(edit self, bytes: [u8], edit audio: Audio) {
     decreases rest.size
 
     audio.reserve(@intake.frames_in(rest) * block_samples)
-    taken = @window.play_part(edit @intake, rest, @span, edit audio, @given)
+    taken = @window.play(edit @intake, rest, @span, edit audio, @given)
     rest = rest[taken..]
   }
 
@@ -99,132 +105,11 @@ pub fn StretchPlayer.finish(take self, edit audio: Audio) -> StretchReport {
 
   counts = @counts()
   blocks = @intake.blocks()
-  signal: Signal = proof_only(up_to(@given, @span.album_length))
-  @window.marks[waiting] = all_bad
-  @window.advance_part(1, blocks - waiting, @span, edit audio, signal)
+  @window.finish(blocks, @span, edit audio, proof_only(@signal()))
   StretchReport {
     counts,
     samples_guessed: @window.log.total,
     samples_missing: @span.to - @span.reached(blocks),
     spots: @window.log.spots,
   }
-}
-
-// Between batches, a stretch's window has the newest block, which waits to be smoothed from the
-// next, and the one before it.
-const waiting = 2
-
-// Decodes one batch, appends the wanted samples that are then ready, and returns how many bytes it
-// took.
-fn Window.play_part(
-  edit self,
-  edit intake: Intake,
-  bytes: [u8],
-  span: Span,
-  edit audio: Audio,
-  disc: Disc,
-) -> Size {
-  require intake.frames_in(bytes) > 0
-  spec before = (old intake).blocks()
-  spec recorded = up_to(disc, span.album_length)
-  proved require intake.is_reading(disc, bytes) and @is_playing(span, recorded, before)
-  claim 0 < result <= bytes.size and intake.is_reading(disc, bytes[result..])
-  claim @is_playing(span, recorded, intake.blocks()) and before < intake.blocks()
-  claim audio.adds(
-    old audio,
-    recorded,
-    span.place_after(before - 1),
-    span.place_after(intake.blocks() - 1),
-  )
-
-  oldest = intake.blocks() - waiting
-  taken = intake.decode(
-    bytes,
-    edit @samples[waiting * block_samples..][..batch.sample_count],
-    edit @marks[waiting..][..batch.width],
-    disc,
-  )
-
-  count = taken.frames
-  spec unmarked = self
-  @mark_from(span.album_length - block_samples * oldest, waiting + count)
-  proof part_is_filled(old self, unmarked, self, disc, span.album_length, before + spread, count)
-  signal: Signal = proof_only(up_to(disc, span.album_length))
-  @advance_part(count, oldest, span, edit audio, signal)
-  taken.bytes
-}
-
-// Marks the samples from `end` on as bad, in the window's first few blocks. Padding and the end
-// mark aren't audio, so they mustn't be neighbours in a guess.
-inline fn Window.mark_from(edit self, end: Int, blocks: Size) {
-  require blocks <= window
-  claim @samples == old @samples and identical(@log, old @log)
-  claim @is_marked_from(old self, end, blocks)
-
-  for block in max(end / block_samples, 0)..blocks {
-    first = max(end - block_samples * block, 0)
-    @marks[block] |= all_bad >> first << first
-  }
-}
-
-// Plays what's wanted of the `count` blocks after the oldest, and moves on by that many.
-simd fn Window.advance_part(
-  edit self,
-  count: Count,
-  oldest: Int,
-  span: Span,
-  edit audio: Audio,
-  signal: Signal,
-) {
-  require -Size.largest() <= oldest < Size.largest() - count
-  proved require @holds(signal, oldest, waiting + count)
-  proved require @log.given == guesses(signal, span.from, span.place_after(oldest + 1))
-  claim @is_playing(span, signal, oldest + waiting + count)
-  claim audio.adds(
-    old audio,
-    signal,
-    span.place_after(oldest + 1),
-    span.place_after(oldest + 1 + count),
-  )
-
-  simd512.enable()
-  from = span.reached(oldest + 1) - block_samples * oldest
-  to = span.reached(oldest + 1 + count) - block_samples * oldest
-  if from < to {
-    start = audio.samples.size
-    guessed = @emit_part(from, to, edit audio, signal, proof_only(oldest))
-    @log.add(audio.is_guessed[start..], guessed)
-  }
-
-  @marks.copy_items(count, 0, waiting)
-  @samples.copy_items(count * block_samples, 0, waiting * block_samples)
-
-  // The window now starts `count` blocks later, and its guesses join those that came before.
-  proof window_moves(old self, self, signal, oldest, count, waiting)
-  proof playback.stretches_join(signal, span.from, 24 * oldest + from, 24 * oldest + to)
-}
-
-// Does as `emit` does for the window's samples in from..to, which needn't be whole blocks.
-inline fn Window.emit_part(
-  self,
-  from: Size,
-  to: Size,
-  edit audio: Audio,
-  signal: Signal,
-  oldest: ProofOnly<Int>,
-) -> Size {
-  require block_samples <= from < to <= block_samples * (batch.width + 1)
-  proved require @holds(signal, oldest, to.ceil_div(24) + 1)
-  claim audio.adds(old audio, signal, 24 * oldest + from, 24 * oldest + to)
-  claim result == guess_count(signal, 24 * oldest + from, 24 * oldest + to)
-
-  (first, end) = (from / block_samples, to.ceil_div(block_samples))
-  (before, after) = (from - first * block_samples, end * block_samples - to)
-  start = audio.samples.size
-  guessed = @emit(first, end, edit audio, signal, oldest)
-  if before == 0 and after == 0 { return guessed }
-
-  audio.remove_last(after)
-  audio.remove(start, before)
-  audio.is_guessed[start..].count(it => it)
 }
