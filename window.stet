@@ -65,8 +65,9 @@ pub inline fn Window.mark_from(edit self, end: Int, blocks: Size) {
   require blocks <= capacity
   claim @samples == old @samples and @is_marked_from(old self, end, blocks)
 
-  for block in max(end / block_samples, 0)..blocks {
-    first = max(end - block_samples * block, 0)
+  from = max(end, 0)
+  for block in from / block_samples..blocks {
+    first = max(from - block_samples * block, 0)
     @marks[block] |= all_bad >> first << first
   }
 }
