@@ -29,7 +29,7 @@ pub fn album_round_trip(
   }
 
   album = record_album_in_pieces(tracks, samples, record_sizes)
-  proof lead_in.no_scratch(album, table_for(tracks))
+  proof lead_in.undamaged_counts_as_scratched(album, table_for(tracks))
   listed = contents_survive(album, proof_only(tracks), proof_only(0)) else fail NoContents {}
   chosen = Stretch.of(listed, track, skip, last_track)
   proof clean_disc_plays_exactly(samples)
@@ -119,7 +119,7 @@ pub fn plain_disc_is_no_album(samples: [i16], size: Size) -> Bool {
       lead_in.sound_frames_are_far(disc, table, end)
     }
 
-    lead_in.sound_frames_are_not_outnumbered(disc)
+    disc_kind.sound_frames_are_not_outnumbered(disc)
   }
 
   not jukebox.is_album(disc)
@@ -139,13 +139,10 @@ pub fn scratched_album_is_recognised(
   tracks: ProofOnly<List<Track>>,
   start: ProofOnly<Int>,
 ) -> Bool {
-  proved require album.size >= 65_536 and every i in 0..65_536 {
-    start <= i < start + 32_000 or album[i] == lead_in.bytes_for(table_for(tracks))[i]
-  }
-
+  proved require disc_kind.is_spared_outside(album, table_for(tracks), start)
   claim result
 
-  proof lead_in.most_frames_are_spared(album, table_for(tracks), start)
+  proof disc_kind.most_frames_are_spared(album, table_for(tracks), start)
   jukebox.is_album(album)
 }
 

@@ -10,6 +10,7 @@ import ./album_recorder
 import ./audio
 import ./contents
 import ./decoder
+import ./disc_kind
 import ./layout
 import ./lead_in
 import ./playback
@@ -94,9 +95,9 @@ pub fn read_contents(album: [u8]) -> Contents? { contents.read(album) }
 // Says whether a disc starts with a lead-in, which has to be skipped even if its contents are lost.
 // This only looks at the first `lead_in_size` bytes. A wholly ruined lead-in isn't recognised.
 pub fn is_album(disc: [u8]) -> Bool {
-  claim result == (read_contents(disc) is not none or lead_in.has_more_frames(disc))
+  claim result == (read_contents(disc) is not none or disc_kind.has_more_lead_in_frames(disc))
 
-  lead_in.is_likely(disc) or read_contents(disc) is not none
+  disc_kind.looks_like_album(disc) or read_contents(disc) is not none
 }
 
 // Plays a stretch of an album that's all in memory, and may be cut short. A StretchPlayer does the

@@ -18,7 +18,7 @@ import ./reed_solomon
 pub const size = 65_536
 pub const table_size = pieces * piece_size
 
-const frames = size / frame_size
+pub const frames = size / frame_size
 const pieces = frames / 3
 const piece_size = 24
 
@@ -101,29 +101,6 @@ pub proof fn only_one_table_fits(album: [u8], a: [u8], b: [u8]) {
   claim a == b or is_collision(a, b)
 
   if sha256.sha256_of(a) != sha256.sha256_of(b) { no_frame_is_close_to_both(album, a, b, 1024) }
-}
-
-// Of the disc's first 1,024 frames, or as many whole ones as it has, more pass as a lead-in's than
-// as a plain disc's. Each may have three wrong bytes, so one can pass as both.
-pub spec fn has_more_frames(disc: [u8]) -> Bool {
-  end = min(disc.size / 64, 1024)
-  passing_count(disc, :lead_in, end) > passing_count(disc, :plain, end)
-}
-
-spec type FrameKind = lead_in | plain
-
-spec fn passes_as(kind: FrameKind, frame: [u8]) -> Bool {
-  code.is_repairable(if kind is :lead_in { flipped(frame) } else { frame }, 0, 3)
-}
-
-spec fn passing_count(disc: [u8], kind: FrameKind, end: Int) -> Int {
-  opaque
-
-  decreases end
-  claim 0 <= result <= max(end, 0)
-
-  if end <= 0 { return 0 }
-  passing_count(disc, kind, end - 1) + Int(passes_as(kind, frame_at(disc, end - 1)))
 }
 
 // Appends the lead-in for this table.
@@ -315,36 +292,6 @@ fn distance(a: Frame, b: Frame) -> Int {
   count
 }
 
-// Whether the disc's first frames look more like a lead-in's than like a plain disc's.
-pub fn is_likely(disc: [u8]) -> Bool {
-  claim result == has_more_frames(disc)
-  claim terminates
-
-  var as_lead_in = 0, as_plain = 0
-  for n in 0..min(disc.size / frame_size, frames) {
-    // Each frame is tried both ways, so it may count on both sides.
-    invariant as_lead_in == passing_count(disc, :lead_in, n)
-    invariant as_plain == passing_count(disc, :plain, n)
-
-    frame = disc.chunk(n, frame_size)
-    prove frame == frame_at(disc, n)
-    as_lead_in += Int(passes(inverted(frame)))
-    as_plain += Int(passes(frame))
-  }
-
-  as_lead_in > as_plain
-}
-
-// Whether a frame is within three bytes of a sound word.
-fn passes(frame: [u8]) -> Bool {
-  require frame.size == frame_size
-  claim result == code.is_repairable(frame, 0, 3)
-
-  var word: Frame = [0; frame_size]
-  word.copy_from(frame)
-  reed_solomon.repair(edit word, max_errors: 3) is not :beyond_repair
-}
-
 fn word_for(table: [u8], hash: Hash, n: FrameNumber) -> Frame {
   require table.size == table_size
   proved require hash == sha256.sha256_of(table)
@@ -369,7 +316,7 @@ fn word_in(album: [u8], n: FrameNumber) -> Frame {
 
 // This makes four errors in a plain disc's frame, which is one more than `word_in` repairs. So no
 // audio can pass for a lead-in.
-fn inverted(frame: [u8]) -> Frame {
+pub fn inverted(frame: [u8]) -> Frame {
   require frame.size == frame_size
   claim result == flipped(frame)
 

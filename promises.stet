@@ -8,6 +8,7 @@ import ./code { is_codeword }
 import ./contents { Contents, RecordError, Track, is_allowed, table_for, total_length }
 import ./decoding { Fate, block_fate, blocks_in, erasures_of, frame_at, frame_fate, gathered }
 import ./decoding { mended_frame }
+import ./disc_kind
 import ./jukebox { Audio, Counts, Player, Recorder, Report, StretchPlayer, StretchReport }
 import ./layout { delay, spread }
 import ./lead_in

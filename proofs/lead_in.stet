@@ -2,7 +2,7 @@
 
 part of lead_in
 
-spec fn flipped(frame: [u8]) -> [u8] {
+pub spec fn flipped(frame: [u8]) -> [u8] {
   opaque
 
   claim result.size == 64
@@ -29,7 +29,7 @@ spec fn payload(table: [u8], piece: Int) -> [u8] {
   })
 }
 
-spec fn word_of(table: [u8], n: Int) -> [u8] { code.with_parity(payload(table, n % 341)) }
+pub spec fn word_of(table: [u8], n: Int) -> [u8] { code.with_parity(payload(table, n % 341)) }
 
 spec fn word_at(album: [u8], n: Int) -> [u8] { code.repaired(flipped(frame_at(album, n)), 0, 3) }
 
@@ -108,7 +108,7 @@ pub proof fn table_survives(album: [u8], table: [u8], start: Int) {
   scratch_takes_few_frames(album, table, start, 1024)
 }
 
-pub proof fn no_scratch(album: [u8], table: [u8]) {
+pub proof fn undamaged_counts_as_scratched(album: [u8], table: [u8]) {
   require table.size == table_size, decoding.starts(bytes_for(table), album)
   claim is_scratched(album, table, 0)
 
@@ -208,71 +208,4 @@ pub proof fn sound_frames_are_far(disc: [u8], table: [u8], end: Int) {
     sound_frames_are_far(disc, table, end - 1)
     sound_frame_is_far(disc, table, end - 1)
   }
-}
-
-proof fn sound_frames_pass(disc: [u8], end: Int) {
-  require 0 <= end, every n in 0..end { is_codeword(frame_at(disc, n)) }
-  claim passing_count(disc, :plain, end) == end
-  decreases end
-
-  if end > 0 {
-    sound_frames_pass(disc, end - 1)
-    sound_frame_passes(frame_at(disc, end - 1))
-  }
-}
-
-proof fn sound_frame_passes(frame: [u8]) {
-  require frame.size == 64
-  claim if is_codeword(frame) { code.is_repairable(frame, 0, 3) }
-}
-
-pub proof fn sound_frames_are_not_outnumbered(disc: [u8]) {
-  require every n in 0..min(disc.size / 64, 1024) { is_codeword(frame_at(disc, n)) }
-  claim not has_more_frames(disc)
-
-  sound_frames_pass(disc, min(disc.size / 64, 1024))
-}
-
-proof fn recorded_frame_passes_once(table: [u8], n: Int) {
-  require 0 <= n < 1024
-
-  spec frame = frame_at(bytes_for(table), n)
-  claim passes_as(:lead_in, frame) and not passes_as(:plain, frame)
-
-  word = word_of(table, n)
-  prove frame == flipped(word) and flipped(frame) == word
-  sound_frame_passes(word)
-  bit_sets.same_members(code.differences(frame, word), 0xf000_0000_0000_0000)
-  code.only_one_repair(frame, word, 0, 4)
-  code.repair_is_within_limit(frame, 0, 3)
-  if code.is_repairable(frame, 0, 3) { code.repair_stands(frame, 0, 3, 4) }
-}
-
-spec fn is_spared_outside(album: [u8], table: [u8], start: Int) -> Bool {
-  album.size >= 65_536 and every i in 0..65_536 {
-    start <= i < start + 32_000 or album[i] == bytes_for(table)[i]
-  }
-}
-
-// A scratch of 32,000 bytes touches up to 501 frames.
-proof fn spared_frames_pass(album: [u8], table: [u8], start: Int, end: Int) {
-  require is_spared_outside(album, table, start), 0 <= end <= 1024
-
-  spec touched = (end - start.floor_div(64)).clamp(0, 501)
-  claim passing_count(album, :lead_in, end) >= end - touched
-  claim passing_count(album, :plain, end) <= touched
-
-  decreases end
-
-  if end > 0 {
-    spared_frames_pass(album, table, start, end - 1)
-    recorded_frame_passes_once(table, end - 1)
-  }
-}
-
-pub proof fn most_frames_are_spared(album: [u8], table: [u8], start: Int) {
-  require is_spared_outside(album, table, start)
-  claim has_more_frames(album)
-
-  spared_frames_pass(album, table, start, 1024)
 }
