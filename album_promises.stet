@@ -29,7 +29,7 @@ pub fn album_round_trip(
   }
 
   album = record_album_in_pieces(tracks, samples, record_sizes)
-  proof lead_in.undamaged_counts_as_scratched(album, table_for(tracks))
+  proof lead_in_reading.undamaged_counts_as_scratched(album, table_for(tracks))
   listed = contents_survive(album, proof_only(tracks), proof_only(0)) else fail NoContents {}
   chosen = Stretch.of(listed, track, skip, last_track)
   proof clean_disc_plays_exactly(samples)
@@ -68,19 +68,20 @@ pub fn contents_survive(
   tracks: ProofOnly<List<Track>>,
   start: ProofOnly<Int>,
 ) -> Contents? {
-  proved require is_allowed(tracks) and lead_in.is_scratched(album, table_for(tracks), start)
+  proved require is_allowed(tracks)
+    and lead_in_reading.is_scratched(album, table_for(tracks), start)
   claim result is some(listed) and listed.tracks == tracks
 
-  proof lead_in.table_survives(album, table_for(tracks), start)
+  proof lead_in_reading.table_survives(album, table_for(tracks), start)
   jukebox.read_contents(album)
 }
 
 // They also survive up to 13 wrong bytes among the three copies of each piece of the list, if no
 // more than 314 frames have four or more.
 pub fn contents_survive_dust(album: [u8], tracks: ProofOnly<List<Track>>) -> Contents? {
-  proved require is_allowed(tracks) and lead_in.is_dusty(album, table_for(tracks))
+  proved require is_allowed(tracks) and lead_in_reading.is_dusty(album, table_for(tracks))
   claim result is some(listed) and listed.tracks == tracks
-    or lead_in.is_collision(lead_in.voted_table(album), table_for(tracks))
+    or lead_in_reading.is_collision(lead_in_reading.voted_table(album), table_for(tracks))
 
   jukebox.read_contents(album)
 }
@@ -95,8 +96,8 @@ pub fn plain_disc_has_no_contents(samples: [i16]) -> Bool {
       frame_is_recorded(samples, time)
     }
 
-    prove every table: List<u8> { not lead_in.fits(disc, table) } by {
-      lead_in.sound_frames_are_far(disc, table, 1024)
+    prove every table: List<u8> { not lead_in_reading.fits(disc, table) } by {
+      lead_in_reading.sound_frames_are_far(disc, table, 1024)
     }
   }
 
@@ -115,8 +116,8 @@ pub fn plain_disc_is_no_album(samples: [i16], size: Size) -> Bool {
       frame_is_recorded(samples, time)
     }
 
-    prove every table: List<u8> { not lead_in.fits(disc, table) } by {
-      lead_in.sound_frames_are_far(disc, table, end)
+    prove every table: List<u8> { not lead_in_reading.fits(disc, table) } by {
+      lead_in_reading.sound_frames_are_far(disc, table, end)
     }
 
     disc_kind.sound_frames_are_not_outnumbered(disc)

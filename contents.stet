@@ -5,6 +5,8 @@
 // isn't used is zero.
 
 import ./lead_in
+import ./lead_in_reader
+import ./lead_in_reading
 import ./proofs/polynomials { at, bytes_by }
 
 pub const most_tracks = 99
@@ -125,16 +127,16 @@ internal fn Contents.write(self, edit album: List<u8>) {
 
 // Returns the contents in an album's lead-in, if it has any.
 pub fn read(album: [u8]) -> Contents? {
-  claim result is none or any table: List<u8> { lead_in.fits(album, table) }
+  claim result is none or any table: List<u8> { lead_in_reading.fits(album, table) }
   claim every tracks: List<Track> {
-    if is_allowed(tracks) and lead_in.is_legible(album, table_for(tracks)) {
+    if is_allowed(tracks) and lead_in_reading.is_legible(album, table_for(tracks)) {
       result is some(listed) and listed.tracks == tracks
     }
   }
 
   claim terminates
 
-  from_table(try lead_in.read(album))
+  from_table(try lead_in_reader.read(album))
 }
 
 spec fn is_table_of(table: [u8], tracks: [Track]) -> Bool {

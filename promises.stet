@@ -12,6 +12,7 @@ import ./disc_kind
 import ./jukebox { Audio, Counts, Player, Recorder, Report, StretchPlayer, StretchReport }
 import ./layout { delay, spread }
 import ./lead_in
+import ./lead_in_reading
 import ./playback { decoded, end_mark_at, guesses, known_at, ready, sound, whole }
 import ./proofs/bit_sets { set_where }
 import ./proofs/polynomials { at }

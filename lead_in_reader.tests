@@ -4,7 +4,7 @@ import ./jukebox
 
 fn lead_in_for(table: [u8]) -> List<u8> {
   var bytes = List<u8>()
-  write(table, edit bytes)
+  lead_in.write(table, edit bytes)
   bytes
 }
 
@@ -35,8 +35,8 @@ test "it survives 20,000 bytes of anything, with three wrong bytes in each other
   // A scratch at 63 or at 21,823 touches 314 frames.
   start = each(0, 63, 21_823, 22_222, 45_536)
   cover = each(
-    List.filled(size, u8(0)),
-    rng.bytes(size),
+    List.filled(lead_in.size, u8(0)),
+    rng.bytes(lead_in.size),
     lead_in_for(near_twin(table)),
     clean[64..].list() + clean[..64].list(),
   )
@@ -126,5 +126,5 @@ test "no frame of a plain disc is taken for one of a lead-in" {
   var rng = random.new(1)
   disc = jukebox.record(noise(24_000, edit rng))
   expect List.filled_by(frames, n => word_in(disc, n)).all(word => not reed_solomon.is_sound(word))
-  expect disc.size > size and read(disc) is none
+  expect disc.size > lead_in.size and read(disc) is none
 }
