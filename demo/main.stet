@@ -4,7 +4,8 @@
 import cli
 import jukebox { Audio, Player, Recorder, Report }
 import unicode
-import jukebox/blemishes { Blemish, Kind }
+import ../share/timing { time_of }
+import ../share/wear { Wear }
 import ./tune { samples_per_second }
 
 // Plays a tune from scratched discs.
@@ -17,23 +18,14 @@ type Seconds = Size where it <= Int.max_value() / samples_per_second / 1024
 
 Options is cli.Cli { disc as "--disc" }
 
-// A mark on a disc passes under the laser once in each turn.
-const turn_size = 60_000
-
-table Condition | kind: Kind     | bytes_per_turn: Size {
-  mint          | :scratch       | 0
-  dusty         | :dust(1000)    | turn_size
-  scratched     | :scratch       | 1900
-  smudged       | :thumbprint(4) | 20_000
-  gouged        | :scratch       | 6000
-  ruined        | :scratch       | turn_size
-}
-
-fn Condition.damage(self, edit piece: [u8], offset: Size) {
-  for turn in offset / turn_size..=(offset + piece.size) / turn_size {
-    start = (turn + 1) * turn_size - @bytes_per_turn
-    Blemish { kind: @kind, start, size: @bytes_per_turn }.apply(edit piece, offset)
-  }
+// The demo's discs, by the names that it shows.
+table Condition | wear: Wear {
+  mint          | :clean
+  dusty         | :dusty
+  scratched     | :scratched
+  smudged       | :smudged
+  gouged        | :gouged
+  ruined        | :ruined
 }
 
 // Compares the samples with the tune, which a real player couldn't do.
@@ -62,7 +54,7 @@ fn run_trial(condition: Condition, seconds: Seconds) -> Trial {
   for piece in 0..10 * seconds {
     samples = List.filled_by(piece_size, i => tune.sample(piece * piece_size + i))
     recording += time_of(() => recorder.record(samples, edit disc))
-    condition.damage(edit disc, offset)
+    condition.wear.damage(edit disc, offset)
     playing += time_of(() => player.play(disc, edit audio))
     comparison.add(audio)
     offset += disc.size
@@ -71,17 +63,11 @@ fn run_trial(condition: Condition, seconds: Seconds) -> Trial {
   }
 
   recorder.finish(edit disc)
-  condition.damage(edit disc, offset)
+  condition.wear.damage(edit disc, offset)
   player.play(disc, edit audio)
   report = player.finish(edit audio)
   comparison.add(audio)
   Trial { report, comparison, recording, playing }
-}
-
-fn time_of(work: fn()) -> Duration {
-  start = Clock.monotonic()
-  work()
-  Clock.monotonic() - start
 }
 
 fn Trial.row(self, condition: Condition) -> List<Text> {
