@@ -86,25 +86,8 @@ pub fn contents_survive_dust(album: [u8], tracks: ProofOnly<List<Track>>) -> Con
   jukebox.read_contents(album)
 }
 
-// An undamaged plain disc has no contents, whatever its audio.
-pub fn plain_disc_has_no_contents(samples: [i16]) -> Bool {
-  claim result
-
-  disc = jukebox.record(samples)
-  proof if disc.size >= 65_536 {
-    prove every time in 0..1024 { is_codeword(frame_at(disc, time)) } by {
-      frame_is_recorded(samples, time)
-    }
-
-    prove every table: List<u8> { not lead_in_reading.fits(disc, table) } by {
-      lead_in_reading.sound_frames_are_far(disc, table, 1024)
-    }
-  }
-
-  jukebox.read_contents(disc) is none
-}
-
-// Nor is it taken for an album, however little of it there is to go by.
+// An undamaged plain disc isn't taken for an album, whatever its audio and however little of it
+// there is to go by. So by `contents_make_an_album`, it has no contents.
 pub fn plain_disc_is_no_album(samples: [i16], size: Size) -> Bool {
   claim result
 

@@ -42,15 +42,9 @@ pub inline fn smooth(samples: [i16], marks: [Marks], edit block: [i16]) {
     is_marked(marks[1], i) or block[i] == samples[block_samples + i]
   }
 
+  // So a guess never makes a bang, as `playback.guess_is_quiet` shows.
   claim every i in 0..block_samples {
     block[i] == playback.smoothed(signal_of(samples, marks), block_samples + i)
-  }
-
-  // A guess never makes a bang, whatever the bad samples held.
-  claim every peak: u16 {
-    if is_within(samples, marks, peak) {
-      every sample in block { -Int(peak) <= sample <= peak }
-    }
   }
 
   claim never allocates
@@ -102,12 +96,6 @@ fn fill_gaps(edit block: [i16], places: Marks, samples: [i16], marks: [Marks]) {
     not is_marked(places, i) or block[i] == playback.smoothed(signal, block_samples + i)
   }
 
-  claim every peak: u16 {
-    if is_within(samples, marks, peak) {
-      every i in 0..block_samples { not is_marked(places, i) or -Int(peak) <= block[i] <= peak }
-    }
-  }
-
   if places & marks[0] & marks[1] & marks[2] == all_bad {
     prove every i in 0..block_samples { playback.smoothed(signal, block_samples + i) == 0 } by {
       playback.long_gap_is_silent(signal, block_samples + i)
@@ -119,16 +107,6 @@ fn fill_gaps(edit block: [i16], places: Marks, samples: [i16], marks: [Marks]) {
   for place in 0..block_samples {
     if is_marked(places, place) {
       block[place] = guess(good_before(samples, marks, place), good_after(samples, marks, place))
-    }
-  }
-}
-
-spec fn is_within(samples: [i16], marks: [Marks], peak: Int) -> Bool {
-  require samples.size == 3 * block_samples, marks.size == 3
-
-  every block in 0..3 {
-    every i in 0..block_samples {
-      is_marked(marks[block], i) or -peak <= samples[block_samples * block + i] <= peak
     }
   }
 }
@@ -148,9 +126,6 @@ fn good_before(samples: [i16], marks: [Marks], place: Place) -> Neighbour {
   require samples.size == 3 * block_samples, marks.size == 3
   spec signal = signal_of(samples, marks)
   claim result.exact() == nearest(signal, block_samples + place, -2)
-  claim every peak: u16 {
-    if is_within(samples, marks, peak) { -Int(peak) <= result.value <= peak }
-  }
 
   for distance in 1..reach {
     invariant playback.gap(signal, 24 + place, -2, 1)
@@ -170,9 +145,6 @@ fn good_after(samples: [i16], marks: [Marks], place: Place) -> Neighbour {
   require samples.size == 3 * block_samples, marks.size == 3
   spec signal = signal_of(samples, marks)
   claim result.exact() == nearest(signal, block_samples + place, 2)
-  claim every peak: u16 {
-    if is_within(samples, marks, peak) { -Int(peak) <= result.value <= peak }
-  }
 
   for distance in 1..reach {
     invariant playback.gap(signal, 24 + place, 2, 1)

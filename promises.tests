@@ -21,7 +21,7 @@ test "the promises about albums are kept when they're run" {
   sizes: List<Size> = [0, 1, 23, 100, 700, 5000, 63]
   (listed, played) = album_round_trip(tracks, samples, 0, 500, 2, sizes, sizes)
   expect listed.tracks == tracks and played.samples == samples[500..21_002]
-  expect plain_disc_has_no_contents(samples) and plain_disc_is_no_album(samples, 70_000)
+  expect plain_disc_is_no_album(samples, 70_000) and plain_disc_is_no_album(samples, Size.largest())
 
   var album = record_album_in_pieces(tracks, samples, sizes)
   expect contents_make_an_album(album)

@@ -31,11 +31,6 @@ pub proof fn counts_join(set: u64, from: Int, middle: Int, to: Int) {
   claim count_in(set, from, to) == count_in(set, from, middle) + count_in(set, middle, to)
 }
 
-pub proof fn same_counts(a: u64, b: u64, from: Int, to: Int) {
-  require every k in from..to { has_bit(a, k) == has_bit(b, k) }
-  claim count_in(a, from, to) == count_in(b, from, to)
-}
-
 pub proof fn none_counted(set: u64, from: Int, to: Int) {
   claim (count_in(set, from, to) == 0) == every k in from..to { not has_bit(set, k) }
 }
