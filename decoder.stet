@@ -16,6 +16,9 @@ import ./proofs/bit_sets { count_in, set_where }
 import ./proofs/polynomials { at }
 import ./reed_solomon { parity_size }
 
+// The inner decoder repairs as many errors as its code can.
+const most_errors = parity_size / 2
+
 // Noise passes for a word with up to three errors about once in 27 million times, but for one with
 // four about once in 7,000.
 const trusted_errors = 3
@@ -230,7 +233,7 @@ inline fn repair_frame(edit frame: Frame, edit counts: Counts) -> Bool {
   claim frame == mended_frame(old frame) and result == (fate != :failed)
   claim counts.adds_frames(old counts, Int(fate == :repaired), Int(fate == :failed))
 
-  match reed_solomon.repair(edit frame) {
+  match reed_solomon.repair(edit frame, max_errors: most_errors) {
     :sound => true
     :repaired(errors) if errors <= trusted_errors => {
       counts.frames_repaired += 1
@@ -280,7 +283,7 @@ inline fn Decoder.repair_frames(
     no_erasures,
     0,
     damaged,
-    4,
+    most_errors,
     edit @deinterleaver,
     :newest,
     rows,

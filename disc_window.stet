@@ -8,7 +8,7 @@ import ./batch { Count }
 import ./conceal { all_good, is_marked }
 import ./decoder { Disc }
 import ./decoding { blocks_in }
-import ./intake { BlockCount, Intake }
+import ./intake { BlockCount, ByteCount, Intake }
 import ./layout { block_samples }
 import ./playback { decoded, end_mark_at, end_of, guesses, known_at }
 import ./spots { GuessLog }
@@ -46,12 +46,12 @@ pub inline fn DiscWindow.play(
   bytes: [u8],
   edit audio: Audio,
   disc: Disc,
-) -> Size {
+) -> ByteCount {
   require intake.frames_in(bytes) > 0
   spec before = (old intake).blocks()
   proved require intake.is_reading(disc, bytes) and @is_at(decoded(disc), before)
   proved require @has_end(decoded(disc), before) or intake.has_full_batches(bytes)
-  claim 0 < result <= bytes.size and intake.is_reading(disc, bytes[result..])
+  claim result <= bytes.size and intake.is_reading(disc, bytes[result..])
   claim @log.start == old @log.start
   claim @is_at(decoded(disc), intake.blocks()) and before - old @extra <= intake.blocks() - @extra
   claim @has_end(decoded(disc), intake.blocks()) or intake.has_full_batches(bytes[result..])

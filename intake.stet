@@ -20,8 +20,10 @@ pub type Intake {
 // It's negative while the delay lines are filling.
 pub type BlockCount = Int where -spread <= it <= Size.largest()
 
-// How many frames a batch had, and how many of the caller's bytes went into it.
-pub data Taken { frames: Count, bytes: Size }
+// How many of a caller's bytes went into a batch. There's always one, so a player's loop ends.
+pub type ByteCount = Int where 0 < it <= batch.size
+
+pub data Taken { frames: Count, bytes: ByteCount }
 
 // It has taken all of the disc but the last few bytes, which are `rest`.
 pub spec fn Intake.is_reading(self, disc: [u8], rest: [u8]) -> Bool {
@@ -84,7 +86,7 @@ pub inline fn Intake.decode(
 
 // It has decoded a batch from the start of the bytes, and any that are still to come are full.
 pub spec fn Intake.has_taken(self, before: Intake, taken: Taken, bytes: [u8], disc: [u8]) -> Bool {
-  0 < taken.bytes <= bytes.size
+  taken.bytes <= bytes.size
     and @is_reading(disc, bytes[taken.bytes..])
     and @blocks() == before.blocks() + taken.frames
     and taken.frames == (before.frames_in(bytes) - 1) % 64 + 1

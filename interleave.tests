@@ -1,6 +1,6 @@
 import random
 
-// There are enough for the clock to wrap twice.
+// There are enough to pass through the longest delay line more than twice over.
 fn random_frames(edit rng: random.Rng) -> List<Frame> {
   List.filled_by(600, _ => {
     var frame: Frame = [0; 64]

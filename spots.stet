@@ -132,10 +132,9 @@ pub inline fn GuessLog.add(edit self, is_guessed: [Bool], guessed: Size) {
   start = @start + @played
   tally(edit @played, is_guessed.size)
   if guessed > 0 {
-    @total += guessed
     next = spot_in(is_guessed, start, guessed)
     proof spots_are_in_order(@given, @start)
-    add_spot(edit @spots, next)
+    add_spot(edit @spots, edit @total, next)
     proof piece_joins_at_once(@given, is_guessed, @start, next.first - start, next.last - start)
   } else {
     proof good_sound_adds_none(@given, is_guessed, @start)
@@ -144,9 +143,13 @@ pub inline fn GuessLog.add(edit self, is_guessed: [Bool], guessed: Size) {
   @given = proof_only(@given + is_guessed)
 }
 
+// A stretch's start and the number of samples since then are each a Size.
+const last_place = 2 * Size.largest()
+type Place = Int where 0 <= it <= last_place
+
 // The spot that runs from the first of these guesses to the last.
-simd fn spot_in(is_guessed: [Bool], start: Int, guessed: Size) -> Spot {
-  proved require is_guessed.has(true) and 0 <= start <= 2 * Size.largest()
+simd fn spot_in(is_guessed: [Bool], start: Place, guessed: Size) -> Spot {
+  proved require is_guessed.has(true)
   claim is_first(is_guessed, result.first - start) and is_last(is_guessed, result.last - start)
   claim result.guessed == guessed
 
@@ -200,14 +203,18 @@ inline fn has_guess(is_guessed: [Bool]) -> Bool {
   found != 0
 }
 
-fn add_spot(edit spots: List<Spot>, next: Spot) {
+// This isn't inlined, so its guards stay out of the players' vector code.
+fn add_spot(edit spots: List<Spot>, edit total: Size, next: Spot) {
+  proved require total + next.guessed <= Size.largest()
   proved require every spot in spots {
     0 <= spot.last < next.first and spot.guessed + next.guessed <= Size.largest()
   }
 
+  claim total == old total + next.guessed
   claim spots.map(spot => spot.exact())
     == joined((old spots).map(spot => spot.exact()), next.exact())
 
+  total += next.guessed
   is_full = spots.size >= max_spots
   if edit spots.last() is some(latest) and (next.first - latest.last - 1 < one_second or is_full) {
     latest.last = next.last

@@ -7,7 +7,7 @@ import ./audio { Audio }
 import ./batch { Count }
 import ./decoder { Disc }
 import ./decoding { blocks_in }
-import ./intake { BlockCount, Intake }
+import ./intake { BlockCount, ByteCount, Intake }
 import ./layout { block_samples }
 import ./playback { decoded, guesses, up_to }
 import ./spots { GuessLog }
@@ -39,12 +39,12 @@ pub fn StretchWindow.play(
   span: Span,
   edit audio: Audio,
   disc: Disc,
-) -> Size {
+) -> ByteCount {
   require intake.frames_in(bytes) > 0
   spec before = (old intake).blocks()
   spec recorded = up_to(disc, span.album_length)
   proved require intake.is_reading(disc, bytes) and @is_playing(span, recorded, before)
-  claim 0 < result <= bytes.size and intake.is_reading(disc, bytes[result..])
+  claim result <= bytes.size and intake.is_reading(disc, bytes[result..])
   claim @is_playing(span, recorded, intake.blocks()) and before < intake.blocks()
   claim @log.start == old @log.start
   claim audio.adds(
