@@ -6,13 +6,11 @@ which `stet add` leaves out, nor this machine's cache. So a proof that only just
 stop a user from shipping. Run this from the project's top. It takes a few minutes.
 """
 
-import os
-import pathlib
 import re
-import subprocess
 import tempfile
 
-PACKAGE = pathlib.Path.cwd()
+from importing import PACKAGE, Importer
+
 README = (PACKAGE / "README.md").read_text()
 EXAMPLE, ALBUM_EXAMPLE, FALLBACK_EXAMPLE = re.findall(r"```stet\n(.*?)```", README, re.DOTALL)
 
@@ -99,29 +97,21 @@ fn main() {
 """
 
 
-def output_of_release(source, folder, name):
-    project = pathlib.Path(folder, name)
-    project.mkdir()
-
-    def stet(*arguments):
-        environment = {**os.environ, "STET_CACHE": tempfile.mkdtemp(dir=folder)}
-        subprocess.run(["stet", *arguments], cwd=project, env=environment, check=True)
-
-    stet("new", ".", "tool", "empty")
-    stet("add", str(PACKAGE), "discs/jukebox")
-    (project / "src/main.stet").write_text(source)
-    stet("release")
-    return subprocess.check_output([project / "out/main"], text=True)
+def output_of_release(source, folder):
+    project = Importer(folder, has_empty_cache=True)
+    project.write_main(source)
+    project.stet("release")
+    return project.output_of("out/main")
 
 
 with tempfile.TemporaryDirectory() as folder:
-    output = output_of_release(EVERY_CALL, folder, "every_call")
+    output = output_of_release(EVERY_CALL, folder)
     assert output == 5 * "true\n", output
-    output = output_of_release(EXAMPLE, folder, "example")
+    output = output_of_release(EXAMPLE, folder)
     totals = r"88200 samples\n(\d+) guessed, and end found: true\n"
     assert re.fullmatch(totals + r"rough from \d+ to \d+, with \1 guessed\n", output), output
-    output = output_of_release(ALBUM_EXAMPLE, folder, "album_example")
+    output = output_of_release(ALBUM_EXAMPLE, folder)
     listing = "0: One, 30010 samples\n1: Café, 4990 samples\n"
     assert output == listing + "4990 samples, 0 missing, intact: true\n", output
-    output = output_of_release(FALLBACK_EXAMPLE, folder, "fallback_example")
+    output = output_of_release(FALLBACK_EXAMPLE, folder)
     assert output == "album: true, 35000 samples, intact: true\n", output

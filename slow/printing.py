@@ -4,11 +4,9 @@
 Run this from the project's top. With an empty cache, `stet add` takes about two minutes.
 """
 
-import pathlib
-import subprocess
 import tempfile
 
-PACKAGE = pathlib.Path.cwd()
+from importing import Importer
 
 PRINTER = """\
 import discs/jukebox { Stretch, Track }
@@ -35,14 +33,9 @@ PRINTED = (
     "spots: [] }\n"
 )
 
-with tempfile.TemporaryDirectory() as project:
-
-    def stet(*arguments):
-        subprocess.run(["stet", *arguments], cwd=project, check=True)
-
-    stet("new", ".", "tool", "empty")
-    stet("add", str(PACKAGE), "discs/jukebox")
-    pathlib.Path(project, "src/main.stet").write_text(PRINTER)
-    stet("build", "--dev", "-o", "tmp/printer")
-    output = subprocess.check_output([f"{project}/tmp/printer"], text=True)
+with tempfile.TemporaryDirectory() as folder:
+    project = Importer(folder, has_empty_cache=False)
+    project.write_main(PRINTER)
+    project.stet("build", "--dev", "-o", "tmp/printer")
+    output = project.output_of("tmp/printer")
     assert output == PRINTED, output
