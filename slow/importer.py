@@ -12,7 +12,8 @@ import tempfile
 from importing import PACKAGE, Importer
 
 README = (PACKAGE / "README.md").read_text()
-EXAMPLE, ALBUM_EXAMPLE, FALLBACK_EXAMPLE = re.findall(r"```stet\n(.*?)```", README, re.DOTALL)
+EXAMPLES = re.findall(r"```stet\n(.*?)```\n```text\n(.*?)```", README, re.DOTALL)
+assert len(EXAMPLES) == README.count("```stet")
 
 # Makes every public call, and has a claim of its own that rests on each module's.
 EVERY_CALL = """\
@@ -107,11 +108,6 @@ def output_of_release(source, folder):
 with tempfile.TemporaryDirectory() as folder:
     output = output_of_release(EVERY_CALL, folder)
     assert output == 5 * "true\n", output
-    output = output_of_release(EXAMPLE, folder)
-    totals = r"88200 samples\n(\d+) guessed, and end found: true\n"
-    assert re.fullmatch(totals + r"rough from \d+ to \d+, with \1 guessed\n", output), output
-    output = output_of_release(ALBUM_EXAMPLE, folder)
-    listing = "0: One, 30010 samples\n1: Café, 4990 samples\n"
-    assert output == listing + "4990 samples, 0 missing, intact: true\n", output
-    output = output_of_release(FALLBACK_EXAMPLE, folder)
-    assert output == "album: true, 35000 samples, intact: true\n", output
+    for example, expected in EXAMPLES:
+        output = output_of_release(example, folder)
+        assert output == expected, output

@@ -33,9 +33,23 @@ PRINTED = (
     "spots: [] }\n"
 )
 
+# README.md says that this is refused. Its album example prints the fields.
+TRACK_PRINTER = """\
+import discs/jukebox { Track }
+
+fn main() {
+  track = Track { title: "A", length: 2 }
+  Console.print("{track}")
+}
+"""
+
 with tempfile.TemporaryDirectory() as folder:
     project = Importer(folder, has_empty_cache=False)
     project.write_main(PRINTER)
     project.stet("build", "--dev", "-o", "tmp/printer")
     output = project.output_of("tmp/printer")
     assert output == PRINTED, output
+
+    project.write_main(TRACK_PRINTER)
+    refusal = project.stet("check", check=False, capture_output=True, text=True)
+    assert "not-printable" in refusal.stdout + refusal.stderr, refusal

@@ -1,7 +1,8 @@
 #!/usr/bin/env python3
 """Proves that no disc can make an index, a slice or a sum in one of README.md's examples fail.
 
-It also runs those about albums. They're built in a subfolder, so they see only what a user would.
+It also checks that each prints what README.md says, and gives those about albums some odd discs.
+They're built in a subfolder, so they see only what a user would.
 """
 
 import pathlib
@@ -9,7 +10,9 @@ import re
 import subprocess
 import tempfile
 
-EXAMPLES = re.findall(r"```stet\n(.*?)```", pathlib.Path("README.md").read_text(), re.DOTALL)
+README = pathlib.Path("README.md").read_text()
+EXAMPLES = re.findall(r"```stet\n(.*?)```\n```text\n(.*?)```", README, re.DOTALL)
+assert len(EXAMPLES) == README.count("```stet")
 
 # Writes the album example's album, an album of one track, or a plain disc.
 RECORDER = """\
@@ -52,12 +55,13 @@ with tempfile.TemporaryDirectory(dir="tmp") as folder:
         stet("build", f"{folder}/{name}.stet", "--dev", "-o", f"{folder}/{name}")
         return f"{folder}/{name}"
 
-    def build_example(example, name):
+    def build_example(example, output, name):
         program = build(with_any_disc(example), name)
         verdict = stet("check", f"{program}.stet", "-v")
 
         # This lists each guard that isn't proved. The package's own are left to `stet prove`.
         assert not re.search(rf"{name}\.stet:\d+", verdict), verdict
+        expect(run(program), 0, output)
         return program
 
     def run(program, disc=None):
@@ -73,7 +77,7 @@ with tempfile.TemporaryDirectory(dir="tmp") as folder:
         subprocess.check_output([recorder, kind]) for kind in ["album", "single", "plain"]
     )
     _, album_example, fallback = (
-        build_example(example, f"example_{i}") for i, example in enumerate(EXAMPLES)
+        build_example(*example, f"example_{i}") for i, example in enumerate(EXAMPLES)
     )
 
     listing = "0: One, 30010 samples\n1: Café, 4990 samples\n"
