@@ -64,7 +64,6 @@ pub inline fn DiscWindow.play(
 
   taken = @latest.fill(kept + @extra, edit intake, bytes, disc)
   count = taken.frames
-  proof window_is_filled(old @latest, @latest, kept + @extra, count, disc, before)
 
   // The end usually moves on by one batch, but it makes up for any time that it stood still.
   signal: Signal = proof_only(decoded(disc))
@@ -72,12 +71,10 @@ pub inline fn DiscWindow.play(
   is_last = intake.frames_in(bytes[taken.bytes..]) == 0
   var later = @extra + count
   @extra = if is_last { @count_extra(count, blocks, signal) } else { 0 }
-  spec extra = @extra
   while later > @extra {
-    invariant @extra == extra <= later and kept + later <= capacity
+    // The end is `later` blocks back, and all that's ready before it has been played and logged.
     invariant @latest.holds(signal, blocks - later - kept, kept + later)
     invariant @log.given == guesses(signal, 0, played(blocks - later))
-    invariant later <= old @extra + count
     invariant audio.adds(old audio, signal, played(before - old @extra), played(blocks - later))
     decreases later
 
@@ -100,8 +97,6 @@ inline fn DiscWindow.count_extra(self, count: Count, blocks: BlockCount, signal:
   start = kept + @extra
   if may_have_end_mark(@latest.samples[start * block_samples..][..batch.sample_count], count) {
     for extra in 0..count {
-      invariant playback.has_no_end_mark(signal, blocks - extra, blocks)
-
       block = start + count - 1 - extra
       if @end_mark_in(block, blocks - 1 - extra, signal) is not none { return extra }
     }
@@ -109,7 +104,6 @@ inline fn DiscWindow.count_extra(self, count: Count, blocks: BlockCount, signal:
     proof no_block_is_an_end_mark(@latest, start, signal, blocks, count)
   }
 
-  prove playback.has_no_end_mark(signal, blocks - count, blocks)
   extra = @extra + count
   is_waiting =
     extra <= most_extra and @end_mark_in(kept - 1, blocks - 1 - extra, signal) is not none
@@ -161,6 +155,8 @@ simd fn DiscWindow.advance(
   }
 
   @latest.move_on(count, kept + later, signal, proof_only(oldest))
+
+  // These guesses join those that came before.
   proof playback.stretches_join(signal, 0, played(blocks - count), played(blocks))
 }
 
@@ -186,6 +182,8 @@ pub fn DiscWindow.finish(edit self, blocks: BlockCount, edit audio: Audio, signa
     from = block_samples * if blocks > 2 { last - 1 } else { last }
     to = block_samples * (last + 1) - padding
     @latest.play(from, to, edit audio, edit @log, proof_only(whole), proof_only(blocks - kept))
+
+    // What was played before the end was known still stands, and this goes on from there.
     proof {
       playback.stretches_join(whole, 0, played(blocks), whole.size)
       playback.stretch_stands(signal, whole, 0, played(blocks))
@@ -202,7 +200,6 @@ fn DiscWindow.end_mark_in(self, block: Size, blocks_before: Int, signal: Signal)
   proved require @latest.shows(block, signal, 24 * blocks_before)
   claim (result else -1) == (end_mark_at(signal, blocks_before) else -1)
 
-  proof end_mark_is_shown(@latest, block, signal, blocks_before)
   if @latest.marks[block] != all_good { return none }
   samples = try layout.read_end_mark(@latest.samples.chunk(block, block_samples))
   if samples.ceil_div(block_samples) == blocks_before { samples } else { none }

@@ -46,6 +46,7 @@ pub fn Player.play(edit self, bytes: [u8], edit audio: Audio) {
   proof disc_window.window_stays_right(@window, old @given, @given)
   var rest = bytes
   while @intake.frames_in(rest) > 0 {
+    // The window keeps up with the intake, but only finds the end in a call's last batch.
     invariant @intake.is_reading(@given, rest) and @window.is_at(decoded(@given), @intake.blocks())
     invariant @window.has_end(decoded(@given), @intake.blocks()) or @intake.has_full_batches(rest)
     invariant ready(old @given) <= played(@intake.blocks() - @window.extra)

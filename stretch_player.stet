@@ -79,9 +79,9 @@ pub fn StretchPlayer.play(edit self, bytes: [u8], edit audio: Audio) {
   spec from = (old self).place()
   var rest = needed
   while @intake.frames_in(rest) > 0 {
+    // The window keeps up with the intake, and has played all but the newest block.
     invariant @intake.is_reading(@given, rest)
       and @window.is_playing(@span, signal, @intake.blocks())
-    invariant from <= @span.place_after(@intake.blocks() - 1)
     invariant audio.adds(old audio, signal, from, @span.place_after(@intake.blocks() - 1))
     decreases rest.size
 

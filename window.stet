@@ -86,7 +86,6 @@ pub inline fn Window.move_on(
 
   @marks.copy_items(count, 0, left)
   @samples.copy_items(count * block_samples, 0, left * block_samples)
-  proof window_moves(old self, self, signal, oldest, count, left)
 }
 
 // Appends the window's samples in from..to, and logs their guesses. There has to be a block on each

@@ -26,20 +26,6 @@ pub proof fn window_stays_right(latest: DiscWindow, disc: [u8], longer: [u8]) {
 
   playback.end_stands(disc, longer)
   playback.decoded_stands(disc, longer)
-  playback.stretch_stands(decoded(disc), decoded(longer), 0, played(blocks - latest.extra))
-}
-
-proof fn window_is_filled(
-  before: Window,
-  after: Window,
-  start: Int,
-  count: Count,
-  disc: [u8],
-  first: Int,
-) {
-  require before.holds(decoded(disc), first - start, start)
-  require after.is_filled(before, start, count, disc, first)
-  claim after.holds(decoded(disc), first - start, start + count)
 }
 
 proof fn end_mark_is_shown(latest: Window, block: Int, signal: [i16?], number: Int) {
@@ -65,9 +51,7 @@ proof fn no_block_is_an_end_mark(
 
   claim every number in blocks - count..blocks { end_mark_at(signal, number) is none } by {
     k = number - (blocks - count)
-    prove latest.samples[24 * start..][..1536][24 * k] != layout.end_mark_start
     end_mark_is_shown(latest, start + k, signal, number)
-    unfold end_mark_at(signal, number)
   }
 }
 

@@ -54,22 +54,6 @@ proof fn new_blocks_are_shown(latest: Window, start: Int, count: Count, disc: [u
   }
 
   claim every k in start..start + count { latest.shows(k, decoded(disc), 24 * (first + k - start)) }
-
-  decoder.early_blocks_are_bad(disc)
-}
-
-proof fn window_moves(
-  before: Window,
-  after: Window,
-  signal: [i16?],
-  first: Int,
-  count: Count,
-  left: Int,
-) {
-  require count + left <= capacity, before.holds(signal, first, count + left)
-  require every k in 0..left { after.marks[k] == before.marks[count + k] }
-  require every i in 0..24 * left { after.samples[i] == before.samples[24 * count + i] }
-  claim after.holds(signal, first + count, left)
 }
 
 // The audio's 24 samples at `start` are the signal's at `place`.
@@ -114,7 +98,6 @@ proof fn some_marks_are_counted(marks: Marks, signal: [i16?], place: Int, n: Int
   if n > 0 {
     some_marks_are_counted(marks, signal, place, n - 1)
     playback.stretches_join(signal, place, place + n - 1, place + n)
-    unfold guess_count(signal, place + n - 1, place + n)
   }
 }
 
