@@ -27,7 +27,8 @@ internal inline fn Audio.add(edit self, samples: [i16]) {
   @is_guessed.grow_by(samples.size, false)
 }
 
-internal fn Audio.reserve(edit self, more: Size) {
+internal inline fn Audio.reserve(edit self, more: Size) {
+  if more == 0 { return }
   @samples.reserve(more)
   @is_guessed.reserve(more)
 }

@@ -44,6 +44,7 @@ pub fn Player.play(edit self, bytes: [u8], edit audio: Audio) {
   @given = proof_only(@given + bytes)
   proof intake.reading_goes_on(@intake, old @given, bytes)
   proof disc_window.window_stays_right(@window, old @given, @given)
+  audio.reserve(@intake.frames_in(bytes) * block_samples)
   var rest = bytes
   while @intake.frames_in(rest) > 0 {
     // The window keeps up with the intake, but only finds the end in a call's last batch.
@@ -58,7 +59,6 @@ pub fn Player.play(edit self, bytes: [u8], edit audio: Audio) {
     )
     decreases rest.size
 
-    audio.reserve(@intake.frames_in(rest) * block_samples)
     taken = @window.play(edit @intake, rest, edit audio, @given)
     rest = rest[taken..]
   }

@@ -77,6 +77,7 @@ pub fn StretchPlayer.play(edit self, bytes: [u8], edit audio: Audio) {
   proof stretch_window.playing_goes_on(@window, @span, old @given, @given)
   spec signal = up_to(@given, @span.album_length)
   spec from = (old self).place()
+  audio.reserve(@intake.frames_in(needed) * block_samples)
   var rest = needed
   while @intake.frames_in(rest) > 0 {
     // The window keeps up with the intake, and has played all but the newest block.
@@ -85,7 +86,6 @@ pub fn StretchPlayer.play(edit self, bytes: [u8], edit audio: Audio) {
     invariant audio.adds(old audio, signal, from, @span.place_after(@intake.blocks() - 1))
     decreases rest.size
 
-    audio.reserve(@intake.frames_in(rest) * block_samples)
     taken = @window.play(edit @intake, rest, @span, edit audio, @given)
     rest = rest[taken..]
   }
